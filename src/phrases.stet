@@ -1,0 +1,54 @@
+// A dictionary of phrases, which can be looked for at any place in a title.
+import text_search
+import ./words { Word, split_words }
+
+// Case doesn't matter, and a title may leave a phrase's accents out. It may not add any, so "Pará"
+// isn't taken for "para".
+pub type Phrases {
+  meanings: Map<Text, Text> = Map(),
+  beginnings: Set<Text> = Set(),  // each phrase's first word, its first two words, and so on
+}
+
+pub data Found { end: Size, meaning: Text }
+
+// Makes a dictionary from a list of phrases that are separated by commas or line breaks.
+pub fn Phrases.listed(list: Str) -> Phrases {
+  var phrases = Phrases {}
+  for phrase in list.split_in(ascii_set(",\n")) { phrases.add(phrase) }
+  phrases
+}
+
+pub fn Phrases.empty() -> Phrases { Phrases {} }
+
+pub fn Phrases.add(edit self, phrase: Str, meaning: Str = "") {
+  words = split_words(phrase)
+  if words.all(word => word.is_separator()) { return }
+
+  var key = ""
+  for word in words {
+    key.add("{word.key} ")
+    @beginnings.add(key)
+    @beginnings.add(text_search.fold(key))
+  }
+
+  // A phrase that's really spelled without accents wins over one whose accents were left out.
+  _ = @meanings.get_or_insert(text_search.fold(key), meaning)
+  @meanings[key] = meaning
+}
+
+// Finds the longest phrase that begins at `start`.
+pub fn Phrases.find(self, words: [Word], start: Size) -> Found? {
+  var key = "", longest: Found? = none
+  for at in start..words.size {
+    key.add(words[at].key)
+    key.add(" ")
+    if not @beginnings.has(key) { break }
+    if @meanings.get(key) is some(meaning) { longest = Found { end: at + 1, meaning } }
+  }
+
+  longest
+}
+
+pub fn Phrases.end_of(self, words: [Word], start: Size) -> Size? { @find(words, start)?.end }
+
+pub fn Phrases.has(self, word: Word) -> Bool { @meanings.has("{word.key} ") }

@@ -1,0 +1,78 @@
+// Splits a title into words, and sets each word apart from the punctuation around it.
+import text_search
+import unicode
+
+pub data Word {
+  opening: Text,      // brackets and decoration before the word
+  core: Text,         // the word as it was typed, which is empty for a dash, a comma or an emoji
+  closing: Text,      // brackets and decoration after the word
+  key: Text,          // the core in lower case, with its accents
+  is_attached: Bool,  // whether it follows the word before with no space, as a comma does
+}
+
+fn is_emoji(c: Char) -> Bool {
+  c is '\u{2600}'..='\u{27bf}' | '\u{2b00}'..='\u{2bff}' | '\u{1f000}'..='\u{1faff}' | '\u{fe0f}'
+    | '\u{200d}'
+}
+
+fn is_opening(c: Char) -> Bool { c is '(' | '[' | '*' | '!' or is_emoji(c) }
+fn is_pause(c: Char) -> Bool { c is ',' | ';' | '!' }
+
+fn is_closing(c: Char) -> Bool {
+  c is ')' | ']' | '*' | '.' | ':' or is_pause(c) or is_emoji(c)
+}
+
+fn is_dash(c: Char) -> Bool { c is '-' | '–' | '—' | '|' | '•' | '·' }
+
+fn Word.new(text: Str, is_attached: Bool) -> Word {
+  if text.chars.all(is_dash) {
+    return Word { opening: text, core: "", closing: "", key: "", is_attached }
+  }
+
+  (opening, rest) = unicode.split_prefix_where(text, is_opening)
+  (core, closing) = unicode.split_suffix_where(rest, is_closing)
+  Word { opening, core, closing, key: unicode.name_key(core), is_attached }
+}
+
+pub fn Word.text(self) -> Text { "{@opening}{@core}{@closing}" }
+pub fn Word.is_separator(self) -> Bool { @core.is_empty() }
+pub fn Word.has_digit(self) -> Bool { @key.bytes.any(byte => byte.is_digit()) }
+
+pub fn Word.starts_with_digit(self) -> Bool { @key.bytes.first() is some(byte) and byte.is_digit() }
+
+pub fn Word.ends_with_digit(self) -> Bool { @key.bytes.last() is some(byte) and byte.is_digit() }
+
+// A comma at the end of a word becomes a word of its own, so that it can be dropped by itself.
+pub fn split_words(title: Str) -> List<Word> {
+  var words = List<Word>()
+  for typed in unicode.words(title) {
+    (text, pause) = unicode.split_suffix_where(typed, is_pause)
+    if not text.is_empty() { words.push(Word(text, is_attached: false)) }
+    if not pause.is_empty() { words.push(Word(pause, is_attached: not text.is_empty())) }
+  }
+
+  words
+}
+
+pub fn join_words(words: [Word]) -> Text {
+  var text = ""
+  for at, word in words {
+    if at > 0 and not word.is_attached { text.add(" ") }
+    text.add(word.text())
+  }
+
+  text
+}
+
+// Returns the words in lower case, without their punctuation.
+pub fn key_of(words: [Word]) -> Text {
+  words.filter(word => not word.is_separator()).map(word => word.key).join(" ")
+}
+
+// Two texts have the same loose key if they differ only in case, accents, spacing or punctuation.
+pub fn loose_key(text: Str) -> Text { text_search.fold(key_of(split_words(text))) }
+
+pub fn has_balanced_brackets(words: [Word]) -> Bool {
+  text = join_words(words)
+  text.count("(") == text.count(")") and text.count("[") == text.count("]")
+}

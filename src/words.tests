@@ -1,0 +1,18 @@
+fn keys(title: Str) -> List<Text> { split_words(title).map(word => word.key) }
+
+test "punctuation is no part of a word's key" {
+  expect keys("🔥PROMOÇÃO🔥 (Azul), Tam. 42 - Novo!!!")
+    == ["promoção", "azul", "", "tam", "42", "", "novo", ""]
+}
+
+test "the marks in a measure are part of it" {
+  expect keys(`1,5L .5mm 50" -18°C 100% 1/2`) == ["1,5l", ".5mm", `50"`, "-18°c", "100%", "1/2"]
+}
+
+test "joining the words changes only the spacing" (title: Text) {
+  expect join_words(split_words(title)) == unicode.words(title).join(" ")
+}
+
+expect join_words(split_words(" Copo,\u{a0} (Azul)!\n")) == "Copo, (Azul)!"
+expect loose_key("TÊNIS  - Azul!") == loose_key("tenis azul")
+expect loose_key("Jarra 1,5L") != loose_key("Jarra 15L")
