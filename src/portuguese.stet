@@ -1,0 +1,69 @@
+// The words that the program knows. Any other word is part of the product and is never dropped, so
+// a word that's missing here is safe, and one that's wrongly listed as sales talk is not.
+import ./phrases { Phrases }
+
+// "Original", "Novo" and "Top" are left out, since each can tell one product from another.
+pub fn sales_talk() -> Phrases {
+  var phrases = Phrases.listed("""
+    promoção, super promoção, mega promoção, promoção relâmpago, promoção do dia, promo, oferta
+    super oferta, mega oferta, oferta relâmpago, oferta do dia, oferta especial, oferta da semana
+    liquidação, queima de estoque, queima total, black friday, desconto, super desconto
+    imperdível, aproveite, aproveite já, confira, compre já, compre agora, garanta já, só hoje
+    por tempo limitado, últimas unidades, últimas peças, estoque limitado, mais vendido
+    mais vendida, campeão de vendas, sucesso de vendas, lançamento, super lançamento, novidade
+    frete grátis, frete gratuito, envio grátis, entrega grátis, envio imediato, envio rápido
+    envio já, envio hoje, envio em 24h, envio 24h, entrega rápida, entrega imediata
+    pronta entrega, à pronta entrega, nota fiscal, nf-e, melhor preço, menor preço, ótimo preço
+    preço baixo, preço imbatível, preço de fábrica, direto da fábrica, barato
+    super barato, mais barato, alta qualidade, de alta qualidade, ótima qualidade
+    de ótima qualidade, excelente qualidade, de excelente qualidade, melhor qualidade
+    qualidade garantida, satisfação garantida, top de linha, o melhor do mercado
+    melhor do mercado, lindo, linda, lindos, lindas, lindíssimo, lindíssima, incrível
+    maravilhoso, maravilhosa, sensacional
+    """)
+  for percent in 1..100 {
+    phrases.add("{percent}% off")
+    phrases.add("{percent}% de desconto")
+  }
+
+  for installments in 2..=24 { phrases.add("{installments}x sem juros") }
+  phrases
+}
+
+// These go with the sales talk that follows them, as in "com Frete Grátis".
+pub const sales_talk_openers = Phrases.listed("com, c/, em, na, +")
+
+// Names that look like something that could be dropped.
+pub const fixed_names = Phrases.listed("""
+  pula pula, pisca pisca, tico tico, reco reco, bora bora, pega pega, mata mata, quebra quebra
+  bate bate, lambe lambe, fru fru, tchau tchau, cri cri, incrível hulk, bobina nota fiscal
+  talão nota fiscal, cartaz oferta, cartaz promoção, placa oferta, placa promoção
+  etiqueta oferta, etiqueta promoção
+  """)
+
+// A joiner holds on to the words on both of its sides, as in "Oferta de Natal".
+pub const joiners = Phrases.listed("de, do, da, dos, das, e, ou, a, ao, x, ×, /, &, por")
+
+// An opener holds on to the word after it, as in "sem Nota Fiscal" and "para Samsung".
+pub const openers = Phrases.listed("""
+  com, c/, sem, s/, para, pra, p/, em, no, na, nos, nas, o, os, as, não, até, +, compatível, tipo
+  estilo, modelo, linha, sabor, aroma, suporta, anti
+  """)
+
+// A suffix holds on to the word before it, as in "13 Pro" and "8GB RAM".
+pub const suffixes =
+  Phrases.listed("pro, max, plus, ultra, lite, ram, rom, ssd, cada, claro, clara, escuro, escura")
+
+// Units of length, weight, volume and storage. A number with one of these is a size.
+pub const size_units = Phrases.listed("""
+  mm, cm, m, mt, mts, km, m2, m², m3, m³, milímetro, milímetros, centímetro, centímetros, metro
+  metros, pol, polegada, polegadas, ", '', ”, mg, g, gr, grs, kg, kgs, grama, gramas, quilo
+  quilos, oz, lb, lbs, ml, l, lt, lts, litro, litros, mililitro, mililitros, mb, gb, tb
+  """)
+
+pub const other_units = Phrases.listed("""
+  v, volt, volts, w, watt, watts, kw, va, ah, mah, amperes, hz, khz, mhz, ghz, rpm, btu, btus, hp
+  cv, psi, bar, mp, dpi, mbps, lm, lúmens, k, %, °, °c, graus, h, hora, horas, min, minutos, dias
+  mês, meses, ano, anos, un, und, unid, unidade, unidades, pç, pçs, peça, peças, par, pares
+  folhas, fios, cápsulas, caps, lugares, portas, bocas
+  """)

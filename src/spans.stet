@@ -1,0 +1,103 @@
+// Finds where each piece of a title begins and ends, and what kind of piece it is.
+import ./phrases { Phrases }
+import ./portuguese { joiners, openers }
+import ./words { Word, has_balanced_brackets }
+
+pub type Kind = product | filler | separator
+
+// The words from `start` up to `end`.
+pub data Span { kind: Kind, start: Size, end: Size }
+
+// The phrases that differ from one seller to another.
+pub data Vocabulary { sales_talk: Phrases = portuguese.sales_talk() }
+
+pub fn is_unit(word: Word) -> Bool {
+  portuguese.size_units.has(word) or portuguese.other_units.has(word)
+}
+
+// The dash in "2 - 4 Anos" is part of the range.
+fn is_between_numbers(words: [Word], at: Size) -> Bool {
+  0 < at < words.size - 1
+    and words[at].is_separator()
+    and words[at - 1].ends_with_digit()
+    and words[at + 1].starts_with_digit()
+    and not words[at + 1].key.bytes.any(byte => byte.is_letter() or byte == '%')
+}
+
+// Returns true if the word at `at` can't be parted from the one before it.
+fn is_tied(words: [Word], at: Size) -> Bool {
+  if at == 0 or at >= words.size { return false }
+  before = words[at - 1]
+  word = words[at]
+  if before.ends_with_digit() and is_unit(word) { return true }
+  if before.ends_with_digit() and word.has_digit() and word.key.contains("/") { return true }
+  if is_between_numbers(words, at) or is_between_numbers(words, at - 1) { return true }
+  if before.is_separator() or word.is_separator() { return false }
+  joiners.has(before) or openers.has(before) or joiners.has(word) or portuguese.suffixes.has(word)
+}
+
+// Returns true if the word at `at` belongs with the product word before it. This keeps the second
+// "Suporte" in "Suporte TV Suporte para Monitor" from being taken for a repetition.
+fn continues_product(words: [Word], at: Size) -> Bool {
+  is_tied(words, at)
+    or openers.has(words[at])
+    or words[at].has_digit()
+    or words[at - 1].key.bytes.all(byte => byte.is_digit())
+}
+
+// Reads sales talk such as "com Nota Fiscal e Frete Grátis", and returns where it ends.
+fn filler_end(words: [Word], start: Size, sales_talk: Phrases) -> Size? {
+  first = portuguese.sales_talk_openers.end_of(words, start) else start
+  var end = try sales_talk.end_of(words, first)
+  while words.get(end)?.key == "e" and sales_talk.end_of(words, end + 1) is some(next_end) {
+    end = next_end
+  }
+
+  end
+}
+
+// Returns the longest piece that can be read at `start`. The earlier reading wins a tie.
+fn longest_span(words: [Word], start: Size, vocabulary: Vocabulary) -> Span {
+  if words[start].is_separator() {
+    count = words[start..].find_where(word => not word.is_separator()) else (words.size - start)
+    return Span { kind: :separator, start, end: start + count }
+  }
+
+  readings: [(Kind, Size?)] = [
+    (:product, portuguese.fixed_names.end_of(words, start)),
+    (:filler, filler_end(words, start, vocabulary.sales_talk)),
+  ]
+  var longest = Span { kind: :product, start, end: start }
+  for (kind, found) in readings {
+    if found is some(end) and end > longest.end { longest = Span { kind, start, end } }
+  }
+
+  if longest.end == start { longest.end = start + 1 }
+  longest
+}
+
+fn stands_alone(words: [Word], span: Span) -> Bool {
+  not is_tied(words, span.start)
+    and not is_tied(words, span.end)
+    and has_balanced_brackets(words[span.start..span.end])
+}
+
+// Whatever can't be lifted out of the title cleanly counts as part of the product.
+pub fn find_spans(words: [Word], vocabulary: Vocabulary) -> List<Span> {
+  var spans = List<Span>(), at: Size = 0
+  while at < words.size {
+    var span = longest_span(words, at, vocabulary)
+    if not stands_alone(words, span) { span.kind = :product }
+
+    follows_product = spans.last()?.kind == Kind.product
+    if span.kind is :product and follows_product and continues_product(words, at) {
+      spans[spans.size - 1].end = span.end
+    } else {
+      spans.push(span)
+    }
+
+    at = span.end
+  }
+
+  spans
+}
