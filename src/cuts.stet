@@ -1,0 +1,74 @@
+// Decides how much of a title has to go, and writes what's left.
+import ./pieces { Piece }
+
+// The order in which pieces are given up, with the least useful first.
+type Stage = repetition | sales_talk | punctuation | last
+
+fn stage(piece: Piece) -> Stage {
+  if piece.is_repeat { return :repetition }
+  match piece.kind {
+    :filler => :sales_talk
+    :separator => :punctuation
+    :product => :last
+  }
+}
+
+// A title's pieces, with each one's place in the order in which they're given up.
+pub type Draft { pub readonly pieces: List<Piece>, ranks: List<Size> }
+  where ranks.size == pieces.size
+
+// Within a stage, the end of the title goes first, since sellers put what matters at the front.
+pub fn Draft.new(take pieces: List<Piece>) -> Draft {
+  order = List.filled_by(pieces.size, at => at).sorted_by(at => (Int(stage(pieces[at])), -at))
+  var ranks = List<Size>.filled(pieces.size, 0)
+  for rank, at in order { ranks[at] = rank }
+  Draft { pieces, ranks }
+}
+
+// One way to shorten a title.
+pub data Cut {
+  depth: Size = 0,       // how many pieces are given up
+  spared: Size? = none,  // a piece that stays as it is, whatever its rank
+}
+
+fn Draft.is_given_up(self, at: Size, cut: Cut) -> Bool {
+  @ranks[at] < cut.depth and cut.spared != at
+}
+
+fn Draft.is_dropped(self, at: Size, cut: Cut) -> Bool {
+  @pieces[at].is_padding() and @is_given_up(at, cut)
+}
+
+// A separator goes with either of its neighbors, so that none is left dangling.
+fn Draft.is_left_out(self, at: Size, cut: Cut) -> Bool {
+  if @is_dropped(at, cut) { return true }
+  if @pieces[at].kind is not :separator { return false }
+  (at > 0 and @is_dropped(at - 1, cut)) or (at + 1 < @pieces.size and @is_dropped(at + 1, cut))
+}
+
+pub fn Draft.write(self, cut: Cut) -> Text {
+  var title = ""
+  for at, piece in @pieces {
+    if @is_left_out(at, cut) { continue }
+    if not title.is_empty() and not piece.is_attached { title.add(" ") }
+    title.add(piece.text)
+  }
+
+  title
+}
+
+pub type Limit = Int where it >= 1
+
+pub fn fits(title: Str, limit: Limit) -> Bool { title.char_count() <= limit }
+
+// Returns `start`, made just deep enough to fit, or as deep as it can be if it never does.
+pub fn Draft.deepen(self, start: Cut, limit: Limit) -> Cut {
+  // A deeper cut is never longer, so this is a binary search.
+  var low = start.depth, high = @pieces.size
+  while low < high {
+    depth = low + (high - low) / 2
+    if fits(@write(Cut { ..start, depth }), limit) { high = depth } else { low = depth + 1 }
+  }
+
+  Cut { ..start, depth: low }
+}

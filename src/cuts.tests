@@ -1,0 +1,23 @@
+import ./pieces { split_title }
+import ./spans { Vocabulary }
+
+fn cut_to(title: Str, limit: Limit) -> Text {
+  draft = Draft(split_title(title, Vocabulary {}))
+  draft.write(draft.deepen(Cut {}, limit))
+}
+
+test "repetition goes first, then sales talk, then punctuation, and only as much as needed" {
+  title = "Oferta Caneca  - Térmica Caneca Promoção"
+  expect cut_to(title, 39) == "Oferta Caneca - Térmica Caneca Promoção"
+  expect cut_to(title, 38) == "Oferta Caneca - Térmica Promoção"
+  expect cut_to(title, 31) == "Oferta Caneca - Térmica"
+  expect cut_to(title, 22) == "Caneca - Térmica"
+  expect cut_to(title, 15) == "Caneca Térmica"
+  expect cut_to(title, 1) == "Caneca Térmica"
+}
+
+test "no separator is left dangling" {
+  expect cut_to("Oferta!!! Caneca, Lisa - 🔥 Promoção", 20) == "Caneca, Lisa"
+}
+
+test "the limit counts characters, and not bytes" { expect fits("Ação", 4) and not fits("Ação", 3) }

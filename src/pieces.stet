@@ -1,0 +1,74 @@
+// Turns a title into pieces, each of which is kept or dropped as a whole.
+import text_search
+import ./spans { Kind, Span, Vocabulary, find_spans, is_unit }
+import ./words { Word, has_balanced_brackets, join_words, key_of, split_words }
+
+pub data Piece {
+  kind: Kind,
+  text: Text,
+  key: Text,                  // what's compared to tell whether two pieces say the same thing
+  is_repeat: Bool = false,    // whether an earlier piece has said it already
+  is_attached: Bool = false,  // whether it follows the piece before with no space
+}
+
+// Returns true if the piece tells a buyer nothing that the rest of the title doesn't.
+pub fn Piece.is_padding(self) -> Bool { @is_repeat or @kind is :filler | :separator }
+
+fn Piece.new(words: [Word], span: Span) -> Piece {
+  own = words[span.start..span.end]
+  Piece {
+    kind: span.kind,
+    text: join_words(own),
+    key: key_of(own),
+    is_attached: own[0].is_attached,
+  }
+}
+
+// A number or a single letter may mean something else each time that it appears.
+fn can_be_repeat(own: [Word]) -> Bool {
+  own[0].core.char_count() > 1
+    and not own[0].has_digit()
+    and not is_unit(own[0])
+    and has_balanced_brackets(own)
+}
+
+fn mark_repeats(edit pieces: List<Piece>, words: [Word], spans: [Span]) {
+  var said = Set<Text>(), said_without_accents = Set<Text>()
+  for at, span in spans {
+    if span.kind is not :product { continue }
+    key = copy pieces[at].key
+
+    // "Tenis" repeats "Tênis", but "Vovó" doesn't repeat "Vovô".
+    was_said = said.has(key) or said.has(text_search.fold(key)) or said_without_accents.has(key)
+    pieces[at].is_repeat = was_said and can_be_repeat(words[span.start..span.end])
+    for spelling in [key[..], words[span.start].key[..]] {
+      said.add(spelling)
+      said_without_accents.add(text_search.fold(spelling))
+    }
+  }
+}
+
+// Dropping "Oferta" from "Camiseta Fio 30 Oferta G" would make it say 30 grams. So a piece that
+// keeps a number away from someone else's unit becomes part of the product.
+fn keep_numbers_from_other_units(edit pieces: List<Piece>, words: [Word], spans: [Span]) {
+  var unit_may_come_next = false
+  for at, span in reverse spans {
+    edit piece = pieces[at]
+    if unit_may_come_next and span.start > 0 and words[span.start - 1].ends_with_digit() {
+      piece.kind = :product
+      piece.is_repeat = false
+    }
+
+    always_stays = piece.kind is :product and not piece.is_repeat
+    unit_may_come_next = is_unit(words[span.start]) or (unit_may_come_next and not always_stays)
+  }
+}
+
+pub fn split_title(title: Str, vocabulary: Vocabulary) -> List<Piece> {
+  words = split_words(title)
+  spans = find_spans(words, vocabulary)
+  var pieces = spans.map(span => Piece(words, span))
+  mark_repeats(edit pieces, words, spans)
+  keep_numbers_from_other_units(edit pieces, words, spans)
+  pieces
+}

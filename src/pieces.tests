@@ -1,0 +1,29 @@
+fn padding(title: Str) -> List<Text> {
+  split_title(title, Vocabulary {}).filter(piece => piece.is_padding()).map(piece => piece.text)
+}
+
+test "a word that has been said already is a repetition" {
+  expect padding("Tênis Corrida TÊNIS Academia Tenis") == ["TÊNIS", "Tenis"]
+  expect padding("Tenis Corrida Tênis") == ["Tênis"]
+  expect padding("Fone de Ouvido Gamer Fone") == ["Fone"]
+}
+
+test "a word that means something new the second time isn't" {
+  expect padding(
+    each(
+      "Caneca Vovô Vovó",
+      "Serra Tico Tico",
+      "Bolo Sem Glúten Sem Lactose",
+      "Capa iPhone 13 Pro iPhone 14 Pro",
+      "Suporte TV Suporte para Monitor",
+      "Fonte Entrada 220V Saída 220V",
+      "Kit Blusa P Calça P",
+      "Copo (Copo Grande)",
+    )
+  ).is_empty()
+}
+
+test "padding stays if it keeps a number away from a unit" {
+  expect padding("Camiseta Fio 30 Oferta Promoção G") == ["Promoção"]
+  expect padding("Camiseta Fio 30 Oferta Lisa G") == ["Oferta"]
+}
