@@ -72,3 +72,15 @@ pub fn Draft.deepen(self, start: Cut, limit: Limit) -> Cut {
 
   Cut { ..start, depth: low }
 }
+
+// Lists the pieces that `cut` gives up, as candidates for keeping two titles apart. Sales talk
+// comes first, because it at least says something.
+pub fn Draft.pieces_to_spare(self, cut: Cut) -> List<Size> {
+  var seen = Set<Text>(), candidates = List<Size>()
+  for at, piece in @pieces {
+    if piece.kind is :separator or not @is_given_up(at, cut) { continue }
+    if seen.add(piece.key) { candidates.push(at) }
+  }
+
+  candidates.sorted_by(at => @pieces[at].kind is not :filler)
+}
