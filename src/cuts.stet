@@ -2,24 +2,30 @@
 import ./pieces { Piece }
 
 // The order in which pieces are given up, with the least useful first.
-type Stage = repetition | sales_talk | punctuation | last
+type Stage = repetition | sales_talk | punctuation | abbreviation
 
 fn stage(piece: Piece) -> Stage {
   if piece.is_repeat { return :repetition }
   match piece.kind {
     :filler => :sales_talk
     :separator => :punctuation
-    :product => :last
+    :product => :abbreviation
   }
+}
+
+// The abbreviations that save the most come first, so that few words change. Otherwise the end of
+// the title goes first, since sellers put what matters at the front.
+fn usefulness(piece: Piece, at: Int) -> (Int, Int, Int) {
+  saving = if piece.is_padding() { 0 } else { piece.text.char_count() - piece.short.char_count() }
+  (Int(stage(piece)), -saving, -at)
 }
 
 // A title's pieces, with each one's place in the order in which they're given up.
 pub type Draft { pub readonly pieces: List<Piece>, ranks: List<Size> }
   where ranks.size == pieces.size
 
-// Within a stage, the end of the title goes first, since sellers put what matters at the front.
 pub fn Draft.new(take pieces: List<Piece>) -> Draft {
-  order = List.filled_by(pieces.size, at => at).sorted_by(at => (Int(stage(pieces[at])), -at))
+  order = List.filled_by(pieces.size, at => at).sorted_by(at => usefulness(pieces[at], at))
   var ranks = List<Size>.filled(pieces.size, 0)
   for rank, at in order { ranks[at] = rank }
   Draft { pieces, ranks }
@@ -27,7 +33,7 @@ pub fn Draft.new(take pieces: List<Piece>) -> Draft {
 
 // One way to shorten a title.
 pub data Cut {
-  depth: Size = 0,       // how many pieces are given up
+  depth: Size = 0,  // how many pieces are given up, which drops padding and abbreviates the rest
   spared: Size? = none,  // a piece that stays as it is, whatever its rank
 }
 
@@ -51,7 +57,7 @@ pub fn Draft.write(self, cut: Cut) -> Text {
   for at, piece in @pieces {
     if @is_left_out(at, cut) { continue }
     if not title.is_empty() and not piece.is_attached { title.add(" ") }
-    title.add(piece.text)
+    title.add(if @is_given_up(at, cut) { piece.short } else { piece.text })
   }
 
   title

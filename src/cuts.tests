@@ -1,8 +1,10 @@
+import ./abbreviations { Abbreviations }
 import ./pieces { split_title }
 import ./spans { Vocabulary }
 
 fn cut_to(title: Str, limit: Limit) -> Text {
-  draft = Draft(split_title(title, Vocabulary {}))
+  abbreviations = Abbreviations.read("termo,abreviacao\naço inoxidável,Inox\nlitros,L\ngrande,G")
+  draft = Draft(split_title(title, Vocabulary { abbreviations }))
   draft.write(draft.deepen(Cut {}, limit))
 }
 
@@ -21,3 +23,15 @@ test "no separator is left dangling" {
 }
 
 test "the limit counts characters, and not bytes" { expect fits("Ação", 4) and not fits("Ação", 3) }
+
+test "abbreviations come after the padding, and the largest saving comes first" {
+  title = "Oferta Panela Aço Inoxidável Grande"
+  expect cut_to(title, 28) == "Panela Aço Inoxidável Grande"
+  expect cut_to(title, 27) == "Panela Inox Grande"
+  expect cut_to(title, 17) == "Panela Inox G"
+  expect cut_to("Panela Aço Inoxidável 2 Litros", 19) == "Panela Inox 2 L"
+}
+
+test "an abbreviation never becomes a number's unit" {
+  expect cut_to("Pote Modelo 2 Oferta Grande", 1) == "Pote Modelo 2 Oferta G"
+}

@@ -1,23 +1,26 @@
-// trim-titles CATALOG [--limit N] [--out FILE]
+// trim-titles CATALOG [--abbreviations FILE] [--limit N] [--out FILE]
 //
 // Writes the catalog with its overlong titles shortened, and reports on them to standard error.
 import cli
 import io
 import system
+import ./abbreviations { Abbreviations }
 import ./catalog { Catalog }
 import ./cuts { Limit }
 import ./report { report }
 import ./sheet { Problem }
+import ./spans { Vocabulary }
 import ./trim { Rules, trim_titles }
 
 // Shortens the overlong titles in a catalog. Exits with 1 if any had to be left whole.
 data Options {
   catalog: cli.File,
-  limit: Limit = 60,  // the most characters that a title may have
-  out: cli.File?,     // save the new catalog here instead of printing it
+  abbreviations: cli.File?,  // a CSV file of approved abbreviations
+  limit: Limit = 60,         // the most characters that a title may have
+  out: cli.File?,            // save the new catalog here instead of printing it
 }
 
-Options is cli.Cli { catalog as "CATALOG" }
+Options is cli.Cli { catalog as "CATALOG", abbreviations as "-a --abbreviations" }
 
 type Failure = bad_input(Text) | write_failed(Text)
 
@@ -37,11 +40,20 @@ fn load<T: Owned>(file: cli.File, out: cli.File?, parse: fn([u8]) -> T fails Pro
   }
 }
 
+fn load_rules(options: Options) -> Rules {
+  var vocabulary = Vocabulary {}
+  if options.abbreviations is some(file) {
+    vocabulary.abbreviations = load(file, options.out, bytes => Abbreviations.read(bytes))
+  }
+
+  Rules { limit: options.limit, vocabulary }
+}
+
 // Returns true if every title now fits.
 fn run(options: Options) -> Bool {
   catalog = load(options.catalog, options.out, bytes => Catalog.read(bytes))
   listings = catalog.listings()
-  outcomes = trim_titles(listings, Rules { limit: options.limit })
+  outcomes = trim_titles(listings, load_rules(options))
 
   edited = catalog.with_edits(outcomes)
   io.save_or_print(options.out?.path(), add => add(edited)) catch e {

@@ -73,3 +73,13 @@ test "bad input is refused" with scenarios {
     expect run_command("mugs --limit 0").exit_code == 2
   })
 }
+
+test "uses the approved abbreviations" with scenarios {
+  with_tool(() => {
+    write_file("short", "termo;abreviação\ntérmica;Térm.\n")
+    expect run_command("mugs -a short --limit 13").stdout
+      == trimmed_mugs.replace("Térmica", "Térm.")
+    expect run_command("mugs -a mugs")
+      == refusal("mugs: no column is named termo or palavra or term or word")
+  })
+}

@@ -1,11 +1,13 @@
 // Turns a title into pieces, each of which is kept or dropped as a whole.
 import text_search
-import ./spans { Kind, Span, Vocabulary, find_spans, is_unit }
+import ./portuguese { is_unit }
+import ./spans { Kind, Span, Vocabulary, find_spans }
 import ./words { Word, has_balanced_brackets, join_words, key_of, split_words }
 
 pub data Piece {
   kind: Kind,
   text: Text,
+  short: Text,                // the text with its approved abbreviations
   key: Text,                  // what's compared to tell whether two pieces say the same thing
   is_repeat: Bool = false,    // whether an earlier piece has said it already
   is_attached: Bool = false,  // whether it follows the piece before with no space
@@ -14,11 +16,12 @@ pub data Piece {
 // Returns true if the piece tells a buyer nothing that the rest of the title doesn't.
 pub fn Piece.is_padding(self) -> Bool { @is_repeat or @kind is :filler | :separator }
 
-fn Piece.new(words: [Word], span: Span) -> Piece {
+fn Piece.new(words: [Word], span: Span, vocabulary: Vocabulary) -> Piece {
   own = words[span.start..span.end]
   Piece {
     kind: span.kind,
     text: join_words(own),
+    short: vocabulary.abbreviations.apply(words[..span.end], span.start),
     key: key_of(own),
     is_attached: own[0].is_attached,
   }
@@ -48,6 +51,10 @@ fn mark_repeats(edit pieces: List<Piece>, words: [Word], spans: [Span]) {
   }
 }
 
+fn Piece.may_start_with_unit(self) -> Bool {
+  [@text[..], @short[..]].any(text => split_words(text).first() is some(first) and is_unit(first))
+}
+
 // Dropping "Oferta" from "Camiseta Fio 30 Oferta G" would make it say 30 grams. So a piece that
 // keeps a number away from someone else's unit becomes part of the product.
 fn keep_numbers_from_other_units(edit pieces: List<Piece>, words: [Word], spans: [Span]) {
@@ -60,14 +67,14 @@ fn keep_numbers_from_other_units(edit pieces: List<Piece>, words: [Word], spans:
     }
 
     always_stays = piece.kind is :product and not piece.is_repeat
-    unit_may_come_next = is_unit(words[span.start]) or (unit_may_come_next and not always_stays)
+    unit_may_come_next = piece.may_start_with_unit() or (unit_may_come_next and not always_stays)
   }
 }
 
 pub fn split_title(title: Str, vocabulary: Vocabulary) -> List<Piece> {
   words = split_words(title)
   spans = find_spans(words, vocabulary)
-  var pieces = spans.map(span => Piece(words, span))
+  var pieces = spans.map(span => Piece(words, span, vocabulary))
   mark_repeats(edit pieces, words, spans)
   keep_numbers_from_other_units(edit pieces, words, spans)
   pieces

@@ -1,6 +1,7 @@
 // The words that the program knows. Any other word is part of the product and is never dropped, so
 // a word that's missing here is safe, and one that's wrongly listed as sales talk is not.
 import ./phrases { Phrases }
+import ./words { Word }
 
 // "Original", "Novo" and "Top" are left out, since each can tell one product from another.
 pub fn sales_talk() -> Phrases {
@@ -67,3 +68,5 @@ pub const other_units = Phrases.listed("""
   mês, meses, ano, anos, un, und, unid, unidade, unidades, pç, pçs, peça, peças, par, pares
   folhas, fios, cápsulas, caps, lugares, portas, bocas
   """)
+
+pub fn is_unit(word: Word) -> Bool { size_units.has(word) or other_units.has(word) }

@@ -13,6 +13,8 @@ pub data Row {
 // A row may leave off its last cells, which are then empty.
 pub fn Row.cell(self, column: Size) -> Str { @cells.get(column) else "" }
 
+pub fn Row.is_blank(self) -> Bool { @cells.all(cell => cell.is_blank()) }
+
 pub fn Row.problem(self, message: Str) -> Problem {
   Problem { message: "row {@number}: {message}" }
 }

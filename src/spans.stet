@@ -1,6 +1,7 @@
 // Finds where each piece of a title begins and ends, and what kind of piece it is.
+import ./abbreviations { Abbreviations }
 import ./phrases { Phrases }
-import ./portuguese { joiners, openers }
+import ./portuguese { is_unit, joiners, openers }
 import ./words { Word, has_balanced_brackets }
 
 pub type Kind = product | filler | separator
@@ -9,10 +10,9 @@ pub type Kind = product | filler | separator
 pub data Span { kind: Kind, start: Size, end: Size }
 
 // The phrases that differ from one seller to another.
-pub data Vocabulary { sales_talk: Phrases = portuguese.sales_talk() }
-
-pub fn is_unit(word: Word) -> Bool {
-  portuguese.size_units.has(word) or portuguese.other_units.has(word)
+pub data Vocabulary {
+  sales_talk: Phrases = portuguese.sales_talk(),
+  abbreviations: Abbreviations = Abbreviations.empty(),
 }
 
 // The dash in "2 - 4 Anos" is part of the range.
@@ -72,8 +72,11 @@ fn longest_span(words: [Word], start: Size, vocabulary: Vocabulary) -> Span {
     if found is some(end) and end > longest.end { longest = Span { kind, start, end } }
   }
 
-  if longest.end == start { longest.end = start + 1 }
-  longest
+  if longest.end > start { return longest }
+
+  // A term of several words has to be in one piece to be abbreviated.
+  end = vocabulary.abbreviations.terms.end_of(words, start) else (start + 1)
+  Span { kind: :product, start, end }
 }
 
 fn stands_alone(words: [Word], span: Span) -> Bool {

@@ -1,3 +1,5 @@
+import ./abbreviations { Abbreviations }
+
 fn described(outcome: Outcome) -> Text {
   match outcome {
     :fits => "fits"
@@ -9,7 +11,9 @@ fn described(outcome: Outcome) -> Text {
 }
 
 fn trimmed(titles: [Str], limit: Limit) -> List<Text> {
-  trim_titles(titles.map(title => Listing { title }), Rules { limit }).map(described)
+  abbreviations = Abbreviations.read("termo,abreviacao\ncontrole,Cont.\ncontínuo,Cont.\nmotor,Mot.")
+  rules = Rules { limit, vocabulary: Vocabulary { abbreviations } }
+  trim_titles(titles.map(title => Listing { title }), rules).map(described)
 }
 
 test "only a title that's over the limit is edited" {
@@ -34,4 +38,10 @@ test "some sales talk stays if that keeps two titles apart" {
 
 test "titles that were the same may stay the same" {
   expect trimmed(["Copo Imperdível", "Copo Imperdível"], 11) == ["Copo", "Copo"]
+}
+
+test "two words with one abbreviation don't make two titles the same" {
+  expect trimmed(["Motor Controle", "Motor Contínuo"], 13) == ["Motor Cont.", "Mot. Contínuo"]
+  expect trimmed(["Motor Controle", "Motor Contínuo"], 11)
+    == ["Motor Cont.", "not distinct: Motor Cont."]
 }

@@ -76,3 +76,7 @@ pub fn has_balanced_brackets(words: [Word]) -> Bool {
   text = join_words(words)
   text.count("(") == text.count(")") and text.count("[") == text.count("]")
 }
+
+pub fn has_brackets(words: [Word]) -> Bool {
+  join_words(words).find_in(ascii_set("()[]")) is not none
+}
