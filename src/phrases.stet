@@ -51,4 +51,5 @@ pub fn Phrases.find(self, words: [Word], start: Size) -> Found? {
 
 pub fn Phrases.end_of(self, words: [Word], start: Size) -> Size? { @find(words, start)?.end }
 
-pub fn Phrases.has(self, word: Word) -> Bool { @meanings.has("{word.key} ") }
+pub fn Phrases.has_key(self, key: Str) -> Bool { @meanings.has("{key} ") }
+pub fn Phrases.has(self, word: Word) -> Bool { @has_key(word.key) }

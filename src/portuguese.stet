@@ -70,3 +70,43 @@ pub const other_units = Phrases.listed("""
   """)
 
 pub fn is_unit(word: Word) -> Bool { size_units.has(word) or other_units.has(word) }
+
+pub const brand_labels = Phrases.listed("marca, da marca")
+pub const size_labels = Phrases.listed("tamanho, tam, no tamanho, nº, n°, número, numeração")
+pub const color_labels = Phrases.listed("cor, na cor, de cor")
+
+pub const letter_sizes = Phrases.listed("gg, xg, xgg, exg")
+
+// These are only sizes after a label, or if the row's own field says so.
+pub const doubtful_letter_sizes = Phrases.listed("""
+  pp, p, m, g, eg, g1, g2, g3, rn, xs, s, l, xl, xxl, único, pequeno, médio, grande
+  """)
+
+// Each of these takes the endings -o, -a, -os and -as.
+const color_stems = ["pret", "branc", "vermelh", "amarel", "rox", "dourad", "pratead"]
+
+// Returns "preto" for "pretas". Any word that isn't such a color is returned as it is.
+pub fn masculine_color(key: Str) -> Text {
+  for stem in color_stems {
+    if key.strip_prefix(stem) is "o" | "a" | "os" | "as" { return "{stem}o" }
+  }
+
+  key
+}
+
+pub const colors = Phrases.listed("""
+  {color_stems.map(stem => "{stem}o, {stem}a, {stem}os, {stem}as").join(", ")}
+  azul, azuis, azul-marinho, verde, verdes, rosa, cinza, marrom, bege, lilás, pink, bordô, turquesa
+  """)
+
+// These are also foods and materials, so they need a label or another color beside them.
+pub const doubtful_colors = Phrases.listed("""
+  laranja, vinho, prata, ouro, cobre, bronze, creme, café, chocolate, caramelo, mostarda, salmão
+  coral, violeta, grafite, chumbo, nude, marsala, gelo, areia
+  """)
+
+pub const shades = Phrases.listed("""
+  claro, clara, escuro, escura, fosco, fosca, metálico, metálica, neon, pastel, marinho, royal, bebê
+  celeste, turquesa, petróleo, tiffany, musgo, militar, oliva, água, limão, menta, bandeira, pink
+  choque, chumbo, grafite, mescla, espacial
+  """)

@@ -1,0 +1,129 @@
+// Recognizes a brand, a size or a color in a title.
+import ./phrases { Phrases }
+import ./portuguese { colors, doubtful_colors, size_units }
+import ./words { Word, loose_key }
+
+// Each fact has an attribute column, with its name in Portuguese or English.
+pub table Fact | portuguese_name: Str {
+  brand        | "marca"
+  size         | "tamanho"
+  color        | "cor"
+}
+
+pub fn Fact.names(self) -> [Str; 2] { [@portuguese_name, @name] }
+
+// A row's attribute fields. One that's empty, or has no column, is "".
+pub data Fields { brand: Text = "", size: Text = "", color: Text = "" }
+
+pub fn Fields.get(self, fact: Fact) -> Str {
+  match fact {
+    :brand => @brand
+    :size => @size
+    :color => @color
+  }
+}
+
+// Where a fact's value lies. In "Cor Azul", it starts after the label.
+pub data Value { start: Size, end: Size }
+
+// Returns what's compared to tell whether two values are the same, as "Preta" and "preto" are.
+pub fn value_key(fact: Fact, value: Str) -> Text {
+  key = loose_key(value)
+  match fact {
+    :brand => key
+    :size => key.replace(" ", "")
+    :color => key.split(' ').map(word => portuguese.masculine_color(word)).join(" ")
+  }
+}
+
+fn further(a: Size?, b: Size?) -> Size? {
+  if a is some(x) and b is some(y) { max(x, y) } else { a else b }
+}
+
+fn field_end(words: [Word], start: Size, field: Str) -> Size? {
+  var phrases = Phrases.empty()
+  phrases.add(field)
+  phrases.end_of(words, start)
+}
+
+// A row that has a brand of its own is believed, since any other in its title is probably what the
+// product is made for.
+pub fn read_brand(words: [Word], start: Size, field: Str, known_brands: Phrases) -> Value? {
+  first = portuguese.brand_labels.end_of(words, start) else start
+  end = if field.is_blank() {
+    known_brands.end_of(words, first)
+  } else {
+    field_end(words, first, field)
+  }
+
+  Value { start: first, end: try end }
+}
+
+// Reads "Azul", "Azul Marinho" or "Azul/Branco".
+fn color_end(words: [Word], start: Size, is_labeled: Bool) -> Size? {
+  word = try words.get(start)
+  if not word.key.split('/').all(part => colors.has_key(part) or doubtful_colors.has_key(part)) {
+    return none
+  }
+
+  if doubtful_colors.has(word) and not is_labeled { return none }
+  var end: Size = start + 1
+  while portuguese.shades.end_of(words, end) is some(next) { end = next }
+  end
+}
+
+pub fn read_color(words: [Word], start: Size, field: Str) -> Value? {
+  first = portuguese.color_labels.end_of(words, start) else start
+  var end = try further(color_end(words, first, first > start), field_end(words, first, field))
+  while words.get(end)?.key is "e" | "/" | "com" and color_end(words, end + 1, true) is some(next) {
+    end = next
+  }
+
+  Value { start: first, end }
+}
+
+// The x is for sizes such as 30x40, and the slash for 1/2 and 37/38.
+const number_bytes = ascii_set("0123456789,./x")
+
+fn is_number(word: Word) -> Bool {
+  word.starts_with_digit() and word.key.bytes.all(byte => number_bytes.has(byte))
+}
+
+// Reads "500ml", "1,5 Litros" or "30 cm x 40 cm".
+fn measure_end(words: [Word], start: Size) -> Size? {
+  var at = start, end: Size? = none
+  while words.get(at) is some(word) and word.starts_with_digit() {
+    at += 1
+    if not is_number(word) {
+      unit = word.key.bytes[word.key.bytes.skip(0, number_bytes)..].utf8_lossy()
+      if not size_units.has_key(unit) { break }
+      end = at
+    } else if size_units.end_of(words, at) is some(next) {
+      at = next
+      end = at
+    }
+
+    if words.get(at)?.key is not "x" | "×" { break }
+    at += 1
+  }
+
+  end
+}
+
+// Without a label, 42 could be a model or a count, and G could be a phone's name.
+fn clothing_size_end(words: [Word], start: Size, is_labeled: Bool, field: Str) -> Size? {
+  word = try words.get(start)
+  is_size = if portuguese.doubtful_letter_sizes.has(word) {
+    is_labeled or loose_key(field) == loose_key(word.core)
+  } else {
+    portuguese.letter_sizes.has(word) or (is_labeled and is_number(word))
+  }
+
+  if is_size { start + 1 } else { none }
+}
+
+pub fn read_size(words: [Word], start: Size, field: Str) -> Value? {
+  first = portuguese.size_labels.end_of(words, start) else start
+  end = measure_end(words, first) else clothing_size_end(words, first, first > start, field)
+  Value { start: first, end: try end }
+}
