@@ -9,7 +9,7 @@ fn stage(piece: Piece) -> Stage {
   match piece.kind {
     :filler => :sales_talk
     :separator => :punctuation
-    :product => :abbreviation
+    :product | :fact(_) => :abbreviation
   }
 }
 

@@ -1,10 +1,11 @@
 import ./abbreviations { Abbreviations }
+import ./facts { Fields }
 import ./pieces { split_title }
 import ./spans { Vocabulary }
 
 fn cut_to(title: Str, limit: Limit) -> Text {
   abbreviations = Abbreviations.read("termo,abreviacao\naço inoxidável,Inox\nlitros,L\ngrande,G")
-  draft = Draft(split_title(title, Vocabulary { abbreviations }))
+  draft = Draft(split_title(title, Fields { brand: "Rio Grande" }, Vocabulary { abbreviations }))
   draft.write(draft.deepen(Cut {}, limit))
 }
 
@@ -34,4 +35,8 @@ test "abbreviations come after the padding, and the largest saving comes first" 
 
 test "an abbreviation never becomes a number's unit" {
   expect cut_to("Pote Modelo 2 Oferta Grande", 1) == "Pote Modelo 2 Oferta G"
+}
+
+test "a brand is never abbreviated" {
+  expect cut_to("Pote Rio Grande Grande", 1) == "Pote Rio Grande G"
 }

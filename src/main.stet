@@ -40,8 +40,8 @@ fn load<T: Owned>(file: cli.File, out: cli.File?, parse: fn([u8]) -> T fails Pro
   }
 }
 
-fn load_rules(options: Options) -> Rules {
-  var vocabulary = Vocabulary {}
+fn load_rules(options: Options, catalog: Catalog) -> Rules {
+  var vocabulary = Vocabulary { brands: catalog.brands() }
   if options.abbreviations is some(file) {
     vocabulary.abbreviations = load(file, options.out, bytes => Abbreviations.read(bytes))
   }
@@ -53,7 +53,7 @@ fn load_rules(options: Options) -> Rules {
 fn run(options: Options) -> Bool {
   catalog = load(options.catalog, options.out, bytes => Catalog.read(bytes))
   listings = catalog.listings()
-  outcomes = trim_titles(listings, load_rules(options))
+  outcomes = trim_titles(listings, load_rules(options, catalog))
 
   edited = catalog.with_edits(outcomes)
   io.save_or_print(options.out?.path(), add => add(edited)) catch e {

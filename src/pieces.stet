@@ -1,5 +1,6 @@
 // Turns a title into pieces, each of which is kept or dropped as a whole.
 import text_search
+import ./facts { Fields, value_key }
 import ./portuguese { is_unit }
 import ./spans { Kind, Span, Vocabulary, find_spans }
 import ./words { Word, has_balanced_brackets, join_words, key_of, split_words }
@@ -8,6 +9,7 @@ pub data Piece {
   kind: Kind,
   text: Text,
   short: Text,                // the text with its approved abbreviations
+  value: Text = "",           // for a fact, what its attribute field would hold
   key: Text,                  // what's compared to tell whether two pieces say the same thing
   is_repeat: Bool = false,    // whether an earlier piece has said it already
   is_attached: Bool = false,  // whether it follows the piece before with no space
@@ -18,13 +20,21 @@ pub fn Piece.is_padding(self) -> Bool { @is_repeat or @kind is :filler | :separa
 
 fn Piece.new(words: [Word], span: Span, vocabulary: Vocabulary) -> Piece {
   own = words[span.start..span.end]
-  Piece {
+  var piece = Piece {
     kind: span.kind,
     text: join_words(own),
     short: vocabulary.abbreviations.apply(words[..span.end], span.start),
     key: key_of(own),
     is_attached: own[0].is_attached,
   }
+
+  if span.kind is :fact(fact) {
+    piece.value = own[span.label_size..].map(word => word.core).join(" ")
+    piece.key = value_key(fact, piece.value)
+    if fact is :brand { piece.short = piece.text }  // The words in a name aren't ordinary words.
+  }
+
+  piece
 }
 
 // A number or a single letter may mean something else each time that it appears.
@@ -35,7 +45,7 @@ fn can_be_repeat(own: [Word]) -> Bool {
     and has_balanced_brackets(own)
 }
 
-fn mark_repeats(edit pieces: List<Piece>, words: [Word], spans: [Span]) {
+fn mark_repeated_words(edit pieces: List<Piece>, words: [Word], spans: [Span]) {
   var said = Set<Text>(), said_without_accents = Set<Text>()
   for at, span in spans {
     if span.kind is not :product { continue }
@@ -47,6 +57,20 @@ fn mark_repeats(edit pieces: List<Piece>, words: [Word], spans: [Span]) {
     for spelling in [key[..], words[span.start].key[..]] {
       said.add(spelling)
       said_without_accents.add(text_search.fold(spelling))
+    }
+  }
+}
+
+// In "Shampoo 300ml Condicionador 300ml", the second size is the conditioner's. So a size or a
+// color only repeats one that has no new product word after it.
+fn mark_repeated_facts(edit pieces: List<Piece>) {
+  var brands = Set<Text>(), recent = Set<(Kind, Text)>()
+  for edit piece in pieces {
+    match piece.kind {
+      :fact(:brand) => piece.is_repeat = not brands.add(piece.key)
+      :fact(_) => piece.is_repeat = not recent.add((piece.kind, piece.key))
+      :product => if not piece.is_repeat { recent = Set() }
+      :filler | :separator => {}
     }
   }
 }
@@ -71,11 +95,12 @@ fn keep_numbers_from_other_units(edit pieces: List<Piece>, words: [Word], spans:
   }
 }
 
-pub fn split_title(title: Str, vocabulary: Vocabulary) -> List<Piece> {
+pub fn split_title(title: Str, fields: Fields, vocabulary: Vocabulary) -> List<Piece> {
   words = split_words(title)
-  spans = find_spans(words, vocabulary)
+  spans = find_spans(words, fields, vocabulary)
   var pieces = spans.map(span => Piece(words, span, vocabulary))
-  mark_repeats(edit pieces, words, spans)
+  mark_repeated_words(edit pieces, words, spans)
+  mark_repeated_facts(edit pieces)
   keep_numbers_from_other_units(edit pieces, words, spans)
   pieces
 }

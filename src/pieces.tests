@@ -1,5 +1,7 @@
 fn padding(title: Str) -> List<Text> {
-  split_title(title, Vocabulary {}).filter(piece => piece.is_padding()).map(piece => piece.text)
+  split_title(title, Fields { brand: "Nike" }, Vocabulary {})
+    .filter(piece => piece.is_padding())
+    .map(piece => piece.text)
 }
 
 test "a word that has been said already is a repetition" {
@@ -26,4 +28,12 @@ test "a word that means something new the second time isn't" {
 test "padding stays if it keeps a number away from a unit" {
   expect padding("Camiseta Fio 30 Oferta Promoção G") == ["Promoção"]
   expect padding("Camiseta Fio 30 Oferta Lisa G") == ["Oferta"]
+}
+
+test "a fact is a repetition unless it describes something new" {
+  expect padding("Nike Tênis Corrida NIKE") == ["NIKE"]
+  expect padding("Garrafa 500ml Preta Garrafa 500 ml Cor Preto")
+    == ["Garrafa", "500 ml", "Cor Preto"]
+  expect padding("Kit Shampoo 300ml Condicionador 300ml").is_empty()
+  expect padding("Conjunto Blusa Azul Calça Azul").is_empty()
 }

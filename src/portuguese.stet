@@ -39,7 +39,10 @@ pub const fixed_names = Phrases.listed("""
   pula pula, pisca pisca, tico tico, reco reco, bora bora, pega pega, mata mata, quebra quebra
   bate bate, lambe lambe, fru fru, tchau tchau, cri cri, incrível hulk, bobina nota fiscal
   talão nota fiscal, cartaz oferta, cartaz promoção, placa oferta, placa promoção
-  etiqueta oferta, etiqueta promoção
+  etiqueta oferta, etiqueta promoção, 2g, 3g, 4g, 5g, 3m, feijão preto, feijão branco, chá verde
+  chá preto, chá branco, vinho branco, chocolate branco, arroz branco, milho verde, ouro branco
+  pimenta preta, frutas vermelhas, quadro branco, luz branca, luz amarela, sal rosa, rosa mosqueta
+  argila verde, argila branca, própolis verde
   """)
 
 // A joiner holds on to the words on both of its sides, as in "Oferta de Natal".

@@ -1,18 +1,20 @@
 // Finds where each piece of a title begins and ends, and what kind of piece it is.
 import ./abbreviations { Abbreviations }
+import ./facts { Fact, Fields, Value, read_brand, read_color, read_size }
 import ./phrases { Phrases }
 import ./portuguese { is_unit, joiners, openers }
 import ./words { Word, has_balanced_brackets }
 
-pub type Kind = product | filler | separator
+pub type Kind = product | fact(Fact) | filler | separator
 
-// The words from `start` up to `end`.
-pub data Span { kind: Kind, start: Size, end: Size }
+// The words from `start` up to `end`. A fact may begin with a label, such as "Cor".
+pub data Span { kind: Kind, start: Size, end: Size, label_size: Size = 0 }
 
 // The phrases that differ from one seller to another.
 pub data Vocabulary {
   sales_talk: Phrases = portuguese.sales_talk(),
   abbreviations: Abbreviations = Abbreviations.empty(),
+  brands: Phrases = Phrases.empty(),
 }
 
 // The dash in "2 - 4 Anos" is part of the range.
@@ -56,23 +58,28 @@ fn filler_end(words: [Word], start: Size, sales_talk: Phrases) -> Size? {
   end
 }
 
+fn plain_span(kind: Kind, start: Size, end: Size?) -> Span? { Span { kind, start, end: try end } }
+
+fn fact_span(fact: Fact, start: Size, found: Value?) -> Span? {
+  value = try found
+  Span { kind: :fact(fact), start, end: value.end, label_size: value.start - start }
+}
+
 // Returns the longest piece that can be read at `start`. The earlier reading wins a tie.
-fn longest_span(words: [Word], start: Size, vocabulary: Vocabulary) -> Span {
+fn longest_span(words: [Word], start: Size, fields: Fields, vocabulary: Vocabulary) -> Span {
   if words[start].is_separator() {
     count = words[start..].find_where(word => not word.is_separator()) else (words.size - start)
     return Span { kind: :separator, start, end: start + count }
   }
 
-  readings: [(Kind, Size?)] = [
-    (:product, portuguese.fixed_names.end_of(words, start)),
-    (:filler, filler_end(words, start, vocabulary.sales_talk)),
+  readings = [
+    plain_span(:product, start, portuguese.fixed_names.end_of(words, start)),
+    fact_span(:brand, start, read_brand(words, start, fields.brand, vocabulary.brands)),
+    fact_span(:size, start, read_size(words, start, fields.size)),
+    fact_span(:color, start, read_color(words, start, fields.color)),
+    plain_span(:filler, start, filler_end(words, start, vocabulary.sales_talk)),
   ]
-  var longest = Span { kind: :product, start, end: start }
-  for (kind, found) in readings {
-    if found is some(end) and end > longest.end { longest = Span { kind, start, end } }
-  }
-
-  if longest.end > start { return longest }
+  if readings.filter_map(span => span).min_by(span => -span.end) is some(longest) { return longest }
 
   // A term of several words has to be in one piece to be abbreviated.
   end = vocabulary.abbreviations.terms.end_of(words, start) else (start + 1)
@@ -86,11 +93,15 @@ fn stands_alone(words: [Word], span: Span) -> Bool {
 }
 
 // Whatever can't be lifted out of the title cleanly counts as part of the product.
-pub fn find_spans(words: [Word], vocabulary: Vocabulary) -> List<Span> {
-  var spans = List<Span>(), at: Size = 0
+pub fn find_spans(words: [Word], fields: Fields, vocabulary: Vocabulary) -> List<Span> {
+  var spans = List<Span>(), at: Size = 0, has_product = false
   while at < words.size {
-    var span = longest_span(words, at, vocabulary)
+    var span = longest_span(words, at, fields, vocabulary)
     if not stands_alone(words, span) { span.kind = :product }
+
+    // A title that begins with "Rosa" is selling a rose.
+    if span.kind is :fact(:color) and not has_product { span.kind = :product }
+    if span.kind is :product { has_product = true }
 
     follows_product = spans.last()?.kind == Kind.product
     if span.kind is :product and follows_product and continues_product(words, at) {

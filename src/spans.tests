@@ -1,12 +1,18 @@
 import ./words { join_words, split_words }
 
 // Shows the product's pieces in square brackets, and any other piece as kind<text>.
-fn shown(title: Str, vocabulary: Vocabulary = Vocabulary {}) -> Text {
+fn shown(title: Str) -> Text {
+  vocabulary = Vocabulary { brands: Phrases.listed("Samsung, Spigen, 3M") }
   words = split_words(title)
-  find_spans(words, vocabulary)
+  find_spans(words, Fields {}, vocabulary)
     .map(span => {
       text = join_words(words[span.start..span.end])
-      if span.kind is :product { "[{text}]" } else { "{span.kind.name}<{text}>" }
+      match span.kind {
+        :product => "[{text}]"
+        :fact(fact) => "{fact.name}<{text}>"
+        :filler => "filler<{text}>"
+        :separator => "separator<{text}>"
+      }
     })
     .join(" ")
 }
@@ -30,4 +36,19 @@ test "a number is in one piece with its unit" {
   expect shown("Ferro 1200 W Vapor") == "[Ferro 1200 W] [Vapor]"
   expect shown("Body 2 - 4 Anos") == "[Body 2 - 4 Anos]"
   expect shown("Kit 3 Meias Oferta") == "[Kit 3 Meias] filler<Oferta>"
+}
+
+test "a title is split into brand, product, size, color and filler" {
+  expect shown("Celular Samsung Galaxy A15 128 GB na Cor Azul Escuro Oferta")
+    == "[Celular] brand<Samsung> [Galaxy A15] size<128 GB> color<na Cor Azul Escuro> filler<Oferta>"
+}
+
+test "what only looks like a fact belongs to the product" {
+  expect shown("Capa Spigen para Samsung") == "[Capa] brand<Spigen> [para Samsung]"
+  expect shown("Balança Até 150 kg") == "[Balança Até 150 kg]"
+  expect shown("Notebook 8GB RAM") == "[Notebook 8GB RAM]"
+  expect shown("Tubo 1 1/2 pol") == "[Tubo 1 1/2 pol]"
+  expect shown("Modem 5G Cabo 3m") == "[Modem 5G] [Cabo 3m]"
+  expect shown("Oferta Rosa Artificial") == "filler<Oferta> [Rosa] [Artificial]"
+  expect shown("Kit Feijão Preto") == "[Kit] [Feijão Preto]"
 }

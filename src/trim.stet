@@ -1,10 +1,11 @@
 // Shortens the overlong titles of a whole catalog.
 import ./cuts { Cut, Draft, Limit, fits }
+import ./facts { Fields }
 import ./pieces { split_title }
 import ./spans { Vocabulary }
 import ./taken { Taken }
 
-pub data Listing { title: Text }
+pub data Listing { title: Text, fields: Fields = Fields {} }
 pub data Rules { limit: Limit, vocabulary: Vocabulary = Vocabulary {} }
 pub data Edit { title: Text }
 
@@ -26,7 +27,7 @@ fn distinct_cut(draft: Draft, cut: Cut, original: Str, limit: Limit, taken: Take
 }
 
 fn shorten(listing: Listing, rules: Rules, taken: Taken) -> Outcome {
-  draft = Draft(split_title(listing.title, rules.vocabulary))
+  draft = Draft(split_title(listing.title, listing.fields, rules.vocabulary))
   if not draft.pieces.any(piece => piece.kind is :product) { return :left_whole(:no_product) }
 
   lightest = draft.deepen(Cut {}, rules.limit)
