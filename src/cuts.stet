@@ -1,4 +1,5 @@
 // Decides how much of a title has to go, and writes what's left.
+import ./facts { Fact }
 import ./pieces { Piece }
 
 // The order in which pieces are given up, with the least useful first.
@@ -35,6 +36,15 @@ pub fn Draft.new(take pieces: List<Piece>) -> Draft {
 pub data Cut {
   depth: Size = 0,  // how many pieces are given up, which drops padding and abbreviates the rest
   spared: Size? = none,  // a piece that stays as it is, whatever its rank
+  facts: List<Fact> = [],  // the facts that are removed
+}
+
+// The lightest cut that removes these facts. No fact goes before all of the padding has.
+pub fn Draft.cut_without(self, facts: [Fact]) -> Cut {
+  Cut {
+    depth: if facts.is_empty() { 0 } else { @pieces.count(piece => piece.is_padding()) },
+    facts,
+  }
 }
 
 fn Draft.is_given_up(self, at: Size, cut: Cut) -> Bool {
@@ -42,6 +52,7 @@ fn Draft.is_given_up(self, at: Size, cut: Cut) -> Bool {
 }
 
 fn Draft.is_dropped(self, at: Size, cut: Cut) -> Bool {
+  if @pieces[at].kind is :fact(fact) and cut.facts.has(fact) { return true }
   @pieces[at].is_padding() and @is_given_up(at, cut)
 }
 
@@ -70,13 +81,14 @@ pub fn fits(title: Str, limit: Limit) -> Bool { title.char_count() <= limit }
 // Returns `start`, made just deep enough to fit, or as deep as it can be if it never does.
 pub fn Draft.deepen(self, start: Cut, limit: Limit) -> Cut {
   // A deeper cut is never longer, so this is a binary search.
-  var low = start.depth, high = @pieces.size
+  var cut = copy start, low = start.depth, high = @pieces.size
   while low < high {
-    depth = low + (high - low) / 2
-    if fits(@write(Cut { ..start, depth }), limit) { high = depth } else { low = depth + 1 }
+    cut.depth = low + (high - low) / 2
+    if fits(@write(cut), limit) { high = cut.depth } else { low = cut.depth + 1 }
   }
 
-  Cut { ..start, depth: low }
+  cut.depth = low
+  cut
 }
 
 // Lists the pieces that `cut` gives up, as candidates for keeping two titles apart. Sales talk

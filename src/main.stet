@@ -1,4 +1,4 @@
-// trim-titles CATALOG [--abbreviations FILE] [--limit N] [--out FILE]
+// trim-titles CATALOG [--abbreviations FILE] [--required FILE] [--limit N] [--out FILE]
 //
 // Writes the catalog with its overlong titles shortened, and reports on them to standard error.
 import cli
@@ -8,6 +8,7 @@ import ./abbreviations { Abbreviations }
 import ./catalog { Catalog }
 import ./cuts { Limit }
 import ./report { report }
+import ./required { RequiredFacts }
 import ./sheet { Problem }
 import ./spans { Vocabulary }
 import ./trim { Rules, trim_titles }
@@ -16,11 +17,14 @@ import ./trim { Rules, trim_titles }
 data Options {
   catalog: cli.File,
   abbreviations: cli.File?,  // a CSV file of approved abbreviations
+  required: cli.File?,       // a CSV file of the facts that each category has to keep
   limit: Limit = 60,         // the most characters that a title may have
   out: cli.File?,            // save the new catalog here instead of printing it
 }
 
-Options is cli.Cli { catalog as "CATALOG", abbreviations as "-a --abbreviations" }
+Options is cli.Cli {
+  catalog as "CATALOG", abbreviations as "-a --abbreviations", required as "-r --required"
+}
 
 type Failure = bad_input(Text) | write_failed(Text)
 
@@ -46,21 +50,26 @@ fn load_rules(options: Options, catalog: Catalog) -> Rules {
     vocabulary.abbreviations = load(file, options.out, bytes => Abbreviations.read(bytes))
   }
 
-  Rules { limit: options.limit, vocabulary }
+  var required = RequiredFacts.empty()
+  if options.required is some(file) {
+    required = load(file, options.out, bytes => RequiredFacts.read(bytes))
+  }
+
+  Rules { limit: options.limit, vocabulary, required }
 }
 
 // Returns true if every title now fits.
 fn run(options: Options) -> Bool {
   catalog = load(options.catalog, options.out, bytes => Catalog.read(bytes))
-  listings = catalog.listings()
-  outcomes = trim_titles(listings, load_rules(options, catalog))
+  rules = load_rules(options, catalog)
+  outcomes = trim_titles(catalog.listings(), rules)
 
   edited = catalog.with_edits(outcomes)
   io.save_or_print(options.out?.path(), add => add(edited)) catch e {
     fail Failure.write_failed("couldn't write the catalog: {e.unquoted()}")
   }
 
-  io.print_error(report(catalog.sheet.rows, listings, outcomes))
+  io.print_error(report(catalog, rules.required, outcomes))
   not outcomes.any(outcome => outcome is :left_whole(_))
 }
 

@@ -36,6 +36,7 @@ test "reports a title that's left whole, and exits with 1" with scenarios {
         row 2: LEFT WHOLE
           was: Caneca Térmica Oferta (21)
           why: the shortest safe title is still too long: Caneca Térmica (14)
+          note: its category's required facts aren't listed, so all facts were kept
         1 already fit, 0 shortened, 1 left whole
 
         """,
@@ -81,5 +82,41 @@ test "uses the approved abbreviations" with scenarios {
       == trimmed_mugs.replace("Térmica", "Térm.")
     expect run_command("mugs -a mugs")
       == refusal("mugs: no column is named termo or palavra or term or word")
+  })
+}
+
+test "removed facts are copied into empty fields, and no other field changes" with scenarios {
+  with_tool(() => {
+    write_file("required", "categoria,obrigatorios\nCasa,produto\n")
+    write_file(
+      "jugs",
+      """
+        titulo,categoria,marca,cor
+        "Jarra Arno 1,5 L (Azul)",Casa, ,
+        Leiteira Arno Preta,Casa,ARNO
+        """,
+    )
+    expect run_command("jugs -r required --limit 8") == CommandResult {
+      stdout: """
+        titulo,categoria,marca,cor
+        "Jarra",Casa,Arno,Azul
+        Leiteira,Casa,ARNO,Preta
+        """,
+      stderr: """
+        row 2: shortened
+          was: Jarra Arno 1,5 L (Azul) (23)
+          now: Jarra (5)
+          marca: Arno (copied to its field)
+          tamanho: 1,5 L (NOT SAVED, as there's no such column)
+          cor: Azul (copied to its field)
+        row 3: shortened
+          was: Leiteira Arno Preta (19)
+          now: Leiteira (8)
+          marca: Arno (already in its field)
+          cor: Preta (copied to its field)
+        0 already fit, 2 shortened, 0 left whole
+
+        """,
+    }
   })
 }

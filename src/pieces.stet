@@ -1,6 +1,6 @@
 // Turns a title into pieces, each of which is kept or dropped as a whole.
 import text_search
-import ./facts { Fields, value_key }
+import ./facts { Fact, Fields, value_key }
 import ./portuguese { is_unit }
 import ./spans { Kind, Span, Vocabulary, find_spans }
 import ./words { Word, has_balanced_brackets, join_words, key_of, split_words }
@@ -17,6 +17,9 @@ pub data Piece {
 
 // Returns true if the piece tells a buyer nothing that the rest of the title doesn't.
 pub fn Piece.is_padding(self) -> Bool { @is_repeat or @kind is :filler | :separator }
+
+// Returns true if the piece gives this fact, and isn't just repeating it.
+pub fn Piece.states(self, fact: Fact) -> Bool { @kind == :fact(fact) and not @is_repeat }
 
 fn Piece.new(words: [Word], span: Span, vocabulary: Vocabulary) -> Piece {
   own = words[span.start..span.end]

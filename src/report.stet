@@ -1,7 +1,8 @@
 // Tells the seller what was done to each overlong title.
 import printf
-import ./sheet { Row }
-import ./trim { Listing, Outcome, Refusal }
+import ./catalog { Catalog }
+import ./required { RequiredFacts }
+import ./trim { Listing, Outcome, Refusal, Removed }
 
 fn shown(title: Str) -> Text {
   "{printf.replace_control_chars(title)} ({title.char_count()})"
@@ -15,20 +16,39 @@ fn reason(refusal: Refusal) -> Text {
   }
 }
 
-fn entry(row: Row, listing: Listing, outcome: Outcome) -> List<Text> {
-  was = "  was: {shown(listing.title)}"
-  match outcome {
-    :fits => []
-    :shortened(change) => ["row {row.number}: shortened", was, "  now: {shown(change.title)}"]
-    :left_whole(refusal) => ["row {row.number}: LEFT WHOLE", was, "  why: {reason(refusal)}"]
+fn removal(removed: Removed, listing: Listing, catalog: Catalog) -> Text {
+  place = if not catalog.has_column(removed.fact) {
+    "NOT SAVED, as there's no such column"
+  } else if listing.fields.get(removed.fact).is_empty() {
+    "copied to its field"
+  } else {
+    "already in its field"
   }
+
+  "  {removed.fact.portuguese_name}: {printf.replace_control_chars(removed.value)} ({place})"
 }
 
-pub fn report(rows: [Row], listings: [Listing], outcomes: [Outcome]) -> Text {
-  require rows.size == listings.size, rows.size == outcomes.size
+pub fn report(catalog: Catalog, required: RequiredFacts, outcomes: [Outcome]) -> Text {
+  require outcomes.size == catalog.sheet.rows.size
 
   var lines = List<Text>()
-  for at, row in rows { lines.append(entry(row, listings[at], outcomes[at])) }
+  for at, listing in catalog.listings() {
+    row = "row {catalog.sheet.rows[at].number}"
+    was = "  was: {shown(listing.title)}"
+    match outcomes[at] {
+      :fits => {}
+      :shortened(change) => {
+        lines.append(["{row}: shortened", was, "  now: {shown(change.title)}"])
+        for removed in change.removed { lines.push(removal(removed, listing, catalog)) }
+      }
+      :left_whole(refusal) => {
+        lines.append(["{row}: LEFT WHOLE", was, "  why: {reason(refusal)}"])
+        if not required.knows(listing.category) {
+          lines.push("  note: its category's required facts aren't listed, so all facts were kept")
+        }
+      }
+    }
+  }
 
   fitting = outcomes.count(outcome => outcome is :fits)
   shortened = outcomes.count(outcome => outcome is :shortened(_))

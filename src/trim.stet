@@ -1,13 +1,15 @@
 // Shortens the overlong titles of a whole catalog.
 import ./cuts { Cut, Draft, Limit, fits }
-import ./facts { Fields }
-import ./pieces { split_title }
+import ./facts { Fact, Fields, value_key }
+import ./pieces { Piece, split_title }
+import ./required { RequiredFacts }
 import ./spans { Vocabulary }
 import ./taken { Taken }
 
-pub data Listing { title: Text, fields: Fields = Fields {} }
-pub data Rules { limit: Limit, vocabulary: Vocabulary = Vocabulary {} }
-pub data Edit { title: Text }
+pub data Listing { title: Text, category: Text = "", fields: Fields = Fields {} }
+pub data Rules { limit: Limit, vocabulary: Vocabulary, required: RequiredFacts }
+pub data Removed { fact: Fact, value: Text }
+pub data Edit { title: Text, removed: List<Removed> }
 
 pub type Refusal = no_product | too_long(shortest: Text) | not_distinct(candidate: Text)
 
@@ -18,7 +20,7 @@ fn distinct_cut(draft: Draft, cut: Cut, original: Str, limit: Limit, taken: Take
   if taken.is_free(draft.write(cut), original) { return cut }
 
   for spared in draft.pieces_to_spare(cut) {
-    other = draft.deepen(Cut { ..cut, spared }, limit)
+    other = draft.deepen(Cut { depth: cut.depth, spared, facts: copy cut.facts }, limit)
     title = draft.write(other)
     if fits(title, limit) and taken.is_free(title, original) { return other }
   }
@@ -26,17 +28,52 @@ fn distinct_cut(draft: Draft, cut: Cut, original: Str, limit: Limit, taken: Take
   none
 }
 
+// Returns the fact's value, if the title may do without it.
+fn removable(fact: Fact, pieces: [Piece], listing: Listing, required: RequiredFacts) -> Removed? {
+  if required.includes(listing.category, fact) { return none }
+
+  // If there are two, as in "Blusa Azul Gola Branca", their places say what each one describes.
+  [piece] = pieces.filter(piece => piece.states(fact))[..] else return none
+
+  field = listing.fields.get(fact)
+  if not field.is_empty() and value_key(fact, field) != piece.key { return none }
+  Removed { fact, value: piece.value }
+}
+
+// The sets of facts to try removing. Fewer is better, and the brand is the most useful.
+const removal_order: List<List<Fact>> = [
+  [],
+  [:color],
+  [:size],
+  [:brand],
+  [:size, :color],
+  [:brand, :color],
+  [:brand, :size],
+  [:brand, :size, :color],
+]
+
 fn shorten(listing: Listing, rules: Rules, taken: Taken) -> Outcome {
   draft = Draft(split_title(listing.title, listing.fields, rules.vocabulary))
   if not draft.pieces.any(piece => piece.kind is :product) { return :left_whole(:no_product) }
 
-  lightest = draft.deepen(Cut {}, rules.limit)
-  title = draft.write(lightest)
-  if not fits(title, rules.limit) { return :left_whole(:too_long(title)) }
+  optional = Fact.all.filter_map(fact => removable(fact, draft.pieces, listing, rules.required))
+  var shortest = copy listing.title, clash: Text? = none
+  for facts in removal_order {
+    if not facts.all(fact => optional.any(each => each.fact == fact)) { continue }
 
-  cut = distinct_cut(draft, lightest, listing.title, rules.limit, taken)
-    else return :left_whole(:not_distinct(title))
-  :shortened(Edit { title: draft.write(cut) })
+    lightest = draft.deepen(draft.cut_without(facts), rules.limit)
+    title = draft.write(lightest)
+    if not fits(title, rules.limit) {
+      if title.char_count() < shortest.char_count() { shortest = title }
+    } else if distinct_cut(draft, lightest, listing.title, rules.limit, taken) is some(cut) {
+      removed = optional.filter(each => facts.has(each.fact))
+      return :shortened(Edit { title: draft.write(cut), removed })
+    } else if clash is none {
+      clash = title
+    }
+  }
+
+  :left_whole(if clash is some(title) { :not_distinct(title) } else { :too_long(shortest) })
 }
 
 // Returns an outcome for each listing. If two want the same title, the earlier one gets it.

@@ -1,19 +1,25 @@
 import ./abbreviations { Abbreviations }
+import ./phrases { Phrases }
 
 fn described(outcome: Outcome) -> Text {
   match outcome {
     :fits => "fits"
-    :shortened(change) => change.title
+    :shortened(change) => change.title + change.removed.map(each => " [{each.value}]").join("")
     :left_whole(:no_product) => "no product"
     :left_whole(:too_long(shortest)) => "too long: {shortest}"
     :left_whole(:not_distinct(candidate)) => "not distinct: {candidate}"
   }
 }
 
-fn trimmed(titles: [Str], limit: Limit) -> List<Text> {
+fn trimmed_listings(listings: [Listing], limit: Limit) -> List<Text> {
   abbreviations = Abbreviations.read("termo,abreviacao\ncontrole,Cont.\ncontínuo,Cont.\nmotor,Mot.")
-  rules = Rules { limit, vocabulary: Vocabulary { abbreviations } }
-  trim_titles(titles.map(title => Listing { title }), rules).map(described)
+  required = RequiredFacts.read("categoria,obrigatorios\ncasa,produto\nroupas,cor tamanho")
+  vocabulary = Vocabulary { abbreviations, brands: Phrases.listed("Arno, Oster") }
+  trim_titles(listings, Rules { limit, vocabulary, required }).map(described)
+}
+
+fn trimmed(titles: [Str], limit: Limit, category: Str = "casa") -> List<Text> {
+  trimmed_listings(titles.map(title => Listing { title, category }), limit)
 }
 
 test "only a title that's over the limit is edited" {
@@ -44,4 +50,27 @@ test "two words with one abbreviation don't make two titles the same" {
   expect trimmed(["Motor Controle", "Motor Contínuo"], 13) == ["Motor Cont.", "Mot. Contínuo"]
   expect trimmed(["Motor Controle", "Motor Contínuo"], 11)
     == ["Motor Cont.", "not distinct: Motor Cont."]
+}
+
+test "facts go last, and as few as possible" {
+  title = "Motor Arno 2 Litros Cor Azul Promo"
+  expect trimmed([title], 27) == ["Mot. Arno 2 Litros Cor Azul"]
+  expect trimmed([title], 26) == ["Motor Arno 2 Litros [Azul]"]
+  expect trimmed([title], 17) == ["Motor Arno [2 Litros] [Azul]"]
+  expect trimmed([title], 5) == ["Motor [Arno] [2 Litros] [Azul]"]
+  expect trimmed([title], 3) == ["too long: Mot."]
+}
+
+test "a required fact stays, and an unknown category requires them all" {
+  expect trimmed(["Blusa Arno Azul GG"], 13, "roupas") == ["Blusa Azul GG [Arno]"]
+  expect trimmed(["Blusa Arno Azul GG"], 12, "roupas") == ["too long: Blusa Azul GG"]
+  expect trimmed(["Blusa Arno Azul GG Promo"], 13, "ropas") == ["too long: Blusa Arno Azul GG"]
+}
+
+test "a fact stays if its field says something else, or if the title has two" {
+  listing = Listing { title: "Jarra Preta", category: "casa", fields: Fields { color: "preto" } }
+  expect trimmed_listings([listing], 9) == ["Jarra [Preta]"]
+  expect trimmed_listings([Listing { ..listing, fields: Fields { color: "Azul" } }], 9)
+    == ["too long: Jarra Preta"]
+  expect trimmed(["Jarra Azul Tampa Preta"], 21) == ["too long: Jarra Azul Tampa Preta"]
 }
