@@ -12,6 +12,19 @@ pub table Fact | portuguese_name: Str {
 
 pub fn Fact.names(self) -> [Str; 2] { [@portuguese_name, @name] }
 
+// Every set of facts, in the order to try removing them. Fewer is better, and the brand is the
+// most useful.
+pub const fact_sets: List<List<Fact>> = [
+  [],
+  [:color],
+  [:size],
+  [:brand],
+  [:size, :color],
+  [:brand, :color],
+  [:brand, :size],
+  [:brand, :size, :color],
+]
+
 // A row's attribute fields. One that's empty, or has no column, is "".
 pub data Fields { brand: Text = "", size: Text = "", color: Text = "" }
 

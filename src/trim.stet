@@ -1,10 +1,11 @@
 // Shortens the overlong titles of a whole catalog.
 import ./cuts { Cut, Draft, Limit, fits }
-import ./facts { Fact, Fields, value_key }
+import ./facts { Fact, Fields, fact_sets, value_key }
 import ./pieces { Piece, split_title }
 import ./required { RequiredFacts }
 import ./spans { Vocabulary }
 import ./taken { Taken }
+import ./variants { Profile, Variants }
 
 pub data Listing { title: Text, category: Text = "", fields: Fields = Fields {} }
 pub data Rules { limit: Limit, vocabulary: Vocabulary, required: RequiredFacts }
@@ -40,26 +41,20 @@ fn removable(fact: Fact, pieces: [Piece], listing: Listing, required: RequiredFa
   Removed { fact, value: piece.value }
 }
 
-// The sets of facts to try removing. Fewer is better, and the brand is the most useful.
-const removal_order: List<List<Fact>> = [
-  [],
-  [:color],
-  [:size],
-  [:brand],
-  [:size, :color],
-  [:brand, :color],
-  [:brand, :size],
-  [:brand, :size, :color],
-]
+fn Listing.pieces(self, rules: Rules) -> List<Piece> {
+  split_title(@title, @fields, rules.vocabulary)
+}
 
-fn shorten(listing: Listing, rules: Rules, taken: Taken) -> Outcome {
-  draft = Draft(split_title(listing.title, listing.fields, rules.vocabulary))
+fn shorten(listing: Listing, rules: Rules, variants: Variants, taken: Taken) -> Outcome {
+  draft = Draft(listing.pieces(rules))
   if not draft.pieces.any(piece => piece.kind is :product) { return :left_whole(:no_product) }
 
+  profile = Profile(draft.pieces)
   optional = Fact.all.filter_map(fact => removable(fact, draft.pieces, listing, rules.required))
   var shortest = copy listing.title, clash: Text? = none
-  for facts in removal_order {
+  for facts in fact_sets {
     if not facts.all(fact => optional.any(each => each.fact == fact)) { continue }
+    if variants.would_confuse(profile, facts) { continue }
 
     lightest = draft.deepen(draft.cut_without(facts), rules.limit)
     title = draft.write(lightest)
@@ -84,12 +79,13 @@ pub fn trim_titles(listings: [Listing], rules: Rules) -> List<Outcome> {
     if fits(listing.title, rules.limit) { taken.add(listing.title, listing.title) }
   }
 
+  variants = Variants(listings.map(listing => Profile(listing.pieces(rules))))
   var outcomes = List<Outcome>()
   for listing in listings {
     outcome: Outcome = if fits(listing.title, rules.limit) {
       :fits
     } else {
-      shorten(listing, rules, taken)
+      shorten(listing, rules, variants, taken)
     }
 
     if outcome is :shortened(change) { taken.add(change.title, listing.title) }

@@ -74,3 +74,22 @@ test "a fact stays if its field says something else, or if the title has two" {
     == ["too long: Jarra Preta"]
   expect trimmed(["Jarra Azul Tampa Preta"], 21) == ["too long: Jarra Azul Tampa Preta"]
 }
+
+test "each variant of a product keeps what tells it from the others" {
+  expect trimmed(["Jarra Arno 2L Azul", "Jarra Arno 2L Verde"], 16)
+    == ["Jarra Arno Azul [2L]", "Jarra Arno Verde [2L]"]
+  expect trimmed(["Jarra Arno Azul", "Jarra Oster Azul"], 11)
+    == ["Jarra Arno [Azul]", "Jarra Oster [Azul]"]
+  expect trimmed(["Jarra Azul", "Jarra Verde"], 9)
+    == ["too long: Jarra Azul", "too long: Jarra Verde"]
+}
+
+test "a variant counts even if it fits, or is worded another way" {
+  expect trimmed(["Motor Portão Vermelho", "Portão Mot. Azul"], 16)
+    == ["too long: Mot. Portão Vermelho", "fits"]
+}
+
+test "another product, or the same one listed twice, isn't a variant" {
+  expect trimmed(["Jarra Azul", "Caneca Verde"], 9) == ["Jarra [Azul]", "Caneca [Verde]"]
+  expect trimmed(["Jarra Azul", "Jarra Azul"], 9) == ["Jarra [Azul]", "Jarra [Azul]"]
+}

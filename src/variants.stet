@@ -1,0 +1,56 @@
+// Finds listings of one product that differ only in brand, size or color, so that each keeps the
+// facts that tell it from the others.
+import ./facts { Fact, fact_sets }
+import ./pieces { Piece }
+import ./words { loose_key }
+
+// What a title says, whatever its order, padding and abbreviations.
+pub data Profile { product: Text, facts: List<(Fact, Text)> }
+
+pub fn Profile.new(pieces: [Piece]) -> Profile {
+  var words = List<Text>(), facts = List<(Fact, Text)>()
+  for piece in pieces {
+    if piece.kind is not :product or piece.is_repeat { continue }
+    for word in loose_key(piece.short).words() { words.push(word) }
+  }
+
+  for fact in Fact.all {
+    for piece in pieces {
+      if piece.states(fact) { facts.push((fact, piece.key)) }
+    }
+  }
+
+  words.sort()
+  words.dedup()
+  Profile { product: words.join(" "), facts }
+}
+
+// What a title would say if it were silent about the `hidden` facts.
+data View { hidden: List<Fact>, profile: Profile }
+
+fn View.new(profile: Profile, hidden: [Fact]) -> View {
+  View {
+    hidden,
+    profile: Profile { ..profile, facts: profile.facts.filter(each => not hidden.has(each.0)) },
+  }
+}
+
+// For each view, the number of different variants that it could describe.
+pub type Variants { counts: Map<View, Int> }
+
+pub fn Variants.new(profiles: [Profile]) -> Variants {
+  distinct = Set.of(profiles)
+  var family_sizes = Map<Text, Int>(), counts = Map<View, Int>()
+  for profile in distinct { family_sizes.increment(profile.product) }
+  for profile in distinct {
+    if family_sizes[profile.product] == 1 { continue }  // This saves memory in most catalogs.
+    for hidden in fact_sets { counts.increment(View(profile, hidden)) }
+  }
+
+  Variants { counts }
+}
+
+// Returns true if, without these facts, the title could just as well describe another variant.
+pub fn Variants.would_confuse(self, profile: Profile, removed: [Fact]) -> Bool {
+  @counts.get(View(profile, removed)) is some(count) and count > 1
+}
