@@ -10,7 +10,7 @@ pub fn sales_talk() -> Phrases {
     super oferta, mega oferta, oferta relâmpago, oferta do dia, oferta especial, oferta da semana
     liquidação, queima de estoque, queima total, black friday, desconto, super desconto
     imperdível, aproveite, aproveite já, confira, compre já, compre agora, garanta já, só hoje
-    por tempo limitado, últimas unidades, últimas peças, estoque limitado, mais vendido
+    últimas unidades, últimas peças, estoque limitado, mais vendido
     mais vendida, campeão de vendas, sucesso de vendas, lançamento, super lançamento, novidade
     frete grátis, frete gratuito, envio grátis, entrega grátis, envio imediato, envio rápido
     envio já, envio hoje, envio em 24h, envio 24h, entrega rápida, entrega imediata
@@ -20,7 +20,8 @@ pub fn sales_talk() -> Phrases {
     de ótima qualidade, excelente qualidade, de excelente qualidade, melhor qualidade
     qualidade garantida, satisfação garantida, top de linha, o melhor do mercado
     melhor do mercado, lindo, linda, lindos, lindas, lindíssimo, lindíssima, incrível
-    maravilhoso, maravilhosa, sensacional
+    maravilhoso, maravilhosa, sensacional, promoção por tempo limitado, oferta por tempo limitado
+    frete grátis para todo brasil, frete grátis para todo o brasil, nota fiscal e garantia
     """)
   for percent in 1..100 {
     phrases.add("{percent}% off")

@@ -86,6 +86,16 @@ fn longest_span(words: [Word], start: Size, fields: Fields, vocabulary: Vocabula
   Span { kind: :product, start, end }
 }
 
+// In "com Linda Casa", what reads as the sales talk "com Linda" runs into a brand.
+fn runs_into_brand(words: [Word], span: Span, fields: Fields, brands: Phrases) -> Bool {
+  if span.kind is not :filler { return false }
+  for at in span.start + 1..span.end {
+    if read_brand(words, at, fields.brand, brands) is not none { return true }
+  }
+
+  false
+}
+
 fn stands_alone(words: [Word], span: Span) -> Bool {
   not is_tied(words, span.start)
     and not is_tied(words, span.end)
@@ -98,6 +108,7 @@ pub fn find_spans(words: [Word], fields: Fields, vocabulary: Vocabulary) -> List
   while at < words.size {
     var span = longest_span(words, at, fields, vocabulary)
     if not stands_alone(words, span) { span.kind = :product }
+    if runs_into_brand(words, span, fields, vocabulary.brands) { span.kind = :product }
 
     // A title that begins with "Rosa" is selling a rose.
     if span.kind is :fact(:color) and not has_product { span.kind = :product }

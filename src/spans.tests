@@ -2,7 +2,7 @@ import ./words { join_words, split_words }
 
 // Shows the product's pieces in square brackets, and any other piece as kind<text>.
 fn shown(title: Str) -> Text {
-  vocabulary = Vocabulary { brands: Phrases.listed("Samsung, Spigen, 3M") }
+  vocabulary = Vocabulary { brands: Phrases.listed("Samsung, Spigen, 3M, Linda Casa") }
   words = split_words(title)
   find_spans(words, Fields {}, vocabulary)
     .map(span => {
@@ -51,4 +51,15 @@ test "what only looks like a fact belongs to the product" {
   expect shown("Modem 5G Cabo 3m") == "[Modem 5G] [Cabo 3m]"
   expect shown("Oferta Rosa Artificial") == "filler<Oferta> [Rosa] [Artificial]"
   expect shown("Kit Feijão Preto") == "[Kit] [Feijão Preto]"
+}
+
+test "a brand isn't taken for sales talk" {
+  expect shown("Toalha Linda Casa") == "[Toalha] brand<Linda Casa>"
+  expect shown("Banho com Linda Casa") == "[Banho com Linda] [Casa]"
+}
+
+test "long sales phrases leave no tail behind" {
+  talk =
+    each("Frete Grátis Para Todo Brasil", "com Nota Fiscal e Garantia", "Oferta Por Tempo Limitado")
+  expect shown("Copo {talk}") == "[Copo] filler<{talk}>"
 }
