@@ -1,0 +1,148 @@
+// Checks the rules in NOTES.md on generated catalogs. Each title is built from parts whose meaning
+// the test knows, and the results are judged as plain text, with no help from the splitter.
+import csv
+import tasks
+import ./abbreviations { Abbreviations }
+import ./catalog { Catalog }
+import ./required { RequiredFacts }
+import ./spans { Vocabulary }
+import ./trim { Outcome, Rules, trim_titles }
+
+// `column` is the attribute field that a fact belongs in, or else says what the part is.
+table Part | text: Str        | short: Str     | column: Str {
+  steel    | "Aço Inoxidável" | "Inox"         | "product"
+  male     | "Masculino"      | "Masc."        | "product"
+  female   | "Masculina"      | "Masc."        | "product"
+  power    | "1200 W"         | "1200 W"       | "product"
+  lidless  | "Sem Tampa"      | "Sem Tampa"    | "product"
+  arno     | "Arno"           | "Arno"         | "marca"
+  oster    | "Oster"          | "Oster"        | "marca"
+  liters   | "1,5 Litros"     | "1,5 L"        | "tamanho"
+  area     | "30 x 40 cm"     | "30 x 40 cm"   | "tamanho"
+  blue     | "Azul Royal"     | "Azul Royal"   | "cor"
+  black    | "Preta"          | "Preta"        | "cor"
+  offer    | "Oferta"         | "Oferta"       | "padding"
+  free     | "Frete Grátis"   | "Frete Grátis" | "padding"
+  again    | "Jarra"          | "Jarra"        | "padding"
+  dash     | "-"              | "-"            | "padding"
+}
+
+table Category | required: Str {
+  nothing      | "produto"
+  sized        | "tamanho"
+  branded      | "marca cor"
+}
+
+data Item { parts: List<Part>, category: Category, has_color_field: Bool }
+
+const header: List<Text> = ["titulo", "categoria", "marca", "tamanho", "cor"]
+
+fn Item.title(self) -> Text { "Jarra" + @parts.map(part => " {part.text}").join("") }
+
+fn Item.cells(self) -> List<Text> {
+  [@title(), @category.name, "", "", if @has_color_field { "Preta" } else { "" }]
+}
+
+fn catalog_of(items: [Item]) -> Text {
+  var writer = csv.Writer.for_programs(',')
+  writer.write_row(header)
+  for item in items { writer.write_row(item.cells()) }
+  for brand in ["Arno", "Oster"] { writer.write_row(["", "", brand, "", ""]) }
+  writer.take_text()
+}
+
+fn trim_catalog(bytes: [u8], limit: Int) -> (Text, List<Outcome>) {
+  catalog = Catalog.read(bytes)
+  abbreviations = Abbreviations.read(
+    "termo,abreviacao\naço inoxidável,Inox\nmasculino,Masc.\nmasculina,Masc.\nlitros,L"
+  )
+  required = RequiredFacts.read(
+    "categoria,obrigatorios" + Category.all.map(each => "\n{each.name},{each.required}").join("")
+  )
+  vocabulary = Vocabulary { abbreviations, brands: catalog.brands() }
+  outcomes = trim_titles(catalog.listings(), Rules { limit, vocabulary, required })
+  (catalog.with_edits(outcomes), outcomes)
+}
+
+fn Part.is_in(self, title: Str) -> Bool { title.contains(@text) or title.contains(@short) }
+
+fn check_edit(item: Item, cells: [Text], limit: Int) {
+  title = cells[0]
+  expect title.char_count() <= limit and title.starts_with("Jarra")
+
+  var expected = item.cells()
+  expected[0] = title
+  for part in item.parts {
+    if part.column == "padding" or part.is_in(title) { continue }
+    expect part.column != "product" and not item.category.required.contains(part.column)
+    column = header.find(part.column) else panic("a fact has a column")
+    if expected[column].is_empty() { expected[column] = part.text }
+    expect cells[column] == part.text
+  }
+
+  expect cells == expected
+
+  // Nothing is left once the whole parts are taken out, so no number has lost its unit.
+  var rest = title.replace("Jarra", "")
+  for part in item.parts { rest = rest.replace(part.text, "") }
+  for part in item.parts { rest = rest.replace(part.short, "") }
+  expect rest.is_blank()
+}
+
+type SmallLimit = Int where 1 <= it <= 60
+
+test "every rule holds, whatever the catalog" (items: List<Item>, limit: SmallLimit) {
+  (text, outcomes) = trim_catalog(catalog_of(items), limit)
+  rows = csv.rows(text, ',')[1..]
+  expect rows.size == items.size + 2
+  for at, item in items {
+    expect (outcomes[at] is :fits) == (item.title().char_count() <= limit)
+    if outcomes[at] is :shortened(_) {
+      check_edit(item, rows[at], limit)
+    } else {
+      expect rows[at] == item.cells()
+    }
+
+    for other in 0..at {
+      if items[other].title() != item.title() { expect rows[other][0] != rows[at][0] }
+    }
+  }
+}
+
+test "a lone title is shortened whenever its abbreviated essentials fit" (parts: List<Part>) {
+  var distinct = List<Part>()
+  for part in parts { distinct.push_unique(part) }
+
+  // Two facts of one kind both stay, and a second "Jarra" may be part of a phrase.
+  essentials = distinct.filter(part => match part.column {
+    "padding" => part is :again
+    "product" => true
+    else => distinct.count(other => other.column == part.column) > 1
+  })
+
+  limit = "Jarra".size + essentials.sum(part => 1 + part.short.char_count())
+  item = Item { parts: distinct, category: :nothing, has_color_field: false }
+  expect trim_catalog(catalog_of([item]), limit).1[0] is not :left_whole(_)
+}
+
+test "any text at all can be a title" (titles: List<Text>, field: Text, limit: SmallLimit) {
+  var writer = csv.Writer.for_programs(',')
+  writer.write_row(header)
+  for title in titles { writer.write_row([title, "nothing", field, field, field]) }
+  rows = csv.rows(trim_catalog(writer.take_text(), limit).0, ',')[1..]
+  for at, title in titles {
+    expect rows[at][0] == title
+      or (title.char_count() > limit and rows[at][0].char_count() <= limit)
+  }
+}
+
+test "a damaged catalog is refused or trimmed, and never hangs" (position: u16, new_byte: u8?) {
+  item = Item { parts: Part.all, category: :nothing, has_color_field: true }
+  var input = catalog_of([item]).into_bytes()
+  at = Int(position) % input.size
+  if new_byte is some(byte) { input[at] = byte } else { input.truncate(at) }
+  _ = tasks.isolated(
+    limits: tasks.Limits { cpu: :total(5s), memory: 1 << 28 },
+    () => trim_catalog(input, 30).0.size catch _ { 0 },
+  )
+}
