@@ -102,8 +102,13 @@ fn is_number(word: Word) -> Bool {
   word.starts_with_digit() and word.key.bytes.all(byte => number_bytes.has(byte))
 }
 
+fn is_times(words: [Word], at: Int) -> Bool { words.get(at)?.key is "x" | "×" }
+
 // Reads "500ml", "1,5 Litros" or "30 cm x 40 cm".
 fn measure_end(words: [Word], start: Size) -> Size? {
+  // Reading again from the middle of a chain would take quadratic time.
+  if is_times(words, start - 1) { return none }
+
   var at = start, end: Size? = none
   while words.get(at) is some(word) and word.starts_with_digit() {
     at += 1
@@ -116,7 +121,7 @@ fn measure_end(words: [Word], start: Size) -> Size? {
       end = at
     }
 
-    if words.get(at)?.key is not "x" | "×" { break }
+    if not is_times(words, at) { break }
     at += 1
   }
 

@@ -1,0 +1,37 @@
+#!/bin/sh
+# Runs the built program on a large catalog, on one product with thousands of variants, and on
+# enormous titles.
+set -eu
+
+printf 'termo;abreviacao\naço inoxidável;Inox\n' > abbreviations
+printf 'categoria;obrigatorios\nCasa;produto\n' > required
+
+# Trims the file `in`, and checks the report's last line and that no two titles are the same.
+expect_summary() {
+  "$PROGRAM" in -a abbreviations -r required --out out 2> report || [ $? = 1 ]
+  [ "$(tail -n 1 report)" = "$1" ] || { echo "expected $1, but got $(tail -n 1 report)"; exit 1; }
+  [ -z "$(cut -d ';' -f 1 out | sort | uniq -d)" ] || { echo 'two titles are the same'; exit 1; }
+}
+
+# Writes a catalog of $1 rows, with each row's number in place of the %d in the title $2.
+write_catalog() {
+  awk -v rows="$1" -v title="$2" 'BEGIN {
+    print "titulo;categoria;marca;tamanho;cor"
+    for (row = 1; row <= rows; row++) printf title ";Casa;Arno;;\n", row
+  }' > in
+}
+
+write_catalog 100000 'Oferta Panela de Pressão Arno Modelo P%d Aço Inoxidável Fundo Triplo Panela 4,5 L Vermelha'
+expect_summary '0 already fit, 100000 shortened, 0 left whole'
+
+write_catalog 20000 'Garrafa Térmica Arno Aço Inoxidável Parede Dupla Tampa Rosca %d ml Vermelha Oferta'
+expect_summary '0 already fit, 20000 shortened, 0 left whole'
+
+awk 'BEGIN {
+  print "titulo;categoria"
+  print "Copo;Casa"
+  printf "Copo"; for (i = 0; i < 30000; i++) printf " Oferta Copo"; print ";Casa"
+  printf "Jarra"; for (i = 0; i < 30000; i++) printf " Lisa M%d Azul", i; print ";Casa"
+  printf "Pote"; for (i = 0; i < 30000; i++) printf " 1 x"; print ";Casa"
+}' > in
+expect_summary '1 already fit, 1 shortened, 2 left whole'
