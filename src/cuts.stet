@@ -26,6 +26,8 @@ pub type Draft { pub readonly pieces: List<Piece>, ranks: List<Size> }
   where ranks.size == pieces.size
 
 pub fn Draft.new(take pieces: List<Piece>) -> Draft {
+  claim result.pieces == old pieces
+
   order = List.filled_by(pieces.size, at => at).sorted_by(at => usefulness(pieces[at], at))
   var ranks = List<Size>.filled(pieces.size, 0)
   for rank, at in order { ranks[at] = rank }
@@ -63,9 +65,27 @@ fn Draft.is_left_out(self, at: Size, cut: Cut) -> Bool {
   (at > 0 and @is_dropped(at - 1, cut)) or (at + 1 < @pieces.size and @is_dropped(at + 1, cut))
 }
 
+pub spec fn must_stay(piece: Piece, removed: [Fact]) -> Bool {
+  not piece.is_repeat
+    and (piece.kind is :product or (piece.kind is :fact(fact) and not removed.has(fact)))
+}
+
+// The title has the whole piece, as it was typed or with its approved abbreviations.
+pub spec fn shows(title: Str, piece: Piece) -> Bool {
+  title.contains(piece.text) or title.contains(piece.short)
+}
+
 pub fn Draft.write(self, cut: Cut) -> Text {
+  claim every piece in @pieces {
+    if must_stay(piece, cut.facts) { shows(result, piece) }
+  }
+
   var title = ""
   for at, piece in @pieces {
+    invariant every done in @pieces[..at] {
+      if must_stay(done, cut.facts) { shows(title, done) }
+    }
+
     if @is_left_out(at, cut) { continue }
     if not title.is_empty() and not piece.is_attached { title.add(" ") }
     title.add(if @is_given_up(at, cut) { piece.short } else { piece.text })
@@ -80,6 +100,8 @@ pub fn fits(title: Str, limit: Limit) -> Bool { title.char_count() <= limit }
 
 // Returns `start`, made just deep enough to fit, or as deep as it can be if it never does.
 pub fn Draft.deepen(self, start: Cut, limit: Limit) -> Cut {
+  claim result.facts == start.facts
+
   // A deeper cut is never longer, so this is a binary search.
   var cut = copy start, low = start.depth, high = @pieces.size
   while low < high {

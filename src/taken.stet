@@ -2,7 +2,9 @@
 import ./words { loose_key }
 
 // Titles are compared loosely, since a buyer sees no difference between "Tênis!" and "TENIS".
-pub type Taken { originals: Map<Text, Text> = Map() }  // the original title behind each loose key
+pub type Taken {
+  pub readonly originals: Map<Text, Text> = Map(),  // the original title behind each loose key
+}
 
 pub fn Taken.new() -> Taken { Taken {} }
 

@@ -1,11 +1,12 @@
 // Shortens the overlong titles of a whole catalog.
-import ./cuts { Cut, Draft, Limit, fits }
+import ./cuts { Cut, Draft, Limit, fits, shows }
 import ./facts { Fact, Fields, fact_sets, value_key }
 import ./pieces { Piece, split_title }
 import ./required { RequiredFacts }
 import ./spans { Vocabulary }
 import ./taken { Taken }
 import ./variants { Profile, Variants }
+import ./words { loose_key }
 
 pub data Listing { title: Text, category: Text = "", fields: Fields = Fields {} }
 pub data Rules { limit: Limit, vocabulary: Vocabulary, required: RequiredFacts }
@@ -16,8 +17,29 @@ pub type Refusal = no_product | too_long(shortest: Text) | not_distinct(candidat
 
 pub type Outcome = fits | shortened(Edit) | left_whole(Refusal)
 
+spec fn final_title(listing: Listing, outcome: Outcome) -> Str {
+  if outcome is :shortened(change) { change.title } else { listing.title }
+}
+
+// A piece of the product stays. So does a fact, unless it's optional and is listed as removed.
+spec fn is_accounted_for(piece: Piece, change: Edit, listing: Listing, rules: Rules) -> Bool {
+  if piece.is_repeat or shows(change.title, piece) { return true }
+  match piece.kind {
+    :filler | :separator => true
+    :product => false
+    :fact(fact) => not rules.required.includes(listing.category, fact)
+      and any removed in change.removed { removed.fact == fact and removed.value == piece.value }
+  }
+}
+
 // Returns `cut` if its title is free, or else a cut that keeps one more piece and is.
 fn distinct_cut(draft: Draft, cut: Cut, original: Str, limit: Limit, taken: Taken) -> Cut? {
+  claim if result is some(chosen) {
+    chosen.facts == cut.facts
+      and taken.is_free(draft.write(chosen), original)
+      and (fits(draft.write(chosen), limit) or not fits(draft.write(cut), limit))
+  }
+
   if taken.is_free(draft.write(cut), original) { return cut }
 
   for spared in draft.pieces_to_spare(cut) {
@@ -31,6 +53,14 @@ fn distinct_cut(draft: Draft, cut: Cut, original: Str, limit: Limit, taken: Take
 
 // Returns the fact's value, if the title may do without it.
 fn removable(fact: Fact, pieces: [Piece], listing: Listing, required: RequiredFacts) -> Removed? {
+  claim if result is some(removed) {
+    removed.fact == fact
+      and not required.includes(listing.category, fact)
+      and every piece in pieces {
+        if piece.states(fact) { piece.value == removed.value }
+      }
+  }
+
   if required.includes(listing.category, fact) { return none }
 
   // If there are two, as in "Blusa Azul Gola Branca", their places say what each one describes.
@@ -41,19 +71,57 @@ fn removable(fact: Fact, pieces: [Piece], listing: Listing, required: RequiredFa
   Removed { fact, value: piece.value }
 }
 
+// Returns the values of all of these facts, or none if any of them has to stay.
+fn removals(facts: [Fact], pieces: [Piece], listing: Listing, rules: Rules) -> List<Removed>? {
+  claim if result is some(removed) {
+    removed.size == facts.size and every at, fact in facts {
+      removable(fact, pieces, listing, rules.required) == removed[at]
+    }
+  }
+
+  var removed = List<Removed>()
+  for fact in facts {
+    removed.push(try removable(fact, pieces, listing, rules.required))
+  }
+
+  removed
+}
+
+fn make_edit(
+  draft: Draft,
+  cut: Cut,
+  take removed: List<Removed>,
+  listing: Listing,
+  rules: Rules,
+) -> Edit {
+  proved require removals(cut.facts, draft.pieces, listing, rules) == removed
+  claim result.title == draft.write(cut)
+  claim every piece in draft.pieces { is_accounted_for(piece, result, listing, rules) }
+
+  Edit { title: draft.write(cut), removed }
+}
+
 fn Listing.pieces(self, rules: Rules) -> List<Piece> {
   split_title(@title, @fields, rules.vocabulary)
 }
 
 fn shorten(listing: Listing, rules: Rules, variants: Variants, taken: Taken) -> Outcome {
+  claim result is not :fits
+  claim if result is :shortened(change) {
+    fits(change.title, rules.limit) and taken.is_free(change.title, listing.title)
+  }
+
+  claim if result is :shortened(change) {
+    every piece in listing.pieces(rules) { is_accounted_for(piece, change, listing, rules) }
+  }
+
   draft = Draft(listing.pieces(rules))
   if not draft.pieces.any(piece => piece.kind is :product) { return :left_whole(:no_product) }
 
   profile = Profile(draft.pieces)
-  optional = Fact.all.filter_map(fact => removable(fact, draft.pieces, listing, rules.required))
   var shortest = copy listing.title, clash: Text? = none
   for facts in fact_sets {
-    if not facts.all(fact => optional.any(each => each.fact == fact)) { continue }
+    removed = removals(facts, draft.pieces, listing, rules) else continue
     if variants.would_confuse(profile, facts) { continue }
 
     lightest = draft.deepen(draft.cut_without(facts), rules.limit)
@@ -61,8 +129,7 @@ fn shorten(listing: Listing, rules: Rules, variants: Variants, taken: Taken) -> 
     if not fits(title, rules.limit) {
       if title.char_count() < shortest.char_count() { shortest = title }
     } else if distinct_cut(draft, lightest, listing.title, rules.limit, taken) is some(cut) {
-      removed = optional.filter(each => facts.has(each.fact))
-      return :shortened(Edit { title: draft.write(cut), removed })
+      return :shortened(make_edit(draft, cut, removed, listing, rules))
     } else if clash is none {
       clash = title
     }
@@ -71,17 +138,66 @@ fn shorten(listing: Listing, rules: Rules, variants: Variants, taken: Taken) -> 
   :left_whole(if clash is some(title) { :not_distinct(title) } else { :too_long(shortest) })
 }
 
+// A title that fits is held by one that fits, so no overlong one can take it.
+spec fn is_reserved(listing: Listing, taken: Taken, limit: Limit) -> Bool {
+  not fits(listing.title, limit)
+    or (taken.originals.get(loose_key(listing.title)) is some(owner) and fits(owner, limit))
+}
+
 // Returns an outcome for each listing. If two want the same title, the earlier one gets it.
 pub fn trim_titles(listings: [Listing], rules: Rules) -> List<Outcome> {
+  claim result.size == listings.size
+
+  // The titles that are over the limit are edited or reported, and no others are.
+  claim every at, listing in listings {
+    (result[at] is :fits) == (listing.title.char_count() <= rules.limit)
+  }
+
+  // Every edited title fits, and keeps its product and its required facts.
+  claim every outcome in result {
+    if outcome is :shortened(change) { change.title.char_count() <= rules.limit }
+  }
+
+  claim every at, listing in listings {
+    if result[at] is :shortened(change) {
+      every piece in listing.pieces(rules) { is_accounted_for(piece, change, listing, rules) }
+    }
+  }
+
+  // Two different titles never become identical.
+  claim every a in 0..listings.size {
+    every b in 0..listings.size {
+      if listings[a].title != listings[b].title {
+        final_title(listings[a], result[a]) != final_title(listings[b], result[b])
+      }
+    }
+  }
+
   // A title that's left whole is too long to equal an edited one, so it needn't be reserved.
   var taken = Taken()
-  for listing in listings {
+  for at, listing in listings {
+    invariant every _, original in taken.originals { fits(original, rules.limit) }
+    invariant every done in listings[..at] { is_reserved(done, taken, rules.limit) }
+
     if fits(listing.title, rules.limit) { taken.add(listing.title, listing.title) }
   }
 
   variants = Variants(listings.map(listing => Profile(listing.pieces(rules))))
   var outcomes = List<Outcome>()
-  for listing in listings {
+  for at, listing in listings {
+    invariant outcomes.size == at
+    invariant every each in listings { is_reserved(each, taken, rules.limit) }
+    invariant every done in 0..at {
+      (outcomes[done] is :fits) == fits(listings[done].title, rules.limit)
+    }
+
+    invariant every done in 0..at {
+      if outcomes[done] is :shortened(change) {
+        fits(change.title, rules.limit)
+          and taken.originals.get(loose_key(change.title)) == listings[done].title
+      }
+    }
+
     outcome: Outcome = if fits(listing.title, rules.limit) {
       :fits
     } else {
