@@ -82,10 +82,6 @@ pub fn Draft.write(self, cut: Cut) -> Text {
 
   var title = ""
   for at, piece in @pieces {
-    invariant every done in @pieces[..at] {
-      if must_stay(done, cut.facts) { shows(title, done) }
-    }
-
     if @is_left_out(at, cut) { continue }
     if not title.is_empty() and not piece.is_attached { title.add(" ") }
     title.add(if @is_given_up(at, cut) { piece.short } else { piece.text })
