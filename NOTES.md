@@ -5,14 +5,41 @@
   can't tell that "Couro Sintético" mustn't become "Couro", so it reports such a title instead.
 - **What if a fact's attribute field already says something else?** Here the fact stays in the
   title. Otherwise a black shirt whose field says "Azul" would be listed as blue.
+- **What if the catalog has no column for a fact?** Here the fact may still be removed, since it
+  isn't required. No column is added, and the report says NOT SAVED.
 - **What if a category has no line of required facts?** Here all of its facts are required.
 - **What is the limit?** The spec gives none. It's 60 characters unless `--limit` says otherwise.
 
 ## Rules that must always hold
-1. A title that already fits is never touched, and nor is anything else that I typed in the catalog.
+1. A title that already fits is never touched, and nor is anything that I typed in another cell.
 2. Every edited title fits the limit.
 3. An edited title still says what the product is, and keeps the facts that its category requires.
 4. A number stays beside its unit.
 5. Two different titles never become identical.
 6. A fact that leaves a title is copied into its attribute field, if that's empty.
 7. A title that can't be shortened safely is left whole, and I'm told about it.
+
+## Other rules
+- Characters are Unicode code points, as typed. Spaces count, and an edit collapses runs of them.
+- A title isn't given a form that differs from another's only in case, accents or punctuation. If
+  two want the same form, the earlier row gets it. The later one keeps one more piece if that helps.
+- Rows whose titles were exactly the same may end with the same title.
+- Variants are rows with the same product words, in any order and any category.
+- A brand is the one in the row's field. If that's empty, it's any brand in another row's field.
+- A recognized brand is never abbreviated.
+- A size is a length, weight, volume, storage or clothing size. Volts, watts and counts are product.
+- A bare "42" is a size only after a label such as "Tam.". "M" or "Vinho" is a fact after a label,
+  or if the row's field says so.
+- What's part of a phrase is product, as in "para Samsung", "Até 150 kg" and "Sem Nota Fiscal".
+- If a title has two sizes, colors or brands in different places, both stay.
+- "Original", "Novo" and "Top" aren't sales talk, since each can tell two products apart.
+- Nothing is dropped or abbreviated if that would put a number beside a unit that isn't its own.
+- A title with no product words is left whole.
+- A required fact that the title never had doesn't stop it from being shortened.
+- An abbreviation is written exactly as approved, and only where it's shorter. A title may leave out
+  the term's accents. A blank or conflicting abbreviation, or a term with a digit, is refused.
+- `palavra`, `word` and `abreviatura` also work as headings in the abbreviations.
+- A category that's listed twice requires the facts of both rows. An unknown fact is refused.
+- A row may leave off its last cells. One with more cells than the header stops the run.
+- A cell with a bare inch mark, as in `TV 50"`, is written back in quotes, with the same value.
+- `--out` may not be one of the inputs, since dropped words can't be recovered.
