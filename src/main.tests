@@ -120,3 +120,52 @@ test "removed facts are copied into empty fields, and no other field changes" wi
     }
   })
 }
+
+// Each row is paired with what it should become, or with none if it should be left whole.
+fn expect_rows(rows: [(Str, Str?)], limit: Int = 60) {
+  header = "titulo;categoria;marca;tamanho;cor\n"
+  write_file("rows", header + rows.map(row => "{row.0}\n").join(""))
+  write_file(
+    "required",
+    "categoria;obrigatorios\nCasa;produto\nTintas;produto, tamanho\nMarcas;marca, produto\n",
+  )
+
+  ran = run_command("rows -r required --limit {limit}")
+  expect ran.stdout == header + rows.map(row => "{row.1 else row.0}\n").join("")
+
+  left_whole = rows.count(row => row.1 is none)
+  expect ran.stderr.count("LEFT WHOLE") == left_whole
+  expect ran.exit_code == if left_whole == 0 { 0 } else { 1 }
+}
+
+test "a color's name isn't cut in two" with scenarios {
+  with_tool(() => expect_rows([
+    (
+      "Tinta Acrílica Suvinil Fosca Parede Interna Branco Neve 18 Litros;Tintas;Suvinil;;",
+      "Tinta Acrílica Fosca Parede Interna Branco Neve 18 Litros;Tintas;Suvinil;;",
+    ),
+    ("Sandália Havaianas Top Feminina Chinelo Borracha Azul Naval 37/38;Marcas;Havaianas;;", none),
+    (
+      "Lâmpada LED Bulbo Elgin 9W E27 Bivolt Branco Frio Kit 10 Unidades;Marcas;Elgin;;Branco",
+      none,
+    ),
+    ("Chuveiro Lorenzetti Acqua Duo Eletrônico 7800W Preto com Cromado;Marcas;Lorenzetti;;", none),
+    ("Blusa Feminina Tricô Modal Manga Longa Inverno Azul Gola Branca;Casa;;;", none),
+  ]))
+}
+
+test "a color may go where its name has plainly ended" with scenarios {
+  with_tool(
+    () => expect_rows(
+      rows: [
+        ("Jarra Térmica Lisa Vermelha;Marcas;;;", "Jarra Térmica Lisa;Marcas;;;Vermelha"),
+        ("Caneca Térmica Azul Marinho Oferta;Marcas;;;", "Caneca Térmica;Marcas;;;Azul Marinho"),
+        ("Panela Funda Vermelha Arno;Marcas;Arno;;", "Panela Funda Arno;Marcas;Arno;;Vermelha"),
+        ("Camiseta Lisa Branca Tam GG;Marcas;;;", "Camiseta Lisa Tam GG;Marcas;;;Branca"),
+        ("Cafeteira Mini Preta 220V;Marcas;;;", "Cafeteira Mini 220V;Marcas;;;Preta"),
+        ("Mochila Amarela - Escolar;Marcas;;;", "Mochila Escolar;Marcas;;;Amarela"),
+      ],
+      limit: 20,
+    )
+  )
+}
