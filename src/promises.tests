@@ -146,3 +146,68 @@ test "a damaged catalog is refused or trimmed, and never hangs" (position: u16, 
     () => trim_catalog(input, 30).0.size catch _ { 0 },
   )
 }
+
+// Returns the title with all taken out of it that the program is willing to take.
+fn barest(title: Str, size_field: Str = "", color_field: Str = "") -> Text {
+  var writer = csv.Writer.for_programs(',')
+  writer.write_row(header)
+  writer.write_row([title, "nothing", "Arno", size_field, color_field])
+  :left_whole(:too_long(shortest)) =
+    trim_catalog(writer.take_text(), 1).1[0] else panic("no title fits in one character")
+  shortest
+}
+
+// A phrase is tried among other parts, which may say some of the same things.
+data Context { before: List<Part>, after: List<Part> }
+
+fn Context.around(self, phrase: Str) -> Text {
+  (["Jarra"] + @before.map(part => part.text) + [phrase] + @after.map(part => part.text)).join(" ")
+}
+
+table Color | label: Str | name: Str {
+  plain     | ""         | "Preta"
+  shaded    | ""         | "Azul Royal"
+  paired    | ""         | "Verde e Branco"
+  labeled   | "na Cor "  | "Vinho"
+  unlisted  | ""         | "Terracota"
+}
+
+// No list has every shade, so this is any word that the program doesn't know.
+data Shade { has_opener: Bool, letters: List<u8> }
+
+fn Shade.text(self) -> Text {
+  letters = @letters.map(letter => "{Char('a' + letter % 26)}").join("")
+  if @has_opener { "com Z{letters}" } else { "Z{letters}" }
+}
+
+test "a color stays before any word that could be the rest of its name" (
+  context: Context,
+  color: Color,
+  shade: Shade,
+  is_in_field: Bool,
+  was_said_before: Bool,
+) {
+  name = "{color.label}{color.name} {shade.text()}"
+  title =
+    context.around(if was_said_before { "{color.label}{color.name} 2kg {name}" } else { name })
+  expect barest(title, color_field: if is_in_field { color.name } else { "" }).contains(name)
+}
+
+test "a color may go before the end, punctuation, sales talk, a brand, a size or a digit" {
+  color = each(Color.all)
+  next = each(
+    "",
+    ", Lisa",
+    ". Lisa",
+    " - Lisa",
+    " (Lisa)",
+    " 🔥 Lisa",
+    " com Frete Grátis Lisa",
+    " Arno Lisa",
+    " GG Lisa",
+    " Tam 42 Lisa",
+    " 220V Lisa",
+  )
+  title = barest("Jarra {color.label}{color.name}{next}", color_field: color.name)
+  expect not title.contains(color.name)
+}
