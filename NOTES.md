@@ -18,6 +18,7 @@
 5. Two different titles never become identical.
 6. A fact that leaves a title is copied into its attribute field, if that's empty.
 7. A title that can't be shortened safely is left whole, and I'm told about it.
+8. A color never leaves a title while the next word could be the rest of its name.
 
 ## Other rules
 - Characters are Unicode code points, as typed. Spaces count, and an edit collapses runs of them.
@@ -32,6 +33,10 @@
   or if the row's field says so.
 - What's part of a phrase is product, as in "para Samsung", "Até 150 kg" and "Sem Nota Fiscal".
 - If a title has two sizes, colors or brands in different places, both stay.
+- After a color, punctuation is a dash, a bar, a bullet, a bracket, an emoji or any of `, ; . : ! *`.
+  So the color may go from "Azul (Naval)". Other signs, such as `+` and quotes, count as words.
+- A color that stays before a word isn't dropped as a repetition, and keeps its other mentions from
+  being removed as a fact: "Branco 18L Branco Neve" keeps both.
 - "Original", "Novo" and "Top" aren't sales talk, since each can tell two products apart.
 - Nothing is dropped or abbreviated if that would put a number beside a unit that isn't its own.
 - A title with no product words is left whole.

@@ -6,11 +6,11 @@ import ./pieces { Piece }
 type Stage = repetition | sales_talk | punctuation | abbreviation
 
 fn stage(piece: Piece) -> Stage {
-  if piece.is_repeat { return :repetition }
+  if not piece.is_padding() { return :abbreviation }
   match piece.kind {
+    :product | :fact(_) => :repetition
     :filler => :sales_talk
     :separator => :punctuation
-    :product | :fact(_) => :abbreviation
   }
 }
 

@@ -1,6 +1,7 @@
 // Turns a title into pieces, each of which is kept or dropped as a whole.
 import text_search
 import ./facts { Fact, Fields, value_key }
+import ./holds { find_held }
 import ./portuguese { is_unit }
 import ./spans { Kind, Span, Vocabulary, find_spans }
 import ./words { Word, has_balanced_brackets, join_words, key_of, split_words }
@@ -12,11 +13,14 @@ pub data Piece {
   value: Text = "",           // for a fact, what its attribute field would hold
   key: Text,                  // what's compared to tell whether two pieces say the same thing
   is_repeat: Bool = false,    // whether an earlier piece has said it already
+  is_held: Bool = false,      // whether it has to stay, even if it's optional or a repetition
   is_attached: Bool = false,  // whether it follows the piece before with no space
 }
 
 // Returns true if the piece tells a buyer nothing that the rest of the title doesn't.
-pub fn Piece.is_padding(self) -> Bool { @is_repeat or @kind is :filler | :separator }
+pub fn Piece.is_padding(self) -> Bool {
+  not @is_held and (@is_repeat or @kind is :filler | :separator)
+}
 
 // Returns true if the piece gives this fact, and isn't just repeating it.
 pub fn Piece.states(self, fact: Fact) -> Bool { @kind == :fact(fact) and not @is_repeat }
@@ -102,6 +106,7 @@ pub fn split_title(title: Str, fields: Fields, vocabulary: Vocabulary) -> List<P
   words = split_words(title)
   spans = find_spans(words, fields, vocabulary)
   var pieces = spans.map(span => Piece(words, span, vocabulary))
+  for at, is_held in find_held(words, spans) { pieces[at].is_held = is_held }
   mark_repeated_words(edit pieces, words, spans)
   mark_repeated_facts(edit pieces)
   keep_numbers_from_other_units(edit pieces, words, spans)

@@ -109,6 +109,12 @@ test "every rule holds, whatever the catalog" (items: List<Item>, limit: SmallLi
   }
 }
 
+fn is_color_before_word(part: Part, parts: [Part]) -> Bool {
+  part.column == "cor"
+    and parts.find(part) is some(at)
+    and parts.get(at + 1) is some(:steel | :male | :female | :lidless | :again)
+}
+
 test "a lone title is shortened whenever its abbreviated essentials fit" (parts: List<Part>) {
   var distinct = List<Part>()
   for part in parts { distinct.push_unique(part) }
@@ -118,6 +124,7 @@ test "a lone title is shortened whenever its abbreviated essentials fit" (parts:
     "padding" => part is :again
     "product" => true
     else => distinct.count(other => other.column == part.column) > 1
+      or is_color_before_word(part, distinct)
   })
 
   limit = "Jarra".size + essentials.sum(part => 1 + part.short.char_count())

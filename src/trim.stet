@@ -62,6 +62,7 @@ fn removable(fact: Fact, pieces: [Piece], listing: Listing, required: RequiredFa
   }
 
   if required.includes(listing.category, fact) { return none }
+  if pieces.any(piece => piece.kind == :fact(fact) and piece.is_held) { return none }
 
   // If there are two, as in "Blusa Azul Gola Branca", their places say what each one describes.
   [piece] = pieces.filter(piece => piece.states(fact))[..] else return none

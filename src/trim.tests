@@ -93,3 +93,16 @@ test "another product, or the same one listed twice, isn't a variant" {
   expect trimmed(["Jarra Azul", "Caneca Verde"], 9) == ["Jarra [Azul]", "Caneca [Verde]"]
   expect trimmed(["Jarra Azul", "Jarra Azul"], 9) == ["Jarra [Azul]", "Jarra [Azul]"]
 }
+
+test "a color that stays is still a color" {
+  expect trimmed(["Jarra Azul Naval Arno", "Jarra Verde Naval Oster"], 17)
+    == ["Jarra Azul Naval [Arno]", "Jarra Verde Naval [Oster]"]
+  expect trimmed(["Jarra Azul Naval 2L", "Jarra Naval 3L Azul"], 18)
+    == ["too long: Jarra Azul Naval 2L", "Jarra Naval 3L [Azul]"]
+}
+
+test "a color that's said again before a word stays, and is the same variant's" {
+  expect trimmed(["Jarra Azul 2L Azul Naval"], 20) == ["too long: Jarra Azul Azul Naval"]
+  expect trimmed(["Jarra Azul 2L Azul Naval", "Jarra Azul Naval 3L"], 21)
+    == ["too long: Jarra Azul 2L Azul Naval", "fits"]
+}
