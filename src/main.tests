@@ -169,3 +169,17 @@ test "a color may go where its name has plainly ended" with scenarios {
     )
   )
 }
+
+test "a model isn't taken for a size" with scenarios {
+  with_tool(() => expect_rows([
+    ("Cartucho de Tinta Original HP 667XL Colorido Deskjet Ink Advantage;Marcas;HP;;", none),
+    (
+      "Camiseta Básica Masculina Algodão Penteado Gola Redonda Tam 2XL;Casa;;;",
+      "Camiseta Básica Masculina Algodão Penteado Gola Redonda;Casa;;2XL;",
+    ),
+    (
+      "Bermuda Esportiva Masculina Tactel Bolso Lateral Elástico 3XL;Casa;;3XL;",
+      "Bermuda Esportiva Masculina Tactel Bolso Lateral Elástico;Casa;;3XL;",
+    ),
+  ]))
+}
