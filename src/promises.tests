@@ -218,3 +218,26 @@ test "a color may go before the end, punctuation, sales talk, a brand, a size or
   title = barest("Jarra {color.label}{color.name}{next}", color_field: color.name)
   expect not title.contains(color.name)
 }
+
+// Each of these ends in what could be a unit.
+table Letters | text: Str {
+  xl          | "XL"
+  lower_xl    | "xl"
+  xxl         | "XXL"
+  xm          | "XM"
+  xg          | "XG"
+}
+
+// 2XG to 9XG are always clothing sizes.
+data Model { number: u16, letters: Letters } where number > 9 or letters is not :xg
+
+fn Model.text(self) -> Text { "{@number}{@letters.text}" }
+
+test "a model stays, unless a label or the row's field says that it's a size" (
+  context: Context,
+  model: Model,
+) {
+  expect barest(context.around(model.text())).words().has(model.text())
+  expect barest("Jarra Tam {model.text()}") == "Jarra"
+  expect barest("Jarra {model.text()}", size_field: model.text()) == "Jarra"
+}
