@@ -104,6 +104,18 @@ fn is_number(word: Word) -> Bool {
 
 fn is_times(words: [Word], at: Int) -> Bool { words.get(at)?.key is "x" | "×" }
 
+// Splits "30x40cm" into "30x40" and "cm".
+fn number_and_unit(key: Str) -> (Str, Str) {
+  at = key.bytes.skip(0, number_bytes)
+  (key[..at], key[at..])
+}
+
+// An x with no number after it isn't a times sign, so 667XL isn't in liters, or 1000XM in meters.
+fn is_model_or_clothing_size(word: Word) -> Bool {
+  (number, unit) = number_and_unit(word.key)
+  word.starts_with_digit() and number.ends_with("x") and size_units.has_key(unit)
+}
+
 // Reads "500ml", "1,5 Litros" or "30 cm x 40 cm".
 fn measure_end(words: [Word], start: Size) -> Size? {
   // Reading again from the middle of a chain would take quadratic time.
@@ -113,8 +125,8 @@ fn measure_end(words: [Word], start: Size) -> Size? {
   while words.get(at) is some(word) and word.starts_with_digit() {
     at += 1
     if not is_number(word) {
-      unit = word.key.bytes[word.key.bytes.skip(0, number_bytes)..].utf8_lossy()
-      if not size_units.has_key(unit) { break }
+      (_, unit) = number_and_unit(word.key)
+      if not size_units.has_key(unit) or is_model_or_clothing_size(word) { break }
       end = at
     } else if size_units.end_of(words, at) is some(next) {
       at = next
@@ -131,10 +143,11 @@ fn measure_end(words: [Word], start: Size) -> Size? {
 // Without a label, 42 could be a model or a count, and G could be a phone's name.
 fn clothing_size_end(words: [Word], start: Size, is_labeled: Bool, field: Str) -> Size? {
   word = try words.get(start)
-  is_size = if portuguese.doubtful_letter_sizes.has(word) {
-    is_labeled or loose_key(field) == loose_key(word.core)
+  if portuguese.letter_sizes.has(word) { return start + 1 }
+  is_size = if portuguese.doubtful_letter_sizes.has(word) or is_model_or_clothing_size(word) {
+    is_labeled or value_key(:size, field) == value_key(:size, word.core)
   } else {
-    portuguese.letter_sizes.has(word) or (is_labeled and is_number(word))
+    is_labeled and is_number(word)
   }
 
   if is_size { start + 1 } else { none }

@@ -32,6 +32,12 @@ test "a bare number or letter is a size only if something says so" {
   expect size_in("Kit 2 Blusas", field: "2") == ""
 }
 
+test "digits with XL are a size only if something says so, and 2XG always is" {
+  expect size_in(each("HP 667XL", "HP 664/667XL", "Kit 2 x 667XL"), field: "XL") == ""
+  expect size_in("Blusa 3XL", field: "3 xl") == "3XL"
+  expect size_in("Blusa 2XG") == "2XG"
+}
+
 test "a color is read with its shade and its companions" {
   color = each("Preta", "Azul Marinho", "Preto/Prata", "Verde Claro e Branco")
   expect color_in("Blusa {color} Lisa") == color

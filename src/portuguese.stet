@@ -79,7 +79,8 @@ pub const brand_labels = Phrases.listed("marca, da marca")
 pub const size_labels = Phrases.listed("tamanho, tam, no tamanho, nº, n°, número, numeração")
 pub const color_labels = Phrases.listed("cor, na cor, de cor")
 
-pub const letter_sizes = Phrases.listed("gg, xg, xgg, exg")
+pub const letter_sizes =
+  Phrases.listed("gg, xg, xgg, exg, 1xg, 2xg, 3xg, 4xg, 5xg, 6xg, 7xg, 8xg, 9xg")
 
 // These are only sizes after a label, or if the row's own field says so.
 pub const doubtful_letter_sizes = Phrases.listed("""

@@ -228,8 +228,8 @@ table Letters | text: Str {
   xg          | "XG"
 }
 
-// 2XG to 9XG are always clothing sizes.
-data Model { number: u16, letters: Letters } where number > 9 or letters is not :xg
+// 1XG to 9XG are always clothing sizes.
+data Model { number: u16, letters: Letters } where not (1 <= number <= 9 and letters is :xg)
 
 fn Model.text(self) -> Text { "{@number}{@letters.text}" }
 
