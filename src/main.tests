@@ -183,3 +183,18 @@ test "a model isn't taken for a size" with scenarios {
     ),
   ]))
 }
+
+test "a pack keeps its count" with scenarios {
+  with_tool(() => expect_rows([
+    (
+      "Cerveja Pilsen Puro Malte Heineken Lata Gelada Fardo 12 x 350ml;Casa;Heineken;;",
+      "Cerveja Pilsen Puro Malte Lata Gelada Fardo 12 x 350ml;Casa;Heineken;;",
+    ),
+    ("Refrigerante Guaraná Antarctica Zero Açúcar Garrafa Fardo 6x2L;Marcas;Antarctica;;", none),
+    ("Arroz Longo Fino Agulhinha Polido Selecionado Camil Fardo 2x 5kg;Marcas;Camil;;", none),
+    (
+      "Quadro Decorativo Sala Abstrato Moldura Madeira Vidro 30 x 40 cm;Casa;;;",
+      "Quadro Decorativo Sala Abstrato Moldura Madeira Vidro;Casa;;30 x 40 cm;",
+    ),
+  ]))
+}
