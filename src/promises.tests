@@ -241,3 +241,44 @@ test "a model stays, unless a label or the row's field says that it's a size" (
   expect barest("Jarra Tam {model.text()}") == "Jarra"
   expect barest("Jarra {model.text()}", size_field: model.text()) == "Jarra"
 }
+
+table Amount  | number: Str | unit: Str {
+  milliliters | "350"       | "ml"
+  liters      | "1,5"       | "L"
+  cubic       | "2"         | "m³"
+  grams       | "5"         | "g"
+  kilos       | "1/2"       | "KG"
+  pounds      | "10"        | "lbs"
+}
+
+table Times | sign: Str {
+  lower     | "x"
+  upper     | "X"
+  cross     | "×"
+}
+
+data Pack { count: u8, times: Times, amount: Amount, is_count_last: Bool, spaces: [Bool; 3] }
+
+fn Pack.text(self) -> Text {
+  gaps = @spaces.map(is_space => if is_space { " " } else { "" })
+  amount = "{@amount.number}{gaps[0]}{@amount.unit}"
+  times = "{gaps[1]}{@times.sign}{gaps[2]}"
+  if @is_count_last { "{amount}{times}{@count}" } else { "{@count}{times}{amount}" }
+}
+
+test "a pack stays whole, however it's spaced" (context: Context, pack: Pack, is_in_field: Bool) {
+  size_field = if is_in_field { pack.text() } else { "" }
+  expect barest(context.around(pack.text()), size_field).contains(" {pack.text()}")
+}
+
+test "two packs with one count each keep it" (pack: Pack, amount: Amount) {
+  other = Pack { ..pack, amount }
+  title = barest("Jarra Fardo {pack.text()} Fardo {other.text()}")
+  expect title.contains(" {pack.text()}") and title.contains(" {other.text()}")
+}
+
+test "lengths, storage and a lone amount aren't packs" {
+  size = each("30 x 40 cm", "30x40cm", "2 x 5m", "2x8GB", "28cm x 1kg", "5kg")
+  expect barest("Jarra Inox {size} Xadrez") == "Jarra Inox Xadrez"
+  expect barest("Saco 30x40 5kg XR200") == "Saco 30x40 XR200"
+}
