@@ -19,7 +19,7 @@
 6. A fact that leaves a title is copied into its attribute field, if that's empty.
 7. A title that can't be shortened safely is left whole, and I'm told about it.
 8. A color never leaves a title while the next word could be the rest of its name.
-9. A model stays in the title.
+9. A model and a pack's count stay in the title, with their numbers beside their units.
 
 ## Other rules
 - Characters are Unicode code points, as typed. Spaces count, and an edit collapses runs of them.
@@ -34,6 +34,8 @@
   or if the row's field says so.
 - Digits, an X and any other unit's letters, as in "1000XM" or "905XXL", are read like "667XL". But
   "1XG" to "9XG" are always clothing sizes.
+- A pack's count may come last, as in "350ml x12". A pack's weight or volume still counts as a size,
+  so "Lata 350ml Fardo 12 x 350ml" has two, and keeps both.
 - What's part of a phrase is product, as in "para Samsung", "Até 150 kg" and "Sem Nota Fiscal".
 - If a title has two sizes, colors or brands in different places, both stay.
 - After a color, punctuation is a dash, a bar, a bullet, a bracket, an emoji or any of `, ; . : ! *`.

@@ -105,7 +105,7 @@ fn is_number(word: Word) -> Bool {
 fn is_times(words: [Word], at: Int) -> Bool { words.get(at)?.key is "x" | "×" }
 
 // Splits "30x40cm" into "30x40" and "cm".
-fn number_and_unit(key: Str) -> (Str, Str) {
+pub fn number_and_unit(key: Str) -> (Str, Str) {
   at = key.bytes.skip(0, number_bytes)
   (key[..at], key[at..])
 }

@@ -59,11 +59,18 @@ pub const openers = Phrases.listed("""
 pub const suffixes =
   Phrases.listed("pro, max, plus, ultra, lite, ram, rom, ssd, cada, claro, clara, escuro, escura")
 
+const weights_and_volumes = """
+  mg, g, gr, grs, kg, kgs, grama, gramas, quilo, quilos, oz, lb, lbs
+  ml, l, lt, lts, litro, litros, mililitro, mililitros, m3, m³
+  """
+
+// A count times a number with one of these is a pack.
+pub const pack_units = Phrases.listed(weights_and_volumes)
+
 // Units of length, weight, volume and storage. A number with one of these is a size.
 pub const size_units = Phrases.listed("""
-  mm, cm, m, mt, mts, km, m2, m², m3, m³, milímetro, milímetros, centímetro, centímetros, metro
-  metros, pol, polegada, polegadas, ", '', ”, mg, g, gr, grs, kg, kgs, grama, gramas, quilo
-  quilos, oz, lb, lbs, ml, l, lt, lts, litro, litros, mililitro, mililitros, mb, gb, tb
+  mm, cm, m, mt, mts, km, m2, m², milímetro, milímetros, centímetro, centímetros, metro
+  metros, pol, polegada, polegadas, ", '', ”, {weights_and_volumes}, mb, gb, tb
   """)
 
 pub const other_units = Phrases.listed("""

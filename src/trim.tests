@@ -106,3 +106,9 @@ test "a color that's said again before a word stays, and is the same variant's" 
   expect trimmed(["Jarra Azul 2L Azul Naval", "Jarra Azul Naval 3L"], 21)
     == ["too long: Jarra Azul 2L Azul Naval", "fits"]
 }
+
+test "a pack is still a size" {
+  expect trimmed(["Suco 1L Fardo 6x1L"], 17) == ["too long: Suco 1L Fardo 6x1L"]
+  expect trimmed(["Suco Arno 6 x 1L", "Suco Oster 6x1L"], 12)
+    == ["too long: Suco Arno 6 x 1L", "too long: Suco Oster 6x1L"]
+}
