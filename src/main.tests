@@ -198,3 +198,14 @@ test "a pack keeps its count" with scenarios {
     ),
   ]))
 }
+
+test "a measure isn't parted from its name" with scenarios {
+  with_tool(() => expect_rows([
+    (
+      `"Notebook Lenovo IdeaPad Slim Intel Core i5 Tela 15.6"" Windows 11";Casa;Lenovo;;`,
+      `"Notebook IdeaPad Slim Intel Core i5 Tela 15.6"" Windows 11";Casa;Lenovo;;`,
+    ),
+    ("Estante Livreiro Industrial Madeira Maciça Ferro Altura 180 cm;Casa;;;", none),
+    (`"Tablet Infantil Educativo Android Capa Emborrachada Tela 7"" 64GB";Casa;;;`, none),
+  ]))
+}
