@@ -2,6 +2,7 @@
 // the test knows, and the results are judged as plain text, with no help from the splitter.
 import csv
 import tasks
+import unicode
 import ./abbreviations { Abbreviations }
 import ./catalog { Catalog }
 import ./required { RequiredFacts }
@@ -284,4 +285,54 @@ test "lengths, storage and a lone amount aren't packs" {
   size = each("30 x 40 cm", "30x40cm", "2 x 5m", "2x8GB", "28cm x 1kg", "5kg")
   expect barest("Jarra Inox {size} Xadrez") == "Jarra Inox Xadrez"
   expect barest("Saco 30x40 5kg XR200") == "Saco 30x40 XR200"
+}
+
+table MeasureName | text: Str {
+  rim             | "Aro"
+  screen          | "Tela"
+  height          | "Altura"
+  width           | "Largura"
+  length          | "Comprimento"
+  depth           | "Profundidade"
+  diameter        | "Diâmetro"
+  thickness       | "Espessura"
+  capacity        | "Capacidade"
+  weight          | "Peso"
+}
+
+type Spelling = as_listed | capitals | no_accents | with_colon
+
+fn MeasureName.spelled(self, spelling: Spelling) -> Text {
+  match spelling {
+    :as_listed => @text
+    :capitals => unicode.upper(@text)
+    :no_accents => @text.replace("â", "a")
+    :with_colon => "{@text}:"
+  }
+}
+
+table Measure | text: Str {
+  inches      | "15.6\""
+  area        | "30 x 40 cm"
+  weight      | "5 kg"
+  labeled     | "Tam 18"
+}
+
+test "a measure stays beside its name, even if either was said before" (
+  context: Context,
+  name: MeasureName,
+  spelling: Spelling,
+  measure: Measure,
+  was_name_said: Bool,
+  was_measure_said: Bool,
+) {
+  named = "{name.spelled(spelling)} {measure.text}"
+  earlier_name = if was_name_said { "{name.text} Regulável " } else { "" }
+  earlier_measure = if was_measure_said { "{measure.text} " } else { "" }
+  expect barest(context.around("{earlier_name}{earlier_measure}{named}")).contains(named)
+}
+
+test "a measure that doesn't directly follow its name may go" {
+  expect barest("Jarra Peso Líquido 5 kg") == "Jarra Peso Líquido"
+  expect barest("Jarra Sem Tela - 5 kg") == "Jarra Sem Tela"
 }
