@@ -19,7 +19,8 @@
 6. A fact that leaves a title is copied into its attribute field, if that's empty.
 7. A title that can't be shortened safely is left whole, and I'm told about it.
 8. A color never leaves a title while the next word could be the rest of its name.
-9. A model and a pack's count stay in the title, with their numbers beside their units.
+9. A model, a pack's count and a named measure stay in the title, with their numbers beside their
+   units.
 
 ## Other rules
 - Characters are Unicode code points, as typed. Spaces count, and an edit collapses runs of them.
@@ -36,6 +37,8 @@
   "1XG" to "9XG" are always clothing sizes.
 - A pack's count may come last, as in "350ml x12". A pack's weight or volume still counts as a size,
   so "Lata 350ml Fardo 12 x 350ml" has two, and keeps both.
+- A measure's name stays with it even if it's a repetition, as in "Altura Regulável Altura 75 cm".
+  "Tela: 7 pol" is a named measure, but "Tela - 7 pol" and "Peso Líquido 5 kg" aren't.
 - What's part of a phrase is product, as in "para Samsung", "Até 150 kg" and "Sem Nota Fiscal".
 - If a title has two sizes, colors or brands in different places, both stay.
 - After a color, punctuation is a dash, a bar, a bullet, a bracket, an emoji or any of `, ; . : ! *`.

@@ -1,7 +1,7 @@
 // Finds the pieces that have to stay in a title, because taking one out would leave half a name.
 import ./facts { number_and_unit }
 import ./phrases { Phrases }
-import ./portuguese { pack_units, size_units }
+import ./portuguese { measure_names, pack_units, size_units }
 import ./spans { Span }
 import ./words { Word, key_of }
 
@@ -44,6 +44,11 @@ fn has_count_after(words: [Word], size: Span) -> Bool {
     and is_pack(words[size.start + size.label_size..size.end + 1])
 }
 
+fn has_name_before(words: [Word], size: Span) -> Bool {
+  size.start > 0 and measure_names.has(words[size.start - 1])
+}
+
+// The other half of a size is held too, or it could be dropped as a repetition.
 fn hold_pair(edit held: List<Bool>, first: Size) {
   held[first] = true
   held[first + 1] = true
@@ -58,6 +63,7 @@ pub fn find_held(words: [Word], spans: [Span]) -> List<Bool> {
     } else if span.kind is :fact(:size) {
       if is_pack(words[span.start + span.label_size..span.end]) { held[at] = true }
       if has_count_before(words, span) { hold_pair(edit held, at - 1) }
+      if has_name_before(words, span) { hold_pair(edit held, at - 1) }
       if has_count_after(words, span) { hold_pair(edit held, at) }
     }
   }

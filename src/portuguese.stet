@@ -86,6 +86,11 @@ pub const brand_labels = Phrases.listed("marca, da marca")
 pub const size_labels = Phrases.listed("tamanho, tam, no tamanho, nº, n°, número, numeração")
 pub const color_labels = Phrases.listed("cor, na cor, de cor")
 
+// Unlike a label, one of these says what was measured, which the size's field wouldn't.
+pub const measure_names = Phrases.listed("""
+  aro, tela, altura, largura, comprimento, profundidade, diâmetro, espessura, capacidade, peso
+  """)
+
 pub const letter_sizes =
   Phrases.listed("gg, xg, xgg, exg, 1xg, 2xg, 3xg, 4xg, 5xg, 6xg, 7xg, 8xg, 9xg")
 

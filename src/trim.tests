@@ -112,3 +112,10 @@ test "a pack is still a size" {
   expect trimmed(["Suco Arno 6 x 1L", "Suco Oster 6x1L"], 12)
     == ["too long: Suco Arno 6 x 1L", "too long: Suco Oster 6x1L"]
 }
+
+test "a named measure is still a size" {
+  expect trimmed(["Forma Arno Altura 5 cm", "Forma Oster Altura 8 cm"], 17)
+    == ["Forma Altura 5 cm [Arno]", "Forma Altura 8 cm [Oster]"]
+  expect trimmed(["Forma Altura 5 cm Azul", "Forma 5 cm Altura Verde"], 18)
+    == ["too long: Forma Altura 5 cm Azul", "Forma Altura Verde [5 cm]"]
+}
