@@ -66,7 +66,7 @@ fn Draft.is_left_out(self, at: Size, cut: Cut) -> Bool {
 }
 
 pub spec fn must_stay(piece: Piece, removed: [Fact]) -> Bool {
-  not piece.is_repeat
+  (piece.is_held or not piece.is_repeat)
     and (piece.kind is :product or (piece.kind is :fact(fact) and not removed.has(fact)))
 }
 

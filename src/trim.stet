@@ -21,13 +21,15 @@ spec fn final_title(listing: Listing, outcome: Outcome) -> Str {
   if outcome is :shortened(change) { change.title } else { listing.title }
 }
 
-// A piece of the product stays. So does a fact, unless it's optional and is listed as removed.
+// A piece of the product stays. So does a fact, unless it's optional and is listed as removed. If
+// either is held, it stays even if it's optional or a repetition.
 spec fn is_accounted_for(piece: Piece, change: Edit, listing: Listing, rules: Rules) -> Bool {
-  if piece.is_repeat or shows(change.title, piece) { return true }
+  if shows(change.title, piece) or (piece.is_repeat and not piece.is_held) { return true }
   match piece.kind {
     :filler | :separator => true
     :product => false
-    :fact(fact) => not rules.required.includes(listing.category, fact)
+    :fact(fact) => not piece.is_held
+      and not rules.required.includes(listing.category, fact)
       and any removed in change.removed { removed.fact == fact and removed.value == piece.value }
   }
 }
@@ -58,6 +60,9 @@ fn removable(fact: Fact, pieces: [Piece], listing: Listing, required: RequiredFa
       and not required.includes(listing.category, fact)
       and every piece in pieces {
         if piece.states(fact) { piece.value == removed.value }
+      }
+      and every piece in pieces {
+        if piece.kind == :fact(fact) { not piece.is_held }
       }
   }
 
@@ -154,7 +159,7 @@ pub fn trim_titles(listings: [Listing], rules: Rules) -> List<Outcome> {
     (result[at] is :fits) == (listing.title.char_count() <= rules.limit)
   }
 
-  // Every edited title fits, and keeps its product and its required facts.
+  // Every edited title fits, and keeps its product, its required facts and its held pieces.
   claim every outcome in result {
     if outcome is :shortened(change) { change.title.char_count() <= rules.limit }
   }
