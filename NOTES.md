@@ -1,14 +1,13 @@
 # Notes
 
 ## Open questions about the spec
-- **May a word of the product be dropped?** Here it never is, unless it's a repetition. The program
-  can't tell that "Couro Sintético" mustn't become "Couro", so it reports such a title instead.
-- **What if a fact's attribute field already says something else?** Here the fact stays in the
-  title. Otherwise a black shirt whose field says "Azul" would be listed as blue.
-- **What if the catalog has no column for a fact?** Here the fact may still be removed, since it
-  isn't required. No column is added, and the report says NOT SAVED.
-- **What if a category has no line of required facts?** Here all of its facts are required.
-- **What is the limit?** The spec gives none. It's 60 characters unless `--limit` says otherwise.
+- **Should "30x 40cm" and "2x 8GB" stay whole, as a pack does?** Only weights and volumes make a
+  pack, so here the size may go and leave "30x" or "2x" behind.
+- **Should the rest of a color's name stay if it's a repetition?** Only the color is held, so here
+  "Quente Frio Branco Frio" may become "Quente Frio Branco". Holding the next word too would keep the
+  second "Tênis" in "Tênis Preto Tênis".
+- **Is "Nº" a size label before a model?** It is everywhere else, so here "HP Nº 667XL" may lose its
+  model to `tamanho`.
 
 ## Rules that must always hold
 1. A title that already fits is never touched, and nor is anything that I typed in another cell.
@@ -23,6 +22,14 @@
    units.
 
 ## Other rules
+- A word of the product is never dropped, unless it's a repetition. The program can't tell that
+  "Couro Sintético" mustn't become "Couro", so it reports such a title instead.
+- A fact stays in the title if its attribute field already says something else. Otherwise a black
+  shirt whose field says "Azul" would be listed as blue.
+- A fact that isn't required may be removed even if the catalog has no column for it. No column is
+  added, and the report says NOT SAVED.
+- If a category has no line of required facts, all of its facts are required.
+- The limit is 60 characters unless `--limit` says otherwise.
 - Characters are Unicode code points, as typed. Spaces count, and an edit collapses runs of them.
 - A title isn't given a form that differs from another's only in case, accents or punctuation. If
   two want the same form, the earlier row gets it. The later one keeps one more piece if that helps.
