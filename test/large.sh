@@ -33,5 +33,7 @@ awk 'BEGIN {
   printf "Copo"; for (i = 0; i < 30000; i++) printf " Oferta Copo"; print ";Casa"
   printf "Jarra"; for (i = 0; i < 30000; i++) printf " Lisa M%d Azul", i; print ";Casa"
   printf "Pote"; for (i = 0; i < 30000; i++) printf " 1 x"; print ";Casa"
+  printf "Caixa"; for (i = 0; i < 30000; i++) printf " 1 x"; print " 5kg;Casa"
+  printf "Mesa"; for (i = 0; i < 15000; i++) printf " Azul Naval Altura 5 cm 2x 5kg"; print ";Casa"
 }' > in
-expect_summary '1 already fit, 1 shortened, 2 left whole'
+expect_summary '1 already fit, 1 shortened, 4 left whole'
