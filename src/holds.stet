@@ -1,5 +1,5 @@
 // Finds the pieces that have to stay in a title, because taking one out would leave half a name.
-import ./facts { number_and_unit }
+import ./facts { number_and_unit, read_size }
 import ./phrases { Phrases }
 import ./portuguese { measure_names, pack_units, size_units }
 import ./spans { Span }
@@ -44,26 +44,29 @@ fn has_count_after(words: [Word], size: Span) -> Bool {
     and is_pack(words[size.start + size.label_size..size.end + 1])
 }
 
-fn has_name_before(words: [Word], size: Span) -> Bool {
-  size.start > 0 and measure_names.has(words[size.start - 1])
+// The span's kind isn't enough, since a size that's tied to the next word counts as product.
+fn is_named_measure(words: [Word], span: Span, size_field: Str) -> Bool {
+  span.start > 0
+    and measure_names.has(words[span.start - 1])
+    and read_size(words, span.start, size_field) is not none
 }
 
-// The other half of a size is held too, or it could be dropped as a repetition.
+// The piece with a size's name or count is held too, or it could be dropped as a repetition.
 fn hold_pair(edit held: List<Bool>, first: Size) {
   held[first] = true
   held[first + 1] = true
 }
 
 // Returns, for each span, whether it's held in the title.
-pub fn find_held(words: [Word], spans: [Span]) -> List<Bool> {
+pub fn find_held(words: [Word], spans: [Span], size_field: Str) -> List<Bool> {
   var held = List.filled(spans.size, false)
   for at, span in spans {
+    if is_named_measure(words, span, size_field) { hold_pair(edit held, at - 1) }
     if span.kind is :fact(:color) and spans.get(at + 1) is some(next) {
       if not ends_color_name(words, next) { held[at] = true }
     } else if span.kind is :fact(:size) {
       if is_pack(words[span.start + span.label_size..span.end]) { held[at] = true }
       if has_count_before(words, span) { hold_pair(edit held, at - 1) }
-      if has_name_before(words, span) { hold_pair(edit held, at - 1) }
       if has_count_after(words, span) { hold_pair(edit held, at) }
     }
   }

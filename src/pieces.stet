@@ -106,7 +106,7 @@ pub fn split_title(title: Str, fields: Fields, vocabulary: Vocabulary) -> List<P
   words = split_words(title)
   spans = find_spans(words, fields, vocabulary)
   var pieces = spans.map(span => Piece(words, span, vocabulary))
-  for at, is_held in find_held(words, spans) { pieces[at].is_held = is_held }
+  for at, is_held in find_held(words, spans, fields.size) { pieces[at].is_held = is_held }
   mark_repeated_words(edit pieces, words, spans)
   mark_repeated_facts(edit pieces)
   keep_numbers_from_other_units(edit pieces, words, spans)

@@ -30,6 +30,10 @@ test "a word that means something new the second time isn't" {
   ).is_empty()
 }
 
+test "a measure's name stays even if its size is part of a phrase" {
+  expect padding("Jarra Espessura Regulável Espessura Tam 18 - 30 x 40 cm").is_empty()
+}
+
 test "padding stays if it keeps a number away from a unit" {
   expect padding("Camiseta Fio 30 Oferta Promoção G") == ["Promoção"]
   expect padding("Camiseta Fio 30 Oferta Lisa G") == ["Oferta"]
