@@ -24,3 +24,8 @@ test "a file that could be misread is refused" {
   expect problem_in("titulo,cor\nJarra 1,5L,Azul\n") == "row 2: it has more cells than the header"
   expect problem_in("titulo\n\"Jarra\n") == "a quote isn't closed, on line 2"
 }
+
+test "tabs inside cells of several lines aren't taken for the separator" {
+  sheet = Sheet.read("titulo,categoria,marca,tamanho,cor\n,nothing,\"\n\ta\",\"\n\ta\",\"\n\ta\"\n")
+  expect sheet.rows.map(row => row.cells) == [["", "nothing", "\n\ta", "\n\ta", "\n\ta"]]
+}
