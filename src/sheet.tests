@@ -29,3 +29,12 @@ test "tabs inside cells of several lines aren't taken for the separator" {
   sheet = Sheet.read("titulo,categoria,marca,tamanho,cor\n,nothing,\"\n\ta\",\"\n\ta\",\"\n\ta\"\n")
   expect sheet.rows.map(row => row.cells) == [["", "nothing", "\n\ta", "\n\ta", "\n\ta"]]
 }
+
+test "what's inside the cells never decides the separator" {
+  separator: csv.Separator = each(',', ';', '\t')
+  cell = "\na{each(",", ";", "\t", "|")}b".repeat(each(1..5))
+  var writer = csv.Writer.for_programs(separator)
+  writer.write_row([each("sku", "nosso\nsku"), "titulo"])
+  writer.write_row(["7", cell])
+  expect Sheet.read(writer.take_text()).rows.map(row => row.cells) == [["7", cell]]
+}
