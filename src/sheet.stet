@@ -35,12 +35,29 @@ fn read_rows(text: Str, separator: csv.Separator) -> List<Row> {
   rows
 }
 
+// People type inch marks, as in TV 50", without quoting the cell.
+fn repaired(typed: Str, separator: csv.Separator) -> Text {
+  csv.repair(typed, separator, csv.Leniency { quotes: :allow_bare })
+}
+
+fn splits_header(typed: Str, separator: csv.Separator) -> Bool {
+  text = repaired(typed, separator)
+  var reader = csv.reader(text, separator)
+  has_header = reader.next() catch _ { false }
+  has_header and reader.row.size > 1
+}
+
+// The guess allows for text above the header, so the lines of a long cell can mislead it.
+fn find_separator(typed: Str) -> csv.Separator {
+  guess = csv.guess_separator(typed)
+  candidates: List<csv.Separator> = [guess, ',', ';', '\t']
+  candidates.first_where(separator => splits_header(typed, separator)) else guess
+}
+
 pub fn Sheet.read(bytes: [u8]) -> Sheet {
   typed = bytes.utf8() else fail Problem { message: "it isn't UTF-8, so save it as CSV UTF-8" }
-  separator = csv.guess_separator(typed)
-
-  // People type inch marks, as in TV 50", without quoting the cell.
-  text = csv.repair(typed, separator, csv.Leniency { quotes: :allow_bare })
+  separator = find_separator(typed)
+  text = repaired(typed, separator)
   var rows = read_rows(text, separator) catch e { fail Problem { message: "{e}" } }
   if rows.is_empty() { fail Problem { message: "it's empty" } }
 

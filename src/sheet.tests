@@ -38,3 +38,7 @@ test "what's inside the cells never decides the separator" {
   writer.write_row(["7", cell])
   expect Sheet.read(writer.take_text()).rows.map(row => row.cells) == [["7", cell]]
 }
+
+test "a comma or a bare quote in a heading doesn't either" {
+  expect Sheet.read("titulo;P,\"M\"\nJarra;1\n").rows.map(row => row.cells) == [["Jarra", "1"]]
+}
