@@ -20,6 +20,10 @@ table Part | text: Str        | short: Str     | column: Str {
   oster    | "Oster"          | "Oster"        | "marca"
   liters   | "1,5 Litros"     | "1,5 L"        | "tamanho"
   area     | "30 x 40 cm"     | "30 x 40 cm"   | "tamanho"
+  light    | "5 kg"           | "5 kg"         | "tamanho"
+  heavy    | "15 kg"          | "15 kg"        | "tamanho"
+  large    | "GG"             | "GG"           | "tamanho"
+  fabric   | "LEGGING"        | "LEGGING"      | "product"
   blue     | "Azul Royal"     | "Azul Royal"   | "cor"
   black    | "Preta"          | "Preta"        | "cor"
   offer    | "Oferta"         | "Oferta"       | "padding"
@@ -34,22 +38,90 @@ table Category | required: Str {
   branded      | "marca cor"
 }
 
-data Item { parts: List<Part>, category: Category, has_color_field: Bool }
+// What an attribute field holds, for each of the three columns.
+table Field | brand: Str | size: Str    | color: Str {
+  empty     | ""         | ""           | ""
+  blank     | " "        | "\t"         | "\u{a0}"
+  same      | "Arno"     | "1,5 Litros" | "Preta"
+  respelled | " ARNO"    | "1,5litros"  | "preto"
+  other     | "Mondial"  | "2 kg"       | "Verde"
+}
+
+fn Field.says(self, part: Part) -> Bool {
+  self is :same | :respelled and part is :arno | :liters | :black
+}
+
+data Item {
+  parts: List<Part>,
+  category: Category = :nothing,
+  brand: Field = :empty,
+  size: Field = :empty,
+  color: Field = :empty,
+  own_cell: Text = "",  // what the seller keeps in a column of their own
+  follows_blank_line: Bool = false,
+}
 
 const header: List<Text> = ["titulo", "categoria", "marca", "tamanho", "cor"]
 
 fn Item.title(self) -> Text { "Jarra" + @parts.map(part => " {part.text}").join("") }
 
-fn Item.cells(self) -> List<Text> {
-  [@title(), @category.name, "", "", if @has_color_field { "Preta" } else { "" }]
+// The cells by their headings. The seller's own headings are easily taken for a fact's.
+fn Item.cells(self) -> Map<Text, Text> {
+  Map.of_pairs([
+    ("cor interna", @own_cell),
+    ("titulo", @title()),
+    ("categoria", @category.name),
+    ("marca", @brand.brand),
+    ("tamanho", @size.size),
+    ("cor", @color.color),
+    ("tamanho da caixa", ""),
+  ])
 }
 
-fn catalog_of(items: [Item]) -> Text {
-  var writer = csv.Writer.for_programs(',')
-  writer.write_row(header)
-  for item in items { writer.write_row(item.cells()) }
-  for brand in ["Arno", "Oster"] { writer.write_row(["", "", brand, "", ""]) }
+fn Item.field(self, column: Str) -> Field {
+  match column {
+    "marca" => @brand
+    "tamanho" => @size
+    else => @color
+  }
+}
+
+table Separator | byte: csv.Separator {
+  comma         | ','
+  semicolon     | ';'
+  tab           | '\t'
+}
+
+data Layout { separator: Separator = :comma, rotation: u8 = 0, lacks_size_column: Bool = false }
+
+fn Layout.headings(self) -> List<Text> {
+  all = Item { parts: [] }.cells().keys()
+  first = Int(@rotation) % all.size
+  (all[first..] + all[..first]).filter(heading => heading != "tamanho" or not @lacks_size_column)
+}
+
+fn Layout.row(self, cells: Map<Text, Text>) -> List<Text> {
+  @headings().map(heading => cells.get(heading) else "")
+}
+
+fn Layout.line(self, row: [Text]) -> Text {
+  var writer = csv.Writer.for_programs(@separator.byte)
+  writer.write_row(row)
   writer.take_text()
+}
+
+fn catalog_of(items: [Item], layout: Layout = Layout {}) -> Text {
+  var text = layout.line(layout.headings())
+  for item in items {
+    if item.follows_blank_line { text.add("\r\n") }
+    text.add(layout.line(layout.row(item.cells())))
+  }
+
+  for brand in ["Arno", "Oster"] {
+    text.add(layout.line(layout.row(Map<Text, Text>.of_pairs([("marca", brand)]))))
+  }
+
+  text
 }
 
 fn trim_catalog(bytes: [u8], limit: Int) -> (Text, List<Outcome>) {
@@ -65,55 +137,85 @@ fn trim_catalog(bytes: [u8], limit: Int) -> (Text, List<Outcome>) {
   (catalog.with_edits(outcomes), outcomes)
 }
 
-fn Part.is_in(self, title: Str) -> Bool { title.contains(@text) or title.contains(@short) }
+// Only whole words count, so "5 kg" isn't in "15 kg".
+fn Part.is_in(self, title: Str) -> Bool {
+  " {title} ".contains(" {@text} ") or " {title} ".contains(" {@short} ")
+}
 
-fn check_edit(item: Item, cells: [Text], limit: Int) {
-  title = cells[0]
-  expect title.char_count() <= limit and title.starts_with("Jarra")
+// The title is some of the item's parts, each whole and in order, so no number has lost its unit.
+fn Item.can_become(self, title: Str) -> Bool {
+  var rest: Text = "{title} "
+  for part in [Part.again] + @parts {
+    rest = rest.strip_prefix("{part.text} ") else rest.strip_prefix("{part.short} ") else rest
+  }
 
-  var expected = item.cells()
-  expected[0] = title
+  rest.is_empty()
+}
+
+// Checks the edited title, and returns the cells that should go with it.
+fn checked_cells(item: Item, title: Str, layout: Layout, limit: Int) -> Map<Text, Text> {
+  expect title.char_count() <= limit and title.starts_with("Jarra") and item.can_become(title)
+
+  var cells = item.cells(), removed = Map<Text, Part>()
+  cells["titulo"] = title
   for part in item.parts {
     if part.column == "padding" or part.is_in(title) { continue }
     expect part.column != "product" and not item.category.required.contains(part.column)
-    column = header.find(part.column) else panic("a fact has a column")
-    if expected[column].is_empty() { expected[column] = part.text }
-    expect cells[column] == part.text
+    expect removed.get_or_insert(part.column, part) == part  // A field has room for only one.
+    if not layout.headings().has(part.column) { continue }
+
+    field = item.field(part.column)
+    if field is :empty | :blank { cells[part.column] = part.text } else { expect field.says(part) }
   }
 
-  expect cells == expected
-
-  // Nothing is left once the whole parts are taken out, so no number has lost its unit.
-  var rest = title.replace("Jarra", "")
-  for part in item.parts { rest = rest.replace(part.text, "") }
-  for part in item.parts { rest = rest.replace(part.short, "") }
-  expect rest.is_blank()
+  cells
 }
 
 type SmallLimit = Int where 1 <= it <= 60
 
-test "every rule holds, whatever the catalog" (items: List<Item>, limit: SmallLimit) {
-  (text, outcomes) = trim_catalog(catalog_of(items), limit)
-  rows = csv.rows(text, ',')[1..]
-  expect rows.size == items.size + 2
+fn check_catalog(items: [Item], layout: Layout, limit: Int) {
+  (text, outcomes) = trim_catalog(catalog_of(items, layout), limit)
+  var rows = csv.rows(text, layout.separator.byte)
+  headings = rows.remove(0)
+  expect headings == layout.headings() and rows.size == items.size + 2
+
+  column = headings.find("titulo") else panic("it has titles")
   for at, item in items {
+    title = rows[at][column]
     expect (outcomes[at] is :fits) == (item.title().char_count() <= limit)
-    if outcomes[at] is :shortened(_) {
-      check_edit(item, rows[at], limit)
-    } else {
-      expect rows[at] == item.cells()
-    }
+    is_edited = outcomes[at] is :shortened(_)
+    cells = if is_edited { checked_cells(item, title, layout, limit) } else { item.cells() }
+    expect rows[at] == layout.row(cells)
 
     for other in 0..at {
-      if items[other].title() != item.title() { expect rows[other][0] != rows[at][0] }
+      if items[other].title() != item.title() { expect rows[other][column] != title }
     }
   }
+}
+
+test "every rule holds, whatever the catalog" (
+  items: List<Item>,
+  layout: Layout,
+  limit: SmallLimit,
+) {
+  check_catalog(items, layout, limit)
+}
+
+// A drawn title often has two facts of a kind, and then neither is removed.
+test "a fact leaves only for a field that's empty or says the same" {
+  field = each(Field.all)
+  part: Part = each(:arno, :oster, :liters, :area, :black, :blue)
+  item = Item { parts: [part], brand: field, size: field, color: field }
+  check_catalog([item], Layout {}, 5)
+
+  is_edited = trim_catalog(catalog_of([item]), 5).1[0] is :shortened(_)
+  expect is_edited == (field is :empty | :blank or field.says(part))
 }
 
 fn is_color_before_word(part: Part, parts: [Part]) -> Bool {
   part.column == "cor"
     and parts.find(part) is some(at)
-    and parts.get(at + 1) is some(:steel | :male | :female | :lidless | :again)
+    and parts.get(at + 1) is some(:steel | :male | :female | :fabric | :lidless | :again)
 }
 
 test "a lone title is shortened whenever its abbreviated essentials fit" (parts: List<Part>) {
@@ -129,7 +231,7 @@ test "a lone title is shortened whenever its abbreviated essentials fit" (parts:
   })
 
   limit = "Jarra".size + essentials.sum(part => 1 + part.short.char_count())
-  item = Item { parts: distinct, category: :nothing, has_color_field: false }
+  item = Item { parts: distinct }
   expect trim_catalog(catalog_of([item]), limit).1[0] is not :left_whole(_)
 }
 
@@ -145,7 +247,7 @@ test "any text at all can be a title" (titles: List<Text>, field: Text, limit: S
 }
 
 test "a damaged catalog is refused or trimmed, and never hangs" (position: u16, new_byte: u8?) {
-  item = Item { parts: Part.all, category: :nothing, has_color_field: true }
+  item = Item { parts: Part.all, color: :same }
   var input = catalog_of([item]).into_bytes()
   at = Int(position) % input.size
   if new_byte is some(byte) { input[at] = byte } else { input.truncate(at) }
