@@ -44,6 +44,23 @@ test "reports a title that's left whole, and exits with 1" with scenarios {
   })
 }
 
+test "says why each title is left whole" with scenarios {
+  with_tool(() => {
+    write_file("rows", "titulo\nOferta Imperdível\n\nCaneca Imperdível\nCANECA\n")
+    ran = run_command("rows --limit 10")
+    expect ran.exit_code == 1
+    expect ran.stderr.lines().filter(line => not line.starts_with("  note: ")) == [
+      "row 2: LEFT WHOLE",
+      "  was: Oferta Imperdível (17)",
+      "  why: it names no product",
+      "row 4: LEFT WHOLE",
+      "  was: Caneca Imperdível (17)",
+      "  why: it would look like another product's title: Caneca (6)",
+      "1 already fit, 0 shortened, 2 left whole",
+    ]
+  })
+}
+
 test "the limit is 60 unless it's given" with scenarios {
   with_tool(() => {
     write_file("long", "title\n{"a".repeat(53)} Oferta\n{"b".repeat(54)} Oferta\n")

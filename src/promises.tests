@@ -212,6 +212,40 @@ test "a fact leaves only for a field that's empty or says the same" {
   expect is_edited == (field is :empty | :blank or field.says(part))
 }
 
+// Each fact is missing or has one of two values, so that variants often differ in only one.
+data Variant { choices: [Bool?; 3], has_sales_talk: Bool }
+
+fn Variant.facts(self) -> List<Part?> {
+  values: [[Part; 2]; 3] = [[:arno, :oster], [:liters, :light], [:blue, :black]]
+  List.filled_by(3, at => @choices[at].map(is_first => values[at][if is_first { 0 } else { 1 }]))
+}
+
+fn Variant.item(self) -> Item {
+  var parts = [Part.steel] + @facts().filter_map(part => part)
+  if @has_sales_talk { parts.push(:free) }
+  Item { parts }
+}
+
+test "an edit never removes all that tells two variants apart" (
+  variants: List<Variant>,
+  limit: SmallLimit,
+) {
+  outcomes = trim_catalog(catalog_of(variants.map(variant => variant.item())), limit).1
+  for at, variant in variants {
+    :shortened(change) = outcomes[at] else continue
+    for other in variants {
+      var differences = List<Part?>()
+      for kind, fact in variant.facts() {
+        if fact != other.facts()[kind] { differences.push(fact) }
+      }
+
+      // A fact that only the other has is a difference that no edit can remove.
+      expect differences.is_empty()
+        or differences.any(fact => fact is not some(_) or fact?.is_in(change.title) == true)
+    }
+  }
+}
+
 fn is_color_before_word(part: Part, parts: [Part]) -> Bool {
   part.column == "cor"
     and parts.find(part) is some(at)
