@@ -61,6 +61,9 @@ fn mark_repeated_words(edit pieces: List<Piece>, words: [Word], spans: [Span]) {
     // "Tenis" repeats "Tênis", but "Vovó" doesn't repeat "Vovô".
     was_said = said.has(key) or said.has(text_search.fold(key)) or said_without_accents.has(key)
     pieces[at].is_repeat = was_said and can_be_repeat(words[span.start..span.end])
+
+    // A repetition may be dropped, so in "Vovó Vovo Vovô" the last word can't rely on the second.
+    if pieces[at].is_repeat { continue }
     for spelling in [key[..], words[span.start].key[..]] {
       said.add(spelling)
       said_without_accents.add(text_search.fold(spelling))

@@ -10,6 +10,11 @@ test "a word that has been said already is a repetition" {
   expect padding("Fone de Ouvido Gamer Fone") == ["Fone"]
 }
 
+test "a word only repeats one that stays, and not another repetition" {
+  expect padding("Caneca Vovó Vovo Vovô") == ["Vovo"]
+  expect padding("Caneca Vovô Vovo Vovó Vovô") == ["Vovo", "Vovô"]
+}
+
 test "a color's word is an ordinary repetition if it isn't recognized as a color" {
   expect padding("Vaso Terracota 2kg Terracota Queimado") == ["Terracota"]
   expect padding("Vaso Branco 2kg Branco Neve").is_empty()
