@@ -53,6 +53,10 @@
 - A color that stays before a word isn't dropped as a repetition, and keeps its other mentions from
   being removed as a fact: "Branco 18L Branco Neve" keeps both.
 - "Original", "Novo" and "Top" aren't sales talk, since each can tell two products apart.
+- A word that directly follows a bare number is never a repetition, since it could be a unit that the
+  program doesn't know, as in "Cabo 2,5 AWG Fio 1,5 AWG".
+- A word is a repetition if an earlier piece of the product, which stays, is that word or begins with
+  it. Either may leave out its accents, so "Vovo" repeats "Vovó", but "Vovô" doesn't.
 - Nothing is dropped or abbreviated if that would put a number beside a unit that isn't its own.
 - A title with no product words is left whole.
 - A required fact that the title never had doesn't stop it from being shortened.

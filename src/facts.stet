@@ -98,7 +98,7 @@ pub fn read_color(words: [Word], start: Size, field: Str) -> Value? {
 // The x is for sizes such as 30x40, and the slash for 1/2 and 37/38.
 const number_bytes = ascii_set("0123456789,./x")
 
-fn is_number(word: Word) -> Bool {
+pub fn is_number(word: Word) -> Bool {
   word.starts_with_digit() and word.key.bytes.all(byte => number_bytes.has(byte))
 }
 

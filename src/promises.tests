@@ -423,6 +423,26 @@ test "lengths, storage and a lone amount aren't packs" {
   expect barest("Saco 30x40 5kg XR200") == "Saco 30x40 XR200"
 }
 
+table Number | text: Str {
+  whole      | "12"
+  comma      | "2,5"
+  point      | "0.75"
+  fraction   | "1/2"
+  area       | "30x40"
+}
+
+test "a number keeps a unit that the program doesn't know, even if it was said before" (
+  context: Context,
+  number: Number,
+  unit: Shade,
+) {
+  word = Shade { ..unit, has_opener: false }.text()
+  measure = "{number.text} {word}"
+  expect barest(context.around("{word} Fio {measure}")).contains(measure)
+}
+
+expect barest("Cabo 2,5 AWG Fio 1,5 AWG") == "Cabo 2,5 AWG Fio 1,5 AWG"
+
 table MeasureName | text: Str {
   rim             | "Aro"
   screen          | "Tela"

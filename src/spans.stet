@@ -1,6 +1,6 @@
 // Finds where each piece of a title begins and ends, and what kind of piece it is.
 import ./abbreviations { Abbreviations }
-import ./facts { Fact, Fields, Value, read_brand, read_color, read_size }
+import ./facts { Fact, Fields, Value, is_number, read_brand, read_color, read_size }
 import ./phrases { Phrases }
 import ./portuguese { is_unit, joiners, openers }
 import ./words { Word, has_balanced_brackets }
@@ -39,12 +39,14 @@ fn is_tied(words: [Word], at: Size) -> Bool {
 }
 
 // Returns true if the word at `at` belongs with the product word before it. This keeps the second
-// "Suporte" in "Suporte TV Suporte para Monitor" from being taken for a repetition.
+// "Suporte" in "Suporte TV Suporte para Monitor" from being taken for a repetition. No list has
+// every unit, so any word after a number could be its unit, as in "2,5 AWG".
 fn continues_product(words: [Word], at: Size) -> Bool {
   is_tied(words, at)
     or openers.has(words[at])
     or words[at].has_digit()
     or words[at - 1].key.bytes.all(byte => byte.is_digit())
+    or (is_number(words[at - 1]) and words[at - 1].ends_with_digit())
 }
 
 // Reads sales talk such as "com Nota Fiscal e Frete Grátis", and returns where it ends.
