@@ -14,18 +14,18 @@ fn ends_color_name(words: [Word], next: Span) -> Bool {
   is_punctuation or next.kind is :filler | :fact(:brand) | :fact(:size) or first.starts_with_digit()
 }
 
-// Returns "12x350ml" for "12 × 350 ML".
-fn unspaced(words: [Word]) -> Text { key_of(words).replace(" ", "").replace("×", "x") }
+// Returns "12 x 350 ml" for "12 × 350 ML".
+fn times_key(words: [Word]) -> Text { key_of(words).replace("×", "x") }
 
 // It takes a number too, or the size 2XL would be two times a liter.
 fn is_measured_in(factor: Str, units: Phrases) -> Bool {
-  (number, unit) = number_and_unit(factor)
-  not number.is_empty() and units.has_key(unit)
+  (number, unit) = number_and_unit(factor.trim())
+  not number.is_empty() and units.has_key(unit.trim())
 }
 
 // A pack is a count times a weight or a volume, in either order.
 fn is_pack(words: [Word]) -> Bool {
-  text = unspaced(words)
+  text = times_key(words)
   text.split('x').any(factor => is_measured_in(factor, pack_units))
     and text.split('x').any(factor => not is_measured_in(factor, size_units))
 }
@@ -33,14 +33,14 @@ fn is_pack(words: [Word]) -> Bool {
 // The count is outside the size in "2x 5kg", and so is in the piece before it.
 fn has_count_before(words: [Word], size: Span) -> Bool {
   size.start > 0
-    and unspaced(words[size.start - 1..size.start]).bytes is [.., '0'..='9', 'x']
+    and times_key(words[size.start - 1..size.start]).bytes is [.., '0'..='9', 'x']
     and is_pack(words[size.start - 1..size.end])
 }
 
 // In "5kg x2", it's in the piece after.
 fn has_count_after(words: [Word], size: Span) -> Bool {
   size.end < words.size
-    and unspaced(words[size.end..size.end + 1]).bytes is ['x', '0'..='9', ..]
+    and times_key(words[size.end..size.end + 1]).bytes is ['x', '0'..='9', ..]
     and is_pack(words[size.start + size.label_size..size.end + 1])
 }
 

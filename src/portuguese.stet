@@ -61,7 +61,7 @@ pub const suffixes =
 
 const weights_and_volumes = """
   mg, g, gr, grs, kg, kgs, grama, gramas, quilo, quilos, oz, lb, lbs
-  ml, l, lt, lts, litro, litros, mililitro, mililitros, m3, m³
+  ml, l, lt, lts, litro, litros, mililitro, mililitros, m3, m³, metro cúbico, metros cúbicos
   """
 
 // A count times a number with one of these is a pack.
@@ -70,7 +70,8 @@ pub const pack_units = Phrases.listed(weights_and_volumes)
 // Units of length, weight, volume and storage. A number with one of these is a size.
 pub const size_units = Phrases.listed("""
   mm, cm, m, mt, mts, km, m2, m², milímetro, milímetros, centímetro, centímetros, metro
-  metros, pol, polegada, polegadas, ", '', ”, {weights_and_volumes}, mb, gb, tb
+  metros, metro quadrado, metros quadrados, pol, polegada, polegadas, ", '', ”
+  {weights_and_volumes}, mb, gb, tb
   """)
 
 pub const other_units = Phrases.listed("""

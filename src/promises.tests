@@ -443,6 +443,12 @@ test "a number keeps a unit that the program doesn't know, even if it was said b
 
 expect barest("Cabo 2,5 AWG Fio 1,5 AWG") == "Cabo 2,5 AWG Fio 1,5 AWG"
 
+test "a unit of two words leaves whole, or stays whole in a pack" {
+  size = each("10 Metros Quadrados", "1 Metro Quadrado", "2,5 metros cubicos", "1 Metro Cúbico")
+  expect barest("Piso Vinílico {size} Liso") == "Piso Vinílico Liso"
+  expect barest("Areia Fina 3 x 2 Metros Cúbicos") == "Areia Fina 3 x 2 Metros Cúbicos"
+}
+
 table MeasureName | text: Str {
   rim             | "Aro"
   screen          | "Tela"
