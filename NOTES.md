@@ -58,6 +58,7 @@
 - A word is a repetition if an earlier piece of the product, which stays, is that word or begins with
   it. Either may leave out its accents, so "Vovo" repeats "Vovó", but "Vovô" doesn't.
 - Nothing is dropped or abbreviated if that would put a number beside a unit that isn't its own.
+  That includes an abbreviation that's a number, so "Dois Oferta G" doesn't become "2 G".
 - A title with no product words is left whole.
 - A required fact that the title never had doesn't stop it from being shortened.
 - An abbreviation is written exactly as approved, and only where it's shorter. A title may leave out

@@ -4,7 +4,8 @@ import ./pieces { split_title }
 import ./spans { Vocabulary }
 
 fn cut_to(title: Str, limit: Limit) -> Text {
-  abbreviations = Abbreviations.read("termo,abreviacao\naço inoxidável,Inox\nlitros,L\ngrande,G")
+  abbreviations =
+    Abbreviations.read("termo,abreviacao\naço inoxidável,Inox\nlitros,L\ngrande,G\ndois,2")
   draft = Draft(split_title(title, Fields { brand: "Rio Grande" }, Vocabulary { abbreviations }))
   draft.write(draft.deepen(Cut {}, limit))
 }
@@ -35,6 +36,13 @@ test "abbreviations come after the padding, and the largest saving comes first" 
 
 test "an abbreviation never becomes a number's unit" {
   expect cut_to("Pote Modelo 2 Oferta Grande", 1) == "Pote Modelo 2 Oferta G"
+}
+
+test "nor does one become a number before another word's unit" {
+  expect cut_to("Pote Dois Oferta G", 1) == "Pote Dois G"
+  expect cut_to("Pote Dois Grande", 1) == "Pote Dois G"
+  expect cut_to("Pote Dois Litros", 1) == "Pote 2 L"
+  expect cut_to("Pote Dois Oferta Furos", 1) == "Pote 2 Furos"
 }
 
 test "a brand is never abbreviated" {

@@ -89,6 +89,15 @@ fn Piece.may_start_with_unit(self) -> Bool {
   [@text[..], @short[..]].any(text => split_words(text).first() is some(first) and is_unit(first))
 }
 
+// "Dois Litros" may become "2 L", but "Dois Grande" mustn't become "2 G".
+fn would_invent_number(piece: Piece, words: [Word], span: Span) -> Bool {
+  is_before_own_unit = words.get(span.end) is some(next) and is_unit(next)
+  not is_before_own_unit
+    and not words[span.end - 1].ends_with_digit()
+    and split_words(piece.short).last() is some(last)
+    and last.ends_with_digit()
+}
+
 // Dropping "Oferta" from "Camiseta Fio 30 Oferta G" would make it say 30 grams. So a piece that
 // keeps a number away from someone else's unit becomes part of the product.
 fn keep_numbers_from_other_units(edit pieces: List<Piece>, words: [Word], spans: [Span]) {
@@ -99,6 +108,8 @@ fn keep_numbers_from_other_units(edit pieces: List<Piece>, words: [Word], spans:
       piece.kind = :product
       piece.is_repeat = false
     }
+
+    if unit_may_come_next and would_invent_number(piece, words, span) { piece.short = piece.text }
 
     always_stays = piece.kind is :product and not piece.is_repeat
     unit_may_come_next = piece.may_start_with_unit() or (unit_may_come_next and not always_stays)
