@@ -10,6 +10,19 @@ pub data Word {
   is_attached: Bool,  // whether it follows the word before with no space, as a comma does
 }
 
+pub spec fn Word.spelling(self) -> [u8] { @opening.bytes + @core.bytes + @closing.bytes }
+
+pub spec fn gap(is_attached: Bool) -> [u8] {
+  if is_attached { "" } else { " " }
+}
+
+// The text that these words make, in this order.
+pub spec fn spelled(words: [Word]) -> [u8] {
+  last = words.last() else return ""
+  if words.size == 1 { return last.spelling() }
+  spelled(words[..words.size - 1]) + gap(last.is_attached) + last.spelling()
+}
+
 fn is_emoji(c: Char) -> Bool {
   c is '\u{2600}'..='\u{27bf}' | '\u{2b00}'..='\u{2bff}' | '\u{1f000}'..='\u{1faff}' | '\u{fe0f}'
     | '\u{200d}'
@@ -25,12 +38,16 @@ fn is_closing(c: Char) -> Bool {
 fn is_dash(c: Char) -> Bool { c is '-' | '–' | '—' | '|' | '•' | '·' }
 
 fn Word.new(text: Str, is_attached: Bool) -> Word {
+  claim result.spelling() == text and result.is_attached == is_attached
+
   if text.chars.all(is_dash) {
     return Word { opening: text, core: "", closing: "", key: "", is_attached }
   }
 
   (opening, rest) = unicode.split_prefix_where(text, is_opening)
+  prove opening.bytes + rest.bytes == text
   (core, closing) = unicode.split_suffix_where(rest, is_closing)
+  prove core.bytes + closing.bytes == rest
   Word { opening, core, closing, key: unicode.name_key(core), is_attached }
 }
 
@@ -44,8 +61,14 @@ pub fn Word.ends_with_digit(self) -> Bool { @key.bytes.last() is some(byte) and 
 
 // A comma at the end of a word becomes a word of its own, so that it can be dropped by itself.
 pub fn split_words(title: Str) -> List<Word> {
+  // Nothing is lost, added or moved. Only the spacing changes.
+  claim spelled(result) == unicode.words(title).join(" ")
+
   var words = List<Word>()
-  for typed in unicode.words(title) {
+  for at, typed in unicode.words(title) {
+    invariant words.is_empty() == (at == 0)
+    invariant spelled(words) == unicode.words(title)[..at].join(" ")
+
     (text, pause) = unicode.split_suffix_where(typed, is_pause)
     if not text.is_empty() { words.push(Word(text, is_attached: false)) }
     if not pause.is_empty() { words.push(Word(pause, is_attached: not text.is_empty())) }
@@ -55,8 +78,12 @@ pub fn split_words(title: Str) -> List<Word> {
 }
 
 pub fn join_words(words: [Word]) -> Text {
+  claim result == spelled(words)
+
   var text = ""
   for at, word in words {
+    invariant text == spelled(words[..at])
+
     if at > 0 and not word.is_attached { text.add(" ") }
     text.add(word.text())
   }
