@@ -62,6 +62,8 @@ fn field_end(words: [Word], start: Size, field: Str) -> Size? {
 // A row that has a brand of its own is believed, since any other in its title is probably what the
 // product is made for.
 pub fn read_brand(words: [Word], start: Size, field: Str, known_brands: Phrases) -> Value? {
+  claim if result is some(value) { start <= value.start < value.end <= words.size }
+
   first = portuguese.brand_labels.end_of(words, start) else start
   end = if field.is_blank() {
     known_brands.end_of(words, first)
@@ -74,6 +76,8 @@ pub fn read_brand(words: [Word], start: Size, field: Str, known_brands: Phrases)
 
 // Reads "Azul", "Azul Marinho" or "Azul/Branco".
 fn color_end(words: [Word], start: Size, is_labeled: Bool) -> Size? {
+  claim if result is some(last) { start < last <= words.size }
+
   word = try words.get(start)
   if not word.key.split('/').all(part => colors.has_key(part) or doubtful_colors.has_key(part)) {
     return none
@@ -86,6 +90,8 @@ fn color_end(words: [Word], start: Size, is_labeled: Bool) -> Size? {
 }
 
 pub fn read_color(words: [Word], start: Size, field: Str) -> Value? {
+  claim if result is some(value) { start <= value.start < value.end <= words.size }
+
   first = portuguese.color_labels.end_of(words, start) else start
   var end = try further(color_end(words, first, first > start), field_end(words, first, field))
   while words.get(end)?.key is "e" | "/" | "com" and color_end(words, end + 1, true) is some(next) {
@@ -118,6 +124,8 @@ fn is_model_or_clothing_size(word: Word) -> Bool {
 
 // Reads "500ml", "1,5 Litros" or "30 cm x 40 cm".
 fn measure_end(words: [Word], start: Size) -> Size? {
+  claim if result is some(last) { start < last <= words.size }
+
   // Reading again from the middle of a chain would take quadratic time.
   if is_times(words, start - 1) { return none }
 
@@ -154,6 +162,8 @@ fn clothing_size_end(words: [Word], start: Size, is_labeled: Bool, field: Str) -
 }
 
 pub fn read_size(words: [Word], start: Size, field: Str) -> Value? {
+  claim if result is some(value) { start <= value.start < value.end <= words.size }
+
   first = portuguese.size_labels.end_of(words, start) else start
   end = measure_end(words, first) else clothing_size_end(words, first, first > start, field)
   Value { start: first, end: try end }

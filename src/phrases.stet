@@ -38,6 +38,8 @@ pub fn Phrases.add(edit self, phrase: Str, meaning: Str = "") {
 
 // Finds the longest phrase that begins at `start`.
 pub fn Phrases.find(self, words: [Word], start: Size) -> Found? {
+  claim if result is some(found) { start < found.end <= words.size }
+
   var key = "", longest: Found? = none
   for at in start..words.size {
     key.add(words[at].key)

@@ -10,6 +10,18 @@ pub type Kind = product | fact(Fact) | filler | separator
 // The words from `start` up to `end`. A fact may begin with a label, such as "Cor".
 pub data Span { kind: Kind, start: Size, end: Size, label_size: Size = 0 }
 
+// Each of the first `count` words is in exactly one span, and the spans are in order.
+pub spec fn covers(spans: [Span], count: Int) -> Bool {
+  (spans.last()?.end else 0) == count and every at, span in spans {
+    span.start < span.end <= count and span.start == if at == 0 { 0 } else { spans[at - 1].end }
+  }
+}
+
+// The word at `at` is a unit that directly follows a number.
+pub spec fn is_unit_of_number(words: [Word], at: Int) -> Bool {
+  0 < at < words.size and words[at - 1].ends_with_digit() and is_unit(words[at])
+}
+
 // The phrases that differ from one seller to another.
 pub data Vocabulary {
   sales_talk: Phrases = portuguese.sales_talk(),
@@ -51,6 +63,8 @@ fn continues_product(words: [Word], at: Size) -> Bool {
 
 // Reads sales talk such as "com Nota Fiscal e Frete Grátis", and returns where it ends.
 fn filler_end(words: [Word], start: Size, sales_talk: Phrases) -> Size? {
+  claim if result is some(last) { start < last <= words.size }
+
   first = portuguese.sales_talk_openers.end_of(words, start) else start
   var end = try sales_talk.end_of(words, first)
   while words.get(end)?.key == "e" and sales_talk.end_of(words, end + 1) is some(next_end) {
@@ -69,6 +83,8 @@ fn fact_span(fact: Fact, start: Size, found: Value?) -> Span? {
 
 // Returns the longest piece that can be read at `start`. The earlier reading wins a tie.
 fn longest_span(words: [Word], start: Size, fields: Fields, vocabulary: Vocabulary) -> Span {
+  claim result.start == start and start < result.end <= words.size
+
   if words[start].is_separator() {
     count = words[start..].find_where(word => not word.is_separator()) else (words.size - start)
     return Span { kind: :separator, start, end: start + count }
@@ -106,8 +122,15 @@ fn stands_alone(words: [Word], span: Span) -> Bool {
 
 // Whatever can't be lifted out of the title cleanly counts as part of the product.
 pub fn find_spans(words: [Word], fields: Fields, vocabulary: Vocabulary) -> List<Span> {
+  claim covers(result, words.size)
+  claim every span in result { not is_unit_of_number(words, span.start) }
+
   var spans = List<Span>(), at: Size = 0, has_product = false
   while at < words.size {
+    invariant at <= words.size and covers(spans, at)
+    invariant every done in spans { not is_unit_of_number(words, done.start) }
+    invariant if is_unit_of_number(words, at) { spans.last()?.kind == Kind.product }
+
     var span = longest_span(words, at, fields, vocabulary)
     if not stands_alone(words, span) { span.kind = :product }
     if runs_into_brand(words, span, fields, vocabulary.brands) { span.kind = :product }
