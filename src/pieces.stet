@@ -1,12 +1,16 @@
 // Turns a title into pieces, each of which is kept or dropped as a whole.
 import text_search
+import unicode
 import ./facts { Fact, Fields, value_key }
 import ./holds { find_held }
 import ./portuguese { is_unit }
-import ./spans { Kind, Span, Vocabulary, find_spans }
-import ./words { Word, has_balanced_brackets, join_words, key_of, split_words }
+import ./spans { Kind, Span, Vocabulary, covers, find_spans, is_unit_of_number }
+import ./words {
+  Word, gap, has_balanced_brackets, join_words, key_of, spelled, spelled_in_two, split_words,
+}
 
 pub data Piece {
+  span: Span,  // its words, and what they were first read as
   kind: Kind,
   text: Text,
   short: Text,                // the text with its approved abbreviations
@@ -15,6 +19,34 @@ pub data Piece {
   is_repeat: Bool = false,    // whether an earlier piece has said it already
   is_held: Bool = false,      // whether it has to stay, even if it's optional or a repetition
   is_attached: Bool = false,  // whether it follows the piece before with no space
+}
+
+// What an edit does with a piece.
+pub type Form = dropped | as_typed | abbreviated
+
+// The title that the pieces make, in order, when each has its own one of these forms.
+pub spec fn written(pieces: [Piece], forms: [Form]) -> [u8] {
+  last = pieces.last() else return ""
+  before = written(pieces[..pieces.size - 1], forms)
+  start = if before.is_empty() { before } else { before + gap(last.is_attached) }
+  match forms.get(pieces.size - 1) else :dropped {
+    :dropped => before
+    :as_typed => start + last.text.bytes
+    :abbreviated => start + last.short.bytes
+  }
+}
+
+spec fn Piece.is_cut_from(self, words: [Word]) -> Bool {
+  @span.start < @span.end <= words.size
+    and @text == spelled(words[@span.start..@span.end])
+    and @is_attached == words[@span.start].is_attached
+}
+
+// Each word is in exactly one piece, in order, and a number is in the same piece as its unit.
+pub spec fn is_split_of(pieces: [Piece], words: [Word]) -> Bool {
+  covers(pieces.map(piece => piece.span), words.size) and every piece in pieces {
+    piece.is_cut_from(words) and not is_unit_of_number(words, piece.span.start)
+  }
 }
 
 // Returns true if the piece tells a buyer nothing that the rest of the title doesn't.
@@ -26,8 +58,11 @@ pub fn Piece.is_padding(self) -> Bool {
 pub fn Piece.states(self, fact: Fact) -> Bool { @kind == :fact(fact) and not @is_repeat }
 
 fn Piece.new(words: [Word], span: Span, vocabulary: Vocabulary) -> Piece {
+  claim result.span == span and result.is_cut_from(words)
+
   own = words[span.start..span.end]
   var piece = Piece {
+    span,
     kind: span.kind,
     text: join_words(own),
     short: vocabulary.abbreviations.apply(words[..span.end], span.start),
@@ -117,6 +152,11 @@ fn keep_numbers_from_other_units(edit pieces: List<Piece>, words: [Word], spans:
 }
 
 pub fn split_title(title: Str, fields: Fields, vocabulary: Vocabulary) -> List<Piece> {
+  claim is_split_of(result, split_words(title))
+
+  // If nothing is given up, the pieces make the whole title.
+  claim written(result, result.map(_ => Form.as_typed)) == unicode.words(title).join(" ")
+
   words = split_words(title)
   spans = find_spans(words, fields, vocabulary)
   var pieces = spans.map(span => Piece(words, span, vocabulary))
@@ -124,5 +164,19 @@ pub fn split_title(title: Str, fields: Fields, vocabulary: Vocabulary) -> List<P
   mark_repeated_words(edit pieces, words, spans)
   mark_repeated_facts(edit pieces)
   keep_numbers_from_other_units(edit pieces, words, spans)
+  proof pieces_spell_words(pieces, pieces.map(_ => Form.as_typed), words, pieces.size)
   pieces
+}
+
+proof fn pieces_spell_words(pieces: [Piece], forms: [Form], words: [Word], count: Int) {
+  require 0 <= count <= pieces.size, is_split_of(pieces, words)
+  require forms.size == pieces.size, every form in forms { form is :as_typed }
+  require every word in words { not word.spelling().is_empty() }
+  claim written(pieces[..count], forms) == spelled(words[..pieces[..count].last()?.span.end else 0])
+
+  if count > 0 {
+    span = pieces[count - 1].span
+    pieces_spell_words(pieces, forms, words, count - 1)
+    if count > 1 { spelled_in_two(words[..span.end], span.start) }
+  }
 }

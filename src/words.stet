@@ -23,6 +23,13 @@ pub spec fn spelled(words: [Word]) -> [u8] {
   spelled(words[..words.size - 1]) + gap(last.is_attached) + last.spelling()
 }
 
+pub proof fn spelled_in_two(words: [Word], at: Int) {
+  require 0 < at < words.size
+  claim spelled(words) == spelled(words[..at]) + gap(words[at].is_attached) + spelled(words[at..])
+
+  if at < words.size - 1 { spelled_in_two(words[..words.size - 1], at) }
+}
+
 fn is_emoji(c: Char) -> Bool {
   c is '\u{2600}'..='\u{27bf}' | '\u{2b00}'..='\u{2bff}' | '\u{1f000}'..='\u{1faff}' | '\u{fe0f}'
     | '\u{200d}'
@@ -63,6 +70,7 @@ pub fn Word.ends_with_digit(self) -> Bool { @key.bytes.last() is some(byte) and 
 pub fn split_words(title: Str) -> List<Word> {
   // Nothing is lost, added or moved. Only the spacing changes.
   claim spelled(result) == unicode.words(title).join(" ")
+  claim every word in result { not word.spelling().is_empty() }
 
   var words = List<Word>()
   for at, typed in unicode.words(title) {
