@@ -1,6 +1,6 @@
 // Decides how much of a title has to go, and writes what's left.
 import ./facts { Fact }
-import ./pieces { Piece }
+import ./pieces { Form, Piece, written }
 
 // The order in which pieces are given up, with the least useful first.
 type Stage = repetition | sales_talk | punctuation | abbreviation
@@ -61,30 +61,44 @@ fn Draft.is_dropped(self, at: Size, cut: Cut) -> Bool {
 // A separator goes with either of its neighbors, so that none is left dangling.
 fn Draft.is_left_out(self, at: Size, cut: Cut) -> Bool {
   if @is_dropped(at, cut) { return true }
-  if @pieces[at].kind is not :separator { return false }
+  if @pieces[at].kind is not :separator or @pieces[at].is_held { return false }
   (at > 0 and @is_dropped(at - 1, cut)) or (at + 1 < @pieces.size and @is_dropped(at + 1, cut))
 }
 
-pub spec fn must_stay(piece: Piece, removed: [Fact]) -> Bool {
-  (piece.is_held or not piece.is_repeat)
-    and (piece.kind is :product or (piece.kind is :fact(fact) and not removed.has(fact)))
+fn Draft.form(self, at: Size, cut: Cut) -> Form {
+  require at < @pieces.size
+  claim never panics
+
+  if @is_left_out(at, cut) { return :dropped }
+  if @is_given_up(at, cut) { :abbreviated } else { :as_typed }
 }
 
-// The title has the whole piece, as it was typed or with its approved abbreviations.
-pub spec fn shows(title: Str, piece: Piece) -> Bool {
-  title.contains(piece.text) or title.contains(piece.short)
+// What becomes of each piece.
+pub spec fn Draft.forms(self, cut: Cut) -> List<Form> {
+  claim result.size == @pieces.size
+  claim every at, piece in @pieces {
+    if must_stay(piece, cut.facts) { result[at] is not :dropped }
+  }
+
+  range_list(0, @pieces.size).map(at => @form(at, cut))
+}
+
+pub spec fn must_stay(piece: Piece, removed: [Fact]) -> Bool {
+  if piece.kind is :fact(fact) and removed.has(fact) { return false }
+  piece.is_held or (not piece.is_repeat and piece.kind is :product | :fact(_))
 }
 
 pub fn Draft.write(self, cut: Cut) -> Text {
-  claim every piece in @pieces {
-    if must_stay(piece, cut.facts) { shows(result, piece) }
-  }
+  claim result == written(@pieces, @forms(cut))
 
   var title = ""
   for at, piece in @pieces {
-    if @is_left_out(at, cut) { continue }
+    invariant title == written(@pieces[..at], @forms(cut))
+
+    form = @form(at, cut)
+    if form is :dropped { continue }
     if not title.is_empty() and not piece.is_attached { title.add(" ") }
-    title.add(if @is_given_up(at, cut) { piece.short } else { piece.text })
+    title.add(if form is :abbreviated { piece.short } else { piece.text })
   }
 
   title

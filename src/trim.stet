@@ -1,17 +1,22 @@
 // Shortens the overlong titles of a whole catalog.
-import ./cuts { Cut, Draft, Limit, fits, shows }
+import ./cuts { Cut, Draft, Limit, fits }
 import ./facts { Fact, Fields, fact_sets, value_key }
-import ./pieces { Piece, split_title }
+import ./pieces { Form, Piece, is_split_of, split_title, written }
 import ./required { RequiredFacts }
 import ./spans { Vocabulary }
 import ./taken { Taken }
 import ./variants { Profile, Variants }
-import ./words { loose_key }
+import ./words { loose_key, split_words }
 
 pub data Listing { title: Text, category: Text = "", fields: Fields = Fields {} }
 pub data Rules { limit: Limit, vocabulary: Vocabulary, required: RequiredFacts }
 pub data Removed { fact: Fact, value: Text }
-pub data Edit { title: Text, removed: List<Removed> }
+
+pub data Edit {
+  title: Text,
+  removed: List<Removed>,
+  forms: ProofOnly<List<Form>>,  // what became of each piece of the original title
+}
 
 pub type Refusal = no_product | too_long(shortest: Text) | not_distinct(candidate: Text)
 
@@ -22,16 +27,25 @@ spec fn final_title(listing: Listing, outcome: Outcome) -> Str {
 }
 
 // A piece of the product stays. So does a fact, unless it's optional and is listed as removed. If
-// either is held, it stays even if it's optional or a repetition.
-spec fn is_accounted_for(piece: Piece, change: Edit, listing: Listing, rules: Rules) -> Bool {
-  if shows(change.title, piece) or (piece.is_repeat and not piece.is_held) { return true }
+// a piece is held, it stays even if it's optional or a repetition.
+spec fn may_be_dropped(piece: Piece, change: Edit, listing: Listing, rules: Rules) -> Bool {
+  if piece.is_held { return false }
+  if piece.is_repeat { return true }
   match piece.kind {
     :filler | :separator => true
     :product => false
-    :fact(fact) => not piece.is_held
-      and not rules.required.includes(listing.category, fact)
+    :fact(fact) => not rules.required.includes(listing.category, fact)
       and any removed in change.removed { removed.fact == fact and removed.value == piece.value }
   }
+}
+
+// The new title is exactly the pieces that weren't dropped, in order, with nothing else.
+spec fn is_edit_of(change: Edit, pieces: [Piece], listing: Listing, rules: Rules) -> Bool {
+  change.forms.size == pieces.size
+    and change.title == written(pieces, change.forms)
+    and every at, piece in pieces {
+      if change.forms[at] is :dropped { may_be_dropped(piece, change, listing, rules) }
+    }
 }
 
 // Returns `cut` if its title is free, or else a cut that keeps one more piece and is.
@@ -102,12 +116,14 @@ fn make_edit(
 ) -> Edit {
   proved require removals(cut.facts, draft.pieces, listing, rules) == removed
   claim result.title == draft.write(cut)
-  claim every piece in draft.pieces { is_accounted_for(piece, result, listing, rules) }
+  claim is_edit_of(result, draft.pieces, listing, rules)
 
-  Edit { title: draft.write(cut), removed }
+  Edit { title: draft.write(cut), removed, forms: proof_only(draft.forms(cut)) }
 }
 
 fn Listing.pieces(self, rules: Rules) -> List<Piece> {
+  claim is_split_of(result, split_words(@title))
+
   split_title(@title, @fields, rules.vocabulary)
 }
 
@@ -118,7 +134,7 @@ fn shorten(listing: Listing, rules: Rules, variants: Variants, taken: Taken) -> 
   }
 
   claim if result is :shortened(change) {
-    every piece in listing.pieces(rules) { is_accounted_for(piece, change, listing, rules) }
+    is_edit_of(change, listing.pieces(rules), listing, rules)
   }
 
   draft = Draft(listing.pieces(rules))
@@ -166,7 +182,7 @@ pub fn trim_titles(listings: [Listing], rules: Rules) -> List<Outcome> {
 
   claim every at, listing in listings {
     if result[at] is :shortened(change) {
-      every piece in listing.pieces(rules) { is_accounted_for(piece, change, listing, rules) }
+      is_edit_of(change, listing.pieces(rules), listing, rules)
     }
   }
 
