@@ -2,7 +2,7 @@
 import ./phrases { Phrases }
 import ./portuguese { is_unit }
 import ./sheet { Sheet }
-import ./words { Word, has_brackets, join_words, key_of, split_words }
+import ./words { Word, has_brackets, join_words, key_of, spelled, split_words }
 
 pub type Abbreviations { pub readonly terms: Phrases = Phrases.empty() }
 
@@ -33,6 +33,34 @@ pub fn Abbreviations.read(bytes: [u8]) -> Abbreviations {
   Abbreviations { terms }
 }
 
+// `word` is the approved abbreviation of `term`, inside the term's own punctuation. A period that
+// they both end with is written once. A number is never abbreviated.
+spec fn Abbreviations.approves(self, word: Word, term: [Word]) -> Bool {
+  [first, ..] = term else return false
+  word.opening == first.opening
+    and word.is_attached == first.is_attached
+    and word.closing == term[term.size - 1].closing
+    and not term.any(each => each.has_digit())
+    and any meaning: Text {
+      @terms.defines(term, meaning)
+        and (meaning == word.core
+          or (meaning == word.core.bytes + "." and word.closing.starts_with(".")))
+    }
+}
+
+// `short` has all of the words in order, except that an approved term may be abbreviated.
+spec fn Abbreviations.allow_words(self, short: [Word], words: [Word]) -> Bool {
+  last = short.last() else return words.is_empty()
+  any start in 0..words.size {
+    @allow_words(short[..short.size - 1], words[..start])
+      and (words[start..] == [last] or @approves(last, words[start..]))
+  }
+}
+
+pub spec fn Abbreviations.allow(self, text: Str, words: [Word]) -> Bool {
+  any short: List<Word> { text == spelled(short) and @allow_words(short, words) }
+}
+
 // "Kit 2 Grande" mustn't become "Kit 2 G", which says 2 grams.
 fn would_invent_unit(words: [Word], at: Size, short: Str) -> Bool {
   at > 0
@@ -44,8 +72,13 @@ fn would_invent_unit(words: [Word], at: Size, short: Str) -> Bool {
 
 // Returns one word that stands for the term at `start`, and where the term ends.
 fn Abbreviations.replacement(self, words: [Word], start: Size) -> (Word, Size)? {
+  claim if result is some((short, end)) {
+    start < end <= words.size and @approves(short, words[start..end])
+  }
+
   found = try @terms.find(words, start)
   term = words[start..found.end]
+  if term.any(word => word.has_digit()) { return none }
   if term.size > 1 and has_brackets(term) { return none }
   if would_invent_unit(words, start, found.meaning) { return none }
 
@@ -58,8 +91,13 @@ fn Abbreviations.replacement(self, words: [Word], start: Size) -> (Word, Size)? 
 
 // Writes the words from `start` on, with each approved term abbreviated.
 pub fn Abbreviations.apply(self, words: [Word], start: Size = 0) -> Text {
+  require start <= words.size
+  claim @allow(result, words[start..])
+
   var short = List<Word>(), at = start
   while at < words.size {
+    invariant start <= at <= words.size and @allow_words(short, words[start..at])
+
     (word, end) = @replacement(words, at) else (words[at], at + 1)
     short.push(word)
     at = end

@@ -25,6 +25,12 @@ test "nothing else is" {
   expect abbreviated("(Cabo Aço) Inoxidável") == "(Cabo Aço) Inoxid."
 }
 
+test "a number isn't, even if such a term got into the list" {
+  var terms = Phrases.empty()
+  terms.add("1000 ml", "1 ml")
+  expect Abbreviations { terms }.apply(split_words("Pote 1000 ml")) == "Pote 1000 ml"
+}
+
 fn problem_in(rows: Str) -> Text {
   _ = Abbreviations.read("termo;abreviacao\n{rows}") catch e { return e.message }
   "nothing"

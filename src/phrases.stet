@@ -36,12 +36,25 @@ pub fn Phrases.add(edit self, phrase: Str, meaning: Str = "") {
   @meanings[key] = meaning
 }
 
+spec fn lookup_key(words: [Word]) -> [u8] {
+  last = words.last() else return ""
+  lookup_key(words[..words.size - 1]) + last.key.bytes + " "
+}
+
+// These words are one of the phrases, and have this meaning.
+pub spec fn Phrases.defines(self, words: [Word], meaning: Str) -> Bool {
+  any key, value in @meanings { key == lookup_key(words) and value == meaning }
+}
+
 // Finds the longest phrase that begins at `start`.
 pub fn Phrases.find(self, words: [Word], start: Size) -> Found? {
   claim if result is some(found) { start < found.end <= words.size }
+  claim if result is some(found) { @defines(words[start..found.end], found.meaning) }
 
   var key = "", longest: Found? = none
   for at in start..words.size {
+    invariant start > words.size or key == lookup_key(words[start..at])
+
     key.add(words[at].key)
     key.add(" ")
     if not @beginnings.has(key) { break }

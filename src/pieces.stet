@@ -1,6 +1,7 @@
 // Turns a title into pieces, each of which is kept or dropped as a whole.
 import text_search
 import unicode
+import ./abbreviations { Abbreviations }
 import ./facts { Fact, Fields, value_key }
 import ./holds { find_held }
 import ./portuguese { is_unit }
@@ -42,6 +43,13 @@ spec fn Piece.is_cut_from(self, words: [Word]) -> Bool {
     and @is_attached == words[@span.start].is_attached
 }
 
+// Its short text differs only by approved abbreviations.
+pub spec fn Piece.is_approved(self, words: [Word], abbreviations: Abbreviations) -> Bool {
+  @short == @text
+    or (@span.start <= @span.end <= words.size
+      and abbreviations.allow(@short, words[@span.start..@span.end]))
+}
+
 // Each word is in exactly one piece, in order, and a number is in the same piece as its unit.
 pub spec fn is_split_of(pieces: [Piece], words: [Word]) -> Bool {
   covers(pieces.map(piece => piece.span), words.size) and every piece in pieces {
@@ -59,6 +67,7 @@ pub fn Piece.states(self, fact: Fact) -> Bool { @kind == :fact(fact) and not @is
 
 fn Piece.new(words: [Word], span: Span, vocabulary: Vocabulary) -> Piece {
   claim result.span == span and result.is_cut_from(words)
+  claim result.is_approved(words, vocabulary.abbreviations)
 
   own = words[span.start..span.end]
   var piece = Piece {
@@ -153,6 +162,9 @@ fn keep_numbers_from_other_units(edit pieces: List<Piece>, words: [Word], spans:
 
 pub fn split_title(title: Str, fields: Fields, vocabulary: Vocabulary) -> List<Piece> {
   claim is_split_of(result, split_words(title))
+  claim every piece in result {
+    piece.is_approved(split_words(title), vocabulary.abbreviations)
+  }
 
   // If nothing is given up, the pieces make the whole title.
   claim written(result, result.map(_ => Form.as_typed)) == unicode.words(title).join(" ")

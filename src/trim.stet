@@ -123,6 +123,9 @@ fn make_edit(
 
 fn Listing.pieces(self, rules: Rules) -> List<Piece> {
   claim is_split_of(result, split_words(@title))
+  claim every piece in result {
+    piece.is_approved(split_words(@title), rules.vocabulary.abbreviations)
+  }
 
   split_title(@title, @fields, rules.vocabulary)
 }
