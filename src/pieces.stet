@@ -37,10 +37,12 @@ pub spec fn written(pieces: [Piece], forms: [Form]) -> [u8] {
   }
 }
 
+// A piece that has to stay may become part of the product, but its kind can't change otherwise.
 spec fn Piece.is_cut_from(self, words: [Word]) -> Bool {
   @span.start < @span.end <= words.size
     and @text == spelled(words[@span.start..@span.end])
     and @is_attached == words[@span.start].is_attached
+    and (@kind == @span.kind or @kind is :product)
 }
 
 // Its short text differs only by approved abbreviations.
@@ -65,7 +67,7 @@ pub fn Piece.is_padding(self) -> Bool {
 // Returns true if the piece gives this fact, and isn't just repeating it.
 pub fn Piece.states(self, fact: Fact) -> Bool { @kind == :fact(fact) and not @is_repeat }
 
-fn Piece.new(words: [Word], span: Span, vocabulary: Vocabulary) -> Piece {
+fn Piece.new(words: [Word], span: Span, is_held: Bool, vocabulary: Vocabulary) -> Piece {
   claim result.span == span and result.is_cut_from(words)
   claim result.is_approved(words, vocabulary.abbreviations)
 
@@ -76,6 +78,7 @@ fn Piece.new(words: [Word], span: Span, vocabulary: Vocabulary) -> Piece {
     text: join_words(own),
     short: vocabulary.abbreviations.apply(words[..span.end], span.start),
     key: key_of(own),
+    is_held,
     is_attached: own[0].is_attached,
   }
 
@@ -96,9 +99,62 @@ fn can_be_repeat(own: [Word]) -> Bool {
     and has_balanced_brackets(own)
 }
 
+// "Tenis" and "Tênis" are one word, but "Vovó" and "Vovô" aren't.
+spec fn is_same_word(a: Str, b: Str) -> Bool {
+  a == b or a == text_search.fold(b) or text_search.fold(a) == b
+}
+
+// It gives the same fact as `other`, or it has or begins with the product word that `other` is.
+pub spec fn Piece.says(self, other: Piece, words: [Word]) -> Bool {
+  @span.kind == other.span.kind and match other.span.kind {
+    :product => is_same_word(@key, other.key)
+      or (words.get(@span.start) is some(first) and is_same_word(first.key, other.key))
+    :fact(_) => @key == other.key
+    :filler | :separator => false
+  }
+}
+
+// Each repetition comes after a piece that says the same, and that isn't a repetition itself.
+pub spec fn repeats_are_sound(pieces: [Piece], words: [Word]) -> Bool {
+  every at, piece in pieces {
+    if piece.is_repeat {
+      any first in 0..at {
+        not pieces[first].is_repeat and pieces[first].says(piece, words)
+      }
+    }
+  }
+}
+
+spec fn differ_only_in_repeats(pieces: [Piece], before: [Piece]) -> Bool {
+  pieces.size == before.size
+    and every at, piece in pieces { piece == Piece { ..before[at], is_repeat: piece.is_repeat } }
+}
+
+spec fn is_said(spelling: Str, pieces: [Piece], words: [Word]) -> Bool {
+  any piece in pieces {
+    piece.span.kind is :product
+      and not piece.is_repeat
+      and (piece.key == spelling or words.get(piece.span.start)?.key == spelling)
+  }
+}
+
 fn mark_repeated_words(edit pieces: List<Piece>, words: [Word], spans: [Span]) {
+  proved require pieces.size == spans.size
+  proved require every at, piece in pieces { piece.span == spans[at] and not piece.is_repeat }
+  claim differ_only_in_repeats(pieces, old pieces) and repeats_are_sound(pieces, words)
+  claim every at, piece in pieces {
+    if piece.is_repeat { spans[at].kind is :product }
+  }
+
   var said = Set<Text>(), said_without_accents = Set<Text>()
   for at, span in spans {
+    invariant repeats_are_sound(pieces, words)
+    invariant every later in at..pieces.size { not pieces[later].is_repeat }
+    invariant every spelling in said { is_said(spelling, pieces[..at], words) }
+    invariant every folded in said_without_accents {
+      any spelling in said { text_search.fold(spelling) == folded }
+    }
+
     if span.kind is not :product { continue }
     key = copy pieces[at].key
 
@@ -115,11 +171,26 @@ fn mark_repeated_words(edit pieces: List<Piece>, words: [Word], spans: [Span]) {
   }
 }
 
+spec fn is_stated(kind: Kind, key: Str, pieces: [Piece]) -> Bool {
+  any piece in pieces {
+    piece.kind == kind and piece.key == key and not piece.is_repeat
+  }
+}
+
 // In "Shampoo 300ml Condicionador 300ml", the second size is the conditioner's. So a size or a
 // color only repeats one that has no new product word after it.
 fn mark_repeated_facts(edit pieces: List<Piece>) {
+  proved require every piece in pieces { piece.kind == piece.span.kind }
+  claim differ_only_in_repeats(pieces, old pieces)
+  claim every words: List<Word> {
+    if repeats_are_sound(old pieces, words) { repeats_are_sound(pieces, words) }
+  }
+
   var brands = Set<Text>(), recent = Set<(Kind, Text)>()
-  for edit piece in pieces {
+  for at, edit piece in pieces {
+    invariant every key in brands { is_stated(:fact(:brand), key, pieces[..at]) }
+    invariant every (kind, key) in recent { is_stated(kind, key, pieces[..at]) }
+
     match piece.kind {
       :fact(:brand) => piece.is_repeat = not brands.add(piece.key)
       :fact(_) => piece.is_repeat = not recent.add((piece.kind, piece.key))
@@ -142,9 +213,20 @@ fn would_invent_number(piece: Piece, words: [Word], span: Span) -> Bool {
     and last.ends_with_digit()
 }
 
+// It's the same piece, except that less of it may be given up.
+spec fn Piece.keeps_more_than(self, was: Piece) -> Bool {
+  self == Piece { ..was, kind: @kind, short: @short, is_repeat: @is_repeat }
+    and (@kind == was.kind or @kind is :product)
+    and (@short == was.short or @short == @text)
+    and (was.is_repeat or not @is_repeat)
+}
+
 // Dropping "Oferta" from "Camiseta Fio 30 Oferta G" would make it say 30 grams. So a piece that
 // keeps a number away from someone else's unit becomes part of the product.
 fn keep_numbers_from_other_units(edit pieces: List<Piece>, words: [Word], spans: [Span]) {
+  claim pieces.size == old pieces.size
+  claim every at, piece in pieces { piece.keeps_more_than((old pieces)[at]) }
+
   var unit_may_come_next = false
   for at, span in reverse spans {
     edit piece = pieces[at]
@@ -166,13 +248,15 @@ pub fn split_title(title: Str, fields: Fields, vocabulary: Vocabulary) -> List<P
     piece.is_approved(split_words(title), vocabulary.abbreviations)
   }
 
+  claim repeats_are_sound(result, split_words(title))
+
   // If nothing is given up, the pieces make the whole title.
   claim written(result, result.map(_ => Form.as_typed)) == unicode.words(title).join(" ")
 
   words = split_words(title)
   spans = find_spans(words, fields, vocabulary)
-  var pieces = spans.map(span => Piece(words, span, vocabulary))
-  for at, is_held in find_held(words, spans, fields.size) { pieces[at].is_held = is_held }
+  held = find_held(words, spans, fields.size)
+  var pieces = List.filled_by(spans.size, at => Piece(words, spans[at], held[at], vocabulary))
   mark_repeated_words(edit pieces, words, spans)
   mark_repeated_facts(edit pieces)
   keep_numbers_from_other_units(edit pieces, words, spans)

@@ -1,12 +1,12 @@
 // Shortens the overlong titles of a whole catalog.
 import ./cuts { Cut, Draft, Limit, fits }
 import ./facts { Fact, Fields, fact_sets, value_key }
-import ./pieces { Form, Piece, is_split_of, split_title, written }
+import ./pieces { Form, Piece, is_split_of, repeats_are_sound, split_title, written }
 import ./required { RequiredFacts }
 import ./spans { Vocabulary }
 import ./taken { Taken }
 import ./variants { Profile, Variants }
-import ./words { loose_key, split_words }
+import ./words { Word, loose_key, split_words }
 
 pub data Listing { title: Text, category: Text = "", fields: Fields = Fields {} }
 pub data Rules { limit: Limit, vocabulary: Vocabulary, required: RequiredFacts }
@@ -26,17 +26,21 @@ spec fn final_title(listing: Listing, outcome: Outcome) -> Str {
   if outcome is :shortened(change) { change.title } else { listing.title }
 }
 
-// A piece of the product stays. So does a fact, unless it's optional and is listed as removed. If
-// a piece is held, it stays even if it's optional or a repetition.
+spec fn Edit.keeps(self, at: Int) -> Bool { @forms.get(at) is some(:as_typed | :abbreviated) }
+
+// The piece is a fact that its category doesn't require, and the edit lists it as removed.
+spec fn is_removed(piece: Piece, change: Edit, listing: Listing, rules: Rules) -> Bool {
+  piece.kind is :fact(fact)
+    and not rules.required.includes(listing.category, fact)
+    and any removed in change.removed { removed.fact == fact and removed.value == piece.value }
+}
+
+// A held piece stays even if it's optional or a repetition.
 spec fn may_be_dropped(piece: Piece, change: Edit, listing: Listing, rules: Rules) -> Bool {
-  if piece.is_held { return false }
-  if piece.is_repeat { return true }
-  match piece.kind {
-    :filler | :separator => true
-    :product => false
-    :fact(fact) => not rules.required.includes(listing.category, fact)
-      and any removed in change.removed { removed.fact == fact and removed.value == piece.value }
-  }
+  not piece.is_held
+    and (piece.is_repeat
+      or piece.kind is :filler | :separator
+      or is_removed(piece, change, listing, rules))
 }
 
 // The new title is exactly the pieces that weren't dropped, in order, with nothing else.
@@ -44,8 +48,23 @@ spec fn is_edit_of(change: Edit, pieces: [Piece], listing: Listing, rules: Rules
   change.forms.size == pieces.size
     and change.title == written(pieces, change.forms)
     and every at, piece in pieces {
-      if change.forms[at] is :dropped { may_be_dropped(piece, change, listing, rules) }
+      change.keeps(at) or may_be_dropped(piece, change, listing, rules)
     }
+}
+
+// An earlier piece says what the one at `at` does. It's still in the title, or is a removed fact.
+spec fn is_still_said(
+  at: Int,
+  change: Edit,
+  pieces: [Piece],
+  words: [Word],
+  listing: Listing,
+  rules: Rules,
+) -> Bool {
+  0 <= at < pieces.size and any first in 0..at {
+    pieces[first].says(pieces[at], words)
+      and (change.keeps(first) or is_removed(pieces[first], change, listing, rules))
+  }
 }
 
 // Returns `cut` if its title is free, or else a cut that keeps one more piece and is.
@@ -123,6 +142,7 @@ fn make_edit(
 
 fn Listing.pieces(self, rules: Rules) -> List<Piece> {
   claim is_split_of(result, split_words(@title))
+  claim repeats_are_sound(result, split_words(@title))
   claim every piece in result {
     piece.is_approved(split_words(@title), rules.vocabulary.abbreviations)
   }
@@ -186,6 +206,24 @@ pub fn trim_titles(listings: [Listing], rules: Rules) -> List<Outcome> {
   claim every at, listing in listings {
     if result[at] is :shortened(change) {
       is_edit_of(change, listing.pieces(rules), listing, rules)
+    }
+  }
+
+  // Dropping a repetition loses nothing.
+  claim every at, listing in listings {
+    if result[at] is :shortened(change) {
+      every place, piece in listing.pieces(rules) {
+        if piece.is_repeat {
+          is_still_said(
+            place,
+            change,
+            listing.pieces(rules),
+            split_words(listing.title),
+            listing,
+            rules,
+          )
+        }
+      }
     }
   }
 
