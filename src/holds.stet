@@ -30,6 +30,11 @@ fn is_pack(words: [Word]) -> Bool {
     and text.split('x').any(factor => not is_measured_in(factor, size_units))
 }
 
+// The count is part of the size in "12 x 350ml".
+fn has_count_inside(words: [Word], size: Span) -> Bool {
+  is_pack(words[size.start + size.label_size..size.end])
+}
+
 // The count is outside the size in "2x 5kg", and so is in the piece before it.
 fn has_count_before(words: [Word], size: Span) -> Bool {
   size.start > 0
@@ -57,15 +62,45 @@ fn hold_pair(edit held: List<Bool>, first: Size) {
   held[first + 1] = true
 }
 
+// If the span is a named measure or a pack, it's kept, and so is the neighbor that has its name or
+// its count. If it's a color whose name may go on, it's kept.
+spec fn stays_whole(kept: [Bool], words: [Word], spans: [Span], at: Int, size_field: Str) -> Bool {
+  span = spans.get(at) else return true
+  alone = kept.get(at) == true
+  with_previous = alone and kept.get(at - 1) == true
+  with_next = alone and kept.get(at + 1) == true
+  (if is_named_measure(words, span, size_field) returns is_named { with_previous or not is_named })
+    and match (span.kind, spans.get(at + 1)) {
+      (:fact(:size), _) => (if has_count_inside(words, span) returns has_count {
+        alone or not has_count
+      })
+        and (if has_count_before(words, span) returns has_count { with_previous or not has_count })
+        and (if has_count_after(words, span) returns has_count { with_next or not has_count })
+      (:fact(:color), some(next)) => if ends_color_name(words, next) returns has_ended {
+        alone or has_ended
+      }
+      else => true
+    }
+}
+
+pub spec fn names_stay_whole(kept: [Bool], words: [Word], spans: [Span], size_field: Str) -> Bool {
+  every at in 0..spans.size { stays_whole(kept, words, spans, at, size_field) }
+}
+
 // Returns, for each span, whether it's held in the title.
 pub fn find_held(words: [Word], spans: [Span], size_field: Str) -> List<Bool> {
+  claim result.size == spans.size and names_stay_whole(result, words, spans, size_field)
+
   var held = List.filled(spans.size, false)
   for at, span in spans {
+    invariant held.size == spans.size
+    invariant every done in 0..at { stays_whole(held, words, spans, done, size_field) }
+
     if is_named_measure(words, span, size_field) { hold_pair(edit held, at - 1) }
     if span.kind is :fact(:color) and spans.get(at + 1) is some(next) {
       if not ends_color_name(words, next) { held[at] = true }
     } else if span.kind is :fact(:size) {
-      if is_pack(words[span.start + span.label_size..span.end]) { held[at] = true }
+      if has_count_inside(words, span) { held[at] = true }
       if has_count_before(words, span) { hold_pair(edit held, at - 1) }
       if has_count_after(words, span) { hold_pair(edit held, at) }
     }

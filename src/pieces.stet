@@ -3,7 +3,7 @@ import text_search
 import unicode
 import ./abbreviations { Abbreviations }
 import ./facts { Fact, Fields, value_key }
-import ./holds { find_held }
+import ./holds { find_held, names_stay_whole }
 import ./portuguese { is_unit }
 import ./spans { Kind, Span, Vocabulary, covers, find_spans, is_unit_of_number }
 import ./words {
@@ -242,6 +242,11 @@ fn keep_numbers_from_other_units(edit pieces: List<Piece>, words: [Word], spans:
   }
 }
 
+pub spec fn holds_are_marked(pieces: [Piece], words: [Word], size_field: Str) -> Bool {
+  held = pieces.map(piece => piece.is_held)
+  names_stay_whole(held, words, pieces.map(piece => piece.span), size_field)
+}
+
 pub fn split_title(title: Str, fields: Fields, vocabulary: Vocabulary) -> List<Piece> {
   claim is_split_of(result, split_words(title))
   claim every piece in result {
@@ -249,6 +254,7 @@ pub fn split_title(title: Str, fields: Fields, vocabulary: Vocabulary) -> List<P
   }
 
   claim repeats_are_sound(result, split_words(title))
+  claim holds_are_marked(result, split_words(title), fields.size)
 
   // If nothing is given up, the pieces make the whole title.
   claim written(result, result.map(_ => Form.as_typed)) == unicode.words(title).join(" ")
@@ -260,6 +266,8 @@ pub fn split_title(title: Str, fields: Fields, vocabulary: Vocabulary) -> List<P
   mark_repeated_words(edit pieces, words, spans)
   mark_repeated_facts(edit pieces)
   keep_numbers_from_other_units(edit pieces, words, spans)
+  prove pieces.map(piece => piece.span) == spans
+  prove pieces.map(piece => piece.is_held) == held
   proof pieces_spell_words(pieces, pieces.map(_ => Form.as_typed), words, pieces.size)
   pieces
 }

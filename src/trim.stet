@@ -1,7 +1,10 @@
 // Shortens the overlong titles of a whole catalog.
 import ./cuts { Cut, Draft, Limit, fits }
 import ./facts { Fact, Fields, fact_sets, value_key }
-import ./pieces { Form, Piece, is_split_of, repeats_are_sound, split_title, written }
+import ./holds { names_stay_whole }
+import ./pieces {
+  Form, Piece, holds_are_marked, is_split_of, repeats_are_sound, split_title, written,
+}
 import ./required { RequiredFacts }
 import ./spans { Vocabulary }
 import ./taken { Taken }
@@ -65,6 +68,13 @@ spec fn is_still_said(
     pieces[first].says(pieces[at], words)
       and (change.keeps(first) or is_removed(pieces[first], change, listing, rules))
   }
+}
+
+// A name or a count is in the piece next to its size. Both are kept, so they're written side by
+// side.
+spec fn keeps_names_whole(change: Edit, pieces: [Piece], words: [Word], size_field: Str) -> Bool {
+  kept = change.forms.map(form => form is not :dropped)
+  names_stay_whole(kept, words, pieces.map(piece => piece.span), size_field)
 }
 
 // Returns `cut` if its title is free, or else a cut that keeps one more piece and is.
@@ -143,6 +153,7 @@ fn make_edit(
 fn Listing.pieces(self, rules: Rules) -> List<Piece> {
   claim is_split_of(result, split_words(@title))
   claim repeats_are_sound(result, split_words(@title))
+  claim holds_are_marked(result, split_words(@title), @fields.size)
   claim every piece in result {
     piece.is_approved(split_words(@title), rules.vocabulary.abbreviations)
   }
@@ -206,6 +217,18 @@ pub fn trim_titles(listings: [Listing], rules: Rules) -> List<Outcome> {
   claim every at, listing in listings {
     if result[at] is :shortened(change) {
       is_edit_of(change, listing.pieces(rules), listing, rules)
+    }
+  }
+
+  // No color's name, pack or named measure is cut in two.
+  claim every at, listing in listings {
+    if result[at] is :shortened(change) {
+      keeps_names_whole(
+        change,
+        listing.pieces(rules),
+        split_words(listing.title),
+        listing.fields.size,
+      )
     }
   }
 
