@@ -80,6 +80,10 @@ pub spec fn Draft.forms(self, cut: Cut) -> List<Form> {
     if must_stay(piece, cut.facts) { result[at] is not :dropped }
   }
 
+  claim every at, piece in @pieces {
+    if piece.kind is :fact(fact) and cut.facts.has(fact) { result[at] is :dropped }
+  }
+
   range_list(0, @pieces.size).map(at => @form(at, cut))
 }
 

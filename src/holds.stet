@@ -84,7 +84,20 @@ spec fn stays_whole(kept: [Bool], words: [Word], spans: [Span], at: Int, size_fi
 }
 
 pub spec fn names_stay_whole(kept: [Bool], words: [Word], spans: [Span], size_field: Str) -> Bool {
+  opaque
   every at in 0..spans.size { stays_whole(kept, words, spans, at, size_field) }
+}
+
+pub proof fn keeping_more_is_safe(
+  held: [Bool],
+  kept: [Bool],
+  words: [Word],
+  spans: [Span],
+  size_field: Str,
+) {
+  require names_stay_whole(held, words, spans, size_field)
+  require kept.size == held.size, every at, is_held in held { kept[at] or not is_held }
+  claim names_stay_whole(kept, words, spans, size_field)
 }
 
 // Returns, for each span, whether it's held in the title.

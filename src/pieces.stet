@@ -45,6 +45,18 @@ spec fn Piece.is_cut_from(self, words: [Word]) -> Bool {
     and (@kind == @span.kind or @kind is :product)
 }
 
+// A fact's value is its own words after the label, and each key comes from the piece's own words.
+pub spec fn Piece.is_read_from(self, words: [Word]) -> Bool {
+  first = @span.start + @span.label_size
+  first <= @span.end <= words.size
+    and if @span.kind is :fact(fact) {
+      @value == words[first..@span.end].map(word => word.core).join(" ")
+        and @key == value_key(fact, @value)
+    } else {
+      @key == key_of(words[@span.start..@span.end])
+    }
+}
+
 // Its short text differs only by approved abbreviations.
 pub spec fn Piece.is_approved(self, words: [Word], abbreviations: Abbreviations) -> Bool {
   @short == @text
@@ -68,7 +80,8 @@ pub fn Piece.is_padding(self) -> Bool {
 pub fn Piece.states(self, fact: Fact) -> Bool { @kind == :fact(fact) and not @is_repeat }
 
 fn Piece.new(words: [Word], span: Span, is_held: Bool, vocabulary: Vocabulary) -> Piece {
-  claim result.span == span and result.is_cut_from(words)
+  proved require span.start + span.label_size <= span.end
+  claim result.span == span and result.is_cut_from(words) and result.is_read_from(words)
   claim result.is_approved(words, vocabulary.abbreviations)
 
   own = words[span.start..span.end]
@@ -249,6 +262,7 @@ pub spec fn holds_are_marked(pieces: [Piece], words: [Word], size_field: Str) ->
 
 pub fn split_title(title: Str, fields: Fields, vocabulary: Vocabulary) -> List<Piece> {
   claim is_split_of(result, split_words(title))
+  claim every piece in result { piece.is_read_from(split_words(title)) }
   claim every piece in result {
     piece.is_approved(split_words(title), vocabulary.abbreviations)
   }

@@ -13,7 +13,8 @@ pub data Span { kind: Kind, start: Size, end: Size, label_size: Size = 0 }
 // Each of the first `count` words is in exactly one span, and the spans are in order.
 pub spec fn covers(spans: [Span], count: Int) -> Bool {
   (spans.last()?.end else 0) == count and every at, span in spans {
-    span.start < span.end <= count and span.start == if at == 0 { 0 } else { spans[at - 1].end }
+    span.start + span.label_size < span.end <= count
+      and span.start == if at == 0 { 0 } else { spans[at - 1].end }
   }
 }
 
@@ -83,7 +84,7 @@ fn fact_span(fact: Fact, start: Size, found: Value?) -> Span? {
 
 // Returns the longest piece that can be read at `start`. The earlier reading wins a tie.
 fn longest_span(words: [Word], start: Size, fields: Fields, vocabulary: Vocabulary) -> Span {
-  claim result.start == start and start < result.end <= words.size
+  claim result.start == start and start + result.label_size < result.end <= words.size
 
   if words[start].is_separator() {
     count = words[start..].find_where(word => not word.is_separator()) else (words.size - start)

@@ -1,7 +1,7 @@
 // Shortens the overlong titles of a whole catalog.
 import ./cuts { Cut, Draft, Limit, fits }
 import ./facts { Fact, Fields, fact_sets, value_key }
-import ./holds { names_stay_whole }
+import ./holds { keeping_more_is_safe, names_stay_whole }
 import ./pieces {
   Form, Piece, holds_are_marked, is_split_of, repeats_are_sound, split_title, written,
 }
@@ -46,10 +46,30 @@ spec fn may_be_dropped(piece: Piece, change: Edit, listing: Listing, rules: Rule
       or is_removed(piece, change, listing, rules))
 }
 
+// The fact was in the title and no longer is, and its field doesn't say something else.
+spec fn has_left(removed: Removed, change: Edit, pieces: [Piece], listing: Listing) -> Bool {
+  field = listing.fields.get(removed.fact)
+  any at, piece in pieces {
+    piece.kind == :fact(removed.fact)
+      and piece.value == removed.value
+      and not change.keeps(at)
+      and (field.is_empty() or value_key(removed.fact, field) == piece.key)
+  }
+}
+
+// Each fact has one field, so it mustn't be removed with two values.
+spec fn removals_are_sound(change: Edit, pieces: [Piece], listing: Listing) -> Bool {
+  every removed in change.removed {
+    has_left(removed, change, pieces, listing)
+      and every other in change.removed { other.fact != removed.fact or other == removed }
+  }
+}
+
 // The new title is exactly the pieces that weren't dropped, in order, with nothing else.
 spec fn is_edit_of(change: Edit, pieces: [Piece], listing: Listing, rules: Rules) -> Bool {
   change.forms.size == pieces.size
     and change.title == written(pieces, change.forms)
+    and removals_are_sound(change, pieces, listing)
     and every at, piece in pieces {
       change.keeps(at) or may_be_dropped(piece, change, listing, rules)
     }
@@ -152,6 +172,7 @@ fn make_edit(
 
 fn Listing.pieces(self, rules: Rules) -> List<Piece> {
   claim is_split_of(result, split_words(@title))
+  claim every piece in result { piece.is_read_from(split_words(@title)) }
   claim repeats_are_sound(result, split_words(@title))
   claim holds_are_marked(result, split_words(@title), @fields.size)
   claim every piece in result {
@@ -169,6 +190,12 @@ fn shorten(listing: Listing, rules: Rules, variants: Variants, taken: Taken) -> 
 
   claim if result is :shortened(change) {
     is_edit_of(change, listing.pieces(rules), listing, rules)
+      and keeps_names_whole(
+        change,
+        listing.pieces(rules),
+        split_words(listing.title),
+        listing.fields.size,
+      )
   }
 
   draft = Draft(listing.pieces(rules))
@@ -185,7 +212,15 @@ fn shorten(listing: Listing, rules: Rules, variants: Variants, taken: Taken) -> 
     if not fits(title, rules.limit) {
       if title.char_count() < shortest.char_count() { shortest = title }
     } else if distinct_cut(draft, lightest, listing.title, rules.limit, taken) is some(cut) {
-      return :shortened(make_edit(draft, cut, removed, listing, rules))
+      change = make_edit(draft, cut, removed, listing, rules)
+      proof keeping_more_is_safe(
+        draft.pieces.map(piece => piece.is_held),
+        change.forms.map(form => form is not :dropped),
+        split_words(listing.title),
+        draft.pieces.map(piece => piece.span),
+        listing.fields.size,
+      )
+      return :shortened(change)
     } else if clash is none {
       clash = title
     }
