@@ -1,4 +1,6 @@
 // Shortens the overlong titles of a whole catalog.
+part safe_edits
+
 import ./cuts { Cut, Draft, Limit, fits }
 import ./facts { Fact, Fields, fact_sets, value_key }
 import ./holds { keeping_more_is_safe, names_stay_whole }
@@ -27,74 +29,6 @@ pub type Outcome = fits | shortened(Edit) | left_whole(Refusal)
 
 spec fn final_title(listing: Listing, outcome: Outcome) -> Str {
   if outcome is :shortened(change) { change.title } else { listing.title }
-}
-
-spec fn Edit.keeps(self, at: Int) -> Bool { @forms.get(at) is some(:as_typed | :abbreviated) }
-
-// The piece is a fact that its category doesn't require, and the edit lists it as removed.
-spec fn is_removed(piece: Piece, change: Edit, listing: Listing, rules: Rules) -> Bool {
-  piece.kind is :fact(fact)
-    and not rules.required.includes(listing.category, fact)
-    and any removed in change.removed { removed.fact == fact and removed.value == piece.value }
-}
-
-// A held piece stays even if it's optional or a repetition.
-spec fn may_be_dropped(piece: Piece, change: Edit, listing: Listing, rules: Rules) -> Bool {
-  not piece.is_held
-    and (piece.is_repeat
-      or piece.kind is :filler | :separator
-      or is_removed(piece, change, listing, rules))
-}
-
-// The fact was in the title and no longer is, and its field doesn't say something else.
-spec fn has_left(removed: Removed, change: Edit, pieces: [Piece], listing: Listing) -> Bool {
-  field = listing.fields.get(removed.fact)
-  any at, piece in pieces {
-    piece.kind == :fact(removed.fact)
-      and piece.value == removed.value
-      and not change.keeps(at)
-      and (field.is_empty() or value_key(removed.fact, field) == piece.key)
-  }
-}
-
-// Each fact has one field, so it mustn't be removed with two values.
-spec fn removals_are_sound(change: Edit, pieces: [Piece], listing: Listing) -> Bool {
-  every removed in change.removed {
-    has_left(removed, change, pieces, listing)
-      and every other in change.removed { other.fact != removed.fact or other == removed }
-  }
-}
-
-// The new title is exactly the pieces that weren't dropped, in order, with nothing else.
-spec fn is_edit_of(change: Edit, pieces: [Piece], listing: Listing, rules: Rules) -> Bool {
-  change.forms.size == pieces.size
-    and change.title == written(pieces, change.forms)
-    and removals_are_sound(change, pieces, listing)
-    and every at, piece in pieces {
-      change.keeps(at) or may_be_dropped(piece, change, listing, rules)
-    }
-}
-
-// An earlier piece says what the one at `at` does. It's still in the title, or is a removed fact.
-spec fn is_still_said(
-  at: Int,
-  change: Edit,
-  pieces: [Piece],
-  words: [Word],
-  listing: Listing,
-  rules: Rules,
-) -> Bool {
-  0 <= at < pieces.size and any first in 0..at {
-    pieces[first].says(pieces[at], words)
-      and (change.keeps(first) or is_removed(pieces[first], change, listing, rules))
-  }
-}
-
-// A name or a count is in the piece next to its size. Both are kept, so they're written side by
-// side.
-spec fn keeps_names_whole(change: Edit, pieces: [Piece], words: [Word], size_field: Str) -> Bool {
-  kept = change.forms.map(form => form is not :dropped)
-  names_stay_whole(kept, words, pieces.map(piece => piece.span), size_field)
 }
 
 // Returns `cut` if its title is free, or else a cut that keeps one more piece and is.
@@ -165,7 +99,9 @@ fn make_edit(
 ) -> Edit {
   proved require removals(cut.facts, draft.pieces, listing, rules) == removed
   claim result.title == draft.write(cut)
-  claim is_edit_of(result, draft.pieces, listing, rules)
+  claim is_made_of_pieces(result, draft.pieces)
+  claim keeps_what_matters(result, draft.pieces, listing, rules)
+  claim removals_are_sound(result, draft.pieces, listing)
 
   Edit { title: draft.write(cut), removed, forms: proof_only(draft.forms(cut)) }
 }
@@ -189,13 +125,7 @@ fn shorten(listing: Listing, rules: Rules, variants: Variants, taken: Taken) -> 
   }
 
   claim if result is :shortened(change) {
-    is_edit_of(change, listing.pieces(rules), listing, rules)
-      and keeps_names_whole(
-        change,
-        listing.pieces(rules),
-        split_words(listing.title),
-        listing.fields.size,
-      )
+    is_safe_edit(change, split_words(listing.title), listing.pieces(rules), listing, rules)
   }
 
   draft = Draft(listing.pieces(rules))
@@ -244,44 +174,14 @@ pub fn trim_titles(listings: [Listing], rules: Rules) -> List<Outcome> {
     (result[at] is :fits) == (listing.title.char_count() <= rules.limit)
   }
 
-  // Every edited title fits, and keeps its product, its required facts and its held pieces.
+  // Every edited title fits, and is safe in each of the ways that safe_edits.stet lists.
   claim every outcome in result {
     if outcome is :shortened(change) { change.title.char_count() <= rules.limit }
   }
 
   claim every at, listing in listings {
     if result[at] is :shortened(change) {
-      is_edit_of(change, listing.pieces(rules), listing, rules)
-    }
-  }
-
-  // No color's name, pack or named measure is cut in two.
-  claim every at, listing in listings {
-    if result[at] is :shortened(change) {
-      keeps_names_whole(
-        change,
-        listing.pieces(rules),
-        split_words(listing.title),
-        listing.fields.size,
-      )
-    }
-  }
-
-  // Dropping a repetition loses nothing.
-  claim every at, listing in listings {
-    if result[at] is :shortened(change) {
-      every place, piece in listing.pieces(rules) {
-        if piece.is_repeat {
-          is_still_said(
-            place,
-            change,
-            listing.pieces(rules),
-            split_words(listing.title),
-            listing,
-            rules,
-          )
-        }
-      }
+      is_safe_edit(change, split_words(listing.title), listing.pieces(rules), listing, rules)
     }
   }
 
@@ -316,6 +216,12 @@ pub fn trim_titles(listings: [Listing], rules: Rules) -> List<Outcome> {
       if outcomes[done] is :shortened(change) {
         fits(change.title, rules.limit)
           and taken.originals.get(loose_key(change.title)) == listings[done].title
+      }
+    }
+
+    invariant every done, earlier in listings[..at] {
+      if outcomes[done] is :shortened(change) {
+        is_safe_edit(change, split_words(earlier.title), earlier.pieces(rules), earlier, rules)
       }
     }
 
