@@ -4,7 +4,7 @@ import unicode
 import ./facts { Fact, Fields }
 import ./phrases { Phrases }
 import ./sheet { Row, Sheet }
-import ./trim { Listing, Outcome }
+import ./trim { Edit, Listing, Outcome }
 
 pub type Catalog {
   pub readonly sheet: Sheet,
@@ -40,6 +40,12 @@ pub fn Catalog.brands(self) -> Phrases {
 }
 
 pub fn Catalog.listings(self) -> List<Listing> {
+  claim result.size == @sheet.rows.size
+  claim every at, row in @sheet.rows { result[at].title == row.cell(@title_column) }
+  claim every at, row in @sheet.rows {
+    every fact: Fact { result[at].fields.get(fact) == @field(row, fact) }
+  }
+
   @sheet.rows.map(row => Listing {
     title: row.cell(@title_column),
     category: if @category_column is some(column) { row.cell(column) } else { "" },
@@ -51,19 +57,46 @@ pub fn Catalog.listings(self) -> List<Listing> {
   })
 }
 
-pub fn Catalog.with_edits(self, outcomes: [Outcome]) -> Text {
-  require outcomes.size == @sheet.rows.size
+// An edit changes its row's title, and fills each removed fact's field if there's only space in it.
+spec fn Catalog.is_asked_for(self, change: csv.Change, row: Row, edited: Edit) -> Bool {
+  change == :set(row.number, @title_column, edited.title) or any removed in edited.removed {
+    @fact_columns.get(removed.fact) is some(column)
+      and unicode.trim(row.cell(column)).is_empty()
+      and change == :set(row.number, column, removed.value)
+  }
+}
 
-  var changes = List<csv.Change>()
-  for at, row in @sheet.rows {
-    :shortened(change) = outcomes[at] else continue
-    changes.push(:set(row.number, @title_column, change.title))
-    for removed in change.removed {
-      if @fact_columns.get(removed.fact) is some(column) and @field(row, removed.fact).is_empty() {
-        changes.push(:set(row.number, column, removed.value))
-      }
+fn Catalog.row_changes(self, row: Row, edited: Edit) -> List<csv.Change> {
+  claim every change: csv.Change { result.has(change) == @is_asked_for(change, row, edited) }
+
+  var changes: List<csv.Change> = [:set(row.number, @title_column, edited.title)]
+  for removed in edited.removed {
+    if @fact_columns.get(removed.fact) is some(column) and @field(row, removed.fact).is_empty() {
+      changes.push(:set(row.number, column, removed.value))
     }
   }
 
-  @sheet.with_changes(changes)
+  changes
+}
+
+fn Catalog.changes(self, outcomes: [Outcome]) -> List<csv.Change> {
+  require outcomes.size == @sheet.rows.size
+
+  // Every edit is saved with its removed facts, and no other cell is touched.
+  claim every change: csv.Change {
+    result.has(change) == any at, row in @sheet.rows {
+      outcomes[at] is :shortened(edited) and @is_asked_for(change, row, edited)
+    }
+  }
+
+  var changes = List<csv.Change>()
+  for at, row in @sheet.rows {
+    if outcomes[at] is :shortened(edited) { changes.append(@row_changes(row, edited)) }
+  }
+
+  changes
+}
+
+pub fn Catalog.with_edits(self, outcomes: [Outcome]) -> Text {
+  @sheet.with_changes(@changes(outcomes))
 }
