@@ -443,6 +443,18 @@ test "a number keeps a unit that the program doesn't know, even if it was said b
 
 expect barest("Cabo 2,5 AWG Fio 1,5 AWG") == "Cabo 2,5 AWG Fio 1,5 AWG"
 
+test "no number ends up beside another word's unit" (
+  first: Part,
+  between: List<Part>,
+  is_spelled_out: Bool,
+) {
+  unit = if is_spelled_out { "Litros" } else { "G" }
+  title = barest(Context { before: [], after: [first] + between }.around("Fio 77") + " {unit}")
+  words = title.words().list()
+  number = words.find("77") else panic("a number of the product stays")
+  expect words[number + 1] is not "G" | "L" | "Litros"
+}
+
 test "a unit of two words leaves whole, or stays whole in a pack" {
   size = each("10 Metros Quadrados", "1 Metro Quadrado", "2,5 metros cubicos", "1 Metro Cúbico")
   expect barest("Piso Vinílico {size} Liso") == "Piso Vinílico Liso"
