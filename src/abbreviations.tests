@@ -8,6 +8,7 @@ const list = """
   litros;L
   grande;G
   kit;Conjunto
+  jogo;Cjto
   """
 
 fn abbreviated(title: Str) -> Text { Abbreviations.read(list).apply(split_words(title)) }
@@ -20,7 +21,7 @@ test "the longest term is replaced by its abbreviation, exactly as approved" {
 }
 
 test "nothing else is" {
-  title = each("Castanha do Pará", "Parafuso", "Kit", "Pote 2 Grande", "Aço (Inox)")
+  title = each("Castanha do Pará", "Parafuso", "Kit", "Jogo", "Pote 2 Grande", "Aço (Inox)")
   expect abbreviated(title) == title
   expect abbreviated("(Cabo Aço) Inoxidável") == "(Cabo Aço) Inoxid."
 }

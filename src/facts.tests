@@ -58,3 +58,4 @@ test "the brand is the row's own, or else any that the catalog knows" {
 expect value_key(:color, "PRETAS") == value_key(:color, "Preto")
 expect value_key(:color, "Preto") != value_key(:color, "Prata")
 expect value_key(:size, "1,5 L") == value_key(:size, "1,5l")
+expect value_key(:size, each("1,5 L", "1.5 L", "1/5 L", "1x5 L")) != value_key(:size, "15 L")

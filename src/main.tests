@@ -79,6 +79,32 @@ test "saves to --out, but never over an input" with scenarios {
   })
 }
 
+test "nor over the abbreviations or the required facts" with scenarios {
+  (option, contents) = each(("-a", "termo,abreviacao\n"), ("-r", "categoria,obrigatorios\n"))
+  with_tool(() => {
+    write_file("list", contents)
+    expect run_command("mugs {option} list --out list")
+      == refusal("list: --out would overwrite this input")
+    expect read_file("list") == contents
+  })
+}
+
+test "a title that looks like a formula gets no apostrophe, or it wouldn't fit" with scenarios {
+  with_tool(() => {
+    write_file("rows", "titulo\n+Vida Caneca Oferta\n")
+    expect run_command("rows --limit 12").stdout == "titulo\n+Vida Caneca\n"
+  })
+}
+
+test "the headings may be in English" with scenarios {
+  with_tool(() => {
+    header = "Color,Size,Brand,Category,Title\n"
+    write_file("required", "category,required\nCasa,product\n")
+    write_file("rows", "{header},,Arno,Casa,Jarra Arno 2L Azul\n")
+    expect run_command("rows -r required --limit 5").stdout == "{header}Azul,2L,Arno,Casa,Jarra\n"
+  })
+}
+
 test "whatever fails, the output is all there or not at all" with scenarios {
   with_tool(() => check_all_or_nothing("mugs --limit 15 --out new"))
 }

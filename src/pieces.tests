@@ -30,6 +30,8 @@ test "a word that means something new the second time isn't" {
       "Suporte TV Suporte para Monitor",
       "Fonte Entrada 220V Saída 220V",
       "Kit Blusa P Calça P",
+      "Cabo Nike P2 Azul P2",
+      "Medidor Volts Entrada Volts",
       "Copo (Copo Grande)",
     )
   ).is_empty()

@@ -35,6 +35,8 @@ test "sales talk that's part of a phrase belongs to the product" {
 test "a number is in one piece with its unit" {
   expect shown("Ferro 1200 W Vapor") == "[Ferro 1200 W] [Vapor]"
   expect shown("Body 2 - 4 Anos") == "[Body 2 - 4 Anos]"
+  expect shown("Body Tam 2 Anos") == "[Body] [Tam 2 Anos]"
+  expect shown("Fio 30 - 5kg") == "[Fio 30] separator<-> size<5kg>"
   expect shown("Kit 3 Meias Oferta") == "[Kit 3 Meias] filler<Oferta>"
 }
 

@@ -42,6 +42,10 @@ test "some sales talk stays if that keeps two titles apart" {
     == ["Copo", "Copo Oferta", "Copo Promo!"]
 }
 
+test "sales talk is spared before a repetition is" {
+  expect trimmed(["Copo Liso", "Copo Liso Copo Promo"], 15) == ["fits", "Copo Liso Promo"]
+}
+
 test "titles that were the same may stay the same" {
   expect trimmed(["Copo Imperdível", "Copo Imperdível"], 11) == ["Copo", "Copo"]
 }
@@ -87,6 +91,8 @@ test "each variant of a product keeps what tells it from the others" {
 test "a variant counts even if it fits, or is worded another way" {
   expect trimmed(["Motor Portão Vermelho", "Portão Mot. Azul"], 16)
     == ["too long: Mot. Portão Vermelho", "fits"]
+  expect trimmed(["Pote de Vidro Vidro Vermelho", "Pote de Vidro Azul"], 20)
+    == ["too long: Pote de Vidro Vidro Vermelho", "fits"]
 }
 
 test "another product, or the same one listed twice, isn't a variant" {
