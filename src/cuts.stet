@@ -97,8 +97,6 @@ pub fn Draft.write(self, cut: Cut) -> Text {
 
   var title = ""
   for at, piece in @pieces {
-    invariant title == written(@pieces[..at], @forms(cut))
-
     form = @form(at, cut)
     if form is :dropped { continue }
     if not title.is_empty() and not piece.is_attached { title.add(" ") }

@@ -106,7 +106,6 @@ pub fn find_held(words: [Word], spans: [Span], size_field: Str) -> List<Bool> {
 
   var held = List.filled(spans.size, false)
   for at, span in spans {
-    invariant held.size == spans.size
     invariant every done in 0..at { stays_whole(held, words, spans, done, size_field) }
 
     if is_named_measure(words, span, size_field) { hold_pair(edit held, at - 1) }

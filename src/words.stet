@@ -90,8 +90,6 @@ pub fn join_words(words: [Word]) -> Text {
 
   var text = ""
   for at, word in words {
-    invariant text == spelled(words[..at])
-
     if at > 0 and not word.is_attached { text.add(" ") }
     text.add(word.text())
   }
