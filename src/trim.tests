@@ -43,7 +43,8 @@ test "some sales talk stays if that keeps two titles apart" {
 }
 
 test "sales talk is spared before a repetition is" {
-  expect trimmed(["Copo Liso", "Copo Liso Copo Promo"], 15) == ["fits", "Copo Liso Promo"]
+  expect trimmed(["Copo Liso", "Copo Liso Copo Imperdível Promo"], 15)
+    == ["fits", "Copo Liso Promo"]
 }
 
 test "titles that were the same may stay the same" {
