@@ -1,6 +1,10 @@
 # Notes
 
 ## Open questions about the spec
+- **Is a word still a repetition once the term that said it is abbreviated?** Here it is, so with
+  "MC" approved, "Kit Manga Curta Manga Longa" may become "Kit MC Longa".
+- **Should a labeled size stay before an unknown word, as a color does?** Here it may go, so
+  "Tênis Tam 42 BR" may become "Tênis BR", with 42 in `tamanho`.
 - **Should "30x 40cm" and "2x 8GB" stay whole, as a pack does?** Only weights and volumes make a
   pack, so here the size may go and leave "30x" or "2x" behind.
 - **Should the rest of a color's name stay if it's a repetition?** Only the color is held, so here
@@ -28,6 +32,8 @@
   shirt whose field says "Azul" would be listed as blue.
 - A fact that isn't required may be removed even if the catalog has no column for it. No column is
   added, and the report says NOT SAVED.
+- A fact is copied without its label or the punctuation around its words, so "Marca: Dr. Oetker" is
+  saved as "Dr Oetker".
 - If a category has no line of required facts, all of its facts are required.
 - The limit is 60 characters unless `--limit` says otherwise.
 - Characters are Unicode code points, as typed. Spaces count, and an edit collapses runs of them.
@@ -38,6 +44,7 @@
 - A brand is the one in the row's field. If that's empty, it's any brand in another row's field.
 - A recognized brand is never abbreviated.
 - A size is a length, weight, volume, storage or clothing size. Volts, watts and counts are product.
+  "Metros Quadrados" and "Metros Cúbicos" are each one unit.
 - A bare "42" is a size only after a label such as "Tam.". "M" or "Vinho" is a fact after a label,
   or if the row's field says so.
 - Digits, an X and any other unit's letters, as in "1000XM" or "905XXL", are read like "667XL". But
