@@ -7,8 +7,10 @@ printf 'termo;abreviacao\naço inoxidável;Inox\n' > abbreviations
 printf 'categoria;obrigatorios\nCasa;produto\n' > required
 
 # Trims the file `in`, and checks the report's last line and that no two titles are the same.
+# $2 is the most seconds that it may take.
 expect_summary() {
-  "$PROGRAM" in -a abbreviations -r required --out out 2> report || [ $? = 1 ]
+  timeout "${2:-120}" "$PROGRAM" in -a abbreviations -r required --out out 2> report \
+    || [ $? = 1 ] || { echo "failed or ran out of time before: $1"; exit 1; }
   [ "$(tail -n 1 report)" = "$1" ] || { echo "expected $1, but got $(tail -n 1 report)"; exit 1; }
   [ -z "$(cut -d ';' -f 1 out | sort | uniq -d)" ] || { echo 'two titles are the same'; exit 1; }
 }
@@ -37,3 +39,14 @@ awk 'BEGIN {
   printf "Mesa"; for (i = 0; i < 15000; i++) printf " Azul Naval Altura 5 cm 2x 5kg"; print ";Casa"
 }' > in
 expect_summary '1 already fit, 1 shortened, 4 left whole'
+
+# A description has been pasted into each row's color.
+awk 'BEGIN {
+  print "titulo;categoria;cor"
+  for (row = 1; row <= 200; row++) {
+    printf "Panela de Pressão Modelo P%d Aço Inoxidável Fundo Triplo Frete Grátis;Casa;", row
+    for (i = 0; i < 800; i++) printf " ótima"
+    print ""
+  }
+}' > in
+expect_summary '0 already fit, 200 shortened, 0 left whole' 20
