@@ -50,3 +50,13 @@ awk 'BEGIN {
   }
 }' > in
 expect_summary '0 already fit, 200 shortened, 0 left whole' 20
+
+# Whichever cell is enormous, its size and the title's add to the time, and don't multiply it.
+for heading in categoria marca tamanho cor descricao; do
+  awk -v heading="$heading" 'BEGIN {
+    print "titulo;" heading
+    printf "Copo"; for (i = 0; i < 10000; i++) printf " Oferta Copo"
+    printf ";"; for (i = 0; i < 30000; i++) printf " ótima"; print ""
+  }' > in
+  expect_summary '0 already fit, 1 shortened, 0 left whole' 20
+done
