@@ -53,22 +53,27 @@ fn further(a: Size?, b: Size?) -> Size? {
   if a is some(x) and b is some(y) { max(x, y) } else { a else b }
 }
 
-fn field_end(words: [Word], start: Size, field: Str) -> Size? {
-  var phrases = Phrases.empty()
-  phrases.add(field)
-  phrases.end_of(words, start)
+// The names that the catalog's own fields give, for reading one row's title.
+pub type Names { own_brand: Phrases?, known_brands: read Phrases, own_color: Phrases }
+
+pub fn Names.new(fields: Fields, known_brands: Phrases) -> Names {
+  Names {
+    own_brand: if fields.brand.is_blank() { none } else { Phrases.only(fields.brand) },
+    known_brands,
+    own_color: Phrases.only(fields.color),
+  }
 }
 
 // A row that has a brand of its own is believed, since any other in its title is probably what the
 // product is made for.
-pub fn read_brand(words: [Word], start: Size, field: Str, known_brands: Phrases) -> Value? {
+pub fn read_brand(words: [Word], start: Size, names: Names) -> Value? {
   claim if result is some(value) { start <= value.start < value.end <= words.size }
 
   first = portuguese.brand_labels.end_of(words, start) else start
-  end = if field.is_blank() {
-    known_brands.end_of(words, first)
+  end = if names.own_brand is some(brand) {
+    brand.end_of(words, first)
   } else {
-    field_end(words, first, field)
+    names.known_brands.end_of(words, first)
   }
 
   Value { start: first, end: try end }
@@ -89,11 +94,12 @@ fn color_end(words: [Word], start: Size, is_labeled: Bool) -> Size? {
   end
 }
 
-pub fn read_color(words: [Word], start: Size, field: Str) -> Value? {
+pub fn read_color(words: [Word], start: Size, names: Names) -> Value? {
   claim if result is some(value) { start <= value.start < value.end <= words.size }
 
   first = portuguese.color_labels.end_of(words, start) else start
-  var end = try further(color_end(words, first, first > start), field_end(words, first, field))
+  var end =
+    try further(color_end(words, first, first > start), names.own_color.end_of(words, first))
   while words.get(end)?.key is "e" | "/" | "com" and color_end(words, end + 1, true) is some(next) {
     end = next
   }

@@ -11,12 +11,14 @@ fn size_in(title: Str, field: Str = "") -> Text {
   value_in(title, words => read_size(words, 1, field))
 }
 
+const brands = Phrases.listed("Nike, New Balance")
+
 fn color_in(title: Str, field: Str = "") -> Text {
-  value_in(title, words => read_color(words, 1, field))
+  value_in(title, words => read_color(words, 1, Names(Fields { color: field }, brands)))
 }
 
 fn brand_in(title: Str, field: Str = "") -> Text {
-  value_in(title, words => read_brand(words, 1, field, Phrases.listed("Nike, New Balance")))
+  value_in(title, words => read_brand(words, 1, Names(Fields { brand: field }, brands)))
 }
 
 test "a measure is a size, with all of its numbers and units" {

@@ -6,7 +6,7 @@ import ./words { Word, split_words }
 // isn't taken for "para".
 pub type Phrases {
   meanings: Map<Text, Text> = Map(),
-  beginnings: Set<Text> = Set(),  // each phrase's first word, its first two words, and so on
+  words_at: List<Set<Text>> = [],  // the phrases' first words, their second words, and so on
 }
 
 pub data Found { end: Size, meaning: Text }
@@ -20,15 +20,22 @@ pub fn Phrases.listed(list: Str) -> Phrases {
 
 pub fn Phrases.empty() -> Phrases { Phrases {} }
 
+pub fn Phrases.only(phrase: Str) -> Phrases {
+  var phrases = Phrases {}
+  phrases.add(phrase)
+  phrases
+}
+
 pub fn Phrases.add(edit self, phrase: Str, meaning: Str = "") {
   words = split_words(phrase)
   if words.all(word => word.is_separator()) { return }
 
   var key = ""
-  for word in words {
+  for at, word in words {
     key.add("{word.key} ")
-    @beginnings.add(key)
-    @beginnings.add(text_search.fold(key))
+    if at == @words_at.size { @words_at.push(Set()) }
+    @words_at[at].add(word.key)
+    @words_at[at].add(text_search.fold(word.key))
   }
 
   // A phrase that's really spelled without accents wins over one whose accents were left out.
@@ -55,9 +62,9 @@ pub fn Phrases.find(self, words: [Word], start: Size) -> Found? {
   for at in start..words.size {
     invariant start > words.size or key == lookup_key(words[start..at])
 
+    if @words_at.get(at - start)?.has(words[at].key) != true { break }
     key.add(words[at].key)
     key.add(" ")
-    if not @beginnings.has(key) { break }
     if @meanings.get(key) is some(meaning) { longest = Found { end: at + 1, meaning } }
   }
 

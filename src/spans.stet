@@ -1,6 +1,6 @@
 // Finds where each piece of a title begins and ends, and what kind of piece it is.
 import ./abbreviations { Abbreviations }
-import ./facts { Fact, Fields, Value, is_number, read_brand, read_color, read_size }
+import ./facts { Fact, Fields, Names, Value, is_number, read_brand, read_color, read_size }
 import ./phrases { Phrases }
 import ./portuguese { is_unit, joiners, openers }
 import ./words { Word, has_balanced_brackets }
@@ -83,7 +83,13 @@ fn fact_span(fact: Fact, start: Size, found: Value?) -> Span? {
 }
 
 // Returns the longest piece that can be read at `start`. The earlier reading wins a tie.
-fn longest_span(words: [Word], start: Size, fields: Fields, vocabulary: Vocabulary) -> Span {
+fn longest_span(
+  words: [Word],
+  start: Size,
+  names: Names,
+  size_field: Str,
+  vocabulary: Vocabulary,
+) -> Span {
   claim result.start == start and start + result.label_size < result.end <= words.size
 
   if words[start].is_separator() {
@@ -93,9 +99,9 @@ fn longest_span(words: [Word], start: Size, fields: Fields, vocabulary: Vocabula
 
   readings = [
     plain_span(:product, start, portuguese.fixed_names.end_of(words, start)),
-    fact_span(:brand, start, read_brand(words, start, fields.brand, vocabulary.brands)),
-    fact_span(:size, start, read_size(words, start, fields.size)),
-    fact_span(:color, start, read_color(words, start, fields.color)),
+    fact_span(:brand, start, read_brand(words, start, names)),
+    fact_span(:size, start, read_size(words, start, size_field)),
+    fact_span(:color, start, read_color(words, start, names)),
     plain_span(:filler, start, filler_end(words, start, vocabulary.sales_talk)),
   ]
   if readings.filter_map(span => span).min_by(span => -span.end) is some(longest) { return longest }
@@ -106,10 +112,10 @@ fn longest_span(words: [Word], start: Size, fields: Fields, vocabulary: Vocabula
 }
 
 // In "com Linda Casa", what reads as the sales talk "com Linda" runs into a brand.
-fn runs_into_brand(words: [Word], span: Span, fields: Fields, brands: Phrases) -> Bool {
+fn runs_into_brand(words: [Word], span: Span, names: Names) -> Bool {
   if span.kind is not :filler { return false }
   for at in span.start + 1..span.end {
-    if read_brand(words, at, fields.brand, brands) is not none { return true }
+    if read_brand(words, at, names) is not none { return true }
   }
 
   false
@@ -126,15 +132,16 @@ pub fn find_spans(words: [Word], fields: Fields, vocabulary: Vocabulary) -> List
   claim covers(result, words.size)
   claim every span in result { not is_unit_of_number(words, span.start) }
 
+  names = Names(fields, vocabulary.brands)
   var spans = List<Span>(), at: Size = 0, has_product = false
   while at < words.size {
     invariant at <= words.size and covers(spans, at)
     invariant every done in spans { not is_unit_of_number(words, done.start) }
     invariant if is_unit_of_number(words, at) { spans.last()?.kind == Kind.product }
 
-    var span = longest_span(words, at, fields, vocabulary)
+    var span = longest_span(words, at, names, fields.size, vocabulary)
     if not stands_alone(words, span) { span.kind = :product }
-    if runs_into_brand(words, span, fields, vocabulary.brands) { span.kind = :product }
+    if runs_into_brand(words, span, names) { span.kind = :product }
 
     // A title that begins with "Rosa" is selling a rose.
     if span.kind is :fact(:color) and not has_product { span.kind = :product }
