@@ -13,8 +13,9 @@ fn described(outcome: Outcome) -> Text {
 
 fn trimmed_listings(listings: [Listing], limit: Limit) -> List<Text> {
   abbreviations = Abbreviations.read("termo,abreviacao\ncontrole,Cont.\ncontínuo,Cont.\nmotor,Mot.")
-  required = RequiredFacts.read("categoria,obrigatorios\ncasa,produto\nroupas,cor tamanho")
-  vocabulary = Vocabulary { abbreviations, brands: Phrases.listed("Arno, Oster") }
+  required =
+    RequiredFacts.read("categoria,obrigatorios\ncasa,produto\nroupas,cor tamanho\ndoces,marca")
+  vocabulary = Vocabulary { abbreviations, brands: Phrases.listed("Arno, Oster, Coral") }
   trim_titles(listings, Rules { limit, vocabulary, required }).map(described)
 }
 
@@ -125,4 +126,21 @@ test "a named measure is still a size" {
     == ["Forma Altura 5 cm [Arno]", "Forma Altura 8 cm [Oster]"]
   expect trimmed(["Forma Altura 5 cm Azul", "Forma 5 cm Altura Verde"], 18)
     == ["too long: Forma Altura 5 cm Azul", "Forma Altura Verde [5 cm]"]
+}
+
+test "a required fact stays even if its words could be something else" {
+  (title, color) =
+    each(("Vestido Longo Coral", "Coral"), ("Blusa Algodão 96% Off White", "Off White"))
+  listing = Listing { title, category: "roupas", fields: Fields { color } }
+  expect trimmed_listings([listing], 18) == ["too long: {title}"]
+}
+
+test "a required brand doesn't leave as a color's shade" {
+  listing = Listing {
+    title: "Gelatina Vermelha Royal",
+    category: "doces",
+    fields: Fields { brand: "Royal" },
+  }
+
+  expect trimmed_listings([listing], 22) == ["too long: Gelatina Vermelha Royal"]
 }
