@@ -35,7 +35,9 @@ table Part | text: Str        | short: Str     | column: Str {
 table Category | required: Str {
   nothing      | "produto"
   sized        | "tamanho"
-  branded      | "marca cor"
+  branded      | "marca"
+  colored      | "cor"
+  both         | "marca cor"
 }
 
 // What an attribute field holds, for each of the three columns.
@@ -292,10 +294,18 @@ test "a damaged catalog is refused or trimmed, and never hangs" (position: u16, 
 }
 
 // Returns the title with all taken out of it that the program is willing to take.
-fn barest(title: Str, size_field: Str = "", color_field: Str = "") -> Text {
+fn barest(
+  title: Str,
+  size_field: Str = "",
+  color_field: Str = "",
+  brand_field: Str = "Arno",
+  other_brand: Str = "",
+  category: Category = :nothing,
+) -> Text {
   var writer = csv.Writer.for_programs(',')
   writer.write_row(header)
-  writer.write_row([title, "nothing", "Arno", size_field, color_field])
+  writer.write_row([title, category.name, brand_field, size_field, color_field])
+  writer.write_row(["", "", other_brand])
   :left_whole(:too_long(shortest)) =
     trim_catalog(writer.take_text(), 1).1[0] else panic("no title fits in one character")
   shortest
@@ -509,4 +519,39 @@ test "a measure stays beside its name, even if either was said before" (
 test "a measure that doesn't directly follow its name may go" {
   expect barest("Jarra Peso Líquido 5 kg") == "Jarra Peso Líquido"
   expect barest("Jarra Sem Tela - 5 kg") == "Jarra Sem Tela"
+}
+
+// Each of these could be read as another kind of piece, alone or with the words before it.
+table Lookalike | before: Str | name: Str {
+  shade         | "Azul "     | "Tiffany"
+  companion     | "Verde e "  | "Coral"
+  color         | ""          | "Pink"
+  shaded        | ""          | "Rosa Choque"
+  letters       | ""          | "XG"
+  length        | ""          | "2M"
+  praise        | ""          | "Maravilhosa"
+  repeated      | "Casa com " | "Linda Casa"
+  discount      | "96% "      | "Off White"
+  sale          | "Super "    | "Oferta Boa"
+}
+
+test "a required brand or color stays, whatever else its words could be" (
+  context: Context,
+  lookalike: Lookalike,
+  is_own_brand: Bool,
+) {
+  name = lookalike.name
+  title = context.around("{lookalike.before}{name}")
+  expect barest(title, brand_field: name, category: :branded).contains(name)
+  expect barest(title, brand_field: "", other_brand: name, category: :branded).contains(name)
+
+  brand_field = if is_own_brand { name } else { "" }
+  expect barest(title, "", name, brand_field, other_brand: name, category: :colored).contains(name)
+}
+
+test "so does a required color or size that has no field, and is also a brand" (context: Context) {
+  facts: List<(Str, Category)> = [("Pink", :colored), ("XG", :sized), ("2M", :sized)]
+  for (name, category) in facts {
+    expect barest(context.around(name), brand_field: name, category: category).contains(name)
+  }
 }
