@@ -42,6 +42,8 @@
 - Rows whose titles were exactly the same may end with the same title.
 - Variants are rows with the same product words, in any order and any category.
 - A brand is the one in the row's field. If that's empty, it's any brand in another row's field.
+- Words that could be two different facts, or a fact and sales talk, stay unless a label settles it.
+  So "Vermelha Royal" stays if the brand is Royal. A color inside a longer brand is just the brand.
 - A recognized brand is never abbreviated.
 - A size is a length, weight, volume, storage or clothing size. Volts, watts and counts are product.
   "Metros Quadrados" and "Metros Cúbicos" are each one unit.

@@ -1,7 +1,8 @@
 // Finds the pieces that have to stay in a title, because taking one out would leave half a name.
-import ./facts { number_and_unit, read_size }
+import ./facts { Names, number_and_unit, read_size }
 import ./phrases { Phrases }
 import ./portuguese { measure_names, pack_units, size_units }
+import ./rivals { find_contested }
 import ./spans { Span }
 import ./words { Word, key_of }
 
@@ -101,10 +102,10 @@ pub proof fn keeping_more_is_safe(
 }
 
 // Returns, for each span, whether it's held in the title.
-pub fn find_held(words: [Word], spans: [Span], size_field: Str) -> List<Bool> {
+pub fn find_held(words: [Word], spans: [Span], names: Names, size_field: Str) -> List<Bool> {
   claim result.size == spans.size and names_stay_whole(result, words, spans, size_field)
 
-  var held = List.filled(spans.size, false)
+  var held = find_contested(words, spans, names, size_field)
   for at, span in spans {
     invariant every done in 0..at { stays_whole(held, words, spans, done, size_field) }
 

@@ -2,7 +2,7 @@
 import text_search
 import unicode
 import ./abbreviations { Abbreviations }
-import ./facts { Fact, Fields, value_key }
+import ./facts { Fact, Fields, Names, value_key }
 import ./holds { find_held, names_stay_whole }
 import ./portuguese { is_unit }
 import ./spans { Kind, Span, Vocabulary, covers, find_spans, is_unit_of_number }
@@ -274,8 +274,9 @@ pub fn split_title(title: Str, fields: Fields, vocabulary: Vocabulary) -> List<P
   claim written(result, result.map(_ => Form.as_typed)) == unicode.words(title).join(" ")
 
   words = split_words(title)
-  spans = find_spans(words, fields, vocabulary)
-  held = find_held(words, spans, fields.size)
+  names = Names(fields, vocabulary.brands)
+  spans = find_spans(words, names, fields.size, vocabulary)
+  held = find_held(words, spans, names, fields.size)
   var pieces = List.filled_by(spans.size, at => Piece(words, spans[at], held[at], vocabulary))
   mark_repeated_words(edit pieces, words, spans)
   mark_repeated_facts(edit pieces)

@@ -555,3 +555,12 @@ test "so does a required color or size that has no field, and is also a brand" (
     expect barest(context.around(name), brand_field: name, category: category).contains(name)
   }
 }
+
+test "a label, or being only a part of a brand, settles what a word is" {
+  expect barest("Jarra Cor Coral", brand_field: "Coral") == "Jarra"
+  expect barest("Jarra Marca Pink", brand_field: "Pink") == "Jarra"
+  expect barest("Jarra Ouro Verde", brand_field: "Ouro Verde") == "Jarra"
+  expect barest("Jarra da Arno Jarra da Arno") == "Jarra da Arno"
+}
+
+expect barest("Blusa Algodão 96% Off White") == "Blusa Algodão 96% Off White"

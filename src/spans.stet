@@ -1,6 +1,6 @@
 // Finds where each piece of a title begins and ends, and what kind of piece it is.
 import ./abbreviations { Abbreviations }
-import ./facts { Fact, Fields, Names, Value, is_number, read_brand, read_color, read_size }
+import ./facts { Fact, Names, Value, is_number, read_brand, read_color, read_size }
 import ./phrases { Phrases }
 import ./portuguese { is_unit, joiners, openers }
 import ./words { Word, has_balanced_brackets }
@@ -72,6 +72,8 @@ fn filler_end(words: [Word], start: Size, sales_talk: Phrases) -> Size? {
     end = next_end
   }
 
+  // "Algodão 96% Off White" has a color, and no discount.
+  if words[end - 1].key == "off" and words.get(end)?.key == "white" { return none }
   end
 }
 
@@ -128,18 +130,22 @@ fn stands_alone(words: [Word], span: Span) -> Bool {
 }
 
 // Whatever can't be lifted out of the title cleanly counts as part of the product.
-pub fn find_spans(words: [Word], fields: Fields, vocabulary: Vocabulary) -> List<Span> {
+pub fn find_spans(
+  words: [Word],
+  names: Names,
+  size_field: Str,
+  vocabulary: Vocabulary,
+) -> List<Span> {
   claim covers(result, words.size)
   claim every span in result { not is_unit_of_number(words, span.start) }
 
-  names = Names(fields, vocabulary.brands)
   var spans = List<Span>(), at: Size = 0, has_product = false
   while at < words.size {
     invariant at <= words.size and covers(spans, at)
     invariant every done in spans { not is_unit_of_number(words, done.start) }
     invariant if is_unit_of_number(words, at) { spans.last()?.kind == Kind.product }
 
-    var span = longest_span(words, at, names, fields.size, vocabulary)
+    var span = longest_span(words, at, names, size_field, vocabulary)
     if not stands_alone(words, span) { span.kind = :product }
     if runs_into_brand(words, span, names) { span.kind = :product }
 
