@@ -48,3 +48,7 @@ test "nor does one become a number before another word's unit" {
 test "a brand is never abbreviated" {
   expect cut_to("Pote Rio Grande Grande", 1) == "Pote Rio Grande G"
 }
+
+test "nor is a brand that's part of a phrase" {
+  expect cut_to("Pote Grande da Rio Grande", 1) == "Pote G da Rio Grande"
+}
