@@ -564,3 +564,20 @@ test "a label, or being only a part of a brand, settles what a word is" {
 }
 
 expect barest("Blusa Algodão 96% Off White") == "Blusa Algodão 96% Off White"
+
+// The ways in which a name can be part of a longer phrase, with `before` as it's abbreviated.
+table Tie | before: Str         | short: Str      | after: Str {
+  alone   | ""                  | ""              | ""
+  joiner  | "Fio Masculino da " | "Fio Masc. da " | ""
+  opener  | "Linha "            | "Linha "        | ""
+  suffix  | ""                  | ""              | " Pro"
+  joined  | ""                  | ""              | " de Mesa"
+  bracket | "("                 | "("             | " Lisa)"
+}
+
+test "a brand is written as it was typed, wherever it stands" (context: Context, tie: Tie) {
+  for brand in ["Clube Masculino", "Aço Inoxidável Sul", "Mil Litros"] {
+    title = context.around("Lisa {tie.before}{brand}{tie.after}")
+    expect barest(title, brand_field: brand, category: :branded).contains("{tie.short}{brand}")
+  }
+}
