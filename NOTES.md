@@ -44,7 +44,7 @@
 - A brand is the one in the row's field. If that's empty, it's any brand in another row's field.
 - Words that could be two different facts, or a fact and sales talk, stay unless a label settles it.
   So "Vermelha Royal" stays if the brand is Royal. A color inside a longer brand is just the brand.
-- A recognized brand is never abbreviated.
+- A recognized brand is never abbreviated, even in a phrase such as "da Rio Grande".
 - A size is a length, weight, volume, storage or clothing size. Volts, watts and counts are product.
   "Metros Quadrados" and "Metros Cúbicos" are each one unit.
 - A bare "42" is a size only after a label such as "Tam.". "M" or "Vinho" is a fact after a label,

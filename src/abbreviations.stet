@@ -71,7 +71,7 @@ fn would_invent_unit(words: [Word], at: Size, short: Str) -> Bool {
 }
 
 // Returns one word that stands for the term at `start`, and where the term ends.
-fn Abbreviations.replacement(self, words: [Word], start: Size) -> (Word, Size)? {
+fn Abbreviations.replacement(self, words: [Word], start: Size, fixed: Set<Size>) -> (Word, Size)? {
   claim if result is some((short, end)) {
     start < end <= words.size and @approves(short, words[start..end])
   }
@@ -82,6 +82,10 @@ fn Abbreviations.replacement(self, words: [Word], start: Size) -> (Word, Size)? 
   if term.size > 1 and has_brackets(term) { return none }
   if would_invent_unit(words, start, found.meaning) { return none }
 
+  for at in start..found.end {
+    if fixed.has(at) { return none }
+  }
+
   closing = term[term.size - 1].closing
   core = if closing.starts_with(".") { found.meaning.trim_suffix(".") } else { found.meaning[..] }
   word = Word { ..term[0], core, closing }
@@ -89,8 +93,9 @@ fn Abbreviations.replacement(self, words: [Word], start: Size) -> (Word, Size)? 
   (word, found.end)
 }
 
-// Writes the words from `start` on, with each approved term abbreviated.
-pub fn Abbreviations.apply(self, words: [Word], start: Size = 0) -> Text {
+// Writes the words from `start` on, with each approved term abbreviated, except for any term that
+// has a word at one of the `fixed` positions.
+pub fn Abbreviations.apply(self, words: [Word], start: Size = 0, fixed: Set<Size> = Set()) -> Text {
   require start <= words.size
   claim @allow(result, words[start..])
 
@@ -98,7 +103,7 @@ pub fn Abbreviations.apply(self, words: [Word], start: Size = 0) -> Text {
   while at < words.size {
     invariant start <= at <= words.size and @allow_words(short, words[start..at])
 
-    (word, end) = @replacement(words, at) else (words[at], at + 1)
+    (word, end) = @replacement(words, at, fixed) else (words[at], at + 1)
     short.push(word)
     at = end
   }

@@ -79,6 +79,17 @@ pub fn read_brand(words: [Word], start: Size, names: Names) -> Value? {
   Value { start: first, end: try end }
 }
 
+// Returns the position of each word of a brand, even of one that's part of a phrase.
+pub fn find_brand_words(words: [Word], names: Names) -> Set<Size> {
+  var positions = Set<Size>()
+  for start in 0..words.size {
+    brand = read_brand(words, start, names) else continue
+    for at in brand.start..brand.end { positions.add(at) }
+  }
+
+  positions
+}
+
 // Reads "Azul", "Azul Marinho" or "Azul/Branco".
 fn color_end(words: [Word], start: Size, is_labeled: Bool) -> Size? {
   claim if result is some(last) { start < last <= words.size }

@@ -2,7 +2,7 @@
 import text_search
 import unicode
 import ./abbreviations { Abbreviations }
-import ./facts { Fact, Fields, Names, value_key }
+import ./facts { Fact, Fields, Names, find_brand_words, value_key }
 import ./holds { find_held, names_stay_whole }
 import ./portuguese { is_unit }
 import ./spans { Kind, Span, Vocabulary, covers, find_spans, is_unit_of_number }
@@ -79,7 +79,13 @@ pub fn Piece.is_padding(self) -> Bool {
 // Returns true if the piece gives this fact, and isn't just repeating it.
 pub fn Piece.states(self, fact: Fact) -> Bool { @kind == :fact(fact) and not @is_repeat }
 
-fn Piece.new(words: [Word], span: Span, is_held: Bool, vocabulary: Vocabulary) -> Piece {
+fn Piece.new(
+  words: [Word],
+  span: Span,
+  is_held: Bool,
+  brand_words: Set<Size>,
+  vocabulary: Vocabulary,
+) -> Piece {
   proved require span.start + span.label_size <= span.end
   claim result.span == span and result.is_cut_from(words) and result.is_read_from(words)
   claim result.is_approved(words, vocabulary.abbreviations)
@@ -89,7 +95,7 @@ fn Piece.new(words: [Word], span: Span, is_held: Bool, vocabulary: Vocabulary) -
     span,
     kind: span.kind,
     text: join_words(own),
-    short: vocabulary.abbreviations.apply(words[..span.end], span.start),
+    short: vocabulary.abbreviations.apply(words[..span.end], span.start, fixed: brand_words),
     key: key_of(own),
     is_held,
     is_attached: own[0].is_attached,
@@ -98,7 +104,6 @@ fn Piece.new(words: [Word], span: Span, is_held: Bool, vocabulary: Vocabulary) -
   if span.kind is :fact(fact) {
     piece.value = own[span.label_size..].map(word => word.core).join(" ")
     piece.key = value_key(fact, piece.value)
-    if fact is :brand { piece.short = piece.text }  // The words in a name aren't ordinary words.
   }
 
   piece
@@ -277,7 +282,9 @@ pub fn split_title(title: Str, fields: Fields, vocabulary: Vocabulary) -> List<P
   names = Names(fields, vocabulary.brands)
   spans = find_spans(words, names, fields.size, vocabulary)
   held = find_held(words, spans, names, fields.size)
-  var pieces = List.filled_by(spans.size, at => Piece(words, spans[at], held[at], vocabulary))
+  brand_words = find_brand_words(words, names)
+  var pieces =
+    List.filled_by(spans.size, at => Piece(words, spans[at], held[at], brand_words, vocabulary))
   mark_repeated_words(edit pieces, words, spans)
   mark_repeated_facts(edit pieces)
   keep_numbers_from_other_units(edit pieces, words, spans)
