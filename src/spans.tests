@@ -66,3 +66,7 @@ test "long sales phrases leave no tail behind" {
     each("Frete Grátis Para Todo Brasil", "com Nota Fiscal e Garantia", "Oferta Por Tempo Limitado")
   expect shown("Copo {talk}") == "[Copo] filler<{talk}>"
 }
+
+test "praise doesn't take the next word's opener with it" {
+  expect shown("Caneca com Linda Caixa") == "[Caneca com Linda] [Caixa]"
+}
