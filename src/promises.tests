@@ -581,3 +581,26 @@ test "a brand is written as it was typed, wherever it stands" (context: Context,
     expect barest(title, brand_field: brand, category: :branded).contains("{tie.short}{brand}")
   }
 }
+
+table Praise  | text: Str {
+  pretty      | "Linda"
+  plural      | "Lindos"
+  prettiest   | "Lindíssimo"
+  incredible  | "INCRIVEL"
+  marvelous   | "Maravilhosa"
+  sensational | "Sensacional"
+}
+
+test "an opener and its word both stay, whatever praise comes between them" (
+  context: Context,
+  first: Praise,
+  second: Praise?,
+  extra: Shade,
+) {
+  praise: Text = if second is some(more) { "{first.text} e {more.text}" } else { first.text }
+  word = Shade { ..extra, has_opener: false }.text()
+  for opener in ["com", "c/", "em", "na", "+"] {
+    title = barest(context.around("Lisa {opener} {praise} {word}"))
+    expect title.contains("Lisa {opener} ") and title.contains(word)
+  }
+}
