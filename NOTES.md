@@ -55,7 +55,8 @@
   so "Lata 350ml Fardo 12 x 350ml" has two, and keeps both.
 - A measure's name stays with it even if it's a repetition, as in "Altura Regulável Altura 75 cm".
   "Tela: 7 pol" is a named measure, but "Tela - 7 pol" and "Peso Líquido 5 kg" aren't.
-- What's part of a phrase is product, as in "para Samsung", "Até 150 kg" and "Sem Nota Fiscal".
+- What's part of a phrase is product, as in "para Samsung", "Até 150 kg", "Sem Nota Fiscal" and
+  "com Linda Caixa".
 - If a title has two sizes, colors or brands in different places, both stay.
 - After a color, punctuation is a dash, a bar, a bullet, a bracket, an emoji or any of `, ; . : ! *`.
   So the color may go from "Azul (Naval)". Other signs, such as `+` and quotes, count as words.

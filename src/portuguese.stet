@@ -3,6 +3,14 @@
 import ./phrases { Phrases }
 import ./words { Word }
 
+const praise_words = """
+  lindo, linda, lindos, lindas, lindíssimo, lindíssima, incrível, maravilhoso, maravilhosa
+  sensacional
+  """
+
+// The sales talk that describes another word, and isn't a thing that's offered.
+pub const praise = Phrases.listed(praise_words)
+
 // "Original", "Novo" and "Top" are left out, since each can tell one product from another.
 pub fn sales_talk() -> Phrases {
   var phrases = Phrases.listed("""
@@ -19,8 +27,8 @@ pub fn sales_talk() -> Phrases {
     super barato, mais barato, alta qualidade, de alta qualidade, ótima qualidade
     de ótima qualidade, excelente qualidade, de excelente qualidade, melhor qualidade
     qualidade garantida, satisfação garantida, top de linha, o melhor do mercado
-    melhor do mercado, lindo, linda, lindos, lindas, lindíssimo, lindíssima, incrível
-    maravilhoso, maravilhosa, sensacional, promoção por tempo limitado, oferta por tempo limitado
+    {praise_words}
+    melhor do mercado, promoção por tempo limitado, oferta por tempo limitado
     frete grátis para todo brasil, frete grátis para todo o brasil, nota fiscal e garantia
     """)
   for percent in 1..100 {

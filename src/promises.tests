@@ -531,6 +531,7 @@ table Lookalike | before: Str | name: Str {
   length        | ""          | "2M"
   praise        | ""          | "Maravilhosa"
   repeated      | "Casa com " | "Linda Casa"
+  opened        | "Lar com "  | "Promo Lar"
   discount      | "96% "      | "Off White"
   sale          | "Super "    | "Oferta Boa"
 }

@@ -66,7 +66,12 @@ fn continues_product(words: [Word], at: Size) -> Bool {
 fn filler_end(words: [Word], start: Size, sales_talk: Phrases) -> Size? {
   claim if result is some(last) { start < last <= words.size }
 
-  first = portuguese.sales_talk_openers.end_of(words, start) else start
+  var first = portuguese.sales_talk_openers.end_of(words, start) else start
+
+  // An opener goes with what's praised, so "com Incrível Desconto" is talk, but "com Linda Caixa"
+  // isn't.
+  while first > start and portuguese.praise.end_of(words, first) is some(next) { first = next }
+
   var end = try sales_talk.end_of(words, first)
   while words.get(end)?.key == "e" and sales_talk.end_of(words, end + 1) is some(next_end) {
     end = next_end

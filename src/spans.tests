@@ -3,7 +3,7 @@ import ./words { join_words, split_words }
 
 // Shows the product's pieces in square brackets, and any other piece as kind<text>.
 fn shown(title: Str) -> Text {
-  vocabulary = Vocabulary { brands: Phrases.listed("Samsung, Spigen, 3M, Linda Casa") }
+  vocabulary = Vocabulary { brands: Phrases.listed("Samsung, Spigen, 3M, Linda Casa, Promo Lar") }
   words = split_words(title)
   find_spans(words, Names(Fields {}, vocabulary.brands), "", vocabulary)
     .map(span => {
@@ -58,7 +58,8 @@ test "what only looks like a fact belongs to the product" {
 
 test "a brand isn't taken for sales talk" {
   expect shown("Toalha Linda Casa") == "[Toalha] brand<Linda Casa>"
-  expect shown("Banho com Linda Casa") == "[Banho com Linda] [Casa]"
+  expect shown("Banho com Linda Casa") == "[Banho com Linda Casa]"
+  expect shown("Banho com Promo Lar") == "[Banho com Promo] [Lar]"
 }
 
 test "long sales phrases leave no tail behind" {
@@ -69,4 +70,5 @@ test "long sales phrases leave no tail behind" {
 
 test "praise doesn't take the next word's opener with it" {
   expect shown("Caneca com Linda Caixa") == "[Caneca com Linda] [Caixa]"
+  expect shown("Caneca com Incrível Desconto") == "[Caneca] filler<com Incrível Desconto>"
 }
