@@ -53,3 +53,8 @@ test "a fact is a repetition unless it describes something new" {
   expect padding("Kit Shampoo 300ml Condicionador 300ml").is_empty()
   expect padding("Conjunto Blusa Azul Calça Azul").is_empty()
 }
+
+test "a label's value isn't padding, even if the program doesn't know it" {
+  title = each("Vaso Terracota Cor Terracota", "Cama Casal Tamanho Casal", "Boneca Marca Linda")
+  expect padding(title).is_empty()
+}
