@@ -605,3 +605,31 @@ test "an opener and its word both stay, whatever praise comes between them" (
     expect title.contains("Lisa {opener} ") and title.contains(word)
   }
 }
+
+table Label  | text: Str {
+  brand      | "Marca"
+  of_brand   | "da Marca"
+  color      | "Cor:"
+  in_color   | "na Cor"
+  size       | "Tamanho"
+  short_size | "Tam."
+}
+
+test "a label keeps a value that looks like praise or a repetition" (
+  context: Context,
+  label: Label,
+  praise: Praise?,
+  unknown: Shade,
+) {
+  value: Text = if praise is some(word) {
+    word.text
+  } else {
+    Shade { ..unknown, has_opener: false }.text()
+  }
+
+  labeled = "{label.text} {value}"
+  expect barest(context.around("{value} Lisa {labeled}")).contains(labeled)
+}
+
+expect barest("Lápis de Cor Lápis Sem Marca Lindo") == "Lápis de Cor Sem Marca"
+expect barest("Blusa Escolha a Cor Frete Grátis") == "Blusa Escolha a Cor"
