@@ -49,6 +49,7 @@
   "Metros Quadrados" and "Metros Cúbicos" are each one unit.
 - A bare "42" is a size only after a label such as "Tam.". "M" or "Vinho" is a fact after a label,
   or if the row's field says so.
+- An unknown word directly after a label stays, even if it's praise or a repetition: "Marca Linda".
 - Digits, an X and any other unit's letters, as in "1000XM" or "905XXL", are read like "667XL". But
   "1XG" to "9XG" are always clothing sizes.
 - A pack's count may come last, as in "350ml x12". A pack's weight or volume still counts as a size,

@@ -57,6 +57,16 @@ fn is_named_measure(words: [Word], span: Span, size_field: Str) -> Bool {
     and read_size(words, span.start, size_field) is not none
 }
 
+// A value that the program doesn't know may look like praise, as in "Marca Linda", or like a
+// repetition. There's no label in "Lápis de Cor" or "Sem Marca".
+fn is_unknown_value(words: [Word], span: Span) -> Bool {
+  span.start > 0
+    and portuguese.is_label(words[span.start - 1])
+    and words.get(span.start - 2)?.key is not "de" | "sem"
+    and (span.kind is :product
+      or (span.kind is :filler and portuguese.praise.has(words[span.start])))
+}
+
 // The piece with a size's name or count is held too, or it could be dropped as a repetition.
 fn hold_pair(edit held: List<Bool>, first: Size) {
   held[first] = true
@@ -109,6 +119,7 @@ pub fn find_held(words: [Word], spans: [Span], names: Names, size_field: Str) ->
   for at, span in spans {
     invariant every done in 0..at { stays_whole(held, words, spans, done, size_field) }
 
+    if is_unknown_value(words, span) { held[at] = true }
     if is_named_measure(words, span, size_field) { hold_pair(edit held, at - 1) }
     if span.kind is :fact(:color) and spans.get(at + 1) is some(next) {
       if not ends_color_name(words, next) { held[at] = true }

@@ -95,6 +95,10 @@ pub const brand_labels = Phrases.listed("marca, da marca")
 pub const size_labels = Phrases.listed("tamanho, tam, no tamanho, nº, n°, número, numeração")
 pub const color_labels = Phrases.listed("cor, na cor, de cor")
 
+pub fn is_label(word: Word) -> Bool {
+  brand_labels.has(word) or size_labels.has(word) or color_labels.has(word)
+}
+
 // Unlike a label, one of these says what was measured, which the size's field wouldn't.
 pub const measure_names = Phrases.listed("""
   aro, tela, altura, largura, comprimento, profundidade, diâmetro, espessura, capacidade, peso

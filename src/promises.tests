@@ -631,5 +631,6 @@ test "a label keeps a value that looks like praise or a repetition" (
   expect barest(context.around("{value} Lisa {labeled}")).contains(labeled)
 }
 
-expect barest("Lápis de Cor Lápis Sem Marca Lindo") == "Lápis de Cor Sem Marca"
+expect barest("Lápis de Cor Lápis") == "Lápis de Cor"
+expect barest("Lápis Sem Marca Lindo") == "Lápis Sem Marca"
 expect barest("Blusa Escolha a Cor Frete Grátis") == "Blusa Escolha a Cor"
