@@ -15,7 +15,11 @@ fn trimmed_listings(listings: [Listing], limit: Limit) -> List<Text> {
   abbreviations = Abbreviations.read("termo,abreviacao\ncontrole,Cont.\ncontínuo,Cont.\nmotor,Mot.")
   required =
     RequiredFacts.read("categoria,obrigatorios\ncasa,produto\nroupas,cor tamanho\ndoces,marca")
-  vocabulary = Vocabulary { abbreviations, brands: Phrases.listed("Arno, Oster, Coral") }
+  vocabulary = Vocabulary {
+    abbreviations,
+    brands: Phrases.listed("Arno, Oster, Coral, Dr. Oetker"),
+  }
+
   trim_titles(listings, Rules { limit, vocabulary, required }).map(described)
 }
 
@@ -143,4 +147,8 @@ test "a required brand doesn't leave as a color's shade" {
   }
 
   expect trimmed_listings([listing], 22) == ["too long: Gelatina Vermelha Royal"]
+}
+
+test "a fact is copied as it's spelled" {
+  expect trimmed(["Gelatina Dr. Oetker"], 8) == ["Gelatina [Dr. Oetker]"]
 }
