@@ -634,3 +634,30 @@ test "a label keeps a value that looks like praise or a repetition" (
 expect barest("Lápis de Cor Lápis") == "Lápis de Cor"
 expect barest("Lápis Sem Marca Lindo") == "Lápis Sem Marca"
 expect barest("Blusa Escolha a Cor Frete Grátis") == "Blusa Escolha a Cor"
+
+table Mark  | text: Str {
+  space     | " "
+  period    | ". "
+  comma     | ", "
+  colon     | ": "
+  bang      | "! "
+  dash      | " - "
+  ampersand | " & "
+}
+
+table Wrapping | before: Str | after: Str {
+  bare         | ""          | ""
+  brackets     | "("         | ")"
+  stars        | "**"        | "**"
+  labeled      | "Marca: "   | "."
+}
+
+test "a field gets the name with what's inside it, and nothing that's around it" (
+  marks: List<Mark>,
+  wrapping: Wrapping,
+) {
+  brand = "Za" + marks.map(mark => "{mark.text}Zb").join("")
+  title = "Jarra {wrapping.before}{brand}{wrapping.after}"
+  text = trim_catalog("titulo;categoria;marca\n{title};nothing;\n;;{brand}", 5).0
+  expect csv.rows(text, ';')[1] == ["Jarra", "nothing", brand]
+}
