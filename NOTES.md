@@ -32,8 +32,8 @@
   shirt whose field says "Azul" would be listed as blue.
 - A fact that isn't required may be removed even if the catalog has no column for it. No column is
   added, and the report says NOT SAVED.
-- A fact is copied without its label or the punctuation around its words, so "Marca: Dr. Oetker" is
-  saved as "Dr Oetker".
+- A fact is copied without its label or the punctuation at its ends, and without brackets, stars or
+  emoji. So "Marca: Dr. Oetker." is saved as "Dr. Oetker", but "Tiffany & Co." loses its period.
 - If a category has no line of required facts, all of its facts are required.
 - The limit is 60 characters unless `--limit` says otherwise.
 - Characters are Unicode code points, as typed. Spaces count, and an edit collapses runs of them.

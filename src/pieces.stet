@@ -7,7 +7,8 @@ import ./holds { find_held, names_stay_whole }
 import ./portuguese { is_unit }
 import ./spans { Kind, Span, Vocabulary, covers, find_spans, is_unit_of_number }
 import ./words {
-  Word, gap, has_balanced_brackets, join_words, key_of, spelled, spelled_in_two, split_words,
+  Word, gap, has_balanced_brackets, join_words, key_of, plain_name, spelled, spelled_in_two,
+  split_words,
 }
 
 pub data Piece {
@@ -50,8 +51,7 @@ pub spec fn Piece.is_read_from(self, words: [Word]) -> Bool {
   first = @span.start + @span.label_size
   first <= @span.end <= words.size
     and if @span.kind is :fact(fact) {
-      @value == words[first..@span.end].map(word => word.core).join(" ")
-        and @key == value_key(fact, @value)
+      @value == plain_name(words[first..@span.end]) and @key == value_key(fact, @value)
     } else {
       @key == key_of(words[@span.start..@span.end])
     }
@@ -102,7 +102,7 @@ fn Piece.new(
   }
 
   if span.kind is :fact(fact) {
-    piece.value = own[span.label_size..].map(word => word.core).join(" ")
+    piece.value = plain_name(words[span.start + span.label_size..span.end])
     piece.key = value_key(fact, piece.value)
   }
 

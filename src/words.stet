@@ -97,6 +97,22 @@ pub fn join_words(words: [Word]) -> Text {
   text
 }
 
+fn without_decoration(marks: Str) -> Text {
+  unicode.split_where(marks, c => c is '(' | ')' | '[' | ']' | '*' or is_emoji(c)).join("")
+}
+
+// Returns "Dr. Oetker" for "(Dr. Oetker)." or "*Dr.* *Oetker*".
+pub fn plain_name(words: [Word]) -> Text {
+  var plain = List<Word>()
+  for at, word in words {
+    opening = if at == 0 { "" } else { without_decoration(word.opening) }
+    closing = if at == words.size - 1 { "" } else { without_decoration(word.closing) }
+    plain.push(Word { ..word, opening, closing })
+  }
+
+  join_words(plain.filter(word => not word.text().is_empty()))
+}
+
 // Returns the words in lower case, without their punctuation.
 pub fn key_of(words: [Word]) -> Text {
   words.filter(word => not word.is_separator()).map(word => word.key).join(" ")

@@ -16,3 +16,4 @@ test "joining the words changes only the spacing" (title: Text) {
 expect join_words(split_words(" Copo,\u{a0} (Azul)!\n")) == "Copo, (Azul)!"
 expect loose_key("TÊNIS  - Azul!") == loose_key("tenis azul")
 expect loose_key("Jarra 1,5L") != loose_key("Jarra 15L")
+expect plain_name(split_words("*Azul* 🔥(Marinho).")) == "Azul Marinho"
