@@ -152,3 +152,19 @@ test "a required brand doesn't leave as a color's shade" {
 test "a fact is copied as it's spelled" {
   expect trimmed(["Gelatina Dr. Oetker"], 8) == ["Gelatina [Dr. Oetker]"]
 }
+
+test "half of a measure isn't taken for all of it" {
+  title = each(
+    "Fralda 5 - 10kg",
+    "Fralda 5 à 10 kg",
+    "Tapete 30x 40cm",
+    "Tapete 30 cm x40",
+    "Panela 4, 5L",
+    "Caixa 1 000 Litros",
+    "Papel 180g m²",
+    "Piso 10 m Quadrados",
+    "Tênis Tam 42 BR",
+    "Blusa Tam P M G",
+  )
+  expect trimmed([title], title.char_count() - 1) == ["too long: {title}"]
+}
