@@ -661,3 +661,71 @@ test "a field gets the name with what's inside it, and nothing that's around it"
   text = trim_catalog("titulo;categoria;marca\n{title};nothing;\n;;{brand}", 5).0
   expect csv.rows(text, ';')[1] == ["Jarra", "nothing", brand]
 }
+
+// A measure may leave or stay, but only all of it.
+fn expect_all_or_nothing(context: Context, measure: Str) {
+  title = barest(context.around("Lisa {measure} Forte"))
+  expect title.contains("Lisa {measure} Forte") or title.contains("Lisa Forte")
+}
+
+table Link | sign: Str {
+  times    | "x"
+  capital  | "X"
+  cross    | "×"
+  star     | "*"
+  hyphen   | "-"
+  dash     | "–"
+  tilde    | "~"
+  slash    | "/"
+  comma    | ","
+  point    | "."
+  to       | " a "
+  accented | " à "
+  up_to    | " até "
+}
+
+test "two numbers that share a unit aren't parted, however they're linked" (
+  context: Context,
+  link: Link,
+  spaces: [Bool; 3],
+  is_weight: Bool,
+) {
+  gaps = spaces.map(is_space => if is_space { " " } else { "" })
+  unit = if is_weight { "kg" } else { "cm" }
+  measure = "30{gaps[0]}{link.sign}{gaps[1]}40{gaps[2]}{unit}".replace("  ", " ")
+  expect_all_or_nothing(context, measure)
+}
+
+test "nor is any other measure of several words" (context: Context) {
+  measures: List<Str> = [
+    "30cm x40",
+    "30cmx 40cm",
+    "30cm * 40",
+    "5kg até 10",
+    "1 000 kg",
+    "2x 8GB",
+    "180 g m²",
+    "180g /m²",
+    "12 km h",
+    "2000 L Hora",
+    "10m Quadrados",
+    "150 Centímetros Cúbicos",
+    "50\" Polegadas",
+    "Tam 42 BR",
+    "Tam 9 US",
+    "Tam 37 38 39",
+    "Tam 34 à 39",
+    "Tam P, M, G",
+    "P M G GG",
+    "G - GG",
+    "Tam P à G",
+  ]
+  for measure in measures { expect_all_or_nothing(context, measure) }
+}
+
+test "a size may still go from beside another number" {
+  expect barest("Celular Modelo 13 - 128GB") == "Celular Modelo 13"
+  expect barest("Garrafa Kit 2 500ml") == "Garrafa Kit 2"
+  expect barest("Garrafa 500ml - 12 Unidades") == "Garrafa 12 Unidades"
+  expect barest("Espelho 60cm Quadrado") == "Espelho Quadrado"
+}
