@@ -3,10 +3,6 @@
 ## Open questions about the spec
 - **Is a word still a repetition once the term that said it is abbreviated?** Here it is, so with
   "MC" approved, "Kit Manga Curta Manga Longa" may become "Kit MC Longa".
-- **Should a labeled size stay before an unknown word, as a color does?** Here it may go, so
-  "Tênis Tam 42 BR" may become "Tênis BR", with 42 in `tamanho`.
-- **Should "30x 40cm" and "2x 8GB" stay whole, as a pack does?** Only weights and volumes make a
-  pack, so here the size may go and leave "30x" or "2x" behind.
 - **Should the rest of a color's name stay if it's a repetition?** Only the color is held, so here
   "Quente Frio Branco Frio" may become "Quente Frio Branco". Holding the next word too would keep the
   second "Tênis" in "Tênis Preto Tênis".
@@ -54,6 +50,8 @@
   "1XG" to "9XG" are always clothing sizes.
 - A pack's count may come last, as in "350ml x12". A pack's weight or volume still counts as a size,
   so "Lata 350ml Fardo 12 x 350ml" has two, and keeps both.
+- A bare number, a dash or comma and a size may be one measure, so all of "Kit 2 - 500ml" stays. The
+  size may go from "Kit 2 500ml", or if it's storage, as in "iPhone 13 - 128GB".
 - A measure's name stays with it even if it's a repetition, as in "Altura Regulável Altura 75 cm".
   "Tela: 7 pol" is a named measure, but "Tela - 7 pol" and "Peso Líquido 5 kg" aren't.
 - What's part of a phrase is product, as in "para Samsung", "Até 150 kg", "Sem Nota Fiscal" and

@@ -1,5 +1,6 @@
 // Finds the pieces that have to stay in a title, because taking one out would leave half a name.
 import ./facts { Names, number_and_unit, read_size }
+import ./measures { words_after, words_before }
 import ./phrases { Phrases }
 import ./portuguese { measure_names, pack_units, size_units }
 import ./rivals { find_contested }
@@ -73,6 +74,17 @@ fn hold_pair(edit held: List<Bool>, first: Size) {
   held[first + 1] = true
 }
 
+// If the size at `at` could be part of a longer measure, holds each span that has any of that.
+fn hold_longer_measure(edit held: List<Bool>, words: [Word], spans: [Span], at: Size) {
+  size = spans[at]
+  start = size.start - words_before(words, size)
+  end = size.end + words_after(words, size)
+  if start < size.start { hold_pair(edit held, at - 1) }
+  if start < size.start and start < spans[at - 1].start { held[at - 2] = true }
+  if end > size.end { hold_pair(edit held, at) }
+  if end > size.end and end > spans[at + 1].end { held[at + 2] = true }
+}
+
 // If the span is a named measure or a pack, it's kept, and so is the neighbor that has its name or
 // its count. If it's a color whose name may go on, it's kept.
 spec fn stays_whole(kept: [Bool], words: [Word], spans: [Span], at: Int, size_field: Str) -> Bool {
@@ -124,6 +136,7 @@ pub fn find_held(words: [Word], spans: [Span], names: Names, size_field: Str) ->
     if span.kind is :fact(:color) and spans.get(at + 1) is some(next) {
       if not ends_color_name(words, next) { held[at] = true }
     } else if span.kind is :fact(:size) {
+      hold_longer_measure(edit held, words, spans, at)
       if has_count_inside(words, span) { held[at] = true }
       if has_count_before(words, span) { hold_pair(edit held, at - 1) }
       if has_count_after(words, span) { hold_pair(edit held, at) }

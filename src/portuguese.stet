@@ -75,11 +75,14 @@ const weights_and_volumes = """
 // A count times a number with one of these is a pack.
 pub const pack_units = Phrases.listed(weights_and_volumes)
 
+const storage = "mb, gb, tb"
+pub const storage_units = Phrases.listed(storage)
+
 // Units of length, weight, volume and storage. A number with one of these is a size.
 pub const size_units = Phrases.listed("""
   mm, cm, m, mt, mts, km, m2, m², milímetro, milímetros, centímetro, centímetros, metro
   metros, metro quadrado, metros quadrados, pol, polegada, polegadas, ", '', ”
-  {weights_and_volumes}, mb, gb, tb
+  {weights_and_volumes}, {storage}
   """)
 
 pub const other_units = Phrases.listed("""
@@ -90,6 +93,14 @@ pub const other_units = Phrases.listed("""
   """)
 
 pub fn is_unit(word: Word) -> Bool { size_units.has(word) or other_units.has(word) }
+
+// One of these may finish a size's unit, as in "2000 Litros Hora" and "Tam 42 BR".
+pub const unit_endings = Phrases.listed("""
+  quadrados, cúbico, cúbicos, lineares, h, hora, min, minuto, br, bra, eu, eur, uk, us, usa
+  """)
+
+// Unlike "a" and "ao", these aren't joiners, since they only hold on to a size.
+pub const range_words = Phrases.listed("à, á, até, ~")
 
 pub const brand_labels = Phrases.listed("marca, da marca")
 pub const size_labels = Phrases.listed("tamanho, tam, no tamanho, nº, n°, número, numeração")
@@ -111,6 +122,10 @@ pub const letter_sizes =
 pub const doubtful_letter_sizes = Phrases.listed("""
   pp, p, m, g, eg, g1, g2, g3, rn, xs, s, l, xl, xxl, único, pequeno, médio, grande
   """)
+
+pub fn is_letter_size(word: Word) -> Bool {
+  letter_sizes.has(word) or doubtful_letter_sizes.has(word)
+}
 
 // Each of these takes the endings -o, -a, -os and -as.
 const color_stems = ["pret", "branc", "vermelh", "amarel", "rox", "dourad", "pratead"]

@@ -715,13 +715,16 @@ test "nor is any other measure of several words" (context: Context) {
     "Tam 9 US",
     "Tam 37 38 39",
     "Tam 34 à 39",
-    "Tam P, M, G",
+    "Tam P, M",
+    "30 *40cm",
     "P M G GG",
     "G - GG",
     "Tam P à G",
   ]
   for measure in measures { expect_all_or_nothing(context, measure) }
 }
+
+expect barest("Blusa Tam P, M, G") == "Blusa Tam P, M G"
 
 test "a size may still go from beside another number" {
   expect barest("Celular Modelo 13 - 128GB") == "Celular Modelo 13"
