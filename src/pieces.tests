@@ -58,3 +58,8 @@ test "a label's value isn't padding, even if the program doesn't know it" {
   title = each("Vaso Terracota Cor Terracota", "Cama Casal Tamanho Casal", "Boneca Marca Linda")
   expect padding(title).is_empty()
 }
+
+test "a number's unit isn't a repetition, even if the number has a sign" {
+  expect padding(each("Latas Cerveja c/12 Latas", "Cabo AWG Fio 12-14 AWG", "Galão Tinta ½ Galão"))
+    .is_empty()
+}
