@@ -732,3 +732,25 @@ test "a size may still go from beside another number" {
   expect barest("Garrafa 500ml - 12 Unidades") == "Garrafa 12 Unidades"
   expect barest("Espelho 60cm Quadrado") == "Espelho Quadrado"
 }
+
+table Prefix | text: Str {
+  nothing    | ""
+  hash       | "#"
+  with_count | "c/"
+  numbered   | "Nº"
+  minus      | "-"
+  point      | "."
+}
+
+test "a number keeps an unknown unit, whatever signs it's written with" (
+  context: Context,
+  prefix: Prefix,
+  link: Link?,
+  is_fraction: Bool,
+) {
+  first = if link is some(between) { "1{between.sign}" } else { "" }
+  measure = "{prefix.text}{first}{if is_fraction { "¾" } else { "12" }} Zun"
+  expect barest(context.around("Zun Fio {measure}")).contains(measure)
+}
+
+expect barest("Galaxy Celular A15 Galaxy") == "Galaxy Celular A15"
