@@ -63,7 +63,7 @@
   being removed as a fact: "Branco 18L Branco Neve" keeps both.
 - "Original", "Novo" and "Top" aren't sales talk, since each can tell two products apart.
 - A word that directly follows a bare number is never a repetition, since it could be a unit that the
-  program doesn't know, as in "Cabo 2,5 AWG Fio 1,5 AWG".
+  program doesn't know, as in "Cabo 2,5 AWG Fio 1,5 AWG". "c/12" and "½" count, but not "A15".
 - A word is a repetition if an earlier piece of the product, which stays, is that word or begins with
   it. Either may leave out its accents, so "Vovo" repeats "Vovó", but "Vovô" doesn't.
 - Nothing is dropped or abbreviated if that would put a number beside a unit that isn't its own.
