@@ -168,3 +168,7 @@ test "half of a measure isn't taken for all of it" {
   )
   expect trimmed([title], title.char_count() - 1) == ["too long: {title}"]
 }
+
+test "a numbered model isn't a size" {
+  expect trimmed(["Cartucho Nº 667XL"], 16) == ["too long: Cartucho Nº 667XL"]
+}
