@@ -754,3 +754,20 @@ test "a number keeps an unknown unit, whatever signs it's written with" (
 }
 
 expect barest("Galaxy Celular A15 Galaxy") == "Galaxy Celular A15"
+
+// No shoe or garment has a size such as 100 or 10XL.
+type ModelNumber = Int where 10 <= it <= 99_999
+
+test "a number that's no garment's stays after Nº, unless the row's field says that it's a size" (
+  context: Context,
+  number: ModelNumber,
+  letters: Letters?,
+) {
+  model = "{number}{letters?.text else "0"}"
+  for label in ["Nº", "n°", "Número"] {
+    expect barest(context.around("Lisa {label} {model}")).contains("{label} {model}")
+    expect barest("Jarra {label} {model}", size_field: model) == "Jarra"
+  }
+}
+
+expect barest("Tênis {each("Nº 42", "Nº 37/38", "Nº 2XL", "Tam 100", "Numeração 100")}") == "Tênis"
