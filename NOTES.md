@@ -6,8 +6,8 @@
 - **Should the rest of a color's name stay if it's a repetition?** Only the color is held, so here
   "Quente Frio Branco Frio" may become "Quente Frio Branco". Holding the next word too would keep the
   second "Tênis" in "Tênis Preto Tênis".
-- **Is "Nº" a size label before a model?** It is everywhere else, so here "HP Nº 667XL" may lose its
-  model to `tamanho`.
+- **Is "Nº" a size label before one or two digits?** Here it is, for "Tênis Nº 42". So "Perfume Nº 5"
+  and "Cartucho Nº 21" may lose their numbers to `tamanho`. It could count only if that field agrees.
 
 ## Rules that must always hold
 1. A title that already fits is never touched, and nor is anything that I typed in another cell.
@@ -48,6 +48,8 @@
 - An unknown word directly after a label stays, even if it's praise or a repetition: "Marca Linda".
 - Digits, an X and any other unit's letters, as in "1000XM" or "905XXL", are read like "667XL". But
   "1XG" to "9XG" are always clothing sizes.
+- After "Nº" or "Número", three digits ("667") or two with XL ("60XL") are a model, unless the row's
+  `tamanho` says the same.
 - A pack's count may come last, as in "350ml x12". A pack's weight or volume still counts as a size,
   so "Lata 350ml Fardo 12 x 350ml" has two, and keeps both.
 - A bare number, a dash or comma and a size may be one measure, so all of "Kit 2 - 500ml" stays. The

@@ -165,10 +165,22 @@ fn measure_end(words: [Word], start: Size) -> Size? {
   end
 }
 
+// "Nº 42" and "Nº 2XL" are sizes, but no garment is a "Nº 667" or a "Nº 60XL".
+fn is_numbered_model(words: [Word], at: Size) -> Bool {
+  digits = words[at].key.bytes.skip(0, ascii_set("0123456789"))
+  at > 0
+    and portuguese.number_labels.has(words[at - 1])
+    and digits > if is_model_or_clothing_size(words[at]) { 1 } else { 2 }
+}
+
 // Without a label, 42 could be a model or a count, and G could be a phone's name.
 fn clothing_size_end(words: [Word], start: Size, is_labeled: Bool, field: Str) -> Size? {
   word = try words.get(start)
   if portuguese.letter_sizes.has(word) { return start + 1 }
+  if is_numbered_model(words, start) and value_key(:size, field) != value_key(:size, word.core) {
+    return none
+  }
+
   is_size = if portuguese.doubtful_letter_sizes.has(word) or is_model_or_clothing_size(word) {
     is_labeled or value_key(:size, field) == value_key(:size, word.core)
   } else {

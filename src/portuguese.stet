@@ -102,8 +102,12 @@ pub const unit_endings = Phrases.listed("""
 // Unlike "a" and "ao", these aren't joiners, since they only hold on to a size.
 pub const range_words = Phrases.listed("à, á, até, ~")
 
+// These come before a model as well as a size.
+const number_words = "nº, n°, número"
+pub const number_labels = Phrases.listed(number_words)
+
 pub const brand_labels = Phrases.listed("marca, da marca")
-pub const size_labels = Phrases.listed("tamanho, tam, no tamanho, nº, n°, número, numeração")
+pub const size_labels = Phrases.listed("tamanho, tam, no tamanho, numeração, {number_words}")
 pub const color_labels = Phrases.listed("cor, na cor, de cor")
 
 pub fn is_label(word: Word) -> Bool {
