@@ -4,8 +4,9 @@ import ./pieces { split_title }
 import ./spans { Vocabulary }
 
 fn cut_to(title: Str, limit: Limit) -> Text {
-  abbreviations =
-    Abbreviations.read("termo,abreviacao\naço inoxidável,Inox\nlitros,L\ngrande,G\ndois,2")
+  abbreviations = Abbreviations.read(
+    "termo,abreviacao\naço inoxidável,Inox\nlitros,L\ngrande,G\ndois,2\nmanga curta,MC"
+  )
   draft = Draft(split_title(title, Fields { brand: "Rio Grande" }, Vocabulary { abbreviations }))
   draft.write(draft.deepen(Cut {}, limit))
 }
@@ -51,4 +52,8 @@ test "a brand is never abbreviated" {
 
 test "nor is a brand that's part of a phrase" {
   expect cut_to("Pote Grande da Rio Grande", 1) == "Pote G da Rio Grande"
+}
+
+test "a word doesn't repeat one that an abbreviation takes away" {
+  expect cut_to("Kit Manga Curta Manga Longa", 1) == "Kit MC Manga Longa"
 }
