@@ -1,8 +1,6 @@
 # Notes
 
 ## Open questions about the spec
-- **Is a word still a repetition once the term that said it is abbreviated?** Here it is, so with
-  "MC" approved, "Kit Manga Curta Manga Longa" may become "Kit MC Longa".
 - **Should the rest of a color's name stay if it's a repetition?** Only the color is held, so here
   "Quente Frio Branco Frio" may become "Quente Frio Branco". Holding the next word too would keep the
   second "Tênis" in "Tênis Preto Tênis".
@@ -67,7 +65,8 @@
 - A word that directly follows a bare number is never a repetition, since it could be a unit that the
   program doesn't know, as in "Cabo 2,5 AWG Fio 1,5 AWG". "c/12" and "½" count, but not "A15".
 - A word is a repetition if an earlier piece of the product, which stays, is that word or begins with
-  it. Either may leave out its accents, so "Vovo" repeats "Vovó", but "Vovô" doesn't.
+  it. Either may leave out its accents, so "Vovo" repeats "Vovó", but "Vovô" doesn't. A first word
+  that an abbreviation would change doesn't count, so "Manga Curta Manga Longa" keeps a "Manga".
 - Nothing is dropped or abbreviated if that would put a number beside a unit that isn't its own.
   That includes an abbreviation that's a number, so "Dois Oferta G" doesn't become "2 G".
 - A title with no product words is left whole.

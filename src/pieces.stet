@@ -182,7 +182,11 @@ fn mark_repeated_words(edit pieces: List<Piece>, words: [Word], spans: [Span]) {
 
     // A repetition may be dropped, so in "Vovó Vovo Vovô" the last word can't rely on the second.
     if pieces[at].is_repeat { continue }
-    for spelling in [key[..], words[span.start].key[..]] {
+
+    // Nor can "Manga" rely on a "Manga Curta" that may become "MC".
+    first = words[span.start]
+    is_first_kept = pieces[at].short.starts_with("{first.text()} ")
+    for spelling in [key[..], if is_first_kept { first.key[..] } else { key[..] }] {
       said.add(spelling)
       said_without_accents.add(text_search.fold(spelling))
     }
