@@ -63,3 +63,7 @@ test "a number's unit isn't a repetition, even if the number has a sign" {
   expect padding(each("Latas Cerveja c/12 Latas", "Cabo AWG Fio 12-14 AWG", "Galão Tinta ½ Galão"))
     .is_empty()
 }
+
+test "a second Zero or Macho says something new" {
+  expect padding(each("Leite Zero Açúcar Zero Lactose", "Cabo HDMI Macho VGA Macho")).is_empty()
+}
