@@ -783,3 +783,10 @@ test "a word of the product is still there, unless each mention was in an approv
     expect barest(title).contains(word)
   }
 }
+
+test "a word that's only about its neighbor stays with each neighbor" (context: Context) {
+  for word in ["Sem", "Anti", "Zero", "Baixo", "Alta", "Free", "Livre", "Macho", "Femea"] {
+    phrase = "Za {word} Zb Zc {word} Zd"
+    expect barest(context.around(phrase)).contains(phrase)
+  }
+}
