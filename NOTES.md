@@ -1,6 +1,9 @@
 # Notes
 
 ## Open questions about the spec
+- **May any repeated word go?** Here nearly any may, so "Boné New Era New York" can become "Boné New
+  Era York", and "Anilhas 5kg, 5kg, 10kg" can lose a weight. It would be safer to drop only repeats
+  of the title's first word, but more titles would be left whole.
 - **Should the rest of a color's name stay if it's a repetition?** Only the color is held, so here
   "Quente Frio Branco Frio" may become "Quente Frio Branco". Holding the next word too would keep the
   second "Tênis" in "Tênis Preto Tênis".
@@ -67,6 +70,7 @@
 - A word is a repetition if an earlier piece of the product, which stays, is that word or begins with
   it. Either may leave out its accents, so "Vovo" repeats "Vovó", but "Vovô" doesn't. A first word
   that an abbreviation would change doesn't count, so "Manga Curta Manga Longa" keeps a "Manga".
+- Zero, Free, Livre, Baixo, Baixa, Alto, Alta, Macho and Fêmea are never repetitions.
 - Nothing is dropped or abbreviated if that would put a number beside a unit that isn't its own.
   That includes an abbreviation that's a number, so "Dois Oferta G" doesn't become "2 G".
 - A title with no product words is left whole.

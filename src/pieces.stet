@@ -109,11 +109,12 @@ fn Piece.new(
   piece
 }
 
-// A number or a single letter may mean something else each time that it appears.
+// A number, a single letter or a "Zero" may mean something else each time that it appears.
 fn can_be_repeat(own: [Word]) -> Bool {
   own[0].core.char_count() > 1
     and not own[0].has_digit()
     and not is_unit(own[0])
+    and not portuguese.qualifiers.has(own[0])
     and has_balanced_brackets(own)
 }
 

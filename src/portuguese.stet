@@ -67,6 +67,9 @@ pub const openers = Phrases.listed("""
 pub const suffixes =
   Phrases.listed("pro, max, plus, ultra, lite, ram, rom, ssd, cada, claro, clara, escuro, escura")
 
+// These are about their neighbor alone, so "Zero Açúcar Zero Lactose" repeats nothing.
+pub const qualifiers = Phrases.listed("zero, free, livre, baixo, baixa, alto, alta, macho, fêmea")
+
 const weights_and_volumes = """
   mg, g, gr, grs, kg, kgs, grama, gramas, quilo, quilos, oz, lb, lbs
   ml, l, lt, lts, litro, litros, mililitro, mililitros, m3, m³, metro cúbico, metros cúbicos
