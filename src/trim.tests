@@ -172,3 +172,7 @@ test "half of a measure isn't taken for all of it" {
 test "a numbered model isn't a size" {
   expect trimmed(["Cartucho Nº 667XL"], 16) == ["too long: Cartucho Nº 667XL"]
 }
+
+test "a sign is no product" {
+  expect trimmed([">>> Oferta <<< Arno 2L"], 10) == ["no product"]
+}
