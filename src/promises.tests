@@ -790,3 +790,18 @@ test "a word that's only about its neighbor stays with each neighbor" (context: 
     expect barest(context.around(phrase)).contains(phrase)
   }
 }
+
+test "a title of only facts, sales talk and signs is left whole" (
+  parts: List<(Part, u8)>,
+  limit: SmallLimit,
+) {
+  signs = `~+=<>()[]#@$_^?'®™→►«»`.char_list()
+  var title = "Arno"
+  for (part, sign) in parts {
+    if part.column == "product" or part is :again { continue }
+    title.add(" {part.text} {"{signs[Int(sign) % signs.size]}".repeat(3)}")
+  }
+
+  catalog = "titulo;categoria;marca\n{title};nothing;\n;;Arno\n;;Oster"
+  expect trim_catalog(catalog, limit).0 == catalog
+}
