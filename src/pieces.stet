@@ -76,6 +76,11 @@ pub fn Piece.is_padding(self) -> Bool {
   not @is_held and (@is_repeat or @kind is :filler | :separator)
 }
 
+// An unknown sign such as ">>>" stays like any unknown word, but it doesn't say what's for sale.
+pub fn Piece.names_product(self) -> Bool {
+  @kind is :product and @key.chars.any(c => unicode.is_letter(c) or c.is_digit())
+}
+
 // Returns true if the piece gives this fact, and isn't just repeating it.
 pub fn Piece.states(self, fact: Fact) -> Bool { @kind == :fact(fact) and not @is_repeat }
 

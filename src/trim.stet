@@ -129,7 +129,7 @@ fn shorten(listing: Listing, rules: Rules, variants: Variants, taken: Taken) -> 
   }
 
   draft = Draft(listing.pieces(rules))
-  if not draft.pieces.any(piece => piece.kind is :product) { return :left_whole(:no_product) }
+  if not draft.pieces.any(piece => piece.names_product()) { return :left_whole(:no_product) }
 
   profile = Profile(draft.pieces)
   var shortest = copy listing.title, clash: Text? = none
