@@ -252,3 +252,10 @@ test "a measure isn't parted from its name" with scenarios {
     (`"Tablet Infantil Educativo Android Capa Emborrachada Tela 7"" 64GB";Casa;;;`, none),
   ]))
 }
+
+test "commas in a heading and in the titles don't hide the columns" with scenarios {
+  with_tool(() => {
+    write_file("rows", "titulo;Medidas (A, L, P)\nJarra 1,5L Oferta;\n")
+    expect run_command("rows --limit 10").stdout == "titulo;Medidas (A, L, P)\nJarra 1,5L;\n"
+  })
+}
