@@ -805,3 +805,19 @@ test "a title of only facts, sales talk and signs is left whole" (
   catalog = "titulo;categoria;marca\n{title};nothing;\n;;Arno\n;;Oster"
   expect trim_catalog(catalog, limit).0 == catalog
 }
+
+test "no other separator in the seller's own column changes how the file is split" (
+  separator: Separator,
+  other: Separator,
+  counts: [u8; 2],
+  is_title_first: Bool,
+) {
+  own = counts.map(count => "a{Char(other.byte)} ".repeat(Int(count) % 4) + "b")
+  var writer = csv.Writer.for_programs(separator.byte)
+  for at, title in ["titulo", "Jarra Oferta"] {
+    writer.write_row(if is_title_first { [title, own[at]] } else { [own[at], title] })
+  }
+
+  catalog = writer.take_text()
+  expect trim_catalog(catalog, 5).0 == catalog.replace(" Oferta", "")
+}
