@@ -9,8 +9,9 @@ pub type Abbreviations { pub readonly terms: Phrases = Phrases.empty() }
 pub fn Abbreviations.empty() -> Abbreviations { Abbreviations {} }
 
 pub fn Abbreviations.read(bytes: [u8]) -> Abbreviations {
-  sheet = Sheet.read(bytes)
-  term_column = sheet.column(["termo", "palavra", "term", "word"])
+  term_headings = ["termo", "palavra", "term", "word"]
+  sheet = Sheet.read(bytes, term_headings)
+  term_column = sheet.column(term_headings)
   short_column = sheet.column(["abreviacao", "abreviatura", "abbreviation"])
 
   var terms = Phrases.empty(), approved = Map<Text, Text>()

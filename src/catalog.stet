@@ -14,13 +14,14 @@ pub type Catalog {
 }
 
 pub fn Catalog.read(bytes: [u8]) -> Catalog {
-  sheet = Sheet.read(bytes)
+  title_headings = ["titulo", "title"]
+  sheet = Sheet.read(bytes, title_headings)
   var fact_columns = Map<Fact, Size>()
   for fact in Fact.all {
     if sheet.find_column(fact.names()) is some(column) { fact_columns[fact] = column }
   }
 
-  title_column = sheet.column(["titulo", "title"])
+  title_column = sheet.column(title_headings)
   category_column = sheet.find_column(["categoria", "category"])
   Catalog { sheet, title_column, category_column, fact_columns }
 }

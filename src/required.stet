@@ -9,8 +9,9 @@ pub fn RequiredFacts.empty() -> RequiredFacts { RequiredFacts {} }
 
 // A category that's listed twice requires the facts of both rows.
 pub fn RequiredFacts.read(bytes: [u8]) -> RequiredFacts {
-  sheet = Sheet.read(bytes)
-  category_column = sheet.column(["categoria", "category"])
+  category_headings = ["categoria", "category"]
+  sheet = Sheet.read(bytes, category_headings)
+  category_column = sheet.column(category_headings)
   facts_column = sheet.column(["obrigatorios", "required"])
 
   var by_category = Map<Text, List<Fact>>()

@@ -40,23 +40,30 @@ fn repaired(typed: Str, separator: csv.Separator) -> Text {
   csv.repair(typed, separator, csv.Leniency { quotes: :allow_bare })
 }
 
-fn splits_header(typed: Str, separator: csv.Separator) -> Bool {
+fn headings_by(separator: csv.Separator, typed: Str) -> List<Text> {
   text = repaired(typed, separator)
   var reader = csv.reader(text, separator)
   has_header = reader.next() catch _ { false }
-  has_header and reader.row.size > 1
+  if has_header { reader.row.map(loose_key) } else { [] }
 }
 
-// The guess allows for text above the header, so the lines of a long cell can mislead it.
-fn find_separator(typed: Str) -> csv.Separator {
+// Commas in a heading or the lines of a long cell can mislead the guess. So the separator is the
+// one that sets a known heading apart from others, if any does.
+fn find_separator(typed: Str, known: [Str]) -> csv.Separator {
   guess = csv.guess_separator(typed)
   candidates: List<csv.Separator> = [guess, ',', ';', '\t']
-  candidates.first_where(separator => splits_header(typed, separator)) else guess
+  for separator in candidates {
+    headings = headings_by(separator, typed)
+    if headings.size > 1 and headings.any(heading => known.has(heading)) { return separator }
+  }
+
+  guess
 }
 
-pub fn Sheet.read(bytes: [u8]) -> Sheet {
+// `known` has the names of a column that the file should have.
+pub fn Sheet.read(bytes: [u8], known: [Str]) -> Sheet {
   typed = bytes.utf8() else fail Problem { message: "it isn't UTF-8, so save it as CSV UTF-8" }
-  separator = find_separator(typed)
+  separator = find_separator(typed, known)
   text = repaired(typed, separator)
   var rows = read_rows(text, separator) catch e { fail Problem { message: "{e}" } }
   if rows.is_empty() { fail Problem { message: "it's empty" } }

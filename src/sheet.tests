@@ -1,18 +1,20 @@
+fn read_sheet(bytes: [u8]) -> Sheet { Sheet.read(bytes, ["titulo", "title"]) }
+
 test "columns are found however their headings are typed" {
   separator = each(",", ";", "\t")
-  sheet = Sheet.read("\u{feff}SKU{separator} TÍTULO \r\n\r\n7{separator}TV 50\"\r\n8\r\n")
+  sheet = read_sheet("\u{feff}SKU{separator} TÍTULO \r\n\r\n7{separator}TV 50\"\r\n8\r\n")
   title = sheet.column(["titulo", "title"])
   expect sheet.rows.map(row => "{row.number}:{row.cell(title)}") == ["3:TV 50\"", "4:"]
   expect sheet.find_column(["cor"]) is none
 }
 
 test "a change leaves every other byte alone" {
-  sheet = Sheet.read("\u{feff}a;b\r\n\"x\"; 1,5 \r\n\r\ny")
+  sheet = read_sheet("\u{feff}a;b\r\n\"x\"; 1,5 \r\n\r\ny")
   expect sheet.with_changes([:set(4, 1, "p;q")]) == "\u{feff}a;b\r\n\"x\"; 1,5 \r\n\r\ny;\"p;q\""
 }
 
 fn problem_in(bytes: [u8]) -> Text {
-  _ = Sheet.read(bytes).column(["titulo", "title"]) catch e { return e.message }
+  _ = read_sheet(bytes).column(["titulo", "title"]) catch e { return e.message }
   "nothing"
 }
 
@@ -26,7 +28,7 @@ test "a file that could be misread is refused" {
 }
 
 test "tabs inside cells of several lines aren't taken for the separator" {
-  sheet = Sheet.read("titulo,categoria,marca,tamanho,cor\n,nothing,\"\n\ta\",\"\n\ta\",\"\n\ta\"\n")
+  sheet = read_sheet("titulo,categoria,marca,tamanho,cor\n,nothing,\"\n\ta\",\"\n\ta\",\"\n\ta\"\n")
   expect sheet.rows.map(row => row.cells) == [["", "nothing", "\n\ta", "\n\ta", "\n\ta"]]
 }
 
@@ -36,9 +38,9 @@ test "what's inside the cells never decides the separator" {
   var writer = csv.Writer.for_programs(separator)
   writer.write_row([each("sku", "nosso\nsku"), "titulo"])
   writer.write_row(["7", cell])
-  expect Sheet.read(writer.take_text()).rows.map(row => row.cells) == [["7", cell]]
+  expect read_sheet(writer.take_text()).rows.map(row => row.cells) == [["7", cell]]
 }
 
 test "a comma or a bare quote in a heading doesn't either" {
-  expect Sheet.read("titulo;P,\"M\"\nJarra;1\n").rows.map(row => row.cells) == [["Jarra", "1"]]
+  expect read_sheet("titulo;P,\"M\"\nJarra;1\n").rows.map(row => row.cells) == [["Jarra", "1"]]
 }
