@@ -79,10 +79,13 @@ fn hold_longer_measure(edit held: List<Bool>, words: [Word], spans: [Span], at: 
   size = spans[at]
   start = size.start - words_before(words, size)
   end = size.end + words_after(words, size)
-  if start < size.start { hold_pair(edit held, at - 1) }
-  if start < size.start and start < spans[at - 1].start { held[at - 2] = true }
-  if end > size.end { hold_pair(edit held, at) }
-  if end > size.end and end > spans[at + 1].end { held[at + 2] = true }
+  var first = at, last = at
+  while spans[first].start > start { first -= 1 }
+  while spans[last].end < end { last += 1 }
+  if spans[last].kind is :filler { last = at }  // "Tam 42 12x Sem Juros" has only one size.
+  if first == last { return }
+
+  for part in first..=last { held[part] = true }
 }
 
 // If the span is a named measure or a pack, it's kept, and so is the neighbor that has its name or

@@ -726,6 +726,11 @@ test "nor is any other measure of several words" (context: Context) {
 
 expect barest("Blusa Tam P, M, G") == "Blusa Tam P, M G"
 
+test "sales talk that begins with a number is no part of a measure" {
+  title = "Tênis Tam 42{each(" ", ", ", " - ", " * ")}{each("12x Sem Juros", "50% OFF")}"
+  expect barest(title) == "Tênis"
+}
+
 test "a size may still go from beside another number" {
   expect barest("Celular Modelo 13 - 128GB") == "Celular Modelo 13"
   expect barest("Garrafa Kit 2 500ml") == "Garrafa Kit 2"
