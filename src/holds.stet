@@ -88,6 +88,19 @@ fn hold_longer_measure(edit held: List<Bool>, words: [Word], spans: [Span], at: 
   for part in first..=last { held[part] = true }
 }
 
+// Returns, for each span, whether it could have been misread.
+fn find_doubtful(words: [Word], spans: [Span], names: Names, size_field: Str) -> List<Bool> {
+  claim result.size == spans.size
+
+  var doubtful = find_contested(words, spans, names, size_field)
+  for at, span in spans {
+    if is_unknown_value(words, span) { doubtful[at] = true }
+    if span.kind is :fact(:size) { hold_longer_measure(edit doubtful, words, spans, at) }
+  }
+
+  doubtful
+}
+
 // If the span is a named measure or a pack, it's kept, and so is the neighbor that has its name or
 // its count. If it's a color whose name may go on, it's kept.
 spec fn stays_whole(kept: [Bool], words: [Word], spans: [Span], at: Int, size_field: Str) -> Bool {
@@ -130,16 +143,14 @@ pub proof fn keeping_more_is_safe(
 pub fn find_held(words: [Word], spans: [Span], names: Names, size_field: Str) -> List<Bool> {
   claim result.size == spans.size and names_stay_whole(result, words, spans, size_field)
 
-  var held = find_contested(words, spans, names, size_field)
+  var held = find_doubtful(words, spans, names, size_field)
   for at, span in spans {
     invariant every done in 0..at { stays_whole(held, words, spans, done, size_field) }
 
-    if is_unknown_value(words, span) { held[at] = true }
     if is_named_measure(words, span, size_field) { hold_pair(edit held, at - 1) }
     if span.kind is :fact(:color) and spans.get(at + 1) is some(next) {
       if not ends_color_name(words, next) { held[at] = true }
     } else if span.kind is :fact(:size) {
-      hold_longer_measure(edit held, words, spans, at)
       if has_count_inside(words, span) { held[at] = true }
       if has_count_before(words, span) { hold_pair(edit held, at - 1) }
       if has_count_after(words, span) { hold_pair(edit held, at) }
