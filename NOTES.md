@@ -9,6 +9,22 @@
   second "Tênis" in "Tênis Preto Tênis".
 - **Is "Nº" a size label before one or two digits?** Here it is, for "Tênis Nº 42". So "Perfume Nº 5"
   and "Cartucho Nº 21" may lose their numbers to `tamanho`. It could count only if that field agrees.
+- **Are two rows variants if one's color or size isn't recognized?** Here they aren't, so "Camiseta
+  Vermelha" may become "Camiseta" beside "Camiseta Azul Naval", and "GG" may go beside a bare "M".
+  Rows that differ by one product word could count too, and would then keep more of their facts.
+- **Should another row's brand be believed?** Here it is, so if you sell Tigre pipes, "Tigre Pelúcia"
+  with an empty `marca` may become "Pelúcia", by Tigre. It could take a label or the row's own field.
+- **Is praise always sales talk?** Here it is, unless it's in a known brand, in a phrase or after a
+  label, so "Perfume Linda" may lose its name. Words such as "Linda" could be taken off the list.
+- **Is a lone dash always punctuation?** Here it is, except between a bare number and another, so
+  "5kg - 10kg" may become "5kg 10kg", and "Grau - 2,5" may lose its minus. It could stay before a
+  digit.
+- **Should spaced brackets go with what's in them?** Here they stay, so "( Frete Grátis )" may leave
+  "( )", though "(Frete Grátis)" goes whole.
+- **Is a comma part of the title in a file that has only that column?** Here an unquoted one stops
+  the run, as a cell too many. The whole line could be taken for the title.
+- **Should a run fail if its report can't be written?** Here the exit code ignores that, so with the
+  report sent to a full disk, a NOT SAVED could go unseen. It could exit with 3.
 
 ## Rules that must always hold
 1. A title that already fits is never touched, and nor is anything that I typed in another cell.
@@ -59,6 +75,7 @@
   "Tela: 7 pol" is a named measure, but "Tela - 7 pol" and "Peso Líquido 5 kg" aren't.
 - What's part of a phrase is product, as in "para Samsung", "Até 150 kg", "Sem Nota Fiscal" and
   "com Linda Caixa".
+- A color that comes before any product word is product, as in "Rosa Artificial".
 - If a title has two sizes, colors or brands in different places, both stay.
 - After a color, punctuation is a dash, a bar, a bullet, a bracket, an emoji or any of `, ; . : ! *`.
   So the color may go from "Azul (Naval)". Other signs, such as `+` and quotes, count as words.
