@@ -176,3 +176,8 @@ test "a numbered model isn't a size" {
 test "a sign is no product" {
   expect trimmed([">>> Oferta <<< Arno 2L"], 10) == ["no product"]
 }
+
+test "nor is a color by itself" {
+  expect trimmed([each("Arno Azul Royal ~~~", "Oster Vermelha 2L")], 14) == ["no product"]
+  expect trimmed(["Rosa Seca Imperdível", "Água Arno Imperdível"], 14) == ["Rosa Seca", "Água Arno"]
+}
