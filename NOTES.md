@@ -90,7 +90,7 @@
 - Zero, Free, Livre, Baixo, Baixa, Alto, Alta, Macho and Fêmea are never repetitions.
 - Nothing is dropped or abbreviated if that would put a number beside a unit that isn't its own.
   That includes an abbreviation that's a number, so "Dois Oferta G" doesn't become "2 G".
-- A title with no product words is left whole. A sign such as ">>>" isn't one.
+- A title with no product words is left whole. A sign such as ">>>" isn't one, and nor is a color.
 - A required fact that the title never had doesn't stop it from being shortened.
 - An abbreviation is written exactly as approved, and only where it's shorter. A title may leave out
   the term's accents. A blank or conflicting abbreviation, or a term with a digit, is refused.

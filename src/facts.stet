@@ -118,6 +118,12 @@ pub fn read_color(words: [Word], start: Size, names: Names) -> Value? {
   Value { start: first, end }
 }
 
+// Returns true if the words are one color that the program knows, and nothing else.
+pub fn is_known_color(words: [Word]) -> Bool {
+  no_brands = Phrases.empty()
+  read_color(words, 0, Names(Fields {}, no_brands))?.end == words.size
+}
+
 // The x is for sizes such as 30x40, and the slash for 1/2 and 37/38.
 const number_bytes = ascii_set("0123456789,./x")
 

@@ -2,7 +2,7 @@
 import text_search
 import unicode
 import ./abbreviations { Abbreviations }
-import ./facts { Fact, Fields, Names, find_brand_words, value_key }
+import ./facts { Fact, Fields, Names, find_brand_words, is_known_color, value_key }
 import ./holds { find_held, names_stay_whole }
 import ./portuguese { is_unit }
 import ./spans { Kind, Span, Vocabulary, covers, find_spans, is_unit_of_number }
@@ -76,9 +76,11 @@ pub fn Piece.is_padding(self) -> Bool {
   not @is_held and (@is_repeat or @kind is :filler | :separator)
 }
 
-// An unknown sign such as ">>>" stays like any unknown word, but it doesn't say what's for sale.
+// A sign such as ">>>" or a leading color stays as product, but alone it doesn't say what's sold.
 pub fn Piece.names_product(self) -> Bool {
-  @kind is :product and @key.chars.any(c => unicode.is_letter(c) or c.is_digit())
+  @kind is :product
+    and @key.chars.any(c => unicode.is_letter(c) or c.is_digit())
+    and not is_known_color(split_words(@text))
 }
 
 // Returns true if the piece gives this fact, and isn't just repeating it.
