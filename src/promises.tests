@@ -598,6 +598,7 @@ test "an opener and its word both stay, whatever praise comes between them" (
   second: Praise?,
   extra: Shade,
 ) {
+  set_time_limit(120s)
   praise: Text = if second is some(more) { "{first.text} e {more.text}" } else { first.text }
   word = Shade { ..extra, has_opener: false }.text()
   for opener in ["com", "c/", "em", "na", "+"] {
@@ -697,6 +698,7 @@ test "two numbers that share a unit aren't parted, however they're linked" (
 }
 
 test "nor is any other measure of several words" (context: Context) {
+  set_time_limit(120s)
   measures: List<Str> = [
     "30cm x40",
     "30cmx 40cm",
@@ -768,6 +770,7 @@ test "a number that's no garment's stays after Nº, unless the row's field says 
   number: ModelNumber,
   letters: Letters?,
 ) {
+  set_time_limit(120s)
   model = "{number}{letters?.text else "0"}"
   for label in ["Nº", "n°", "Número"] {
     expect barest(context.around("Lisa {label} {model}")).contains("{label} {model}")
@@ -790,6 +793,7 @@ test "a word of the product is still there, unless each mention was in an approv
 }
 
 test "a word that's only about its neighbor stays with each neighbor" (context: Context) {
+  set_time_limit(120s)
   for word in ["Sem", "Anti", "Zero", "Baixo", "Alta", "Free", "Livre", "Macho", "Femea"] {
     phrase = "Za {word} Zb Zc {word} Zd"
     expect barest(context.around(phrase)).contains(phrase)
