@@ -259,3 +259,29 @@ test "commas in a heading and in the titles don't hide the columns" with scenari
     expect run_command("rows --limit 10").stdout == "titulo;Medidas (A, L, P)\nJarra 1,5L;\n"
   })
 }
+
+test "a repeated word or size that says something new stays" with scenarios {
+  with_tool(() => expect_rows([
+    ("Adaptador Conversor Entrada HDMI Saída VGA Entrada USB Áudio P2;Casa;;;", none),
+    ("Boné Aba Curva Ajustável Masculino New Era New York Yankees MLB;Casa;;;", none),
+    ("Torneira Elétrica Parede Cozinha Móvel Quente Frio Branco Frio;Casa;;;", none),
+    ("Kit Anilhas Ferro Fundido Pintadas Musculação 5kg, 5kg, 10kg Par;Casa;;;", none),
+  ]))
+}
+
+test "a word may repeat the first one, or follow itself or a repetition" with scenarios {
+  with_tool(
+    () => expect_rows(
+      rows: [
+        (
+          "Calça Jeans Masculina Slim Calça Masculina;Casa;;;",
+          "Calça Jeans Masculina Slim;Casa;;;",
+        ),
+        ("Oferta Camisa Polo Piquet Camisa;Casa;;;", "Oferta Camisa Polo Piquet;Casa;;;"),
+        ("Toalha Banho Algodão Algodão Macia;Casa;;;", "Toalha Banho Algodão Macia;Casa;;;"),
+        ("Mesa Madeira Pé Madeira Promoção;Casa;;;", "Mesa Madeira Pé Madeira;Casa;;;"),
+      ],
+      limit: 30,
+    )
+  )
+}
