@@ -76,11 +76,13 @@ pub fn Piece.is_padding(self) -> Bool {
   not @is_held and (@is_repeat or @kind is :filler | :separator)
 }
 
+fn has_letter_or_digit(key: Str) -> Bool {
+  key.chars.any(c => unicode.is_letter(c) or c.is_digit())
+}
+
 // A sign such as ">>>" or a leading color stays as product, but alone it doesn't say what's sold.
 pub fn Piece.names_product(self) -> Bool {
-  @kind is :product
-    and @key.chars.any(c => unicode.is_letter(c) or c.is_digit())
-    and not is_known_color(split_words(@text))
+  @kind is :product and has_letter_or_digit(@key) and not is_known_color(split_words(@text))
 }
 
 // Returns true if the piece gives this fact, and isn't just repeating it.
@@ -149,6 +151,41 @@ pub spec fn repeats_are_sound(pieces: [Piece], words: [Word]) -> Bool {
       }
     }
   }
+}
+
+// The piece at `at` is the first of the product that isn't just a sign.
+spec fn begins_product(pieces: [Piece], at: Int) -> Bool {
+  0 <= at < pieces.size and every other in 0..=at {
+    (pieces[other].span.kind is :product and has_letter_or_digit(pieces[other].key))
+      == (other == at)
+  }
+}
+
+spec fn are_same_words(words: [Word], a: Int, b: Int) -> Bool {
+  words.get(a) is some(one) and words.get(b) is some(other) and is_same_word(one.key, other.key)
+}
+
+// A product word may be a repetition if it repeats the first one, or directly follows itself or
+// another repetition. A size or a color may if the title has no different one.
+spec fn may_repeat(pieces: [Piece], at: Int, words: [Word]) -> Bool {
+  piece = pieces.get(at) else return false
+  start = piece.span.start
+  match piece.span.kind {
+    :product => are_same_words(words, start - 1, start)
+      or (at > 0 and pieces[at - 1].is_repeat)
+      or any first in 0..pieces.size {
+        begins_product(pieces, first) and are_same_words(words, pieces[first].span.start, start)
+      }
+    :fact(:brand) => true
+    :fact(_) => every other in pieces {
+      other.span.kind != piece.span.kind or other.key == piece.key
+    }
+    else => false
+  }
+}
+
+pub spec fn repeats_are_allowed(pieces: [Piece], words: [Word]) -> Bool {
+  every at, piece in pieces { not piece.is_repeat or may_repeat(pieces, at, words) }
 }
 
 spec fn differ_only_in_repeats(pieces: [Piece], before: [Piece]) -> Bool {
@@ -285,6 +322,7 @@ pub fn split_title(title: Str, fields: Fields, vocabulary: Vocabulary) -> List<P
   }
 
   claim repeats_are_sound(result, split_words(title))
+  claim repeats_are_allowed(result, split_words(title))
   claim holds_are_marked(result, split_words(title), fields.size)
 
   // If nothing is given up, the pieces make the whole title.

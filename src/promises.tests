@@ -830,3 +830,29 @@ test "no other separator in the seller's own column changes how the file is spli
   catalog = writer.take_text()
   expect trim_catalog(catalog, 5).0 == catalog.replace(" Oferta", "")
 }
+
+// There are so few of these that a drawn title soon repeats one.
+table Token | text: Str | is_product: Bool {
+  jug       | "Jarra"   | true
+  smooth    | "Lisa"    | true
+  strong    | "Forte"   | true
+  brand     | "Arno"    | false
+  offer     | "Oferta"  | false
+  dash      | "-"       | false
+}
+
+test "a word goes just when it repeats the first, or follows itself or a repetition" (
+  tokens: List<Token>,
+) {
+  first = tokens.first_where(token => token.is_product) else return
+  var kept = List<Str>(), follows_repetition = false
+  for at, token in tokens {
+    is_allowed = token == first or tokens.get(at - 1) == token or follows_repetition
+    is_repetition =
+      tokens[..at].has(token) and (token is :brand or (token.is_product and is_allowed))
+    if token.is_product and not is_repetition { kept.push(token.text) }
+    follows_repetition = is_repetition
+  }
+
+  expect barest(tokens.map(token => token.text).join(" ")) == kept.join(" ")
+}

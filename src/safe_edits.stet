@@ -13,6 +13,7 @@ spec fn is_safe_edit(
   is_made_of_pieces(change, pieces)
     and keeps_what_matters(change, pieces, listing, rules)
     and keeps_names_whole(change, pieces, words, listing.fields.size)
+    and repeats_are_allowed(pieces, words)
     and repeats_are_still_said(change, pieces, words)
     and removals_are_sound(change, pieces, listing)
 }

@@ -5,7 +5,8 @@ import ./cuts { Cut, Draft, Limit, fits }
 import ./facts { Fact, Fields, fact_sets, value_key }
 import ./holds { keeping_more_is_safe, names_stay_whole }
 import ./pieces {
-  Form, Piece, holds_are_marked, is_split_of, repeats_are_sound, split_title, written,
+  Form, Piece, holds_are_marked, is_split_of, repeats_are_allowed, repeats_are_sound, split_title,
+  written,
 }
 import ./required { RequiredFacts }
 import ./spans { Vocabulary }
@@ -110,6 +111,7 @@ fn Listing.pieces(self, rules: Rules) -> List<Piece> {
   claim is_split_of(result, split_words(@title))
   claim every piece in result { piece.is_read_from(split_words(@title)) }
   claim repeats_are_sound(result, split_words(@title))
+  claim repeats_are_allowed(result, split_words(@title))
   claim holds_are_marked(result, split_words(@title), @fields.size)
   claim every piece in result {
     piece.is_approved(split_words(@title), rules.vocabulary.abbreviations)
