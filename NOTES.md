@@ -1,12 +1,6 @@
 # Notes
 
 ## Open questions about the spec
-- **May any repeated word go?** Here nearly any may, so "Boné New Era New York" can become "Boné New
-  Era York", and "Anilhas 5kg, 5kg, 10kg" can lose a weight. It would be safer to drop only repeats
-  of the title's first word, but more titles would be left whole.
-- **Should the rest of a color's name stay if it's a repetition?** Only the color is held, so here
-  "Quente Frio Branco Frio" may become "Quente Frio Branco". Holding the next word too would keep the
-  second "Tênis" in "Tênis Preto Tênis".
 - **Is "Nº" a size label before one or two digits?** Here it is, for "Tênis Nº 42". So "Perfume Nº 5"
   and "Cartucho Nº 21" may lose their numbers to `tamanho`. It could count only if that field agrees.
 - **Are two rows variants if one's color or size isn't recognized?** Here they aren't, so "Camiseta
@@ -37,6 +31,8 @@
 8. A color never leaves a title while the next word could be the rest of its name.
 9. A model, a pack's count and a named measure stay in the title, with their numbers beside their
    units.
+10. A product word is dropped only as a repetition: of the title's first product word, or directly
+    after itself or another repetition.
 
 ## Other rules
 - A word of the product is never dropped, unless it's a repetition. The program can't tell that
@@ -84,9 +80,13 @@
 - "Original", "Novo" and "Top" aren't sales talk, since each can tell two products apart.
 - A word that directly follows a bare number is never a repetition, since it could be a unit that the
   program doesn't know, as in "Cabo 2,5 AWG Fio 1,5 AWG". "c/12" and "½" count, but not "A15".
-- A word is a repetition if an earlier piece of the product, which stays, is that word or begins with
-  it. Either may leave out its accents, so "Vovo" repeats "Vovó", but "Vovô" doesn't. A first word
-  that an abbreviation would change doesn't count, so "Manga Curta Manga Longa" keeps a "Manga".
+- A repetition also needs an earlier piece of the product, which stays, that is the word or begins
+  with it. Either may leave out its accents, so "Vovo" repeats "Vovó", but "Vovô" doesn't. A first
+  word that an abbreviation would change doesn't count, so "Manga Curta Manga Longa" keeps a "Manga".
+- For rule 10, the first product word may be a leading color, but not a sign such as ">>>". "Directly"
+  allows no dash or comma between. The repetition before may be a fact's, as in "Tênis Nike Leve Nike
+  Leve", unless it stays as part of a name, as the second "Branco" does before "Frio".
+- A size or a color is never a repetition in a title that also has a different one.
 - Zero, Free, Livre, Baixo, Baixa, Alto, Alta, Macho and Fêmea are never repetitions.
 - Nothing is dropped or abbreviated if that would put a number beside a unit that isn't its own.
   That includes an abbreviation that's a number, so "Dois Oferta G" doesn't become "2 G".

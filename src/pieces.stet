@@ -3,7 +3,7 @@ import text_search
 import unicode
 import ./abbreviations { Abbreviations }
 import ./facts { Fact, Fields, Names, find_brand_words, is_known_color, value_key }
-import ./holds { find_held, names_stay_whole }
+import ./holds { find_held, keeping_more_is_safe, names_stay_whole }
 import ./portuguese { is_unit }
 import ./spans { Kind, Span, Vocabulary, covers, find_spans, is_unit_of_number }
 import ./words {
@@ -128,7 +128,7 @@ fn can_be_repeat(own: [Word]) -> Bool {
 }
 
 // "Tenis" and "Tênis" are one word, but "Vovó" and "Vovô" aren't.
-spec fn is_same_word(a: Str, b: Str) -> Bool {
+fn is_same_word(a: Str, b: Str) -> Bool {
   a == b or a == text_search.fold(b) or text_search.fold(a) == b
 }
 
@@ -201,32 +201,69 @@ spec fn is_said(spelling: Str, pieces: [Piece], words: [Word]) -> Bool {
   }
 }
 
-fn mark_repeated_words(edit pieces: List<Piece>, words: [Word], spans: [Span]) {
+spec fn is_stated(kind: Kind, key: Str, pieces: [Piece]) -> Bool {
+  any piece in pieces {
+    piece.kind == kind and piece.key == key and not piece.is_repeat
+  }
+}
+
+// The second "Entrada" says something new in "Entrada HDMI Saída VGA Entrada USB". A piece that's
+// held excuses nothing after it, since that could be the rest of its name.
+fn is_placed_like_repeat(pieces: [Piece], at: Size, first: Size?, words: [Word]) -> Bool {
+  start = pieces[at].span.start
+  key = words[start].key
+  (first is some(head) and is_same_word(words[pieces[head].span.start].key, key))
+    or (start > 0 and is_same_word(words[start - 1].key, key))
+    or (at > 0 and pieces[at - 1].is_repeat and not pieces[at - 1].is_held)
+}
+
+fn has_one_value(pieces: [Piece], fact: Fact) -> Bool {
+  first = pieces.first_where(piece => piece.kind == :fact(fact)) else return true
+  pieces.all(piece => piece.kind != :fact(fact) or piece.key == first.key)
+}
+
+fn mark_repeats(edit pieces: List<Piece>, words: [Word], spans: [Span]) {
   proved require pieces.size == spans.size
-  proved require every at, piece in pieces { piece.span == spans[at] and not piece.is_repeat }
-  claim differ_only_in_repeats(pieces, old pieces) and repeats_are_sound(pieces, words)
-  claim every at, piece in pieces {
-    if piece.is_repeat { spans[at].kind is :product }
+  proved require every at, piece in pieces {
+    piece.span == spans[at] and piece.kind == piece.span.kind and not piece.is_repeat
   }
 
+  claim differ_only_in_repeats(pieces, old pieces)
+  claim repeats_are_sound(pieces, words) and repeats_are_allowed(pieces, words)
+
+  first_product =
+    pieces.find_where(piece => piece.kind is :product and has_letter_or_digit(piece.key))
+  has_one_size = has_one_value(pieces, :size)
+  has_one_color = has_one_value(pieces, :color)
   var said = Set<Text>(), said_without_accents = Set<Text>()
+  var brands = Set<Text>(), recent = Set<(Kind, Text)>()
   for at, span in spans {
-    invariant repeats_are_sound(pieces, words)
+    invariant differ_only_in_repeats(pieces, old pieces)
+    invariant repeats_are_sound(pieces, words) and repeats_are_allowed(pieces, words)
     invariant every later in at..pieces.size { not pieces[later].is_repeat }
+    invariant every key in brands { is_stated(:fact(:brand), key, pieces[..at]) }
+    invariant every (kind, key) in recent { is_stated(kind, key, pieces[..at]) }
     invariant every spelling in said { is_said(spelling, pieces[..at], words) }
     invariant every folded in said_without_accents {
       any spelling in said { text_search.fold(spelling) == folded }
     }
 
-    if span.kind is not :product { continue }
     key = copy pieces[at].key
-
-    // "Tenis" repeats "Tênis", but "Vovó" doesn't repeat "Vovô".
-    was_said = said.has(key) or said.has(text_search.fold(key)) or said_without_accents.has(key)
-    pieces[at].is_repeat = was_said and can_be_repeat(words[span.start..span.end])
+    pieces[at].is_repeat = match span.kind {
+      // "Tenis" repeats "Tênis", but "Vovó" doesn't repeat "Vovô".
+      :product => (said.has(key)
+          or said.has(text_search.fold(key))
+          or said_without_accents.has(key))
+        and can_be_repeat(words[span.start..span.end])
+        and is_placed_like_repeat(pieces, at, first_product, words)
+      :fact(:brand) => not brands.add(key)
+      :fact(:size) => has_one_size and not recent.add((span.kind, key))
+      :fact(:color) => has_one_color and not recent.add((span.kind, key))
+      :filler | :separator => false
+    }
 
     // A repetition may be dropped, so in "Vovó Vovo Vovô" the last word can't rely on the second.
-    if pieces[at].is_repeat { continue }
+    if span.kind is not :product or pieces[at].is_repeat { continue }
 
     // Nor can "Manga" rely on a "Manga Curta" that may become "MC".
     first = words[span.start]
@@ -235,35 +272,10 @@ fn mark_repeated_words(edit pieces: List<Piece>, words: [Word], spans: [Span]) {
       said.add(spelling)
       said_without_accents.add(text_search.fold(spelling))
     }
-  }
-}
 
-spec fn is_stated(kind: Kind, key: Str, pieces: [Piece]) -> Bool {
-  any piece in pieces {
-    piece.kind == kind and piece.key == key and not piece.is_repeat
-  }
-}
-
-// In "Shampoo 300ml Condicionador 300ml", the second size is the conditioner's. So a size or a
-// color only repeats one that has no new product word after it.
-fn mark_repeated_facts(edit pieces: List<Piece>) {
-  proved require every piece in pieces { piece.kind == piece.span.kind }
-  claim differ_only_in_repeats(pieces, old pieces)
-  claim every words: List<Word> {
-    if repeats_are_sound(old pieces, words) { repeats_are_sound(pieces, words) }
-  }
-
-  var brands = Set<Text>(), recent = Set<(Kind, Text)>()
-  for at, edit piece in pieces {
-    invariant every key in brands { is_stated(:fact(:brand), key, pieces[..at]) }
-    invariant every (kind, key) in recent { is_stated(kind, key, pieces[..at]) }
-
-    match piece.kind {
-      :fact(:brand) => piece.is_repeat = not brands.add(piece.key)
-      :fact(_) => piece.is_repeat = not recent.add((piece.kind, piece.key))
-      :product => if not piece.is_repeat { recent = Set() }
-      :filler | :separator => {}
-    }
+    // In "Shampoo 300ml Condicionador 300ml", the second size is the conditioner's. So a size or a
+    // color only repeats one that has no new product word after it.
+    recent = Set()
   }
 }
 
@@ -282,10 +294,10 @@ fn would_invent_number(piece: Piece, words: [Word], span: Span) -> Bool {
 
 // It's the same piece, except that less of it may be given up.
 spec fn Piece.keeps_more_than(self, was: Piece) -> Bool {
-  self == Piece { ..was, kind: @kind, short: @short, is_repeat: @is_repeat }
+  self == Piece { ..was, kind: @kind, short: @short, is_held: @is_held }
     and (@kind == was.kind or @kind is :product)
     and (@short == was.short or @short == @text)
-    and (was.is_repeat or not @is_repeat)
+    and (@is_held or not was.is_held)
 }
 
 // Dropping "Oferta" from "Camiseta Fio 30 Oferta G" would make it say 30 grams. So a piece that
@@ -299,12 +311,12 @@ fn keep_numbers_from_other_units(edit pieces: List<Piece>, words: [Word], spans:
     edit piece = pieces[at]
     if unit_may_come_next and span.start > 0 and words[span.start - 1].ends_with_digit() {
       piece.kind = :product
-      piece.is_repeat = false
+      piece.is_held = true
     }
 
     if unit_may_come_next and would_invent_number(piece, words, span) { piece.short = piece.text }
 
-    always_stays = piece.kind is :product and not piece.is_repeat
+    always_stays = piece.kind is :product and not piece.is_padding()
     unit_may_come_next = piece.may_start_with_unit() or (unit_may_come_next and not always_stays)
   }
 }
@@ -335,11 +347,10 @@ pub fn split_title(title: Str, fields: Fields, vocabulary: Vocabulary) -> List<P
   brand_words = find_brand_words(words, names)
   var pieces =
     List.filled_by(spans.size, at => Piece(words, spans[at], held[at], brand_words, vocabulary))
-  mark_repeated_words(edit pieces, words, spans)
-  mark_repeated_facts(edit pieces)
+  mark_repeats(edit pieces, words, spans)
   keep_numbers_from_other_units(edit pieces, words, spans)
   prove pieces.map(piece => piece.span) == spans
-  prove pieces.map(piece => piece.is_held) == held
+  proof keeping_more_is_safe(held, pieces.map(piece => piece.is_held), words, spans, fields.size)
   proof pieces_spell_words(pieces, pieces.map(_ => Form.as_typed), words, pieces.size)
   pieces
 }

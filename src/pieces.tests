@@ -12,11 +12,12 @@ test "a word that has been said already is a repetition" {
 
 test "a word only repeats one that stays, and not another repetition" {
   expect padding("Caneca Vovó Vovo Vovô") == ["Vovo"]
-  expect padding("Caneca Vovô Vovo Vovó Vovô") == ["Vovo", "Vovô"]
+  expect padding("Vovô Vovo Vovó Vovô") == ["Vovo", "Vovô"]
 }
 
 test "a color's word is an ordinary repetition if it isn't recognized as a color" {
-  expect padding("Vaso Terracota 2kg Terracota Queimado") == ["Terracota"]
+  expect padding("Terracota Vaso 2kg Terracota Queimado") == ["Terracota"]
+  expect padding("Vaso Terracota 2kg Terracota Queimado").is_empty()
   expect padding("Vaso Branco 2kg Branco Neve").is_empty()
 }
 
@@ -66,4 +67,25 @@ test "a number's unit isn't a repetition, even if the number has a sign" {
 
 test "a second Zero or Macho says something new" {
   expect padding(each("Leite Zero Açúcar Zero Lactose", "Cabo HDMI Macho VGA Macho")).is_empty()
+}
+
+test "a sign isn't the first product word" {
+  expect padding(">>> Camisa Polo Piquet Camisa") == ["Camisa"]
+}
+
+test "a word doesn't follow a repetition that's the start of a name" {
+  expect padding("Torneira Frio Branco Torneira Branco Frio") == ["Torneira"]
+}
+
+test "a word follows a repetition even if that stays to keep a number from a unit" {
+  expect padding("Galaxy Lisa A15 Galaxy Lisa G") == ["Lisa"]
+}
+
+test "a size or a color isn't a repetition beside a different one" {
+  expect padding(each("Kit 5kg 5kg 10kg", "Kit 10kg 5kg 5kg", "Kit Azul Azul Verde")).is_empty()
+  expect padding("Kit Azul Azul 5kg 10kg") == ["Azul"]
+}
+
+test "a word that says something new gives the size after it a new meaning" {
+  expect padding("Kit Shampoo Suave 300ml Suave 300ml").is_empty()
 }

@@ -344,10 +344,7 @@ test "a color stays before any word that could be the rest of its name" (
   name = "{color.label}{color.name} {shade.text()}"
   title =
     context.around(if was_said_before { "{color.label}{color.name} 2kg {name}" } else { name })
-
-  // With no field to say that it's a color, a second "Terracota" is just a repeated word.
-  has_field = is_in_field or (color is :unlisted and was_said_before)
-  expect barest(title, color_field: if has_field { color.name } else { "" }).contains(name)
+  expect barest(title, color_field: if is_in_field { color.name } else { "" }).contains(name)
 }
 
 test "a color may go before the end, punctuation, sales talk, a brand, a size or a digit" {
