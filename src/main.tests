@@ -285,3 +285,21 @@ test "a word may repeat the first one, or follow itself or a repetition" with sc
     )
   )
 }
+
+test "a row with one more product word is a variant too" with scenarios {
+  with_tool(
+    () => expect_rows(
+      rows: [
+        ("Camiseta Básica Lisa GG;Casa;;;", none),
+        ("Camiseta Básica Lisa M;Casa;;;", none),
+        ("Regata Cavada Vermelha;Casa;;;", none),
+        ("Regata Cavada Azul Naval;Casa;;;", none),
+        ("Jarra Térmica Amarela;Casa;;;", "Jarra Térmica;Casa;;;Amarela"),
+        ("Jarra Térmica Lisa Amarela;Casa;;;", "Jarra Térmica Lisa;Casa;;;Amarela"),
+        ("Bolsa Sacola Vermelha;Casa;;;", "Bolsa Sacola;Casa;;;Vermelha"),
+        ("Bolsa Sacola Lona Crua;Casa;;;", none),
+      ],
+      limit: 20,
+    )
+  )
+}
