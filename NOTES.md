@@ -3,9 +3,6 @@
 ## Open questions about the spec
 - **Is "Nº" a size label before one or two digits?** Here it is, for "Tênis Nº 42". So "Perfume Nº 5"
   and "Cartucho Nº 21" may lose their numbers to `tamanho`. It could count only if that field agrees.
-- **Are two rows variants if one's color or size isn't recognized?** Here they aren't, so "Camiseta
-  Vermelha" may become "Camiseta" beside "Camiseta Azul Naval", and "GG" may go beside a bare "M".
-  Rows that differ by one product word could count too, and would then keep more of their facts.
 - **Should another row's brand be believed?** Here it is, so if you sell Tigre pipes, "Tigre Pelúcia"
   with an empty `marca` may become "Pelúcia", by Tigre. It could take a label or the row's own field.
 - **Is praise always sales talk?** Here it is, unless it's in a known brand, in a phrase or after a
@@ -33,6 +30,7 @@
    units.
 10. A product word is dropped only as a repetition: of the title's first product word, or directly
     after itself or another repetition.
+11. A fact stays if it's what tells a listing from one of its variants.
 
 ## Other rules
 - A word of the product is never dropped, unless it's a repetition. The program can't tell that
@@ -49,7 +47,9 @@
 - A title isn't given a form that differs from another's only in case, accents or punctuation. If
   two want the same form, the earlier row gets it. The later one keeps one more piece if that helps.
 - Rows whose titles were exactly the same may end with the same title.
-- Variants are rows with the same product words, in any order and any category.
+- A row's variants are the rows that have all of its product words and at most one more, in any order
+  and any category. Words are compared once they're abbreviated. Facts can't be removed if the row
+  and a variant differ in those and agree in their other facts.
 - A brand is the one in the row's field. If that's empty, it's any brand in another row's field.
 - Words that could be two different facts, or a fact and sales talk, stay unless a label settles it.
   So "Vermelha Royal" stays if the brand is Royal. A color inside a longer brand is just the brand.

@@ -1,5 +1,6 @@
 // Finds listings of one product that differ only in brand, size or color, so that each keeps the
 // facts that tell it from the others.
+import xxh
 import ./facts { Fact, fact_sets }
 import ./pieces { Piece }
 import ./words { loose_key }
@@ -35,11 +36,35 @@ fn View.new(profile: Profile, hidden: [Fact]) -> View {
   }
 }
 
+// It's a sum, so a word can be taken out of it without reading the others again.
+fn fingerprint(product: Str) -> u64 {
+  var sum: u64 = 0
+  for word in product.words() { sum = sum +% xxh.xxh64(word) }
+  sum
+}
+
+// One more product word could be a size or a shade that wasn't recognized, as in "Camiseta M". So
+// each profile also counts without any one word, where that leaves the product of some listing.
+fn with_near_variants(profiles: [Profile]) -> Set<Profile> {
+  products = Set.of(profiles.map(profile => fingerprint(profile.product)))
+  var all = Set.of(profiles)
+  for profile in profiles {
+    whole = fingerprint(profile.product)
+    for extra in profile.product.words() {
+      if not products.has(whole -% fingerprint(extra)) { continue }
+      product = profile.product.words().filter(word => word != extra).join(" ")
+      all.add(Profile { product, facts: copy profile.facts })
+    }
+  }
+
+  all
+}
+
 // For each view, the number of different variants that it could describe.
 pub type Variants { counts: Map<View, Int> }
 
 pub fn Variants.new(profiles: [Profile]) -> Variants {
-  distinct = Set.of(profiles)
+  distinct = with_near_variants(profiles)
   var family_sizes = Map<Text, Int>(), counts = Map<View, Int>()
   for profile in distinct { family_sizes.increment(profile.product) }
   for profile in distinct {
