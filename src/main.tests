@@ -303,3 +303,20 @@ test "a row with one more product word is a variant too" with scenarios {
     )
   )
 }
+
+test "another row's brand leaves only after a label, or if it's sold in this category"
+    with scenarios {
+  with_tool(
+    () => expect_rows(
+      rows: [
+        ("Cano PVC Tigre;Canos;Tigre;;", "Cano PVC Tigre;Canos;Tigre;;"),
+        ("Jarra Arno;casa;Arno;;", "Jarra Arno;casa;Arno;;"),
+        ("Tigre Pelúcia Grande Macio;Casa;;;", none),
+        ("Panela Funda Lisa Arno;Casa;;;", "Panela Funda Lisa;Casa;Arno;;"),
+        ("Joelho Soldável Marca Tigre;Casa;;;", "Joelho Soldável;Casa;Tigre;;"),
+        ("Boneco Macio Amarelo Tigre;Casa;;;", "Boneco Macio Tigre;Casa;;;Amarelo"),
+      ],
+      limit: 20,
+    )
+  )
+}
