@@ -906,3 +906,42 @@ test "a row may lose just the facts that tell it from none of its variants" (row
     expect safe_titles.all(title => title.char_count() >= shortest.char_count())
   }
 }
+
+table Shelf | category: Str | family: Int {
+  plain     | "nothing"     | 0
+  respelled | " NÓTHING"    | 0
+  other     | "sized"       | 1
+}
+
+data Branded { shelf: Shelf, is_arno: Bool, has_label: Bool, has_field: Bool, is_repeated: Bool }
+
+fn Branded.brand(self) -> Str {
+  if @is_arno { "Arno" } else { "Oster" }
+}
+
+test "a brand reaches an empty field just if a label or the category, as typed, vouches for it" (
+  rows: List<Branded>,
+) {
+  var catalog = "titulo;categoria;marca\n"
+  for at, row in rows {
+    label = if row.has_label { "Marca " } else { "" }
+    again = if row.is_repeated { " {row.brand()}" } else { "" }
+    field = if row.has_field { row.brand() } else { "" }
+    catalog.add("Jarra Z{at} {label}{row.brand()}{again};{row.shelf.category};{field}\n")
+  }
+
+  limit = "Jarra Z{rows.size}".size
+  (text, outcomes) = trim_catalog("{catalog};;Arno\n;;Oster\n", limit)
+  saved = csv.rows(text, ';')[1..]
+  for at, row in rows {
+    is_vouched_for = row.has_label or rows.any(other => {
+      other.has_field and other.is_arno == row.is_arno and other.shelf.family == row.shelf.family
+    })
+
+    expect saved[at][2] == if is_vouched_for { row.brand() } else { "" }
+    if not is_vouched_for {
+      expect outcomes[at] is :left_whole(:too_long(shortest))
+        and shortest == "Jarra Z{at} {row.brand()}"
+    }
+  }
+}
