@@ -3,8 +3,6 @@
 ## Open questions about the spec
 - **Is "Nº" a size label before one or two digits?** Here it is, for "Tênis Nº 42". So "Perfume Nº 5"
   and "Cartucho Nº 21" may lose their numbers to `tamanho`. It could count only if that field agrees.
-- **Should another row's brand be believed?** Here it is, so if you sell Tigre pipes, "Tigre Pelúcia"
-  with an empty `marca` may become "Pelúcia", by Tigre. It could take a label or the row's own field.
 - **Is praise always sales talk?** Here it is, unless it's in a known brand, in a phrase or after a
   label, so "Perfume Linda" may lose its name. Words such as "Linda" could be taken off the list.
 - **Is a lone dash always punctuation?** Here it is, except between a bare number and another, so
@@ -51,6 +49,8 @@
   and any category. Words are compared once they're abbreviated. Facts can't be removed if the row
   and a variant differ in those and agree in their other facts.
 - A brand is the one in the row's field. If that's empty, it's any brand in another row's field.
+  Such a brand is only removed if a label comes before one of its mentions, or if a row of the same
+  category had it in its field before the run. Otherwise it stays, though its repetitions may go.
 - Words that could be two different facts, or a fact and sales talk, stay unless a label settles it.
   So "Vermelha Royal" stays if the brand is Royal. A color inside a longer brand is just the brand.
 - A recognized brand is never abbreviated, even in a phrase such as "da Rio Grande".

@@ -4,6 +4,7 @@ import unicode
 import ./facts { Fact, Fields }
 import ./phrases { Phrases }
 import ./sheet { Row, Sheet }
+import ./stock { Stock }
 import ./trim { Edit, Listing, Outcome }
 
 pub type Catalog {
@@ -33,11 +34,21 @@ fn Catalog.field(self, row: Row, fact: Fact) -> Text {
   unicode.trim(row.cell(column))
 }
 
+fn Catalog.category(self, row: Row) -> Str {
+  if @category_column is some(column) { row.cell(column) } else { "" }
+}
+
 // Returns every brand that some row's field names.
 pub fn Catalog.brands(self) -> Phrases {
   var brands = Phrases.empty()
   for row in @sheet.rows { brands.add(@field(row, :brand)) }
   brands
+}
+
+pub fn Catalog.stock(self) -> Stock {
+  var stock = Stock.empty()
+  for row in @sheet.rows { stock.add(@category(row), @field(row, :brand)) }
+  stock
 }
 
 pub fn Catalog.listings(self) -> List<Listing> {
@@ -49,7 +60,7 @@ pub fn Catalog.listings(self) -> List<Listing> {
 
   @sheet.rows.map(row => Listing {
     title: row.cell(@title_column),
-    category: if @category_column is some(column) { row.cell(column) } else { "" },
+    category: @category(row),
     fields: Fields {
       brand: @field(row, :brand),
       size: @field(row, :size),

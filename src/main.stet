@@ -55,7 +55,7 @@ fn load_rules(options: Options, catalog: Catalog) -> Rules {
     required = load(file, options.out, bytes => RequiredFacts.read(bytes))
   }
 
-  Rules { limit: options.limit, vocabulary, required }
+  Rules { limit: options.limit, vocabulary, required, stock: catalog.stock() }
 }
 
 // Returns true if every title now fits.

@@ -120,8 +120,11 @@ fn catalog_of(items: [Item], layout: Layout = Layout {}) -> Text {
     text.add(layout.line(layout.row(item.cells())))
   }
 
-  for brand in ["Arno", "Oster"] {
-    text.add(layout.line(layout.row(Map<Text, Text>.of_pairs([("marca", brand)]))))
+  for category in Category.all {
+    for brand in ["Arno", "Oster"] {
+      cells = Map<Text, Text>.of_pairs([("categoria", category.name), ("marca", brand)])
+      text.add(layout.line(layout.row(cells)))
+    }
   }
 
   text
@@ -136,7 +139,8 @@ fn trim_catalog(bytes: [u8], limit: Int) -> (Text, List<Outcome>) {
     "categoria,obrigatorios" + Category.all.map(each => "\n{each.name},{each.required}").join("")
   )
   vocabulary = Vocabulary { abbreviations, brands: catalog.brands() }
-  outcomes = trim_titles(catalog.listings(), Rules { limit, vocabulary, required })
+  rules = Rules { limit, vocabulary, required, stock: catalog.stock() }
+  outcomes = trim_titles(catalog.listings(), rules)
   (catalog.with_edits(outcomes), outcomes)
 }
 
@@ -180,7 +184,7 @@ fn check_catalog(items: [Item], layout: Layout, limit: Int) {
   (text, outcomes) = trim_catalog(catalog_of(items, layout), limit)
   var rows = csv.rows(text, layout.separator.byte)
   headings = rows.remove(0)
-  expect headings == layout.headings() and rows.size == items.size + 2
+  expect headings == layout.headings() and rows.size == items.size + 2 * Category.all.size
 
   column = headings.find("titulo") else panic("it has titles")
   for at, item in items {
@@ -306,7 +310,7 @@ fn barest(
   var writer = csv.Writer.for_programs(',')
   writer.write_row(header)
   writer.write_row([title, category.name, brand_field, size_field, color_field])
-  writer.write_row(["", "", other_brand])
+  writer.write_row(["", category.name, other_brand])
   :left_whole(:too_long(shortest)) =
     trim_catalog(writer.take_text(), 1).1[0] else panic("no title fits in one character")
   shortest
@@ -657,7 +661,7 @@ test "a field gets the name with what's inside it, and nothing that's around it"
 ) {
   brand = "Za" + marks.map(mark => "{mark.text}Zb").join("")
   title = "Jarra {wrapping.before}{brand}{wrapping.after}"
-  text = trim_catalog("titulo;categoria;marca\n{title};nothing;\n;;{brand}", 5).0
+  text = trim_catalog("titulo;categoria;marca\n{title};nothing;\n;nothing;{brand}", 5).0
   expect csv.rows(text, ';')[1] == ["Jarra", "nothing", brand]
 }
 
@@ -809,7 +813,7 @@ test "a title of only facts, sales talk and signs is left whole" (
     title.add(" {part.text} {"{signs[Int(sign) % signs.size]}".repeat(3)}")
   }
 
-  catalog = "titulo;categoria;marca\n{title};nothing;\n;;Arno\n;;Oster"
+  catalog = "titulo;categoria;marca\n{title};nothing;\n;nothing;Arno\n;nothing;Oster"
   expect trim_catalog(catalog, limit).0 == catalog
 }
 

@@ -10,12 +10,13 @@ import ./pieces {
 }
 import ./required { RequiredFacts }
 import ./spans { Vocabulary }
+import ./stock { Stock }
 import ./taken { Taken }
 import ./variants { Profile, Variants }
 import ./words { Word, loose_key, split_words }
 
 pub data Listing { title: Text, category: Text = "", fields: Fields = Fields {} }
-pub data Rules { limit: Limit, vocabulary: Vocabulary, required: RequiredFacts }
+pub data Rules { limit: Limit, vocabulary: Vocabulary, required: RequiredFacts, stock: Stock }
 pub data Removed { fact: Fact, value: Text }
 
 pub data Edit {
@@ -51,11 +52,17 @@ fn distinct_cut(draft: Draft, cut: Cut, original: Str, limit: Limit, taken: Take
   none
 }
 
+// Another row's brand may be an ordinary word here, as Tigre is in "Tigre Pelúcia".
+fn is_vouched_for(brand: Str, pieces: [Piece], listing: Listing, stock: Stock) -> Bool {
+  pieces.any(piece => piece.kind is :fact(:brand) and piece.span.label_size > 0)
+    or stock.has(listing.category, brand)
+}
+
 // Returns the fact's value, if the title may do without it.
-fn removable(fact: Fact, pieces: [Piece], listing: Listing, required: RequiredFacts) -> Removed? {
+fn removable(fact: Fact, pieces: [Piece], listing: Listing, rules: Rules) -> Removed? {
   claim if result is some(removed) {
     removed.fact == fact
-      and not required.includes(listing.category, fact)
+      and not rules.required.includes(listing.category, fact)
       and every piece in pieces {
         if piece.states(fact) { piece.value == removed.value }
       }
@@ -64,7 +71,7 @@ fn removable(fact: Fact, pieces: [Piece], listing: Listing, required: RequiredFa
       }
   }
 
-  if required.includes(listing.category, fact) { return none }
+  if rules.required.includes(listing.category, fact) { return none }
   if pieces.any(piece => piece.kind == :fact(fact) and piece.is_held) { return none }
 
   // If there are two, as in "Blusa Azul Gola Branca", their places say what each one describes.
@@ -72,21 +79,24 @@ fn removable(fact: Fact, pieces: [Piece], listing: Listing, required: RequiredFa
 
   field = listing.fields.get(fact)
   if not field.is_empty() and value_key(fact, field) != piece.key { return none }
+  if fact is :brand
+      and field.is_empty()
+      and not is_vouched_for(piece.value, pieces, listing, rules.stock) {
+    return none
+  }
+
   Removed { fact, value: piece.value }
 }
 
 // Returns the values of all of these facts, or none if any of them has to stay.
 fn removals(facts: [Fact], pieces: [Piece], listing: Listing, rules: Rules) -> List<Removed>? {
   claim if result is some(removed) {
-    removed.size == facts.size and every at, fact in facts {
-      removable(fact, pieces, listing, rules.required) == removed[at]
-    }
+    removed.size == facts.size
+      and every at, fact in facts { removable(fact, pieces, listing, rules) == removed[at] }
   }
 
   var removed = List<Removed>()
-  for fact in facts {
-    removed.push(try removable(fact, pieces, listing, rules.required))
-  }
+  for fact in facts { removed.push(try removable(fact, pieces, listing, rules)) }
 
   removed
 }

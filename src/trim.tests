@@ -1,5 +1,4 @@
 import ./abbreviations { Abbreviations }
-import ./phrases { Phrases }
 
 fn described(outcome: Outcome) -> Text {
   match outcome {
@@ -15,12 +14,13 @@ fn trimmed_listings(listings: [Listing], limit: Limit) -> List<Text> {
   abbreviations = Abbreviations.read("termo,abreviacao\ncontrole,Cont.\ncontínuo,Cont.\nmotor,Mot.")
   required =
     RequiredFacts.read("categoria,obrigatorios\ncasa,produto\nroupas,cor tamanho\ndoces,marca")
-  vocabulary = Vocabulary {
-    abbreviations,
-    brands: Phrases.listed("Arno, Oster, Coral, Dr. Oetker"),
+  var vocabulary = Vocabulary { abbreviations }, stock = Stock.empty()
+  for brand in ["Arno", "Oster", "Coral", "Dr. Oetker"] {
+    vocabulary.brands.add(brand)
+    for listing in listings { stock.add(listing.category, brand) }
   }
 
-  trim_titles(listings, Rules { limit, vocabulary, required }).map(described)
+  trim_titles(listings, Rules { limit, vocabulary, required, stock }).map(described)
 }
 
 fn trimmed(titles: [Str], limit: Limit, category: Str = "casa") -> List<Text> {
