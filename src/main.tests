@@ -320,3 +320,17 @@ test "another row's brand leaves only after a label, or if it's sold in this cat
     )
   )
 }
+
+test "a number after Nº leaves only if the row's size says the same" with scenarios {
+  with_tool(
+    () => expect_rows(
+      rows: [
+        ("Perfume Feminino Nº 5;Casa;;;", none),
+        ("Bota Coturno Couro Nº 36;Casa;;36;", "Bota Coturno Couro;Casa;;36;"),
+        ("Tênis Leve Preto Nº 42;Casa;;;", "Tênis Leve Nº 42;Casa;;;Preto"),
+        ("Sapato Social Couro Tam 40;Casa;;;", "Sapato Social Couro;Casa;;40;"),
+      ],
+      limit: 20,
+    )
+  )
+}
