@@ -949,3 +949,35 @@ test "a brand reaches an empty field just if a label or the category, as typed, 
     }
   }
 }
+
+table NumberLabel | text: Str {
+  ordinal         | "Nº"
+  degree          | "n°"
+  with_colon      | "Nº:"
+  spelled         | "Número"
+  no_accent       | "NUMERO"
+}
+
+table Ending | text: Str {
+  bare       | ""
+  pair       | "/38"
+  half       | ",5"
+  letters    | "XL"
+  unit       | " cm"
+}
+
+test "whatever is numbered stays, unless the row's size says the same" (
+  context: Context,
+  label: NumberLabel,
+  number: u8,
+  ending: Ending,
+  was_said_before: Bool,
+) {
+  set_time_limit(120s)
+  value = "{number}{ending.text}"
+  numbered = "{label.text} {value}"
+  earlier = if was_said_before { "Tam {value} " } else { "" }
+  expect barest(context.around("Lisa {earlier}{numbered}")).contains(numbered)
+  expect barest("Jarra {numbered}", size_field: "1{value}") == "Jarra {numbered}"
+  expect barest("Jarra {numbered}", size_field: value) == "Jarra"
+}
