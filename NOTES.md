@@ -1,8 +1,6 @@
 # Notes
 
 ## Open questions about the spec
-- **Is "Nº" a size label before one or two digits?** Here it is, for "Tênis Nº 42". So "Perfume Nº 5"
-  and "Cartucho Nº 21" may lose their numbers to `tamanho`. It could count only if that field agrees.
 - **Is praise always sales talk?** Here it is, unless it's in a known brand, in a phrase or after a
   label, so "Perfume Linda" may lose its name. Words such as "Linda" could be taken off the list.
 - **Is a lone dash always punctuation?** Here it is, except between a bare number and another, so
@@ -61,6 +59,8 @@
 - An unknown word directly after a label stays, even if it's praise or a repetition: "Marca Linda".
 - Digits, an X and any other unit's letters, as in "1000XM" or "905XXL", are read like "667XL". But
   "1XG" to "9XG" are always clothing sizes.
+- A size labeled "Nº", "N°" or "Número" stays unless the row's `tamanho` says the same. It stays even
+  after "Tam" has given the same size, but "Nº 36 Nº 36" may lose its second half.
 - After "Nº" or "Número", three digits ("667") or two with XL ("60XL") are a model, unless the row's
   `tamanho` says the same.
 - A pack's count may come last, as in "350ml x12". A pack's weight or volume still counts as a size,

@@ -1,11 +1,11 @@
 // Finds the pieces that have to stay in a title, because taking one out would leave half a name.
-import ./facts { Names, number_and_unit, read_size }
+import ./facts { Names, number_and_unit, read_size, value_key }
 import ./measures { words_after, words_before }
 import ./phrases { Phrases }
 import ./portuguese { measure_names, pack_units, size_units }
 import ./rivals { find_contested }
 import ./spans { Span }
-import ./words { Word, key_of }
+import ./words { Word, key_of, plain_name }
 
 // No list has every shade, so any other word could be the rest of the name, as in "Branco Neve".
 fn ends_color_name(words: [Word], next: Span) -> Bool {
@@ -88,11 +88,25 @@ fn hold_longer_measure(edit held: List<Bool>, words: [Word], spans: [Span], at: 
   for part in first..=last { held[part] = true }
 }
 
+// "Nº 5" may be part of a name, so its first mention is held, unless the row's size says the same.
+fn hold_numbered_sizes(edit held: List<Bool>, words: [Word], spans: [Span], size_field: Str) {
+  var settled = Set.of([value_key(:size, size_field)])
+  for at, span in spans {
+    if span.kind is not :fact(:size) or not portuguese.number_labels.has(words[span.start]) {
+      continue
+    }
+
+    value = plain_name(words[span.start + span.label_size..span.end])
+    if settled.add(value_key(:size, value)) { held[at] = true }
+  }
+}
+
 // Returns, for each span, whether it could have been misread.
 fn find_doubtful(words: [Word], spans: [Span], names: Names, size_field: Str) -> List<Bool> {
   claim result.size == spans.size
 
   var doubtful = find_contested(words, spans, names, size_field)
+  hold_numbered_sizes(edit doubtful, words, spans, size_field)
   for at, span in spans {
     if is_unknown_value(words, span) { doubtful[at] = true }
     if span.kind is :fact(:size) { hold_longer_measure(edit doubtful, words, spans, at) }

@@ -780,7 +780,7 @@ test "a number that's no garment's stays after Nº, unless the row's field says 
   }
 }
 
-expect barest("Tênis {each("Nº 42", "Nº 37/38", "Nº 2XL", "Tam 100", "Numeração 100")}") == "Tênis"
+expect barest("Tênis {each("Tam 100", "Numeração 100")}") == "Tênis"
 
 test "a word of the product is still there, unless each mention was in an approved term" (
   context: Context,

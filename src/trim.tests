@@ -181,3 +181,10 @@ test "nor is a color by itself" {
   expect trimmed([each("Arno Azul Royal ~~~", "Oster Vermelha 2L")], 14) == ["no product"]
   expect trimmed(["Rosa Seca Imperdível", "Água Arno Imperdível"], 14) == ["Rosa Seca", "Água Arno"]
 }
+
+test "a size that stays after Nº is still a size" {
+  expect trimmed(["Bota Nº 36 Nº 36"], 10) == ["Bota Nº 36"]
+  expect trimmed(["Perfume Nº 5 100ml"], 12) == ["too long: Perfume Nº 5 100ml"]
+  expect trimmed(["Bota Azul Nº 36", "Bota Verde Tam 36"], 14)
+    == ["too long: Bota Azul Nº 36", "Bota Verde [36]"]
+}
