@@ -334,3 +334,18 @@ test "a number after Nº leaves only if the row's size says the same" with scena
     )
   )
 }
+
+test "a dash before a digit only goes with a neighbor" with scenarios {
+  with_tool(
+    () => expect_rows(
+      rows: [
+        ("Lente Gelatinosa Grau - 2,5;Casa;;;", none),
+        ("Coleira Pequena 5kg - 10kg;Casa;;;", none),
+        ("Meia Soquete Algodão - Lisa;Casa;;;", "Meia Soquete Algodão Lisa;Casa;;;"),
+        ("Oferta - 10 Pares Luva Lisa;Casa;;;", "10 Pares Luva Lisa;Casa;;;"),
+        ("Garrafa Térmica Lisa - 500ml;Casa;;;", "Garrafa Térmica Lisa;Casa;;500ml;"),
+      ],
+      limit: 25,
+    )
+  )
+}
