@@ -981,3 +981,31 @@ test "whatever is numbered stays, unless the row's size says the same" (
   expect barest("Jarra {numbered}", size_field: "1{value}") == "Jarra {numbered}"
   expect barest("Jarra {numbered}", size_field: value) == "Jarra"
 }
+
+table Dash    | text: Str {
+  hyphen      | " -"
+  doubled     | " --"
+  en          | " –"
+  em          | " —"
+  after_comma | ", -"
+  after_emoji | " 🔥 -"
+}
+
+test "a dash before a digit stays for as long as both of its neighbors do" (
+  context: Context,
+  dash: Dash,
+  number: Number,
+  unit: Amount?,
+  is_range: Bool,
+) {
+  value = "{number.text}{unit?.unit else ""}"
+  first = if is_range { "99kg" } else { "Grau" }
+
+  // With other sizes in the title, neither neighbor can leave as a fact.
+  phrase = "{first}{dash.text} {value}"
+  expect barest(context.around("Lisa 77cm 88cm Forte {phrase}")).contains(phrase)
+  expect barest("Jarra 77cm 88cm Forte Oferta{dash.text} {value}")
+    == "Jarra 77cm 88cm Forte {value}"
+}
+
+expect barest("Jarra {each("|", "•", "·", "🔥", "- 🔥")} 10 Pares") == "Jarra 10 Pares"
