@@ -3,9 +3,6 @@
 ## Open questions about the spec
 - **Is praise always sales talk?** Here it is, unless it's in a known brand, in a phrase or after a
   label, so "Perfume Linda" may lose its name. Words such as "Linda" could be taken off the list.
-- **Is a lone dash always punctuation?** Here it is, except between a bare number and another, so
-  "5kg - 10kg" may become "5kg 10kg", and "Grau - 2,5" may lose its minus. It could stay before a
-  digit.
 - **Should spaced brackets go with what's in them?** Here they stay, so "( Frete Grátis )" may leave
   "( )", though "(Frete Grátis)" goes whole.
 - **Is a comma part of the title in a file that has only that column?** Here an unquoted one stops
@@ -67,6 +64,8 @@
   so "Lata 350ml Fardo 12 x 350ml" has two, and keeps both.
 - A bare number, a dash or comma and a size may be one measure, so all of "Kit 2 - 500ml" stays. The
   size may go from "Kit 2 500ml", or if it's storage, as in "iPhone 13 - 128GB".
+- A dash directly before a word that begins with a digit is never dropped by itself, and nor is other
+  punctuation just before it. They still go with a neighbor that goes. A bar or a bullet is no dash.
 - A measure's name stays with it even if it's a repetition, as in "Altura Regulável Altura 75 cm".
   "Tela: 7 pol" is a named measure, but "Tela - 7 pol" and "Peso Líquido 5 kg" aren't.
 - What's part of a phrase is product, as in "para Samsung", "Até 150 kg", "Sem Nota Fiscal" and

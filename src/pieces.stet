@@ -15,12 +15,13 @@ pub data Piece {
   span: Span,  // its words, and what they were first read as
   kind: Kind,
   text: Text,
-  short: Text,                // the text with its approved abbreviations
-  value: Text = "",           // for a fact, what its attribute field would hold
-  key: Text,                  // what's compared to tell whether two pieces say the same thing
-  is_repeat: Bool = false,    // whether an earlier piece has said it already
-  is_held: Bool = false,      // whether it has to stay, even if it's optional or a repetition
-  is_attached: Bool = false,  // whether it follows the piece before with no space
+  short: Text,                 // the text with its approved abbreviations
+  value: Text = "",            // for a fact, what its attribute field would hold
+  key: Text,                   // what's compared to tell whether two pieces say the same thing
+  is_repeat: Bool = false,     // whether an earlier piece has said it already
+  is_held: Bool = false,       // whether it has to stay, even if it's optional or a repetition
+  may_be_minus: Bool = false,  // whether it's a dash before a digit, and only goes with a neighbor
+  is_attached: Bool = false,   // whether it follows the piece before with no space
 }
 
 // What an edit does with a piece.
@@ -73,7 +74,7 @@ pub spec fn is_split_of(pieces: [Piece], words: [Word]) -> Bool {
 
 // Returns true if the piece tells a buyer nothing that the rest of the title doesn't.
 pub fn Piece.is_padding(self) -> Bool {
-  not @is_held and (@is_repeat or @kind is :filler | :separator)
+  not @is_held and not @may_be_minus and (@is_repeat or @kind is :filler | :separator)
 }
 
 fn has_letter_or_digit(key: Str) -> Bool {
@@ -87,6 +88,13 @@ pub fn Piece.names_product(self) -> Bool {
 
 // Returns true if the piece gives this fact, and isn't just repeating it.
 pub fn Piece.states(self, fact: Fact) -> Bool { @kind == :fact(fact) and not @is_repeat }
+
+// As in "Grau - 2,5" and "5kg - 10kg". A bar or a bullet is neither a minus nor a range.
+fn is_dash_before_digit(words: [Word], at: Size) -> Bool {
+  ["-", "–", "—"].any(dash => words[at].opening.ends_with(dash))
+    and words.get(at + 1) is some(next)
+    and next.starts_with_digit()
+}
 
 fn Piece.new(
   words: [Word],
@@ -107,6 +115,7 @@ fn Piece.new(
     short: vocabulary.abbreviations.apply(words[..span.end], span.start, fixed: brand_words),
     key: key_of(own),
     is_held,
+    may_be_minus: span.kind is :separator and is_dash_before_digit(words, span.end - 1),
     is_attached: own[0].is_attached,
   }
 

@@ -264,12 +264,18 @@ test "a lone title is shortened whenever its abbreviated essentials fit" (parts:
   for part in parts { distinct.push_unique(part) }
 
   // Two facts of one kind both stay, and a second "Jarra" may be part of a phrase.
-  essentials = distinct.filter(part => match part.column {
+  var essentials = distinct.filter(part => match part.column {
     "padding" => part is :again
     "product" => true
     else => distinct.count(other => other.column == part.column) > 1
       or is_color_before_word(part, distinct)
   })
+
+  // So does a dash before a digit, unless one of its neighbors goes.
+  if distinct.find(:dash) is some(at) and distinct.get(at + 1) is some(next) {
+    has_neighbors = essentials.has(next) and (at == 0 or essentials.has(distinct[at - 1]))
+    if has_neighbors and next.text.bytes[0].is_digit() { essentials.push(:dash) }
+  }
 
   limit = "Jarra".size + essentials.sum(part => 1 + part.short.char_count())
   item = Item { parts: distinct }
