@@ -349,3 +349,17 @@ test "a dash before a digit only goes with a neighbor" with scenarios {
     )
   )
 }
+
+test "brackets go with the last of what's between them" with scenarios {
+  with_tool(
+    () => expect_rows(
+      rows: [
+        ("Jogo de Panelas ( Frete Grátis );Casa;;;", "Jogo de Panelas;Casa;;;"),
+        ("Caneca Térmica [ Oferta ] Lisa;Casa;;;", "Caneca Térmica Lisa;Casa;;;"),
+        ("Jarra Térmica ( Vermelha );Casa;;;", "Jarra Térmica;Casa;;;Vermelha"),
+        ("Copo ( Vidro Oferta ) Liso;Casa;;;", "Copo ( Vidro ) Liso;Casa;;;"),
+      ],
+      limit: 20,
+    )
+  )
+}
