@@ -3,8 +3,6 @@
 ## Open questions about the spec
 - **Is praise always sales talk?** Here it is, unless it's in a known brand, in a phrase or after a
   label, so "Perfume Linda" may lose its name. Words such as "Linda" could be taken off the list.
-- **Should spaced brackets go with what's in them?** Here they stay, so "( Frete Grátis )" may leave
-  "( )", though "(Frete Grátis)" goes whole.
 - **Is a comma part of the title in a file that has only that column?** Here an unquoted one stops
   the run, as a cell too many. The whole line could be taken for the title.
 - **Should a run fail if its report can't be written?** Here the exit code ignores that, so with the
@@ -66,6 +64,9 @@
   size may go from "Kit 2 500ml", or if it's storage, as in "iPhone 13 - 128GB".
 - A dash directly before a word that begins with a digit is never dropped by itself, and nor is other
   punctuation just before it. They still go with a neighbor that goes. A bar or a bullet is no dash.
+- When everything between round or square brackets goes, they go too, in the same step, along with any
+  dash or comma beside them. Where a bracket touches one of several pieces inside it, that piece is
+  product, so "(Oferta Única)" stays.
 - A measure's name stays with it even if it's a repetition, as in "Altura Regulável Altura 75 cm".
   "Tela: 7 pol" is a named measure, but "Tela - 7 pol" and "Peso Líquido 5 kg" aren't.
 - What's part of a phrase is product, as in "para Samsung", "Até 150 kg", "Sem Nota Fiscal" and

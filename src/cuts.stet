@@ -1,6 +1,7 @@
 // Decides how much of a title has to go, and writes what's left.
 import ./facts { Fact }
-import ./pieces { Form, Piece, written }
+import ./pieces { Form, Piece, is_glued, written }
+import ./spans { Kind }
 
 // The order in which pieces are given up, with the least useful first.
 type Stage = repetition | sales_talk | punctuation | abbreviation
@@ -10,7 +11,7 @@ fn stage(piece: Piece) -> Stage {
   match piece.kind {
     :product | :fact(_) => :repetition
     :filler => :sales_talk
-    :separator => :punctuation
+    :separator | :bracket => :punctuation
   }
 }
 
@@ -73,8 +74,32 @@ fn Draft.form(self, at: Size, cut: Cut) -> Form {
   if @is_given_up(at, cut) { :abbreviated } else { :as_typed }
 }
 
+// Drops the piece at `at`, if there's one of this kind that isn't held.
+fn Draft.drop_loose(self, edit forms: List<Form>, at: Int, kind: Kind) {
+  if @pieces.get(at) is some(piece) and piece.kind == kind and not piece.is_held {
+    forms[at] = :dropped
+  }
+}
+
+// A pair of brackets goes once all that's between them has, and takes the separators beside it.
+fn Draft.drop_empty_brackets(self, edit forms: List<Form>) {
+  var open = List<Size>(), kept = List<Size>()
+  for at, piece in @pieces {
+    if piece.nesting > 0 { open.push(at) }
+    if open.is_empty() { continue }
+    if forms[at] is not :dropped and piece.kind is not :bracket { kept.push(at) }
+    if piece.nesting >= 0 { continue }
+
+    first = open.remove(open.size - 1)
+    if kept.last() is some(last) and last >= first { continue }
+    for end in [first, at] { @drop_loose(edit forms, end, :bracket) }
+    for beside in [first - 1, at + 1] { @drop_loose(edit forms, beside, :separator) }
+    if kept.last() is some(last) and forms[last] is :dropped { _ = kept.pop() }
+  }
+}
+
 // What becomes of each piece.
-pub spec fn Draft.forms(self, cut: Cut) -> List<Form> {
+pub fn Draft.forms(self, cut: Cut) -> List<Form> {
   claim result.size == @pieces.size
   claim every at, piece in @pieces {
     if must_stay(piece, cut.facts) { result[at] is not :dropped }
@@ -84,7 +109,9 @@ pub spec fn Draft.forms(self, cut: Cut) -> List<Form> {
     if piece.kind is :fact(fact) and cut.facts.has(fact) { result[at] is :dropped }
   }
 
-  range_list(0, @pieces.size).map(at => @form(at, cut))
+  var forms = List.filled_by(@pieces.size, at => @form(at, cut))
+  @drop_empty_brackets(edit forms)
+  forms
 }
 
 pub spec fn must_stay(piece: Piece, removed: [Fact]) -> Bool {
@@ -95,11 +122,12 @@ pub spec fn must_stay(piece: Piece, removed: [Fact]) -> Bool {
 pub fn Draft.write(self, cut: Cut) -> Text {
   claim result == written(@pieces, @forms(cut))
 
+  forms = @forms(cut)
   var title = ""
   for at, piece in @pieces {
-    form = @form(at, cut)
+    form = forms[at]
     if form is :dropped { continue }
-    if not title.is_empty() and not piece.is_attached { title.add(" ") }
+    if not title.is_empty() and not is_glued(@pieces, forms, at) { title.add(" ") }
     title.add(if form is :abbreviated { piece.short } else { piece.text })
   }
 

@@ -57,3 +57,23 @@ test "nor is a brand that's part of a phrase" {
 test "a word doesn't repeat one that an abbreviation takes away" {
   expect cut_to("Kit Manga Curta Manga Longa", 1) == "Kit MC Manga Longa"
 }
+
+test "brackets go in the same step as the last of what's in them, and no sooner" {
+  title = "Jogo - ( Oferta Promoção ) [ 🔥 ] ( ) Liso"
+  expect cut_to(title, 41) == title
+  expect cut_to(title, 40) == "Jogo - ( Oferta ) [ 🔥 ] ( ) Liso"
+  expect cut_to(title, 31) == "Jogo [ 🔥 ] ( ) Liso"
+  expect cut_to(title, 18) == "Jogo [ 🔥 ] Liso"
+  expect cut_to(title, 14) == "Jogo Liso"
+}
+
+test "only the emptied pair goes" {
+  expect cut_to("Copo ( Oferta ) ( Vidro )", 1) == "Copo ( Vidro )"
+  expect cut_to("Copo (( Oferta ) Vidro [ Promo ])", 1) == "Copo ( Vidro )"
+  expect cut_to("Copo ( (Oferta ) Vidro )", 1) == "Copo ( Vidro )"
+  expect cut_to("Copo ) Oferta ( Liso", 1) == "Copo ) ( Liso"
+}
+
+test "brackets keep what's in them if they keep a number from a unit" {
+  expect cut_to("Camiseta Fio 30 ( Oferta Promoção ) G", 1) == "Camiseta Fio 30 ( Oferta ) G"
+}

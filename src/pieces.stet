@@ -7,8 +7,8 @@ import ./holds { find_held, keeping_more_is_safe, names_stay_whole }
 import ./portuguese { is_unit }
 import ./spans { Kind, Span, Vocabulary, covers, find_spans, is_unit_of_number }
 import ./words {
-  Word, gap, has_balanced_brackets, join_words, key_of, plain_name, spelled, spelled_in_two,
-  split_words,
+  Word, gap, has_balanced_brackets, join_words, key_of, nesting, plain_name, spelled,
+  spelled_in_two, split_words,
 }
 
 pub data Piece {
@@ -18,6 +18,7 @@ pub data Piece {
   short: Text,                 // the text with its approved abbreviations
   value: Text = "",            // for a fact, what its attribute field would hold
   key: Text,                   // what's compared to tell whether two pieces say the same thing
+  nesting: Int = 0,            // how many more brackets it opens than it closes
   is_repeat: Bool = false,     // whether an earlier piece has said it already
   is_held: Bool = false,       // whether it has to stay, even if it's optional or a repetition
   may_be_minus: Bool = false,  // whether it's a dash before a digit, and only goes with a neighbor
@@ -27,11 +28,24 @@ pub data Piece {
 // What an edit does with a piece.
 pub type Form = dropped | as_typed | abbreviated
 
+// What touched a closing bracket gets a space once that has gone, as in "( Oferta )Lisa".
+pub fn is_glued(pieces: [Piece], forms: [Form], at: Size) -> Bool {
+  pieces.get(at)?.is_attached == true
+    and not (forms.get(at - 1) is some(:dropped)
+      and pieces.get(at - 1) is some(before)
+      and before.nesting < 0)
+}
+
 // The title that the pieces make, in order, when each has its own one of these forms.
 pub spec fn written(pieces: [Piece], forms: [Form]) -> [u8] {
   last = pieces.last() else return ""
   before = written(pieces[..pieces.size - 1], forms)
-  start = if before.is_empty() { before } else { before + gap(last.is_attached) }
+  start = if before.is_empty() {
+    before
+  } else {
+    before + gap(is_glued(pieces, forms, pieces.size - 1))
+  }
+
   match forms.get(pieces.size - 1) else :dropped {
     :dropped => before
     :as_typed => start + last.text.bytes
@@ -108,10 +122,12 @@ fn Piece.new(
   claim result.is_approved(words, vocabulary.abbreviations)
 
   own = words[span.start..span.end]
+  text = join_words(own)
   var piece = Piece {
     span,
     kind: span.kind,
-    text: join_words(own),
+    nesting: nesting(text),
+    text,
     short: vocabulary.abbreviations.apply(words[..span.end], span.start, fixed: brand_words),
     key: key_of(own),
     is_held,
@@ -147,7 +163,7 @@ pub spec fn Piece.says(self, other: Piece, words: [Word]) -> Bool {
     :product => is_same_word(@key, other.key)
       or (words.get(@span.start) is some(first) and is_same_word(first.key, other.key))
     :fact(_) => @key == other.key
-    :filler | :separator => false
+    :filler | :separator | :bracket => false
   }
 }
 
@@ -268,7 +284,7 @@ fn mark_repeats(edit pieces: List<Piece>, words: [Word], spans: [Span]) {
       :fact(:brand) => not brands.add(key)
       :fact(:size) => has_one_size and not recent.add((span.kind, key))
       :fact(:color) => has_one_color and not recent.add((span.kind, key))
-      :filler | :separator => false
+      :filler | :separator | :bracket => false
     }
 
     // A repetition may be dropped, so in "Vovó Vovo Vovô" the last word can't rely on the second.
@@ -309,6 +325,11 @@ spec fn Piece.keeps_more_than(self, was: Piece) -> Bool {
     and (@is_held or not was.is_held)
 }
 
+// Brackets before the span don't count, since they could go with it.
+fn follows_number(words: [Word], span: Span) -> Bool {
+  words[..span.start].last_where(word => not word.opens_bracket())?.ends_with_digit() == true
+}
+
 // Dropping "Oferta" from "Camiseta Fio 30 Oferta G" would make it say 30 grams. So a piece that
 // keeps a number away from someone else's unit becomes part of the product.
 fn keep_numbers_from_other_units(edit pieces: List<Piece>, words: [Word], spans: [Span]) {
@@ -318,7 +339,8 @@ fn keep_numbers_from_other_units(edit pieces: List<Piece>, words: [Word], spans:
   var unit_may_come_next = false
   for at, span in reverse spans {
     edit piece = pieces[at]
-    if unit_may_come_next and span.start > 0 and words[span.start - 1].ends_with_digit() {
+    if piece.kind is :bracket { continue }
+    if unit_may_come_next and follows_number(words, span) {
       piece.kind = :product
       piece.is_held = true
     }

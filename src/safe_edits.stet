@@ -37,7 +37,7 @@ spec fn may_be_dropped(piece: Piece, change: Edit, listing: Listing, rules: Rule
   if piece.is_held { return false }
   if piece.is_repeat { return true }
   match piece.kind {
-    :filler | :separator => true
+    :filler | :separator | :bracket => true
     :product => false
     :fact(fact) => change.lists_as_removed(piece)
       and if rules.required.includes(listing.category, fact) returns is_required { not is_required }

@@ -6,7 +6,8 @@ import ./phrases { Phrases }
 import ./portuguese { is_unit, joiners, openers }
 import ./words { Word, has_balanced_brackets }
 
-pub type Kind = product | fact(Fact) | filler | separator
+// A bracket is one that stands apart from the words that it encloses.
+pub type Kind = product | fact(Fact) | filler | separator | bracket
 
 // The words from `start` up to `end`. A fact may begin with a label, such as "Cor".
 pub data Span { kind: Kind, start: Size, end: Size, label_size: Size = 0 }
@@ -99,6 +100,17 @@ fn fact_span(fact: Fact, start: Size, found: Value?) -> Span? {
   Span { kind: :fact(fact), start, end: value.end, label_size: value.start - start }
 }
 
+// Brackets that were typed with nothing between them are ordinary punctuation.
+fn punctuation_span(words: [Word], start: Size) -> Span {
+  if words[start].opens_bracket() and words.get(start + 1)?.closes_bracket() == true {
+    return Span { kind: :separator, start, end: start + 2 }
+  }
+
+  if words[start].is_bracket() { return Span { kind: :bracket, start, end: start + 1 } }
+  count = words[start..].find_where(word => not word.is_separator() or word.is_bracket())
+  Span { kind: :separator, start, end: start + (count else (words.size - start)) }
+}
+
 // Returns the longest piece that can be read at `start`. The earlier reading wins a tie.
 fn longest_span(
   words: [Word],
@@ -109,10 +121,7 @@ fn longest_span(
 ) -> Span {
   claim result.start == start and start + result.label_size < result.end <= words.size
 
-  if words[start].is_separator() {
-    count = words[start..].find_where(word => not word.is_separator()) else (words.size - start)
-    return Span { kind: :separator, start, end: start + count }
-  }
+  if words[start].is_separator() { return punctuation_span(words, start) }
 
   readings = [
     plain_span(:product, start, portuguese.fixed_names.end_of(words, start)),
@@ -138,10 +147,20 @@ fn runs_into_brand(words: [Word], span: Span, names: Names) -> Bool {
   false
 }
 
+// The other half of a pair may be right beside the span, as in "( Azul)", and then goes with it.
+fn leaves_no_odd_bracket(words: [Word], span: Span) -> Bool {
+  span.kind is :bracket
+    or has_balanced_brackets(words[span.start..span.end])
+    or (words.get(span.start - 1)?.opens_bracket() == true
+      and has_balanced_brackets(words[span.start - 1..span.end]))
+    or (words.get(span.end)?.closes_bracket() == true
+      and has_balanced_brackets(words[span.start..span.end + 1]))
+}
+
 fn stands_alone(words: [Word], span: Span) -> Bool {
   not is_tied(words, span.start)
     and not is_tied(words, span.end)
-    and has_balanced_brackets(words[span.start..span.end])
+    and leaves_no_odd_bracket(words, span)
 }
 
 // Whatever can't be lifted out of the title cleanly counts as part of the product.

@@ -13,6 +13,7 @@ fn shown(title: Str) -> Text {
         :fact(fact) => "{fact.name}<{text}>"
         :filler => "filler<{text}>"
         :separator => "separator<{text}>"
+        :bracket => "bracket<{text}>"
       }
     })
     .join(" ")

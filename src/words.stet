@@ -66,7 +66,17 @@ pub fn Word.starts_with_digit(self) -> Bool { @key.bytes.first() is some(byte) a
 
 pub fn Word.ends_with_digit(self) -> Bool { @key.bytes.last() is some(byte) and byte.is_digit() }
 
-// A comma at the end of a word becomes a word of its own, so that it can be dropped by itself.
+// Adds part of what was typed with no space in it, whose first word has the position `first`.
+fn add_word(edit words: List<Word>, text: Str, first: Size) {
+  if not text.is_empty() { words.push(Word(text, is_attached: words.size > first)) }
+}
+
+fn add_brackets(edit words: List<Word>, brackets: Str, first: Size) {
+  for at in 0..brackets.size { add_word(edit words, brackets[at..at + 1], first) }
+}
+
+// A comma at the end of a word becomes a word of its own, so that it can be dropped by itself. So
+// does each bracket that faces away from its word, as in "Panelas( Oferta )Lisas".
 pub fn split_words(title: Str) -> List<Word> {
   // Nothing is lost, added or moved. Only the spacing changes.
   claim spelled(result) == unicode.words(title).join(" ")
@@ -78,8 +88,13 @@ pub fn split_words(title: Str) -> List<Word> {
     invariant spelled(words) == unicode.words(title)[..at].join(" ")
 
     (text, pause) = unicode.split_suffix_where(typed, is_pause)
-    if not text.is_empty() { words.push(Word(text, is_attached: false)) }
-    if not pause.is_empty() { words.push(Word(pause, is_attached: not text.is_empty())) }
+    (closed, rest) = unicode.split_prefix_where(text, c => c is ')' | ']')
+    (middle, opened) = unicode.split_suffix_where(rest, c => c is '(' | '[')
+    first = words.size
+    add_brackets(edit words, closed, first)
+    add_word(edit words, middle, first)
+    add_brackets(edit words, opened, first)
+    add_word(edit words, pause, first)
   }
 
   words
@@ -120,6 +135,16 @@ pub fn key_of(words: [Word]) -> Text {
 
 // Two texts have the same loose key if they differ only in case, accents, spacing or punctuation.
 pub fn loose_key(text: Str) -> Text { text_search.fold(key_of(split_words(text))) }
+
+// Returns how many more brackets the text opens than it closes.
+pub fn nesting(text: Str) -> Int {
+  text.bytes.count(byte => byte is '(' | '[') - text.bytes.count(byte => byte is ')' | ']')
+}
+
+// These are about a bracket that has no word in it.
+pub fn Word.opens_bracket(self) -> Bool { @is_separator() and nesting(@text()) == 1 }
+pub fn Word.closes_bracket(self) -> Bool { @is_separator() and nesting(@text()) == -1 }
+pub fn Word.is_bracket(self) -> Bool { @opens_bracket() or @closes_bracket() }
 
 pub fn has_balanced_brackets(words: [Word]) -> Bool {
   text = join_words(words)
