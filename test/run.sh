@@ -32,3 +32,7 @@ expect_text err 'no such file or folder'
 
 expect_exit 0 "$PROGRAM" --help
 expect_text out usage
+
+# The report is sent to a full disk, but the catalog is still written.
+expect_exit 3 sh -c '"$PROGRAM" in --limit 15 2> /dev/full'
+diff expected out
