@@ -5,8 +5,6 @@
   label, so "Perfume Linda" may lose its name. Words such as "Linda" could be taken off the list.
 - **Is a comma part of the title in a file that has only that column?** Here an unquoted one stops
   the run, as a cell too many. The whole line could be taken for the title.
-- **Should a run fail if its report can't be written?** Here the exit code ignores that, so with the
-  report sent to a full disk, a NOT SAVED could go unseen. It could exit with 3.
 
 ## Rules that must always hold
 1. A title that already fits is never touched, and nor is anything that I typed in another cell.

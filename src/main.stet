@@ -4,6 +4,7 @@
 import cli
 import io
 import system
+import unix { Stderr }
 import ./abbreviations { Abbreviations }
 import ./catalog { Catalog }
 import ./cuts { Limit }
@@ -69,7 +70,10 @@ fn run(options: Options) -> Bool {
     fail Failure.write_failed("couldn't write the catalog: {e.unquoted()}")
   }
 
-  io.print_error(report(catalog, rules.required, outcomes))
+  if Stderr.write("{report(catalog, rules.required, outcomes)}\n") is :failed(_) {
+    fail Failure.write_failed("couldn't write the report")
+  }
+
   not outcomes.any(outcome => outcome is :left_whole(_))
 }
 

@@ -36,3 +36,5 @@ expect_text out usage
 # The report is sent to a full disk, but the catalog is still written.
 expect_exit 3 sh -c '"$PROGRAM" in --limit 15 2> /dev/full'
 diff expected out
+expect_exit 3 sh -c '"$PROGRAM" in --limit 5 --out unreported 2> /dev/full'
+diff in unreported
