@@ -1,6 +1,6 @@
 // Decides how much of a title has to go, and writes what's left.
 import ./facts { Fact }
-import ./pieces { Form, Piece, is_glued, written }
+import ./pieces { Form, Piece, written }
 import ./spans { Kind }
 
 // The order in which pieces are given up, with the least useful first.
@@ -127,7 +127,11 @@ pub fn Draft.write(self, cut: Cut) -> Text {
   for at, piece in @pieces {
     form = forms[at]
     if form is :dropped { continue }
-    if not title.is_empty() and not is_glued(@pieces, forms, at) { title.add(" ") }
+    follows_dropped_bracket = at > 0 and forms[at - 1] is :dropped and @pieces[at - 1].nesting < 0
+    if not title.is_empty() and (follows_dropped_bracket or not piece.is_attached) {
+      title.add(" ")
+    }
+
     title.add(if form is :abbreviated { piece.short } else { piece.text })
   }
 

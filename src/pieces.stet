@@ -29,7 +29,7 @@ pub data Piece {
 pub type Form = dropped | as_typed | abbreviated
 
 // What touched a closing bracket gets a space once that has gone, as in "( Oferta )Lisa".
-pub fn is_glued(pieces: [Piece], forms: [Form], at: Size) -> Bool {
+spec fn is_glued(pieces: [Piece], forms: [Form], at: Int) -> Bool {
   pieces.get(at)?.is_attached == true
     and not (forms.get(at - 1) is some(:dropped)
       and pieces.get(at - 1) is some(before)
@@ -153,7 +153,7 @@ fn can_be_repeat(own: [Word]) -> Bool {
 }
 
 // "Tenis" and "Tênis" are one word, but "Vovó" and "Vovô" aren't.
-fn is_same_word(a: Str, b: Str) -> Bool {
+spec fn is_same_word(a: Str, b: Str) -> Bool {
   a == b or a == text_search.fold(b) or text_search.fold(a) == b
 }
 
@@ -218,6 +218,28 @@ spec fn differ_only_in_repeats(pieces: [Piece], before: [Piece]) -> Bool {
     and every at, piece in pieces { piece == Piece { ..before[at], is_repeat: piece.is_repeat } }
 }
 
+// The product words that a title has had so far.
+type Said { spellings: Set<Text> = Set(), without_accents: Set<Text> = Set() }
+  claim every folded in @without_accents {
+    any spelling in @spellings { text_search.fold(spelling) == folded }
+  }
+
+fn Said.add(edit self, key: Str) {
+  claim every spelling in @spellings { spelling == key or (old @spellings).has(spelling) }
+
+  @spellings.add(key)
+  @without_accents.add(text_search.fold(key))
+}
+
+// "Tenis" repeats "Tênis", but "Vovó" doesn't repeat "Vovô".
+fn Said.has(self, key: Str) -> Bool {
+  claim if result {
+    any spelling in @spellings { is_same_word(spelling, key) }
+  }
+
+  @spellings.has(key) or @spellings.has(text_search.fold(key)) or @without_accents.has(key)
+}
+
 spec fn is_said(spelling: Str, pieces: [Piece], words: [Word]) -> Bool {
   any piece in pieces {
     piece.span.kind is :product
@@ -232,13 +254,18 @@ spec fn is_stated(kind: Kind, key: Str, pieces: [Piece]) -> Bool {
   }
 }
 
+fn repeats(word: Word, other: Word) -> Bool {
+  word.key == other.key
+    or word.key == text_search.fold(other.key)
+    or text_search.fold(word.key) == other.key
+}
+
 // The second "Entrada" says something new in "Entrada HDMI Saída VGA Entrada USB". A piece that's
 // held excuses nothing after it, since that could be the rest of its name.
 fn is_placed_like_repeat(pieces: [Piece], at: Size, first: Size?, words: [Word]) -> Bool {
   start = pieces[at].span.start
-  key = words[start].key
-  (first is some(head) and is_same_word(words[pieces[head].span.start].key, key))
-    or (start > 0 and is_same_word(words[start - 1].key, key))
+  (first is some(head) and repeats(words[start], words[pieces[head].span.start]))
+    or (start > 0 and repeats(words[start], words[start - 1]))
     or (at > 0 and pieces[at - 1].is_repeat and not pieces[at - 1].is_held)
 }
 
@@ -260,25 +287,18 @@ fn mark_repeats(edit pieces: List<Piece>, words: [Word], spans: [Span]) {
     pieces.find_where(piece => piece.kind is :product and has_letter_or_digit(piece.key))
   has_one_size = has_one_value(pieces, :size)
   has_one_color = has_one_value(pieces, :color)
-  var said = Set<Text>(), said_without_accents = Set<Text>()
-  var brands = Set<Text>(), recent = Set<(Kind, Text)>()
+  var said = Said {}, brands = Set<Text>(), recent = Set<(Kind, Text)>()
   for at, span in spans {
     invariant differ_only_in_repeats(pieces, old pieces)
     invariant repeats_are_sound(pieces, words) and repeats_are_allowed(pieces, words)
     invariant every later in at..pieces.size { not pieces[later].is_repeat }
     invariant every key in brands { is_stated(:fact(:brand), key, pieces[..at]) }
     invariant every (kind, key) in recent { is_stated(kind, key, pieces[..at]) }
-    invariant every spelling in said { is_said(spelling, pieces[..at], words) }
-    invariant every folded in said_without_accents {
-      any spelling in said { text_search.fold(spelling) == folded }
-    }
+    invariant every spelling in said.spellings { is_said(spelling, pieces[..at], words) }
 
     key = copy pieces[at].key
     pieces[at].is_repeat = match span.kind {
-      // "Tenis" repeats "Tênis", but "Vovó" doesn't repeat "Vovô".
-      :product => (said.has(key)
-          or said.has(text_search.fold(key))
-          or said_without_accents.has(key))
+      :product => said.has(key)
         and can_be_repeat(words[span.start..span.end])
         and is_placed_like_repeat(pieces, at, first_product, words)
       :fact(:brand) => not brands.add(key)
@@ -293,10 +313,8 @@ fn mark_repeats(edit pieces: List<Piece>, words: [Word], spans: [Span]) {
     // Nor can "Manga" rely on a "Manga Curta" that may become "MC".
     first = words[span.start]
     is_first_kept = pieces[at].short.starts_with("{first.text()} ")
-    for spelling in [key[..], if is_first_kept { first.key[..] } else { key[..] }] {
-      said.add(spelling)
-      said_without_accents.add(text_search.fold(spelling))
-    }
+    said.add(key)
+    if is_first_kept { said.add(first.key) }
 
     // In "Shampoo 300ml Condicionador 300ml", the second size is the conditioner's. So a size or a
     // color only repeats one that has no new product word after it.

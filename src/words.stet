@@ -66,13 +66,35 @@ pub fn Word.starts_with_digit(self) -> Bool { @key.bytes.first() is some(byte) a
 
 pub fn Word.ends_with_digit(self) -> Bool { @key.bytes.last() is some(byte) and byte.is_digit() }
 
+// The text so far, with the space before the word at `first` even if that's yet to be added.
+spec fn spelled_up_to(words: [Word], first: Size) -> [u8] {
+  spelled(words) + gap(is_attached: first == 0 or words.size > first)
+}
+
+// The words are those from `before`, and then the text's.
+spec fn goes_on_with(words: [Word], before: [Word], text: [u8], first: Size) -> Bool {
+  spelled_up_to(words, first) == spelled_up_to(before, first) + text
+    and if text.is_empty() { words.size == before.size } else { words.size > before.size }
+    and every word in words { not word.spelling().is_empty() }
+}
+
 // Adds part of what was typed with no space in it, whose first word has the position `first`.
 fn add_word(edit words: List<Word>, text: Str, first: Size) {
+  proved require first <= words.size, every word in words { not word.spelling().is_empty() }
+  claim goes_on_with(words, old words, text, first)
+
   if not text.is_empty() { words.push(Word(text, is_attached: words.size > first)) }
 }
 
 fn add_brackets(edit words: List<Word>, brackets: Str, first: Size) {
-  for at in 0..brackets.size { add_word(edit words, brackets[at..at + 1], first) }
+  proved require first <= words.size, every word in words { not word.spelling().is_empty() }
+  claim goes_on_with(words, old words, brackets, first)
+
+  for at in 0..brackets.size {
+    invariant goes_on_with(words, old words, brackets.bytes[..at], first)
+
+    add_word(edit words, brackets[at..at + 1], first)
+  }
 }
 
 // A comma at the end of a word becomes a word of its own, so that it can be dropped by itself. So
@@ -90,6 +112,9 @@ pub fn split_words(title: Str) -> List<Word> {
     (text, pause) = unicode.split_suffix_where(typed, is_pause)
     (closed, rest) = unicode.split_prefix_where(text, c => c is ')' | ']')
     (middle, opened) = unicode.split_suffix_where(rest, c => c is '(' | '[')
+    prove text.bytes + pause.bytes == typed
+    prove closed.bytes + rest.bytes == text
+    prove middle.bytes + opened.bytes == rest
     first = words.size
     add_brackets(edit words, closed, first)
     add_word(edit words, middle, first)
