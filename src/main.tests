@@ -363,3 +363,20 @@ test "brackets go with the last of what's between them" with scenarios {
     )
   )
 }
+
+test "a removed fact reaches its field as it was typed" with scenarios {
+  with_tool(
+    () => expect_rows(
+      rows: [
+        ("Fermento;Casa;Dr. Oetker;;", "Fermento;Casa;Dr. Oetker;;"),
+        ("Gelatina Diet Marca: Dr. Oetker.;Casa;;;", "Gelatina Diet;Casa;Dr. Oetker;;"),
+        ("Caneca Térmica Azul Petróleo;Casa;;;", "Caneca Térmica;Casa;;;Azul Petróleo"),
+        (
+          "Caixa Plástica 30 cm x 40 cm x 12 cm;Casa;;;",
+          "Caixa Plástica;Casa;;30 cm x 40 cm x 12 cm;",
+        ),
+      ],
+      limit: 15,
+    )
+  )
+}
