@@ -20,6 +20,7 @@
 10. A product word is dropped only as a repetition: of the title's first product word, or directly
     after itself or another repetition.
 11. A fact stays if it's what tells a listing from one of its variants.
+12. A copied fact has all the letters and digits of its value in the title, in order, and no others.
 
 ## Other rules
 - A word of the product is never dropped, unless it's a repetition. The program can't tell that

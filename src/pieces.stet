@@ -7,7 +7,7 @@ import ./holds { find_held, keeping_more_is_safe, names_stay_whole }
 import ./portuguese { is_unit }
 import ./spans { Kind, Span, Vocabulary, covers, find_spans, is_unit_of_number }
 import ./words {
-  Word, gap, has_balanced_brackets, join_words, key_of, nesting, plain_name, spelled,
+  Word, gap, has_balanced_brackets, join_words, key_of, letters, nesting, plain_name, spelled,
   spelled_in_two, split_words,
 }
 
@@ -61,12 +61,15 @@ spec fn Piece.is_cut_from(self, words: [Word]) -> Bool {
     and (@kind == @span.kind or @kind is :product)
 }
 
-// A fact's value is its own words after the label, and each key comes from the piece's own words.
+// A fact's value is its own words after the label, with all of their letters and digits in order
+// and no others. Each key comes from the piece's own words.
 pub spec fn Piece.is_read_from(self, words: [Word]) -> Bool {
   first = @span.start + @span.label_size
   first <= @span.end <= words.size
     and if @span.kind is :fact(fact) {
-      @value == plain_name(words[first..@span.end]) and @key == value_key(fact, @value)
+      @value == plain_name(words[first..@span.end])
+        and letters(@value) == letters(spelled(words[first..@span.end]))
+        and @key == value_key(fact, @value)
     } else {
       @key == key_of(words[@span.start..@span.end])
     }

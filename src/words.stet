@@ -18,6 +18,8 @@ pub spec fn gap(is_attached: Bool) -> [u8] {
 
 // The text that these words make, in this order.
 pub spec fn spelled(words: [Word]) -> [u8] {
+  claim is_utf8(result)
+
   last = words.last() else return ""
   if words.size == 1 { return last.spelling() }
   spelled(words[..words.size - 1]) + gap(last.is_attached) + last.spelling()
@@ -137,20 +139,71 @@ pub fn join_words(words: [Word]) -> Text {
   text
 }
 
-fn without_decoration(marks: Str) -> Text {
-  unicode.split_where(marks, c => c is '(' | ')' | '[' | ']' | '*' or is_emoji(c)).join("")
+// No letter or digit is in these ranges: ASCII's space and signs, the middle dot, Unicode's general
+// punctuation and its emoji. Only claims use this, so that no slip in the code can change it.
+spec fn is_sign(code: Int) -> Bool {
+  code is 0x20..=0x2f | 0x3a..=0x40 | 0x5b..=0x60 | 0x7b..=0x7e | 0xb7 | 0x2000..=0x206f
+    | 0x2600..=0x27bf | 0x2b00..=0x2bff | 0xfe0f | 0x1f000..=0x1faff
+}
+
+// The text's letters and digits in order, along with any other character that isn't such a sign.
+pub spec fn letters(text: [u8]) -> List<Int> { utf8_chars(text).filter(code => not is_sign(code)) }
+
+proof fn letters_of_both(a: [u8], b: [u8]) {
+  require is_utf8(a), is_utf8(b)
+  claim is_utf8(a + b) and letters(a + b) == letters(a) + letters(b)
+
+  utf8_chars_join(a, b)
+}
+
+proof fn letters_of_last_word(words: [Word], word: Word) {
+  claim letters(spelled(words + [word]))
+    == letters(spelled(words)) + letters(word.opening) + letters(word.core) + letters(word.closing)
+
+  before = if words.is_empty() { spelled(words) } else { spelled(words) + gap(word.is_attached) }
+  prove spelled(words + [word])
+    == before + word.opening.bytes + word.core.bytes + word.closing.bytes
+  letters_of_both(spelled(words), gap(word.is_attached))
+  prove letters(before) == letters(spelled(words))
+  letters_of_both(before, word.opening)
+  letters_of_both(before + word.opening.bytes, word.core)
+  letters_of_both(before + word.opening.bytes + word.core.bytes, word.closing)
+}
+
+// Leaves out brackets, stars and emoji, and at either end of a name all other punctuation too.
+fn plain_marks(marks: Str, is_at_end: Bool) -> Text {
+  claim letters(result) == letters(marks)
+
+  var plain = ""
+  for c in marks.chars {
+    invariant letters(plain) + letters(_rest) == letters(marks)
+
+    is_decoration = c is '(' | ')' | '[' | ']' | '*' or is_emoji(c)
+    if not is_decoration and not (is_at_end and (is_closing(c) or is_dash(c))) {
+      plain.push_char(c)
+    }
+  }
+
+  plain
 }
 
 // Returns "Dr. Oetker" for "(Dr. Oetker)." or "*Dr.* *Oetker*".
 pub fn plain_name(words: [Word]) -> Text {
+  claim letters(result) == letters(spelled(words))
+
   var plain = List<Word>()
-  for at, word in words {
-    opening = if at == 0 { "" } else { without_decoration(word.opening) }
-    closing = if at == words.size - 1 { "" } else { without_decoration(word.closing) }
-    plain.push(Word { ..word, opening, closing })
+  for at, typed in words {
+    invariant letters(spelled(plain)) == letters(spelled(words[..at]))
+
+    opening = plain_marks(typed.opening, is_at_end: at == 0)
+    closing = plain_marks(typed.closing, is_at_end: at == words.size - 1)
+    word = Word { ..typed, opening, closing }
+    proof letters_of_last_word(words[..at], typed)
+    proof letters_of_last_word(plain, word)
+    if not word.text().is_empty() { plain.push(word) }
   }
 
-  join_words(plain.filter(word => not word.text().is_empty()))
+  join_words(plain)
 }
 
 // Returns the words in lower case, without their punctuation.
