@@ -77,3 +77,8 @@ test "only the emptied pair goes" {
 test "brackets keep what's in them if they keep a number from a unit" {
   expect cut_to("Camiseta Fio 30 ( Oferta Promoção ) G", 1) == "Camiseta Fio 30 ( Oferta ) G"
 }
+
+test "no word is glued to another by what goes from between them" {
+  expect cut_to("Copo ( )Liso", 1) == "Copo Liso"
+  expect cut_to("Copo Oferta( Vidro )", 1) == "Copo ( Vidro )"
+}
