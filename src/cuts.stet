@@ -127,11 +127,9 @@ pub fn Draft.write(self, cut: Cut) -> Text {
   for at, piece in @pieces {
     form = forms[at]
     if form is :dropped { continue }
-    follows_dropped_bracket = at > 0 and forms[at - 1] is :dropped and @pieces[at - 1].nesting < 0
-    if not title.is_empty() and (follows_dropped_bracket or not piece.is_attached) {
-      title.add(" ")
-    }
-
+    is_parted =
+      forms.get(at - 1) is some(:dropped) and piece.text.bytes is not [',' | ';' | '!', ..]
+    if not title.is_empty() and (is_parted or not piece.is_attached) { title.add(" ") }
     title.add(if form is :abbreviated { piece.short } else { piece.text })
   }
 

@@ -28,12 +28,10 @@ pub data Piece {
 // What an edit does with a piece.
 pub type Form = dropped | as_typed | abbreviated
 
-// What touched a closing bracket gets a space once that has gone, as in "( Oferta )Lisa".
-spec fn is_glued(pieces: [Piece], forms: [Form], at: Int) -> Bool {
-  pieces.get(at)?.is_attached == true
-    and not (forms.get(at - 1) is some(:dropped)
-      and pieces.get(at - 1) is some(before)
-      and before.nesting < 0)
+// A comma stays attached to whatever is now before it. Any other piece gets a space once the one
+// that it touched has gone, as in "( Oferta )Lisa".
+spec fn Piece.is_glued(self, previous: Form?) -> Bool {
+  @is_attached and (previous is not some(:dropped) or @text.bytes is [',' | ';' | '!', ..])
 }
 
 // The title that the pieces make, in order, when each has its own one of these forms.
@@ -43,7 +41,7 @@ pub spec fn written(pieces: [Piece], forms: [Form]) -> [u8] {
   start = if before.is_empty() {
     before
   } else {
-    before + gap(is_glued(pieces, forms, pieces.size - 1))
+    before + gap(last.is_glued(forms.get(pieces.size - 2)))
   }
 
   match forms.get(pieces.size - 1) else :dropped {
