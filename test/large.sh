@@ -60,3 +60,14 @@ for heading in categoria marca tamanho cor descricao; do
   }' > in
   expect_summary '0 already fit, 1 shortened, 0 left whole' 20
 done
+
+# Deep brackets, many pairs of them, and two enormous titles that differ by one product word.
+awk 'BEGIN {
+  print "titulo;categoria"
+  printf "Copo"; for (i = 0; i < 30000; i++) printf " ("
+  printf " Oferta "; for (i = 0; i < 30000; i++) printf ")"; print ";Casa"
+  printf "Mesa"; for (i = 0; i < 20000; i++) printf " ( Oferta )"; print ";Casa"
+  printf "Jarra"; for (i = 0; i < 60000; i++) printf " Z%d", i; print " Azul;Casa"
+  printf "Jarra"; for (i = 0; i < 60000; i++) printf " Z%d", i; print " M;Casa"
+}' > in
+expect_summary '0 already fit, 2 shortened, 2 left whole' 20
