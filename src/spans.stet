@@ -175,7 +175,6 @@ pub fn find_spans(
 
   var spans = List<Span>(), at: Size = 0, has_product = false
   while at < words.size {
-    invariant at <= words.size and covers(spans, at)
     invariant every done in spans { not is_unit_of_number(words, done.start) }
     invariant if is_unit_of_number(words, at) { spans.last()?.kind == Kind.product }
 

@@ -92,11 +92,7 @@ fn add_brackets(edit words: List<Word>, brackets: Str, first: Size) {
   proved require first <= words.size, every word in words { not word.spelling().is_empty() }
   claim goes_on_with(words, old words, brackets, first)
 
-  for at in 0..brackets.size {
-    invariant goes_on_with(words, old words, brackets.bytes[..at], first)
-
-    add_word(edit words, brackets[at..at + 1], first)
-  }
+  for at in 0..brackets.size { add_word(edit words, brackets[at..at + 1], first) }
 }
 
 // A comma at the end of a word becomes a word of its own, so that it can be dropped by itself. So
@@ -152,8 +148,6 @@ pub spec fn letters(text: [u8]) -> List<Int> { utf8_chars(text).filter(code => n
 proof fn letters_of_both(a: [u8], b: [u8]) {
   require is_utf8(a), is_utf8(b)
   claim is_utf8(a + b) and letters(a + b) == letters(a) + letters(b)
-
-  utf8_chars_join(a, b)
 }
 
 proof fn letters_of_last_word(words: [Word], word: Word) {
