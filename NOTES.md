@@ -1,10 +1,12 @@
 # Notes
 
 ## Open questions about the spec
-- **Is praise always sales talk?** Here it is, unless it's in a known brand, in a phrase or after a
-  label, so "Perfume Linda" may lose its name. Words such as "Linda" could be taken off the list.
-- **Is a comma part of the title in a file that has only that column?** Here an unquoted one stops
-  the run, as a cell too many. The whole line could be taken for the title.
+- **Should "(Oferta Promoção)" go, as "( Oferta Promoção )" does?** Here a piece that touches a
+  bracket only goes if it's all that's in them, so that stays whole. It could go if all the rest
+  goes too.
+- **Is a leading color the title's first product word?** Here it is, for "Rosa Seca Folha Seca". So
+  "Preta Camisa Polo Camisa" keeps its second "Camisa". The word after the color could count
+  instead.
 
 ## Rules that must always hold
 1. A title that already fits is never touched, and nor is anything that I typed in another cell.
@@ -23,8 +25,7 @@
 12. A copied fact has all the letters and digits of its value in the title, in order, and no others.
 
 ## Other rules
-- A word of the product is never dropped, unless it's a repetition. The program can't tell that
-  "Couro Sintético" mustn't become "Couro", so it reports such a title instead.
+- The program can't tell whether "Couro Sintético" may become "Couro", so it reports such a title.
 - A fact stays in the title if its attribute field already says something else. Otherwise a black
   shirt whose field says "Azul" would be listed as blue.
 - A fact that isn't required may be removed even if the catalog has no column for it. No column is
@@ -37,9 +38,9 @@
 - A title isn't given a form that differs from another's only in case, accents or punctuation. If
   two want the same form, the earlier row gets it. The later one keeps one more piece if that helps.
 - Rows whose titles were exactly the same may end with the same title.
-- A row's variants are the rows that have all of its product words and at most one more, in any order
-  and any category. Words are compared once they're abbreviated. Facts can't be removed if the row
-  and a variant differ in those and agree in their other facts.
+- A row's variants are the rows that have all of its product words and at most one more, in any
+  order and any category. Words are compared once they're abbreviated. Facts can't be removed if the
+  row and a variant differ in those and agree in their other facts.
 - A brand is the one in the row's field. If that's empty, it's any brand in another row's field.
   Such a brand is only removed if a label comes before one of its mentions, or if a row of the same
   category had it in its field before the run. Otherwise it stays, though its repetitions may go.
@@ -53,38 +54,43 @@
 - An unknown word directly after a label stays, even if it's praise or a repetition: "Marca Linda".
 - Digits, an X and any other unit's letters, as in "1000XM" or "905XXL", are read like "667XL". But
   "1XG" to "9XG" are always clothing sizes.
-- A size labeled "Nº", "N°" or "Número" stays unless the row's `tamanho` says the same. It stays even
-  after "Tam" has given the same size, but "Nº 36 Nº 36" may lose its second half.
+- A size labeled "Nº", "N°" or "Número" stays unless the row's `tamanho` says the same. It stays
+  even after "Tam" has given the same size, but "Nº 36 Nº 36" may lose its second half.
 - After "Nº" or "Número", three digits ("667") or two with XL ("60XL") are a model, unless the row's
   `tamanho` says the same.
 - A pack's count may come last, as in "350ml x12". A pack's weight or volume still counts as a size,
   so "Lata 350ml Fardo 12 x 350ml" has two, and keeps both.
 - A bare number, a dash or comma and a size may be one measure, so all of "Kit 2 - 500ml" stays. The
   size may go from "Kit 2 500ml", or if it's storage, as in "iPhone 13 - 128GB".
-- A dash directly before a word that begins with a digit is never dropped by itself, and nor is other
-  punctuation just before it. They still go with a neighbor that goes. A bar or a bullet is no dash.
-- When everything between round or square brackets goes, they go too, in the same step, along with any
-  dash or comma beside them. Where a bracket touches one of several pieces inside it, that piece is
-  product, so "(Oferta Única)" stays.
+- A dash directly before a word that begins with a digit is never dropped by itself, and nor is
+  other punctuation just before it. They still go with a neighbor that goes. A bar or a bullet is no
+  dash.
+- When everything between round or square brackets goes, they go too, in the same step, along with
+  any dash or comma beside them. Where a bracket touches one of several pieces inside it, that piece
+  is product, so "(Oferta Única)" stays.
 - A measure's name stays with it even if it's a repetition, as in "Altura Regulável Altura 75 cm".
   "Tela: 7 pol" is a named measure, but "Tela - 7 pol" and "Peso Líquido 5 kg" aren't.
 - What's part of a phrase is product, as in "para Samsung", "Até 150 kg", "Sem Nota Fiscal" and
   "com Linda Caixa".
 - A color that comes before any product word is product, as in "Rosa Artificial".
 - If a title has two sizes, colors or brands in different places, both stay.
-- After a color, punctuation is a dash, a bar, a bullet, a bracket, an emoji or any of `, ; . : ! *`.
-  So the color may go from "Azul (Naval)". Other signs, such as `+` and quotes, count as words.
+- After a color, punctuation is a dash, a bar, a bullet, a bracket, an emoji or any of `, ; . : !
+  *`. So the color may go from "Azul (Naval)". Other signs, such as `+` and quotes, count as words.
 - A color that stays before a word isn't dropped as a repetition, and keeps its other mentions from
   being removed as a fact: "Branco 18L Branco Neve" keeps both.
+- Praise is sales talk, unless it's in a known brand, in a phrase or after a label. So "Perfume
+  Linda" may lose its "Linda".
 - "Original", "Novo" and "Top" aren't sales talk, since each can tell two products apart.
-- A word that directly follows a bare number is never a repetition, since it could be a unit that the
-  program doesn't know, as in "Cabo 2,5 AWG Fio 1,5 AWG". "c/12" and "½" count, but not "A15".
+- A word that directly follows a bare number is never a repetition, since it could be a unit that
+  the program doesn't know, as in "Cabo 2,5 AWG Fio 1,5 AWG". "c/12" and "½" count, but not "A15".
 - A repetition also needs an earlier piece of the product, which stays, that is the word or begins
   with it. Either may leave out its accents, so "Vovo" repeats "Vovó", but "Vovô" doesn't. A first
-  word that an abbreviation would change doesn't count, so "Manga Curta Manga Longa" keeps a "Manga".
-- For rule 10, the first product word may be a leading color, but not a sign such as ">>>". "Directly"
-  allows no dash or comma between. The repetition before may be a fact's, as in "Tênis Nike Leve Nike
-  Leve", unless it stays as part of a name, as the second "Branco" does before "Frio".
+  word that an abbreviation would change doesn't count, so "Manga Curta Manga Longa" keeps a
+  "Manga".
+- For rule 10, the first product word may be a leading color, but not a sign such as ">>>".
+  "Directly" allows no dash or comma between. The repetition before may be a fact's, as in "Tênis
+  Nike Leve Nike Leve", unless it stays as part of a name, as the second "Branco" does before
+  "Frio".
 - A size or a color is never a repetition in a title that also has a different one.
 - Zero, Free, Livre, Baixo, Baixa, Alto, Alta, Macho and Fêmea are never repetitions.
 - Nothing is dropped or abbreviated if that would put a number beside a unit that isn't its own.
@@ -95,6 +101,7 @@
   the term's accents. A blank or conflicting abbreviation, or a term with a digit, is refused.
 - `palavra`, `word` and `abreviatura` also work as headings in the abbreviations.
 - A category that's listed twice requires the facts of both rows. An unknown fact is refused.
-- A row may leave off its last cells. One with more cells than the header stops the run.
+- A row may leave off its last cells. One with more cells than the header stops the run. So does an
+  unquoted comma in a file that has only one column.
 - A cell with a bare inch mark, as in `TV 50"`, is written back in quotes, with the same value.
 - `--out` may not be one of the inputs, since dropped words can't be recovered.
