@@ -1,6 +1,5 @@
 // Checks the rules in NOTES.md on generated catalogs. Each title is built from parts whose meaning
 // the test knows, and the results are judged as plain text, with no help from the splitter.
-import arrays
 import csv
 import tasks
 import unicode
@@ -879,7 +878,7 @@ fn Relative.words(self) -> List<Text> {
   if @is_reversed { words.reversed() } else { words }
 }
 
-fn Relative.title(self, gone: [Bool; 3] = [false; 3]) -> Text {
+fn Relative.title(self, gone: [Bool] = [false; 3]) -> Text {
   var words = @words()
   for at, fact in @variant.facts() {
     if fact is some(part) and not gone[at] { words.push(part.short) }
@@ -889,7 +888,7 @@ fn Relative.title(self, gone: [Bool; 3] = [false; 3]) -> Text {
 }
 
 // The other is a variant of this row, and differs from it only in facts that are `gone`.
-fn Relative.is_mistaken_for(self, other: Relative, gone: [Bool; 3]) -> Bool {
+fn Relative.is_mistaken_for(self, other: Relative, gone: [Bool]) -> Bool {
   @words().all(word => other.words().has(word))
     and other.words().size <= @words().size + 1
     and @variant.choices != other.variant.choices
@@ -902,7 +901,7 @@ test "a row may lose just the facts that tell it from none of its variants" (row
   for at, row in rows {
     var safe_titles = List<Text>()
     for bits in 0..8 {
-      gone = arrays.map([0, 1, 2], kind => {
+      gone = List.filled_by(3, kind => {
         (bits >> kind) % 2 == 1 and row.variant.choices[kind] is not none
       })
 
