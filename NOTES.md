@@ -1,12 +1,10 @@
 # Notes
 
 ## Open questions about the spec
-- **Should "(Oferta Promoção)" go, as "( Oferta Promoção )" does?** Here a piece that touches a
-  bracket only goes if it's all that's in them, so that stays whole. It could go if all the rest
-  goes too.
-- **Is a leading color the title's first product word?** Here it is, for "Rosa Seca Folha Seca". So
-  "Preta Camisa Polo Camisa" keeps its second "Camisa". The word after the color could count
-  instead.
+- **Should "(Original, Lacrado)" go if both words are drop terms?** Here it stays, since each word
+  touches a bracket and neither is sales talk. It goes if it's spaced, or is listed as one term.
+- **Should "iPhone 13 Lacrado" lose its "Lacrado"?** Here it doesn't, since that's a product word
+  beside a bare number, just like "6 Garrafas". It does go from "iPhone 13 - Lacrado".
 
 ## Rules that must always hold
 1. A title that already fits is never touched, and nor is anything that I typed in another cell.
@@ -19,10 +17,12 @@
 8. A color never leaves a title while the next word could be the rest of its name.
 9. A model, a pack's count and a named measure stay in the title, with their numbers beside their
    units.
-10. A product word is dropped only as a repetition: of the title's first product word, or directly
-    after itself or another repetition.
+10. A product word is dropped only as a repetition, or as part of a drop term for its row. A
+    repetition is of the title's first product word, or directly after itself or another repetition.
 11. A fact stays if it's what tells a listing from one of its variants.
 12. A copied fact has all the letters and digits of its value in the title, in order, and no others.
+13. Every word of a keep term stays as I typed it.
+14. A listed word stays if it's what tells a listing from a sibling.
 
 ## Other rules
 - The program can't tell whether "Couro Sintético" may become "Couro", so it reports such a title.
@@ -36,7 +36,8 @@
 - The limit is 60 characters unless `--limit` says otherwise.
 - Characters are Unicode code points, as typed. Spaces count, and an edit collapses runs of them.
 - A title isn't given a form that differs from another's only in case, accents or punctuation. If
-  two want the same form, the earlier row gets it. The later one keeps one more piece if that helps.
+  two want the same form, the earlier row gets it. The later one keeps one more piece, or one more
+  mention of a drop term, if that helps.
 - Rows whose titles were exactly the same may end with the same title.
 - A row's variants are the rows that have all of its product words and at most one more, in any
   order and any category. Words are compared once they're abbreviated. Facts can't be removed if the
@@ -67,7 +68,8 @@
   dash.
 - When everything between round or square brackets goes, they go too, in the same step, along with
   any dash or comma beside them. Where a bracket touches one of several pieces inside it, that piece
-  is product, so "(Oferta Única)" stays.
+  is product, so "(Oferta Única)" stays. But if they hold only sales talk and punctuation, as in
+  "(Oferta, Frete Grátis)" or "(Oferta Promoção )", they're one piece of sales talk.
 - A measure's name stays with it even if it's a repetition, as in "Altura Regulável Altura 75 cm".
   "Tela: 7 pol" is a named measure, but "Tela - 7 pol" and "Peso Líquido 5 kg" aren't.
 - What's part of a phrase is product, as in "para Samsung", "Até 150 kg", "Sem Nota Fiscal" and
@@ -79,7 +81,7 @@
 - A color that stays before a word isn't dropped as a repetition, and keeps its other mentions from
   being removed as a fact: "Branco 18L Branco Neve" keeps both.
 - Praise is sales talk, unless it's in a known brand, in a phrase or after a label. So "Perfume
-  Linda" may lose its "Linda".
+  Linda" may lose its "Linda", unless it's a keep term.
 - "Original", "Novo" and "Top" aren't sales talk, since each can tell two products apart.
 - A word that directly follows a bare number is never a repetition, since it could be a unit that
   the program doesn't know, as in "Cabo 2,5 AWG Fio 1,5 AWG". "c/12" and "½" count, but not "A15".
@@ -105,3 +107,19 @@
   unquoted comma in a file that has only one column.
 - A cell with a bare inch mark, as in `TV 50"`, is written back in quotes, with the same value.
 - `--out` may not be one of the inputs, since dropped words can't be recovered.
+- Two lines of the word list have the same term if they differ only in case, or in punctuation at
+  its ends. Accents count. A title may leave out all of a term's accents, but not just some. If
+  that makes it match two terms, a keep term wins, and then the one that's spelled as in the title.
+- A piece of sales talk, a repetition or a fact stays whole if any of its words is in a keep term.
+- For a drop term, a brand, size or color counts even inside a phrase, so "para Samsung" and "Até
+  150 kg" stay. So do a leading color, the rest of a measure and an unknown word after a label.
+  Known names such as "Luz Branca" and "5G" may go. A model is one like "667XL" or "Nº 667", so
+  "G203" may go if it's listed.
+- For a drop term, a phrase is also a known name, a piece of sales talk, or a label and its value.
+- The number in "1200 W" is a bare one, since watts aren't a size. So "Leve 1200 W" keeps its
+  "Leve", but "Leve 1200W" may not.
+- If only mentions of drop terms keep a number from another word's unit, the last that would have
+  gone stays.
+- A mention that's all sales talk or repetition goes in that step, even if a sibling lacks it, and
+  gets no line in the report. Only a mention's product words are looked for in its siblings.
+- The report gives a mention without its brackets or the punctuation at its ends, as it does a fact.
