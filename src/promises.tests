@@ -1039,7 +1039,16 @@ test "brackets go with all that's between them, however they're spaced" (
 ) {
   set_time_limit(120s)
   pieces: List<Str> = [
-    "Oferta", "Frete Grátis", "Azul Royal", "Cor Azul", "30 x 40 cm", "Arno", "🔥", "",
+    "Oferta",
+    "Frete Grátis",
+    "Azul Royal",
+    "Cor Azul",
+    "30 x 40 cm",
+    "Arno",
+    "🔥",
+    "",
+    "Oferta Promoção",
+    "Oferta, Frete Grátis - Promo",
   ]
   groups = pieces.map(piece => inner.around(piece))
     + [inner.spaced().around("Arno Azul - 5 kg, Oferta Jarra")]

@@ -4,7 +4,7 @@ import ./abbreviations { Abbreviations }
 import ./facts { Fact, Names, Value, read_brand, read_color, read_size }
 import ./phrases { Phrases }
 import ./portuguese { is_unit, joiners, openers }
-import ./words { Word, has_balanced_brackets }
+import ./words { Word, has_balanced_brackets, join_words }
 
 // A bracket is one that stands apart from the words that it encloses.
 pub type Kind = product | fact(Fact) | filler | separator | bracket
@@ -163,6 +163,61 @@ fn stands_alone(words: [Word], span: Span) -> Bool {
     and leaves_no_odd_bracket(words, span)
 }
 
+// How many round and square brackets are open.
+data Depth { round: Int = 0, square: Int = 0 }
+
+fn Depth.total(self) -> Int { @round + @square }
+
+fn Depth.after(self, words: [Word]) -> Depth {
+  text = join_words(words)
+  Depth {
+    round: @round + text.count("(") - text.count(")"),
+    square: @square + text.count("[") - text.count("]"),
+  }
+}
+
+fn is_talk_or_punctuation(words: [Word], span: Span, names: Names) -> Bool {
+  span.kind is :filler | :separator | :bracket
+    and not is_tied(words, span.start)
+    and not is_tied(words, span.end)
+    and not runs_into_brand(words, span, names)
+}
+
+// Finds the brackets that hold only sales talk and punctuation, and touch a piece that therefore
+// can't go by itself, as in "(Oferta, Frete Grátis)". Returns where each ends, by where it starts.
+fn find_bracketed_talk(
+  words: [Word],
+  names: Names,
+  size_field: Str,
+  vocabulary: Vocabulary,
+) -> Map<Size, Size> {
+  claim every start, end in result { start < end <= words.size }
+
+  var ends = Map<Size, Size>()
+  if not words.any(word => word.opening.has('(') or word.opening.has('[')) { return ends }
+
+  var open = List<(Span, Depth)>(), depth = Depth {}, at: Size = 0
+  while at < words.size {
+    span = longest_span(words, at, names, size_field, vocabulary)
+    at = span.end
+    if not is_talk_or_punctuation(words, span, names) {
+      open.clear()
+      continue
+    }
+
+    before = depth
+    depth = before.after(words[span.start..span.end])
+    if depth.total() > before.total() { open.push((span, before)) }
+    while open.last() is some((first, outside)) and outside.total() >= depth.total() {
+      is_tight = not leaves_no_odd_bracket(words, first) or not leaves_no_odd_bracket(words, span)
+      if outside == depth and is_tight { ends[first.start] = span.end }
+      _ = open.pop()
+    }
+  }
+
+  ends
+}
+
 // Whatever can't be lifted out of the title cleanly counts as part of the product.
 pub fn find_spans(
   words: [Word],
@@ -173,12 +228,14 @@ pub fn find_spans(
   claim covers(result, words.size)
   claim every span in result { not is_unit_of_number(words, span.start) }
 
+  bracketed_talk = find_bracketed_talk(words, names, size_field, vocabulary)
   var spans = List<Span>(), at: Size = 0, has_product = false
   while at < words.size {
     invariant every done in spans { not is_unit_of_number(words, done.start) }
     invariant if is_unit_of_number(words, at) { spans.last()?.kind == Kind.product }
 
     var span = longest_span(words, at, names, size_field, vocabulary)
+    if bracketed_talk.get(at) is some(end) { span = Span { kind: :filler, start: at, end } }
     if not stands_alone(words, span) { span.kind = :product }
     if runs_into_brand(words, span, names) { span.kind = :product }
 

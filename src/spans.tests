@@ -73,3 +73,24 @@ test "praise doesn't take the next word's opener with it" {
   expect shown("Caneca com Linda Caixa") == "[Caneca com Linda] [Caixa]"
   expect shown("Caneca com Incrível Desconto") == "[Caneca] filler<com Incrível Desconto>"
 }
+
+test "tight brackets that hold only sales talk and punctuation are one piece of it" {
+  talk = each(
+    "(Oferta, Frete Grátis)",
+    "[Oferta Promoção!]",
+    "(Oferta - 50% OFF 🔥)",
+    "( Oferta Promoção)",
+    "((Oferta Promoção) [Promo])",
+    "com (Oferta, Frete Grátis)",
+  )
+  expect shown("Copo {talk} Liso") == "[Copo] filler<{talk}> [Liso]"
+}
+
+test "other brackets are read a piece at a time" {
+  expect shown("Copo (Oferta Promo Vidro)") == "[Copo] [(Oferta] filler<Promo> [Vidro)]"
+  expect shown("Copo (Oferta Samsung)") == "[Copo] [(Oferta] [Samsung)]"
+  expect shown("Copo (Oferta Promo]") == "[Copo] [(Oferta] [Promo]]"
+  expect shown("Copo Sem (Oferta Promo)") == "[Copo Sem (Oferta] [Promo)]"
+  expect shown("Copo ( (Oferta Promo) Promo )")
+    == "[Copo] bracket<(> filler<(Oferta Promo)> filler<Promo> bracket<)>"
+}
