@@ -1,4 +1,5 @@
-// trim-titles CATALOG [--abbreviations FILE] [--required FILE] [--limit N] [--out FILE]
+// trim-titles CATALOG [--abbreviations FILE] [--required FILE] [--words FILE] [--limit N]
+//   [--out FILE]
 //
 // Writes the catalog with its overlong titles shortened, and reports on them to standard error.
 import cli
@@ -13,18 +14,23 @@ import ./required { RequiredFacts }
 import ./sheet { Problem }
 import ./spans { Vocabulary }
 import ./trim { Rules, trim_titles }
+import ./word_list { WordList }
 
 // Shortens the overlong titles in a catalog. Exits with 1 if any had to be left whole.
 data Options {
   catalog: cli.File,
   abbreviations: cli.File?,  // a CSV file of approved abbreviations
   required: cli.File?,       // a CSV file of the facts that each category has to keep
+  words: cli.File?,          // a CSV file of the terms that may go and those that must stay
   limit: Limit = 60,         // the most characters that a title may have
   out: cli.File?,            // save the new catalog here instead of printing it
 }
 
 Options is cli.Cli {
-  catalog as "CATALOG", abbreviations as "-a --abbreviations", required as "-r --required"
+  catalog as "CATALOG",
+  abbreviations as "-a --abbreviations",
+  required as "-r --required",
+  words as "-w --words"
 }
 
 type Failure = bad_input(Text) | write_failed(Text)
@@ -56,7 +62,12 @@ fn load_rules(options: Options, catalog: Catalog) -> Rules {
     required = load(file, options.out, bytes => RequiredFacts.read(bytes))
   }
 
-  Rules { limit: options.limit, vocabulary, required, stock: catalog.stock() }
+  var word_list = WordList.empty()
+  if options.words is some(file) {
+    word_list = load(file, options.out, bytes => WordList.read(bytes))
+  }
+
+  Rules { limit: options.limit, vocabulary, required, stock: catalog.stock(), word_list }
 }
 
 // Returns true if every title now fits.

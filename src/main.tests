@@ -79,8 +79,9 @@ test "saves to --out, but never over an input" with scenarios {
   })
 }
 
-test "nor over the abbreviations or the required facts" with scenarios {
-  (option, contents) = each(("-a", "termo,abreviacao\n"), ("-r", "categoria,obrigatorios\n"))
+test "nor over the abbreviations, the required facts or the word list" with scenarios {
+  (option, contents) =
+    each(("-a", "termo,abreviacao\n"), ("-r", "categoria,obrigatorios\n"), ("-w", "termo,acao\n"))
   with_tool(() => {
     write_file("list", contents)
     expect run_command("mugs {option} list --out list")
@@ -379,4 +380,21 @@ test "a removed fact reaches its field as it was typed" with scenarios {
       limit: 15,
     )
   )
+}
+
+test "a bad word list is refused, and no catalog is written" with scenarios {
+  with_tool(() => {
+    write_file(
+      "words",
+      """
+        termo;acao;categoria
+        Original;manter;
+        Original;descartar;Informática
+        original;manter;informatica
+        """,
+    )
+    expect run_command("mugs {each("-w words", "--words words --out new")}")
+      == refusal("words: row 4: original is listed both to drop and to keep")
+    expect read_file("new") is none
+  })
 }

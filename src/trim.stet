@@ -13,10 +13,19 @@ import ./spans { Vocabulary }
 import ./stock { Stock }
 import ./taken { Taken }
 import ./variants { Profile, Variants }
+import ./word_list { WordList }
 import ./words { Word, loose_key, split_words }
 
 pub data Listing { title: Text, category: Text = "", fields: Fields = Fields {} }
-pub data Rules { limit: Limit, vocabulary: Vocabulary, required: RequiredFacts, stock: Stock }
+
+pub data Rules {
+  limit: Limit,
+  vocabulary: Vocabulary,
+  required: RequiredFacts,
+  stock: Stock,
+  word_list: WordList = WordList.empty(),
+}
+
 pub data Removed { fact: Fact, value: Text }
 
 pub data Edit {
