@@ -327,13 +327,14 @@ fn Piece.may_start_with_unit(self) -> Bool {
   [@text[..], @short[..]].any(text => split_words(text).first() is some(first) and is_unit(first))
 }
 
+pub fn ends_with_digit(text: Str) -> Bool { split_words(text).last()?.ends_with_digit() == true }
+
 // "Dois Litros" may become "2 L", but "Dois Grande" mustn't become "2 G".
 fn would_invent_number(piece: Piece, words: [Word], span: Span) -> Bool {
   is_before_own_unit = words.get(span.end) is some(next) and is_unit(next)
   not is_before_own_unit
     and not words[span.end - 1].ends_with_digit()
-    and split_words(piece.short).last() is some(last)
-    and last.ends_with_digit()
+    and ends_with_digit(piece.short)
 }
 
 // It's the same piece, except that less of it may be given up.

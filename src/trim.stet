@@ -4,6 +4,7 @@ part safe_edits
 import ./cuts { Cut, Draft, Limit, fits }
 import ./facts { Fact, Fields, fact_sets, value_key }
 import ./holds { keeping_more_is_safe, names_stay_whole }
+import ./parts { apply_terms }
 import ./pieces {
   Form, Piece, holds_are_marked, is_split_of, repeats_are_allowed, repeats_are_sound, split_title,
   written,
@@ -139,6 +140,14 @@ fn Listing.pieces(self, rules: Rules) -> List<Piece> {
   split_title(@title, @fields, rules.vocabulary)
 }
 
+// `pieces` are the listing's own. Without a word list, each is one part.
+fn Listing.parts(self, take pieces: List<Piece>, rules: Rules) -> List<Piece> {
+  if rules.word_list.is_empty() { return pieces }
+
+  words = split_words(@title)
+  apply_terms(pieces, words, rules.word_list.mentions(@category, words), @fields, rules.vocabulary)
+}
+
 fn shorten(listing: Listing, rules: Rules, variants: Variants, taken: Taken) -> Outcome {
   claim result is not :fits
   claim if result is :shortened(change) {
@@ -149,10 +158,11 @@ fn shorten(listing: Listing, rules: Rules, variants: Variants, taken: Taken) -> 
     is_safe_edit(change, split_words(listing.title), listing.pieces(rules), listing, rules)
   }
 
-  draft = Draft(listing.pieces(rules))
-  if not draft.pieces.any(piece => piece.names_product()) { return :left_whole(:no_product) }
+  pieces = listing.pieces(rules)
+  if not pieces.any(piece => piece.names_product()) { return :left_whole(:no_product) }
 
-  profile = Profile(draft.pieces)
+  profile = Profile(pieces)
+  draft = Draft(listing.parts(pieces, rules))
   var shortest = copy listing.title, clash: Text? = none
   for facts in fact_sets {
     removed = removals(facts, draft.pieces, listing, rules) else continue
