@@ -112,10 +112,10 @@
   that makes it match two terms, a keep term wins, and then the one that's spelled as in the title.
 - A piece of sales talk, a repetition or a fact stays whole if any of its words is in a keep term.
 - For a drop term, a brand, size or color counts even inside a phrase, so "para Samsung" and "Até
-  150 kg" stay. So do a leading color, the rest of a measure and an unknown word after a label.
+  150 kg" stay. So do a leading color, the rest of a measure, and a label with the word after it.
   Known names such as "Luz Branca" and "5G" may go. A model is one like "667XL" or "Nº 667", so
   "G203" may go if it's listed.
-- For a drop term, a phrase is also a known name, a piece of sales talk, or a label and its value.
+- For a drop term, a known name or a piece of sales talk is a phrase too, and isn't cut in two.
 - The number in "1200 W" is a bare one, since watts aren't a size. So "Leve 1200 W" keeps its
   "Leve", but "Leve 1200W" may not.
 - If only mentions of drop terms keep a number from another word's unit, the last that would have

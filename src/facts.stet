@@ -140,7 +140,7 @@ pub fn number_and_unit(key: Str) -> (Str, Str) {
 }
 
 // An x with no number after it isn't a times sign, so 667XL isn't in liters, or 1000XM in meters.
-fn is_model_or_clothing_size(word: Word) -> Bool {
+pub fn is_model_or_clothing_size(word: Word) -> Bool {
   (number, unit) = number_and_unit(word.key)
   word.starts_with_digit() and number.ends_with("x") and size_units.has_key(unit)
 }

@@ -58,12 +58,24 @@ fn is_named_measure(words: [Word], span: Span, size_field: Str) -> Bool {
     and read_size(words, span.start, size_field) is not none
 }
 
+// Returns where the size starts and ends, along with its name, its count or the rest of its
+// measure.
+pub fn whole_measure(words: [Word], size: Span, size_field: Str) -> (Size, Size) {
+  has_lead = is_named_measure(words, size, size_field) or has_count_before(words, size)
+  before = max(words_before(words, size), if has_lead { 1 } else { 0 })
+  after = max(words_after(words, size), if has_count_after(words, size) { 1 } else { 0 })
+  (size.start - before, size.end + after)
+}
+
+// There's no label in "Lápis de Cor" or "Sem Marca".
+pub fn follows_label(words: [Word], at: Size) -> Bool {
+  at > 0 and portuguese.is_label(words[at - 1]) and words.get(at - 2)?.key is not "de" | "sem"
+}
+
 // A value that the program doesn't know may look like praise, as in "Marca Linda", or like a
-// repetition. There's no label in "Lápis de Cor" or "Sem Marca".
+// repetition.
 fn is_unknown_value(words: [Word], span: Span) -> Bool {
-  span.start > 0
-    and portuguese.is_label(words[span.start - 1])
-    and words.get(span.start - 2)?.key is not "de" | "sem"
+  follows_label(words, span.start)
     and (span.kind is :product
       or (span.kind is :filler and portuguese.praise.has(words[span.start])))
 }

@@ -92,7 +92,7 @@ pub fn Piece.is_padding(self) -> Bool {
   not @is_held and not @may_be_minus and (@is_repeat or @kind is :filler | :separator)
 }
 
-fn has_letter_or_digit(key: Str) -> Bool {
+pub fn has_letter_or_digit(key: Str) -> Bool {
   key.chars.any(c => unicode.is_letter(c) or c.is_digit())
 }
 

@@ -56,7 +56,7 @@ fn is_tied(words: [Word], at: Size) -> Bool {
 fn is_numeral(c: Char) -> Bool { c is '0'..='9' | '¼'..='¾' | '⅐'..='⅞' }
 
 // "c/12", "12-14", "30x40" and "½" do, but the digits of "A15" are part of a name.
-fn ends_with_number(word: Word) -> Bool {
+pub fn ends_with_number(word: Word) -> Bool {
   (rest, number) = unicode.split_suffix_where(word.key, is_numeral)
   is_name = rest.bytes is [.., 'a'..='z'] and rest.bytes is not [.., '0'..='9', 'x']
   not number.is_empty() and not is_name
@@ -157,7 +157,7 @@ fn leaves_no_odd_bracket(words: [Word], span: Span) -> Bool {
       and has_balanced_brackets(words[span.start..span.end + 1]))
 }
 
-fn stands_alone(words: [Word], span: Span) -> Bool {
+pub fn stands_alone(words: [Word], span: Span) -> Bool {
   not is_tied(words, span.start)
     and not is_tied(words, span.end)
     and leaves_no_odd_bracket(words, span)

@@ -1,0 +1,180 @@
+// Decides which mentions of drop terms a title could do without. It goes word by word, since a
+// mention may be only some of a piece, as "Digital" is of "Digital Sem Óleo".
+import ./facts { Names, find_brand_words, is_model_or_clothing_size, read_color, read_size }
+import ./holds { follows_label, whole_measure }
+import ./phrases { Phrases }
+import ./pieces { Piece, has_letter_or_digit }
+import ./portuguese { fixed_names, is_unit, joiners, openers }
+import ./spans { Span, ends_with_number, stands_alone }
+import ./word_list { Mention }
+import ./words { Word }
+
+// A position is a word's place in the title.
+pub type Positions = Set<Size>
+
+pub fn add_range(edit positions: Positions, start: Size, end: Size) {
+  for at in start..end { positions.add(at) }
+}
+
+pub fn overlaps(positions: Positions, start: Size, end: Size) -> Bool {
+  for at in start..end {
+    if positions.has(at) { return true }
+  }
+
+  false
+}
+
+// Finds every size, even one that's part of a phrase.
+fn find_sizes(words: [Word], size_field: Str) -> List<Span> {
+  var sizes = List<Span>()
+  for start in 0..words.size {
+    value = read_size(words, start, size_field) else continue
+    sizes.push(Span { kind: :fact(:size), start, end: value.end, label_size: value.start - start })
+  }
+
+  sizes
+}
+
+// Finds every color, even one that's part of a phrase, but not that of a name such as "Luz Branca".
+fn find_color_words(words: [Word], names: Names) -> Positions {
+  var colors = Positions(), at: Size = 0
+  while at < words.size {
+    if fixed_names.end_of(words, at) is some(end) {
+      at = end
+    } else if read_color(words, at, names) is some(color) {
+      add_range(edit colors, at, color.end)
+      at = color.end
+    } else {
+      at += 1
+    }
+  }
+
+  colors
+}
+
+fn find_product_words(words: [Word], pieces: [Piece]) -> Positions {
+  var product = Positions()
+  for piece in pieces {
+    if piece.span.kind is not :product { continue }
+    for at in piece.span.start..piece.span.end {
+      if not words[at].is_separator() { product.add(at) }
+    }
+  }
+
+  product
+}
+
+// Finds the words that no drop term may take, apart from those of keep terms.
+fn find_essential_words(
+  words: [Word],
+  pieces: [Piece],
+  names: Names,
+  size_field: Str,
+) -> Positions {
+  colors = find_color_words(words, names)
+  var essential = find_brand_words(words, names).union(colors)
+  for piece in pieces {
+    span = piece.span
+    if span.kind is :fact(_) or (piece.is_held and span.kind is not :product) {
+      add_range(edit essential, span.start, span.end)
+    }
+  }
+
+  // "5G" is a name, unless it's in a pack or the like.
+  for size in find_sizes(words, size_field) {
+    (start, end) = whole_measure(words, size, size_field)
+    if fixed_names.end_of(words, start) != end { add_range(edit essential, start, end) }
+  }
+
+  for at, word in words {
+    if is_model_or_clothing_size(word) { essential.add(at) }
+    if follows_label(words, at) and not word.is_separator() {
+      add_range(edit essential, at - 1, at + 1)
+    }
+  }
+
+  first_name = find_product_words(words, pieces)
+    .keys()
+    .first_where(at => has_letter_or_digit(words[at].key) and not colors.has(at))
+  if first_name is some(at) { essential.add(at) }
+  essential
+}
+
+// Finds the words that are in one phrase with the word before, where is_tied doesn't say so.
+fn find_phrase_ties(words: [Word], pieces: [Piece], abbreviated: Phrases) -> Positions {
+  var ties = Positions(), awaits_word = false
+  for at, word in words {
+    if fixed_names.end_of(words, at) is some(end) { add_range(edit ties, at + 1, end) }
+    if abbreviated.end_of(words, at) is some(end) { add_range(edit ties, at + 1, end) }
+
+    // In "com Linda Caixa", the opener reaches past the praise.
+    if awaits_word { ties.add(at) }
+    awaits_word =
+      openers.has(word) or joiners.has(word) or (awaits_word and portuguese.praise.has(word))
+  }
+
+  for piece in pieces {
+    if piece.span.kind is :filler { add_range(edit ties, piece.span.start + 1, piece.span.end) }
+  }
+
+  ties
+}
+
+// Finds the second word of each pair such as "Windows 11" or "6 Garrafas".
+fn find_number_ties(words: [Word], pieces: [Piece], size_field: Str) -> Positions {
+  var sized = Positions(), ties = Positions()
+  for size in find_sizes(words, size_field) { add_range(edit sized, size.start, size.end) }
+
+  product = find_product_words(words, pieces)
+  for at, word in words {
+    if not ends_with_number(word) or sized.has(at) { continue }
+    if at > 0 and product.has(at - 1) { ties.add(at) }
+    if product.has(at + 1) { ties.add(at + 1) }
+  }
+
+  ties
+}
+
+fn is_between_number_and_unit(words: [Word], mention: Mention) -> Bool {
+  words.get(mention.start - 1)?.ends_with_digit() == true
+    and words.get(mention.end) is some(next)
+    and is_unit(next)
+}
+
+pub fn find_kept_words(mentions: [Mention]) -> Positions {
+  var kept = Positions()
+  for mention in mentions {
+    if mention.action is :keep { add_range(edit kept, mention.start, mention.end) }
+  }
+
+  kept
+}
+
+// Returns the mentions that may go, in the title's order. Of two that overlap, the earlier in
+// `mentions` counts. `abbreviated` has the terms of the approved abbreviations.
+pub fn find_loose(
+  mentions: [Mention],
+  words: [Word],
+  pieces: [Piece],
+  names: Names,
+  size_field: Str,
+  abbreviated: Phrases,
+) -> List<Mention> {
+  staying = find_essential_words(words, pieces, names, size_field).union(find_kept_words(mentions))
+  ties =
+    find_phrase_ties(words, pieces, abbreviated).union(find_number_ties(words, pieces, size_field))
+
+  var loose = List<Mention>()
+  for mention in mentions {
+    if loose.last() is some(last) and last.end > mention.start { continue }
+    may_go = mention.action is :drop
+      and not overlaps(staying, mention.start, mention.end)
+      and not ties.has(mention.start)
+      and not ties.has(mention.end)
+      and stands_alone(words, Span { kind: :product, start: mention.start, end: mention.end })
+      and not is_between_number_and_unit(words, mention)
+    if may_go { loose.push(mention) }
+  }
+
+  loose
+}
