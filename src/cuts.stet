@@ -2,6 +2,7 @@
 import ./facts { Fact }
 import ./pieces { Form, Piece, written }
 import ./spans { Kind }
+import ./word_list { Mention }
 
 // The order in which pieces are given up, with the least useful first.
 type Stage = repetition | sales_talk | punctuation | abbreviation
@@ -15,32 +16,64 @@ fn stage(piece: Piece) -> Stage {
   }
 }
 
-// The abbreviations that save the most come first, so that few words change. Otherwise the end of
-// the title goes first, since sellers put what matters at the front.
-fn usefulness(piece: Piece, at: Int) -> (Int, Int, Int) {
-  saving = if piece.is_padding() { 0 } else { piece.text.char_count() - piece.short.char_count() }
-  (Int(stage(piece)), -saving, -at)
+fn saving(piece: Piece) -> Int {
+  if piece.is_padding() { 0 } else { piece.text.char_count() - piece.short.char_count() }
 }
 
-// A title's pieces, with each one's place in the order in which they're given up.
-pub type Draft { pub readonly pieces: List<Piece>, ranks: List<Size> }
-  where ranks.size == pieces.size
+// Returns each piece's place in the order in which they're given up. The abbreviations that save
+// the most come first, so that few words change. Otherwise the end of the title goes first, since
+// sellers put what matters at the front. The parts of one piece share a place.
+fn rank_pieces(pieces: [Piece]) -> List<Size> {
+  claim result.size == pieces.size
 
-pub fn Draft.new(take pieces: List<Piece>) -> Draft {
-  claim result.pieces == old pieces
+  var savings = List.filled(pieces.size, 0), ranks = List<Size>.filled(pieces.size, 0)
+  for piece in pieces { savings[piece.whole] += saving(piece) }
 
-  order = List.filled_by(pieces.size, at => at).sorted_by(at => usefulness(pieces[at], at))
-  var ranks = List<Size>.filled(pieces.size, 0)
-  for rank, at in order { ranks[at] = rank }
-  Draft { pieces, ranks }
+  order = List
+    .filled_by(pieces.size, at => at)
+    .sorted_by(at => (Int(stage(pieces[at])), -savings[pieces[at].whole], -pieces[at].whole))
+  for rank, at in order {
+    is_later_part = at > 0 and pieces[at - 1].whole == pieces[at].whole
+    ranks[at] = if is_later_part { ranks[at - 1] } else { rank }
+  }
+
+  ranks
+}
+
+// Mentions come after all of the pieces, in the list's order, and each term's from the title's end.
+fn rank_mentions(mentions: [Mention], first_rank: Size) -> Map<Mention, Size> {
+  var ranks = Map<Mention, Size>()
+  for at, mention in mentions.sorted_by(mention => (mention.place, -mention.start)) {
+    ranks[mention] = first_rank + at
+  }
+
+  ranks
+}
+
+// A title's pieces and the mentions that may be dropped from it, each with the rank of its step.
+pub type Draft {
+  pub readonly pieces: List<Piece>,
+  pub readonly mentions: List<Mention>,
+  ranks: List<Size>,
+  mention_ranks: Map<Mention, Size>,
+} where ranks.size == pieces.size
+
+pub fn Draft.new(take pieces: List<Piece>, take mentions: List<Mention> = []) -> Draft {
+  claim result.pieces == old pieces and result.mentions == old mentions
+
+  ranks = rank_pieces(pieces)
+  mention_ranks = rank_mentions(mentions, pieces.size)
+  Draft { pieces, mentions, ranks, mention_ranks }
 }
 
 // One way to shorten a title.
 pub data Cut {
-  depth: Size = 0,  // how many pieces are given up, which drops padding and abbreviates the rest
-  spared: Size? = none,  // a piece that stays as it is, whatever its rank
+  depth: Size = 0,  // how many steps are taken, which drop padding, abbreviate and then drop terms
+  spared: Size? = none,  // the rank of a step that isn't taken, whatever the depth
   facts: List<Fact> = [],  // the facts that are removed
 }
+
+fn Cut.takes(self, rank: Size) -> Bool { rank < @depth and @spared != rank }
 
 // The lightest cut that removes these facts. No fact goes before all of the padding has.
 pub fn Draft.cut_without(self, facts: [Fact]) -> Cut {
@@ -50,12 +83,20 @@ pub fn Draft.cut_without(self, facts: [Fact]) -> Cut {
   }
 }
 
-fn Draft.is_given_up(self, at: Size, cut: Cut) -> Bool {
-  @ranks[at] < cut.depth and cut.spared != at
+fn Draft.is_given_up(self, at: Size, cut: Cut) -> Bool { cut.takes(@ranks[at]) }
+
+fn Draft.drops(self, mention: Mention, cut: Cut) -> Bool {
+  @mention_ranks.get(mention) is some(rank) and cut.takes(rank)
+}
+
+// The mentions that the cut drops, in the title's order.
+pub fn Draft.dropped(self, cut: Cut) -> List<Mention> {
+  @mentions.filter(mention => @drops(mention, cut))
 }
 
 fn Draft.is_dropped(self, at: Size, cut: Cut) -> Bool {
   if @pieces[at].kind is :fact(fact) and cut.facts.has(fact) { return true }
+  if @pieces[at].mention is some(mention) and @drops(mention, cut) { return true }
   @pieces[at].is_padding() and @is_given_up(at, cut)
 }
 
@@ -145,7 +186,7 @@ pub fn Draft.deepen(self, start: Cut, limit: Limit) -> Cut {
   claim result.facts == start.facts
 
   // A deeper cut is never longer, so this is a binary search.
-  var cut = copy start, low = start.depth, high = @pieces.size
+  var cut = copy start, low = start.depth, high = @pieces.size + @mentions.size
   while low < high {
     cut.depth = low + (high - low) / 2
     if fits(@write(cut), limit) { high = cut.depth } else { low = cut.depth + 1 }
@@ -155,14 +196,18 @@ pub fn Draft.deepen(self, start: Cut, limit: Limit) -> Cut {
   cut
 }
 
-// Lists the pieces that `cut` gives up, as candidates for keeping two titles apart. Sales talk
-// comes first, because it at least says something.
-pub fn Draft.pieces_to_spare(self, cut: Cut) -> List<Size> {
-  var seen = Set<Text>(), candidates = List<Size>()
+// Lists the ranks of the steps that `cut` takes, as candidates for keeping two titles apart. Sales
+// talk comes first, because it at least says something.
+pub fn Draft.steps_to_spare(self, cut: Cut) -> List<Size> {
+  var keys = Set<Text>(), places = Set<Size>(), talk = List<Size>(), others = List<Size>()
   for at, piece in @pieces {
-    if piece.kind is :separator or not @is_given_up(at, cut) { continue }
-    if seen.add(piece.key) { candidates.push(at) }
+    if piece.mention is some(mention) and @drops(mention, cut) and places.add(mention.place) {
+      others.push(@mention_ranks[mention])
+    }
+
+    if piece.kind is :separator or not @is_given_up(at, cut) or not keys.add(piece.key) { continue }
+    if piece.kind is :filler { talk.push(@ranks[at]) } else { others.push(@ranks[at]) }
   }
 
-  candidates.sorted_by(at => @pieces[at].kind is not :filler)
+  talk + others
 }

@@ -78,3 +78,54 @@ test "variants are compared as if a keep term were abbreviated" {
 test "keeping half of a term doesn't make the rest a number before a unit" {
   expect barest("Pote Número Dois Oferta G", keep: "Número") == "Pote Número Dois G"
 }
+
+test "terms go after abbreviations and before facts, and only as far as needed" {
+  title = "Tênis Leve Masculino Fino Azul Oferta"
+  expect trimmed([title], 26, "Fino,Leve") == ["Tênis Leve Masc. Fino Azul"]
+  expect trimmed([title], 25, "Fino,Leve") == ["Tênis Leve Masc. Azul"]
+  expect trimmed([title], 20, "Fino,Leve") == ["Tênis Masc. Azul"]
+  expect trimmed([title], 15, "Fino,Masculino") == ["Tênis Leve Azul"]
+  expect trimmed(["Tênis Masculino Fino Azul Petróleo"], 16, "Fino") == ["Tênis Masc. Fino"]
+}
+
+test "each term's mentions go from the title's end" {
+  expect trimmed(["Mesa Lisa Base Lisa Redonda"], 25, "Lisa") == ["Mesa Lisa Base Redonda"]
+}
+
+test "a mention may be some of a piece, or several pieces" {
+  expect barest("Forno Digital Sem Óleo Leve 220V", "Digital,Leve") == "Forno Sem Óleo 220V"
+  expect barest("Forno Digital Sem Óleo", "Digital", keep: "Sem Óleo") == "Forno Sem Óleo"
+  expect barest("Arroz Fardo 2x 5kg", "Fardo") == "Arroz 2x 5kg"
+  expect barest("Maiô Moda Praia Oferta Liso", "Moda Praia Oferta") == "Maiô Liso"
+}
+
+test "a piece is still abbreviated all at once" {
+  title = "Faca Masculino para Aço Inoxidável Lisa"
+  expect trimmed([title], 38, "Masculino") == trimmed([title], 38)
+}
+
+test "punctuation and brackets go with a term" {
+  inside = each("(Lacrado)", "[ Lacrado ]", "- Lacrado -", "Lacrado,", "- ( Oferta, Lacrado )")
+  expect barest("Jogo {inside} Uno", "Lacrado") == "Jogo Uno"
+  expect barest("Forno Leve (Sem Óleo )", "Sem Óleo") == "Forno Leve"
+}
+
+test "a drop term is still product for repetitions, colors and variants" {
+  expect barest("Suporte TV Suporte para Monitor", "para Monitor") == "Suporte TV Suporte"
+  expect barest("Fone Azul Lacrado", "Lacrado") == "Fone Azul"
+  expect trimmed(["Fone Leve Fino Azul", "Fone Fino Leve Verde"], drop: "Leve,Fino")
+    == ["Fone Azul", "Fone Verde"]
+}
+
+test "the last mention between a number and another word's unit stays" {
+  expect barest("Bota Tam 42 Leve Lisa G", "Leve,Lisa", keep: "42") == "Bota Tam 42 Lisa G"
+  expect barest("Bota Tam 42 Leve Lisa G", "Lisa,Leve", keep: "42") == "Bota Tam 42 Leve G"
+  expect barest("Bota A15 - Oferta ( Leve ) Grande", "Leve") == "Bota A15 ( Leve ) G"
+  expect barest("Pote Dois Leve G", "Leve") == "Pote 2 Leve G"
+  expect barest("Dois - A15 Leve Dois Litros", "Leve") == "2 A15 Leve Litros"
+  expect barest("Bota A15 Leve Lisa G", "Leve") == "Bota A15 Lisa G"
+}
+
+test "a mention stays if that keeps two titles apart" {
+  expect trimmed(["Bota Leve Lisa", "Bota Lisa Leve"], 9, "Leve,Lisa") == ["Bota Lisa", "Bota Leve"]
+}

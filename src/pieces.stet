@@ -6,6 +6,7 @@ import ./facts { Fact, Fields, Names, find_brand_words, is_known_color, value_ke
 import ./holds { find_held, keeping_more_is_safe, names_stay_whole }
 import ./portuguese { is_unit }
 import ./spans { Kind, Span, Vocabulary, covers, find_spans, is_unit_of_number }
+import ./word_list { Mention }
 import ./words {
   Word, gap, has_balanced_brackets, join_words, key_of, letters, nesting, plain_name, spelled,
   spelled_in_two, split_words,
@@ -15,14 +16,16 @@ pub data Piece {
   span: Span,  // its words, and what they were first read as
   kind: Kind,
   text: Text,
-  short: Text,                 // the text with its approved abbreviations
-  value: Text = "",            // for a fact, what its attribute field would hold
-  key: Text,                   // what's compared to tell whether two pieces say the same thing
-  nesting: Int = 0,            // how many more brackets it opens than it closes
-  is_repeat: Bool = false,     // whether an earlier piece has said it already
-  is_held: Bool = false,       // whether it has to stay, even if it's optional or a repetition
+  short: Text,  // the text with its approved abbreviations
+  value: Text = "",  // for a fact, what its attribute field would hold
+  key: Text,  // what's compared to tell whether two pieces say the same thing
+  nesting: Int = 0,  // how many more brackets it opens than it closes
+  is_repeat: Bool = false,  // whether an earlier piece has said it already
+  is_held: Bool = false,  // whether it has to stay, even if it's optional or a repetition
   may_be_minus: Bool = false,  // whether it's a dash before a digit, and only goes with a neighbor
-  is_attached: Bool = false,   // whether it follows the piece before with no space
+  is_attached: Bool = false,  // whether it follows the piece before with no space
+  whole: Size,  // its position among the pieces as they were read, which all of its parts share
+  mention: Mention? = none,  // the mention of a drop term that it's part of
 }
 
 // What an edit does with a piece.
@@ -92,6 +95,11 @@ pub fn Piece.is_padding(self) -> Bool {
   not @is_held and not @may_be_minus and (@is_repeat or @kind is :filler | :separator)
 }
 
+// Returns true if the piece is still there once all of the padding and the facts have gone.
+pub fn Piece.outlasts_padding(self) -> Bool { @is_held or (@kind is :product and not @is_repeat) }
+
+pub fn Piece.is_abbreviated(self) -> Bool { @short != @text }
+
 pub fn has_letter_or_digit(key: Str) -> Bool {
   key.chars.any(c => unicode.is_letter(c) or c.is_digit())
 }
@@ -113,6 +121,7 @@ fn is_dash_before_digit(words: [Word], at: Size) -> Bool {
 
 fn Piece.new(
   words: [Word],
+  whole: Size,
   span: Span,
   is_held: Bool,
   brand_words: Set<Size>,
@@ -134,6 +143,7 @@ fn Piece.new(
     is_held,
     may_be_minus: span.kind is :separator and is_dash_before_digit(words, span.end - 1),
     is_attached: own[0].is_attached,
+    whole,
   }
 
   if span.kind is :fact(fact) {
@@ -323,7 +333,7 @@ fn mark_repeats(edit pieces: List<Piece>, words: [Word], spans: [Span]) {
   }
 }
 
-fn Piece.may_start_with_unit(self) -> Bool {
+pub fn Piece.may_start_with_unit(self) -> Bool {
   [@text[..], @short[..]].any(text => split_words(text).first() is some(first) and is_unit(first))
 }
 
@@ -397,7 +407,7 @@ pub fn split_title(title: Str, fields: Fields, vocabulary: Vocabulary) -> List<P
   held = find_held(words, spans, names, fields.size)
   brand_words = find_brand_words(words, names)
   var pieces =
-    List.filled_by(spans.size, at => Piece(words, spans[at], held[at], brand_words, vocabulary))
+    List.filled_by(spans.size, at => Piece(words, at, spans[at], held[at], brand_words, vocabulary))
   mark_repeats(edit pieces, words, spans)
   keep_numbers_from_other_units(edit pieces, words, spans)
   prove pieces.map(piece => piece.span) == spans

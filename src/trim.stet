@@ -4,7 +4,7 @@ part safe_edits
 import ./cuts { Cut, Draft, Limit, fits }
 import ./facts { Fact, Fields, fact_sets, value_key }
 import ./holds { keeping_more_is_safe, names_stay_whole }
-import ./parts { apply_terms }
+import ./parts { apply_terms, find_droppable }
 import ./pieces {
   Form, Piece, holds_are_marked, is_split_of, repeats_are_allowed, repeats_are_sound, split_title,
   written,
@@ -14,7 +14,7 @@ import ./spans { Vocabulary }
 import ./stock { Stock }
 import ./taken { Taken }
 import ./variants { Profile, Variants }
-import ./word_list { WordList }
+import ./word_list { Mention, WordList }
 import ./words { Word, loose_key, split_words }
 
 pub data Listing { title: Text, category: Text = "", fields: Fields = Fields {} }
@@ -31,6 +31,7 @@ pub data Removed { fact: Fact, value: Text }
 
 pub data Edit {
   title: Text,
+  dropped: List<Mention>,  // of drop terms, in the original title's order
   removed: List<Removed>,
   forms: ProofOnly<List<Form>>,  // what became of each piece of the original title
 }
@@ -43,7 +44,7 @@ spec fn final_title(listing: Listing, outcome: Outcome) -> Str {
   if outcome is :shortened(change) { change.title } else { listing.title }
 }
 
-// Returns `cut` if its title is free, or else a cut that keeps one more piece and is.
+// Returns `cut` if its title is free, or else a cut that keeps one more piece or mention and is.
 fn distinct_cut(draft: Draft, cut: Cut, original: Str, limit: Limit, taken: Taken) -> Cut? {
   claim if result is some(chosen) {
     chosen.facts == cut.facts
@@ -53,7 +54,7 @@ fn distinct_cut(draft: Draft, cut: Cut, original: Str, limit: Limit, taken: Take
 
   if taken.is_free(draft.write(cut), original) { return cut }
 
-  for spared in draft.pieces_to_spare(cut) {
+  for spared in draft.steps_to_spare(cut) {
     other = draft.deepen(Cut { depth: cut.depth, spared, facts: copy cut.facts }, limit)
     title = draft.write(other)
     if fits(title, limit) and taken.is_free(title, original) { return other }
@@ -124,7 +125,12 @@ fn make_edit(
   claim keeps_what_matters(result, draft.pieces, listing, rules)
   claim removals_are_sound(result, draft.pieces, listing)
 
-  Edit { title: draft.write(cut), removed, forms: proof_only(draft.forms(cut)) }
+  Edit {
+    title: draft.write(cut),
+    dropped: draft.dropped(cut),
+    removed,
+    forms: proof_only(draft.forms(cut)),
+  }
 }
 
 fn Listing.pieces(self, rules: Rules) -> List<Piece> {
@@ -162,7 +168,9 @@ fn shorten(listing: Listing, rules: Rules, variants: Variants, taken: Taken) -> 
   if not pieces.any(piece => piece.names_product()) { return :left_whole(:no_product) }
 
   profile = Profile(pieces)
-  draft = Draft(listing.parts(pieces, rules))
+  parts = listing.parts(pieces, rules)
+  droppable = find_droppable(parts)
+  draft = Draft(parts, droppable)
   var shortest = copy listing.title, clash: Text? = none
   for facts in fact_sets {
     removed = removals(facts, draft.pieces, listing, rules) else continue
