@@ -398,3 +398,284 @@ test "a bad word list is refused, and no catalog is written" with scenarios {
     expect read_file("new") is none
   })
 }
+
+test "reports each dropped mention as typed, in the title's order and before the facts"
+    with scenarios {
+  with_tool(() => {
+    write_file("required", "categoria;obrigatorios\nCasa;produto\n")
+    write_file("words", "termo;acao\nOferta;drop\nLeve;drop\nSem Óleo;drop\nLisa;drop\n")
+    write_file("rows", "titulo;categoria;cor\nForno (SEM OLEO) Leve Lisa, leve Azul Oferta;Casa;\n")
+    expect run_command("rows -w words -r required --limit 5").stderr == """
+      row 2: shortened
+        was: Forno (SEM OLEO) Leve Lisa, leve Azul Oferta (44)
+        now: Forno (5)
+        dropped: SEM OLEO
+        dropped: Leve
+        dropped: Lisa
+        dropped: leve
+        cor: Azul (copied to its field)
+      0 already fit, 1 shortened, 0 left whole
+
+      """
+  })
+}
+
+// Each row is paired with what it should be afterward, or with none if it should be the same.
+// Returns the report.
+fn expect_with_words(files: [(Str, Str)], rows: [(Str, Str?)], limit: Int, exit_code: Int) -> Text {
+  header = "titulo;categoria;marca;tamanho;cor\n"
+  write_file("rows", header + rows.map(row => "{row.0}\n").join(""))
+  var command = "rows --limit {limit}"
+  for (option, contents) in files {
+    write_file(option, contents)
+    command.add(" --{option} {option}")
+  }
+
+  ran = run_command(command)
+  expect ran.stdout == header + rows.map(row => "{row.1 else row.0}\n").join("")
+  expect ran.exit_code == exit_code
+  ran.stderr
+}
+
+test "terms are dropped after abbreviations, in the list's order, until the title fits"
+    with scenarios {
+  with_tool(() => {
+    said = expect_with_words(
+      files: [
+        (
+          "words",
+          """
+            termo;acao
+            Atacado;descartar
+            Unissex;descartar
+            Lacrado;descartar
+            Original;descartar
+            """,
+        ),
+        ("abbreviations", "termo;abreviacao\nmasculina;Masc.\nfeminina;Fem.\n"),
+        (
+          "required",
+          """
+            categoria;obrigatorios
+            Roupas;produto, tamanho
+            Informática;marca, produto
+            """,
+        ),
+      ],
+      rows: [
+        (
+          "Kit 10 Pares Meias Soquete Cano Curto Algodão Masculina Feminina Unissex Atacado Promoção;Roupas;;;",
+          "Kit 10 Pares Meias Soquete Cano Curto Algodão Masc. Fem.;Roupas;;;",
+        ),
+        (
+          "Mouse Gamer Logitech G203 Lightsync RGB Original Lacrado Preto;Informática;Logitech;;",
+          "Mouse Gamer Logitech G203 Lightsync RGB Original Preto;Informática;Logitech;;",
+        ),
+        (
+          "Meia Social Cano Longo Algodão Egípcio Masculina Lisa Atacado;Roupas;;;",
+          "Meia Social Cano Longo Algodão Egípcio Masc. Lisa Atacado;Roupas;;;",
+        ),
+        ("Teclado Logitech K120 Original Lacrado;Informática;Logitech;;", none),
+      ],
+      limit: 60,
+      exit_code: 0,
+    )
+    expect said.contains("  dropped: Unissex\n  dropped: Atacado\n")
+  })
+}
+
+test "once a fact has gone, terms are dropped only as far as still needed" with scenarios {
+  with_tool(() => {
+    said = expect_with_words(
+      files: [
+        ("words", "termo;acao\nLeve;descartar\nLisa;descartar\n"),
+        ("required", "categoria;obrigatorios\nCasa;produto\n"),
+      ],
+      rows: [
+        (
+          "Jarra Térmica Leve Lisa Azul Petróleo;Casa;;;",
+          "Jarra Térmica Leve Lisa;Casa;;;Azul Petróleo",
+        ),
+        (
+          "Cafeteira Italiana Leve Lisa Azul Petróleo;Casa;;;",
+          "Cafeteira Italiana Lisa;Casa;;;Azul Petróleo",
+        ),
+        ("Mesa Lisa Base Lisa Redonda;Casa;;;", "Mesa Lisa Base Redonda;Casa;;;"),
+        ("Chaleira Grande Alumínio Polido Leve;Casa;;;", none),
+      ],
+      limit: 25,
+      exit_code: 1,
+    )
+    expect said.contains("too long: Chaleira Grande Alumínio Polido (31)")
+  })
+}
+
+test "a category's own line replaces the one for every row" with scenarios {
+  with_tool(() => {
+    said = expect_with_words(
+      files: [
+        (
+          "words",
+          """
+            category,term,action
+            ,Original,drop
+            ,Confortável,DROP
+            ,Lacrado,drop
+            Informática,original,keep
+            Calçados,Original,drop
+            ,Original,drop
+            """,
+        ),
+      ],
+      rows: [
+        ("Bolsa Couro Original Confortavel;Bolsas;;;", "Bolsa Couro Confortavel;Bolsas;;;"),
+        ("Tênis Couro Original Confortavel;calcados;;;", "Tênis Couro Original;calcados;;;"),
+        (
+          "Mouse Óptico ORIGINAL LACRADO USB;Informática;;;",
+          "Mouse Óptico ORIGINAL USB;Informática;;;",
+        ),
+        ("Pulseira Couro Originalidade Total;Joias;;;", none),
+      ],
+      limit: 30,
+      exit_code: 1,
+    )
+    expect said.contains("dropped: LACRADO")
+  })
+}
+
+test "no step takes a word of a keep term" with scenarios {
+  with_tool(() => {
+    _ = expect_with_words(
+      files: [
+        (
+          "words",
+          """
+            termo;acao
+            Legítimo;descartar
+            Polido;descartar
+            Perfume Linda;manter
+            Aço Inoxidável;manter
+            Lanterna Verde;manter
+            Couro Legítimo;manter
+            Porta Joias;manter
+            """,
+        ),
+        ("abbreviations", "termo;abreviacao\naço inoxidável;Inox\n"),
+        ("required", "categoria;obrigatorios\nCasa;produto\n"),
+      ],
+      rows: [
+        ("Oferta Perfume Linda Floral;Casa;;;", "Perfume Linda Floral;Casa;;;"),
+        ("Faca Aço Inoxidável Polido;Casa;;;", "Faca Aço Inoxidável;Casa;;;"),
+        ("Boneco Grande Lanterna Verde;Casa;;;", none),
+        ("Cinto Couro Legítimo Polido;Casa;;;", "Cinto Couro Legítimo;Casa;;;"),
+        ("Mel Silvestre Legítimo Puro;Casa;;;", "Mel Silvestre Puro;Casa;;;"),
+        ("Porta Retrato Porta Joias Polido;Casa;;;", "Porta Retrato Porta Joias;Casa;;;"),
+      ],
+      limit: 25,
+      exit_code: 1,
+    )
+  })
+}
+
+test "a mention stays if the title needs it" with scenarios {
+  with_tool(() => {
+    _ = expect_with_words(
+      files: [
+        (
+          "words",
+          """
+            termo;acao
+            Óleo;descartar
+            Couro;descartar
+            Windows;descartar
+            Garrafas;descartar
+            Capa;descartar
+            Tela;descartar
+            667XL;descartar
+            Bela;descartar
+            Sem Óleo;descartar
+            Digital;descartar
+            Case;descartar
+            Leve;descartar
+            """,
+        ),
+        ("required", "categoria;obrigatorios\nCasa;produto\n"),
+      ],
+      rows: [
+        ("Fritadeira Digital Sem Óleo;Casa;;;", "Fritadeira Digital;Casa;;;"),
+        ("Forno Digital Sem Fumaça Leve;Casa;;;", "Forno Sem Fumaça Leve;Casa;;;"),
+        ("Bolsa Média de Couro Leve;Casa;;;", "Bolsa Média de Couro;Casa;;;"),
+        ("Notebook Leve Fino Windows 11;Casa;;;", "Notebook Fino Windows 11;Casa;;;"),
+        ("Suco Leve Caixa 6 Garrafas;Casa;;;", "Suco Caixa 6 Garrafas;Casa;;;"),
+        ("Capa Case Leve Transparente;Casa;;;", "Capa Leve Transparente;Casa;;;"),
+        ("Tablet Leve Fino Tela 7 pol;Casa;;;", "Tablet Fino Tela 7 pol;Casa;;;"),
+        ("Cartucho Leve Tinta 667XL;Casa;;;", "Cartucho Tinta 667XL;Casa;;;"),
+        ("Panela Casa Bela Funda Leve;Casa;Casa Bela;;", "Panela Casa Bela Funda;Casa;Casa Bela;;"),
+      ],
+      limit: 24,
+      exit_code: 0,
+    )
+  })
+}
+
+test "a mention stays if it tells a listing from a sibling" with scenarios {
+  with_tool(() => {
+    _ = expect_with_words(
+      files: [
+        (
+          "words",
+          """
+            termo;acao
+            Masculino;descartar
+            Feminino;descartar
+            Leve;descartar
+            Lacrado;descartar
+            """,
+        ),
+      ],
+      rows: [
+        ("Tênis Corrida Rua Masculino Leve;Calçados;;;", "Tênis Corrida Rua Masculino;Calçados;;;"),
+        ("Tênis Corrida Rua Feminino Leve;Calçados;;;", "Tênis Corrida Rua Feminino;Calçados;;;"),
+        ("Bota Trilha Couro Masculino Leve;Calçados;;;", "Bota Trilha Couro Leve;Calçados;;;"),
+        ("Fone Ouvido Estéreo Lacrado Preto;Áudio;;;", none),
+        ("Fone Estéreo Ouvido Azul;Usados;;;", none),
+        ("Calção Futebol Masculino Tam GG;Roupas;;;", "Calção Futebol Tam GG;Roupas;;;"),
+        ("Calção Futebol Masculino Tam XG;Roupas;;;", "Calção Futebol Tam XG;Roupas;;;"),
+      ],
+      limit: 30,
+      exit_code: 1,
+    )
+  })
+}
+
+test "of two mentions that overlap one counts, and its punctuation goes with it" with scenarios {
+  with_tool(() => {
+    said = expect_with_words(
+      files: [
+        (
+          "words",
+          """
+            termo;acao
+            Praia;descartar
+            Praia Verão;descartar
+            Moda;descartar
+            Moda Praia;descartar
+            Verão 2024;descartar
+            Lacrado;descartar
+            """,
+        ),
+      ],
+      rows: [
+        ("Biquíni Moda Praia Verão Liso;Roupas;;;", "Biquíni Verão Liso;Roupas;;;"),
+        ("Maiô Cavado Liso Verão 2024;Roupas;;;", "Maiô Cavado Liso;Roupas;;;"),
+        ("Perfume Floral (Lacrado);Beleza;;;", "Perfume Floral;Beleza;;;"),
+        ("Jogo Cartas ( Lacrado ) Uno;Jogos;;;", "Jogo Cartas Uno;Jogos;;;"),
+        ("Relógio Digital - Lacrado;Relógios;;;", "Relógio Digital;Relógios;;;"),
+        ("Panela Funda (Oferta, Frete Grátis);Casa;;;", "Panela Funda;Casa;;;"),
+      ],
+      limit: 22,
+      exit_code: 0,
+    )
+    expect said.contains("dropped: Moda Praia")
+  })
+}

@@ -4,6 +4,7 @@ import ./abbreviations { Abbreviations }
 import ./facts { Fields, Names, find_brand_words }
 import ./mentions { Positions, find_kept_words, find_loose, overlaps }
 import ./pieces { Piece, ends_with_digit }
+import ./siblings { Wording }
 import ./spans { Span, Vocabulary }
 import ./word_list { Mention }
 import ./words { Word, join_words, key_of, nesting }
@@ -131,11 +132,27 @@ fn find_spacers(parts: [Piece]) -> Set<Mention> {
 }
 
 // Returns the mentions that are left for the step that drops terms, in the title's order.
-pub fn find_droppable(parts: [Piece]) -> List<Mention> {
+fn find_droppable(parts: [Piece]) -> List<Mention> {
   var mentions = parts.filter_map(part => if part.outlasts_padding() { part.mention } else { none })
   if mentions.is_empty() { return mentions }
 
   spacers = find_spacers(parts)
   mentions.dedup()
   mentions.filter(mention => not spacers.has(mention))
+}
+
+// A keep term may stop an abbreviation in one row and not in its sibling. So the words are taken
+// from the pieces as they were read.
+pub fn find_wording(
+  pieces: [Piece],
+  words: [Word],
+  mentions: [Mention],
+  fields: Fields,
+  vocabulary: Vocabulary,
+) -> Wording {
+  if mentions.is_empty() { return Wording(pieces) }
+
+  droppable = find_droppable(apply_terms(copy pieces, words, mentions, fields, vocabulary))
+  brand_words = find_brand_words(words, Names(fields, vocabulary.brands))
+  Wording(divide(pieces, droppable, words, brand_words, vocabulary.abbreviations))
 }

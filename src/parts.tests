@@ -129,3 +129,27 @@ test "the last mention between a number and another word's unit stays" {
 test "a mention stays if that keeps two titles apart" {
   expect trimmed(["Bota Leve Lisa", "Bota Lisa Leve"], 9, "Leve,Lisa") == ["Bota Lisa", "Bota Leve"]
 }
+
+test "a mention stays if a sibling lacks any of its words" {
+  expect trimmed(
+    ["Tênis Masculino Leve", "Leve Tênis", "Tênis Feminino Leve"],
+    drop: "Masculino,Feminino,Leve",
+  ) == ["Tênis Masc.", "Leve Tênis", "Tênis Feminino"]
+  expect trimmed(["Maiô Moda Praia", "Maiô Praia"], drop: "Moda Praia,Praia")
+    == ["Maiô Moda Praia", "Maiô"]
+}
+
+test "a sibling counts even if it fits, has other facts or is worded another way" {
+  expect trimmed(["Faca Aço Inoxidável Lacrada", "INOX Faca Inox Azul"], 19, "Lacrada", "Aço")
+    == ["Faca Aço Inoxidável Lacrada", "fits"]
+  expect trimmed(["Tênis Masculino", "Tênis Masc."], drop: "Masculino,Masc.") == ["Tênis", "Tênis"]
+}
+
+test "a mention that has to stay makes a row no sibling" {
+  expect trimmed(["Bota Leve A15 Lisa G", "Bota A15 G"], drop: "Leve,Lisa")
+    == ["Bota A15 Lisa G", "Bota A15 G"]
+}
+
+test "listed sales talk goes as it always does" {
+  expect trimmed(["Copo Oferta", "Copo Azul"], 10, "Oferta") == ["Copo", "fits"]
+}

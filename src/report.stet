@@ -3,6 +3,8 @@ import printf
 import ./catalog { Catalog }
 import ./required { RequiredFacts }
 import ./trim { Listing, Outcome, Refusal, Removed }
+import ./word_list { Mention }
+import ./words { plain_name, split_words }
 
 fn shown(title: Str) -> Text {
   "{printf.replace_control_chars(title)} ({title.char_count()})"
@@ -14,6 +16,15 @@ fn reason(refusal: Refusal) -> Text {
     :too_long(shortest) => "the shortest safe title is still too long: {shown(shortest)}"
     :not_distinct(candidate) => "it would look like another product's title: {shown(candidate)}"
   }
+}
+
+fn dropped_lines(dropped: [Mention], title: Str) -> List<Text> {
+  if dropped.is_empty() { return [] }
+
+  words = split_words(title)
+  dropped.map(mention => {
+    "  dropped: {printf.replace_control_chars(plain_name(words[mention.start..mention.end]))}"
+  })
 }
 
 fn removal(removed: Removed, listing: Listing, catalog: Catalog) -> Text {
@@ -39,6 +50,7 @@ pub fn report(catalog: Catalog, required: RequiredFacts, outcomes: [Outcome]) ->
       :fits => {}
       :shortened(change) => {
         lines.append(["{row}: shortened", was, "  now: {shown(change.title)}"])
+        lines.append(dropped_lines(change.dropped, listing.title))
         for removed in change.removed { lines.push(removal(removed, listing, catalog)) }
       }
       :left_whole(refusal) => {

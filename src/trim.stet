@@ -4,12 +4,13 @@ part safe_edits
 import ./cuts { Cut, Draft, Limit, fits }
 import ./facts { Fact, Fields, fact_sets, value_key }
 import ./holds { keeping_more_is_safe, names_stay_whole }
-import ./parts { apply_terms, find_droppable }
+import ./parts { apply_terms, find_wording }
 import ./pieces {
   Form, Piece, holds_are_marked, is_split_of, repeats_are_allowed, repeats_are_sound, split_title,
   written,
 }
 import ./required { RequiredFacts }
+import ./siblings { Wording, find_shared_mentions }
 import ./spans { Vocabulary }
 import ./stock { Stock }
 import ./taken { Taken }
@@ -154,7 +155,22 @@ fn Listing.parts(self, take pieces: List<Piece>, rules: Rules) -> List<Piece> {
   apply_terms(pieces, words, rules.word_list.mentions(@category, words), @fields, rules.vocabulary)
 }
 
-fn shorten(listing: Listing, rules: Rules, variants: Variants, taken: Taken) -> Outcome {
+fn Listing.wording(self, rules: Rules) -> Wording {
+  if rules.word_list.is_empty() { return Wording {} }
+
+  words = split_words(@title)
+  mentions = rules.word_list.mentions(@category, words)
+  find_wording(@pieces(rules), words, mentions, @fields, rules.vocabulary)
+}
+
+// `droppable` has the mentions of drop terms that may go.
+fn shorten(
+  listing: Listing,
+  droppable: [Mention],
+  rules: Rules,
+  variants: Variants,
+  taken: Taken,
+) -> Outcome {
   claim result is not :fits
   claim if result is :shortened(change) {
     fits(change.title, rules.limit) and taken.is_free(change.title, listing.title)
@@ -168,9 +184,7 @@ fn shorten(listing: Listing, rules: Rules, variants: Variants, taken: Taken) -> 
   if not pieces.any(piece => piece.names_product()) { return :left_whole(:no_product) }
 
   profile = Profile(pieces)
-  parts = listing.parts(pieces, rules)
-  droppable = find_droppable(parts)
-  draft = Draft(parts, droppable)
+  draft = Draft(listing.parts(pieces, rules), droppable)
   var shortest = copy listing.title, clash: Text? = none
   for facts in fact_sets {
     removed = removals(facts, draft.pieces, listing, rules) else continue
@@ -243,6 +257,7 @@ pub fn trim_titles(listings: [Listing], rules: Rules) -> List<Outcome> {
   }
 
   variants = Variants(listings.map(listing => Profile(listing.pieces(rules))))
+  droppable = find_shared_mentions(listings.map(listing => listing.wording(rules)))
   var outcomes = List<Outcome>()
   for at, listing in listings {
     invariant outcomes.size == at
@@ -267,7 +282,7 @@ pub fn trim_titles(listings: [Listing], rules: Rules) -> List<Outcome> {
     outcome: Outcome = if fits(listing.title, rules.limit) {
       :fits
     } else {
-      shorten(listing, rules, variants, taken)
+      shorten(listing, droppable[at], rules, variants, taken)
     }
 
     if outcome is :shortened(change) { taken.add(change.title, listing.title) }

@@ -5,15 +5,21 @@ import ./facts { Fact, fact_sets }
 import ./pieces { Piece }
 import ./words { loose_key }
 
+// Returns the words that the piece adds to the product, once they're abbreviated.
+pub fn product_words(piece: Piece) -> List<Text> {
+  var words = List<Text>()
+  if piece.kind is not :product or piece.is_repeat { return words }
+
+  for word in loose_key(piece.short).words() { words.push(word) }
+  words
+}
+
 // What a title says, whatever its order, padding and abbreviations.
 pub data Profile { product: Text, facts: List<(Fact, Text)> }
 
 pub fn Profile.new(pieces: [Piece]) -> Profile {
   var words = List<Text>(), facts = List<(Fact, Text)>()
-  for piece in pieces {
-    if piece.kind is not :product or piece.is_repeat { continue }
-    for word in loose_key(piece.short).words() { words.push(word) }
-  }
+  for piece in pieces { words.append(product_words(piece)) }
 
   for fact in Fact.all {
     for piece in pieces {
