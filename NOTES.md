@@ -116,6 +116,7 @@
   Known names such as "Luz Branca" and "5G" may go. A model is one like "667XL" or "Nº 667", so
   "G203" may go if it's listed.
 - For a drop term, a known name or a piece of sales talk is a phrase too, and isn't cut in two.
+- A mention stays if it runs from one pair of brackets into the next.
 - The number in "1200 W" is a bare one, since watts aren't a size. So "Leve 1200 W" keeps its
   "Leve", but "Leve 1200W" may not.
 - If only mentions of drop terms keep a number from another word's unit, the last that would have

@@ -7,7 +7,7 @@ import ./pieces { Piece, has_letter_or_digit }
 import ./portuguese { fixed_names, is_unit, joiners, openers }
 import ./spans { Span, ends_with_number, stands_alone }
 import ./word_list { Mention }
-import ./words { Word }
+import ./words { Word, join_words }
 
 // A position is a word's place in the title.
 pub type Positions = Set<Size>
@@ -141,6 +141,13 @@ fn is_between_number_and_unit(words: [Word], mention: Mention) -> Bool {
     and is_unit(next)
 }
 
+// Taking "Liso Novo" out of "(Fino Liso) (Novo Lacrado)" would join two pairs of brackets.
+fn bridges_brackets(words: [Word]) -> Bool {
+  text = join_words(words)
+  text.find_in(ascii_set(")]")) is some(closed)
+    and text[closed..].find_in(ascii_set("([")) is not none
+}
+
 pub fn find_kept_words(mentions: [Mention]) -> Positions {
   var kept = Positions()
   for mention in mentions {
@@ -172,6 +179,7 @@ pub fn find_loose(
       and not ties.has(mention.start)
       and not ties.has(mention.end)
       and stands_alone(words, Span { kind: :product, start: mention.start, end: mention.end })
+      and not bridges_brackets(words[mention.start..mention.end])
       and not is_between_number_and_unit(words, mention)
     if may_go { loose.push(mention) }
   }

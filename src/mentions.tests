@@ -74,6 +74,8 @@ test "a mention doesn't part a product word from a bare number, unless that's in
 
 test "a mention doesn't take one bracket of a pair" {
   expect loose("Jogo (Novo Leve Lacrado)", "Novo,Leve,Lacrado") == ["Leve"]
+  expect loose("Jogo (Fino Liso) (Novo Lacrado)", "Liso Novo").is_empty()
+  expect loose("Jogo ( Fino Liso ) (Novo Lacrado)", "Liso ) (Novo").is_empty()
   expect loose("Jogo (Novo Lacrado) ( Leve)", "Novo Lacrado,Leve") == ["(Novo Lacrado)", "Leve)"]
 }
 
