@@ -5,11 +5,12 @@ set -eu
 
 printf 'termo;abreviacao\naço inoxidável;Inox\n' > abbreviations
 printf 'categoria;obrigatorios\nCasa;produto\n' > required
+more_options=
 
 # Trims the file `in`, and checks the report's last line and that no two titles are the same.
 # $2 is the most seconds that it may take.
 expect_summary() {
-  timeout "${2:-120}" "$PROGRAM" in -a abbreviations -r required --out out 2> report \
+  timeout "${2:-120}" "$PROGRAM" in -a abbreviations -r required $more_options --out out 2> report \
     || [ $? = 1 ] || { echo "failed or ran out of time before: $1"; exit 1; }
   [ "$(tail -n 1 report)" = "$1" ] || { echo "expected $1, but got $(tail -n 1 report)"; exit 1; }
   [ -z "$(cut -d ';' -f 1 out | sort | uniq -d)" ] || { echo 'two titles are the same'; exit 1; }
@@ -71,3 +72,30 @@ awk 'BEGIN {
   printf "Jarra"; for (i = 0; i < 60000; i++) printf " Z%d", i; print " M;Casa"
 }' > in
 expect_summary '0 already fit, 2 shortened, 2 left whole' 20
+
+# A long word list, with a line for each of many categories.
+more_options='-w words'
+awk 'BEGIN {
+  print "termo;acao;categoria"
+  print "Lacrada;descartar\nSem Óleo;descartar\nAço Inoxidável;manter"
+  for (i = 0; i < 30000; i++) printf "Z%d;descartar\nLacrada;manter;C%d\n", i, i
+}' > words
+
+write_catalog 100000 'Oferta Panela Arno Modelo P%d Aço Inoxidável Fundo Triplo Lacrada Sem Óleo'
+expect_summary '0 already fit, 100000 shortened, 0 left whole'
+
+# These are all siblings.
+write_catalog 20000 'Garrafa Térmica Arno Aço Inoxidável Parede Dupla Lacrada Sem Óleo %d ml'
+expect_summary '0 already fit, 20000 shortened, 0 left whole'
+
+# Enormous titles with a mention at every turn, and sales talk in deep, tight brackets.
+awk 'BEGIN {
+  print "titulo;categoria"
+  printf "Jarra"; for (i = 0; i < 30000; i++) printf " Z%d", i; print ";Casa"
+  printf "Forno"; for (i = 0; i < 20000; i++) printf " Sem Óleo"; print ";Casa"
+  printf "Copo"; for (i = 0; i < 20000; i++) printf " (Oferta"
+  for (i = 0; i < 20000; i++) printf " Promo)"; print ";Casa"
+  printf "Mesa"; for (i = 0; i < 10000; i++) printf " A15 Lacrada G (Oferta"; print ";Casa"
+  printf "Pote Lacrada"; for (i = 0; i < 20000; i++) printf " 1 cm x"; print ";Casa"
+}' > in
+expect_summary '0 already fit, 3 shortened, 2 left whole' 30
