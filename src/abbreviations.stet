@@ -50,16 +50,18 @@ spec fn Abbreviations.approves(self, word: Word, term: [Word]) -> Bool {
 }
 
 // `short` has all of the words in order, except that an approved term may be abbreviated.
-spec fn Abbreviations.allow_words(self, short: [Word], words: [Word]) -> Bool {
+// No such term has the word at `typed`, which is -1 if any word will do.
+spec fn Abbreviations.allow_words(self, short: [Word], words: [Word], typed: Int) -> Bool {
   last = short.last() else return words.is_empty()
   any start in 0..words.size {
-    @allow_words(short[..short.size - 1], words[..start])
-      and (words[start..] == [last] or @approves(last, words[start..]))
+    @allow_words(short[..short.size - 1], words[..start], typed)
+      and (words[start..] == [last]
+        or (@approves(last, words[start..]) and not (start <= typed < words.size)))
   }
 }
 
-pub spec fn Abbreviations.allow(self, text: Str, words: [Word]) -> Bool {
-  any short: List<Word> { text == spelled(short) and @allow_words(short, words) }
+pub spec fn Abbreviations.allow(self, text: Str, words: [Word], typed: Int) -> Bool {
+  any short: List<Word> { text == spelled(short) and @allow_words(short, words, typed) }
 }
 
 // "Kit 2 Grande" mustn't become "Kit 2 G", which says 2 grams.
@@ -74,7 +76,9 @@ fn would_invent_unit(words: [Word], at: Size, short: Str) -> Bool {
 // Returns one word that stands for the term at `start`, and where the term ends.
 fn Abbreviations.replacement(self, words: [Word], start: Size, fixed: Set<Size>) -> (Word, Size)? {
   claim if result is some((short, end)) {
-    start < end <= words.size and @approves(short, words[start..end])
+    start < end <= words.size
+      and @approves(short, words[start..end])
+      and every at in fixed { at < start or end <= at }
   }
 
   found = try @terms.find(words, start)
@@ -94,17 +98,47 @@ fn Abbreviations.replacement(self, words: [Word], start: Size, fixed: Set<Size>)
   (word, found.end)
 }
 
+proof fn add_allowed(
+  approved: Abbreviations,
+  short: [Word],
+  word: Word,
+  words: [Word],
+  start: Int,
+  at: Int,
+  end: Int,
+  typed: Int,
+) {
+  require 0 <= start <= at < end <= words.size
+  require approved.allow_words(short, words[start..at], typed - start)
+  require words[at..end] == [word]
+    or (approved.approves(word, words[at..end]) and not (at <= typed < end))
+  claim approved.allow_words(short + [word], words[start..end], typed - start)
+
+  prove words[start..end][..at - start] == words[start..at]
+  prove words[start..end][at - start..] == words[at..end]
+}
+
 // Writes the words from `start` on, with each approved term abbreviated, except for any term that
 // has a word at one of the `fixed` positions.
 pub fn Abbreviations.apply(self, words: [Word], start: Size = 0, fixed: Set<Size> = Set()) -> Text {
   require start <= words.size
-  claim @allow(result, words[start..])
+  claim @allow(result, words[start..], typed: -1)
+  claim every typed in fixed { @allow(result, words[start..], typed - start) }
 
   var short = List<Word>(), at = start
   while at < words.size {
-    invariant start <= at <= words.size and @allow_words(short, words[start..at])
+    invariant start <= at <= words.size and @allow_words(short, words[start..at], typed: -1)
+    invariant every typed in fixed { @allow_words(short, words[start..at], typed - start) }
 
     (word, end) = @replacement(words, at, fixed) else (words[at], at + 1)
+    prove words[at..end] == [word] or @approves(word, words[at..end])
+    prove every typed in fixed { words[at..end] == [word] or not (at <= typed < end) }
+    prove every typed in fixed {
+      @allow_words(short + [word], words[start..end], typed - start)
+    } by {
+      add_allowed(self, short, word, words, start, at, end, typed)
+    }
+
     short.push(word)
     at = end
   }

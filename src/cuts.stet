@@ -42,6 +42,8 @@ fn rank_pieces(pieces: [Piece]) -> List<Size> {
 
 // Mentions come after all of the pieces, in the list's order, and each term's from the title's end.
 fn rank_mentions(mentions: [Mention], first_rank: Size) -> Map<Mention, Size> {
+  claim every mention, _ in result { mentions.has(mention) }
+
   var ranks = Map<Mention, Size>()
   for at, mention in mentions.sorted_by(mention => (mention.place, -mention.start)) {
     ranks[mention] = first_rank + at
@@ -57,6 +59,7 @@ pub type Draft {
   ranks: List<Size>,
   mention_ranks: Map<Mention, Size>,
 } where ranks.size == pieces.size
+  claim every mention, _ in @mention_ranks { @mentions.has(mention) }
 
 pub fn Draft.new(take pieces: List<Piece>, take mentions: List<Mention> = []) -> Draft {
   claim result.pieces == old pieces and result.mentions == old mentions
@@ -91,6 +94,9 @@ fn Draft.drops(self, mention: Mention, cut: Cut) -> Bool {
 
 // The mentions that the cut drops, in the title's order.
 pub fn Draft.dropped(self, cut: Cut) -> List<Mention> {
+  claim every mention: Mention { result.has(mention) == @drops(mention, cut) }
+  claim every mention in result { @mentions.has(mention) }
+
   @mentions.filter(mention => @drops(mention, cut))
 }
 
@@ -143,7 +149,7 @@ fn Draft.drop_empty_brackets(self, edit forms: List<Form>) {
 pub fn Draft.forms(self, cut: Cut) -> List<Form> {
   claim result.size == @pieces.size
   claim every at, piece in @pieces {
-    if must_stay(piece, cut.facts) { result[at] is not :dropped }
+    if must_stay(piece, cut.facts, @dropped(cut)) { result[at] is not :dropped }
   }
 
   claim every at, piece in @pieces {
@@ -155,7 +161,8 @@ pub fn Draft.forms(self, cut: Cut) -> List<Form> {
   forms
 }
 
-pub spec fn must_stay(piece: Piece, removed: [Fact]) -> Bool {
+pub spec fn must_stay(piece: Piece, removed: [Fact], dropped: [Mention]) -> Bool {
+  if piece.mention is some(mention) and dropped.has(mention) { return false }
   if piece.kind is :fact(fact) and removed.has(fact) { return false }
   piece.is_held or (not piece.is_repeat and piece.kind is :product | :fact(_))
 }

@@ -58,13 +58,30 @@ fn is_named_measure(words: [Word], span: Span, size_field: Str) -> Bool {
     and read_size(words, span.start, size_field) is not none
 }
 
-// Returns where the size starts and ends, along with its name, its count or the rest of its
-// measure.
-pub fn whole_measure(words: [Word], size: Span, size_field: Str) -> (Size, Size) {
-  has_lead = is_named_measure(words, size, size_field) or has_count_before(words, size)
-  before = max(words_before(words, size), if has_lead { 1 } else { 0 })
-  after = max(words_after(words, size), if has_count_after(words, size) { 1 } else { 0 })
-  (size.start - before, size.end + after)
+// The word at `at` is no name or count of the span, nor the number that follows a name.
+pub spec fn is_no_name_or_count(at: Int, words: [Word], span: Span, size_field: Str) -> Bool {
+  (if is_named_measure(words, span, size_field) returns is_named {
+    not is_named or (at != span.start - 1 and at != span.start)
+  })
+    and if span.kind is :fact(:size) {
+      (if has_count_before(words, span) returns has_count { not has_count or at != span.start - 1 })
+        and (if has_count_after(words, span) returns has_count { not has_count or at != span.end })
+    }
+}
+
+// Returns the positions of the words that make the span a named measure, or give it a count.
+pub fn name_and_count(words: [Word], span: Span, size_field: Str) -> List<Size> {
+  claim every at: Size {
+    result.has(at) or is_no_name_or_count(at, words, span, size_field)
+  }
+
+  var positions = List<Size>()
+  if is_named_measure(words, span, size_field) { positions.append([span.start - 1, span.start]) }
+  if span.kind is not :fact(:size) { return positions }
+
+  if has_count_before(words, span) { positions.push(span.start - 1) }
+  if has_count_after(words, span) { positions.push(span.end) }
+  positions
 }
 
 // There's no label in "Lápis de Cor" or "Sem Marca".

@@ -1,7 +1,8 @@
 // Decides which mentions of drop terms a title could do without. It goes word by word, since a
 // mention may be only some of a piece, as "Digital" is of "Digital Sem Óleo".
 import ./facts { Names, find_brand_words, is_model_or_clothing_size, read_color, read_size }
-import ./holds { follows_label, whole_measure }
+import ./holds { follows_label, is_no_name_or_count, name_and_count }
+import ./measures { words_after, words_before }
 import ./phrases { Phrases }
 import ./pieces { Piece, has_letter_or_digit }
 import ./portuguese { fixed_names, is_unit, joiners, openers }
@@ -13,10 +14,16 @@ import ./words { Word, join_words }
 pub type Positions = Set<Size>
 
 pub fn add_range(edit positions: Positions, start: Size, end: Size) {
+  claim every at: Size {
+    positions.has(at) == ((old positions).has(at) or start <= at < end)
+  }
+
   for at in start..end { positions.add(at) }
 }
 
 pub fn overlaps(positions: Positions, start: Size, end: Size) -> Bool {
+  claim result == any at in start..end { positions.has(at) }
+
   for at in start..end {
     if positions.has(at) { return true }
   }
@@ -64,7 +71,31 @@ fn find_product_words(words: [Word], pieces: [Piece]) -> Positions {
   product
 }
 
-// Finds the words that no drop term may take, apart from those of keep terms.
+// The word at `at` isn't in the piece if that's a fact, and isn't its name or its count.
+pub spec fn can_spare(piece: Piece, at: Int, words: [Word], size_field: Str) -> Bool {
+  is_no_name_or_count(at, words, piece.span, size_field)
+    and not (piece.span.kind is :fact(_) and piece.span.start <= at < piece.span.end)
+}
+
+// Finds the words that the pieces can't do without. A held piece of the product may have others.
+fn find_held_words(words: [Word], pieces: [Piece], size_field: Str) -> Positions {
+  claim every piece in pieces {
+    every at: Size { result.has(at) or can_spare(piece, at, words, size_field) }
+  }
+
+  var held = Positions()
+  for piece in pieces {
+    span = piece.span
+    held.extend(name_and_count(words, span, size_field))
+    if span.kind is :fact(_) or (piece.is_held and span.kind is not :product) {
+      add_range(edit held, span.start, span.end)
+    }
+  }
+
+  held
+}
+
+// Finds the words that say what's sold, whichever piece they're in.
 fn find_essential_words(
   words: [Word],
   pieces: [Piece],
@@ -73,17 +104,17 @@ fn find_essential_words(
 ) -> Positions {
   colors = find_color_words(words, names)
   var essential = find_brand_words(words, names).union(colors)
-  for piece in pieces {
-    span = piece.span
-    if span.kind is :fact(_) or (piece.is_held and span.kind is not :product) {
-      add_range(edit essential, span.start, span.end)
-    }
-  }
-
-  // "5G" is a name, unless it's in a pack or the like.
   for size in find_sizes(words, size_field) {
-    (start, end) = whole_measure(words, size, size_field)
-    if fixed_names.end_of(words, start) != end { add_range(edit essential, start, end) }
+    // "5G" is a name, unless it has a count or the like.
+    partners = name_and_count(words, size, size_field)
+    if partners.is_empty() and fixed_names.end_of(words, size.start) == size.end { continue }
+
+    essential.extend(partners)
+    add_range(
+      edit essential,
+      size.start - words_before(words, size),
+      size.end + words_after(words, size),
+    )
   }
 
   for at, word in words {
@@ -148,13 +179,48 @@ fn bridges_brackets(words: [Word]) -> Bool {
     and text[closed..].find_in(ascii_set("([")) is not none
 }
 
+// The word at `at` is in a keep term.
+pub spec fn is_kept(at: Int, mentions: [Mention]) -> Bool {
+  any mention in mentions {
+    mention.action is :keep and mention.start <= at < mention.end
+  }
+}
+
 pub fn find_kept_words(mentions: [Mention]) -> Positions {
+  claim every at: Size { result.has(at) or not is_kept(at, mentions) }
+
   var kept = Positions()
   for mention in mentions {
     if mention.action is :keep { add_range(edit kept, mention.start, mention.end) }
   }
 
   kept
+}
+
+// A cut before the word at `at` comes between no number and its unit.
+pub spec fn parts_no_number_from_unit(words: [Word], at: Int) -> Bool {
+  if words.get(at - 1)?.ends_with_digit() == true and words.get(at) is some(next) {
+    if is_unit(next) returns is_its_unit { not is_its_unit }
+  }
+}
+
+// It's a drop term's, parts no number from its unit, and has no word that's kept or can't be
+// spared.
+pub spec fn is_loose(
+  mention: Mention,
+  mentions: [Mention],
+  words: [Word],
+  pieces: [Piece],
+  size_field: Str,
+) -> Bool {
+  mentions.has(mention)
+    and mention.action is :drop
+    and parts_no_number_from_unit(words, mention.start)
+    and parts_no_number_from_unit(words, mention.end)
+    and every at in mention.start..mention.end {
+      not is_kept(at, mentions)
+        and every piece in pieces { can_spare(piece, at, words, size_field) }
+    }
 }
 
 // Returns the mentions that may go, in the title's order. Of two that overlap, the earlier in
@@ -167,7 +233,11 @@ pub fn find_loose(
   size_field: Str,
   abbreviated: Phrases,
 ) -> List<Mention> {
-  staying = find_essential_words(words, pieces, names, size_field).union(find_kept_words(mentions))
+  claim every mention in result { is_loose(mention, mentions, words, pieces, size_field) }
+
+  staying = find_kept_words(mentions)
+    .union(find_held_words(words, pieces, size_field))
+    .union(find_essential_words(words, pieces, names, size_field))
   ties =
     find_phrase_ties(words, pieces, abbreviated).union(find_number_ties(words, pieces, size_field))
 

@@ -1,16 +1,26 @@
 // Applies the seller's word list to a title's pieces. They've been read without it, so that listing
 // a word doesn't change what's a repetition, a color or a variant.
+part sound_parts
+
 import ./abbreviations { Abbreviations }
 import ./facts { Fields, Names, find_brand_words }
-import ./mentions { Positions, find_kept_words, find_loose, overlaps }
-import ./pieces { Piece, ends_with_digit }
+import ./mentions {
+  Positions, can_spare, find_kept_words, find_loose, is_kept, is_loose, overlaps,
+  parts_no_number_from_unit,
+}
+import ./pieces { Piece, are_undivided, ends_with_digit, is_split_of }
 import ./siblings { Wording }
-import ./spans { Span, Vocabulary }
+import ./spans { Span, Vocabulary, covers }
 import ./word_list { Mention }
 import ./words { Word, join_words, key_of, nesting }
 
 // Holds the piece, and abbreviates none of the `fixed` words in it.
 fn keep(edit piece: Piece, words: [Word], fixed: Positions, abbreviations: Abbreviations) {
+  proved require piece.is_approved(words, abbreviations)
+  claim piece.is_held and is_same_or_held(piece, old piece)
+  claim piece.is_approved(words, abbreviations)
+  claim every at in fixed { piece.spells_out(at, words, abbreviations) }
+
   piece.is_held = true
   if not piece.is_abbreviated() { return }
 
@@ -20,16 +30,50 @@ fn keep(edit piece: Piece, words: [Word], fixed: Positions, abbreviations: Abbre
   piece.short = if is_new_number { piece.text } else { short }
 }
 
+// Keeps each piece that has one of the `kept` words.
+fn keep_all(
+  edit pieces: List<Piece>,
+  kept: Positions,
+  words: [Word],
+  fixed: Positions,
+  abbreviations: Abbreviations,
+) {
+  proved require every piece in pieces { piece.is_approved(words, abbreviations) }
+  claim pieces.size == old pieces.size
+  claim every at, piece in pieces { is_same_or_held(piece, (old pieces)[at]) }
+  claim every piece in pieces { piece.is_approved(words, abbreviations) }
+  claim every piece in pieces {
+    every at in piece.span.start..piece.span.end {
+      if kept.has(at) and fixed.has(at) {
+        piece.is_held and piece.spells_out(at, words, abbreviations)
+      }
+    }
+  }
+
+  for edit piece in pieces {
+    if overlaps(kept, piece.span.start, piece.span.end) {
+      keep(edit piece, words, fixed, abbreviations)
+    }
+  }
+}
+
 // Returns the piece's words from `start` up to `end`, which are still read as all of it was.
 fn part_of(
   piece: Piece,
   start: Size,
   end: Size,
+  mention: Mention?,
   words: [Word],
   fixed: Positions,
   abbreviations: Abbreviations,
 ) -> Piece {
-  if start == piece.span.start and end == piece.span.end { return piece }
+  proved require piece.span.start <= start < end <= piece.span.end
+  proved require piece.span.start + piece.span.label_size < piece.span.end
+  proved require piece.is_cut_from(words) and piece.is_approved(words, abbreviations)
+  claim result.span.start == start and result.span.end == end and result.mention == mention
+  claim inherits(result, piece, words, fixed, abbreviations)
+
+  if start == piece.span.start and end == piece.span.end { return Piece { ..piece, mention } }
 
   text = join_words(words[start..end])
   Piece {
@@ -47,7 +91,27 @@ fn part_of(
     is_held: piece.is_held,
     is_attached: words[start].is_attached,
     whole: piece.whole,
+    mention,
   }
+}
+
+// Where mentions start or end, and which of them each word is in.
+data Marks { edges: Positions, by_word: Map<Size, Mention> }
+
+fn Marks.new(mentions: [Mention]) -> Marks {
+  claim every edge in result.edges { is_edge(edge, mentions) }
+  claim every at, mention in result.by_word {
+    mentions.has(mention) and mention.start <= at < mention.end and result.edges.has(mention.end)
+  }
+
+  var edges = Positions(), by_word = Map<Size, Mention>()
+  for mention in mentions {
+    edges.add(mention.start)
+    edges.add(mention.end)
+    for at in mention.start..mention.end { by_word[at] = mention }
+  }
+
+  Marks { edges, by_word }
 }
 
 // Cuts the pieces wherever one of the `loose` mentions starts or ends.
@@ -58,17 +122,34 @@ fn divide(
   fixed: Positions,
   abbreviations: Abbreviations,
 ) -> List<Piece> {
-  var mention_at = Map<Size, Mention>(), parts = List<Piece>()
-  for mention in loose {
-    for at in mention.start..mention.end { mention_at[at] = mention }
-  }
+  proved require is_split_of(pieces, words) and are_undivided(pieces)
+  proved require every piece in pieces { piece.is_approved(words, abbreviations) }
+  claim covers(result.map(part => part.span), words.size)
+  claim every part in result { comes_from(part, pieces, loose, words, fixed, abbreviations) }
 
-  for piece in pieces {
+  marks = Marks(loose)
+  var parts = List<Piece>()
+  for done, piece in pieces {
+    invariant covers(parts.map(part => part.span), pieces[..done].last()?.span.end else 0)
+    invariant every part in parts { comes_from(part, pieces, loose, words, fixed, abbreviations) }
+
     var start = piece.span.start
     for at in piece.span.start..piece.span.end {
-      mention = mention_at.get(at)
-      if at + 1 < piece.span.end and mention_at.get(at + 1) == mention { continue }
-      parts.push(Piece { ..part_of(piece, start, at + 1, words, fixed, abbreviations), mention })
+      invariant piece.span.start <= start <= at and (start == at or at < piece.span.end)
+      invariant start == piece.span.start or start == piece.span.end or marks.edges.has(start)
+      invariant every inside in start + 1..=at { not marks.edges.has(inside) }
+      invariant covers(parts.map(part => part.span), start)
+      invariant every part in parts { comes_from(part, pieces, loose, words, fixed, abbreviations) }
+
+      if at + 1 < piece.span.end and not marks.edges.has(at + 1) { continue }
+      mention = marks.by_word.get(start)
+      part = part_of(piece, start, at + 1, mention, words, fixed, abbreviations)
+      prove not marks.edges.has(mention?.end else 0)
+        or mention is none
+        or (mention?.end else 0) > at
+      prove is_cut_at_edges(part, piece, loose)
+      prove comes_from(part, pieces, loose, words, fixed, abbreviations)
+      parts.push(part)
       start = at + 1
     }
   }
@@ -84,20 +165,39 @@ pub fn apply_terms(
   fields: Fields,
   vocabulary: Vocabulary,
 ) -> List<Piece> {
+  proved require is_split_of(pieces, words) and are_undivided(pieces)
+  proved require every piece in pieces { piece.is_approved(words, vocabulary.abbreviations) }
+  claim covers(result.map(part => part.span), words.size)
+  claim every part in result {
+    is_sound(part, old pieces, words, mentions, fields.size, vocabulary.abbreviations)
+  }
+
   if mentions.is_empty() { return pieces }
 
   names = Names(fields, vocabulary.brands)
   abbreviations = vocabulary.abbreviations
+  loose = find_loose(mentions, words, pieces, names, fields.size, abbreviations.terms)
   kept = find_kept_words(mentions)
   fixed = find_brand_words(words, names).union(kept)
-  for edit piece in pieces {
-    if overlaps(kept, piece.span.start, piece.span.end) {
-      keep(edit piece, words, fixed, abbreviations)
-    }
+  keep_all(edit pieces, kept, words, fixed, abbreviations)
+  parts = divide(pieces, loose, words, fixed, abbreviations)
+  prove every part in parts {
+    is_sound(part, old pieces, words, mentions, fields.size, abbreviations)
+  } by {
+    part_is_sound(
+      part,
+      pieces,
+      old pieces,
+      loose,
+      words,
+      mentions,
+      fields.size,
+      fixed,
+      abbreviations,
+    )
   }
 
-  loose = find_loose(mentions, words, pieces, names, fields.size, abbreviations.terms)
-  divide(pieces, loose, words, fixed, abbreviations)
+  parts
 }
 
 // Finds the mentions that have to stay for no number to end up beside another word's unit. Of those
@@ -150,6 +250,9 @@ pub fn find_wording(
   fields: Fields,
   vocabulary: Vocabulary,
 ) -> Wording {
+  proved require is_split_of(pieces, words) and are_undivided(pieces)
+  proved require every piece in pieces { piece.is_approved(words, vocabulary.abbreviations) }
+
   if mentions.is_empty() { return Wording(pieces) }
 
   droppable = find_droppable(apply_terms(copy pieces, words, mentions, fields, vocabulary))

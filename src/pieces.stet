@@ -55,7 +55,7 @@ pub spec fn written(pieces: [Piece], forms: [Form]) -> [u8] {
 }
 
 // A piece that has to stay may become part of the product, but its kind can't change otherwise.
-spec fn Piece.is_cut_from(self, words: [Word]) -> Bool {
+pub spec fn Piece.is_cut_from(self, words: [Word]) -> Bool {
   @span.start < @span.end <= words.size
     and @text == spelled(words[@span.start..@span.end])
     and @is_attached == words[@span.start].is_attached
@@ -80,7 +80,19 @@ pub spec fn Piece.is_read_from(self, words: [Word]) -> Bool {
 pub spec fn Piece.is_approved(self, words: [Word], abbreviations: Abbreviations) -> Bool {
   @short == @text
     or (@span.start <= @span.end <= words.size
-      and abbreviations.allow(@short, words[@span.start..@span.end]))
+      and abbreviations.allow(@short, words[@span.start..@span.end], typed: -1))
+}
+
+// Even its short text has the word at `at` as it was typed.
+pub spec fn Piece.spells_out(self, at: Int, words: [Word], abbreviations: Abbreviations) -> Bool {
+  @short == @text
+    or (@span.start <= @span.end <= words.size
+      and abbreviations.allow(@short, words[@span.start..@span.end], typed: at - @span.start))
+}
+
+// Each piece is still in one part, and none is marked as being in a drop term.
+pub spec fn are_undivided(pieces: [Piece]) -> Bool {
+  every at, piece in pieces { piece.whole == at and piece.mention is none }
 }
 
 // Each word is in exactly one piece, in order, and a number is in the same piece as its unit.
@@ -388,7 +400,7 @@ pub spec fn holds_are_marked(pieces: [Piece], words: [Word], size_field: Str) ->
 }
 
 pub fn split_title(title: Str, fields: Fields, vocabulary: Vocabulary) -> List<Piece> {
-  claim is_split_of(result, split_words(title))
+  claim is_split_of(result, split_words(title)) and are_undivided(result)
   claim every piece in result { piece.is_read_from(split_words(title)) }
   claim every piece in result {
     piece.is_approved(split_words(title), vocabulary.abbreviations)

@@ -31,6 +31,10 @@ pub fn Wording.new(parts: [Piece]) -> Wording {
 
 // Returns, for each family of siblings, the words that all of them have.
 fn find_common_words(wordings: [Wording]) -> Map<Text, Set<Text>> {
+  claim every wording in wordings {
+    result.get(wording.rest) is some(shared) and every word in shared { wording.words.has(word) }
+  }
+
   var common = Map<Text, Set<Text>>()
   for wording in wordings {
     own = Set.of(wording.words)
@@ -44,8 +48,20 @@ fn find_common_words(wordings: [Wording]) -> Map<Text, Set<Text>> {
   common
 }
 
+// No sibling of `own` among `wordings` lacks any of the mention's words.
+pub spec fn is_shared(mention: Mention, own: Wording, wordings: [Wording]) -> Bool {
+  own.mentions.get(mention) is some(words) and every other in wordings {
+    other.rest != own.rest or every word in words { other.words.has(word) }
+  }
+}
+
 // Returns, for each title, the mentions that tell it from none of its siblings.
 pub fn find_shared_mentions(wordings: [Wording]) -> List<List<Mention>> {
+  claim result.size == wordings.size
+  claim every at, own in wordings {
+    every mention in result[at] { is_shared(mention, own, wordings) }
+  }
+
   common = find_common_words(wordings)
   wordings.map(wording => {
     shared = common[wording.rest]

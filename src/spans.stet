@@ -198,6 +198,8 @@ fn find_bracketed_talk(
 
   var open = List<(Span, Depth)>(), depth = Depth {}, at: Size = 0
   while at < words.size {
+    invariant every (first, _) in open { first.start < at }
+
     span = longest_span(words, at, names, size_field, vocabulary)
     at = span.end
     if not is_talk_or_punctuation(words, span, names) {
@@ -209,6 +211,8 @@ fn find_bracketed_talk(
     depth = before.after(words[span.start..span.end])
     if depth.total() > before.total() { open.push((span, before)) }
     while open.last() is some((first, outside)) and outside.total() >= depth.total() {
+      invariant every (earlier, _) in open { earlier.start < span.end }
+
       is_tight = not leaves_no_odd_bracket(words, first) or not leaves_no_odd_bracket(words, span)
       if outside == depth and is_tight { ends[first.start] = span.end }
       _ = open.pop()

@@ -4,14 +4,14 @@ part safe_edits
 import ./cuts { Cut, Draft, Limit, fits }
 import ./facts { Fact, Fields, fact_sets, value_key }
 import ./holds { keeping_more_is_safe, names_stay_whole }
-import ./parts { apply_terms, find_wording }
+import ./parts { apply_terms, find_wording, is_part_of, is_sound }
 import ./pieces {
-  Form, Piece, holds_are_marked, is_split_of, repeats_are_allowed, repeats_are_sound, split_title,
-  written,
+  Form, Piece, are_undivided, holds_are_marked, is_split_of, repeats_are_allowed, repeats_are_sound,
+  split_title, written,
 }
 import ./required { RequiredFacts }
-import ./siblings { Wording, find_shared_mentions }
-import ./spans { Vocabulary }
+import ./siblings { Wording, find_shared_mentions, is_shared }
+import ./spans { Vocabulary, covers }
 import ./stock { Stock }
 import ./taken { Taken }
 import ./variants { Profile, Variants }
@@ -34,7 +34,8 @@ pub data Edit {
   title: Text,
   dropped: List<Mention>,  // of drop terms, in the original title's order
   removed: List<Removed>,
-  forms: ProofOnly<List<Form>>,  // what became of each piece of the original title
+  parts: ProofOnly<List<Piece>>,  // the original title's pieces, cut where a mention may go
+  forms: ProofOnly<List<Form>>,   // what became of each part of the original title
 }
 
 pub type Refusal = no_product | too_long(shortest: Text) | not_distinct(candidate: Text)
@@ -122,20 +123,22 @@ fn make_edit(
 ) -> Edit {
   proved require removals(cut.facts, draft.pieces, listing, rules) == removed
   claim result.title == draft.write(cut)
-  claim is_made_of_pieces(result, draft.pieces)
-  claim keeps_what_matters(result, draft.pieces, listing, rules)
-  claim removals_are_sound(result, draft.pieces, listing)
+  claim every mention in result.dropped { draft.mentions.has(mention) }
+  claim result.parts == draft.pieces and is_made_of_parts(result)
+  claim keeps_what_matters(result, listing, rules)
+  claim removals_are_sound(result, listing)
 
   Edit {
     title: draft.write(cut),
     dropped: draft.dropped(cut),
     removed,
+    parts: proof_only(draft.pieces),
     forms: proof_only(draft.forms(cut)),
   }
 }
 
 fn Listing.pieces(self, rules: Rules) -> List<Piece> {
-  claim is_split_of(result, split_words(@title))
+  claim is_split_of(result, split_words(@title)) and are_undivided(result)
   claim every piece in result { piece.is_read_from(split_words(@title)) }
   claim repeats_are_sound(result, split_words(@title))
   claim repeats_are_allowed(result, split_words(@title))
@@ -149,6 +152,13 @@ fn Listing.pieces(self, rules: Rules) -> List<Piece> {
 
 // `pieces` are the listing's own. Without a word list, each is one part.
 fn Listing.parts(self, take pieces: List<Piece>, rules: Rules) -> List<Piece> {
+  proved require is_split_of(pieces, split_words(@title)) and are_undivided(pieces)
+  proved require every piece in pieces {
+    piece.is_approved(split_words(@title), rules.vocabulary.abbreviations)
+  }
+
+  claim follows_word_list(result, old pieces, split_words(@title), self, rules)
+
   if rules.word_list.is_empty() { return pieces }
 
   words = split_words(@title)
@@ -173,6 +183,10 @@ fn shorten(
 ) -> Outcome {
   claim result is not :fits
   claim if result is :shortened(change) {
+    every mention in change.dropped { droppable.has(mention) }
+  }
+
+  claim if result is :shortened(change) {
     fits(change.title, rules.limit) and taken.is_free(change.title, listing.title)
   }
 
@@ -184,6 +198,7 @@ fn shorten(
   if not pieces.any(piece => piece.names_product()) { return :left_whole(:no_product) }
 
   profile = Profile(pieces)
+  spec as_read = pieces
   draft = Draft(listing.parts(pieces, rules), droppable)
   var shortest = copy listing.title, clash: Text? = none
   for facts in fact_sets {
@@ -196,11 +211,12 @@ fn shorten(
       if title.char_count() < shortest.char_count() { shortest = title }
     } else if distinct_cut(draft, lightest, listing.title, rules.limit, taken) is some(cut) {
       change = make_edit(draft, cut, removed, listing, rules)
+      proof first_mentions_stay(change, split_words(listing.title), as_read, listing, rules)
       proof keeping_more_is_safe(
-        draft.pieces.map(piece => piece.is_held),
-        change.forms.map(form => form is not :dropped),
+        as_read.map(piece => piece.is_held),
+        as_read.map(piece => change.keeps_piece(piece)),
         split_words(listing.title),
-        draft.pieces.map(piece => piece.span),
+        as_read.map(piece => piece.span),
         listing.fields.size,
       )
       return :shortened(change)
@@ -235,6 +251,15 @@ pub fn trim_titles(listings: [Listing], rules: Rules) -> List<Outcome> {
   claim every at, listing in listings {
     if result[at] is :shortened(change) {
       is_safe_edit(change, split_words(listing.title), listing.pieces(rules), listing, rules)
+    }
+  }
+
+  // No mention is dropped if a sibling lacks any of its words.
+  claim every at, listing in listings {
+    if result[at] is :shortened(change) {
+      every mention in change.dropped {
+        is_shared(mention, listing.wording(rules), listings.map(each => each.wording(rules)))
+      }
     }
   }
 
@@ -276,6 +301,12 @@ pub fn trim_titles(listings: [Listing], rules: Rules) -> List<Outcome> {
     invariant every done, earlier in listings[..at] {
       if outcomes[done] is :shortened(change) {
         is_safe_edit(change, split_words(earlier.title), earlier.pieces(rules), earlier, rules)
+      }
+    }
+
+    invariant every done, outcome in outcomes {
+      if outcome is :shortened(change) {
+        every mention in change.dropped { droppable[done].has(mention) }
       }
     }
 

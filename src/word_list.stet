@@ -14,12 +14,20 @@ pub table Action | portuguese_name: Str {
 data Line { action: Action, place: Size }
 
 // A listed term in a title. It's the words from `start` up to `end`.
-pub data Mention { start: Size, end: Size, action: Action, place: Size }
+pub data Mention { start: Size, end: Size, action: Action, place: Size } where start < end
 
 pub type WordList {
   lines: Map<(Text, Text), Line> = Map(),   // by category and term, with "" for every category
   spellings: Map<Text, Set<Text>> = Map(),  // the terms that a title may mean by each spelling
   phrases: Phrases = Phrases.empty(),
+}
+  claim every typed, terms in @spellings {
+    every term in terms { is_spelling_of(typed, term) }
+  }
+
+// A title may leave out a term's accents.
+spec fn is_spelling_of(typed: Str, term: Str) -> Bool {
+  typed == term or typed == text_search.fold(term)
 }
 
 pub fn WordList.empty() -> WordList { WordList {} }
@@ -76,9 +84,23 @@ fn WordList.line(self, category_key: Str, term: Str) -> Line? {
   @lines.get((category_key, term)) else @lines.get(("", term))
 }
 
+// The words are a term with this action, on the category's own line or else on one for every row.
+spec fn WordList.gives(self, action: Action, category_key: Str, words: [Word]) -> Bool {
+  any term: Text {
+    is_spelling_of(term_key(words), term)
+      and if @lines.get((category_key, term)) is some(own) {
+        own.action == action
+      } else {
+        @lines.get(("", term))?.action == action
+      }
+  }
+}
+
 // Words without accents can be more than one term. Keeping is safer than dropping, and after that a
 // term that's really spelled so wins.
 fn WordList.line_for(self, category_key: Str, words: [Word]) -> Line? {
+  claim if result is some(line) { @gives(line.action, category_key, words) }
+
   typed = term_key(words)
   terms = try @spellings.get(typed)
   lines = terms.filter_map(term => @line(category_key, term))
@@ -89,6 +111,13 @@ fn WordList.line_for(self, category_key: Str, words: [Word]) -> Line? {
 // Finds every mention of a term, even those that overlap. The leftmost come first, and then the
 // longest.
 pub fn WordList.mentions(self, category: Str, words: [Word]) -> List<Mention> {
+  claim every mention in result {
+    mention.end <= words.size
+      and @gives(mention.action, loose_key(category), words[mention.start..mention.end])
+  }
+
+  claim if @is_empty() { result.is_empty() }
+
   category_key = loose_key(category)
   var mentions = List<Mention>()
   for start in 0..words.size {
