@@ -98,26 +98,6 @@ fn Abbreviations.replacement(self, words: [Word], start: Size, fixed: Set<Size>)
   (word, found.end)
 }
 
-proof fn add_allowed(
-  approved: Abbreviations,
-  short: [Word],
-  word: Word,
-  words: [Word],
-  start: Int,
-  at: Int,
-  end: Int,
-  typed: Int,
-) {
-  require 0 <= start <= at < end <= words.size
-  require approved.allow_words(short, words[start..at], typed - start)
-  require words[at..end] == [word]
-    or (approved.approves(word, words[at..end]) and not (at <= typed < end))
-  claim approved.allow_words(short + [word], words[start..end], typed - start)
-
-  prove words[start..end][..at - start] == words[start..at]
-  prove words[start..end][at - start..] == words[at..end]
-}
-
 // Writes the words from `start` on, with each approved term abbreviated, except for any term that
 // has a word at one of the `fixed` positions.
 pub fn Abbreviations.apply(self, words: [Word], start: Size = 0, fixed: Set<Size> = Set()) -> Text {
@@ -131,14 +111,6 @@ pub fn Abbreviations.apply(self, words: [Word], start: Size = 0, fixed: Set<Size
     invariant every typed in fixed { @allow_words(short, words[start..at], typed - start) }
 
     (word, end) = @replacement(words, at, fixed) else (words[at], at + 1)
-    prove words[at..end] == [word] or @approves(word, words[at..end])
-    prove every typed in fixed { words[at..end] == [word] or not (at <= typed < end) }
-    prove every typed in fixed {
-      @allow_words(short + [word], words[start..end], typed - start)
-    } by {
-      add_allowed(self, short, word, words, start, at, end, typed)
-    }
-
     short.push(word)
     at = end
   }

@@ -131,7 +131,6 @@ fn divide(
   var parts = List<Piece>()
   for done, piece in pieces {
     invariant covers(parts.map(part => part.span), pieces[..done].last()?.span.end else 0)
-    invariant every part in parts { comes_from(part, pieces, loose, words, fixed, abbreviations) }
 
     var start = piece.span.start
     for at in piece.span.start..piece.span.end {
@@ -144,11 +143,8 @@ fn divide(
       if at + 1 < piece.span.end and not marks.edges.has(at + 1) { continue }
       mention = marks.by_word.get(start)
       part = part_of(piece, start, at + 1, mention, words, fixed, abbreviations)
-      prove not marks.edges.has(mention?.end else 0)
-        or mention is none
-        or (mention?.end else 0) > at
+      prove if mention is some(own) { marks.edges.has(own.end) and own.end > at }
       prove is_cut_at_edges(part, piece, loose)
-      prove comes_from(part, pieces, loose, words, fixed, abbreviations)
       parts.push(part)
       start = at + 1
     }

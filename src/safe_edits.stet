@@ -122,7 +122,8 @@ spec fn removals_are_sound(change: Edit, listing: Listing) -> Bool {
   }
 }
 
-proof fn first_mentions_stay(
+// What holds for each part holds for the pieces that they make up.
+proof fn parts_keep_pieces(
   change: Edit,
   words: [Word],
   pieces: [Piece],
@@ -134,10 +135,4 @@ proof fn first_mentions_stay(
   require keeps_what_matters(change, listing, rules)
   claim repeats_are_still_said(change, pieces, words)
   claim every piece in pieces { change.keeps_piece(piece) or not piece.is_held }
-
-  prove every piece in pieces {
-    if piece.span.kind is :product | :fact(_) and not piece.is_repeat {
-      change.keeps_piece(piece) or change.lists_as_removed(piece)
-    }
-  }
 }

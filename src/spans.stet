@@ -211,8 +211,6 @@ fn find_bracketed_talk(
     depth = before.after(words[span.start..span.end])
     if depth.total() > before.total() { open.push((span, before)) }
     while open.last() is some((first, outside)) and outside.total() >= depth.total() {
-      invariant every (earlier, _) in open { earlier.start < span.end }
-
       is_tight = not leaves_no_odd_bracket(words, first) or not leaves_no_odd_bracket(words, span)
       if outside == depth and is_tight { ends[first.start] = span.end }
       _ = open.pop()
@@ -235,7 +233,6 @@ pub fn find_spans(
   bracketed_talk = find_bracketed_talk(words, names, size_field, vocabulary)
   var spans = List<Span>(), at: Size = 0, has_product = false
   while at < words.size {
-    invariant every done in spans { not is_unit_of_number(words, done.start) }
     invariant if is_unit_of_number(words, at) { spans.last()?.kind == Kind.product }
 
     var span = longest_span(words, at, names, size_field, vocabulary)

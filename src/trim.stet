@@ -211,7 +211,7 @@ fn shorten(
       if title.char_count() < shortest.char_count() { shortest = title }
     } else if distinct_cut(draft, lightest, listing.title, rules.limit, taken) is some(cut) {
       change = make_edit(draft, cut, removed, listing, rules)
-      proof first_mentions_stay(change, split_words(listing.title), as_read, listing, rules)
+      proof parts_keep_pieces(change, split_words(listing.title), as_read, listing, rules)
       proof keeping_more_is_safe(
         as_read.map(piece => piece.is_held),
         as_read.map(piece => change.keeps_piece(piece)),
