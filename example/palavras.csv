@@ -1,0 +1,5 @@
+termo;acao;categoria
+Lacrado;descartar;
+Original;descartar;
+Original;manter;Áudio
+Perfume Linda;manter;
