@@ -1,14 +1,12 @@
 # Notes
 
 ## Open questions about the spec
-- **Should "(Original, Lacrado)" go if both words are drop terms?** Here it stays, since each word
-  touches a bracket and neither is sales talk. It goes if it's spaced, or is listed as one term.
-- **Should "iPhone 13 Lacrado" lose its "Lacrado"?** Here it doesn't, since that's a product word
-  beside a bare number, just like "6 Garrafas". It does go from "iPhone 13 - Lacrado".
+None.
 
 ## Rules that must always hold
-1. A title that already fits is never touched, and nor is anything that I typed in another cell.
-2. Every edited title fits the limit.
+1. A title that's within its own row's limit is never touched, and nor is anything that I typed in
+   another cell.
+2. Every edited title fits its own row's limit.
 3. An edited title still says what the product is, and keeps the facts that its category requires.
 4. A number stays beside its unit.
 5. Two different titles never become identical.
@@ -33,12 +31,18 @@
 - A fact is copied without its label or the punctuation at its ends, and without brackets, stars or
   emoji. So "Marca: Dr. Oetker." is saved as "Dr. Oetker", but "Tiffany & Co." loses its period.
 - If a category has no line of required facts, all of its facts are required.
-- The limit is 60 characters unless `--limit` says otherwise.
+- A category's limit is read as `--limit` is, so "+40" and "040" are 40, and "40.0" is refused. A
+  bad one stops the run even if no row has that category. The report gives a category's limit even
+  if it equals `--limit`.
 - Characters are Unicode code points, as typed. Spaces count, and an edit collapses runs of them.
 - A title isn't given a form that differs from another's only in case, accents or punctuation. If
   two want the same form, the earlier row gets it. The later one keeps one more piece, or one more
   mention of a drop term, if that helps.
-- Rows whose titles were exactly the same may end with the same title.
+- A title that's left whole is kept from any row, earlier or later, whose limit has room for it.
+  That row keeps one more piece or removes a fact if that helps, and is otherwise left whole too. A
+  title that's shortened leaves its old form free.
+- Rows whose titles were exactly the same may end with the same title, or with different ones if
+  their limits differ.
 - A row's variants are the rows that have all of its product words and at most one more, in any
   order and any category. Words are compared once they're abbreviated. Facts can't be removed if the
   row and a variant differ in those and agree in their other facts.
