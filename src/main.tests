@@ -119,6 +119,15 @@ test "bad input is refused" with scenarios {
   })
 }
 
+test "a bad limit is refused, and no catalog is written" with scenarios {
+  with_tool(() => {
+    write_file("required", "categoria;obrigatorios;limite\nCozinha;produto;60\nLivros;produto;0\n")
+    expect run_command("mugs -r required{each("", " --out new")}")
+      == refusal("required: row 3: the limit has to be a whole number of at least 1, but it's 0")
+    expect read_file("new") is none
+  })
+}
+
 test "uses the approved abbreviations" with scenarios {
   with_tool(() => {
     write_file("short", "termo;abreviação\ntérmica;Térm.\n")

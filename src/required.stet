@@ -1,20 +1,34 @@
-// The facts that each category's titles have to keep.
+// The facts that each category's titles have to keep, and any limit of its own.
+import unicode
+import ./cuts { Limit }
 import ./facts { Fact }
-import ./sheet { Sheet }
+import ./sheet { Row, Sheet }
 import ./words { loose_key }
 
-pub type RequiredFacts { by_category: Map<Text, List<Fact>> = Map() }
+pub type RequiredFacts {
+  by_category: Map<Text, List<Fact>> = Map(),
+  limits: Map<Text, Limit> = Map(),
+}
 
 pub fn RequiredFacts.empty() -> RequiredFacts { RequiredFacts {} }
 
-// A category that's listed twice requires the facts of both rows.
+// A blank cell sets no limit.
+fn read_limit(row: Row, column: Size) -> Limit? {
+  typed = unicode.trim(row.cell(column))
+  if typed.is_empty() { return none }
+  if typed.to_int() is some(number) and Limit.of(number) is some(limit) { return limit }
+  fail row.problem("the limit has to be a whole number of at least 1, but it's {typed}")
+}
+
+// A category that's listed twice requires the facts of both rows, and has the smaller limit.
 pub fn RequiredFacts.read(bytes: [u8]) -> RequiredFacts {
   category_headings = ["categoria", "category"]
   sheet = Sheet.read(bytes, category_headings)
   category_column = sheet.column(category_headings)
   facts_column = sheet.column(["obrigatorios", "required"])
+  limit_column = sheet.find_column(["limite", "limit"])
 
-  var by_category = Map<Text, List<Fact>>()
+  var by_category = Map<Text, List<Fact>>(), limits = Map<Text, Limit>()
   for row in sheet.rows {
     if row.is_blank() { continue }
     category = loose_key(row.cell(category_column))
@@ -30,9 +44,14 @@ pub fn RequiredFacts.read(bytes: [u8]) -> RequiredFacts {
         else fail row.problem("{name} isn't marca, produto, tamanho or cor")
       required.push_unique(fact)
     }
+
+    if limit_column is some(column) and read_limit(row, column) is some(limit) {
+      edit smallest = limits.get_or_insert(category, limit)
+      smallest = min(smallest, limit)
+    }
   }
 
-  RequiredFacts { by_category }
+  RequiredFacts { by_category, limits }
 }
 
 pub fn RequiredFacts.knows(self, category: Str) -> Bool { @by_category.has(loose_key(category)) }
@@ -41,4 +60,10 @@ pub fn RequiredFacts.knows(self, category: Str) -> Bool { @by_category.has(loose
 pub fn RequiredFacts.includes(self, category: Str, fact: Fact) -> Bool {
   required = @by_category.get(loose_key(category)) else return true
   required.has(fact)
+}
+
+// Returns the category's own limit, if it has one.
+pub fn RequiredFacts.limit(self, category: Str) -> Limit? {
+  if @limits.is_empty() { return none }  // This saves working out the key.
+  @limits.get(loose_key(category))
 }

@@ -1,3 +1,5 @@
+import ./sheet { Problem }
+
 fn required_of(category: Str) -> List<Fact> {
   required = RequiredFacts.read("""
     Categoria;Obrigatórios
@@ -24,4 +26,34 @@ test "a slip in the list is refused, since it could cost a title a fact" {
   expect problem_in("Casa,tamaho") == "row 2: tamaho isn't marca, produto, tamanho or cor"
   expect problem_in(each("Casa,", ",cor"))
     == "row 2: it needs both a category and its required facts"
+}
+
+fn with_limits(rows: Str) -> RequiredFacts {
+  RequiredFacts.read("categoria;obrigatorios;Limite\n{rows}")
+}
+
+test "a category's limit is found whatever its case, accents and spaces" {
+  cell = each("35", " 35 ", "\u{a0}35\t", "+35", "035")
+  required = with_limits("Calçados;produto;{cell}\nCasa;produto; \u{a0}\nRoupas;cor\n;;")
+  expect required.limit(" CALCADOS") == 35
+  expect required.limit(each("Casa", "Roupas", "Calçado", "")) is none
+}
+
+test "the smallest of a category's limits counts, and a blank cell sets none" (
+  cells: List<Limit?>,
+) {
+  rows = cells.map(cell => if cell is some(limit) { "Casa;cor;{limit}" } else { "CASA;cor;" })
+  required = with_limits((["Livros;cor;1"] + rows).join("\n"))
+  expect required.limit("casa") == cells.filter_map(cell => cell).min()
+}
+
+test "a limit that isn't a whole number of at least 1 is refused" {
+  cell = each("0", "-5", "60,5", "60.0", "6 0", "sessenta", "60 letras", "-", "9223372036854775808")
+  expect with_limits("Casa;produto;1\nCasa;produto;{cell}") fails Problem {
+    message: "row 3: the limit has to be a whole number of at least 1, but it's {cell}",
+  }
+}
+
+expect with_limits(each("Casa;;40", ";;40")) fails Problem {
+  message: "row 2: it needs both a category and its required facts",
 }
