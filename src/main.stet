@@ -20,9 +20,9 @@ import ./word_list { WordList }
 data Options {
   catalog: cli.File,
   abbreviations: cli.File?,  // a CSV file of approved abbreviations
-  required: cli.File?,       // a CSV file of the facts that each category has to keep
+  required: cli.File?,       // a CSV file of each category's required facts, and any limit
   words: cli.File?,          // a CSV file of the terms that may go and those that must stay
-  limit: Limit = 60,         // the most characters that a title may have
+  limit: Limit = 60,         // the most characters in a title, if its category has no limit
   out: cli.File?,            // save the new catalog here instead of printing it
 }
 

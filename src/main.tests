@@ -431,7 +431,7 @@ test "reports each dropped mention as typed, in the title's order and before the
 
 // Each row is paired with what it should be afterward, or with none if it should be the same.
 // Returns the report.
-fn expect_with_words(files: [(Str, Str)], rows: [(Str, Str?)], limit: Int, exit_code: Int) -> Text {
+fn expect_with_files(files: [(Str, Str)], rows: [(Str, Str?)], limit: Int, exit_code: Int) -> Text {
   header = "titulo;categoria;marca;tamanho;cor\n"
   write_file("rows", header + rows.map(row => "{row.0}\n").join(""))
   var command = "rows --limit {limit}"
@@ -449,7 +449,7 @@ fn expect_with_words(files: [(Str, Str)], rows: [(Str, Str?)], limit: Int, exit_
 test "terms are dropped after abbreviations, in the list's order, until the title fits"
     with scenarios {
   with_tool(() => {
-    said = expect_with_words(
+    said = expect_with_files(
       files: [
         (
           "words",
@@ -495,7 +495,7 @@ test "terms are dropped after abbreviations, in the list's order, until the titl
 
 test "once a fact has gone, terms are dropped only as far as still needed" with scenarios {
   with_tool(() => {
-    said = expect_with_words(
+    said = expect_with_files(
       files: [
         ("words", "termo;acao\nLeve;descartar\nLisa;descartar\n"),
         ("required", "categoria;obrigatorios\nCasa;produto\n"),
@@ -521,7 +521,7 @@ test "once a fact has gone, terms are dropped only as far as still needed" with 
 
 test "a category's own line replaces the one for every row" with scenarios {
   with_tool(() => {
-    said = expect_with_words(
+    said = expect_with_files(
       files: [
         (
           "words",
@@ -554,7 +554,7 @@ test "a category's own line replaces the one for every row" with scenarios {
 
 test "no step takes a word of a keep term" with scenarios {
   with_tool(() => {
-    _ = expect_with_words(
+    _ = expect_with_files(
       files: [
         (
           "words",
@@ -588,7 +588,7 @@ test "no step takes a word of a keep term" with scenarios {
 
 test "a mention stays if the title needs it" with scenarios {
   with_tool(() => {
-    _ = expect_with_words(
+    _ = expect_with_files(
       files: [
         (
           "words",
@@ -629,7 +629,7 @@ test "a mention stays if the title needs it" with scenarios {
 
 test "a mention stays if it tells a listing from a sibling" with scenarios {
   with_tool(() => {
-    _ = expect_with_words(
+    _ = expect_with_files(
       files: [
         (
           "words",
@@ -659,7 +659,7 @@ test "a mention stays if it tells a listing from a sibling" with scenarios {
 
 test "of two mentions that overlap one counts, and its punctuation goes with it" with scenarios {
   with_tool(() => {
-    said = expect_with_words(
+    said = expect_with_files(
       files: [
         (
           "words",
@@ -686,5 +686,228 @@ test "of two mentions that overlap one counts, and its punctuation goes with it"
       exit_code: 0,
     )
     expect said.contains("dropped: Moda Praia")
+  })
+}
+
+// The first line of each entry in a report, and the totals.
+fn headlines(said: Str) -> List<Text> {
+  said.lines().filter(line => not line.starts_with(" ")).map(line => "{line}")
+}
+
+test "a category's limit may be above 60, and a blank cell or no line gets 60" with scenarios {
+  with_tool(() => {
+    said = expect_with_files(
+      files: [
+        (
+          "required",
+          "categoria;obrigatorios;limite\nLivros;produto;100\nCozinha;produto, tamanho;\n",
+        ),
+      ],
+      rows: [
+        (
+          "Livro O Pequeno Príncipe Capa Dura Edição de Luxo Ilustrado Lançamento Frete Grátis;Livros;;;",
+          none,
+        ),
+        (
+          "Garrafa Térmica Stanley Classic 946ml Aço Escovado Pronta Entrega;Cozinha;Stanley;;",
+          "Garrafa Térmica Stanley Classic 946ml Aço Escovado;Cozinha;Stanley;;",
+        ),
+        (
+          "Bola de Futebol de Campo Oficial Costurada Couro Sintético Frete Grátis;Esportes;;;",
+          "Bola de Futebol de Campo Oficial Costurada Couro Sintético;Esportes;;;",
+        ),
+      ],
+      limit: 60,
+      exit_code: 0,
+    )
+    expect headlines(said)
+      == ["row 3: shortened", "row 4: shortened", "1 already fit, 2 shortened, 0 left whole"]
+  })
+}
+
+test "a category's limit may be below 60" with scenarios {
+  with_tool(() => {
+    said = expect_with_files(
+      files: [
+        (
+          "required",
+          """
+            categoria;obrigatorios;limite
+            Roupas;produto, tamanho;40
+            Cozinha;produto, tamanho;
+            """,
+        ),
+      ],
+      rows: [
+        (
+          "Camiseta Hering Básica Algodão Gola V GG Preta Oferta;Roupas;Hering;;",
+          "Camiseta Hering Básica Algodão Gola V GG;Roupas;Hering;;Preta",
+        ),
+        ("Caneca de Porcelana Esmaltada 300ml Branca Oferta;Cozinha;;;", none),
+      ],
+      limit: 60,
+      exit_code: 0,
+    )
+    expect headlines(said)
+      == ["row 2: shortened (limit 40)", "1 already fit, 1 shortened, 0 left whole"]
+  })
+}
+
+test "a title that's exactly at its category's limit fits" with scenarios {
+  with_tool(() => {
+    said = expect_with_files(
+      files: [("required", "categoria;obrigatorios;limite\nCalçados;produto; 35 \n")],
+      rows: [
+        ("Bota Coturno Tratorada Couro Oferta;CALCADOS;;;", none),
+        (
+          "Bota Montaria Tratorada Couro Oferta;calçados;;;",
+          "Bota Montaria Tratorada Couro;calçados;;;",
+        ),
+      ],
+      limit: 60,
+      exit_code: 0,
+    )
+    expect headlines(said)
+      == ["row 3: shortened (limit 35)", "1 already fit, 1 shortened, 0 left whole"]
+  })
+}
+
+test "a category's limit wins over --limit" with scenarios {
+  with_tool(() => {
+    said = expect_with_files(
+      files: [("required", "categoria;obrigatorios;limite\nLivros;produto;70\nCozinha;produto;\n")],
+      rows: [
+        ("Livro Dom Casmurro Capa Dura Ilustrado Frete Grátis;Livros;;;", none),
+        (
+          "Oferta Livro Memórias Póstumas de Brás Cubas Capa Dura Ilustrado Frete Grátis;Livros;;;",
+          "Oferta Livro Memórias Póstumas de Brás Cubas Capa Dura Ilustrado;Livros;;;",
+        ),
+        (
+          "Frigideira Antiaderente Funda Frete Grátis;Cozinha;;;",
+          "Frigideira Antiaderente Funda;Cozinha;;;",
+        ),
+        ("Peteca Oficial Penas Naturais Promoção;;;;", "Peteca Oficial Penas Naturais;;;;"),
+      ],
+      limit: 30,
+      exit_code: 0,
+    )
+    expect headlines(said) == [
+      "row 3: shortened (limit 70)",
+      "row 4: shortened",
+      "row 5: shortened",
+      "1 already fit, 3 shortened, 0 left whole",
+    ]
+  })
+}
+
+test "a category that's listed twice has the smaller limit" with scenarios {
+  with_tool(() => {
+    said = expect_with_files(
+      files: [
+        (
+          "required",
+          """
+            category,required,limit
+            Casa,product,45
+            Livros,product,
+            casa,product,30
+            CASA,product,50
+            Livros,product,80
+            Livros,product,
+            """,
+        ),
+      ],
+      rows: [
+        (
+          "Oferta Luminária de Mesa Articulada Frete Grátis;Casa;;;",
+          "Luminária de Mesa Articulada;Casa;;;",
+        ),
+        (
+          "Livro O Pequeno Príncipe Capa Dura Edição de Luxo Ilustrado Frete Grátis;Livros;;;",
+          none,
+        ),
+      ],
+      limit: 60,
+      exit_code: 0,
+    )
+    expect headlines(said)
+      == ["row 2: shortened (limit 30)", "1 already fit, 1 shortened, 0 left whole"]
+  })
+}
+
+test "a title that can't fit its category's limit is left whole" with scenarios {
+  with_tool(() => {
+    said = expect_with_files(
+      files: [("required", "categoria;obrigatorios;limite\nÁudio;marca, produto;30\n")],
+      rows: [
+        ("Fone de Ouvido Bluetooth JBL Tune 520BT Oferta;Áudio;JBL;;", none),
+        ("Caixa de Som JBL Clip Frete Grátis;Áudio;JBL;;", "Caixa de Som JBL Clip;Áudio;JBL;;"),
+      ],
+      limit: 60,
+      exit_code: 1,
+    )
+    expect headlines(said) == [
+      "row 2: LEFT WHOLE (limit 30)",
+      "row 3: shortened (limit 30)",
+      "0 already fit, 1 shortened, 1 left whole",
+    ]
+  })
+}
+
+test "each title is shortened only as far as its own limit needs" with scenarios {
+  with_tool(() => {
+    said = expect_with_files(
+      files: [
+        (
+          "required",
+          """
+            categoria;obrigatorios;limite
+            Mouses;produto;40
+            Teclados;produto;50
+            Fones;produto;
+            """,
+        ),
+        ("abbreviations", "termo;abreviacao\nbluetooth;BT\n"),
+        ("words", "termo;acao\nLacrado;descartar\nOriginal;descartar\n"),
+      ],
+      rows: [
+        (
+          "Mouse Gamer Bluetooth Recarregável Silencioso Original Lacrado;Mouses;;;",
+          "Mouse Gamer BT Recarregável Silencioso;Mouses;;;",
+        ),
+        (
+          "Teclado Gamer Bluetooth Recarregável Mecânico Original Lacrado;Teclados;;;",
+          "Teclado Gamer BT Recarregável Mecânico Original;Teclados;;;",
+        ),
+        (
+          "Headset Gamer Bluetooth Recarregável Dobrável Original Lacrado;Fones;;;",
+          "Headset Gamer BT Recarregável Dobrável Original Lacrado;Fones;;;",
+        ),
+      ],
+      limit: 60,
+      exit_code: 0,
+    )
+    expect headlines(said) == [
+      "row 2: shortened (limit 40)",
+      "row 3: shortened (limit 50)",
+      "row 4: shortened",
+      "0 already fit, 3 shortened, 0 left whole",
+    ]
+  })
+}
+
+test "the report gives a category's limit even if it equals --limit" with scenarios {
+  with_tool(() => {
+    said = expect_with_files(
+      files: [("required", "categoria;obrigatorios;limite\nCasa;produto;5\nBar;produto;\n")],
+      rows: [("Jarra Oferta;Casa;;;", "Jarra;Casa;;;"), ("Caneca Oferta;Bar;;;", none)],
+      limit: 5,
+      exit_code: 1,
+    )
+    expect headlines(said) == [
+      "row 2: shortened (limit 5)",
+      "row 3: LEFT WHOLE",
+      "0 already fit, 1 shortened, 1 left whole",
+    ]
   })
 }

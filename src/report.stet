@@ -39,6 +39,10 @@ fn removal(removed: Removed, listing: Listing, catalog: Catalog) -> Text {
   "  {removed.fact.portuguese_name}: {printf.replace_control_chars(removed.value)} ({place})"
 }
 
+fn limit_note(listing: Listing, required: RequiredFacts) -> Text {
+  if required.limit(listing.category) is some(limit) { " (limit {limit})" } else { "" }
+}
+
 pub fn report(catalog: Catalog, required: RequiredFacts, outcomes: [Outcome]) -> Text {
   require outcomes.size == catalog.sheet.rows.size
 
@@ -49,12 +53,14 @@ pub fn report(catalog: Catalog, required: RequiredFacts, outcomes: [Outcome]) ->
     match outcomes[at] {
       :fits => {}
       :shortened(change) => {
-        lines.append(["{row}: shortened", was, "  now: {shown(change.title)}"])
+        lines.append(["{row}: shortened{limit_note(listing, required)}", was])
+        lines.push("  now: {shown(change.title)}")
         lines.append(dropped_lines(change.dropped, listing.title))
         for removed in change.removed { lines.push(removal(removed, listing, catalog)) }
       }
       :left_whole(refusal) => {
-        lines.append(["{row}: LEFT WHOLE", was, "  why: {reason(refusal)}"])
+        lines.append(["{row}: LEFT WHOLE{limit_note(listing, required)}", was])
+        lines.push("  why: {reason(refusal)}")
         if not required.knows(listing.category) {
           lines.push("  note: its category's required facts aren't listed, so all facts were kept")
         }

@@ -21,12 +21,14 @@ import ./words { Word, loose_key, split_words }
 pub data Listing { title: Text, category: Text = "", fields: Fields = Fields {} }
 
 pub data Rules {
-  limit: Limit,
+  limit: Limit,  // for a category that has none of its own
   vocabulary: Vocabulary,
   required: RequiredFacts,
   stock: Stock,
   word_list: WordList = WordList.empty(),
 }
+
+fn Listing.limit(self, rules: Rules) -> Limit { rules.required.limit(@category) else rules.limit }
 
 pub data Removed { fact: Fact, value: Text }
 
@@ -187,7 +189,7 @@ fn shorten(
   }
 
   claim if result is :shortened(change) {
-    fits(change.title, rules.limit) and taken.is_free(change.title, listing.title)
+    fits(change.title, listing.limit(rules)) and taken.is_free(change.title, listing.title)
   }
 
   claim if result is :shortened(change) {
@@ -197,6 +199,7 @@ fn shorten(
   pieces = listing.pieces(rules)
   if not pieces.any(piece => piece.names_product()) { return :left_whole(:no_product) }
 
+  limit = listing.limit(rules)
   profile = Profile(pieces)
   spec as_read = pieces
   draft = Draft(listing.parts(pieces, rules), droppable)
@@ -205,11 +208,11 @@ fn shorten(
     removed = removals(facts, draft.pieces, listing, rules) else continue
     if variants.would_confuse(profile, facts) { continue }
 
-    lightest = draft.deepen(draft.cut_without(facts), rules.limit)
+    lightest = draft.deepen(draft.cut_without(facts), limit)
     title = draft.write(lightest)
-    if not fits(title, rules.limit) {
+    if not fits(title, limit) {
       if title.char_count() < shortest.char_count() { shortest = title }
-    } else if distinct_cut(draft, lightest, listing.title, rules.limit, taken) is some(cut) {
+    } else if distinct_cut(draft, lightest, listing.title, limit, taken) is some(cut) {
       change = make_edit(draft, cut, removed, listing, rules)
       proof parts_keep_pieces(change, split_words(listing.title), as_read, listing, rules)
       proof keeping_more_is_safe(
@@ -238,14 +241,14 @@ spec fn is_reserved(listing: Listing, taken: Taken, limit: Limit) -> Bool {
 pub fn trim_titles(listings: [Listing], rules: Rules) -> List<Outcome> {
   claim result.size == listings.size
 
-  // The titles that are over the limit are edited or reported, and no others are.
+  // The titles that are over their own limits are edited or reported, and no others are.
   claim every at, listing in listings {
-    (result[at] is :fits) == (listing.title.char_count() <= rules.limit)
+    (result[at] is :fits) == (listing.title.char_count() <= listing.limit(rules))
   }
 
   // Every edited title fits, and is safe in each of the ways that safe_edits.stet lists.
-  claim every outcome in result {
-    if outcome is :shortened(change) { change.title.char_count() <= rules.limit }
+  claim every at, listing in listings {
+    if result[at] is :shortened(change) { change.title.char_count() <= listing.limit(rules) }
   }
 
   claim every at, listing in listings {
@@ -278,7 +281,7 @@ pub fn trim_titles(listings: [Listing], rules: Rules) -> List<Outcome> {
     invariant every _, original in taken.originals { fits(original, rules.limit) }
     invariant every done in listings[..at] { is_reserved(done, taken, rules.limit) }
 
-    if fits(listing.title, rules.limit) { taken.add(listing.title, listing.title) }
+    if fits(listing.title, listing.limit(rules)) { taken.add(listing.title, listing.title) }
   }
 
   variants = Variants(listings.map(listing => Profile(listing.pieces(rules))))
@@ -288,12 +291,12 @@ pub fn trim_titles(listings: [Listing], rules: Rules) -> List<Outcome> {
     invariant outcomes.size == at
     invariant every each in listings { is_reserved(each, taken, rules.limit) }
     invariant every done in 0..at {
-      (outcomes[done] is :fits) == fits(listings[done].title, rules.limit)
+      (outcomes[done] is :fits) == fits(listings[done].title, listings[done].limit(rules))
     }
 
     invariant every done in 0..at {
       if outcomes[done] is :shortened(change) {
-        fits(change.title, rules.limit)
+        fits(change.title, listings[done].limit(rules))
           and taken.originals.get(loose_key(change.title)) == listings[done].title
       }
     }
@@ -310,7 +313,7 @@ pub fn trim_titles(listings: [Listing], rules: Rules) -> List<Outcome> {
       }
     }
 
-    outcome: Outcome = if fits(listing.title, rules.limit) {
+    outcome: Outcome = if fits(listing.title, listing.limit(rules)) {
       :fits
     } else {
       shorten(listing, droppable[at], rules, variants, taken)
