@@ -231,12 +231,6 @@ fn shorten(
   :left_whole(if clash is some(title) { :not_distinct(title) } else { :too_long(shortest) })
 }
 
-// A title that fits is held by one that fits, so no overlong one can take it.
-spec fn is_reserved(listing: Listing, taken: Taken, limit: Limit) -> Bool {
-  not fits(listing.title, limit)
-    or (taken.originals.get(loose_key(listing.title)) is some(owner) and fits(owner, limit))
-}
-
 // Returns an outcome for each listing. If two want the same title, the earlier one gets it.
 pub fn trim_titles(listings: [Listing], rules: Rules) -> List<Outcome> {
   claim result.size == listings.size
@@ -278,8 +272,9 @@ pub fn trim_titles(listings: [Listing], rules: Rules) -> List<Outcome> {
   // A title that's left whole is too long to equal an edited one, so it needn't be reserved.
   var taken = Taken()
   for at, listing in listings {
-    invariant every _, original in taken.originals { fits(original, rules.limit) }
-    invariant every done in listings[..at] { is_reserved(done, taken, rules.limit) }
+    invariant every done in listings[..at] {
+      if fits(done.title, done.limit(rules)) { taken.holds(done.title, done.title) }
+    }
 
     if fits(listing.title, listing.limit(rules)) { taken.add(listing.title, listing.title) }
   }
@@ -289,7 +284,10 @@ pub fn trim_titles(listings: [Listing], rules: Rules) -> List<Outcome> {
   var outcomes = List<Outcome>()
   for at, listing in listings {
     invariant outcomes.size == at
-    invariant every each in listings { is_reserved(each, taken, rules.limit) }
+    invariant every each in listings {
+      if fits(each.title, each.limit(rules)) { taken.holds(each.title, each.title) }
+    }
+
     invariant every done in 0..at {
       (outcomes[done] is :fits) == fits(listings[done].title, listings[done].limit(rules))
     }
@@ -297,7 +295,7 @@ pub fn trim_titles(listings: [Listing], rules: Rules) -> List<Outcome> {
     invariant every done in 0..at {
       if outcomes[done] is :shortened(change) {
         fits(change.title, listings[done].limit(rules))
-          and taken.originals.get(loose_key(change.title)) == listings[done].title
+          and taken.holds(change.title, listings[done].title)
       }
     }
 

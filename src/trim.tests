@@ -188,3 +188,28 @@ test "a size that stays after Nº is still a size" {
   expect trimmed(["Bota Azul Nº 36", "Bota Verde Tam 36"], 14)
     == ["too long: Bota Azul Nº 36", "Bota Verde [36]"]
 }
+
+// Each title comes with its own limit.
+fn trimmed_to(rows: [(Str, Limit)]) -> List<Text> {
+  lines = rows.map(row => "\nup to {row.1},produto,{row.1}")
+  rules = Rules {
+    limit: 60,
+    vocabulary: Vocabulary {},
+    required: RequiredFacts.read("categoria,obrigatorios,limite{lines.join("")}"),
+    stock: Stock.empty(),
+  }
+
+  listings = rows.map(row => Listing { title: row.0, category: "up to {row.1}" })
+  trim_titles(listings, rules).map(described)
+}
+
+test "one title may fit in one row, and be shortened in others" {
+  title = "Copo Promo Oferta"
+  expect trimmed_to([(title, 17), (title, 10), (title, 4), (title, 3)])
+    == ["fits", "Copo Promo", "Copo", "too long: Copo"]
+}
+
+test "a title that fits in another row still can't become a different one that looks like it" {
+  expect trimmed_to([("Caneca - !", 10), ("Caneca", 10), ("Caneca - !", 6)])
+    == ["fits", "fits", "not distinct: Caneca"]
+}
