@@ -232,6 +232,58 @@ fn shorten(
 }
 
 // Returns an outcome for each listing. If two want the same title, the earlier one gets it.
+fn trim_in_order(
+  listings: [Listing],
+  droppable: [List<Mention>],
+  rules: Rules,
+  variants: Variants,
+  reserved: Taken,
+) -> List<Outcome> {
+  require droppable.size == listings.size
+  claim result.size == listings.size
+
+  var taken = copy reserved, outcomes = List<Outcome>()
+  for at, listing in listings {
+    outcome: Outcome = if fits(listing.title, listing.limit(rules)) {
+      :fits
+    } else {
+      shorten(listing, droppable[at], rules, variants, taken)
+    }
+
+    if outcome is :shortened(change) { taken.add(change.title, listing.title) }
+    outcomes.push(outcome)
+  }
+
+  outcomes
+}
+
+// Returns the titles that were left whole, though a row with room for them was given one that looks
+// the same. That row has to have a higher limit, so with one limit there are none.
+fn find_clashes(listings: [Listing], outcomes: [Outcome], rules: Rules) -> List<Text> {
+  require outcomes.size == listings.size
+
+  highest = listings.map(listing => listing.limit(rules)).max() else return []
+  var whole = List<Text>()
+  for at, listing in listings {
+    if outcomes[at] is :left_whole(_) and fits(listing.title, highest) { whole.push(listing.title) }
+  }
+
+  if whole.is_empty() { return [] }
+
+  // For each loose key, the highest limit of a row that was given it.
+  var given = Map<Text, Limit>()
+  for at, listing in listings {
+    if outcomes[at] is :shortened(change) {
+      limit = listing.limit(rules)
+      edit room = given.get_or_insert(loose_key(change.title), limit)
+      room = max(room, limit)
+    }
+  }
+
+  whole.filter(title => given.get(loose_key(title)) is some(room) and fits(title, room))
+}
+
+// Returns an outcome for each listing.
 pub fn trim_titles(listings: [Listing], rules: Rules) -> List<Outcome> {
   claim result.size == listings.size
 
@@ -269,57 +321,20 @@ pub fn trim_titles(listings: [Listing], rules: Rules) -> List<Outcome> {
     }
   }
 
-  // A title that's left whole is too long to equal an edited one, so it needn't be reserved.
-  var taken = Taken()
-  for at, listing in listings {
-    invariant every done in listings[..at] {
-      if fits(done.title, done.limit(rules)) { taken.holds(done.title, done.title) }
-    }
-
-    if fits(listing.title, listing.limit(rules)) { taken.add(listing.title, listing.title) }
+  var reserved = Taken()
+  for listing in listings {
+    if fits(listing.title, listing.limit(rules)) { reserved.add(listing.title, listing.title) }
   }
 
   variants = Variants(listings.map(listing => Profile(listing.pieces(rules))))
   droppable = find_shared_mentions(listings.map(listing => listing.wording(rules)))
-  var outcomes = List<Outcome>()
-  for at, listing in listings {
-    invariant outcomes.size == at
-    invariant every each in listings {
-      if fits(each.title, each.limit(rules)) { taken.holds(each.title, each.title) }
-    }
 
-    invariant every done in 0..at {
-      (outcomes[done] is :fits) == fits(listings[done].title, listings[done].limit(rules))
-    }
-
-    invariant every done in 0..at {
-      if outcomes[done] is :shortened(change) {
-        fits(change.title, listings[done].limit(rules))
-          and taken.holds(change.title, listings[done].title)
-      }
-    }
-
-    invariant every done, earlier in listings[..at] {
-      if outcomes[done] is :shortened(change) {
-        is_safe_edit(change, split_words(earlier.title), earlier.pieces(rules), earlier, rules)
-      }
-    }
-
-    invariant every done, outcome in outcomes {
-      if outcome is :shortened(change) {
-        every mention in change.dropped { droppable[done].has(mention) }
-      }
-    }
-
-    outcome: Outcome = if fits(listing.title, listing.limit(rules)) {
-      :fits
-    } else {
-      shorten(listing, droppable[at], rules, variants, taken)
-    }
-
-    if outcome is :shortened(change) { taken.add(change.title, listing.title) }
-    outcomes.push(outcome)
+  // It takes a pass to learn which titles are left whole. If another row was given one, it's
+  // reserved and the pass is made again. A reserved title never clashes, so this comes to an end.
+  loop {
+    outcomes = trim_in_order(listings, droppable, rules, variants, reserved)
+    clashes = find_clashes(listings, outcomes, rules)
+    if clashes.is_empty() { return outcomes }
+    for title in clashes { reserved.add(title, title) }
   }
-
-  outcomes
 }

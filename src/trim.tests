@@ -213,3 +213,68 @@ test "a title that fits in another row still can't become a different one that l
   expect trimmed_to([("Caneca - !", 10), ("Caneca", 10), ("Caneca - !", 6)])
     == ["fits", "fits", "not distinct: Caneca"]
 }
+
+test "a title never becomes one that's left whole under a lower limit, in either order" {
+  whole = each("Copo Liso", "COPO LISO")
+  expect trimmed_to([(whole, 5), ("Copo Liso Oferta", 9)])
+    == ["too long: {whole}", "not distinct: Copo Liso"]
+  expect trimmed_to([("Copo Liso Oferta", 9), (whole, 5)])
+    == ["not distinct: Copo Liso", "too long: {whole}"]
+}
+
+test "some sales talk stays if that keeps a title apart from one that's left whole" {
+  expect trimmed_to([("Copo Liso Imperdível Promo", 15), ("Copo Liso", 5)])
+    == ["Copo Liso Promo", "too long: Copo Liso"]
+}
+
+test "a title that's left whole for another's sake is kept from others in turn" {
+  expect trimmed_to([("Copo Liso Promo Promo", 15), ("Copo Liso Promo", 9), ("Copo Liso", 5)])
+    == ["not distinct: Copo Liso Promo", "not distinct: Copo Liso", "too long: Copo Liso"]
+}
+
+test "a title that's shortened leaves its old form free, in either order" {
+  expect trimmed_to([("Copo Promo Oferta", 10), ("Copo Promo", 4)]) == ["Copo Promo", "Copo"]
+  expect trimmed_to([("Copo Promo", 4), ("Copo Promo Oferta", 10)]) == ["Copo", "Copo Promo"]
+}
+
+test "the earlier row gets a title that two want, whichever has the lower limit" {
+  (first, second) = each((4, 8), (8, 4))
+  expect trimmed_to([("Copo Promo", first), ("Copo Oferta", second)])
+    == ["Copo", "not distinct: Copo"]
+}
+
+test "a title that's left whole isn't kept from a row that has no room for it" {
+  expect trimmed_to([("Copo Imperdível", 8), ("Copo!!!!!!!!", 8), ("Jarra", 100)])
+    == ["Copo", "not distinct: Copo", "fits"]
+}
+
+// There are so few words that one row's title is often what another's would become.
+data Crowded { is_plain: Bool, talk: [Bool; 2], has_sign: Bool, limit: CrowdedLimit }
+
+type CrowdedLimit = Int where 3 <= it <= 24
+
+fn Crowded.title(self) -> Text {
+  var title = if @is_plain { "Copo Liso" } else { "Copo" }
+  if @talk[0] { title += " Promo" }
+  if @talk[1] { title += " Oferta" }
+  if @has_sign { title += " !" }
+  title
+}
+
+test "rows with their own limits never end with one title, unless they began with one" (
+  rows: List<Crowded>,
+) {
+  titles = rows.map(row => row.title())
+  results = trimmed_to(List.filled_by(rows.size, at => (titles[at][..], rows[at].limit)))
+  finals = List.filled_by(rows.size, at => {
+    if results[at].starts_with("Copo") { results[at] } else { titles[at] }
+  })
+
+  for at, row in rows {
+    expect (results[at] == "fits") == (titles[at].size <= row.limit)
+    expect finals[at] == titles[at] or finals[at].size <= row.limit
+    for other in 0..at {
+      expect finals[other] != finals[at] or titles[other] == titles[at]
+    }
+  }
+}
