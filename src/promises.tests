@@ -129,13 +129,18 @@ fn catalog_of(items: [Item], layout: Layout = Layout {}) -> Text {
   text
 }
 
-fn trim_catalog(bytes: [u8], limit: Int) -> (Text, List<Outcome>) {
+// The required facts may give a category's limit in any number of lines.
+data LimitLine { category: Category, limit: SmallLimit }
+
+fn trim_catalog(bytes: [u8], limit: Int, lines: [LimitLine] = []) -> (Text, List<Outcome>) {
   catalog = Catalog.read(bytes)
   abbreviations = Abbreviations.read(
     "termo,abreviacao\naço inoxidável,Inox\nmasculino,Masc.\nmasculina,Masc.\nlitros,L"
   )
   required = RequiredFacts.read(
-    "categoria,obrigatorios" + Category.all.map(each => "\n{each.name},{each.required}").join("")
+    "categoria,obrigatorios,limite"
+      + Category.all.map(each => "\n{each.name},{each.required}").join("")
+      + lines.map(line => "\n{line.category.name},produto,{line.limit}").join("")
   )
   vocabulary = Vocabulary { abbreviations, brands: catalog.brands() }
   rules = Rules { limit, vocabulary, required, stock: catalog.stock() }
@@ -179,8 +184,8 @@ fn checked_cells(item: Item, title: Str, layout: Layout, limit: Int) -> Map<Text
 
 type SmallLimit = Int where 1 <= it <= 60
 
-fn check_catalog(items: [Item], layout: Layout, limit: Int) {
-  (text, outcomes) = trim_catalog(catalog_of(items, layout), limit)
+fn check_catalog(items: [Item], layout: Layout, default_limit: Int, lines: [LimitLine] = []) {
+  (text, outcomes) = trim_catalog(catalog_of(items, layout), default_limit, lines)
   var rows = csv.rows(text, layout.separator.byte)
   headings = rows.remove(0)
   expect headings == layout.headings() and rows.size == items.size + 2 * Category.all.size
@@ -188,6 +193,8 @@ fn check_catalog(items: [Item], layout: Layout, limit: Int) {
   column = headings.find("titulo") else panic("it has titles")
   for at, item in items {
     title = rows[at][column]
+    own_limits = lines.filter(line => line.category == item.category).map(line => Int(line.limit))
+    limit = own_limits.min() else default_limit
     expect (outcomes[at] is :fits) == (item.title().char_count() <= limit)
     is_edited = outcomes[at] is :shortened(_)
     cells = if is_edited { checked_cells(item, title, layout, limit) } else { item.cells() }
@@ -205,6 +212,14 @@ test "every rule holds, whatever the catalog" (
   limit: SmallLimit,
 ) {
   check_catalog(items, layout, limit)
+}
+
+test "every rule holds, whatever each category's limit" (
+  items: List<Item>,
+  limit: SmallLimit,
+  lines: List<LimitLine>,
+) {
+  check_catalog(items, Layout {}, limit, lines)
 }
 
 // A drawn title often has two facts of a kind, and then neither is removed.

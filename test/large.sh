@@ -99,3 +99,31 @@ awk 'BEGIN {
   printf "Pote Lacrada"; for (i = 0; i < 20000; i++) printf " 1 cm x"; print ";Casa"
 }' > in
 expect_summary '0 already fit, 3 shortened, 2 left whole' 30
+
+# Each row has a category and a limit of its own. Half of the rows would become a title that's left
+# whole further down, and so they keep their "Promo".
+more_options=
+awk 'BEGIN {
+  print "categoria;obrigatorios;limite"
+  for (i = 0; i < 50000; i++) printf "A%d;produto;%d\nB%d;produto;30\n", i, 52 + i % 4, i
+}' > required
+awk 'BEGIN {
+  print "titulo;categoria"
+  title = "Panela de Pressão Funda Tripla Modelo P%05d"
+  for (i = 0; i < 50000; i++) printf title " Imperdível Promo;A%d\n", i, i
+  for (i = 0; i < 50000; i++) printf title ";B%d\n", i, i
+}' > in
+expect_summary '0 already fit, 50000 shortened, 50000 left whole'
+
+# Each title would become the next, which is left whole, so it takes a pass for each to find out.
+awk 'BEGIN {
+  print "categoria;obrigatorios;limite"
+  for (i = 0; i < 50; i++) printf "C%d;produto;%d\n", i, 3 + 6 * i
+}' > required
+awk 'BEGIN {
+  print "titulo;categoria"
+  for (i = 49; i >= 0; i--) {
+    printf "Copo"; for (j = 0; j < i; j++) printf " Promo"; printf ";C%d\n", i
+  }
+}' > in
+expect_summary '0 already fit, 0 shortened, 50 left whole' 20
