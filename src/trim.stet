@@ -231,6 +231,13 @@ fn shorten(
   :left_whole(if clash is some(title) { :not_distinct(title) } else { :too_long(shortest) })
 }
 
+// No other row can be given a title that already fits its own.
+spec fn are_reserved(listings: [Listing], rules: Rules, taken: Taken) -> Bool {
+  every listing in listings {
+    if fits(listing.title, listing.limit(rules)) { taken.holds(listing.title, listing.title) }
+  }
+}
+
 // Returns an outcome for each listing. If two want the same title, the earlier one gets it.
 fn trim_in_order(
   listings: [Listing],
@@ -240,10 +247,62 @@ fn trim_in_order(
   reserved: Taken,
 ) -> List<Outcome> {
   require droppable.size == listings.size
+  proved require are_reserved(listings, rules, reserved)
   claim result.size == listings.size
+  claim every at, listing in listings {
+    (result[at] is :fits) == fits(listing.title, listing.limit(rules))
+  }
+
+  claim every at, listing in listings {
+    if result[at] is :shortened(change) {
+      fits(change.title, listing.limit(rules))
+        and is_safe_edit(change, split_words(listing.title), listing.pieces(rules), listing, rules)
+        and every mention in change.dropped { droppable[at].has(mention) }
+    }
+  }
+
+  // An edited title can only clash with one that's left whole.
+  claim every at, listing in listings {
+    if result[at] is :shortened(change) {
+      every other in 0..listings.size {
+        if listings[other].title != listing.title and result[other] is not :left_whole(_) {
+          final_title(listings[other], result[other]) != change.title
+        }
+      }
+    }
+  }
 
   var taken = copy reserved, outcomes = List<Outcome>()
   for at, listing in listings {
+    invariant outcomes.size == at
+    invariant are_reserved(listings, rules, taken)
+    invariant every done in 0..at {
+      (outcomes[done] is :fits) == fits(listings[done].title, listings[done].limit(rules))
+    }
+
+    invariant every done in 0..at {
+      if outcomes[done] is :shortened(change) {
+        fits(change.title, listings[done].limit(rules))
+          and taken.holds(change.title, listings[done].title)
+      }
+    }
+
+    invariant every done, earlier in listings[..at] {
+      if outcomes[done] is :shortened(change) {
+        is_safe_edit(change, split_words(earlier.title), earlier.pieces(rules), earlier, rules)
+      }
+    }
+
+    invariant every done, outcome in outcomes {
+      if outcome is :shortened(change) {
+        every mention in change.dropped { droppable[done].has(mention) }
+      }
+    }
+
+    invariant every done in 0..at {
+      if outcomes[done] is :shortened(change) { taken.is_free(change.title, listings[done].title) }
+    }
+
     outcome: Outcome = if fits(listing.title, listing.limit(rules)) {
       :fits
     } else {
@@ -261,10 +320,25 @@ fn trim_in_order(
 // the same. That row has to have a higher limit, so with one limit there are none.
 fn find_clashes(listings: [Listing], outcomes: [Outcome], rules: Rules) -> List<Text> {
   require outcomes.size == listings.size
+  claim every at, listing in listings {
+    if outcomes[at] is :shortened(change) and fits(change.title, listing.limit(rules)) {
+      every other in 0..listings.size {
+        if outcomes[other] is :left_whole(_) and listings[other].title == change.title {
+          result.has(change.title)
+        }
+      }
+    }
+  }
 
   highest = listings.map(listing => listing.limit(rules)).max() else return []
   var whole = List<Text>()
   for at, listing in listings {
+    invariant every done in 0..at {
+      if outcomes[done] is :left_whole(_) and fits(listings[done].title, highest) {
+        whole.has(listings[done].title)
+      }
+    }
+
     if outcomes[at] is :left_whole(_) and fits(listing.title, highest) { whole.push(listing.title) }
   }
 
@@ -273,6 +347,12 @@ fn find_clashes(listings: [Listing], outcomes: [Outcome], rules: Rules) -> List<
   // For each loose key, the highest limit of a row that was given it.
   var given = Map<Text, Limit>()
   for at, listing in listings {
+    invariant every done in 0..at {
+      if outcomes[done] is :shortened(change) {
+        given.get(loose_key(change.title)) is some(room) and listings[done].limit(rules) <= room
+      }
+    }
+
     if outcomes[at] is :shortened(change) {
       limit = listing.limit(rules)
       edit room = given.get_or_insert(loose_key(change.title), limit)
@@ -322,7 +402,9 @@ pub fn trim_titles(listings: [Listing], rules: Rules) -> List<Outcome> {
   }
 
   var reserved = Taken()
-  for listing in listings {
+  for at, listing in listings {
+    invariant are_reserved(listings[..at], rules, reserved)
+
     if fits(listing.title, listing.limit(rules)) { reserved.add(listing.title, listing.title) }
   }
 
@@ -332,6 +414,8 @@ pub fn trim_titles(listings: [Listing], rules: Rules) -> List<Outcome> {
   // It takes a pass to learn which titles are left whole. If another row was given one, it's
   // reserved and the pass is made again. A reserved title never clashes, so this comes to an end.
   loop {
+    invariant are_reserved(listings, rules, reserved)
+
     outcomes = trim_in_order(listings, droppable, rules, variants, reserved)
     clashes = find_clashes(listings, outcomes, rules)
     if clashes.is_empty() { return outcomes }
