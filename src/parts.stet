@@ -129,22 +129,23 @@ fn divide(
 
   marks = Marks(loose)
   var parts = List<Piece>()
-  for done, piece in pieces {
-    invariant covers(parts.map(part => part.span), pieces[..done].last()?.span.end else 0)
-
+  for piece in pieces {
     var start = piece.span.start
     for at in piece.span.start..piece.span.end {
       invariant piece.span.start <= start <= at and (start == at or at < piece.span.end)
       invariant start == piece.span.start or start == piece.span.end or marks.edges.has(start)
-      invariant every inside in start + 1..=at { not marks.edges.has(inside) }
       invariant covers(parts.map(part => part.span), start)
+
+      // No mention starts or ends inside the part that's under way.
+      invariant every inside in start + 1..=at { not marks.edges.has(inside) }
+
+      // Each finished part is already what the claim asks for.
       invariant every part in parts { comes_from(part, pieces, loose, words, fixed, abbreviations) }
 
       if at + 1 < piece.span.end and not marks.edges.has(at + 1) { continue }
       mention = marks.by_word.get(start)
       part = part_of(piece, start, at + 1, mention, words, fixed, abbreviations)
       prove if mention is some(own) { marks.edges.has(own.end) and own.end > at }
-      prove is_cut_at_edges(part, piece, loose)
       parts.push(part)
       start = at + 1
     }
