@@ -1,5 +1,5 @@
-categoria;obrigatorios
-Calçados;marca, produto, tamanho
-Roupas;produto, tamanho
-Cozinha;produto, tamanho
-Áudio;marca, produto
+categoria;obrigatorios;limite
+Calçados;marca, produto, tamanho;50
+Roupas;produto, tamanho;
+Cozinha;produto, tamanho;
+Áudio;marca, produto;
