@@ -40,7 +40,9 @@ None.
   mention of a drop term, if that helps.
 - A title that's left whole is kept from any row, earlier or later, whose limit has room for it.
   That row keeps one more piece or removes a fact if that helps, and is otherwise left whole too. A
-  title that's shortened leaves its old form free.
+  title that's shortened leaves its old form free. But "Copo!!!!" with a limit of 4 gets "Copo"
+  before an earlier row with a limit of 8 does, since it would otherwise be left looking like that
+  row.
 - Rows whose titles were exactly the same may end with the same title, or with different ones if
   their limits differ.
 - A row's variants are the rows that have all of its product words and at most one more, in any

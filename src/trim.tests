@@ -248,6 +248,10 @@ test "a title that's left whole isn't kept from a row that has no room for it" {
     == ["Copo", "not distinct: Copo", "fits"]
 }
 
+test "a later row gets a title if it would otherwise be left looking like the earlier one's" {
+  expect trimmed_to([("Copo Imperdível", 8), ("Copo!!!!", 4)]) == ["not distinct: Copo", "Copo"]
+}
+
 // There are so few words that one row's title is often what another's would become.
 data Crowded { is_plain: Bool, talk: [Bool; 2], has_sign: Bool, limit: CrowdedLimit }
 
