@@ -911,3 +911,34 @@ test "the report gives a category's limit even if it equals --limit" with scenar
     ]
   })
 }
+
+test "a drop term doesn't leave its percentage behind" with scenarios {
+  with_tool(() => {
+    said = expect_with_files(
+      files: [
+        (
+          "required",
+          "categoria;obrigatorios\nRoupas;produto\nPerfumes;produto\nCelulares;produto\n",
+        ),
+        (
+          "words",
+          "termo;acao;categoria\nOriginal;descartar;\nLacrado;descartar;\n100% Original;descartar;Celulares\n",
+        ),
+      ],
+      rows: [
+        ("Camisa Polo Masculina Manga Curta Piquet 100% Original Algodão;Roupas;;;", none),
+        (
+          "Perfume Lacrado Importado Masculino Amadeirado Intenso Original 100%;Perfumes;;;",
+          "Perfume Importado Masculino Amadeirado Intenso Original 100%;Perfumes;;;",
+        ),
+        (
+          "Carregador Turbo Parede Bivolt Cabo Trançado 100% Original Reforçado;Celulares;;;",
+          "Carregador Turbo Parede Bivolt Cabo Trançado Reforçado;Celulares;;;",
+        ),
+      ],
+      limit: 60,
+      exit_code: 1,
+    )
+    expect said.contains("0 already fit, 2 shortened, 1 left whole")
+  })
+}
