@@ -8,7 +8,7 @@ import ./stock { Stock }
 import ./trim { Listing, Outcome, Rules, trim_titles }
 import ./word_list { WordList }
 
-fn trim(listings: [Listing], lines: Str, limit: Int) -> List<Outcome> {
+pub fn trim(listings: [Listing], lines: Str, limit: Int) -> List<Outcome> {
   abbreviations =
     Abbreviations.read("termo,abreviacao\naço inoxidável,Inox\nmasculino,Masc.\ngrande,G")
   rules = Rules {
@@ -23,7 +23,7 @@ fn trim(listings: [Listing], lines: Str, limit: Int) -> List<Outcome> {
 }
 
 // The title as it's edited, or else as short as it could safely be.
-fn best_title(listing: Listing, outcome: Outcome) -> Text {
+pub fn best_title(listing: Listing, outcome: Outcome) -> Text {
   match outcome {
     :fits => listing.title
     :shortened(change) => change.title

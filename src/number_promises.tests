@@ -1,0 +1,106 @@
+// Checks that a word which goes never leaves its number to describe another. The results are judged
+// as plain text, with no help from the splitter.
+import ./trim { Listing }
+import ./word_promises { best_title }
+
+// Returns what the title becomes under each limit that it's over, with the barest first. A step
+// that does harm could be hidden by a later one.
+fn every_cut(title: Str, drop_terms: [Str] = []) -> List<Text> {
+  lines = drop_terms.map(term => "{term};drop\n").join("")
+  listing = Listing { title, category: "optional" }
+  var cuts = List<Text>(), limit = title.char_count() - 1
+  loop {
+    outcome = word_promises.trim([listing], lines, limit)[0]
+    cuts.insert(0, best_title(listing, outcome))
+    if outcome is not :shortened(_) { return cuts }
+    limit = cuts[0].char_count() - 1
+  }
+}
+
+table Percentage | text: Str {
+  whole          | "100%"
+  decimal        | "99,9%"
+  spaced         | "30 %"
+  signed         | "-20%"
+  range          | "10-15%"
+}
+
+// What may come between a word and its number.
+table Gap      | text: Str | is_parting: Bool {
+  space        | " "       | false
+  colon        | ": "      | false
+  spaced_colon | " : "     | false
+  comma        | ", "      | true
+  period       | ". "      | true
+  dash         | " - "     | true
+  bar          | " | "     | true
+  emoji        | " 🔥 "    | true
+  stars        | " **"     | true
+}
+
+data Pair { percentage: Percentage, gap: Gap, is_number_first: Bool }
+
+fn Pair.text(self, words: Str) -> Text {
+  number = @percentage.text
+  if @is_number_first { "{number}{@gap.text}{words}" } else { "{words}{@gap.text}{number}" }
+}
+
+type ClosePair = Pair where not it.gap.is_parting
+
+// A colon with spaces around it may go, as any punctuation may.
+fn has_phrase(title: Str, phrase: Str) -> Bool {
+  title.replace(" : ", " ").contains(phrase.replace(" : ", " "))
+}
+
+table Neighbor | text: Str {
+  word         | "Algodão"
+  phrase       | "Sem Tampa"
+  color        | "Azul"
+  size         | "5kg"
+  talk         | "Oferta"
+  dash         | "-"
+}
+
+// `is_first_word` makes the words a repetition too, where they're only one.
+data Setting { before: Neighbor?, after: Neighbor?, is_first_word: Bool }
+
+fn Setting.title(self, words: Str, phrase: Str) -> Text {
+  first = if @is_first_word { words } else { "Jarra" }
+  ([first, "Lisa"] + [@before?.text, phrase, @after?.text].filter_map(text => text)).join(" ")
+}
+
+table Term | text: Str {
+  word     | "Original"
+  words    | "Puro Luxo"
+  code     | "Z15"
+}
+
+test "a drop term stays with its percentage, or takes it along" (
+  setting: Setting,
+  term: Term,
+  pair: ClosePair,
+  is_word_listed: Bool,
+  is_pair_listed: Bool,
+) {
+  phrase = pair.text(term.text)
+  var terms = List<Str>()
+  if is_pair_listed { terms.push(phrase) }
+  if is_word_listed or not is_pair_listed { terms.push(term.text) }
+  for cut in every_cut(setting.title(term.text, phrase), terms) {
+    expect has_phrase(cut, phrase) or not cut.contains("%")
+  }
+}
+
+test "a drop term goes if punctuation parts it from a percentage, or it has the percentage in it" {
+  pair = Pair {
+    percentage: each(Percentage.all),
+    gap: each(Gap.all),
+    is_number_first: each(true, false),
+  }
+
+  title = "Jarra Lisa {pair.text("Original")} Algodão"
+  expect every_cut(title, ["Original"])[0].contains("Original") != pair.gap.is_parting
+  if pair.gap is :space {
+    expect every_cut(title, ["Original", pair.text("Original")])[0] == "Jarra Lisa Algodão"
+  }
+}
