@@ -1,6 +1,7 @@
 // Decides which mentions of drop terms a title could do without. It goes word by word, since a
 // mention may be only some of a piece, as "Digital" is of "Digital Sem Óleo".
 import ./facts { Names, find_brand_words, is_model_or_clothing_size, read_color, read_size }
+import ./figures { is_beside_percentage }
 import ./holds { follows_label, is_no_name_or_count, name_and_count }
 import ./measures { words_after, words_before }
 import ./phrases { Phrases }
@@ -197,6 +198,20 @@ pub fn find_kept_words(mentions: [Mention]) -> Positions {
   kept
 }
 
+// Finds the product words of each mention that has a percentage in it or beside it. One that went
+// as a repetition would leave that behind.
+pub fn find_percentage_words(mentions: [Mention], words: [Word], pieces: [Piece]) -> Positions {
+  var found = Positions()
+  for mention in mentions {
+    if is_beside_percentage(words, mention.start, mention.end)
+        or words[mention.start..mention.end].any(word => word.key.has('%')) {
+      add_range(edit found, mention.start, mention.end)
+    }
+  }
+
+  if found.is_empty() { found } else { found.intersection(find_product_words(words, pieces)) }
+}
+
 // A cut before the word at `at` comes between no number and its unit.
 pub spec fn parts_no_number_from_unit(words: [Word], at: Int) -> Bool {
   if words.get(at - 1)?.ends_with_digit() == true and words.get(at) is some(next) {
@@ -251,6 +266,7 @@ pub fn find_loose(
       and stands_alone(words, Span { kind: :product, start: mention.start, end: mention.end })
       and not bridges_brackets(words[mention.start..mention.end])
       and not is_between_number_and_unit(words, mention)
+      and not is_beside_percentage(words, mention.start, mention.end)
     if may_go { loose.push(mention) }
   }
 

@@ -92,12 +92,9 @@ test "a drop term stays with its percentage, or takes it along" (
 }
 
 test "a drop term goes if punctuation parts it from a percentage, or it has the percentage in it" {
-  pair = Pair {
-    percentage: each(Percentage.all),
-    gap: each(Gap.all),
-    is_number_first: each(true, false),
-  }
-
+  // The "30" of "30 %" is a bare number, which is never parted from the product word before it.
+  percentage = each(Percentage.all.filter(kind => kind is not :spaced))
+  pair = Pair { percentage, gap: each(Gap.all), is_number_first: each(true, false) }
   title = "Jarra Lisa {pair.text("Original")} Algodão"
   expect every_cut(title, ["Original"])[0].contains("Original") != pair.gap.is_parting
   if pair.gap is :space {

@@ -5,8 +5,8 @@ part sound_parts
 import ./abbreviations { Abbreviations }
 import ./facts { Fields, Names, find_brand_words }
 import ./mentions {
-  Positions, can_spare, find_kept_words, find_loose, is_kept, is_loose, overlaps,
-  parts_no_number_from_unit,
+  Positions, can_spare, find_kept_words, find_loose, find_percentage_words, is_kept, is_loose,
+  overlaps, parts_no_number_from_unit,
 }
 import ./pieces { Piece, are_undivided, ends_with_digit, is_split_of }
 import ./siblings { Wording }
@@ -176,7 +176,8 @@ pub fn apply_terms(
   loose = find_loose(mentions, words, pieces, names, fields.size, abbreviations.terms)
   kept = find_kept_words(mentions)
   fixed = find_brand_words(words, names).union(kept)
-  keep_all(edit pieces, kept, words, fixed, abbreviations)
+  held = kept.union(find_percentage_words(mentions, words, pieces))
+  keep_all(edit pieces, held, words, fixed, abbreviations)
   parts = divide(pieces, loose, words, fixed, abbreviations)
   prove every part in parts {
     is_sound(part, old pieces, words, mentions, fields.size, abbreviations)

@@ -1,0 +1,38 @@
+// Finds a figure that the words beside it may be about, as in "100% Original". Without those words
+// it would describe its next neighbor.
+import unicode
+import ./words { Word }
+
+// Any punctuation parts a figure from its words, except for a colon.
+fn is_close(marks: Str) -> Bool { marks is "" | ":" }
+
+// Returns the position of the word that directly follows the one at `at`.
+fn next_word(words: [Word], at: Int) -> Int? {
+  if not is_close((try words.get(at)).closing) { return none }
+  next = if words.get(at + 1)?.text() == ":" { at + 2 } else { at + 1 }
+  word = try words.get(next)
+  if word.is_separator() or not word.opening.is_empty() { none } else { next }
+}
+
+// Returns what follows the number at `at`, which is "%" for "30%", "30 %" and "-30%".
+fn unit_at(words: [Word], at: Int) -> Str? {
+  (number, unit) =
+    unicode.split_prefix_where((try words.get(at)).key, c => c != '%' and not unicode.is_letter(c))
+  if number.bytes is not [.., '0'..='9'] { return none }
+  if unit.is_empty() { (try words.get(at + 1)).key[..] } else { unit }
+}
+
+fn follows_percentage(words: [Word], start: Size) -> Bool {
+  [start - 1, start - 2].any(at => {
+    words.get(at)?.key.ends_with("%") == true and next_word(words, at) == start
+  })
+}
+
+fn precedes_percentage(words: [Word], end: Size) -> Bool {
+  next_word(words, end - 1) is some(at) and unit_at(words, at)?.starts_with("%") == true
+}
+
+// Returns true if a percentage is directly before or after the words from `start` up to `end`.
+pub fn is_beside_percentage(words: [Word], start: Size, end: Size) -> Bool {
+  follows_percentage(words, start) or precedes_percentage(words, end)
+}
