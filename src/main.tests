@@ -942,3 +942,53 @@ test "a drop term doesn't leave its percentage behind" with scenarios {
     expect said.contains("0 already fit, 2 shortened, 1 left whole")
   })
 }
+
+test "sales talk doesn't leave its percentage or its hours behind" with scenarios {
+  with_tool(() => {
+    said = expect_with_files(
+      files: [("required", "categoria;obrigatorios\nGeral;produto\n")],
+      rows: [
+        ("Camiseta Básica Masculina Gola Redonda Malha Algodão Desconto 10%;Geral;;;", none),
+        ("Desodorante Antitranspirante Aerosol Masculino Entrega Rápida 24h;Geral;;;", none),
+        ("Bermuda Esportiva Masculina Tecido Leve Poliéster 20% Desconto;Geral;;;", none),
+        ("Blusa Feminina Manga Longa Gola Canoa Malha Viscose Desconto: 30%;Geral;;;", none),
+        (
+          "Barra de Chocolate Meio Amargo Artesanal 80g Cacau Desconto 30%;Geral;;;",
+          "Barra de Chocolate Meio Amargo Artesanal Cacau Desconto 30%;Geral;;80g;",
+        ),
+      ],
+      limit: 60,
+      exit_code: 1,
+    )
+    expect said.contains("0 already fit, 1 shortened, 4 left whole")
+  })
+}
+
+test "sales talk still goes from beside a number that isn't its own" with scenarios {
+  with_tool(() => {
+    said = expect_with_files(
+      files: [("required", "categoria;obrigatorios\nGeral;produto\n")],
+      rows: [
+        (
+          "Barra de Chocolate Meio Amargo Artesanal Orgânico Cacau 70% - Oferta;Geral;;;",
+          "Barra de Chocolate Meio Amargo Artesanal Orgânico Cacau 70%;Geral;;;",
+        ),
+        (
+          "Desodorante Antitranspirante Aerosol Masculino Proteção 48h Oferta;Geral;;;",
+          "Desodorante Antitranspirante Aerosol Masculino Proteção 48h;Geral;;;",
+        ),
+        (
+          "Camiseta Básica Masculina Gola Redonda Malha Fria Algodão Promoção 20% Off;Geral;;;",
+          "Camiseta Básica Masculina Gola Redonda Malha Fria Algodão;Geral;;;",
+        ),
+        (
+          "Mochila Executiva Notebook Impermeável Antifurto Reforçada Envio em 24h;Geral;;;",
+          "Mochila Executiva Notebook Impermeável Antifurto Reforçada;Geral;;;",
+        ),
+      ],
+      limit: 60,
+      exit_code: 0,
+    )
+    expect said.contains("0 already fit, 4 shortened, 0 left whole")
+  })
+}
