@@ -101,3 +101,72 @@ test "a drop term goes if punctuation parts it from a percentage, or it has the 
     expect every_cut(title, ["Original", pair.text("Original")])[0] == "Jarra Lisa Algodão"
   }
 }
+
+table Talk | text: Str {
+  word     | "Desconto"
+  words    | "Entrega Rápida"
+  opened   | "com Nota Fiscal"
+  joined   | "Oferta e Frete Grátis"
+  numbered | "12x Sem Juros"
+  praise   | "Linda"
+}
+
+test "sales talk stays with its percentage, even if it's also a drop term" (
+  setting: Setting,
+  talk: Talk,
+  pair: ClosePair,
+  is_listed: Bool,
+) {
+  phrase = pair.text(talk.text)
+  for cut in every_cut(setting.title(talk.text, phrase), if is_listed { [talk.text] } else { [] }) {
+    expect has_phrase(cut, phrase)
+  }
+}
+
+table Hours | text: Str {
+  short     | "24h"
+  capital   | "48H"
+  spaced    | "24 h"
+  plural    | "24hs"
+  clipped   | "72 hrs"
+  spelled   | "2 Horas"
+  one       | "1 Hora"
+  range     | "24/48h"
+}
+
+test "sales talk stays before its hours, unless punctuation parts them" (
+  setting: Setting,
+  talk: Talk,
+  gap: Gap,
+  hours: Hours,
+  is_listed: Bool,
+) {
+  phrase = "{talk.text}{gap.text}{hours.text}"
+  cuts = every_cut(setting.title(talk.text, phrase), if is_listed { [talk.text] } else { [] })
+  if gap.is_parting {
+    expect not cuts[0].contains(talk.text)
+  } else {
+    for cut in cuts { expect has_phrase(cut, phrase) }
+  }
+}
+
+test "sales talk stays with each of its percentages, even as the title's first word" (
+  talk: Talk,
+  first: ClosePair,
+  second: ClosePair,
+) {
+  phrases = [first.text(talk.text), second.text(talk.text)]
+  cut = every_cut("{phrases[0]} Jarra Lisa {phrases[1]} Fina")[0]
+  expect phrases.all(phrase => has_phrase(cut, phrase))
+}
+
+test "sales talk goes if punctuation parts it from a percentage" (talk: Talk, pair: Pair) {
+  cut = every_cut("Jarra Lisa {pair.text(talk.text)} Algodão")[0]
+  expect cut.contains(talk.text) != pair.gap.is_parting and cut.contains(pair.percentage.text)
+}
+
+test "sales talk goes after hours, before another unit, or before a percentage that's talk too" {
+  talk = each(Talk.all).text
+  expect every_cut("Jarra 48h {talk} 60Hz")[0] == "Jarra 48h 60Hz"
+  expect every_cut("Jarra {talk}{each(" ", ": ")}{each("20% Off", "5% de Desconto")}")[0] == "Jarra"
+}
