@@ -21,7 +21,7 @@ None.
 12. A copied fact has all the letters and digits of its value in the title, in order, and no others.
 13. Every word of a keep term stays as I typed it.
 14. A listed word stays if it's what tells a listing from a sibling.
-15. A drop term never leaves its percentage behind.
+15. Sales talk or a drop term never leaves its percentage behind.
 
 ## Other rules
 - The program can't tell whether "Couro Sintético" may become "Couro", so it reports such a title.

@@ -1,6 +1,7 @@
-// Finds a figure that the words beside it may be about, as in "100% Original". Without those words
-// it would describe its next neighbor.
+// Finds a figure that the words beside it may be about, as in "100% Original" and "Entrega Rápida
+// 24h". Without those words it would describe its next neighbor.
 import unicode
+import ./portuguese { hour_units }
 import ./words { Word }
 
 // Any punctuation parts a figure from its words, except for a colon.
@@ -22,17 +23,25 @@ fn unit_at(words: [Word], at: Int) -> Str? {
   if unit.is_empty() { (try words.get(at + 1)).key[..] } else { unit }
 }
 
-fn follows_percentage(words: [Word], start: Size) -> Bool {
+pub fn follows_percentage(words: [Word], start: Size) -> Bool {
   [start - 1, start - 2].any(at => {
     words.get(at)?.key.ends_with("%") == true and next_word(words, at) == start
   })
 }
 
-fn precedes_percentage(words: [Word], end: Size) -> Bool {
-  next_word(words, end - 1) is some(at) and unit_at(words, at)?.starts_with("%") == true
+// Returns the position of a percentage that's directly after the words up to `end`.
+pub fn percentage_after(words: [Word], end: Size) -> Size? {
+  at = try next_word(words, end - 1)
+  if (try unit_at(words, at)).starts_with("%") { at } else { none }
+}
+
+pub fn precedes_hours(words: [Word], end: Size) -> Bool {
+  at = next_word(words, end - 1) else return false
+  unit = unit_at(words, at) else return false
+  hour_units.has_key(unicode.split_prefix_where(unit, unicode.is_letter).0)
 }
 
 // Returns true if a percentage is directly before or after the words from `start` up to `end`.
 pub fn is_beside_percentage(words: [Word], start: Size, end: Size) -> Bool {
-  follows_percentage(words, start) or precedes_percentage(words, end)
+  follows_percentage(words, start) or percentage_after(words, end) is not none
 }

@@ -137,7 +137,7 @@ fn find_doubtful(words: [Word], spans: [Span], names: Names, size_field: Str) ->
   var doubtful = find_contested(words, spans, names, size_field)
   hold_numbered_sizes(edit doubtful, words, spans, size_field)
   for at, span in spans {
-    if is_unknown_value(words, span) { doubtful[at] = true }
+    if span.has_needed_talk or is_unknown_value(words, span) { doubtful[at] = true }
     if span.kind is :fact(:size) { hold_longer_measure(edit doubtful, words, spans, at) }
   }
 

@@ -1,7 +1,7 @@
 // Decides which mentions of drop terms a title could do without. It goes word by word, since a
 // mention may be only some of a piece, as "Digital" is of "Digital Sem Óleo".
 import ./facts { Names, find_brand_words, is_model_or_clothing_size, read_color, read_size }
-import ./figures { is_beside_percentage }
+import ./figures { is_beside_percentage, precedes_hours }
 import ./holds { follows_label, is_no_name_or_count, name_and_count }
 import ./measures { words_after, words_before }
 import ./phrases { Phrases }
@@ -167,6 +167,19 @@ fn find_number_ties(words: [Word], pieces: [Piece], size_field: Str) -> Position
   ties
 }
 
+// Finds the words after which sales talk has its hours, as in "Entrega Rápida 24h".
+fn find_words_before_hours(words: [Word], pieces: [Piece]) -> Positions {
+  var found = Positions()
+  for piece in pieces {
+    if not piece.span.has_needed_talk { continue }
+    for at in piece.span.start..piece.span.end {
+      if precedes_hours(words, at + 1) { found.add(at) }
+    }
+  }
+
+  found
+}
+
 fn is_between_number_and_unit(words: [Word], mention: Mention) -> Bool {
   words.get(mention.start - 1)?.ends_with_digit() == true
     and words.get(mention.end) is some(next)
@@ -255,6 +268,7 @@ pub fn find_loose(
     .union(find_essential_words(words, pieces, names, size_field))
   ties =
     find_phrase_ties(words, pieces, abbreviated).union(find_number_ties(words, pieces, size_field))
+  before_hours = find_words_before_hours(words, pieces)
 
   var loose = List<Mention>()
   for mention in mentions {
@@ -267,6 +281,7 @@ pub fn find_loose(
       and not bridges_brackets(words[mention.start..mention.end])
       and not is_between_number_and_unit(words, mention)
       and not is_beside_percentage(words, mention.start, mention.end)
+      and not before_hours.has(mention.end - 1)
     if may_go { loose.push(mention) }
   }
 

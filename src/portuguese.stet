@@ -95,6 +95,8 @@ pub const other_units = Phrases.listed("""
   folhas, fios, cápsulas, caps, lugares, portas, bocas
   """)
 
+pub const hour_units = Phrases.listed("h, hs, hr, hrs, hora, horas")
+
 pub fn is_unit(word: Word) -> Bool { size_units.has(word) or other_units.has(word) }
 
 // One of these may finish a size's unit, as in "2000 Litros Hora" and "Tam 42 BR".

@@ -2,6 +2,7 @@
 import unicode
 import ./abbreviations { Abbreviations }
 import ./facts { Fact, Names, Value, read_brand, read_color, read_size }
+import ./figures { follows_percentage, percentage_after, precedes_hours }
 import ./phrases { Phrases }
 import ./portuguese { is_unit, joiners, openers }
 import ./words { Word, has_balanced_brackets, join_words }
@@ -10,7 +11,13 @@ import ./words { Word, has_balanced_brackets, join_words }
 pub type Kind = product | fact(Fact) | filler | separator | bracket
 
 // The words from `start` up to `end`. A fact may begin with a label, such as "Cor".
-pub data Span { kind: Kind, start: Size, end: Size, label_size: Size = 0 }
+pub data Span {
+  kind: Kind,
+  start: Size,
+  end: Size,
+  label_size: Size = 0,
+  has_needed_talk: Bool = false,  // whether it has sales talk that a figure beside it needs
+}
 
 // Each of the first `count` words is in exactly one span, and the spans are in order.
 pub spec fn covers(spans: [Span], count: Int) -> Bool {
@@ -91,6 +98,14 @@ fn filler_end(words: [Word], start: Size, sales_talk: Phrases) -> Size? {
   // "Algodão 96% Off White" has a color, and no discount.
   if words[end - 1].key == "off" and words.get(end)?.key == "white" { return none }
   end
+}
+
+// Without its "Desconto", the "10%" of "Algodão Desconto 10%" would describe the cotton.
+fn is_needed_talk(words: [Word], span: Span, sales_talk: Phrases) -> Bool {
+  if span.kind is not :filler { return false }
+  follows_percentage(words, span.start)
+    or precedes_hours(words, span.end)
+    or (percentage_after(words, span.end) is some(at) and filler_end(words, at, sales_talk) is none)
 }
 
 fn plain_span(kind: Kind, start: Size, end: Size?) -> Span? { Span { kind, start, end: try end } }
@@ -237,7 +252,8 @@ pub fn find_spans(
 
     var span = longest_span(words, at, names, size_field, vocabulary)
     if bracketed_talk.get(at) is some(end) { span = Span { kind: :filler, start: at, end } }
-    if not stands_alone(words, span) { span.kind = :product }
+    span.has_needed_talk = is_needed_talk(words, span, vocabulary.sales_talk)
+    if span.has_needed_talk or not stands_alone(words, span) { span.kind = :product }
     if runs_into_brand(words, span, names) { span.kind = :product }
 
     // A title that begins with "Rosa" is selling a rose.
@@ -246,7 +262,9 @@ pub fn find_spans(
 
     follows_product = spans.last()?.kind == Kind.product
     if span.kind is :product and follows_product and continues_product(words, at) {
-      spans[spans.size - 1].end = span.end
+      edit last = spans[spans.size - 1]
+      last.end = span.end
+      if span.has_needed_talk { last.has_needed_talk = true }
     } else {
       spans.push(span)
     }
