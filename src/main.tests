@@ -992,3 +992,27 @@ test "sales talk still goes from beside a number that isn't its own" with scenar
     expect said.contains("0 already fit, 4 shortened, 0 left whole")
   })
 }
+
+test "a title keeps two colors or sizes, even if one is inside a phrase" with scenarios {
+  with_tool(() => {
+    said = expect_with_files(
+      files: [("required", "categoria;obrigatorios\nGeral;produto\n")],
+      rows: [
+        ("Tênis Casual Masculino Preto de Couro Legítimo com Sola Branca;Geral;;;", none),
+        ("Camisa Polo Masculina Piquet Algodão Premium Preta e Gola Branca;Geral;;;", none),
+        ("Mesa de Jantar Retangular Madeira Maciça de 160cm com Tampo 25mm;Geral;;;", none),
+        (
+          "Rosa Artificial Decorativa Toque Real Haste Longa Arranjo Vermelha;Geral;;;",
+          "Rosa Artificial Decorativa Toque Real Haste Longa Arranjo;Geral;;;Vermelha",
+        ),
+        (
+          "Lata Decorativa Hermética Guarda Chá Verde Tampa Metálica Vermelha;Geral;;;",
+          "Lata Decorativa Hermética Guarda Chá Verde Tampa Metálica;Geral;;;Vermelha",
+        ),
+      ],
+      limit: 60,
+      exit_code: 1,
+    )
+    expect said.contains("0 already fit, 2 shortened, 3 left whole")
+  })
+}
