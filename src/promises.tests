@@ -136,6 +136,7 @@ fn trim_catalog(bytes: [u8], limit: Int, lines: [LimitLine] = []) -> (Text, List
   catalog = Catalog.read(bytes)
   abbreviations = Abbreviations.read(
     "termo,abreviacao\naço inoxidável,Inox\nmasculino,Masc.\nmasculina,Masc.\nlitros,L"
+      + "\nsola branca,SB"
   )
   required = RequiredFacts.read(
     "categoria,obrigatorios,limite"
@@ -1095,4 +1096,51 @@ test "no cut leaves brackets empty, or takes only one of a pair" (
 
   expect not short.contains("()") and not short.contains("[]")
   expect short.count("(") == short.count(")") and short.count("[") == short.count("]")
+}
+
+// Each of these has a color or a size in it, where it can't be lifted out.
+table Place   | before: Str   | after: Str {
+  joined      | ""            | " de Couro"
+  joiner      | "Cabo de "    | ""
+  times       | "Rosca M6 x " | ""
+  opener      | "com "        | ""
+  suffix      | ""            | " Cada"
+  bracket     | "("           | " Fina)"
+  before_unit | "Fio Z30 "    | " - W"
+  term        | "Sola "       | ""
+}
+
+table Twins | one: Str       | other: Str {
+  colors    | "Branca"       | "Verde"
+  shades    | "Azul Marinho" | "Azul"
+  labeled   | "Cor Vinho"    | "Roxo"
+  lengths   | "160cm"        | "25mm"
+  spaced    | "2 kg"         | "12 kg"
+  clothing  | "XG"           | "Tam P"
+}
+
+test "two different colors or sizes both stay, wherever they stand" (
+  context: Context,
+  twins: Twins,
+  place: Place,
+  is_free_one_first: Bool,
+  is_repeated: Bool,
+) {
+  placed = "{place.before}{twins.one}{place.after}"
+  free: Text = if is_repeated { "{twins.other}, {twins.other}" } else { twins.other }
+  phrase = if is_free_one_first { "{free}, Lisa {placed}" } else { "{placed} Lisa {free}" }
+  words = barest(context.around("Forte {phrase}")).replace(",", "")
+  expect words.contains(free.replace(",", ""))
+  expect words.contains(twins.one) or words.contains("SB")
+}
+
+test "a fact may go if what's in a phrase is the same, of another kind, a name or a brand" {
+  phrase = each("Verde de Couro", "de Chá Preto", "da Ouro Azul", "de 5kg", "Sabor Laranja")
+  expect barest("Jarra {phrase} Lisa Verde", brand_field: "Ouro Azul") == "Jarra {phrase} Lisa"
+  expect barest("Jarra de 5 kg com 5G Lisa 5kg") == "Jarra de 5 kg com 5G Lisa"
+}
+
+test "a leading color doesn't count as a second one" {
+  start = each("Rosa Seca", "Rosa de Seda", ">>> Rosa de Seda")
+  expect barest("{each("", "Oferta ", "Arno ")}{start} Vermelha") == start
 }
