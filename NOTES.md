@@ -22,6 +22,7 @@ None.
 13. Every word of a keep term stays as I typed it.
 14. A listed word stays if it's what tells a listing from a sibling.
 15. Sales talk or a drop term never leaves its percentage behind.
+16. A title with two different colors or sizes keeps both.
 
 ## Other rules
 - The program can't tell whether "Couro Sintético" may become "Couro", so it reports such a title.
@@ -82,7 +83,9 @@ None.
 - What's part of a phrase is product, as in "para Samsung", "Até 150 kg", "Sem Nota Fiscal" and
   "com Linda Caixa".
 - A color that comes before any product word is product, as in "Rosa Artificial".
-- If a title has two sizes, colors or brands in different places, both stay.
+- If a title has two sizes, colors or brands in different places, both stay. One that's inside a
+  phrase only counts if it's a different color or size, and isn't in a brand. So "Spigen" may go from
+  "Capa Spigen para Samsung", and "Preta" from "Tênis Preto de Couro Sola Preta".
 - After a color, punctuation is a dash, a bar, a bullet, a bracket, an emoji or any of `, ; . : !
   *`. So the color may go from "Azul (Naval)". Other signs, such as `+` and quotes, count as words.
 - A color that stays before a word isn't dropped as a repetition, and keeps its other mentions from

@@ -49,7 +49,7 @@ pub fn value_key(fact: Fact, value: Str) -> Text {
   }
 }
 
-fn further(a: Size?, b: Size?) -> Size? {
+pub fn further(a: Size?, b: Size?) -> Size? {
   if a is some(x) and b is some(y) { max(x, y) } else { a else b }
 }
 
@@ -131,7 +131,7 @@ pub fn is_number(word: Word) -> Bool {
   word.starts_with_digit() and word.key.bytes.all(byte => number_bytes.has(byte))
 }
 
-fn is_times(words: [Word], at: Int) -> Bool { words.get(at)?.key is "x" | "×" }
+pub fn is_times(words: [Word], at: Int) -> Bool { words.get(at)?.key is "x" | "×" }
 
 // Splits "30x40cm" into "30x40" and "cm".
 pub fn number_and_unit(key: Str) -> (Str, Str) {

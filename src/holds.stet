@@ -1,5 +1,6 @@
 // Finds the pieces that have to stay in a title, because taking one out would leave half a name.
-import ./facts { Names, number_and_unit, read_size, value_key }
+import ./doubles { find_doubled }
+import ./facts { Fact, Names, number_and_unit, read_size, value_key }
 import ./measures { words_after, words_before }
 import ./phrases { Phrases }
 import ./portuguese { measure_names, pack_units, size_units }
@@ -136,6 +137,10 @@ fn find_doubtful(words: [Word], spans: [Span], names: Names, size_field: Str) ->
 
   var doubtful = find_contested(words, spans, names, size_field)
   hold_numbered_sizes(edit doubtful, words, spans, size_field)
+  for fact in [Fact.size, Fact.color] {
+    for at in find_doubled(fact, words, spans, names, size_field) { doubtful[at] = true }
+  }
+
   for at, span in spans {
     if span.has_needed_talk or is_unknown_value(words, span) { doubtful[at] = true }
     if span.kind is :fact(:size) { hold_longer_measure(edit doubtful, words, spans, at) }

@@ -5,11 +5,11 @@ import ./figures { is_beside_percentage, precedes_hours }
 import ./holds { follows_label, is_no_name_or_count, name_and_count }
 import ./measures { words_after, words_before }
 import ./phrases { Phrases }
-import ./pieces { Piece, has_letter_or_digit }
+import ./pieces { Piece }
 import ./portuguese { fixed_names, is_unit, joiners, openers }
 import ./spans { Span, ends_with_number, stands_alone }
 import ./word_list { Mention }
-import ./words { Word, join_words }
+import ./words { Word, has_letter_or_digit, join_words }
 
 // A position is a word's place in the title.
 pub type Positions = Set<Size>

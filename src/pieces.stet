@@ -8,8 +8,8 @@ import ./portuguese { is_unit }
 import ./spans { Kind, Span, Vocabulary, covers, find_spans, is_unit_of_number }
 import ./word_list { Mention }
 import ./words {
-  Word, gap, has_balanced_brackets, join_words, key_of, letters, nesting, plain_name, spelled,
-  spelled_in_two, split_words,
+  Word, gap, has_balanced_brackets, has_letter_or_digit, join_words, key_of, letters, nesting,
+  plain_name, spelled, spelled_in_two, split_words,
 }
 
 pub data Piece {
@@ -111,10 +111,6 @@ pub fn Piece.is_padding(self) -> Bool {
 pub fn Piece.outlasts_padding(self) -> Bool { @is_held or (@kind is :product and not @is_repeat) }
 
 pub fn Piece.is_abbreviated(self) -> Bool { @short != @text }
-
-pub fn has_letter_or_digit(key: Str) -> Bool {
-  key.chars.any(c => unicode.is_letter(c) or c.is_digit())
-}
 
 // A sign such as ">>>" or a leading color stays as product, but alone it doesn't say what's sold.
 pub fn Piece.names_product(self) -> Bool {

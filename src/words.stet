@@ -200,6 +200,10 @@ pub fn plain_name(words: [Word]) -> Text {
   join_words(plain)
 }
 
+pub fn has_letter_or_digit(key: Str) -> Bool {
+  key.chars.any(c => unicode.is_letter(c) or c.is_digit())
+}
+
 // Returns the words in lower case, without their punctuation.
 pub fn key_of(words: [Word]) -> Text {
   words.filter(word => not word.is_separator()).map(word => word.key).join(" ")
