@@ -1016,3 +1016,42 @@ test "a title keeps two colors or sizes, even if one is inside a phrase" with sc
     expect said.contains("0 already fit, 2 shortened, 3 left whole")
   })
 }
+
+test "an empty field doesn't hide a variant" with scenarios {
+  with_tool(() => {
+    said = expect_with_files(
+      files: [("required", "categoria;obrigatorios\nRoupas;produto, tamanho\n")],
+      rows: [
+        ("Camiseta Básica Masculina Algodão Penteado Gola Redonda Preta M;Roupas;;M;", none),
+        ("Camiseta Básica Masculina Algodão Penteado Gola Redonda Verde M;Roupas;;;", none),
+        ("Bermuda Esportiva Masculina Tecido Leve Bolso Lateral Amarela G;Roupas;;;", none),
+        ("Bermuda Esportiva Masculina Tecido Leve Bolso Lateral Vermelha G;Roupas;;G;", none),
+      ],
+      limit: 60,
+      exit_code: 1,
+    )
+    expect said.contains("0 already fit, 0 shortened, 4 left whole")
+  })
+}
+
+test "an empty field doesn't hide a sibling" with scenarios {
+  with_tool(() => {
+    said = expect_with_files(
+      files: [
+        ("required", "categoria;obrigatorios\nRoupas;produto, tamanho\n"),
+        ("words", "termo;acao;categoria\nMasculina;descartar;\nFeminina;descartar;\n"),
+      ],
+      rows: [
+        ("Camiseta Básica Algodão Penteado Fio Trinta Gola Redonda Masculina M;Roupas;;M;", none),
+        ("Camiseta Básica Algodão Penteado Fio Trinta Gola Redonda Feminina M;Roupas;;;", none),
+        (
+          "Jaqueta Corta Vento Impermeável Capuz Forrada Esportiva Masculina G;Roupas;;G;",
+          "Jaqueta Corta Vento Impermeável Capuz Forrada Esportiva G;Roupas;;G;",
+        ),
+      ],
+      limit: 60,
+      exit_code: 1,
+    )
+    expect said.contains("0 already fit, 1 shortened, 2 left whole")
+  })
+}
