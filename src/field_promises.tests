@@ -1,0 +1,115 @@
+// Checks that two rows stay distinguishable, whichever of their attribute fields were filled in.
+import ./facts { Fields }
+import ./phrases { Phrases }
+import ./required { RequiredFacts }
+import ./spans { Vocabulary }
+import ./stock { Stock }
+import ./trim { Listing, Rules, trim_titles }
+import ./word_list { WordList }
+import ./word_promises { best_title }
+
+// Returns each title with all taken out of it that the program is willing to take.
+fn barest(listings: [Listing]) -> List<Text> {
+  var stock = Stock.empty()
+  for brand in Brand.all { stock.add("optional", brand.text) }
+
+  rules = Rules {
+    limit: 1,
+    vocabulary: Vocabulary { brands: Phrases.listed("Arno, Oster, Walita") },
+    required: RequiredFacts.read("categoria,obrigatorios\noptional,produto"),
+    stock,
+    word_list: WordList.read("term;action\nMasculina;drop\nFeminina;drop"),
+  }
+
+  outcomes = trim_titles(listings, rules)
+  List.filled_by(listings.size, at => best_title(listings[at], outcomes[at]))
+}
+
+table Brand | text: Str {
+  arno      | "Arno"
+  oster     | "Oster"
+}
+
+// All but the first of these sizes and colors are only recognized if the row's field has them.
+table Fit | text: Str {
+  plain   | "GG"
+  medium  | "M"
+  small   | "PP"
+  model   | "2XL"
+}
+
+table Hue  | text: Str {
+  plain    | "Preta"
+  wine     | "Vinho"
+  mustard  | "Mostarda"
+  unlisted | "Terracota"
+}
+
+// A second known brand is a product word if the row has its own, and is otherwise a brand.
+data Shirt { brand: Brand, fit: Fit, hue: Hue, is_male: Bool, names_other_brand: Bool }
+
+fn Shirt.gender(self) -> Str {
+  if @is_male { "Masculina" } else { "Feminina" }
+}
+
+fn Shirt.listing(self, is_filled: [Bool; 3]) -> Listing {
+  other_brand = if @names_other_brand { " Walita" } else { "" }
+  values = [@brand.text, @fit.text, @hue.text]
+  cells = List.filled_by(3, at => if is_filled[at] { values[at] } else { "" })
+  Listing {
+    title: "Camiseta {@gender()}{other_brand} {values.join(" ")}",
+    category: "optional",
+    fields: Fields { brand: cells[0], size: cells[1], color: cells[2] },
+  }
+}
+
+type Difference = brand(Brand) | fit(Fit) | hue(Hue) | gender
+
+test "two rows keep the one thing that they differ in, whichever fields are filled" (
+  shirt: Shirt,
+  difference: Difference,
+  filled: [[Bool; 3]; 2],
+) {
+  (other, own_word, other_word) = match difference {
+    :brand(brand) => (Shirt { ..shirt, brand }, shirt.brand.text, brand.text)
+    :fit(fit) => (Shirt { ..shirt, fit }, shirt.fit.text, fit.text)
+    :hue(hue) => (Shirt { ..shirt, hue }, shirt.hue.text, hue.text)
+    :gender => {
+      sibling = Shirt { ..shirt, is_male: not shirt.is_male }
+      (sibling, shirt.gender(), sibling.gender())
+    }
+  }
+
+  titles = barest([shirt.listing(filled[0]), other.listing(filled[1])])
+  expect other == shirt or (titles[0].words().has(own_word) and titles[1].words().has(other_word))
+}
+
+test "a sibling of another size or color is found, if either row has that field" (
+  shirt: Shirt,
+  fit: Fit,
+  hue: Hue,
+  filled: [Bool; 3],
+) {
+  // Without its field, nothing could say that this is a color.
+  has_color = filled[2] or hue is :unlisted
+  sibling = Shirt { ..shirt, fit, hue, is_male: not shirt.is_male }
+  titles = barest([shirt.listing([true; 3]), sibling.listing([filled[0], filled[1], has_color])])
+  expect titles[0].contains(shirt.gender()) and titles[1].contains(sibling.gender())
+}
+
+fn shirt_row(title: Str, size: Str = "") -> Listing {
+  Listing { title, category: "optional", fields: Fields { size } }
+}
+
+test "rows that have the same fields filled are compared as they're read, whatever the others have" {
+  unrelated = [shirt_row("Jarra Lisa"), shirt_row("Copo Liso", "P")]
+  expect barest([shirt_row("Blusa Preta", "P"), shirt_row("Blusa Verde M", "M")] + unrelated)[0]
+    == "Blusa"
+  expect barest([shirt_row("Blusa Masculina M"), shirt_row("Blusa Feminina G")] + unrelated)[..2]
+    == ["Blusa M", "Blusa G"]
+}
+
+test "a row is no variant of itself, or of the same listing with an empty field" {
+  expect barest([shirt_row("Blusa M Preta", "M"), shirt_row("Jarra Lisa")])[0] == "Blusa"
+  expect barest([shirt_row("Blusa M Preta", "M"), shirt_row("Blusa M Preta")])[1] == "Blusa M"
+}
