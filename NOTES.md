@@ -23,6 +23,7 @@ None.
 14. A listed word stays if it's what tells a listing from a sibling.
 15. Sales talk or a drop term never leaves its percentage behind.
 16. A title with two different colors or sizes keeps both.
+17. An empty field never hides a variant or a sibling.
 
 ## Other rules
 - The program can't tell whether "Couro Sintético" may become "Couro", so it reports such a title.
@@ -50,6 +51,8 @@ None.
 - A row's variants are the rows that have all of its product words and at most one more, in any
   order and any category. Words are compared once they're abbreviated. Facts can't be removed if the
   row and a variant differ in those and agree in their other facts.
+- To compare two rows as if both had a field filled, the empty one is taken to hold its title's last
+  word such as "G" or "2XL" for a size, or such as "Vinho" for a color. Nothing is written to it.
 - A brand is the one in the row's field. If that's empty, it's any brand in another row's field.
   Such a brand is only removed if a label comes before one of its mentions, or if a row of the same
   category had it in its field before the run. Otherwise it stays, though its repetitions may go.

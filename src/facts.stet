@@ -36,6 +36,14 @@ pub fn Fields.get(self, fact: Fact) -> Str {
   }
 }
 
+pub fn Fields.replacing(self, fact: Fact, value: Str) -> Fields {
+  match fact {
+    :brand => Fields { ..self, brand: value }
+    :size => Fields { ..self, size: value }
+    :color => Fields { ..self, color: value }
+  }
+}
+
 // Where a fact's value lies. In "Cor Azul", it starts after the label.
 pub data Value { start: Size, end: Size }
 
@@ -202,4 +210,12 @@ pub fn read_size(words: [Word], start: Size, field: Str) -> Value? {
   first = portuguese.size_labels.end_of(words, start) else start
   end = measure_end(words, first) else clothing_size_end(words, first, first > start, field)
   Value { start: first, end: try end }
+}
+
+pub fn read_fact(fact: Fact, words: [Word], start: Size, names: Names, size_field: Str) -> Value? {
+  match fact {
+    :brand => read_brand(words, start, names)
+    :size => read_size(words, start, size_field)
+    :color => read_color(words, start, names)
+  }
 }

@@ -1,6 +1,6 @@
 // Finds the pieces whose words could also be another fact, as in "Vermelha Royal" when the brand is
 // Royal. A piece has only one kind, so dropping it could lose a required fact of the other.
-import ./facts { Fact, Names, Value, read_brand, read_color, read_size }
+import ./facts { Fact, Names, Value, read_fact }
 import ./spans { Span }
 import ./words { Word }
 
@@ -17,11 +17,7 @@ fn rival(
   if span.kind == :fact(fact) or is_settled_by_label { return none }
   if span.kind is :product and fact is not :brand { return none }
 
-  value = try match fact {
-    :brand => read_brand(words, start, names)
-    :size => read_size(words, start, size_field)
-    :color => read_color(words, start, names)
-  }
+  value = try read_fact(fact, words, start, names, size_field)
 
   // The product keeps a brand that's wholly inside it, and "Verde" is no color in "Ouro Verde".
   is_inside = value.end <= span.end

@@ -1,6 +1,7 @@
 // Finds listings that differ only in mentions of drop terms, so that each keeps the words that tell
 // it from the others.
 import ./pieces { Piece }
+import ./readings { Basis }
 import ./variants { product_words }
 import ./word_list { Mention }
 
@@ -9,6 +10,7 @@ pub data Wording {
   words: List<Text> = [],
   rest: Text = "",  // those outside the mentions, which siblings have in common
   mentions: Map<Mention, List<Text>> = Map(),  // those of each mention, in the title's order
+  basis: Basis = Basis {},
 }
 
 pub fn Wording.new(parts: [Piece]) -> Wording {
@@ -29,43 +31,72 @@ pub fn Wording.new(parts: [Piece]) -> Wording {
   wording
 }
 
-// Returns, for each family of siblings, the words that all of them have.
-fn find_common_words(wordings: [Wording]) -> Map<Text, Set<Text>> {
-  claim every wording in wordings {
-    result.get(wording.rest) is some(shared) and every word in shared { wording.words.has(word) }
+// For each family of siblings, the words that all of those with one basis have.
+type CommonWords = Map<Text, Map<Basis, Set<Text>>>
+
+spec fn is_counted(wording: Wording, common: CommonWords) -> Bool {
+  common.get(wording.rest) is some(family)
+    and family.get(wording.basis) is some(shared)
+    and every word in shared { wording.words.has(word) }
+}
+
+fn find_common_words(rows: [List<Wording>]) -> CommonWords {
+  claim every row in rows {
+    every wording in row { is_counted(wording, result) }
   }
 
-  var common = Map<Text, Set<Text>>()
-  for wording in wordings {
-    own = Set.of(wording.words)
-    common[wording.rest] = if common.get(wording.rest) is some(others) {
-      others.intersection(own)
-    } else {
-      own
+  var common: CommonWords = Map()
+  for row in rows {
+    for wording in row {
+      own = Set.of(wording.words)
+      edit family = common.get_or_insert(wording.rest, Map())
+      family[wording.basis] = if family.get(wording.basis) is some(others) {
+        others.intersection(own)
+      } else {
+        own
+      }
     }
   }
 
   common
 }
 
-// No sibling of `own` among `wordings` lacks any of the mention's words.
-pub spec fn is_shared(mention: Mention, own: Wording, wordings: [Wording]) -> Bool {
-  own.mentions.get(mention) is some(words) and every other in wordings {
-    other.rest != own.rest or every word in words { other.words.has(word) }
+// If `own` has the mention, none of its siblings in `rows` lacks any of the mention's words.
+spec fn tells_no_sibling_apart(mention: Mention, own: Wording, rows: [List<Wording>]) -> Bool {
+  words = own.mentions.get(mention) else return true
+  every row in rows {
+    every other in row {
+      if other.rest == own.rest and own.basis.is_comparable(other.basis) {
+        every word in words { other.words.has(word) }
+      }
+    }
   }
 }
 
-// Returns, for each title, the mentions that tell it from none of its siblings.
-pub fn find_shared_mentions(wordings: [Wording]) -> List<List<Mention>> {
-  claim result.size == wordings.size
-  claim every at, own in wordings {
-    every mention in result[at] { is_shared(mention, own, wordings) }
+// It's a mention of the row as it is, and no sibling lacks any of its words in any of its readings.
+pub spec fn is_shared(mention: Mention, row: [Wording], rows: [List<Wording>]) -> Bool {
+  row.first()?.mentions.has(mention) == true
+    and every own in row { tells_no_sibling_apart(mention, own, rows) }
+}
+
+fn is_common(mention: Mention, own: Wording, common: CommonWords) -> Bool {
+  words = own.mentions.get(mention) else return true
+  common[own.rest].all((basis, shared) => {
+    not own.basis.is_comparable(basis) or words.all(word => shared.has(word))
+  })
+}
+
+// Each row has a wording for each of its readings. Returns, for each row, the mentions that tell it
+// from none of its siblings.
+pub fn find_shared_mentions(rows: [List<Wording>]) -> List<List<Mention>> {
+  claim result.size == rows.size
+  claim every at, row in rows {
+    every mention in result[at] { is_shared(mention, row, rows) }
   }
 
-  common = find_common_words(wordings)
-  wordings.map(wording => {
-    shared = common[wording.rest]
-    wording.mentions.keys()
-      .filter(mention => wording.mentions[mention].all(word => shared.has(word)))
+  common = find_common_words(rows)
+  rows.map(row => {
+    first = row.first() else return []
+    first.mentions.keys().filter(mention => row.all(own => is_common(mention, own, common)))
   })
 }

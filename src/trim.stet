@@ -9,6 +9,7 @@ import ./pieces {
   Form, Piece, are_undivided, holds_are_marked, is_split_of, repeats_are_allowed, repeats_are_sound,
   split_title, written,
 }
+import ./readings { Reading, find_mixed, find_readings }
 import ./required { RequiredFacts }
 import ./siblings { Wording, find_shared_mentions, is_shared }
 import ./spans { Vocabulary, covers }
@@ -167,17 +168,43 @@ fn Listing.parts(self, take pieces: List<Piece>, rules: Rules) -> List<Piece> {
   apply_terms(pieces, words, rules.word_list.mentions(@category, words), @fields, rules.vocabulary)
 }
 
-fn Listing.wording(self, rules: Rules) -> Wording {
-  if rules.word_list.is_empty() { return Wording {} }
+// `mixed` has the facts whose field is filled in only some of the catalog's rows.
+fn Listing.readings(self, mixed: [Fact], rules: Rules) -> List<Reading> {
+  find_readings(@title, @fields, mixed, rules.vocabulary.brands)
+}
+
+fn Listing.profiles(self, mixed: [Fact], rules: Rules) -> List<Profile> {
+  @readings(mixed, rules).map(reading => {
+    Profile(split_title(@title, reading.fields, rules.vocabulary), reading.basis)
+  })
+}
+
+fn Listing.wordings(self, mixed: [Fact], rules: Rules) -> List<Wording> {
+  if rules.word_list.is_empty() { return [] }
 
   words = split_words(@title)
   mentions = rules.word_list.mentions(@category, words)
-  find_wording(@pieces(rules), words, mentions, @fields, rules.vocabulary)
+  @readings(mixed, rules).map(reading => {
+    pieces = split_title(@title, reading.fields, rules.vocabulary)
+    wording = find_wording(pieces, words, mentions, reading.fields, rules.vocabulary)
+    Wording { ..wording, basis: reading.basis }
+  })
 }
 
-// `droppable` has the mentions of drop terms that may go.
+fn all_profiles(listings: [Listing], rules: Rules) -> List<List<Profile>> {
+  mixed = find_mixed(listings.map(listing => listing.fields))
+  listings.map(listing => listing.profiles(mixed, rules))
+}
+
+fn all_wordings(listings: [Listing], rules: Rules) -> List<List<Wording>> {
+  mixed = find_mixed(listings.map(listing => listing.fields))
+  listings.map(listing => listing.wordings(mixed, rules))
+}
+
+// `row` is the listing's position, and `droppable` has the mentions of drop terms that may go.
 fn shorten(
   listing: Listing,
+  row: Size,
   droppable: [Mention],
   rules: Rules,
   variants: Variants,
@@ -200,13 +227,12 @@ fn shorten(
   if not pieces.any(piece => piece.names_product()) { return :left_whole(:no_product) }
 
   limit = listing.limit(rules)
-  profile = Profile(pieces)
   spec as_read = pieces
   draft = Draft(listing.parts(pieces, rules), droppable)
   var shortest = copy listing.title, clash: Text? = none
   for facts in fact_sets {
     removed = removals(facts, draft.pieces, listing, rules) else continue
-    if variants.would_confuse(profile, facts) { continue }
+    if variants.would_confuse(row, facts) { continue }
 
     lightest = draft.deepen(draft.cut_without(facts), limit)
     title = draft.write(lightest)
@@ -306,7 +332,7 @@ fn trim_in_order(
     outcome: Outcome = if fits(listing.title, listing.limit(rules)) {
       :fits
     } else {
-      shorten(listing, droppable[at], rules, variants, taken)
+      shorten(listing, at, droppable[at], rules, variants, taken)
     }
 
     if outcome is :shortened(change) { taken.add(change.title, listing.title) }
@@ -384,10 +410,10 @@ pub fn trim_titles(listings: [Listing], rules: Rules) -> List<Outcome> {
   }
 
   // No mention is dropped if a sibling lacks any of its words.
-  claim every at, listing in listings {
+  claim every at, _ in listings {
     if result[at] is :shortened(change) {
       every mention in change.dropped {
-        is_shared(mention, listing.wording(rules), listings.map(each => each.wording(rules)))
+        is_shared(mention, all_wordings(listings, rules)[at], all_wordings(listings, rules))
       }
     }
   }
@@ -408,8 +434,8 @@ pub fn trim_titles(listings: [Listing], rules: Rules) -> List<Outcome> {
     if fits(listing.title, listing.limit(rules)) { reserved.add(listing.title, listing.title) }
   }
 
-  variants = Variants(listings.map(listing => Profile(listing.pieces(rules))))
-  droppable = find_shared_mentions(listings.map(listing => listing.wording(rules)))
+  variants = Variants(all_profiles(listings, rules))
+  droppable = find_shared_mentions(all_wordings(listings, rules))
 
   // It takes a pass to learn which titles are left whole. If another row was given one, it's
   // reserved and the pass is made again. A reserved title never clashes, so this comes to an end.

@@ -3,6 +3,7 @@
 import xxh
 import ./facts { Fact, fact_sets }
 import ./pieces { Piece }
+import ./readings { Basis }
 import ./words { loose_key }
 
 // Returns the words that the piece adds to the product, once they're abbreviated.
@@ -15,9 +16,9 @@ pub fn product_words(piece: Piece) -> List<Text> {
 }
 
 // What a title says, whatever its order, padding and abbreviations.
-pub data Profile { product: Text, facts: List<(Fact, Text)> }
+pub data Profile { product: Text, facts: List<(Fact, Text)>, basis: Basis }
 
-pub fn Profile.new(pieces: [Piece]) -> Profile {
+pub fn Profile.new(pieces: [Piece], basis: Basis) -> Profile {
   var words = List<Text>(), facts = List<(Fact, Text)>()
   for piece in pieces { words.append(product_words(piece)) }
 
@@ -29,17 +30,15 @@ pub fn Profile.new(pieces: [Piece]) -> Profile {
 
   words.sort()
   words.dedup()
-  Profile { product: words.join(" "), facts }
+  Profile { product: words.join(" "), facts, basis }
 }
 
 // What a title would say if it were silent about the `hidden` facts.
-data View { hidden: List<Fact>, profile: Profile }
+data View { hidden: List<Fact>, product: Text, facts: List<(Fact, Text)> }
 
 fn View.new(profile: Profile, hidden: [Fact]) -> View {
-  View {
-    hidden,
-    profile: Profile { ..profile, facts: profile.facts.filter(each => not hidden.has(each.0)) },
-  }
+  facts = profile.facts.filter(each => not hidden.has(each.0))
+  View { hidden, product: profile.product, facts }
 }
 
 // It's a sum, so a word can be taken out of it without reading the others again.
@@ -59,29 +58,46 @@ fn with_near_variants(profiles: [Profile]) -> Set<Profile> {
     for extra in profile.product.words() {
       if not products.has(whole -% fingerprint(extra)) { continue }
       product = profile.product.words().filter(word => word != extra).join(" ")
-      all.add(Profile { product, facts: copy profile.facts })
+      all.add(Profile { product, facts: copy profile.facts, basis: profile.basis })
     }
   }
 
   all
 }
 
-// For each view, the number of different variants that it could describe.
-pub type Variants { counts: Map<View, Int> }
+pub type Variants {
+  rows: List<List<Profile>>,  // a profile for each of a row's readings
+  distinct: List<Profile>,
 
-pub fn Variants.new(profiles: [Profile]) -> Variants {
-  distinct = with_near_variants(profiles)
-  var family_sizes = Map<Text, Int>(), counts = Map<View, Int>()
-  for profile in distinct { family_sizes.increment(profile.product) }
-  for profile in distinct {
-    if family_sizes[profile.product] == 1 { continue }  // This saves memory in most catalogs.
-    for hidden in fact_sets { counts.increment(View(profile, hidden)) }
-  }
-
-  Variants { counts }
+  // For each view, the positions in `distinct` of what it could describe. Two with each basis are
+  // enough, since one of them has other facts than any given row.
+  examples: Map<View, List<Size>>,
 }
 
-// Returns true if, without these facts, the title could just as well describe another variant.
-pub fn Variants.would_confuse(self, profile: Profile, removed: [Fact]) -> Bool {
-  @counts.get(View(profile, removed)) is some(count) and count > 1
+pub fn Variants.new(take rows: List<List<Profile>>) -> Variants {
+  all = with_near_variants(rows.flat_map(profiles => profiles))
+  var family_sizes = Map<Text, Int>(), examples = Map<View, List<Size>>()
+  for profile in all { family_sizes.increment(profile.product) }
+
+  // This saves memory in most catalogs.
+  distinct = all.keys().filter(profile => family_sizes[profile.product] > 1)
+  for at, profile in distinct {
+    for hidden in fact_sets {
+      edit found = examples.get_or_insert(View(profile, hidden), [])
+      if found.count(other => distinct[other].basis == profile.basis) < 2 { found.push(at) }
+    }
+  }
+
+  Variants { rows, distinct, examples }
+}
+
+// Returns true if, without these facts, the row's title could just as well describe another
+// variant.
+pub fn Variants.would_confuse(self, row: Size, removed: [Fact]) -> Bool {
+  @rows[row].any(own => {
+    found = @examples.get(View(own, removed)) else return false
+    found.any(
+      at => @distinct[at].facts != own.facts and @distinct[at].basis.is_comparable(own.basis)
+    )
+  })
 }

@@ -127,3 +127,16 @@ awk 'BEGIN {
   }
 }' > in
 expect_summary '0 already fit, 0 shortened, 50 left whole' 20
+
+# In half of the rows, all three fields change how the title is read. The other half are their
+# variants, and have no fields.
+more_options='-w words'
+printf 'categoria;obrigatorios\nCasa;produto\n' > required
+awk 'BEGIN {
+  print "titulo;categoria;marca;tamanho;cor"
+  print "Copo;Casa;Oster;;"
+  title = "Camiseta Básica Lacrada Penteada Gola Redonda Modelo P%05d Oster Arno M "
+  for (i = 0; i < 10000; i++) printf title "Terracota;Casa;Arno;M;Terracota\n", i
+  for (i = 0; i < 10000; i++) printf title "Mostarda;Casa;;;\n", i
+}' > in
+expect_summary '1 already fit, 0 shortened, 20000 left whole'
