@@ -1055,3 +1055,27 @@ test "an empty field doesn't hide a sibling" with scenarios {
     expect said.contains("0 already fit, 1 shortened, 2 left whole")
   })
 }
+
+test "a number after a size label doesn't leave its unit" with scenarios {
+  with_tool(() => {
+    said = expect_with_files(
+      files: [("required", "categoria;obrigatorios\nGeral;produto\nCalçados;produto, cor\n")],
+      rows: [
+        ("Luva de Boxe Muay Thai Couro Sintético Velcro Tamanho 14 Onças;Geral;;;", none),
+        ("Barraca Camping Iglu Impermeável com Mosquiteiro Tamanho 4 Pessoas;Geral;;4;", none),
+        ("Sapato Social Couro Legítimo Solado Costurado Tam 42 Masculino;Geral;;;", none),
+        (
+          "Chuteira Society Masculina Couro Sintético Costurada Leve Tam 41;Geral;;;",
+          "Chuteira Society Masculina Couro Sintético Costurada Leve;Geral;;41;",
+        ),
+        (
+          "Sandália Feminina Salto Bloco Tira Fina Fivela Confort Tam 36 Preta;Calçados;;;",
+          "Sandália Feminina Salto Bloco Tira Fina Fivela Confort Preta;Calçados;;36;",
+        ),
+      ],
+      limit: 60,
+      exit_code: 1,
+    )
+    expect said.contains("0 already fit, 2 shortened, 3 left whole")
+  })
+}
