@@ -1144,3 +1144,41 @@ test "a leading color doesn't count as a second one" {
   start = each("Rosa Seca", "Rosa de Seda", ">>> Rosa de Seda")
   expect barest("{each("", "Oferta ", "Arno ")}{start} Vermelha") == start
 }
+
+table SizeLabel | text: Str {
+  spelled       | "Tamanho"
+  short         | "Tam."
+  with_colon    | "TAM:"
+  opened        | "no Tamanho"
+  numbering     | "Numeração"
+  ordinal       | "Nº"
+}
+
+test "a labeled number stays before any word that could be its unit, whatever its field says" (
+  context: Context,
+  label: SizeLabel,
+  number: Number,
+  unit: Shade,
+  is_in_field: Bool,
+  was_said_before: Bool,
+) {
+  labeled = "{label.text} {number.text}"
+  measure = "{labeled} {unit.text()}"
+  title = context.around(if was_said_before { "{labeled} - {measure}" } else { measure })
+  expect barest(title, size_field: if is_in_field { number.text } else { "" }).contains(measure)
+}
+
+test "a labeled number goes only before the end, punctuation, sales talk, a brand or a color" {
+  label = each(SizeLabel.all).text
+  for next in [
+    "", ", Lisa", ". Lisa", " - Lisa", " (Lisa)", " Oferta Lisa", " Arno", " Azul Naval",
+  ] {
+    expect not barest("Jarra {label} 42{next}", size_field: "42").contains("42")
+  }
+
+  for next in [" Lisa", " ½", " 220V", " Desconto 10%", " Jarra"] {
+    expect barest("Jarra {label} 42{next}", size_field: "42").contains("{label} 42")
+  }
+}
+
+expect barest("Jarra Tam {each("GG", "M", "2XL", "14 oz", "5kg")} Lisa") == "Jarra Lisa"
