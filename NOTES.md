@@ -97,7 +97,10 @@ None.
   Linda" may lose its "Linda", unless it's a keep term.
 - "Original", "Novo" and "Top" aren't sales talk, since each can tell two products apart.
 - A word that directly follows a bare number is never a repetition, since it could be a unit that
-  the program doesn't know, as in "Cabo 2,5 AWG Fio 1,5 AWG". "c/12" and "½" count, but not "A15".
+  the program doesn't know, as in "Cabo 2,5 AWG Fio 1,5 AWG". "c/12" and "½" count, but not "A15" or
+  a size. So "Tênis Leve Tam 42 Tênis" may lose its last word, though it keeps its "Tam 42".
+- What follows a color or a labeled number doesn't count as a brand, size, color or sales talk if
+  it's part of a phrase. So "Tam 42" stays before "Preto de Couro".
 - A repetition also needs an earlier piece of the product, which stays, that is the word or begins
   with it. Either may leave out its accents, so "Vovo" repeats "Vovó", but "Vovô" doesn't. A first
   word that an abbreviation would change doesn't count, so "Manga Curta Manga Longa" keeps a

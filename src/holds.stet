@@ -1,6 +1,6 @@
 // Finds the pieces that have to stay in a title, because taking one out would leave half a name.
 import ./doubles { find_doubled }
-import ./facts { Fact, Names, number_and_unit, read_size, value_key }
+import ./facts { Fact, Names, is_number, number_and_unit, read_size, value_key }
 import ./measures { words_after, words_before }
 import ./phrases { Phrases }
 import ./portuguese { measure_names, pack_units, size_units }
@@ -8,13 +8,25 @@ import ./rivals { find_contested }
 import ./spans { Span }
 import ./words { Word, key_of, plain_name }
 
+fn is_punctuation_at(words: [Word], at: Size) -> Bool {
+  not words[at - 1].closing.is_empty()
+    or words[at].is_separator()
+    or not words[at].opening.is_empty()
+}
+
 // No list has every shade, so any other word could be the rest of the name, as in "Branco Neve".
 fn ends_color_name(words: [Word], next: Span) -> Bool {
-  first = words[next.start]
-  is_punctuation = not words[next.start - 1].closing.is_empty()
-    or first.is_separator()
-    or not first.opening.is_empty()
-  is_punctuation or next.kind is :filler | :fact(:brand) | :fact(:size) or first.starts_with_digit()
+  is_punctuation_at(words, next.start)
+    or next.kind is :filler | :fact(:brand) | :fact(:size)
+    or words[next.start].starts_with_digit()
+}
+
+// Nor does any list have every unit, as "Tamanho 14 Onças" shows.
+fn may_have_unit_next(words: [Word], size: Span, next: Span) -> Bool {
+  words[size.start + size.label_size..size.end] is [value]
+    and is_number(value)
+    and not is_punctuation_at(words, next.start)
+    and next.kind is not :filler | :fact(:brand) | :fact(:color)
 }
 
 // Returns "12 x 350 ml" for "12 × 350 ML".
@@ -199,6 +211,10 @@ pub fn find_held(words: [Word], spans: [Span], names: Names, size_field: Str) ->
     if span.kind is :fact(:color) and spans.get(at + 1) is some(next) {
       if not ends_color_name(words, next) { held[at] = true }
     } else if span.kind is :fact(:size) {
+      if spans.get(at + 1) is some(next) and may_have_unit_next(words, span, next) {
+        held[at] = true
+      }
+
       if has_count_inside(words, span) { held[at] = true }
       if has_count_before(words, span) { hold_pair(edit held, at - 1) }
       if has_count_after(words, span) { hold_pair(edit held, at) }
