@@ -1079,3 +1079,27 @@ test "a number after a size label doesn't leave its unit" with scenarios {
     expect said.contains("0 already fit, 2 shortened, 3 left whole")
   })
 }
+
+test "a measure doesn't leave its name, and a radio band is no size" with scenarios {
+  with_tool(() => {
+    said = expect_with_files(
+      files: [("required", "categoria;obrigatorios\nGeral;produto\n")],
+      rows: [
+        ("Vaso Decorativo Cerâmica Esmaltada Artesanal Sala 30cm Altura;Geral;;;", none),
+        ("Halter Sextavado Emborrachado Musculação Treino Peso Líquido 5 kg;Geral;;;", none),
+        ("Mouse Óptico Sem Fio Recarregável Silencioso Ergonômico USB 2.4G;Geral;;;", none),
+        (
+          "Cachepô Decorativo Cimento Artesanal Jardim 25cm Altura Cinza;Geral;;;",
+          "Cachepô Decorativo Cimento Artesanal Jardim 25cm Altura;Geral;;;Cinza",
+        ),
+        (
+          "Teclado Compacto Sem Fio Recarregável Silencioso USB 2,4g Preto;Geral;;;",
+          "Teclado Compacto Sem Fio Recarregável Silencioso USB 2,4g;Geral;;;Preto",
+        ),
+      ],
+      limit: 60,
+      exit_code: 1,
+    )
+    expect said.contains("0 already fit, 2 shortened, 3 left whole")
+  })
+}
