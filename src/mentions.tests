@@ -41,12 +41,16 @@ test "a mention stays if it overlaps a keep term, a fact, a model, a pack or a n
     ("10x 5g", "10x,5g"),
     ("5kg x2", "x2"),
     ("com Tela 7 pol", "com Tela"),
+    ("30cm Altura", "Altura"),
+    ("de 30cm Altura", "Altura"),
+    ("Peso Líquido 5 kg", "Peso,Líquido,Peso Líquido"),
   )
   expect loose("Jarra Leve {phrase}", "Leve,{terms}") == ["Leve"]
 }
 
 test "a known name or another code is no fact or model" {
   expect loose("Celular 5G Luz Branca G203", "5G,Luz Branca,G203") == ["5G", "Luz Branca", "G203"]
+  expect loose("Celular 5G Tela Curva 2.4G", "5G,Tela,2.4G") == ["5G", "Tela", "2.4G"]
 }
 
 test "the first word that names the product stays, whatever comes before it" {

@@ -1182,3 +1182,43 @@ test "a labeled number goes only before the end, punctuation, sales talk, a bran
 }
 
 expect barest("Jarra Tam {each("GG", "M", "2XL", "14 oz", "5kg")} Lisa") == "Jarra Lisa"
+
+test "a measure stays before its name, even if either was said before" (
+  context: Context,
+  name: MeasureName,
+  spelling: Spelling,
+  measure: Measure,
+  is_in_phrase: Bool,
+  was_measure_said: Bool,
+) {
+  named = "{measure.text} {name.spelled(spelling)}"
+  earlier = if was_measure_said { "{measure.text} " } else { "" }
+  title = context.around("Lisa {earlier}{if is_in_phrase { "de " } else { "" }}{named}")
+  expect barest(title).contains(named) and barest("{name.text} {title}").contains(named)
+}
+
+table WeightName | text: Str {
+  net            | "Peso Líquido"
+  gross          | "Peso Bruto"
+  capitals       | "PESO LIQUIDO"
+  with_colon     | "Peso Bruto:"
+}
+
+test "a weight stays after all of its name, even if that was said before" (
+  context: Context,
+  name: WeightName,
+  measure: Measure,
+  is_in_phrase: Bool,
+) {
+  named = "{name.text} {measure.text}{if is_in_phrase { " Cada" } else { "" }}"
+  title = context.around("Lisa {named}")
+  for first in ["Pote"] + name.text.words().list() {
+    expect barest("{first} {title}").contains(named)
+  }
+}
+
+test "a radio band is read just as 5G is" (context: Context, has_comma: Bool, is_capital: Bool) {
+  band = "2{if has_comma { "," } else { "." }}4{if is_capital { "G" } else { "g" }}"
+  title = barest(context.around(band))
+  expect title.contains(band) and title.replace(band, "5G") == barest(context.around("5G"))
+}
