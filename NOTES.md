@@ -82,7 +82,7 @@ None.
   is product, so "(Oferta Única)" stays. But if they hold only sales talk and punctuation, as in
   "(Oferta, Frete Grátis)" or "(Oferta Promoção )", they're one piece of sales talk.
 - A measure's name stays with it even if it's a repetition, as in "Altura Regulável Altura 75 cm".
-  "Tela: 7 pol" is a named measure, but "Tela - 7 pol" and "Peso Líquido 5 kg" aren't.
+  "Tela: 7 pol" is a named measure, but "Tela - 7 pol" and "7 pol, Tela" aren't.
 - What's part of a phrase is product, as in "para Samsung", "Até 150 kg", "Sem Nota Fiscal" and
   "com Linda Caixa".
 - A color that comes before any product word is product, as in "Rosa Artificial".

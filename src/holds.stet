@@ -3,7 +3,7 @@ import ./doubles { find_doubled }
 import ./facts { Fact, Names, is_number, number_and_unit, read_size, value_key }
 import ./measures { words_after, words_before }
 import ./phrases { Phrases }
-import ./portuguese { measure_names, pack_units, size_units }
+import ./portuguese { fixed_names, measure_names, pack_units, size_units, two_word_measure_names }
 import ./rivals { find_contested }
 import ./spans { Span }
 import ./words { Word, key_of, plain_name }
@@ -64,18 +64,42 @@ fn has_count_after(words: [Word], size: Span) -> Bool {
     and is_pack(words[size.start + size.label_size..size.end + 1])
 }
 
-// The span's kind isn't enough, since a size that's tied to the next word counts as product.
-fn is_named_measure(words: [Word], span: Span, size_field: Str) -> Bool {
-  span.start > 0
-    and measure_names.has(words[span.start - 1])
+fn is_two_word_name(words: [Word], start: Int) -> Bool {
+  start >= 0 and two_word_measure_names.end_of(words, start) is not none
+}
+
+// The span goes on from a measure's name in the one before it, with the size or the name's second
+// word. Its kind isn't enough, since a size that's tied to the next word counts as product.
+fn has_name_before(words: [Word], span: Span, size_field: Str) -> Bool {
+  if span.start == 0 { return false }
+  if is_two_word_name(words, span.start - 1) {
+    return read_size(words, span.start + 1, size_field) is not none
+  }
+
+  (measure_names.has(words[span.start - 1]) or is_two_word_name(words, span.start - 2))
     and read_size(words, span.start, size_field) is not none
 }
 
-// The word at `at` is no name or count of the span, nor the number that follows a name.
+// The span ends with a size, and a measure's name is next. There's no size in "5G Tela Curva".
+fn has_name_after(words: [Word], span: Span, size_field: Str) -> Bool {
+  if span.end >= words.size or not measure_names.has(words[span.end]) { return false }
+  for start in span.start..span.end {
+    if read_size(words, start, size_field)?.end == span.end {
+      return fixed_names.end_of(words, start) != span.end
+    }
+  }
+
+  false
+}
+
+// The word at `at` is no name or count of the span, nor the span's word that's next to a name.
 pub spec fn is_no_name_or_count(at: Int, words: [Word], span: Span, size_field: Str) -> Bool {
-  (if is_named_measure(words, span, size_field) returns is_named {
+  (if has_name_before(words, span, size_field) returns is_named {
     not is_named or (at != span.start - 1 and at != span.start)
   })
+    and (if has_name_after(words, span, size_field) returns is_named {
+      not is_named or (at != span.end - 1 and at != span.end)
+    })
     and if span.kind is :fact(:size) {
       (if has_count_before(words, span) returns has_count { not has_count or at != span.start - 1 })
         and (if has_count_after(words, span) returns has_count { not has_count or at != span.end })
@@ -89,7 +113,8 @@ pub fn name_and_count(words: [Word], span: Span, size_field: Str) -> List<Size> 
   }
 
   var positions = List<Size>()
-  if is_named_measure(words, span, size_field) { positions.append([span.start - 1, span.start]) }
+  if has_name_before(words, span, size_field) { positions.append([span.start - 1, span.start]) }
+  if has_name_after(words, span, size_field) { positions.append([span.end - 1, span.end]) }
   if span.kind is not :fact(:size) { return positions }
 
   if has_count_before(words, span) { positions.push(span.start - 1) }
@@ -168,7 +193,8 @@ spec fn stays_whole(kept: [Bool], words: [Word], spans: [Span], at: Int, size_fi
   alone = kept.get(at) == true
   with_previous = alone and kept.get(at - 1) == true
   with_next = alone and kept.get(at + 1) == true
-  (if is_named_measure(words, span, size_field) returns is_named { with_previous or not is_named })
+  (if has_name_before(words, span, size_field) returns is_named { with_previous or not is_named })
+    and (if has_name_after(words, span, size_field) returns is_named { with_next or not is_named })
     and match (span.kind, spans.get(at + 1)) {
       (:fact(:size), _) => (if has_count_inside(words, span) returns has_count {
         alone or not has_count
@@ -207,7 +233,8 @@ pub fn find_held(words: [Word], spans: [Span], names: Names, size_field: Str) ->
   for at, span in spans {
     invariant every done in 0..at { stays_whole(held, words, spans, done, size_field) }
 
-    if is_named_measure(words, span, size_field) { hold_pair(edit held, at - 1) }
+    if has_name_before(words, span, size_field) { hold_pair(edit held, at - 1) }
+    if has_name_after(words, span, size_field) { hold_pair(edit held, at) }
     if span.kind is :fact(:color) and spans.get(at + 1) is some(next) {
       if not ends_color_name(words, next) { held[at] = true }
     } else if span.kind is :fact(:size) {

@@ -42,7 +42,7 @@ test "a mention stays if it overlaps a keep term, a fact, a model, a pack or a n
     ("5kg x2", "x2"),
     ("com Tela 7 pol", "com Tela"),
     ("30cm Altura", "Altura"),
-    ("de 30cm Altura", "Altura"),
+    ("com 30cm Altura", "Altura"),
     ("Peso Líquido 5 kg", "Peso,Líquido,Peso Líquido"),
   )
   expect loose("Jarra Leve {phrase}", "Leve,{terms}") == ["Leve"]

@@ -44,7 +44,7 @@ pub fn sales_talk() -> Phrases {
 pub const sales_talk_openers = Phrases.listed("com, c/, em, na, +")
 
 // Names that look like something that could be dropped.
-pub const fixed_names = Phrases.listed("""
+const fixed_name_list = """
   pula pula, pisca pisca, tico tico, reco reco, bora bora, pega pega, mata mata, quebra quebra
   bate bate, lambe lambe, fru fru, tchau tchau, cri cri, incrível hulk, bobina nota fiscal
   talão nota fiscal, cartaz oferta, cartaz promoção, placa oferta, placa promoção
@@ -52,7 +52,13 @@ pub const fixed_names = Phrases.listed("""
   chá preto, chá branco, vinho branco, chocolate branco, arroz branco, milho verde, ouro branco
   pimenta preta, frutas vermelhas, quadro branco, luz branca, luz amarela, sal rosa, rosa mosqueta
   argila verde, argila branca, própolis verde
-  """)
+  """
+
+pub const fixed_names = {
+  var names = Phrases.listed(fixed_name_list)
+  for band in ["2.4g", "2,4g"] { names.add(band) }  // A comma would split one in the list.
+  names
+}
 
 // A joiner holds on to the words on both of its sides, as in "Oferta de Natal".
 pub const joiners = Phrases.listed("de, do, da, dos, das, e, ou, a, ao, x, ×, /, &, por")
@@ -123,6 +129,9 @@ pub fn is_label(word: Word) -> Bool {
 pub const measure_names = Phrases.listed("""
   aro, tela, altura, largura, comprimento, profundidade, diâmetro, espessura, capacidade, peso
   """)
+
+// These are names only before their measure.
+pub const two_word_measure_names = Phrases.listed("peso líquido, peso bruto")
 
 pub const letter_sizes =
   Phrases.listed("gg, xg, xgg, exg, 1xg, 2xg, 3xg, 4xg, 5xg, 6xg, 7xg, 8xg, 9xg")

@@ -539,8 +539,10 @@ test "a measure stays beside its name, even if either was said before" (
   expect barest(context.around("{earlier_name}{earlier_measure}{named}")).contains(named)
 }
 
-test "a measure that doesn't directly follow its name may go" {
-  expect barest("Jarra Peso Líquido 5 kg") == "Jarra Peso Líquido"
+test "a measure that isn't directly beside its name may go" {
+  expect barest("Jarra Peso Médio 5 kg") == "Jarra Peso Médio"
+  expect barest("Jarra Sabão Líquido 5 kg") == "Jarra Sabão Líquido"
+  expect barest("Jarra 5 kg, Tela Fina") == "Jarra Tela Fina"
   expect barest("Jarra Sem Tela - 5 kg") == "Jarra Sem Tela"
 }
 

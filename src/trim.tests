@@ -128,8 +128,10 @@ test "a pack is still a size" {
 test "a named measure is still a size" {
   expect trimmed(["Forma Arno Altura 5 cm", "Forma Oster Altura 8 cm"], 17)
     == ["Forma Altura 5 cm [Arno]", "Forma Altura 8 cm [Oster]"]
+  expect trimmed(["Forma Altura 5 cm Azul", "Altura Forma 5 cm Verde"], 18)
+    == ["too long: Forma Altura 5 cm Azul", "Altura Forma Verde [5 cm]"]
   expect trimmed(["Forma Altura 5 cm Azul", "Forma 5 cm Altura Verde"], 18)
-    == ["too long: Forma Altura 5 cm Azul", "Forma Altura Verde [5 cm]"]
+    == ["too long: Forma Altura 5 cm Azul", "too long: Forma 5 cm Altura Verde"]
 }
 
 test "a required fact stays even if its words could be something else" {
