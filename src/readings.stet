@@ -11,6 +11,9 @@ pub data Basis { is_empty: [Bool; 3] = [true; 3], is_reversed: [Bool; 3] = [fals
 
 // A field is only supposed to be empty, or filled, to match a row where it really is.
 pub fn Basis.is_comparable(self, other: Basis) -> Bool {
+  // Rows as they are can always be compared.
+  claim if @is_reversed == [false; 3] and other.is_reversed == [false; 3] { result }
+
   [0, 1, 2].all(at => {
     @is_empty[at] != other.is_empty[at] or not (@is_reversed[at] or other.is_reversed[at])
   })
@@ -56,6 +59,8 @@ fn is_read_alike(fact: Fact, words: [Word], one: Fields, other: Fields, brands: 
 // Returns the row as it is, and then with each set of the `mixed` fields reversed, of those that
 // make a difference to its title.
 pub fn find_readings(title: Str, fields: Fields, mixed: [Fact], brands: Phrases) -> List<Reading> {
+  claim result.size > 0 and result[0].fields == fields and result[0].basis.is_reversed == [false; 3]
+
   is_empty = [fields.brand.is_empty(), fields.size.is_empty(), fields.color.is_empty()]
   var readings: List<Reading> = [Reading { fields, basis: Basis { is_empty } }]
   if mixed.is_empty() { return readings }

@@ -31,6 +31,10 @@ pub fn Wording.new(parts: [Piece]) -> Wording {
   wording
 }
 
+spec fn Wording.is_sibling_of(self, other: Wording) -> Bool {
+  @rest == other.rest and other.basis.is_comparable(@basis)
+}
+
 // For each family of siblings, the words that all of those with one basis have.
 type CommonWords = Map<Text, Map<Basis, Set<Text>>>
 
@@ -66,7 +70,7 @@ spec fn tells_no_sibling_apart(mention: Mention, own: Wording, rows: [List<Wordi
   words = own.mentions.get(mention) else return true
   every row in rows {
     every other in row {
-      if other.rest == own.rest and own.basis.is_comparable(other.basis) {
+      if other.is_sibling_of(own) {
         every word in words { other.words.has(word) }
       }
     }
@@ -80,6 +84,14 @@ pub spec fn is_shared(mention: Mention, row: [Wording], rows: [List<Wording>]) -
 }
 
 fn is_common(mention: Mention, own: Wording, common: CommonWords) -> Bool {
+  claim if result and own.mentions.get(mention) is some(words) {
+    every other: Wording {
+      if is_counted(other, common) and other.is_sibling_of(own) {
+        every word in words { other.words.has(word) }
+      }
+    }
+  }
+
   words = own.mentions.get(mention) else return true
   common[own.rest].all((basis, shared) => {
     not own.basis.is_comparable(basis) or words.all(word => shared.has(word))
