@@ -187,7 +187,7 @@ fn find_doubtful(words: [Word], spans: [Span], names: Names, size_field: Str) ->
 }
 
 // If the span is a named measure or a pack, it's kept, and so is the neighbor that has its name or
-// its count. If it's a color whose name may go on, it's kept.
+// its count. If it's a color whose name may go on, or a number whose unit may be next, it's kept.
 spec fn stays_whole(kept: [Bool], words: [Word], spans: [Span], at: Int, size_field: Str) -> Bool {
   span = spans.get(at) else return true
   alone = kept.get(at) == true
@@ -196,11 +196,16 @@ spec fn stays_whole(kept: [Bool], words: [Word], spans: [Span], at: Int, size_fi
   (if has_name_before(words, span, size_field) returns is_named { with_previous or not is_named })
     and (if has_name_after(words, span, size_field) returns is_named { with_next or not is_named })
     and match (span.kind, spans.get(at + 1)) {
-      (:fact(:size), _) => (if has_count_inside(words, span) returns has_count {
+      (:fact(:size), following) => (if has_count_inside(words, span) returns has_count {
         alone or not has_count
       })
         and (if has_count_before(words, span) returns has_count { with_previous or not has_count })
         and (if has_count_after(words, span) returns has_count { with_next or not has_count })
+        and if following is some(next) {
+          if may_have_unit_next(words, span, next) returns may_have_unit {
+            alone or not may_have_unit
+          }
+        }
       (:fact(:color), some(next)) => if ends_color_name(words, next) returns has_ended {
         alone or has_ended
       }

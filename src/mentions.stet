@@ -232,8 +232,8 @@ pub spec fn parts_no_number_from_unit(words: [Word], at: Int) -> Bool {
   }
 }
 
-// It's a drop term's, parts no number from its unit, and has no word that's kept or can't be
-// spared.
+// It's a drop term's, parts no number from its unit, has no percentage beside it, and has no word
+// that's kept or can't be spared.
 pub spec fn is_loose(
   mention: Mention,
   mentions: [Mention],
@@ -245,6 +245,9 @@ pub spec fn is_loose(
     and mention.action is :drop
     and parts_no_number_from_unit(words, mention.start)
     and parts_no_number_from_unit(words, mention.end)
+    and (if is_beside_percentage(words, mention.start, mention.end) returns is_beside {
+      not is_beside
+    })
     and every at in mention.start..mention.end {
       not is_kept(at, mentions)
         and every piece in pieces { can_spare(piece, at, words, size_field) }

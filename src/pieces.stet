@@ -5,7 +5,7 @@ import ./abbreviations { Abbreviations }
 import ./facts { Fact, Fields, Names, find_brand_words, is_known_color, value_key }
 import ./holds { find_held, keeping_more_is_safe, names_stay_whole }
 import ./portuguese { is_unit }
-import ./spans { Kind, Span, Vocabulary, covers, find_spans, is_unit_of_number }
+import ./spans { Kind, Span, Vocabulary, covers, find_spans, is_unit_of_number, leaves_no_figure }
 import ./word_list { Mention }
 import ./words {
   Word, gap, has_balanced_brackets, has_letter_or_digit, join_words, key_of, letters, nesting,
@@ -395,6 +395,11 @@ pub spec fn holds_are_marked(pieces: [Piece], words: [Word], size_field: Str) ->
   names_stay_whole(held, words, pieces.map(piece => piece.span), size_field)
 }
 
+pub spec fn talk_leaves_no_figure(pieces: [Piece], words: [Word], vocabulary: Vocabulary) -> Bool {
+  opaque
+  every piece in pieces { leaves_no_figure(piece.span, words, vocabulary.sales_talk) }
+}
+
 pub fn split_title(title: Str, fields: Fields, vocabulary: Vocabulary) -> List<Piece> {
   claim is_split_of(result, split_words(title)) and are_undivided(result)
   claim every piece in result { piece.is_read_from(split_words(title)) }
@@ -405,6 +410,7 @@ pub fn split_title(title: Str, fields: Fields, vocabulary: Vocabulary) -> List<P
   claim repeats_are_sound(result, split_words(title))
   claim repeats_are_allowed(result, split_words(title))
   claim holds_are_marked(result, split_words(title), fields.size)
+  claim talk_leaves_no_figure(result, split_words(title), vocabulary)
 
   // If nothing is given up, the pieces make the whole title.
   claim written(result, result.map(_ => Form.as_typed)) == unicode.words(title).join(" ")

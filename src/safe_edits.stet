@@ -14,6 +14,7 @@ spec fn is_safe_edit(
     and is_made_of_parts(change)
     and keeps_what_matters(change, listing, rules)
     and keeps_names_whole(change, pieces, words, listing.fields.size)
+    and talk_leaves_no_figure(pieces, words, rules.vocabulary)
     and repeats_are_allowed(pieces, words)
     and repeats_are_still_said(change, pieces, words)
     and removals_are_sound(change, listing)

@@ -108,6 +108,13 @@ fn is_needed_talk(words: [Word], span: Span, sales_talk: Phrases) -> Bool {
     or (percentage_after(words, span.end) is some(at) and filler_end(words, at, sales_talk) is none)
 }
 
+// If the span is sales talk, it can go without leaving a percentage or hours behind.
+pub spec fn leaves_no_figure(span: Span, words: [Word], sales_talk: Phrases) -> Bool {
+  if span.kind is :filler {
+    if is_needed_talk(words, span, sales_talk) returns is_needed { not is_needed }
+  }
+}
+
 fn plain_span(kind: Kind, start: Size, end: Size?) -> Span? { Span { kind, start, end: try end } }
 
 fn fact_span(fact: Fact, start: Size, found: Value?) -> Span? {
@@ -244,6 +251,7 @@ pub fn find_spans(
 ) -> List<Span> {
   claim covers(result, words.size)
   claim every span in result { not is_unit_of_number(words, span.start) }
+  claim every span in result { leaves_no_figure(span, words, vocabulary.sales_talk) }
 
   bracketed_talk = find_bracketed_talk(words, names, size_field, vocabulary)
   var spans = List<Span>(), at: Size = 0, has_product = false

@@ -7,7 +7,7 @@ import ./holds { keeping_more_is_safe, names_stay_whole }
 import ./parts { apply_terms, find_wording, is_part_of, is_sound }
 import ./pieces {
   Form, Piece, are_undivided, holds_are_marked, is_split_of, repeats_are_allowed, repeats_are_sound,
-  split_title, written,
+  split_title, talk_leaves_no_figure, written,
 }
 import ./readings { Reading, find_mixed, find_readings }
 import ./required { RequiredFacts }
@@ -146,6 +146,7 @@ fn Listing.pieces(self, rules: Rules) -> List<Piece> {
   claim repeats_are_sound(result, split_words(@title))
   claim repeats_are_allowed(result, split_words(@title))
   claim holds_are_marked(result, split_words(@title), @fields.size)
+  claim talk_leaves_no_figure(result, split_words(@title), rules.vocabulary)
   claim every piece in result {
     piece.is_approved(split_words(@title), rules.vocabulary.abbreviations)
   }
