@@ -23,10 +23,14 @@ fn unit_at(words: [Word], at: Int) -> Str? {
   if unit.is_empty() { (try words.get(at + 1)).key[..] } else { unit }
 }
 
+fn ends_percentage(words: [Word], at: Int) -> Bool {
+  word = words.get(at) else return false
+  word.key.bytes is [.., '0'..='9', '%']
+    or (word.key == "%" and words.get(at - 1)?.ends_with_digit() == true)
+}
+
 pub fn follows_percentage(words: [Word], start: Size) -> Bool {
-  [start - 1, start - 2].any(at => {
-    words.get(at)?.key.ends_with("%") == true and next_word(words, at) == start
-  })
+  [start - 1, start - 2].any(at => ends_percentage(words, at) and next_word(words, at) == start)
 }
 
 // Returns the position of a percentage that's directly after the words up to `end`.

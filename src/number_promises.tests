@@ -170,3 +170,5 @@ test "sales talk goes after hours, before another unit, or before a percentage t
   expect every_cut("Jarra 48h {talk} 60Hz")[0] == "Jarra 48h 60Hz"
   expect every_cut("Jarra {talk}{each(" ", ": ")}{each("20% Off", "5% de Desconto")}")[0] == "Jarra"
 }
+
+expect every_cut("Jarra % {each("Oferta", "Original")} %", ["Original"])[0] == "Jarra % %"
