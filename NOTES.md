@@ -1,7 +1,10 @@
 # Notes
 
 ## Open questions about the spec
-None.
+- May a drop term go from before a percentage that's sales talk, as in "Lacrado 20% Off"? The ticket
+  gives that exception only for sales talk, so the term stays.
+- Should an unlisted repetition stay after a percentage? "Suco de Uva 100% Suco Natural" may become
+  "Suco de Uva 100% Natural". It still goes, since the owner asked for just the rules given.
 
 ## Rules that must always hold
 1. A title that's within its own row's limit is never touched, and nor is anything that I typed in
@@ -62,7 +65,7 @@ None.
 - A size is a length, weight, volume, storage or clothing size. Volts, watts and counts are product.
   "Metros Quadrados" and "Metros Cúbicos" are each one unit.
 - A bare "42" is a size only after a label such as "Tam.". "M" or "Vinho" is a fact after a label,
-  or if the row's field says so.
+  or if the row's field says so. "Vinho" is also one after a color and "e", "com" or "/".
 - An unknown word directly after a label stays, even if it's praise or a repetition: "Marca Linda".
 - Digits, an X and any other unit's letters, as in "1000XM" or "905XXL", are read like "667XL". But
   "1XG" to "9XG" are always clothing sizes.
@@ -87,14 +90,17 @@ None.
   "com Linda Caixa".
 - A color that comes before any product word is product, as in "Rosa Artificial".
 - If a title has two sizes, colors or brands in different places, both stay. One that's inside a
-  phrase only counts if it's a different color or size, and isn't in a brand. So "Spigen" may go from
-  "Capa Spigen para Samsung", and "Preta" from "Tênis Preto de Couro Sola Preta".
+  phrase only counts if it's a different color or size, and isn't in a brand. So "Spigen" may go
+  from "Capa Spigen para Samsung", and "Preta" from "Tênis Preto de Couro Sola Preta".
 - After a color, punctuation is a dash, a bar, a bullet, a bracket, an emoji or any of `, ; . : !
   *`. So the color may go from "Azul (Naval)". Other signs, such as `+` and quotes, count as words.
 - A color that stays before a word isn't dropped as a repetition, and keeps its other mentions from
   being removed as a fact: "Branco 18L Branco Neve" keeps both.
 - Praise is sales talk, unless it's in a known brand, in a phrase or after a label. So "Perfume
   Linda" may lose its "Linda", unless it's a keep term.
+- A percentage may have a sign or a space, as in "-20%" and "30 %". Hours are a number with h, hs,
+  hr, hrs, hora or horas. Brackets, stars and emoji part either from a word, as other punctuation
+  does.
 - "Original", "Novo" and "Top" aren't sales talk, since each can tell two products apart.
 - A word that directly follows a bare number is never a repetition, since it could be a unit that
   the program doesn't know, as in "Cabo 2,5 AWG Fio 1,5 AWG". "c/12" and "½" count, but not "A15" or
@@ -138,5 +144,6 @@ None.
 - If only mentions of drop terms keep a number from another word's unit, the last that would have
   gone stays.
 - A mention that's all sales talk or repetition goes in that step, even if a sibling lacks it, and
-  gets no line in the report. Only a mention's product words are looked for in its siblings.
+  gets no line in the report. But no word of it goes as a repetition if it has a percentage in it or
+  beside it. Only a mention's product words are looked for in its siblings.
 - The report gives a mention without its brackets or the punctuation at its ends, as it does a fact.

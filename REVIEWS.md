@@ -1,4 +1,5 @@
 # Reviews
+Bugs 1, 2, 3, 5, 10 and 12 have been fixed since, and so has "What isn't a size is saved as one".
 
 ## 2027-01-08, of eeae7d1
 I read the code and its claims, and ran the built program on:

@@ -43,7 +43,6 @@ pub fn sales_talk() -> Phrases {
 // These go with the sales talk that follows them, as in "com Frete Grátis".
 pub const sales_talk_openers = Phrases.listed("com, c/, em, na, +")
 
-// Names that look like something that could be dropped.
 const fixed_name_list = """
   pula pula, pisca pisca, tico tico, reco reco, bora bora, pega pega, mata mata, quebra quebra
   bate bate, lambe lambe, fru fru, tchau tchau, cri cri, incrível hulk, bobina nota fiscal
@@ -54,6 +53,7 @@ const fixed_name_list = """
   argila verde, argila branca, própolis verde
   """
 
+// Names that look like something that could be dropped.
 pub const fixed_names = {
   var names = Phrases.listed(fixed_name_list)
   for band in ["2.4g", "2,4g"] { names.add(band) }  // A comma would split one in the list.
