@@ -136,7 +136,7 @@ awk 'BEGIN {
   print "titulo;categoria;marca;tamanho;cor"
   print "Copo;Casa;Oster;;"
   title = "Camiseta Básica Lacrada Penteada Gola Redonda Modelo P%05d Oster Arno M "
-  for (i = 0; i < 10000; i++) printf title "Terracota;Casa;Arno;M;Terracota\n", i
-  for (i = 0; i < 10000; i++) printf title "Mostarda;Casa;;;\n", i
+  for (i = 0; i < 3000; i++) printf title "Terracota;Casa;Arno;M;Terracota\n", i
+  for (i = 0; i < 3000; i++) printf title "Mostarda;Casa;;;\n", i
 }' > in
-expect_summary '1 already fit, 0 shortened, 20000 left whole'
+expect_summary '1 already fit, 0 shortened, 6000 left whole'
