@@ -1,29 +1,8 @@
 // Checks that two rows stay distinguishable, whichever of their attribute fields were filled in.
-import ./facts { Fields }
-import ./phrases { Phrases }
-import ./required { RequiredFacts }
-import ./spans { Vocabulary }
-import ./stock { Stock }
-import ./trim { Listing, Rules, trim_titles }
-import ./word_list { WordList }
-import ./word_promises { best_title }
+import ./promises/helpers/shop { Shop }
+import ./trim { Listing }
 
-// Returns each title with all taken out of it that the program is willing to take.
-fn barest(listings: [Listing]) -> List<Text> {
-  var stock = Stock.empty()
-  for brand in Brand.all { stock.add("optional", brand.text) }
-
-  rules = Rules {
-    limit: 1,
-    vocabulary: Vocabulary { brands: Phrases.listed("Arno, Oster, Walita") },
-    required: RequiredFacts.read("categoria,obrigatorios\noptional,produto"),
-    stock,
-    word_list: WordList.read("term;action\nMasculina;drop\nFeminina;drop"),
-  }
-
-  outcomes = trim_titles(listings, rules)
-  List.filled_by(listings.size, at => best_title(listings[at], outcomes[at]))
-}
+const shirt_shop = Shop { brands: ["Arno", "Oster", "Walita"] }.with_terms("Masculina,Feminina")
 
 table Brand | text: Str {
   arno      | "Arno"
@@ -56,11 +35,8 @@ fn Shirt.listing(self, is_filled: [Bool; 3]) -> Listing {
   other_brand = if @names_other_brand { " Walita" } else { "" }
   values = [@brand.text, @fit.text, @hue.text]
   cells = List.filled_by(3, at => if is_filled[at] { values[at] } else { "" })
-  Listing {
-    title: "Camiseta {@gender()}{other_brand} {values.join(" ")}",
-    category: "optional",
-    fields: Fields { brand: cells[0], size: cells[1], color: cells[2] },
-  }
+  title = "Camiseta {@gender()}{other_brand} {values.join(" ")}"
+  shirt_shop.row(title, size_field: cells[1], color_field: cells[2], brand_field: cells[0])
 }
 
 type Difference = brand(Brand) | fit(Fit) | hue(Hue) | gender
@@ -80,7 +56,7 @@ test "two rows keep the one thing that they differ in, whichever fields are fill
     }
   }
 
-  titles = barest([shirt.listing(filled[0]), other.listing(filled[1])])
+  titles = shirt_shop.barest_rows([shirt.listing(filled[0]), other.listing(filled[1])])
   expect other == shirt or (titles[0].words().has(own_word) and titles[1].words().has(other_word))
 }
 
@@ -93,23 +69,30 @@ test "a sibling of another size or color is found, if either row has that field"
   // Without its field, nothing could say that this is a color.
   has_color = filled[2] or hue is :unlisted
   sibling = Shirt { ..shirt, fit, hue, is_male: not shirt.is_male }
-  titles = barest([shirt.listing([true; 3]), sibling.listing([filled[0], filled[1], has_color])])
+  titles = shirt_shop.barest_rows([
+    shirt.listing([true; 3]),
+    sibling.listing([filled[0], filled[1], has_color]),
+  ])
   expect titles[0].contains(shirt.gender()) and titles[1].contains(sibling.gender())
 }
 
-fn shirt_row(title: Str, size: Str = "") -> Listing {
-  Listing { title, category: "optional", fields: Fields { size } }
-}
-
 test "rows that have the same fields filled are compared as they're read, whatever the others have" {
-  unrelated = [shirt_row("Jarra Lisa"), shirt_row("Copo Liso", "P")]
-  expect barest([shirt_row("Blusa Preta", "P"), shirt_row("Blusa Verde M", "M")] + unrelated)[0]
-    == "Blusa"
-  expect barest([shirt_row("Blusa Masculina M"), shirt_row("Blusa Feminina G")] + unrelated)[..2]
-    == ["Blusa M", "Blusa G"]
+  unrelated = [shirt_shop.row("Jarra Lisa"), shirt_shop.row("Copo Liso", "P")]
+  expect shirt_shop.barest_rows(
+    [shirt_shop.row("Blusa Preta", "P"), shirt_shop.row("Blusa Verde M", "M")] + unrelated
+  )[0] == "Blusa"
+  expect shirt_shop.barest_rows(
+    [shirt_shop.row("Blusa Masculina M"), shirt_shop.row("Blusa Feminina G")] + unrelated
+  )[..2] == ["Blusa M", "Blusa G"]
 }
 
 test "a row is no variant of itself, or of the same listing with an empty field" {
-  expect barest([shirt_row("Blusa M Preta", "M"), shirt_row("Jarra Lisa")])[0] == "Blusa"
-  expect barest([shirt_row("Blusa M Preta", "M"), shirt_row("Blusa M Preta")])[1] == "Blusa M"
+  expect shirt_shop.barest_rows([
+    shirt_shop.row("Blusa M Preta", "M"),
+    shirt_shop.row("Jarra Lisa"),
+  ])[0] == "Blusa"
+  expect shirt_shop.barest_rows([
+    shirt_shop.row("Blusa M Preta", "M"),
+    shirt_shop.row("Blusa M Preta"),
+  ])[1] == "Blusa M"
 }

@@ -1,16 +1,15 @@
 // Checks that a word which goes never leaves its number to describe another. The results are judged
 // as plain text, with no help from the splitter.
-import ./trim { Listing }
-import ./word_promises { best_title }
+import ./promises/helpers/shop { Shop, best_title }
 
 // Returns what the title becomes under each limit that it's over, with the barest first. A step
 // that does harm could be hidden by a later one.
 fn every_cut(title: Str, drop_terms: [Str] = []) -> List<Text> {
-  lines = drop_terms.map(term => "{term};drop\n").join("")
-  listing = Listing { title, category: "optional" }
+  shop = Shop { words: drop_terms.map(term => "{term};drop\n").join("") }
+  listing = shop.row(title)
   var cuts = List<Text>(), limit = title.char_count() - 1
   loop {
-    outcome = word_promises.trim([listing], lines, limit)[0]
+    outcome = shop.trim([listing], limit)[0]
     cuts.insert(0, best_title(listing, outcome))
     if outcome is not :shortened(_) { return cuts }
     limit = cuts[0].char_count() - 1

@@ -3,11 +3,7 @@
 import csv
 import tasks
 import unicode
-import ./abbreviations { Abbreviations }
-import ./catalog { Catalog }
-import ./required { RequiredFacts }
-import ./spans { Vocabulary }
-import ./trim { Outcome, Rules, trim_titles }
+import ./promises/helpers/shop { Category, Shop, arno_shop, catalog_file }
 
 // `column` is the attribute field that a fact belongs in, or else says what the part is.
 table Part | text: Str        | short: Str     | column: Str {
@@ -32,14 +28,6 @@ table Part | text: Str        | short: Str     | column: Str {
   dash     | "-"              | "-"            | "padding"
 }
 
-table Category | required: Str {
-  nothing      | "produto"
-  sized        | "tamanho"
-  branded      | "marca"
-  colored      | "cor"
-  both         | "marca cor"
-}
-
 // What an attribute field holds, for each of the three columns.
 table Field | brand: Str | size: Str    | color: Str {
   empty     | ""         | ""           | ""
@@ -62,8 +50,6 @@ data Item {
   own_cell: Text = "",  // what the seller keeps in a column of their own
   follows_blank_line: Bool = false,
 }
-
-const header: List<Text> = ["titulo", "categoria", "marca", "tamanho", "cor"]
 
 fn Item.title(self) -> Text { "Jarra" + @parts.map(part => " {part.text}").join("") }
 
@@ -132,23 +118,6 @@ fn catalog_of(items: [Item], layout: Layout = Layout {}) -> Text {
 // The required facts may give a category's limit in any number of lines.
 data LimitLine { category: Category, limit: SmallLimit }
 
-fn trim_catalog(bytes: [u8], limit: Int, lines: [LimitLine] = []) -> (Text, List<Outcome>) {
-  catalog = Catalog.read(bytes)
-  abbreviations = Abbreviations.read(
-    "termo,abreviacao\naço inoxidável,Inox\nmasculino,Masc.\nmasculina,Masc.\nlitros,L"
-      + "\nsola branca,SB"
-  )
-  required = RequiredFacts.read(
-    "categoria,obrigatorios,limite"
-      + Category.all.map(each => "\n{each.name},{each.required}").join("")
-      + lines.map(line => "\n{line.category.name},produto,{line.limit}").join("")
-  )
-  vocabulary = Vocabulary { abbreviations, brands: catalog.brands() }
-  rules = Rules { limit, vocabulary, required, stock: catalog.stock() }
-  outcomes = trim_titles(catalog.listings(), rules)
-  (catalog.with_edits(outcomes), outcomes)
-}
-
 // Only whole words count, so "5 kg" isn't in "15 kg".
 fn Part.is_in(self, title: Str) -> Bool {
   " {title} ".contains(" {@text} ") or " {title} ".contains(" {@short} ")
@@ -186,7 +155,9 @@ fn checked_cells(item: Item, title: Str, layout: Layout, limit: Int) -> Map<Text
 type SmallLimit = Int where 1 <= it <= 60
 
 fn check_catalog(items: [Item], layout: Layout, default_limit: Int, lines: [LimitLine] = []) {
-  (text, outcomes) = trim_catalog(catalog_of(items, layout), default_limit, lines)
+  categories = lines.map(line => "{line.category.name};produto;{line.limit}\n").join("")
+  (text, outcomes) =
+    Shop { ..arno_shop, categories }.trim_file(catalog_of(items, layout), default_limit)
   var rows = csv.rows(text, layout.separator.byte)
   headings = rows.remove(0)
   expect headings == layout.headings() and rows.size == items.size + 2 * Category.all.size
@@ -230,7 +201,7 @@ test "a fact leaves only for a field that's empty or says the same" {
   item = Item { parts: [part], brand: field, size: field, color: field }
   check_catalog([item], Layout {}, 5)
 
-  is_edited = trim_catalog(catalog_of([item]), 5).1[0] is :shortened(_)
+  is_edited = arno_shop.trim_file(catalog_of([item]), 5).1[0] is :shortened(_)
   expect is_edited == (field is :empty | :blank or field.says(part))
 }
 
@@ -252,7 +223,7 @@ test "an edit never removes all that tells two variants apart" (
   variants: List<Variant>,
   limit: SmallLimit,
 ) {
-  outcomes = trim_catalog(catalog_of(variants.map(variant => variant.item())), limit).1
+  outcomes = arno_shop.trim_file(catalog_of(variants.map(variant => variant.item())), limit).1
   for at, variant in variants {
     :shortened(change) = outcomes[at] else continue
     for other in variants {
@@ -294,14 +265,12 @@ test "a lone title is shortened whenever its abbreviated essentials fit" (parts:
 
   limit = "Jarra".size + essentials.sum(part => 1 + part.short.char_count())
   item = Item { parts: distinct }
-  expect trim_catalog(catalog_of([item]), limit).1[0] is not :left_whole(_)
+  expect arno_shop.trim_file(catalog_of([item]), limit).1[0] is not :left_whole(_)
 }
 
 test "any text at all can be a title" (titles: List<Text>, field: Text, limit: SmallLimit) {
-  var writer = csv.Writer.for_programs(',')
-  writer.write_row(header)
-  for title in titles { writer.write_row([title, "nothing", field, field, field]) }
-  rows = csv.rows(trim_catalog(writer.take_text(), limit).0, ',')[1..]
+  catalog = catalog_file(titles.map(title => arno_shop.row(title, field, field, field)))
+  rows = csv.rows(arno_shop.trim_file(catalog, limit).0, ',')[1..]
   for at, title in titles {
     expect rows[at][0] == title
       or (title.char_count() > limit and rows[at][0].char_count() <= limit)
@@ -315,26 +284,8 @@ test "a damaged catalog is refused or trimmed, and never hangs" (position: u16, 
   if new_byte is some(byte) { input[at] = byte } else { input.truncate(at) }
   _ = tasks.isolated(
     limits: tasks.Limits { cpu: :total(5s), memory: 1 << 28 },
-    () => trim_catalog(input, 30).0.size catch _ { 0 },
+    () => arno_shop.trim_file(input, 30).0.size catch _ { 0 },
   )
-}
-
-// Returns the title with all taken out of it that the program is willing to take.
-fn barest(
-  title: Str,
-  size_field: Str = "",
-  color_field: Str = "",
-  brand_field: Str = "Arno",
-  other_brand: Str = "",
-  category: Category = :nothing,
-) -> Text {
-  var writer = csv.Writer.for_programs(',')
-  writer.write_row(header)
-  writer.write_row([title, category.name, brand_field, size_field, color_field])
-  writer.write_row(["", category.name, other_brand])
-  :left_whole(:too_long(shortest)) =
-    trim_catalog(writer.take_text(), 1).1[0] else panic("no title fits in one character")
-  shortest
 }
 
 // A phrase is tried among other parts, which may say some of the same things.
@@ -370,7 +321,8 @@ test "a color stays before any word that could be the rest of its name" (
   name = "{color.label}{color.name} {shade.text()}"
   title =
     context.around(if was_said_before { "{color.label}{color.name} 2kg {name}" } else { name })
-  expect barest(title, color_field: if is_in_field { color.name } else { "" }).contains(name)
+  expect arno_shop.barest(title, color_field: if is_in_field { color.name } else { "" })
+    .contains(name)
 }
 
 test "a color may go before the end, punctuation, sales talk, a brand, a size or a digit" {
@@ -388,7 +340,7 @@ test "a color may go before the end, punctuation, sales talk, a brand, a size or
     " Tam 42 Lisa",
     " 220V Lisa",
   )
-  title = barest("Jarra {color.label}{color.name}{next}", color_field: color.name)
+  title = arno_shop.barest("Jarra {color.label}{color.name}{next}", color_field: color.name)
   expect not title.contains(color.name)
 }
 
@@ -410,9 +362,9 @@ test "a model stays, unless a label or the row's field says that it's a size" (
   context: Context,
   model: Model,
 ) {
-  expect barest(context.around(model.text())).words().has(model.text())
-  expect barest("Jarra Tam {model.text()}") == "Jarra"
-  expect barest("Jarra {model.text()}", size_field: model.text()) == "Jarra"
+  expect arno_shop.barest(context.around(model.text())).words().has(model.text())
+  expect arno_shop.barest("Jarra Tam {model.text()}") == "Jarra"
+  expect arno_shop.barest("Jarra {model.text()}", size_field: model.text()) == "Jarra"
 }
 
 table Amount  | number: Str | unit: Str {
@@ -441,19 +393,19 @@ fn Pack.text(self) -> Text {
 
 test "a pack stays whole, however it's spaced" (context: Context, pack: Pack, is_in_field: Bool) {
   size_field = if is_in_field { pack.text() } else { "" }
-  expect barest(context.around(pack.text()), size_field).contains(" {pack.text()}")
+  expect arno_shop.barest(context.around(pack.text()), size_field).contains(" {pack.text()}")
 }
 
 test "two packs with one count each keep it" (pack: Pack, amount: Amount) {
   other = Pack { ..pack, amount }
-  title = barest("Jarra Fardo {pack.text()} Fardo {other.text()}")
+  title = arno_shop.barest("Jarra Fardo {pack.text()} Fardo {other.text()}")
   expect title.contains(" {pack.text()}") and title.contains(" {other.text()}")
 }
 
 test "lengths, storage and a lone amount aren't packs" {
   size = each("30 x 40 cm", "30x40cm", "2 x 5m", "2x8GB", "28cm x 1kg", "5kg")
-  expect barest("Jarra Inox {size} Xadrez") == "Jarra Inox Xadrez"
-  expect barest("Saco 30x40 5kg XR200") == "Saco 30x40 XR200"
+  expect arno_shop.barest("Jarra Inox {size} Xadrez") == "Jarra Inox Xadrez"
+  expect arno_shop.barest("Saco 30x40 5kg XR200") == "Saco 30x40 XR200"
 }
 
 table Number | text: Str {
@@ -471,10 +423,10 @@ test "a number keeps a unit that the program doesn't know, even if it was said b
 ) {
   word = Shade { ..unit, has_opener: false }.text()
   measure = "{number.text} {word}"
-  expect barest(context.around("{word} Fio {measure}")).contains(measure)
+  expect arno_shop.barest(context.around("{word} Fio {measure}")).contains(measure)
 }
 
-expect barest("Cabo 2,5 AWG Fio 1,5 AWG") == "Cabo 2,5 AWG Fio 1,5 AWG"
+expect arno_shop.barest("Cabo 2,5 AWG Fio 1,5 AWG") == "Cabo 2,5 AWG Fio 1,5 AWG"
 
 test "no number ends up beside another word's unit" (
   first: Part,
@@ -482,7 +434,8 @@ test "no number ends up beside another word's unit" (
   is_spelled_out: Bool,
 ) {
   unit = if is_spelled_out { "Litros" } else { "G" }
-  title = barest(Context { before: [], after: [first] + between }.around("Fio 77") + " {unit}")
+  title =
+    arno_shop.barest(Context { before: [], after: [first] + between }.around("Fio 77") + " {unit}")
   words = title.words().list()
   number = words.find("77") else panic("a number of the product stays")
   expect words[number + 1] is not "G" | "L" | "Litros"
@@ -490,8 +443,8 @@ test "no number ends up beside another word's unit" (
 
 test "a unit of two words leaves whole, or stays whole in a pack" {
   size = each("10 Metros Quadrados", "1 Metro Quadrado", "2,5 metros cubicos", "1 Metro Cúbico")
-  expect barest("Piso Vinílico {size} Liso") == "Piso Vinílico Liso"
-  expect barest("Areia Fina 3 x 2 Metros Cúbicos") == "Areia Fina 3 x 2 Metros Cúbicos"
+  expect arno_shop.barest("Piso Vinílico {size} Liso") == "Piso Vinílico Liso"
+  expect arno_shop.barest("Areia Fina 3 x 2 Metros Cúbicos") == "Areia Fina 3 x 2 Metros Cúbicos"
 }
 
 table MeasureName | text: Str {
@@ -536,14 +489,14 @@ test "a measure stays beside its name, even if either was said before" (
   named = "{name.spelled(spelling)} {measure.text}"
   earlier_name = if was_name_said { "{name.text} Regulável " } else { "" }
   earlier_measure = if was_measure_said { "{measure.text} " } else { "" }
-  expect barest(context.around("{earlier_name}{earlier_measure}{named}")).contains(named)
+  expect arno_shop.barest(context.around("{earlier_name}{earlier_measure}{named}")).contains(named)
 }
 
 test "a measure that isn't directly beside its name may go" {
-  expect barest("Jarra Peso Médio 5 kg") == "Jarra Peso Médio"
-  expect barest("Jarra Sabão Líquido 5 kg") == "Jarra Sabão Líquido"
-  expect barest("Jarra 5 kg, Tela Fina") == "Jarra Tela Fina"
-  expect barest("Jarra Sem Tela - 5 kg") == "Jarra Sem Tela"
+  expect arno_shop.barest("Jarra Peso Médio 5 kg") == "Jarra Peso Médio"
+  expect arno_shop.barest("Jarra Sabão Líquido 5 kg") == "Jarra Sabão Líquido"
+  expect arno_shop.barest("Jarra 5 kg, Tela Fina") == "Jarra Tela Fina"
+  expect arno_shop.barest("Jarra Sem Tela - 5 kg") == "Jarra Sem Tela"
 }
 
 // Each of these could be read as another kind of piece, alone or with the words before it.
@@ -568,28 +521,31 @@ test "a required brand or color stays, whatever else its words could be" (
 ) {
   name = lookalike.name
   title = context.around("{lookalike.before}{name}")
-  expect barest(title, brand_field: name, category: :branded).contains(name)
-  expect barest(title, brand_field: "", other_brand: name, category: :branded).contains(name)
+  expect arno_shop.barest(title, brand_field: name, category: "branded").contains(name)
+  expect arno_shop.barest(title, brand_field: "", other_brand: name, category: "branded")
+    .contains(name)
 
   brand_field = if is_own_brand { name } else { "" }
-  expect barest(title, "", name, brand_field, other_brand: name, category: :colored).contains(name)
+  expect arno_shop.barest(title, "", name, brand_field, other_brand: name, category: "colored")
+    .contains(name)
 }
 
 test "so does a required color or size that has no field, and is also a brand" (context: Context) {
   facts: List<(Str, Category)> = [("Pink", :colored), ("XG", :sized), ("2M", :sized)]
   for (name, category) in facts {
-    expect barest(context.around(name), brand_field: name, category: category).contains(name)
+    expect arno_shop.barest(context.around(name), brand_field: name, category: category.name)
+      .contains(name)
   }
 }
 
 test "a label, or being only a part of a brand, settles what a word is" {
-  expect barest("Jarra Cor Coral", brand_field: "Coral") == "Jarra"
-  expect barest("Jarra Marca Pink", brand_field: "Pink") == "Jarra"
-  expect barest("Jarra Ouro Verde", brand_field: "Ouro Verde") == "Jarra"
-  expect barest("Jarra da Arno Jarra da Arno") == "Jarra da Arno"
+  expect arno_shop.barest("Jarra Cor Coral", brand_field: "Coral") == "Jarra"
+  expect arno_shop.barest("Jarra Marca Pink", brand_field: "Pink") == "Jarra"
+  expect arno_shop.barest("Jarra Ouro Verde", brand_field: "Ouro Verde") == "Jarra"
+  expect arno_shop.barest("Jarra da Arno Jarra da Arno") == "Jarra da Arno"
 }
 
-expect barest("Blusa Algodão 96% Off White") == "Blusa Algodão 96% Off White"
+expect arno_shop.barest("Blusa Algodão 96% Off White") == "Blusa Algodão 96% Off White"
 
 // The ways in which a name can be part of a longer phrase, with `before` as it's abbreviated.
 table Tie | before: Str         | short: Str      | after: Str {
@@ -604,7 +560,8 @@ table Tie | before: Str         | short: Str      | after: Str {
 test "a brand is written as it was typed, wherever it stands" (context: Context, tie: Tie) {
   for brand in ["Clube Masculino", "Aço Inoxidável Sul", "Mil Litros"] {
     title = context.around("Lisa {tie.before}{brand}{tie.after}")
-    expect barest(title, brand_field: brand, category: :branded).contains("{tie.short}{brand}")
+    expect arno_shop.barest(title, brand_field: brand, category: "branded")
+      .contains("{tie.short}{brand}")
   }
 }
 
@@ -627,7 +584,7 @@ test "an opener and its word both stay, whatever praise comes between them" (
   praise: Text = if second is some(more) { "{first.text} e {more.text}" } else { first.text }
   word = Shade { ..extra, has_opener: false }.text()
   for opener in ["com", "c/", "em", "na", "+"] {
-    title = barest(context.around("Lisa {opener} {praise} {word}"))
+    title = arno_shop.barest(context.around("Lisa {opener} {praise} {word}"))
     expect title.contains("Lisa {opener} ") and title.contains(word)
   }
 }
@@ -654,12 +611,12 @@ test "a label keeps a value that looks like praise or a repetition" (
   }
 
   labeled = "{label.text} {value}"
-  expect barest(context.around("{value} Lisa {labeled}")).contains(labeled)
+  expect arno_shop.barest(context.around("{value} Lisa {labeled}")).contains(labeled)
 }
 
-expect barest("Lápis de Cor Lápis") == "Lápis de Cor"
-expect barest("Lápis Sem Marca Lindo") == "Lápis Sem Marca"
-expect barest("Blusa Escolha a Cor Frete Grátis") == "Blusa Escolha a Cor"
+expect arno_shop.barest("Lápis de Cor Lápis") == "Lápis de Cor"
+expect arno_shop.barest("Lápis Sem Marca Lindo") == "Lápis Sem Marca"
+expect arno_shop.barest("Blusa Escolha a Cor Frete Grátis") == "Blusa Escolha a Cor"
 
 table Mark  | text: Str {
   space     | " "
@@ -684,13 +641,13 @@ test "a field gets the name with what's inside it, and nothing that's around it"
 ) {
   brand = "Za" + marks.map(mark => "{mark.text}Zb").join("")
   title = "Jarra {wrapping.before}{brand}{wrapping.after}"
-  text = trim_catalog("titulo;categoria;marca\n{title};nothing;\n;nothing;{brand}", 5).0
+  text = arno_shop.trim_file("titulo;categoria;marca\n{title};nothing;\n;nothing;{brand}", 5).0
   expect csv.rows(text, ';')[1] == ["Jarra", "nothing", brand]
 }
 
 // A measure may leave or stay, but only all of it.
 fn expect_all_or_nothing(context: Context, measure: Str) {
-  title = barest(context.around("Lisa {measure} Forte"))
+  title = arno_shop.barest(context.around("Lisa {measure} Forte"))
   expect title.contains("Lisa {measure} Forte") or title.contains("Lisa Forte")
 }
 
@@ -751,18 +708,18 @@ test "nor is any other measure of several words" (context: Context) {
   for measure in measures { expect_all_or_nothing(context, measure) }
 }
 
-expect barest("Blusa Tam P, M, G") == "Blusa Tam P, M G"
+expect arno_shop.barest("Blusa Tam P, M, G") == "Blusa Tam P, M G"
 
 test "sales talk that begins with a number is no part of a measure" {
   title = "Tênis Tam 42{each(" ", ", ", " - ", " * ")}{each("12x Sem Juros", "50% OFF")}"
-  expect barest(title) == "Tênis"
+  expect arno_shop.barest(title) == "Tênis"
 }
 
 test "a size may still go from beside another number" {
-  expect barest("Celular Modelo 13 - 128GB") == "Celular Modelo 13"
-  expect barest("Garrafa Kit 2 500ml") == "Garrafa Kit 2"
-  expect barest("Garrafa 500ml - 12 Unidades") == "Garrafa 12 Unidades"
-  expect barest("Espelho 60cm Quadrado") == "Espelho Quadrado"
+  expect arno_shop.barest("Celular Modelo 13 - 128GB") == "Celular Modelo 13"
+  expect arno_shop.barest("Garrafa Kit 2 500ml") == "Garrafa Kit 2"
+  expect arno_shop.barest("Garrafa 500ml - 12 Unidades") == "Garrafa 12 Unidades"
+  expect arno_shop.barest("Espelho 60cm Quadrado") == "Espelho Quadrado"
 }
 
 table Prefix | text: Str {
@@ -782,10 +739,10 @@ test "a number keeps an unknown unit, whatever signs it's written with" (
 ) {
   first = if link is some(between) { "1{between.sign}" } else { "" }
   measure = "{prefix.text}{first}{if is_fraction { "¾" } else { "12" }} Zun"
-  expect barest(context.around("Zun Fio {measure}")).contains(measure)
+  expect arno_shop.barest(context.around("Zun Fio {measure}")).contains(measure)
 }
 
-expect barest("Galaxy Celular A15 Galaxy") == "Galaxy Celular A15"
+expect arno_shop.barest("Galaxy Celular A15 Galaxy") == "Galaxy Celular A15"
 
 // No shoe or garment has a size such as 100 or 10XL.
 type ModelNumber = Int where 10 <= it <= 99_999
@@ -798,12 +755,12 @@ test "a number that's no garment's stays after Nº, unless the row's field says 
   set_time_limit(120s)
   model = "{number}{letters?.text else "0"}"
   for label in ["Nº", "n°", "Número"] {
-    expect barest(context.around("Lisa {label} {model}")).contains("{label} {model}")
-    expect barest("Jarra {label} {model}", size_field: model) == "Jarra"
+    expect arno_shop.barest(context.around("Lisa {label} {model}")).contains("{label} {model}")
+    expect arno_shop.barest("Jarra {label} {model}", size_field: model) == "Jarra"
   }
 }
 
-expect barest("Tênis {each("Tam 100", "Numeração 100")}") == "Tênis"
+expect arno_shop.barest("Tênis {each("Tam 100", "Numeração 100")}") == "Tênis"
 
 test "a word of the product is still there, unless each mention was in an approved term" (
   context: Context,
@@ -813,7 +770,7 @@ test "a word of the product is still there, unless each mention was in an approv
   for word in ["Aço", "Inoxidável"] {
     middle = between.map(part => " {part.text}").join("")
     title = context.around("{tie.before}Aço Inoxidável{tie.after}{middle} Cabo {word} Forte")
-    expect barest(title).contains(word)
+    expect arno_shop.barest(title).contains(word)
   }
 }
 
@@ -821,7 +778,7 @@ test "a word that's only about its neighbor stays with each neighbor" (context: 
   set_time_limit(120s)
   for word in ["Sem", "Anti", "Zero", "Baixo", "Alta", "Free", "Livre", "Macho", "Femea"] {
     phrase = "Za {word} Zb Zc {word} Zd"
-    expect barest(context.around(phrase)).contains(phrase)
+    expect arno_shop.barest(context.around(phrase)).contains(phrase)
   }
 }
 
@@ -837,7 +794,7 @@ test "a title of only facts, sales talk and signs is left whole" (
   }
 
   catalog = "titulo;categoria;marca\n{title};nothing;\n;nothing;Arno\n;nothing;Oster"
-  expect trim_catalog(catalog, limit).0 == catalog
+  expect arno_shop.trim_file(catalog, limit).0 == catalog
 }
 
 test "no other separator in the seller's own column changes how the file is split" (
@@ -853,7 +810,7 @@ test "no other separator in the seller's own column changes how the file is spli
   }
 
   catalog = writer.take_text()
-  expect trim_catalog(catalog, 5).0 == catalog.replace(" Oferta", "")
+  expect arno_shop.trim_file(catalog, 5).0 == catalog.replace(" Oferta", "")
 }
 
 // There are so few of these that a drawn title soon repeats one.
@@ -879,7 +836,7 @@ test "a word goes just when it repeats the first, or follows itself or a repetit
     follows_repetition = is_repetition
   }
 
-  expect barest(tokens.map(token => token.text).join(" ")) == kept.join(" ")
+  expect arno_shop.barest(tokens.map(token => token.text).join(" ")) == kept.join(" ")
 }
 
 // A bare "M" is a size that the program doesn't recognize, and so is one more word of the product.
@@ -915,7 +872,8 @@ fn Relative.is_mistaken_for(self, other: Relative, gone: [Bool]) -> Bool {
 
 test "a row may lose just the facts that tell it from none of its variants" (rows: List<Relative>) {
   lines = rows.map(row => "{row.title()};nothing;\n").join("")
-  outcomes = trim_catalog("titulo;categoria;marca\n{lines};nothing;Arno\n;nothing;Oster", 1).1
+  outcomes =
+    arno_shop.trim_file("titulo;categoria;marca\n{lines};nothing;Arno\n;nothing;Oster", 1).1
   for at, row in rows {
     var safe_titles = List<Text>()
     for bits in 0..8 {
@@ -958,7 +916,7 @@ test "a brand reaches an empty field just if a label or the category, as typed, 
   }
 
   limit = "Jarra Z{rows.size}".size
-  (text, outcomes) = trim_catalog("{catalog};;Arno\n;;Oster\n", limit)
+  (text, outcomes) = arno_shop.trim_file("{catalog};;Arno\n;;Oster\n", limit)
   saved = csv.rows(text, ';')[1..]
   for at, row in rows {
     is_vouched_for = row.has_label or rows.any(other => {
@@ -1000,9 +958,9 @@ test "whatever is numbered stays, unless the row's size says the same" (
   value = "{number}{ending.text}"
   numbered = "{label.text} {value}"
   earlier = if was_said_before { "Tam {value} " } else { "" }
-  expect barest(context.around("Lisa {earlier}{numbered}")).contains(numbered)
-  expect barest("Jarra {numbered}", size_field: "1{value}") == "Jarra {numbered}"
-  expect barest("Jarra {numbered}", size_field: value) == "Jarra"
+  expect arno_shop.barest(context.around("Lisa {earlier}{numbered}")).contains(numbered)
+  expect arno_shop.barest("Jarra {numbered}", size_field: "1{value}") == "Jarra {numbered}"
+  expect arno_shop.barest("Jarra {numbered}", size_field: value) == "Jarra"
 }
 
 table Dash    | text: Str {
@@ -1026,12 +984,12 @@ test "a dash before a digit stays for as long as both of its neighbors do" (
 
   // With other sizes in the title, neither neighbor can leave as a fact.
   phrase = "{first}{dash.text} {value}"
-  expect barest(context.around("Lisa 77cm 88cm Forte {phrase}")).contains(phrase)
-  expect barest("Jarra 77cm 88cm Forte Oferta{dash.text} {value}")
+  expect arno_shop.barest(context.around("Lisa 77cm 88cm Forte {phrase}")).contains(phrase)
+  expect arno_shop.barest("Jarra 77cm 88cm Forte Oferta{dash.text} {value}")
     == "Jarra 77cm 88cm Forte {value}"
 }
 
-expect barest("Jarra {each("|", "•", "·", "🔥", "- 🔥")} 10 Pares") == "Jarra 10 Pares"
+expect arno_shop.barest("Jarra {each("|", "•", "·", "🔥", "- 🔥")} 10 Pares") == "Jarra 10 Pares"
 
 // `spaces` says whether there's one before and after the opening bracket, and then the closing one.
 data Brackets { is_square: Bool, spaces: [Bool; 4] }
@@ -1073,7 +1031,7 @@ test "brackets go with all that's between them, however they're spaced" (
   for group in groups {
     var nested = copy group
     for brackets in outer { nested = brackets.spaced().around(nested) }
-    expect barest("Jarra{if has_dash { " - " } else { "" }}{nested}Lisa") == "Jarra Lisa"
+    expect arno_shop.barest("Jarra{if has_dash { " - " } else { "" }}{nested}Lisa") == "Jarra Lisa"
   }
 }
 
@@ -1090,7 +1048,7 @@ test "no cut leaves brackets empty, or takes only one of a pair" (
 
   limit = title.char_count() - Int(excess) % title.char_count()
   catalog = "titulo;categoria;marca\n{title};nothing;\n;nothing;Arno"
-  short = match trim_catalog(catalog, limit).1[0] {
+  short = match arno_shop.trim_file(catalog, limit).1[0] {
     :shortened(change) => change.title.replace(" ", "")
     :left_whole(:too_long(shortest)) => shortest.replace(" ", "")
     else => return
@@ -1131,20 +1089,21 @@ test "two different colors or sizes both stay, wherever they stand" (
   placed = "{place.before}{twins.one}{place.after}"
   free: Text = if is_repeated { "{twins.other}, {twins.other}" } else { twins.other }
   phrase = if is_free_one_first { "{free}, Lisa {placed}" } else { "{placed} Lisa {free}" }
-  words = barest(context.around("Forte {phrase}")).replace(",", "")
+  words = arno_shop.barest(context.around("Forte {phrase}")).replace(",", "")
   expect words.contains(free.replace(",", ""))
   expect words.contains(twins.one) or words.contains("SB")
 }
 
 test "a fact may go if what's in a phrase is the same, of another kind, a name or a brand" {
   phrase = each("Verde de Couro", "de Chá Preto", "da Ouro Azul", "de 5kg", "Sabor Laranja")
-  expect barest("Jarra {phrase} Lisa Verde", brand_field: "Ouro Azul") == "Jarra {phrase} Lisa"
-  expect barest("Jarra de 5 kg com 5G Lisa 5kg") == "Jarra de 5 kg com 5G Lisa"
+  expect arno_shop.barest("Jarra {phrase} Lisa Verde", brand_field: "Ouro Azul")
+    == "Jarra {phrase} Lisa"
+  expect arno_shop.barest("Jarra de 5 kg com 5G Lisa 5kg") == "Jarra de 5 kg com 5G Lisa"
 }
 
 test "a leading color doesn't count as a second one" {
   start = each("Rosa Seca", "Rosa de Seda", ">>> Rosa de Seda")
-  expect barest("{each("", "Oferta ", "Arno ")}{start} Vermelha") == start
+  expect arno_shop.barest("{each("", "Oferta ", "Arno ")}{start} Vermelha") == start
 }
 
 table SizeLabel | text: Str {
@@ -1167,7 +1126,8 @@ test "a labeled number stays before any word that could be its unit, whatever it
   labeled = "{label.text} {number.text}"
   measure = "{labeled} {unit.text()}"
   title = context.around(if was_said_before { "{labeled} - {measure}" } else { measure })
-  expect barest(title, size_field: if is_in_field { number.text } else { "" }).contains(measure)
+  expect arno_shop.barest(title, size_field: if is_in_field { number.text } else { "" })
+    .contains(measure)
 }
 
 test "a labeled number goes only before the end, punctuation, sales talk, a brand or a color" {
@@ -1175,15 +1135,15 @@ test "a labeled number goes only before the end, punctuation, sales talk, a bran
   for next in [
     "", ", Lisa", ". Lisa", " - Lisa", " (Lisa)", " Oferta Lisa", " Arno", " Azul Naval",
   ] {
-    expect not barest("Jarra {label} 42{next}", size_field: "42").contains("42")
+    expect not arno_shop.barest("Jarra {label} 42{next}", size_field: "42").contains("42")
   }
 
   for next in [" Lisa", " ½", " 220V", " Desconto 10%", " Jarra"] {
-    expect barest("Jarra {label} 42{next}", size_field: "42").contains("{label} 42")
+    expect arno_shop.barest("Jarra {label} 42{next}", size_field: "42").contains("{label} 42")
   }
 }
 
-expect barest("Jarra Tam {each("GG", "M", "2XL", "14 oz", "5kg")} Lisa") == "Jarra Lisa"
+expect arno_shop.barest("Jarra Tam {each("GG", "M", "2XL", "14 oz", "5kg")} Lisa") == "Jarra Lisa"
 
 test "a measure stays before its name, even if either was said before" (
   context: Context,
@@ -1196,7 +1156,8 @@ test "a measure stays before its name, even if either was said before" (
   named = "{measure.text} {name.spelled(spelling)}"
   earlier = if was_measure_said { "{measure.text} " } else { "" }
   title = context.around("Lisa {earlier}{if is_in_phrase { "de " } else { "" }}{named}")
-  expect barest(title).contains(named) and barest("{name.text} {title}").contains(named)
+  expect arno_shop.barest(title).contains(named)
+    and arno_shop.barest("{name.text} {title}").contains(named)
 }
 
 table WeightName | text: Str {
@@ -1215,12 +1176,13 @@ test "a weight stays after all of its name, even if that was said before" (
   named = "{name.text} {measure.text}{if is_in_phrase { " Cada" } else { "" }}"
   title = context.around("Lisa {named}")
   for first in ["Pote"] + name.text.words().list() {
-    expect barest("{first} {title}").contains(named)
+    expect arno_shop.barest("{first} {title}").contains(named)
   }
 }
 
 test "a radio band is read just as 5G is" (context: Context, has_comma: Bool, is_capital: Bool) {
   band = "2{if has_comma { "," } else { "." }}4{if is_capital { "G" } else { "g" }}"
-  title = barest(context.around(band))
-  expect title.contains(band) and title.replace(band, "5G") == barest(context.around("5G"))
+  title = arno_shop.barest(context.around(band))
+  expect title.contains(band)
+    and title.replace(band, "5G") == arno_shop.barest(context.around("5G"))
 }

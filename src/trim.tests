@@ -1,158 +1,131 @@
-import ./abbreviations { Abbreviations }
-
-fn described(outcome: Outcome) -> Text {
-  match outcome {
-    :fits => "fits"
-    :shortened(change) => change.title + change.removed.map(each => " [{each.value}]").join("")
-    :left_whole(:no_product) => "no product"
-    :left_whole(:too_long(shortest)) => "too long: {shortest}"
-    :left_whole(:not_distinct(candidate)) => "not distinct: {candidate}"
-  }
-}
-
-fn trimmed_listings(listings: [Listing], limit: Limit) -> List<Text> {
-  abbreviations = Abbreviations.read("termo,abreviacao\ncontrole,Cont.\ncontínuo,Cont.\nmotor,Mot.")
-  required =
-    RequiredFacts.read("categoria,obrigatorios\ncasa,produto\nroupas,cor tamanho\ndoces,marca")
-  var vocabulary = Vocabulary { abbreviations }, stock = Stock.empty()
-  for brand in ["Arno", "Oster", "Coral", "Dr. Oetker"] {
-    vocabulary.brands.add(brand)
-    for listing in listings { stock.add(listing.category, brand) }
-  }
-
-  trim_titles(listings, Rules { limit, vocabulary, required, stock }).map(described)
-}
-
-fn trimmed(titles: [Str], limit: Limit, category: Str = "casa") -> List<Text> {
-  trimmed_listings(titles.map(title => Listing { title, category }), limit)
-}
+import ./promises/helpers/shop { Shop, mixed_shop }
 
 test "only a title that's over the limit is edited" {
-  expect trimmed(["Copo  Oferta", "Jarra  Oferta", "Caneca Oferta", ""], 12)
+  expect mixed_shop.trimmed(["Copo  Oferta", "Jarra  Oferta", "Caneca Oferta", ""], 12)
     == ["fits", "Jarra Oferta", "Caneca", "fits"]
 }
 
 test "a title that can't be shortened safely is left whole" {
-  expect trimmed(["Sofá Couro Sintético Oferta", "Oferta Imperdível!"], 12)
+  expect mixed_shop.trimmed(["Sofá Couro Sintético Oferta", "Oferta Imperdível!"], 12)
     == ["too long: Sofá Couro Sintético", "no product"]
 }
 
 test "a title never becomes one that's in use, even further down or in another case" {
-  expect trimmed(["Caneca Imperdível", "CANECA!"], 12) == ["not distinct: Caneca", "fits"]
-  expect trimmed(["Caneca!!!!!!!!!!", "Caneca"], 12) == ["not distinct: Caneca", "fits"]
+  expect mixed_shop.trimmed(["Caneca Imperdível", "CANECA!"], 12)
+    == ["not distinct: Caneca", "fits"]
+  expect mixed_shop.trimmed(["Caneca!!!!!!!!!!", "Caneca"], 12) == ["not distinct: Caneca", "fits"]
 }
 
 test "some sales talk stays if that keeps two titles apart" {
-  expect trimmed(["Copo Imperdível Promo", "Copo Imperdível Oferta", "Copo Imperdível Promo!"], 11)
-    == ["Copo", "Copo Oferta", "Copo Promo!"]
+  expect mixed_shop.trimmed(
+    ["Copo Imperdível Promo", "Copo Imperdível Oferta", "Copo Imperdível Promo!"],
+    11,
+  ) == ["Copo", "Copo Oferta", "Copo Promo!"]
 }
 
 test "sales talk is spared before a repetition is" {
-  expect trimmed(["Copo Liso", "Copo Liso Copo Imperdível Promo"], 15)
+  expect mixed_shop.trimmed(["Copo Liso", "Copo Liso Copo Imperdível Promo"], 15)
     == ["fits", "Copo Liso Promo"]
 }
 
 test "titles that were the same may stay the same" {
-  expect trimmed(["Copo Imperdível", "Copo Imperdível"], 11) == ["Copo", "Copo"]
+  expect mixed_shop.trimmed(["Copo Imperdível", "Copo Imperdível"], 11) == ["Copo", "Copo"]
 }
 
 test "two words with one abbreviation don't make two titles the same" {
-  expect trimmed(["Motor Controle", "Motor Contínuo"], 13) == ["Motor Cont.", "Mot. Contínuo"]
-  expect trimmed(["Motor Controle", "Motor Contínuo"], 11)
+  expect mixed_shop.trimmed(["Motor Controle", "Motor Contínuo"], 13)
+    == ["Motor Cont.", "Mot. Contínuo"]
+  expect mixed_shop.trimmed(["Motor Controle", "Motor Contínuo"], 11)
     == ["Motor Cont.", "not distinct: Motor Cont."]
 }
 
 test "facts go last, and as few as possible" {
   title = "Motor Arno 2 Litros Cor Azul Promo"
-  expect trimmed([title], 27) == ["Mot. Arno 2 Litros Cor Azul"]
-  expect trimmed([title], 26) == ["Motor Arno 2 Litros [Azul]"]
-  expect trimmed([title], 17) == ["Motor Arno [2 Litros] [Azul]"]
-  expect trimmed([title], 5) == ["Motor [Arno] [2 Litros] [Azul]"]
-  expect trimmed([title], 3) == ["too long: Mot."]
+  expect mixed_shop.trimmed([title], 27) == ["Mot. Arno 2 Litros Cor Azul"]
+  expect mixed_shop.trimmed([title], 26) == ["Motor Arno 2 Litros [Azul]"]
+  expect mixed_shop.trimmed([title], 17) == ["Motor Arno [2 Litros] [Azul]"]
+  expect mixed_shop.trimmed([title], 5) == ["Motor [Arno] [2 Litros] [Azul]"]
+  expect mixed_shop.trimmed([title], 3) == ["too long: Mot."]
 }
 
 test "a required fact stays, and an unknown category requires them all" {
-  expect trimmed(["Blusa Arno Azul GG"], 13, "roupas") == ["Blusa Azul GG [Arno]"]
-  expect trimmed(["Blusa Arno Azul GG"], 12, "roupas") == ["too long: Blusa Azul GG"]
-  expect trimmed(["Blusa Arno Azul GG Promo"], 13, "ropas") == ["too long: Blusa Arno Azul GG"]
+  expect mixed_shop.trimmed(["Blusa Arno Azul GG"], 13, "roupas") == ["Blusa Azul GG [Arno]"]
+  expect mixed_shop.trimmed(["Blusa Arno Azul GG"], 12, "roupas") == ["too long: Blusa Azul GG"]
+  expect mixed_shop.trimmed(["Blusa Arno Azul GG Promo"], 13, "ropas")
+    == ["too long: Blusa Arno Azul GG"]
 }
 
 test "a fact stays if its field says something else, or if the title has two" {
-  listing = Listing { title: "Jarra Preta", category: "casa", fields: Fields { color: "preto" } }
-  expect trimmed_listings([listing], 9) == ["Jarra [Preta]"]
-  expect trimmed_listings([Listing { ..listing, fields: Fields { color: "Azul" } }], 9)
+  listing = mixed_shop.row("Jarra Preta", color_field: "preto")
+  expect mixed_shop.trimmed_rows([listing], 9) == ["Jarra [Preta]"]
+  expect mixed_shop.trimmed_rows([mixed_shop.row("Jarra Preta", color_field: "Azul")], 9)
     == ["too long: Jarra Preta"]
-  expect trimmed(["Jarra Azul Tampa Preta"], 21) == ["too long: Jarra Azul Tampa Preta"]
+  expect mixed_shop.trimmed(["Jarra Azul Tampa Preta"], 21) == ["too long: Jarra Azul Tampa Preta"]
 }
 
 test "each variant of a product keeps what tells it from the others" {
-  expect trimmed(["Jarra Arno 2L Azul", "Jarra Arno 2L Verde"], 16)
+  expect mixed_shop.trimmed(["Jarra Arno 2L Azul", "Jarra Arno 2L Verde"], 16)
     == ["Jarra Arno Azul [2L]", "Jarra Arno Verde [2L]"]
-  expect trimmed(["Jarra Arno Azul", "Jarra Oster Azul"], 11)
+  expect mixed_shop.trimmed(["Jarra Arno Azul", "Jarra Oster Azul"], 11)
     == ["Jarra Arno [Azul]", "Jarra Oster [Azul]"]
-  expect trimmed(["Jarra Azul", "Jarra Verde"], 9)
+  expect mixed_shop.trimmed(["Jarra Azul", "Jarra Verde"], 9)
     == ["too long: Jarra Azul", "too long: Jarra Verde"]
 }
 
 test "a variant counts even if it fits, or is worded another way" {
-  expect trimmed(["Motor Portão Vermelho", "Portão Mot. Azul"], 16)
+  expect mixed_shop.trimmed(["Motor Portão Vermelho", "Portão Mot. Azul"], 16)
     == ["too long: Mot. Portão Vermelho", "fits"]
-  expect trimmed(["Pote de Vidro Vidro Vermelho", "Pote de Vidro Azul"], 20)
+  expect mixed_shop.trimmed(["Pote de Vidro Vidro Vermelho", "Pote de Vidro Azul"], 20)
     == ["too long: Pote de Vidro Vidro Vermelho", "fits"]
 }
 
 test "another product, or the same one listed twice, isn't a variant" {
-  expect trimmed(["Jarra Azul", "Caneca Verde"], 9) == ["Jarra [Azul]", "Caneca [Verde]"]
-  expect trimmed(["Jarra Azul", "Jarra Azul"], 9) == ["Jarra [Azul]", "Jarra [Azul]"]
+  expect mixed_shop.trimmed(["Jarra Azul", "Caneca Verde"], 9) == ["Jarra [Azul]", "Caneca [Verde]"]
+  expect mixed_shop.trimmed(["Jarra Azul", "Jarra Azul"], 9) == ["Jarra [Azul]", "Jarra [Azul]"]
 }
 
 test "a color that stays is still a color" {
-  expect trimmed(["Jarra Azul Naval Arno", "Jarra Verde Naval Oster"], 17)
+  expect mixed_shop.trimmed(["Jarra Azul Naval Arno", "Jarra Verde Naval Oster"], 17)
     == ["Jarra Azul Naval [Arno]", "Jarra Verde Naval [Oster]"]
-  expect trimmed(["Jarra Azul Naval 2L", "Jarra Naval 3L Azul"], 18)
+  expect mixed_shop.trimmed(["Jarra Azul Naval 2L", "Jarra Naval 3L Azul"], 18)
     == ["too long: Jarra Azul Naval 2L", "Jarra Naval 3L [Azul]"]
 }
 
 test "a color that's said again before a word stays, and is the same variant's" {
-  expect trimmed(["Jarra Azul 2L Azul Naval"], 20) == ["too long: Jarra Azul Azul Naval"]
-  expect trimmed(["Jarra Azul 2L Azul Naval", "Jarra Azul Naval 3L"], 21)
+  expect mixed_shop.trimmed(["Jarra Azul 2L Azul Naval"], 20) == ["too long: Jarra Azul Azul Naval"]
+  expect mixed_shop.trimmed(["Jarra Azul 2L Azul Naval", "Jarra Azul Naval 3L"], 21)
     == ["too long: Jarra Azul 2L Azul Naval", "fits"]
 }
 
 test "a pack is still a size" {
-  expect trimmed(["Suco 1L Fardo 6x1L"], 17) == ["too long: Suco 1L Fardo 6x1L"]
-  expect trimmed(["Suco Arno 6 x 1L", "Suco Oster 6x1L"], 12)
+  expect mixed_shop.trimmed(["Suco 1L Fardo 6x1L"], 17) == ["too long: Suco 1L Fardo 6x1L"]
+  expect mixed_shop.trimmed(["Suco Arno 6 x 1L", "Suco Oster 6x1L"], 12)
     == ["too long: Suco Arno 6 x 1L", "too long: Suco Oster 6x1L"]
 }
 
 test "a named measure is still a size" {
-  expect trimmed(["Forma Arno Altura 5 cm", "Forma Oster Altura 8 cm"], 17)
+  expect mixed_shop.trimmed(["Forma Arno Altura 5 cm", "Forma Oster Altura 8 cm"], 17)
     == ["Forma Altura 5 cm [Arno]", "Forma Altura 8 cm [Oster]"]
-  expect trimmed(["Forma Altura 5 cm Azul", "Altura Forma 5 cm Verde"], 18)
+  expect mixed_shop.trimmed(["Forma Altura 5 cm Azul", "Altura Forma 5 cm Verde"], 18)
     == ["too long: Forma Altura 5 cm Azul", "Altura Forma Verde [5 cm]"]
-  expect trimmed(["Forma Altura 5 cm Azul", "Forma 5 cm Altura Verde"], 18)
+  expect mixed_shop.trimmed(["Forma Altura 5 cm Azul", "Forma 5 cm Altura Verde"], 18)
     == ["too long: Forma Altura 5 cm Azul", "too long: Forma 5 cm Altura Verde"]
 }
 
 test "a required fact stays even if its words could be something else" {
   (title, color) =
     each(("Vestido Longo Coral", "Coral"), ("Blusa Algodão 96% Off White", "Off White"))
-  listing = Listing { title, category: "roupas", fields: Fields { color } }
-  expect trimmed_listings([listing], 18) == ["too long: {title}"]
+  listing = mixed_shop.row(title, color_field: color, category: "roupas")
+  expect mixed_shop.trimmed_rows([listing], 18) == ["too long: {title}"]
 }
 
 test "a required brand doesn't leave as a color's shade" {
-  listing = Listing {
-    title: "Gelatina Vermelha Royal",
-    category: "doces",
-    fields: Fields { brand: "Royal" },
-  }
-
-  expect trimmed_listings([listing], 22) == ["too long: Gelatina Vermelha Royal"]
+  listing = mixed_shop.row("Gelatina Vermelha Royal", brand_field: "Royal", category: "branded")
+  expect mixed_shop.trimmed_rows([listing], 22) == ["too long: Gelatina Vermelha Royal"]
 }
 
 test "a fact is copied as it's spelled" {
-  expect trimmed(["Gelatina Dr. Oetker"], 8) == ["Gelatina [Dr. Oetker]"]
+  expect mixed_shop.trimmed(["Gelatina Dr. Oetker"], 8) == ["Gelatina [Dr. Oetker]"]
 }
 
 test "half of a measure isn't taken for all of it" {
@@ -168,41 +141,35 @@ test "half of a measure isn't taken for all of it" {
     "Tênis Tam 42 BR",
     "Blusa Tam P M G",
   )
-  expect trimmed([title], title.char_count() - 1) == ["too long: {title}"]
+  expect mixed_shop.trimmed([title], title.char_count() - 1) == ["too long: {title}"]
 }
 
 test "a numbered model isn't a size" {
-  expect trimmed(["Cartucho Nº 667XL"], 16) == ["too long: Cartucho Nº 667XL"]
+  expect mixed_shop.trimmed(["Cartucho Nº 667XL"], 16) == ["too long: Cartucho Nº 667XL"]
 }
 
 test "a sign is no product" {
-  expect trimmed([">>> Oferta <<< Arno 2L"], 10) == ["no product"]
+  expect mixed_shop.trimmed([">>> Oferta <<< Arno 2L"], 10) == ["no product"]
 }
 
 test "nor is a color by itself" {
-  expect trimmed([each("Arno Azul Royal ~~~", "Oster Vermelha 2L")], 14) == ["no product"]
-  expect trimmed(["Rosa Seca Imperdível", "Água Arno Imperdível"], 14) == ["Rosa Seca", "Água Arno"]
+  expect mixed_shop.trimmed([each("Arno Azul Royal ~~~", "Oster Vermelha 2L")], 14)
+    == ["no product"]
+  expect mixed_shop.trimmed(["Rosa Seca Imperdível", "Água Arno Imperdível"], 14)
+    == ["Rosa Seca", "Água Arno"]
 }
 
 test "a size that stays after Nº is still a size" {
-  expect trimmed(["Bota Nº 36 Nº 36"], 10) == ["Bota Nº 36"]
-  expect trimmed(["Perfume Nº 5 100ml"], 12) == ["too long: Perfume Nº 5 100ml"]
-  expect trimmed(["Bota Azul Nº 36", "Bota Verde Tam 36"], 14)
+  expect mixed_shop.trimmed(["Bota Nº 36 Nº 36"], 10) == ["Bota Nº 36"]
+  expect mixed_shop.trimmed(["Perfume Nº 5 100ml"], 12) == ["too long: Perfume Nº 5 100ml"]
+  expect mixed_shop.trimmed(["Bota Azul Nº 36", "Bota Verde Tam 36"], 14)
     == ["too long: Bota Azul Nº 36", "Bota Verde [36]"]
 }
 
 // Each title comes with its own limit.
 fn trimmed_to(rows: [(Str, Limit)]) -> List<Text> {
-  lines = rows.map(row => "\nup to {row.1},produto,{row.1}")
-  rules = Rules {
-    limit: 60,
-    vocabulary: Vocabulary {},
-    required: RequiredFacts.read("categoria,obrigatorios,limite{lines.join("")}"),
-    stock: Stock.empty(),
-  }
-
-  listings = rows.map(row => Listing { title: row.0, category: "up to {row.1}" })
-  trim_titles(listings, rules).map(described)
+  shop = Shop { categories: rows.map(row => "up to {row.1};produto;{row.1}\n").join("") }
+  shop.trimmed_rows(rows.map(row => shop.row(row.0, category: "up to {row.1}")), limit: 60)
 }
 
 test "one title may fit in one row, and be shortened in others" {

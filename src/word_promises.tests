@@ -1,36 +1,7 @@
 // Checks the rules of the word list on generated catalogs. The results are judged as plain text,
 // with no help from the splitter.
-import ./abbreviations { Abbreviations }
-import ./facts { Fields }
-import ./required { RequiredFacts }
-import ./spans { Vocabulary }
-import ./stock { Stock }
-import ./trim { Listing, Outcome, Rules, trim_titles }
-import ./word_list { WordList }
-
-pub fn trim(listings: [Listing], lines: Str, limit: Int) -> List<Outcome> {
-  abbreviations =
-    Abbreviations.read("termo,abreviacao\naço inoxidável,Inox\nmasculino,Masc.\ngrande,G")
-  rules = Rules {
-    limit,
-    vocabulary: Vocabulary { abbreviations },
-    required: RequiredFacts.read("categoria,obrigatorios\noptional,produto"),
-    stock: Stock.empty(),
-    word_list: WordList.read("term;action;category\n{lines}"),
-  }
-
-  trim_titles(listings, rules)
-}
-
-// The title as it's edited, or else as short as it could safely be.
-pub fn best_title(listing: Listing, outcome: Outcome) -> Text {
-  match outcome {
-    :fits => listing.title
-    :shortened(change) => change.title
-    :left_whole(:too_long(shortest)) => shortest
-    :left_whole(_) => panic("it names a product, and is like no other title")
-  }
-}
+import ./promises/helpers/shop { Shop, bela_shop, best_title }
+import ./trim { Listing }
 
 // There are so few of these that terms overlap and rows are siblings.
 type Token = leve | lisa | forte
@@ -116,7 +87,7 @@ test "terms go just as a plain model says" (
     Listing { title: rows[at].title(at), category: rows[at].shelf.name }
   })
 
-  outcomes = trim(listings, lines.map(line => line.text()).join(""), limit)
+  outcomes = Shop { words: lines.map(line => line.text()).join("") }.trim(listings, limit)
   rests = rows.map(row => row.rest(lines))
   for at, row in rows {
     var gone = List<Found>()
@@ -180,18 +151,14 @@ fn lines_of(terms: [Text], action: Str) -> Text {
   terms.filter(term => not bare_words(term).is_empty()).map(term => "{term};{action}\n").join("")
 }
 
-fn shortest(title: Str, category: Str, lines: Str) -> Text {
-  listing = Listing { title, category, fields: Fields { brand: "Casa Bela" } }
-  best_title(listing, trim([listing], lines, 1)[0])
-}
-
 test "no list of drop terms harms a title" (drawn: List<Phrase>, excerpts: List<Excerpt>) {
   var phrases = List<Phrase>()
   for phrase in drawn { phrases.push_unique(phrase) }
 
   title = title_of(phrases)
   terms = excerpts.map(excerpt => excerpt.of(title.words().list()))
-  short = shortest(title, "all are required", lines_of(terms, "drop"))
+  shop = Shop { ..bela_shop, words: lines_of(terms, "drop") }
+  short = shop.barest(title, category: "all are required")
   words = bare_words(short)
   expect short.starts_with("Jarra") and short.count("(") == short.count(")")
   expect not short.contains("( )") and not "{short} ".contains("A15 G ")
@@ -207,7 +174,7 @@ test "no list of drop terms harms a title" (drawn: List<Phrase>, excerpts: List<
       .replace("Grande", "G Grande")
       .replace("Aço", "Inox")
   )
-  for word in bare_words(shortest(title, "all are required", "")) {
+  for word in bare_words(bela_shop.barest(title, category: "all are required")) {
     expect words.has(word) or listed.has(word)
   }
 }
@@ -222,6 +189,7 @@ test "every word of a keep term stays as it was typed, whatever else is listed" 
   others = excerpts
     .map(excerpt => excerpt.of(title.words().list()))
     .filter(other => bare_words(other) != bare_words(term))
-  short = shortest(title, "optional", lines_of([term], "keep") + lines_of(others, "drop"))
+  shop = Shop { ..bela_shop, words: lines_of([term], "keep") + lines_of(others, "drop") }
+  short = shop.barest(title)
   expect bare_words(term).is_empty() or short.contains(term.trim_chars(ascii_set("-(), ")))
 }
