@@ -1,16 +1,8 @@
 // These tests run the real main on a simulated machine.
 import server/scenarios { CommandResult, check_all_or_nothing, read_file, run_command, write_file }
+import ./promises/helpers/command { expect_rows, fitting, headlines, mugs, refusal, with_tool }
 
-const mugs = "sku;Título\r\n1;Caneca Térmica Oferta\r\n2;\"Copo  Oferta\"\r\n"
 const trimmed_mugs = "sku;Título\r\n1;Caneca Térmica\r\n2;\"Copo  Oferta\"\r\n"
-
-fn with_tool(scene: fn()) {
-  scenarios.run(main, autostart: false, files: [("mugs", mugs)], scene)
-}
-
-fn refusal(message: Str) -> CommandResult {
-  CommandResult { exit_code: 2, stderr: "trim-titles: {message}\n" }
-}
 
 test "prints the catalog, and reports each edit" with scenarios {
   with_tool(() => {
@@ -174,25 +166,8 @@ test "removed facts are copied into empty fields, and no other field changes" wi
   })
 }
 
-// Each row is paired with what it should become, or with none if it should be left whole.
-fn expect_rows(rows: [(Str, Str?)], limit: Int = 60) {
-  header = "titulo;categoria;marca;tamanho;cor\n"
-  write_file("rows", header + rows.map(row => "{row.0}\n").join(""))
-  write_file(
-    "required",
-    "categoria;obrigatorios\nCasa;produto\nTintas;produto, tamanho\nMarcas;marca, produto\n",
-  )
-
-  ran = run_command("rows -r required --limit {limit}")
-  expect ran.stdout == header + rows.map(row => "{row.1 else row.0}\n").join("")
-
-  left_whole = rows.count(row => row.1 is none)
-  expect ran.stderr.count("LEFT WHOLE") == left_whole
-  expect ran.exit_code == if left_whole == 0 { 0 } else { 1 }
-}
-
 test "a color's name isn't cut in two" with scenarios {
-  with_tool(() => expect_rows([
+  _ = expect_rows([
     (
       "Tinta Acrílica Suvinil Fosca Parede Interna Branco Neve 18 Litros;Tintas;Suvinil;;",
       "Tinta Acrílica Fosca Parede Interna Branco Neve 18 Litros;Tintas;Suvinil;;",
@@ -204,27 +179,25 @@ test "a color's name isn't cut in two" with scenarios {
     ),
     ("Chuveiro Lorenzetti Acqua Duo Eletrônico 7800W Preto com Cromado;Marcas;Lorenzetti;;", none),
     ("Blusa Feminina Tricô Modal Manga Longa Inverno Azul Gola Branca;Casa;;;", none),
-  ]))
+  ])
 }
 
 test "a color may go where its name has plainly ended" with scenarios {
-  with_tool(
-    () => expect_rows(
-      rows: [
-        ("Jarra Térmica Lisa Vermelha;Marcas;;;", "Jarra Térmica Lisa;Marcas;;;Vermelha"),
-        ("Caneca Térmica Azul Marinho Oferta;Marcas;;;", "Caneca Térmica;Marcas;;;Azul Marinho"),
-        ("Panela Funda Vermelha Arno;Marcas;Arno;;", "Panela Funda Arno;Marcas;Arno;;Vermelha"),
-        ("Camiseta Lisa Branca Tam GG;Marcas;;;", "Camiseta Lisa Tam GG;Marcas;;;Branca"),
-        ("Cafeteira Mini Preta 220V;Marcas;;;", "Cafeteira Mini 220V;Marcas;;;Preta"),
-        ("Mochila Amarela - Escolar;Marcas;;;", "Mochila Escolar;Marcas;;;Amarela"),
-      ],
-      limit: 20,
-    )
+  _ = expect_rows(
+    rows: [
+      ("Jarra Térmica Lisa Vermelha;Marcas;;;", "Jarra Térmica Lisa;Marcas;;;Vermelha"),
+      ("Caneca Térmica Azul Marinho Oferta;Marcas;;;", "Caneca Térmica;Marcas;;;Azul Marinho"),
+      ("Panela Funda Vermelha Arno;Marcas;Arno;;", "Panela Funda Arno;Marcas;Arno;;Vermelha"),
+      ("Camiseta Lisa Branca Tam GG;Marcas;;;", "Camiseta Lisa Tam GG;Marcas;;;Branca"),
+      ("Cafeteira Mini Preta 220V;Marcas;;;", "Cafeteira Mini 220V;Marcas;;;Preta"),
+      ("Mochila Amarela - Escolar;Marcas;;;", "Mochila Escolar;Marcas;;;Amarela"),
+    ],
+    limit: 20,
   )
 }
 
 test "a model isn't taken for a size" with scenarios {
-  with_tool(() => expect_rows([
+  _ = expect_rows([
     ("Cartucho de Tinta Original HP 667XL Colorido Deskjet Ink Advantage;Marcas;HP;;", none),
     (
       "Camiseta Básica Masculina Algodão Penteado Gola Redonda Tam 2XL;Casa;;;",
@@ -234,11 +207,11 @@ test "a model isn't taken for a size" with scenarios {
       "Bermuda Esportiva Masculina Tactel Bolso Lateral Elástico 3XL;Casa;;3XL;",
       "Bermuda Esportiva Masculina Tactel Bolso Lateral Elástico;Casa;;3XL;",
     ),
-  ]))
+  ])
 }
 
 test "a pack keeps its count" with scenarios {
-  with_tool(() => expect_rows([
+  _ = expect_rows([
     (
       "Cerveja Pilsen Puro Malte Heineken Lata Gelada Fardo 12 x 350ml;Casa;Heineken;;",
       "Cerveja Pilsen Puro Malte Lata Gelada Fardo 12 x 350ml;Casa;Heineken;;",
@@ -249,18 +222,18 @@ test "a pack keeps its count" with scenarios {
       "Quadro Decorativo Sala Abstrato Moldura Madeira Vidro 30 x 40 cm;Casa;;;",
       "Quadro Decorativo Sala Abstrato Moldura Madeira Vidro;Casa;;30 x 40 cm;",
     ),
-  ]))
+  ])
 }
 
 test "a measure isn't parted from its name" with scenarios {
-  with_tool(() => expect_rows([
+  _ = expect_rows([
     (
       `"Notebook Lenovo IdeaPad Slim Intel Core i5 Tela 15.6"" Windows 11";Casa;Lenovo;;`,
       `"Notebook IdeaPad Slim Intel Core i5 Tela 15.6"" Windows 11";Casa;Lenovo;;`,
     ),
     ("Estante Livreiro Industrial Madeira Maciça Ferro Altura 180 cm;Casa;;;", none),
     (`"Tablet Infantil Educativo Android Capa Emborrachada Tela 7"" 64GB";Casa;;;`, none),
-  ]))
+  ])
 }
 
 test "commas in a heading and in the titles don't hide the columns" with scenarios {
@@ -271,123 +244,106 @@ test "commas in a heading and in the titles don't hide the columns" with scenari
 }
 
 test "a repeated word or size that says something new stays" with scenarios {
-  with_tool(() => expect_rows([
+  _ = expect_rows([
     ("Adaptador Conversor Entrada HDMI Saída VGA Entrada USB Áudio P2;Casa;;;", none),
     ("Boné Aba Curva Ajustável Masculino New Era New York Yankees MLB;Casa;;;", none),
     ("Torneira Elétrica Parede Cozinha Móvel Quente Frio Branco Frio;Casa;;;", none),
     ("Kit Anilhas Ferro Fundido Pintadas Musculação 5kg, 5kg, 10kg Par;Casa;;;", none),
-  ]))
+  ])
 }
 
 test "a word may repeat the first one, or follow itself or a repetition" with scenarios {
-  with_tool(
-    () => expect_rows(
-      rows: [
-        (
-          "Calça Jeans Masculina Slim Calça Masculina;Casa;;;",
-          "Calça Jeans Masculina Slim;Casa;;;",
-        ),
-        ("Oferta Camisa Polo Piquet Camisa;Casa;;;", "Oferta Camisa Polo Piquet;Casa;;;"),
-        ("Toalha Banho Algodão Algodão Macia;Casa;;;", "Toalha Banho Algodão Macia;Casa;;;"),
-        ("Mesa Madeira Pé Madeira Promoção;Casa;;;", "Mesa Madeira Pé Madeira;Casa;;;"),
-      ],
-      limit: 30,
-    )
+  _ = expect_rows(
+    rows: [
+      ("Calça Jeans Masculina Slim Calça Masculina;Casa;;;", "Calça Jeans Masculina Slim;Casa;;;"),
+      ("Oferta Camisa Polo Piquet Camisa;Casa;;;", "Oferta Camisa Polo Piquet;Casa;;;"),
+      ("Toalha Banho Algodão Algodão Macia;Casa;;;", "Toalha Banho Algodão Macia;Casa;;;"),
+      ("Mesa Madeira Pé Madeira Promoção;Casa;;;", "Mesa Madeira Pé Madeira;Casa;;;"),
+    ],
+    limit: 30,
   )
 }
 
 test "a row with one more product word is a variant too" with scenarios {
-  with_tool(
-    () => expect_rows(
-      rows: [
-        ("Camiseta Básica Lisa GG;Casa;;;", none),
-        ("Camiseta Básica Lisa M;Casa;;;", none),
-        ("Regata Cavada Vermelha;Casa;;;", none),
-        ("Regata Cavada Azul Naval;Casa;;;", none),
-        ("Jarra Térmica Amarela;Casa;;;", "Jarra Térmica;Casa;;;Amarela"),
-        ("Jarra Térmica Lisa Amarela;Casa;;;", "Jarra Térmica Lisa;Casa;;;Amarela"),
-        ("Bolsa Sacola Vermelha;Casa;;;", "Bolsa Sacola;Casa;;;Vermelha"),
-        ("Bolsa Sacola Lona Crua;Casa;;;", none),
-      ],
-      limit: 20,
-    )
+  _ = expect_rows(
+    rows: [
+      ("Camiseta Básica Lisa GG;Casa;;;", none),
+      ("Camiseta Básica Lisa M;Casa;;;", none),
+      ("Regata Cavada Vermelha;Casa;;;", none),
+      ("Regata Cavada Azul Naval;Casa;;;", none),
+      ("Jarra Térmica Amarela;Casa;;;", "Jarra Térmica;Casa;;;Amarela"),
+      ("Jarra Térmica Lisa Amarela;Casa;;;", "Jarra Térmica Lisa;Casa;;;Amarela"),
+      ("Bolsa Sacola Vermelha;Casa;;;", "Bolsa Sacola;Casa;;;Vermelha"),
+      ("Bolsa Sacola Lona Crua;Casa;;;", none),
+    ],
+    limit: 20,
   )
 }
 
 test "another row's brand leaves only after a label, or if it's sold in this category"
     with scenarios {
-  with_tool(
-    () => expect_rows(
-      rows: [
-        ("Cano PVC Tigre;Canos;Tigre;;", "Cano PVC Tigre;Canos;Tigre;;"),
-        ("Jarra Arno;casa;Arno;;", "Jarra Arno;casa;Arno;;"),
-        ("Tigre Pelúcia Grande Macio;Casa;;;", none),
-        ("Panela Funda Lisa Arno;Casa;;;", "Panela Funda Lisa;Casa;Arno;;"),
-        ("Joelho Soldável Marca Tigre;Casa;;;", "Joelho Soldável;Casa;Tigre;;"),
-        ("Boneco Macio Amarelo Tigre;Casa;;;", "Boneco Macio Tigre;Casa;;;Amarelo"),
-      ],
-      limit: 20,
-    )
+  _ = expect_rows(
+    rows: [
+      fitting("Cano PVC Tigre;Canos;Tigre;;"),
+      fitting("Jarra Arno;casa;Arno;;"),
+      ("Tigre Pelúcia Grande Macio;Casa;;;", none),
+      ("Panela Funda Lisa Arno;Casa;;;", "Panela Funda Lisa;Casa;Arno;;"),
+      ("Joelho Soldável Marca Tigre;Casa;;;", "Joelho Soldável;Casa;Tigre;;"),
+      ("Boneco Macio Amarelo Tigre;Casa;;;", "Boneco Macio Tigre;Casa;;;Amarelo"),
+    ],
+    limit: 20,
   )
 }
 
 test "a number after Nº leaves only if the row's size says the same" with scenarios {
-  with_tool(
-    () => expect_rows(
-      rows: [
-        ("Perfume Feminino Nº 5;Casa;;;", none),
-        ("Bota Coturno Couro Nº 36;Casa;;36;", "Bota Coturno Couro;Casa;;36;"),
-        ("Tênis Leve Preto Nº 42;Casa;;;", "Tênis Leve Nº 42;Casa;;;Preto"),
-        ("Sapato Social Couro Tam 40;Casa;;;", "Sapato Social Couro;Casa;;40;"),
-      ],
-      limit: 20,
-    )
+  _ = expect_rows(
+    rows: [
+      ("Perfume Feminino Nº 5;Casa;;;", none),
+      ("Bota Coturno Couro Nº 36;Casa;;36;", "Bota Coturno Couro;Casa;;36;"),
+      ("Tênis Leve Preto Nº 42;Casa;;;", "Tênis Leve Nº 42;Casa;;;Preto"),
+      ("Sapato Social Couro Tam 40;Casa;;;", "Sapato Social Couro;Casa;;40;"),
+    ],
+    limit: 20,
   )
 }
 
 test "a dash before a digit only goes with a neighbor" with scenarios {
-  with_tool(
-    () => expect_rows(
-      rows: [
-        ("Lente Gelatinosa Grau - 2,5;Casa;;;", none),
-        ("Coleira Pequena 5kg - 10kg;Casa;;;", none),
-        ("Meia Soquete Algodão - Lisa;Casa;;;", "Meia Soquete Algodão Lisa;Casa;;;"),
-        ("Oferta - 10 Pares Luva Lisa;Casa;;;", "10 Pares Luva Lisa;Casa;;;"),
-        ("Garrafa Térmica Lisa - 500ml;Casa;;;", "Garrafa Térmica Lisa;Casa;;500ml;"),
-      ],
-      limit: 25,
-    )
+  _ = expect_rows(
+    rows: [
+      ("Lente Gelatinosa Grau - 2,5;Casa;;;", none),
+      ("Coleira Pequena 5kg - 10kg;Casa;;;", none),
+      ("Meia Soquete Algodão - Lisa;Casa;;;", "Meia Soquete Algodão Lisa;Casa;;;"),
+      ("Oferta - 10 Pares Luva Lisa;Casa;;;", "10 Pares Luva Lisa;Casa;;;"),
+      ("Garrafa Térmica Lisa - 500ml;Casa;;;", "Garrafa Térmica Lisa;Casa;;500ml;"),
+    ],
+    limit: 25,
   )
 }
 
 test "brackets go with the last of what's between them" with scenarios {
-  with_tool(
-    () => expect_rows(
-      rows: [
-        ("Jogo de Panelas ( Frete Grátis );Casa;;;", "Jogo de Panelas;Casa;;;"),
-        ("Caneca Térmica [ Oferta ] Lisa;Casa;;;", "Caneca Térmica Lisa;Casa;;;"),
-        ("Jarra Térmica ( Vermelha );Casa;;;", "Jarra Térmica;Casa;;;Vermelha"),
-        ("Copo ( Vidro Oferta ) Liso;Casa;;;", "Copo ( Vidro ) Liso;Casa;;;"),
-      ],
-      limit: 20,
-    )
+  _ = expect_rows(
+    rows: [
+      ("Jogo de Panelas ( Frete Grátis );Casa;;;", "Jogo de Panelas;Casa;;;"),
+      ("Caneca Térmica [ Oferta ] Lisa;Casa;;;", "Caneca Térmica Lisa;Casa;;;"),
+      ("Jarra Térmica ( Vermelha );Casa;;;", "Jarra Térmica;Casa;;;Vermelha"),
+      ("Copo ( Vidro Oferta ) Liso;Casa;;;", "Copo ( Vidro ) Liso;Casa;;;"),
+    ],
+    limit: 20,
   )
 }
 
 test "a removed fact reaches its field as it was typed" with scenarios {
-  with_tool(
-    () => expect_rows(
-      rows: [
-        ("Fermento;Casa;Dr. Oetker;;", "Fermento;Casa;Dr. Oetker;;"),
-        ("Gelatina Diet Marca: Dr. Oetker.;Casa;;;", "Gelatina Diet;Casa;Dr. Oetker;;"),
-        ("Caneca Térmica Azul Petróleo;Casa;;;", "Caneca Térmica;Casa;;;Azul Petróleo"),
-        (
-          "Caixa Plástica 30 cm x 40 cm x 12 cm;Casa;;;",
-          "Caixa Plástica;Casa;;30 cm x 40 cm x 12 cm;",
-        ),
-      ],
-      limit: 15,
-    )
+  _ = expect_rows(
+    rows: [
+      fitting("Fermento;Casa;Dr. Oetker;;"),
+      ("Gelatina Diet Marca: Dr. Oetker.;Casa;;;", "Gelatina Diet;Casa;Dr. Oetker;;"),
+      ("Caneca Térmica Azul Petróleo;Casa;;;", "Caneca Térmica;Casa;;;Azul Petróleo"),
+      (
+        "Caixa Plástica 30 cm x 40 cm x 12 cm;Casa;;;",
+        "Caixa Plástica;Casa;;30 cm x 40 cm x 12 cm;",
+      ),
+    ],
+    limit: 15,
   )
 }
 
@@ -429,677 +385,490 @@ test "reports each dropped mention as typed, in the title's order and before the
   })
 }
 
-// Each row is paired with what it should be afterward, or with none if it should be the same.
-// Returns the report.
-fn expect_with_files(files: [(Str, Str)], rows: [(Str, Str?)], limit: Int, exit_code: Int) -> Text {
-  header = "titulo;categoria;marca;tamanho;cor\n"
-  write_file("rows", header + rows.map(row => "{row.0}\n").join(""))
-  var command = "rows --limit {limit}"
-  for (option, contents) in files {
-    write_file(option, contents)
-    command.add(" --{option} {option}")
-  }
-
-  ran = run_command(command)
-  expect ran.stdout == header + rows.map(row => "{row.1 else row.0}\n").join("")
-  expect ran.exit_code == exit_code
-  ran.stderr
-}
-
 test "terms are dropped after abbreviations, in the list's order, until the title fits"
     with scenarios {
-  with_tool(() => {
-    said = expect_with_files(
-      files: [
-        (
-          "words",
-          """
-            termo;acao
-            Atacado;descartar
-            Unissex;descartar
-            Lacrado;descartar
-            Original;descartar
-            """,
-        ),
-        ("abbreviations", "termo;abreviacao\nmasculina;Masc.\nfeminina;Fem.\n"),
-        (
-          "required",
-          """
-            categoria;obrigatorios
-            Roupas;produto, tamanho
-            Informática;marca, produto
-            """,
-        ),
-      ],
-      rows: [
-        (
-          "Kit 10 Pares Meias Soquete Cano Curto Algodão Masculina Feminina Unissex Atacado Promoção;Roupas;;;",
-          "Kit 10 Pares Meias Soquete Cano Curto Algodão Masc. Fem.;Roupas;;;",
-        ),
-        (
-          "Mouse Gamer Logitech G203 Lightsync RGB Original Lacrado Preto;Informática;Logitech;;",
-          "Mouse Gamer Logitech G203 Lightsync RGB Original Preto;Informática;Logitech;;",
-        ),
-        (
-          "Meia Social Cano Longo Algodão Egípcio Masculina Lisa Atacado;Roupas;;;",
-          "Meia Social Cano Longo Algodão Egípcio Masc. Lisa Atacado;Roupas;;;",
-        ),
-        ("Teclado Logitech K120 Original Lacrado;Informática;Logitech;;", none),
-      ],
-      limit: 60,
-      exit_code: 0,
-    )
-    expect said.contains("  dropped: Unissex\n  dropped: Atacado\n")
-  })
+  said = expect_rows(
+    rows: [
+      (
+        "Kit 10 Pares Meias Soquete Cano Curto Algodão Masculina Feminina Unissex Atacado Promoção;Roupas;;;",
+        "Kit 10 Pares Meias Soquete Cano Curto Algodão Masc. Fem.;Roupas;;;",
+      ),
+      (
+        "Mouse Gamer Logitech G203 Lightsync RGB Original Lacrado Preto;Informática;Logitech;;",
+        "Mouse Gamer Logitech G203 Lightsync RGB Original Preto;Informática;Logitech;;",
+      ),
+      (
+        "Meia Social Cano Longo Algodão Egípcio Masculina Lisa Atacado;Roupas;;;",
+        "Meia Social Cano Longo Algodão Egípcio Masc. Lisa Atacado;Roupas;;;",
+      ),
+      fitting("Teclado Logitech K120 Original Lacrado;Informática;Logitech;;"),
+    ],
+    required: """
+      categoria;obrigatorios
+      Roupas;produto, tamanho
+      Informática;marca, produto
+      """,
+    abbreviations: "termo;abreviacao\nmasculina;Masc.\nfeminina;Fem.\n",
+    words: """
+      termo;acao
+      Atacado;descartar
+      Unissex;descartar
+      Lacrado;descartar
+      Original;descartar
+      """,
+  )
+  expect said.contains("  dropped: Unissex\n  dropped: Atacado\n")
 }
 
 test "once a fact has gone, terms are dropped only as far as still needed" with scenarios {
-  with_tool(() => {
-    said = expect_with_files(
-      files: [
-        ("words", "termo;acao\nLeve;descartar\nLisa;descartar\n"),
-        ("required", "categoria;obrigatorios\nCasa;produto\n"),
-      ],
-      rows: [
-        (
-          "Jarra Térmica Leve Lisa Azul Petróleo;Casa;;;",
-          "Jarra Térmica Leve Lisa;Casa;;;Azul Petróleo",
-        ),
-        (
-          "Cafeteira Italiana Leve Lisa Azul Petróleo;Casa;;;",
-          "Cafeteira Italiana Lisa;Casa;;;Azul Petróleo",
-        ),
-        ("Mesa Lisa Base Lisa Redonda;Casa;;;", "Mesa Lisa Base Redonda;Casa;;;"),
-        ("Chaleira Grande Alumínio Polido Leve;Casa;;;", none),
-      ],
-      limit: 25,
-      exit_code: 1,
-    )
-    expect said.contains("too long: Chaleira Grande Alumínio Polido (31)")
-  })
+  said = expect_rows(
+    rows: [
+      (
+        "Jarra Térmica Leve Lisa Azul Petróleo;Casa;;;",
+        "Jarra Térmica Leve Lisa;Casa;;;Azul Petróleo",
+      ),
+      (
+        "Cafeteira Italiana Leve Lisa Azul Petróleo;Casa;;;",
+        "Cafeteira Italiana Lisa;Casa;;;Azul Petróleo",
+      ),
+      ("Mesa Lisa Base Lisa Redonda;Casa;;;", "Mesa Lisa Base Redonda;Casa;;;"),
+      ("Chaleira Grande Alumínio Polido Leve;Casa;;;", none),
+    ],
+    limit: 25,
+    words: "termo;acao\nLeve;descartar\nLisa;descartar\n",
+  )
+  expect said.contains("too long: Chaleira Grande Alumínio Polido (31)")
 }
 
 test "a category's own line replaces the one for every row" with scenarios {
-  with_tool(() => {
-    said = expect_with_files(
-      files: [
-        (
-          "words",
-          """
-            category,term,action
-            ,Original,drop
-            ,Confortável,DROP
-            ,Lacrado,drop
-            Informática,original,keep
-            Calçados,Original,drop
-            ,Original,drop
-            """,
-        ),
-      ],
-      rows: [
-        ("Bolsa Couro Original Confortavel;Bolsas;;;", "Bolsa Couro Confortavel;Bolsas;;;"),
-        ("Tênis Couro Original Confortavel;calcados;;;", "Tênis Couro Original;calcados;;;"),
-        (
-          "Mouse Óptico ORIGINAL LACRADO USB;Informática;;;",
-          "Mouse Óptico ORIGINAL USB;Informática;;;",
-        ),
-        ("Pulseira Couro Originalidade Total;Joias;;;", none),
-      ],
-      limit: 30,
-      exit_code: 1,
-    )
-    expect said.contains("dropped: LACRADO")
-  })
+  said = expect_rows(
+    rows: [
+      ("Bolsa Couro Original Confortavel;Bolsas;;;", "Bolsa Couro Confortavel;Bolsas;;;"),
+      ("Tênis Couro Original Confortavel;calcados;;;", "Tênis Couro Original;calcados;;;"),
+      (
+        "Mouse Óptico ORIGINAL LACRADO USB;Informática;;;",
+        "Mouse Óptico ORIGINAL USB;Informática;;;",
+      ),
+      ("Pulseira Couro Originalidade Total;Joias;;;", none),
+    ],
+    limit: 30,
+    required: none,
+    words: """
+      category,term,action
+      ,Original,drop
+      ,Confortável,DROP
+      ,Lacrado,drop
+      Informática,original,keep
+      Calçados,Original,drop
+      ,Original,drop
+      """,
+  )
+  expect said.contains("dropped: LACRADO")
 }
 
 test "no step takes a word of a keep term" with scenarios {
-  with_tool(() => {
-    _ = expect_with_files(
-      files: [
-        (
-          "words",
-          """
-            termo;acao
-            Legítimo;descartar
-            Polido;descartar
-            Perfume Linda;manter
-            Aço Inoxidável;manter
-            Lanterna Verde;manter
-            Couro Legítimo;manter
-            Porta Joias;manter
-            """,
-        ),
-        ("abbreviations", "termo;abreviacao\naço inoxidável;Inox\n"),
-        ("required", "categoria;obrigatorios\nCasa;produto\n"),
-      ],
-      rows: [
-        ("Oferta Perfume Linda Floral;Casa;;;", "Perfume Linda Floral;Casa;;;"),
-        ("Faca Aço Inoxidável Polido;Casa;;;", "Faca Aço Inoxidável;Casa;;;"),
-        ("Boneco Grande Lanterna Verde;Casa;;;", none),
-        ("Cinto Couro Legítimo Polido;Casa;;;", "Cinto Couro Legítimo;Casa;;;"),
-        ("Mel Silvestre Legítimo Puro;Casa;;;", "Mel Silvestre Puro;Casa;;;"),
-        ("Porta Retrato Porta Joias Polido;Casa;;;", "Porta Retrato Porta Joias;Casa;;;"),
-      ],
-      limit: 25,
-      exit_code: 1,
-    )
-  })
+  _ = expect_rows(
+    rows: [
+      ("Oferta Perfume Linda Floral;Casa;;;", "Perfume Linda Floral;Casa;;;"),
+      ("Faca Aço Inoxidável Polido;Casa;;;", "Faca Aço Inoxidável;Casa;;;"),
+      ("Boneco Grande Lanterna Verde;Casa;;;", none),
+      ("Cinto Couro Legítimo Polido;Casa;;;", "Cinto Couro Legítimo;Casa;;;"),
+      ("Mel Silvestre Legítimo Puro;Casa;;;", "Mel Silvestre Puro;Casa;;;"),
+      ("Porta Retrato Porta Joias Polido;Casa;;;", "Porta Retrato Porta Joias;Casa;;;"),
+    ],
+    limit: 25,
+    abbreviations: "termo;abreviacao\naço inoxidável;Inox\n",
+    words: """
+      termo;acao
+      Legítimo;descartar
+      Polido;descartar
+      Perfume Linda;manter
+      Aço Inoxidável;manter
+      Lanterna Verde;manter
+      Couro Legítimo;manter
+      Porta Joias;manter
+      """,
+  )
 }
 
 test "a mention stays if the title needs it" with scenarios {
-  with_tool(() => {
-    _ = expect_with_files(
-      files: [
-        (
-          "words",
-          """
-            termo;acao
-            Óleo;descartar
-            Couro;descartar
-            Windows;descartar
-            Garrafas;descartar
-            Capa;descartar
-            Tela;descartar
-            667XL;descartar
-            Bela;descartar
-            Sem Óleo;descartar
-            Digital;descartar
-            Case;descartar
-            Leve;descartar
-            """,
-        ),
-        ("required", "categoria;obrigatorios\nCasa;produto\n"),
-      ],
-      rows: [
-        ("Fritadeira Digital Sem Óleo;Casa;;;", "Fritadeira Digital;Casa;;;"),
-        ("Forno Digital Sem Fumaça Leve;Casa;;;", "Forno Sem Fumaça Leve;Casa;;;"),
-        ("Bolsa Média de Couro Leve;Casa;;;", "Bolsa Média de Couro;Casa;;;"),
-        ("Notebook Leve Fino Windows 11;Casa;;;", "Notebook Fino Windows 11;Casa;;;"),
-        ("Suco Leve Caixa 6 Garrafas;Casa;;;", "Suco Caixa 6 Garrafas;Casa;;;"),
-        ("Capa Case Leve Transparente;Casa;;;", "Capa Leve Transparente;Casa;;;"),
-        ("Tablet Leve Fino Tela 7 pol;Casa;;;", "Tablet Fino Tela 7 pol;Casa;;;"),
-        ("Cartucho Leve Tinta 667XL;Casa;;;", "Cartucho Tinta 667XL;Casa;;;"),
-        ("Panela Casa Bela Funda Leve;Casa;Casa Bela;;", "Panela Casa Bela Funda;Casa;Casa Bela;;"),
-      ],
-      limit: 24,
-      exit_code: 0,
-    )
-  })
+  _ = expect_rows(
+    rows: [
+      ("Fritadeira Digital Sem Óleo;Casa;;;", "Fritadeira Digital;Casa;;;"),
+      ("Forno Digital Sem Fumaça Leve;Casa;;;", "Forno Sem Fumaça Leve;Casa;;;"),
+      ("Bolsa Média de Couro Leve;Casa;;;", "Bolsa Média de Couro;Casa;;;"),
+      ("Notebook Leve Fino Windows 11;Casa;;;", "Notebook Fino Windows 11;Casa;;;"),
+      ("Suco Leve Caixa 6 Garrafas;Casa;;;", "Suco Caixa 6 Garrafas;Casa;;;"),
+      ("Capa Case Leve Transparente;Casa;;;", "Capa Leve Transparente;Casa;;;"),
+      ("Tablet Leve Fino Tela 7 pol;Casa;;;", "Tablet Fino Tela 7 pol;Casa;;;"),
+      ("Cartucho Leve Tinta 667XL;Casa;;;", "Cartucho Tinta 667XL;Casa;;;"),
+      ("Panela Casa Bela Funda Leve;Casa;Casa Bela;;", "Panela Casa Bela Funda;Casa;Casa Bela;;"),
+    ],
+    limit: 24,
+    words: """
+      termo;acao
+      Óleo;descartar
+      Couro;descartar
+      Windows;descartar
+      Garrafas;descartar
+      Capa;descartar
+      Tela;descartar
+      667XL;descartar
+      Bela;descartar
+      Sem Óleo;descartar
+      Digital;descartar
+      Case;descartar
+      Leve;descartar
+      """,
+  )
 }
 
 test "a mention stays if it tells a listing from a sibling" with scenarios {
-  with_tool(() => {
-    _ = expect_with_files(
-      files: [
-        (
-          "words",
-          """
-            termo;acao
-            Masculino;descartar
-            Feminino;descartar
-            Leve;descartar
-            Lacrado;descartar
-            """,
-        ),
-      ],
-      rows: [
-        ("Tênis Corrida Rua Masculino Leve;Calçados;;;", "Tênis Corrida Rua Masculino;Calçados;;;"),
-        ("Tênis Corrida Rua Feminino Leve;Calçados;;;", "Tênis Corrida Rua Feminino;Calçados;;;"),
-        ("Bota Trilha Couro Masculino Leve;Calçados;;;", "Bota Trilha Couro Leve;Calçados;;;"),
-        ("Fone Ouvido Estéreo Lacrado Preto;Áudio;;;", none),
-        ("Fone Estéreo Ouvido Azul;Usados;;;", none),
-        ("Calção Futebol Masculino Tam GG;Roupas;;;", "Calção Futebol Tam GG;Roupas;;;"),
-        ("Calção Futebol Masculino Tam XG;Roupas;;;", "Calção Futebol Tam XG;Roupas;;;"),
-      ],
-      limit: 30,
-      exit_code: 1,
-    )
-  })
+  _ = expect_rows(
+    rows: [
+      ("Tênis Corrida Rua Masculino Leve;Calçados;;;", "Tênis Corrida Rua Masculino;Calçados;;;"),
+      ("Tênis Corrida Rua Feminino Leve;Calçados;;;", "Tênis Corrida Rua Feminino;Calçados;;;"),
+      ("Bota Trilha Couro Masculino Leve;Calçados;;;", "Bota Trilha Couro Leve;Calçados;;;"),
+      ("Fone Ouvido Estéreo Lacrado Preto;Áudio;;;", none),
+      fitting("Fone Estéreo Ouvido Azul;Usados;;;"),
+      ("Calção Futebol Masculino Tam GG;Roupas;;;", "Calção Futebol Tam GG;Roupas;;;"),
+      ("Calção Futebol Masculino Tam XG;Roupas;;;", "Calção Futebol Tam XG;Roupas;;;"),
+    ],
+    limit: 30,
+    required: none,
+    words: """
+      termo;acao
+      Masculino;descartar
+      Feminino;descartar
+      Leve;descartar
+      Lacrado;descartar
+      """,
+  )
 }
 
 test "of two mentions that overlap one counts, and its punctuation goes with it" with scenarios {
-  with_tool(() => {
-    said = expect_with_files(
-      files: [
-        (
-          "words",
-          """
-            termo;acao
-            Praia;descartar
-            Praia Verão;descartar
-            Moda;descartar
-            Moda Praia;descartar
-            Verão 2024;descartar
-            Lacrado;descartar
-            """,
-        ),
-      ],
-      rows: [
-        ("Biquíni Moda Praia Verão Liso;Roupas;;;", "Biquíni Verão Liso;Roupas;;;"),
-        ("Maiô Cavado Liso Verão 2024;Roupas;;;", "Maiô Cavado Liso;Roupas;;;"),
-        ("Perfume Floral (Lacrado);Beleza;;;", "Perfume Floral;Beleza;;;"),
-        ("Jogo Cartas ( Lacrado ) Uno;Jogos;;;", "Jogo Cartas Uno;Jogos;;;"),
-        ("Relógio Digital - Lacrado;Relógios;;;", "Relógio Digital;Relógios;;;"),
-        ("Panela Funda (Oferta, Frete Grátis);Casa;;;", "Panela Funda;Casa;;;"),
-      ],
-      limit: 22,
-      exit_code: 0,
-    )
-    expect said.contains("dropped: Moda Praia")
-  })
-}
-
-// The first line of each entry in a report, and the totals.
-fn headlines(said: Str) -> List<Text> {
-  said.lines().filter(line => not line.starts_with(" ")).map(line => "{line}")
+  said = expect_rows(
+    rows: [
+      ("Biquíni Moda Praia Verão Liso;Roupas;;;", "Biquíni Verão Liso;Roupas;;;"),
+      ("Maiô Cavado Liso Verão 2024;Roupas;;;", "Maiô Cavado Liso;Roupas;;;"),
+      ("Perfume Floral (Lacrado);Beleza;;;", "Perfume Floral;Beleza;;;"),
+      ("Jogo Cartas ( Lacrado ) Uno;Jogos;;;", "Jogo Cartas Uno;Jogos;;;"),
+      ("Relógio Digital - Lacrado;Relógios;;;", "Relógio Digital;Relógios;;;"),
+      ("Panela Funda (Oferta, Frete Grátis);Casa;;;", "Panela Funda;Casa;;;"),
+    ],
+    limit: 22,
+    required: none,
+    words: """
+      termo;acao
+      Praia;descartar
+      Praia Verão;descartar
+      Moda;descartar
+      Moda Praia;descartar
+      Verão 2024;descartar
+      Lacrado;descartar
+      """,
+  )
+  expect said.contains("dropped: Moda Praia")
 }
 
 test "a category's limit may be above 60, and a blank cell or no line gets 60" with scenarios {
-  with_tool(() => {
-    said = expect_with_files(
-      files: [
-        (
-          "required",
-          "categoria;obrigatorios;limite\nLivros;produto;100\nCozinha;produto, tamanho;\n",
-        ),
-      ],
-      rows: [
-        (
-          "Livro O Pequeno Príncipe Capa Dura Edição de Luxo Ilustrado Lançamento Frete Grátis;Livros;;;",
-          none,
-        ),
-        (
-          "Garrafa Térmica Stanley Classic 946ml Aço Escovado Pronta Entrega;Cozinha;Stanley;;",
-          "Garrafa Térmica Stanley Classic 946ml Aço Escovado;Cozinha;Stanley;;",
-        ),
-        (
-          "Bola de Futebol de Campo Oficial Costurada Couro Sintético Frete Grátis;Esportes;;;",
-          "Bola de Futebol de Campo Oficial Costurada Couro Sintético;Esportes;;;",
-        ),
-      ],
-      limit: 60,
-      exit_code: 0,
-    )
-    expect headlines(said)
-      == ["row 3: shortened", "row 4: shortened", "1 already fit, 2 shortened, 0 left whole"]
-  })
+  said = expect_rows(
+    rows: [
+      fitting(
+        "Livro O Pequeno Príncipe Capa Dura Edição de Luxo Ilustrado Lançamento Frete Grátis;Livros;;;"
+      ),
+      (
+        "Garrafa Térmica Stanley Classic 946ml Aço Escovado Pronta Entrega;Cozinha;Stanley;;",
+        "Garrafa Térmica Stanley Classic 946ml Aço Escovado;Cozinha;Stanley;;",
+      ),
+      (
+        "Bola de Futebol de Campo Oficial Costurada Couro Sintético Frete Grátis;Esportes;;;",
+        "Bola de Futebol de Campo Oficial Costurada Couro Sintético;Esportes;;;",
+      ),
+    ],
+    required: "categoria;obrigatorios;limite\nLivros;produto;100\nCozinha;produto, tamanho;\n",
+  )
+  expect headlines(said)
+    == ["row 3: shortened", "row 4: shortened", "1 already fit, 2 shortened, 0 left whole"]
 }
 
 test "a category's limit may be below 60" with scenarios {
-  with_tool(() => {
-    said = expect_with_files(
-      files: [
-        (
-          "required",
-          """
-            categoria;obrigatorios;limite
-            Roupas;produto, tamanho;40
-            Cozinha;produto, tamanho;
-            """,
-        ),
-      ],
-      rows: [
-        (
-          "Camiseta Hering Básica Algodão Gola V GG Preta Oferta;Roupas;Hering;;",
-          "Camiseta Hering Básica Algodão Gola V GG;Roupas;Hering;;Preta",
-        ),
-        ("Caneca de Porcelana Esmaltada 300ml Branca Oferta;Cozinha;;;", none),
-      ],
-      limit: 60,
-      exit_code: 0,
-    )
-    expect headlines(said)
-      == ["row 2: shortened (limit 40)", "1 already fit, 1 shortened, 0 left whole"]
-  })
+  said = expect_rows(
+    rows: [
+      (
+        "Camiseta Hering Básica Algodão Gola V GG Preta Oferta;Roupas;Hering;;",
+        "Camiseta Hering Básica Algodão Gola V GG;Roupas;Hering;;Preta",
+      ),
+      fitting("Caneca de Porcelana Esmaltada 300ml Branca Oferta;Cozinha;;;"),
+    ],
+    required: """
+      categoria;obrigatorios;limite
+      Roupas;produto, tamanho;40
+      Cozinha;produto, tamanho;
+      """,
+  )
+  expect headlines(said)
+    == ["row 2: shortened (limit 40)", "1 already fit, 1 shortened, 0 left whole"]
 }
 
 test "a title that's exactly at its category's limit fits" with scenarios {
-  with_tool(() => {
-    said = expect_with_files(
-      files: [("required", "categoria;obrigatorios;limite\nCalçados;produto; 35 \n")],
-      rows: [
-        ("Bota Coturno Tratorada Couro Oferta;CALCADOS;;;", none),
-        (
-          "Bota Montaria Tratorada Couro Oferta;calçados;;;",
-          "Bota Montaria Tratorada Couro;calçados;;;",
-        ),
-      ],
-      limit: 60,
-      exit_code: 0,
-    )
-    expect headlines(said)
-      == ["row 3: shortened (limit 35)", "1 already fit, 1 shortened, 0 left whole"]
-  })
+  said = expect_rows(
+    rows: [
+      fitting("Bota Coturno Tratorada Couro Oferta;CALCADOS;;;"),
+      (
+        "Bota Montaria Tratorada Couro Oferta;calçados;;;",
+        "Bota Montaria Tratorada Couro;calçados;;;",
+      ),
+    ],
+    required: "categoria;obrigatorios;limite\nCalçados;produto; 35 \n",
+  )
+  expect headlines(said)
+    == ["row 3: shortened (limit 35)", "1 already fit, 1 shortened, 0 left whole"]
 }
 
 test "a category's limit wins over --limit" with scenarios {
-  with_tool(() => {
-    said = expect_with_files(
-      files: [("required", "categoria;obrigatorios;limite\nLivros;produto;70\nCozinha;produto;\n")],
-      rows: [
-        ("Livro Dom Casmurro Capa Dura Ilustrado Frete Grátis;Livros;;;", none),
-        (
-          "Oferta Livro Memórias Póstumas de Brás Cubas Capa Dura Ilustrado Frete Grátis;Livros;;;",
-          "Oferta Livro Memórias Póstumas de Brás Cubas Capa Dura Ilustrado;Livros;;;",
-        ),
-        (
-          "Frigideira Antiaderente Funda Frete Grátis;Cozinha;;;",
-          "Frigideira Antiaderente Funda;Cozinha;;;",
-        ),
-        ("Peteca Oficial Penas Naturais Promoção;;;;", "Peteca Oficial Penas Naturais;;;;"),
-      ],
-      limit: 30,
-      exit_code: 0,
-    )
-    expect headlines(said) == [
-      "row 3: shortened (limit 70)",
-      "row 4: shortened",
-      "row 5: shortened",
-      "1 already fit, 3 shortened, 0 left whole",
-    ]
-  })
+  said = expect_rows(
+    rows: [
+      fitting("Livro Dom Casmurro Capa Dura Ilustrado Frete Grátis;Livros;;;"),
+      (
+        "Oferta Livro Memórias Póstumas de Brás Cubas Capa Dura Ilustrado Frete Grátis;Livros;;;",
+        "Oferta Livro Memórias Póstumas de Brás Cubas Capa Dura Ilustrado;Livros;;;",
+      ),
+      (
+        "Frigideira Antiaderente Funda Frete Grátis;Cozinha;;;",
+        "Frigideira Antiaderente Funda;Cozinha;;;",
+      ),
+      ("Peteca Oficial Penas Naturais Promoção;;;;", "Peteca Oficial Penas Naturais;;;;"),
+    ],
+    limit: 30,
+    required: "categoria;obrigatorios;limite\nLivros;produto;70\nCozinha;produto;\n",
+  )
+  expect headlines(said) == [
+    "row 3: shortened (limit 70)",
+    "row 4: shortened",
+    "row 5: shortened",
+    "1 already fit, 3 shortened, 0 left whole",
+  ]
 }
 
 test "a category that's listed twice has the smaller limit" with scenarios {
-  with_tool(() => {
-    said = expect_with_files(
-      files: [
-        (
-          "required",
-          """
-            category,required,limit
-            Casa,product,45
-            Livros,product,
-            casa,product,30
-            CASA,product,50
-            Livros,product,80
-            Livros,product,
-            """,
-        ),
-      ],
-      rows: [
-        (
-          "Oferta Luminária de Mesa Articulada Frete Grátis;Casa;;;",
-          "Luminária de Mesa Articulada;Casa;;;",
-        ),
-        (
-          "Livro O Pequeno Príncipe Capa Dura Edição de Luxo Ilustrado Frete Grátis;Livros;;;",
-          none,
-        ),
-      ],
-      limit: 60,
-      exit_code: 0,
-    )
-    expect headlines(said)
-      == ["row 2: shortened (limit 30)", "1 already fit, 1 shortened, 0 left whole"]
-  })
+  said = expect_rows(
+    rows: [
+      (
+        "Oferta Luminária de Mesa Articulada Frete Grátis;Casa;;;",
+        "Luminária de Mesa Articulada;Casa;;;",
+      ),
+      fitting("Livro O Pequeno Príncipe Capa Dura Edição de Luxo Ilustrado Frete Grátis;Livros;;;"),
+    ],
+    required: """
+      category,required,limit
+      Casa,product,45
+      Livros,product,
+      casa,product,30
+      CASA,product,50
+      Livros,product,80
+      Livros,product,
+      """,
+  )
+  expect headlines(said)
+    == ["row 2: shortened (limit 30)", "1 already fit, 1 shortened, 0 left whole"]
 }
 
 test "a title that can't fit its category's limit is left whole" with scenarios {
-  with_tool(() => {
-    said = expect_with_files(
-      files: [("required", "categoria;obrigatorios;limite\nÁudio;marca, produto;30\n")],
-      rows: [
-        ("Fone de Ouvido Bluetooth JBL Tune 520BT Oferta;Áudio;JBL;;", none),
-        ("Caixa de Som JBL Clip Frete Grátis;Áudio;JBL;;", "Caixa de Som JBL Clip;Áudio;JBL;;"),
-      ],
-      limit: 60,
-      exit_code: 1,
-    )
-    expect headlines(said) == [
-      "row 2: LEFT WHOLE (limit 30)",
-      "row 3: shortened (limit 30)",
-      "0 already fit, 1 shortened, 1 left whole",
-    ]
-  })
+  said = expect_rows(
+    rows: [
+      ("Fone de Ouvido Bluetooth JBL Tune 520BT Oferta;Áudio;JBL;;", none),
+      ("Caixa de Som JBL Clip Frete Grátis;Áudio;JBL;;", "Caixa de Som JBL Clip;Áudio;JBL;;"),
+    ],
+    required: "categoria;obrigatorios;limite\nÁudio;marca, produto;30\n",
+  )
+  expect headlines(said) == [
+    "row 2: LEFT WHOLE (limit 30)",
+    "row 3: shortened (limit 30)",
+    "0 already fit, 1 shortened, 1 left whole",
+  ]
 }
 
 test "each title is shortened only as far as its own limit needs" with scenarios {
-  with_tool(() => {
-    said = expect_with_files(
-      files: [
-        (
-          "required",
-          """
-            categoria;obrigatorios;limite
-            Mouses;produto;40
-            Teclados;produto;50
-            Fones;produto;
-            """,
-        ),
-        ("abbreviations", "termo;abreviacao\nbluetooth;BT\n"),
-        ("words", "termo;acao\nLacrado;descartar\nOriginal;descartar\n"),
-      ],
-      rows: [
-        (
-          "Mouse Gamer Bluetooth Recarregável Silencioso Original Lacrado;Mouses;;;",
-          "Mouse Gamer BT Recarregável Silencioso;Mouses;;;",
-        ),
-        (
-          "Teclado Gamer Bluetooth Recarregável Mecânico Original Lacrado;Teclados;;;",
-          "Teclado Gamer BT Recarregável Mecânico Original;Teclados;;;",
-        ),
-        (
-          "Headset Gamer Bluetooth Recarregável Dobrável Original Lacrado;Fones;;;",
-          "Headset Gamer BT Recarregável Dobrável Original Lacrado;Fones;;;",
-        ),
-      ],
-      limit: 60,
-      exit_code: 0,
-    )
-    expect headlines(said) == [
-      "row 2: shortened (limit 40)",
-      "row 3: shortened (limit 50)",
-      "row 4: shortened",
-      "0 already fit, 3 shortened, 0 left whole",
-    ]
-  })
+  said = expect_rows(
+    rows: [
+      (
+        "Mouse Gamer Bluetooth Recarregável Silencioso Original Lacrado;Mouses;;;",
+        "Mouse Gamer BT Recarregável Silencioso;Mouses;;;",
+      ),
+      (
+        "Teclado Gamer Bluetooth Recarregável Mecânico Original Lacrado;Teclados;;;",
+        "Teclado Gamer BT Recarregável Mecânico Original;Teclados;;;",
+      ),
+      (
+        "Headset Gamer Bluetooth Recarregável Dobrável Original Lacrado;Fones;;;",
+        "Headset Gamer BT Recarregável Dobrável Original Lacrado;Fones;;;",
+      ),
+    ],
+    required: """
+      categoria;obrigatorios;limite
+      Mouses;produto;40
+      Teclados;produto;50
+      Fones;produto;
+      """,
+    abbreviations: "termo;abreviacao\nbluetooth;BT\n",
+    words: "termo;acao\nLacrado;descartar\nOriginal;descartar\n",
+  )
+  expect headlines(said) == [
+    "row 2: shortened (limit 40)",
+    "row 3: shortened (limit 50)",
+    "row 4: shortened",
+    "0 already fit, 3 shortened, 0 left whole",
+  ]
 }
 
 test "the report gives a category's limit even if it equals --limit" with scenarios {
-  with_tool(() => {
-    said = expect_with_files(
-      files: [("required", "categoria;obrigatorios;limite\nCasa;produto;5\nBar;produto;\n")],
-      rows: [("Jarra Oferta;Casa;;;", "Jarra;Casa;;;"), ("Caneca Oferta;Bar;;;", none)],
-      limit: 5,
-      exit_code: 1,
-    )
-    expect headlines(said) == [
-      "row 2: shortened (limit 5)",
-      "row 3: LEFT WHOLE",
-      "0 already fit, 1 shortened, 1 left whole",
-    ]
-  })
+  said = expect_rows(
+    rows: [("Jarra Oferta;Casa;;;", "Jarra;Casa;;;"), ("Caneca Oferta;Bar;;;", none)],
+    limit: 5,
+    required: "categoria;obrigatorios;limite\nCasa;produto;5\nBar;produto;\n",
+  )
+  expect headlines(said) == [
+    "row 2: shortened (limit 5)",
+    "row 3: LEFT WHOLE",
+    "0 already fit, 1 shortened, 1 left whole",
+  ]
 }
 
 test "a drop term doesn't leave its percentage behind" with scenarios {
-  with_tool(() => {
-    said = expect_with_files(
-      files: [
-        (
-          "required",
-          "categoria;obrigatorios\nRoupas;produto\nPerfumes;produto\nCelulares;produto\n",
-        ),
-        (
-          "words",
-          "termo;acao;categoria\nOriginal;descartar;\nLacrado;descartar;\n100% Original;descartar;Celulares\n",
-        ),
-      ],
-      rows: [
-        ("Camisa Polo Masculina Manga Curta Piquet 100% Original Algodão;Roupas;;;", none),
-        (
-          "Perfume Lacrado Importado Masculino Amadeirado Intenso Original 100%;Perfumes;;;",
-          "Perfume Importado Masculino Amadeirado Intenso Original 100%;Perfumes;;;",
-        ),
-        (
-          "Carregador Turbo Parede Bivolt Cabo Trançado 100% Original Reforçado;Celulares;;;",
-          "Carregador Turbo Parede Bivolt Cabo Trançado Reforçado;Celulares;;;",
-        ),
-      ],
-      limit: 60,
-      exit_code: 1,
-    )
-    expect said.contains("0 already fit, 2 shortened, 1 left whole")
-  })
+  said = expect_rows(
+    rows: [
+      ("Camisa Polo Masculina Manga Curta Piquet 100% Original Algodão;Roupas;;;", none),
+      (
+        "Perfume Lacrado Importado Masculino Amadeirado Intenso Original 100%;Perfumes;;;",
+        "Perfume Importado Masculino Amadeirado Intenso Original 100%;Perfumes;;;",
+      ),
+      (
+        "Carregador Turbo Parede Bivolt Cabo Trançado 100% Original Reforçado;Celulares;;;",
+        "Carregador Turbo Parede Bivolt Cabo Trançado Reforçado;Celulares;;;",
+      ),
+    ],
+    required: "categoria;obrigatorios\nRoupas;produto\nPerfumes;produto\nCelulares;produto\n",
+    words: "termo;acao;categoria\nOriginal;descartar;\nLacrado;descartar;\n100% Original;descartar;Celulares\n",
+  )
+  expect said.contains("0 already fit, 2 shortened, 1 left whole")
 }
 
 test "sales talk doesn't leave its percentage or its hours behind" with scenarios {
-  with_tool(() => {
-    said = expect_with_files(
-      files: [("required", "categoria;obrigatorios\nGeral;produto\n")],
-      rows: [
-        ("Camiseta Básica Masculina Gola Redonda Malha Algodão Desconto 10%;Geral;;;", none),
-        ("Desodorante Antitranspirante Aerosol Masculino Entrega Rápida 24h;Geral;;;", none),
-        ("Bermuda Esportiva Masculina Tecido Leve Poliéster 20% Desconto;Geral;;;", none),
-        ("Blusa Feminina Manga Longa Gola Canoa Malha Viscose Desconto: 30%;Geral;;;", none),
-        (
-          "Barra de Chocolate Meio Amargo Artesanal 80g Cacau Desconto 30%;Geral;;;",
-          "Barra de Chocolate Meio Amargo Artesanal Cacau Desconto 30%;Geral;;80g;",
-        ),
-      ],
-      limit: 60,
-      exit_code: 1,
-    )
-    expect said.contains("0 already fit, 1 shortened, 4 left whole")
-  })
+  said = expect_rows(rows: [
+    ("Camiseta Básica Masculina Gola Redonda Malha Algodão Desconto 10%;Geral;;;", none),
+    ("Desodorante Antitranspirante Aerosol Masculino Entrega Rápida 24h;Geral;;;", none),
+    ("Bermuda Esportiva Masculina Tecido Leve Poliéster 20% Desconto;Geral;;;", none),
+    ("Blusa Feminina Manga Longa Gola Canoa Malha Viscose Desconto: 30%;Geral;;;", none),
+    (
+      "Barra de Chocolate Meio Amargo Artesanal 80g Cacau Desconto 30%;Geral;;;",
+      "Barra de Chocolate Meio Amargo Artesanal Cacau Desconto 30%;Geral;;80g;",
+    ),
+  ])
+  expect said.contains("0 already fit, 1 shortened, 4 left whole")
 }
 
 test "sales talk still goes from beside a number that isn't its own" with scenarios {
-  with_tool(() => {
-    said = expect_with_files(
-      files: [("required", "categoria;obrigatorios\nGeral;produto\n")],
-      rows: [
-        (
-          "Barra de Chocolate Meio Amargo Artesanal Orgânico Cacau 70% - Oferta;Geral;;;",
-          "Barra de Chocolate Meio Amargo Artesanal Orgânico Cacau 70%;Geral;;;",
-        ),
-        (
-          "Desodorante Antitranspirante Aerosol Masculino Proteção 48h Oferta;Geral;;;",
-          "Desodorante Antitranspirante Aerosol Masculino Proteção 48h;Geral;;;",
-        ),
-        (
-          "Camiseta Básica Masculina Gola Redonda Malha Fria Algodão Promoção 20% Off;Geral;;;",
-          "Camiseta Básica Masculina Gola Redonda Malha Fria Algodão;Geral;;;",
-        ),
-        (
-          "Mochila Executiva Notebook Impermeável Antifurto Reforçada Envio em 24h;Geral;;;",
-          "Mochila Executiva Notebook Impermeável Antifurto Reforçada;Geral;;;",
-        ),
-      ],
-      limit: 60,
-      exit_code: 0,
-    )
-    expect said.contains("0 already fit, 4 shortened, 0 left whole")
-  })
+  said = expect_rows(rows: [
+    (
+      "Barra de Chocolate Meio Amargo Artesanal Orgânico Cacau 70% - Oferta;Geral;;;",
+      "Barra de Chocolate Meio Amargo Artesanal Orgânico Cacau 70%;Geral;;;",
+    ),
+    (
+      "Desodorante Antitranspirante Aerosol Masculino Proteção 48h Oferta;Geral;;;",
+      "Desodorante Antitranspirante Aerosol Masculino Proteção 48h;Geral;;;",
+    ),
+    (
+      "Camiseta Básica Masculina Gola Redonda Malha Fria Algodão Promoção 20% Off;Geral;;;",
+      "Camiseta Básica Masculina Gola Redonda Malha Fria Algodão;Geral;;;",
+    ),
+    (
+      "Mochila Executiva Notebook Impermeável Antifurto Reforçada Envio em 24h;Geral;;;",
+      "Mochila Executiva Notebook Impermeável Antifurto Reforçada;Geral;;;",
+    ),
+  ])
+  expect said.contains("0 already fit, 4 shortened, 0 left whole")
 }
 
 test "a title keeps two colors or sizes, even if one is inside a phrase" with scenarios {
-  with_tool(() => {
-    said = expect_with_files(
-      files: [("required", "categoria;obrigatorios\nGeral;produto\n")],
-      rows: [
-        ("Tênis Casual Masculino Preto de Couro Legítimo com Sola Branca;Geral;;;", none),
-        ("Camisa Polo Masculina Piquet Algodão Premium Preta e Gola Branca;Geral;;;", none),
-        ("Mesa de Jantar Retangular Madeira Maciça de 160cm com Tampo 25mm;Geral;;;", none),
-        (
-          "Rosa Artificial Decorativa Toque Real Haste Longa Arranjo Vermelha;Geral;;;",
-          "Rosa Artificial Decorativa Toque Real Haste Longa Arranjo;Geral;;;Vermelha",
-        ),
-        (
-          "Lata Decorativa Hermética Guarda Chá Verde Tampa Metálica Vermelha;Geral;;;",
-          "Lata Decorativa Hermética Guarda Chá Verde Tampa Metálica;Geral;;;Vermelha",
-        ),
-      ],
-      limit: 60,
-      exit_code: 1,
-    )
-    expect said.contains("0 already fit, 2 shortened, 3 left whole")
-  })
+  said = expect_rows(rows: [
+    ("Tênis Casual Masculino Preto de Couro Legítimo com Sola Branca;Geral;;;", none),
+    ("Camisa Polo Masculina Piquet Algodão Premium Preta e Gola Branca;Geral;;;", none),
+    ("Mesa de Jantar Retangular Madeira Maciça de 160cm com Tampo 25mm;Geral;;;", none),
+    (
+      "Rosa Artificial Decorativa Toque Real Haste Longa Arranjo Vermelha;Geral;;;",
+      "Rosa Artificial Decorativa Toque Real Haste Longa Arranjo;Geral;;;Vermelha",
+    ),
+    (
+      "Lata Decorativa Hermética Guarda Chá Verde Tampa Metálica Vermelha;Geral;;;",
+      "Lata Decorativa Hermética Guarda Chá Verde Tampa Metálica;Geral;;;Vermelha",
+    ),
+  ])
+  expect said.contains("0 already fit, 2 shortened, 3 left whole")
 }
 
 test "an empty field doesn't hide a variant" with scenarios {
-  with_tool(() => {
-    said = expect_with_files(
-      files: [("required", "categoria;obrigatorios\nRoupas;produto, tamanho\n")],
-      rows: [
-        ("Camiseta Básica Masculina Algodão Penteado Gola Redonda Preta M;Roupas;;M;", none),
-        ("Camiseta Básica Masculina Algodão Penteado Gola Redonda Verde M;Roupas;;;", none),
-        ("Bermuda Esportiva Masculina Tecido Leve Bolso Lateral Amarela G;Roupas;;;", none),
-        ("Bermuda Esportiva Masculina Tecido Leve Bolso Lateral Vermelha G;Roupas;;G;", none),
-      ],
-      limit: 60,
-      exit_code: 1,
-    )
-    expect said.contains("0 already fit, 0 shortened, 4 left whole")
-  })
+  said = expect_rows(
+    rows: [
+      ("Camiseta Básica Masculina Algodão Penteado Gola Redonda Preta M;Roupas;;M;", none),
+      ("Camiseta Básica Masculina Algodão Penteado Gola Redonda Verde M;Roupas;;;", none),
+      ("Bermuda Esportiva Masculina Tecido Leve Bolso Lateral Amarela G;Roupas;;;", none),
+      ("Bermuda Esportiva Masculina Tecido Leve Bolso Lateral Vermelha G;Roupas;;G;", none),
+    ],
+    required: "categoria;obrigatorios\nRoupas;produto, tamanho\n",
+  )
+  expect said.contains("0 already fit, 0 shortened, 4 left whole")
 }
 
 test "an empty field doesn't hide a sibling" with scenarios {
-  with_tool(() => {
-    said = expect_with_files(
-      files: [
-        ("required", "categoria;obrigatorios\nRoupas;produto, tamanho\n"),
-        ("words", "termo;acao;categoria\nMasculina;descartar;\nFeminina;descartar;\n"),
-      ],
-      rows: [
-        ("Camiseta Básica Algodão Penteado Fio Trinta Gola Redonda Masculina M;Roupas;;M;", none),
-        ("Camiseta Básica Algodão Penteado Fio Trinta Gola Redonda Feminina M;Roupas;;;", none),
-        (
-          "Jaqueta Corta Vento Impermeável Capuz Forrada Esportiva Masculina G;Roupas;;G;",
-          "Jaqueta Corta Vento Impermeável Capuz Forrada Esportiva G;Roupas;;G;",
-        ),
-      ],
-      limit: 60,
-      exit_code: 1,
-    )
-    expect said.contains("0 already fit, 1 shortened, 2 left whole")
-  })
+  said = expect_rows(
+    rows: [
+      ("Camiseta Básica Algodão Penteado Fio Trinta Gola Redonda Masculina M;Roupas;;M;", none),
+      ("Camiseta Básica Algodão Penteado Fio Trinta Gola Redonda Feminina M;Roupas;;;", none),
+      (
+        "Jaqueta Corta Vento Impermeável Capuz Forrada Esportiva Masculina G;Roupas;;G;",
+        "Jaqueta Corta Vento Impermeável Capuz Forrada Esportiva G;Roupas;;G;",
+      ),
+    ],
+    required: "categoria;obrigatorios\nRoupas;produto, tamanho\n",
+    words: "termo;acao;categoria\nMasculina;descartar;\nFeminina;descartar;\n",
+  )
+  expect said.contains("0 already fit, 1 shortened, 2 left whole")
 }
 
 test "a number after a size label doesn't leave its unit" with scenarios {
-  with_tool(() => {
-    said = expect_with_files(
-      files: [("required", "categoria;obrigatorios\nGeral;produto\nCalçados;produto, cor\n")],
-      rows: [
-        ("Luva de Boxe Muay Thai Couro Sintético Velcro Tamanho 14 Onças;Geral;;;", none),
-        ("Barraca Camping Iglu Impermeável com Mosquiteiro Tamanho 4 Pessoas;Geral;;4;", none),
-        ("Sapato Social Couro Legítimo Solado Costurado Tam 42 Masculino;Geral;;;", none),
-        (
-          "Chuteira Society Masculina Couro Sintético Costurada Leve Tam 41;Geral;;;",
-          "Chuteira Society Masculina Couro Sintético Costurada Leve;Geral;;41;",
-        ),
-        (
-          "Sandália Feminina Salto Bloco Tira Fina Fivela Confort Tam 36 Preta;Calçados;;;",
-          "Sandália Feminina Salto Bloco Tira Fina Fivela Confort Preta;Calçados;;36;",
-        ),
-      ],
-      limit: 60,
-      exit_code: 1,
-    )
-    expect said.contains("0 already fit, 2 shortened, 3 left whole")
-  })
+  said = expect_rows(
+    rows: [
+      ("Luva de Boxe Muay Thai Couro Sintético Velcro Tamanho 14 Onças;Geral;;;", none),
+      ("Barraca Camping Iglu Impermeável com Mosquiteiro Tamanho 4 Pessoas;Geral;;4;", none),
+      ("Sapato Social Couro Legítimo Solado Costurado Tam 42 Masculino;Geral;;;", none),
+      (
+        "Chuteira Society Masculina Couro Sintético Costurada Leve Tam 41;Geral;;;",
+        "Chuteira Society Masculina Couro Sintético Costurada Leve;Geral;;41;",
+      ),
+      (
+        "Sandália Feminina Salto Bloco Tira Fina Fivela Confort Tam 36 Preta;Calçados;;;",
+        "Sandália Feminina Salto Bloco Tira Fina Fivela Confort Preta;Calçados;;36;",
+      ),
+    ],
+    required: "categoria;obrigatorios\nGeral;produto\nCalçados;produto, cor\n",
+  )
+  expect said.contains("0 already fit, 2 shortened, 3 left whole")
 }
 
 test "a measure doesn't leave its name, and a radio band is no size" with scenarios {
-  with_tool(() => {
-    said = expect_with_files(
-      files: [("required", "categoria;obrigatorios\nGeral;produto\n")],
-      rows: [
-        ("Vaso Decorativo Cerâmica Esmaltada Artesanal Sala 30cm Altura;Geral;;;", none),
-        ("Halter Sextavado Emborrachado Musculação Treino Peso Líquido 5 kg;Geral;;;", none),
-        ("Mouse Óptico Sem Fio Recarregável Silencioso Ergonômico USB 2.4G;Geral;;;", none),
-        (
-          "Cachepô Decorativo Cimento Artesanal Jardim 25cm Altura Cinza;Geral;;;",
-          "Cachepô Decorativo Cimento Artesanal Jardim 25cm Altura;Geral;;;Cinza",
-        ),
-        (
-          "Teclado Compacto Sem Fio Recarregável Silencioso USB 2,4g Preto;Geral;;;",
-          "Teclado Compacto Sem Fio Recarregável Silencioso USB 2,4g;Geral;;;Preto",
-        ),
-      ],
-      limit: 60,
-      exit_code: 1,
-    )
-    expect said.contains("0 already fit, 2 shortened, 3 left whole")
-  })
+  said = expect_rows(rows: [
+    ("Vaso Decorativo Cerâmica Esmaltada Artesanal Sala 30cm Altura;Geral;;;", none),
+    ("Halter Sextavado Emborrachado Musculação Treino Peso Líquido 5 kg;Geral;;;", none),
+    ("Mouse Óptico Sem Fio Recarregável Silencioso Ergonômico USB 2.4G;Geral;;;", none),
+    (
+      "Cachepô Decorativo Cimento Artesanal Jardim 25cm Altura Cinza;Geral;;;",
+      "Cachepô Decorativo Cimento Artesanal Jardim 25cm Altura;Geral;;;Cinza",
+    ),
+    (
+      "Teclado Compacto Sem Fio Recarregável Silencioso USB 2,4g Preto;Geral;;;",
+      "Teclado Compacto Sem Fio Recarregável Silencioso USB 2,4g;Geral;;;Preto",
+    ),
+  ])
+  expect said.contains("0 already fit, 2 shortened, 3 left whole")
 }
