@@ -4,28 +4,8 @@ import csv
 import tasks
 import unicode
 import ./promises/helpers/shop { Category, Shop, arno_shop, catalog_file }
-
-// `column` is the attribute field that a fact belongs in, or else says what the part is.
-table Part | text: Str        | short: Str     | column: Str {
-  steel    | "Aço Inoxidável" | "Inox"         | "product"
-  male     | "Masculino"      | "Masc."        | "product"
-  female   | "Masculina"      | "Masc."        | "product"
-  power    | "1200 W"         | "1200 W"       | "product"
-  lidless  | "Sem Tampa"      | "Sem Tampa"    | "product"
-  arno     | "Arno"           | "Arno"         | "marca"
-  oster    | "Oster"          | "Oster"        | "marca"
-  liters   | "1,5 Litros"     | "1,5 L"        | "tamanho"
-  area     | "30 x 40 cm"     | "30 x 40 cm"   | "tamanho"
-  light    | "5 kg"           | "5 kg"         | "tamanho"
-  heavy    | "15 kg"          | "15 kg"        | "tamanho"
-  large    | "GG"             | "GG"           | "tamanho"
-  fabric   | "LEGGING"        | "LEGGING"      | "product"
-  blue     | "Azul Royal"     | "Azul Royal"   | "cor"
-  black    | "Preta"          | "Preta"        | "cor"
-  offer    | "Oferta"         | "Oferta"       | "padding"
-  free     | "Frete Grátis"   | "Frete Grátis" | "padding"
-  again    | "Jarra"          | "Jarra"        | "padding"
-  dash     | "-"              | "-"            | "padding"
+import ./promises/helpers/titles {
+  Amount, Context, Link, Number, Part, Praise, SmallLimit, Tie, UnknownPhrase, UnknownWord,
 }
 
 // What an attribute field holds, for each of the three columns.
@@ -118,11 +98,6 @@ fn catalog_of(items: [Item], layout: Layout = Layout {}) -> Text {
 // The required facts may give a category's limit in any number of lines.
 data LimitLine { category: Category, limit: SmallLimit }
 
-// Only whole words count, so "5 kg" isn't in "15 kg".
-fn Part.is_in(self, title: Str) -> Bool {
-  " {title} ".contains(" {@text} ") or " {title} ".contains(" {@short} ")
-}
-
 // The title is some of the item's parts, each whole and in order, so no number has lost its unit.
 fn Item.can_become(self, title: Str) -> Bool {
   var rest: Text = "{title} "
@@ -151,8 +126,6 @@ fn checked_cells(item: Item, title: Str, layout: Layout, limit: Int) -> Map<Text
 
   cells
 }
-
-type SmallLimit = Int where 1 <= it <= 60
 
 fn check_catalog(items: [Item], layout: Layout, default_limit: Int, lines: [LimitLine] = []) {
   categories = lines.map(line => "{line.category.name};produto;{line.limit}\n").join("")
@@ -288,13 +261,6 @@ test "a damaged catalog is refused or trimmed, and never hangs" (position: u16, 
   )
 }
 
-// A phrase is tried among other parts, which may say some of the same things.
-data Context { before: List<Part>, after: List<Part> }
-
-fn Context.around(self, phrase: Str) -> Text {
-  (["Jarra"] + @before.map(part => part.text) + [phrase] + @after.map(part => part.text)).join(" ")
-}
-
 table Color | label: Str | name: Str {
   plain     | ""         | "Preta"
   shaded    | ""         | "Azul Royal"
@@ -303,18 +269,10 @@ table Color | label: Str | name: Str {
   unlisted  | ""         | "Terracota"
 }
 
-// No list has every shade, so this is any word that the program doesn't know.
-data Shade { has_opener: Bool, letters: List<u8> }
-
-fn Shade.text(self) -> Text {
-  letters = @letters.map(letter => "{Char('a' + letter % 26)}").join("")
-  if @has_opener { "com Z{letters}" } else { "Z{letters}" }
-}
-
 test "a color stays before any word that could be the rest of its name" (
   context: Context,
   color: Color,
-  shade: Shade,
+  shade: UnknownPhrase,
   is_in_field: Bool,
   was_said_before: Bool,
 ) {
@@ -367,15 +325,6 @@ test "a model stays, unless a label or the row's field says that it's a size" (
   expect arno_shop.barest("Jarra {model.text()}", size_field: model.text()) == "Jarra"
 }
 
-table Amount  | number: Str | unit: Str {
-  milliliters | "350"       | "ml"
-  liters      | "1,5"       | "L"
-  cubic       | "2"         | "m³"
-  grams       | "5"         | "g"
-  kilos       | "1/2"       | "KG"
-  pounds      | "10"        | "lbs"
-}
-
 table Times | sign: Str {
   lower     | "x"
   upper     | "X"
@@ -408,20 +357,12 @@ test "lengths, storage and a lone amount aren't packs" {
   expect arno_shop.barest("Saco 30x40 5kg XR200") == "Saco 30x40 XR200"
 }
 
-table Number | text: Str {
-  whole      | "12"
-  comma      | "2,5"
-  point      | "0.75"
-  fraction   | "1/2"
-  area       | "30x40"
-}
-
 test "a number keeps a unit that the program doesn't know, even if it was said before" (
   context: Context,
   number: Number,
-  unit: Shade,
+  unit: UnknownWord,
 ) {
-  word = Shade { ..unit, has_opener: false }.text()
+  word = unit.text()
   measure = "{number.text} {word}"
   expect arno_shop.barest(context.around("{word} Fio {measure}")).contains(measure)
 }
@@ -547,16 +488,6 @@ test "a label, or being only a part of a brand, settles what a word is" {
 
 expect arno_shop.barest("Blusa Algodão 96% Off White") == "Blusa Algodão 96% Off White"
 
-// The ways in which a name can be part of a longer phrase, with `before` as it's abbreviated.
-table Tie | before: Str         | short: Str      | after: Str {
-  alone   | ""                  | ""              | ""
-  joiner  | "Fio Masculino da " | "Fio Masc. da " | ""
-  opener  | "Linha "            | "Linha "        | ""
-  suffix  | ""                  | ""              | " Pro"
-  joined  | ""                  | ""              | " de Mesa"
-  bracket | "("                 | "("             | " Lisa)"
-}
-
 test "a brand is written as it was typed, wherever it stands" (context: Context, tie: Tie) {
   for brand in ["Clube Masculino", "Aço Inoxidável Sul", "Mil Litros"] {
     title = context.around("Lisa {tie.before}{brand}{tie.after}")
@@ -565,24 +496,15 @@ test "a brand is written as it was typed, wherever it stands" (context: Context,
   }
 }
 
-table Praise  | text: Str {
-  pretty      | "Linda"
-  plural      | "Lindos"
-  prettiest   | "Lindíssimo"
-  incredible  | "INCRIVEL"
-  marvelous   | "Maravilhosa"
-  sensational | "Sensacional"
-}
-
 test "an opener and its word both stay, whatever praise comes between them" (
   context: Context,
   first: Praise,
   second: Praise?,
-  extra: Shade,
+  extra: UnknownWord,
 ) {
   set_time_limit(120s)
   praise: Text = if second is some(more) { "{first.text} e {more.text}" } else { first.text }
-  word = Shade { ..extra, has_opener: false }.text()
+  word = extra.text()
   for opener in ["com", "c/", "em", "na", "+"] {
     title = arno_shop.barest(context.around("Lisa {opener} {praise} {word}"))
     expect title.contains("Lisa {opener} ") and title.contains(word)
@@ -602,13 +524,9 @@ test "a label keeps a value that looks like praise or a repetition" (
   context: Context,
   label: Label,
   praise: Praise?,
-  unknown: Shade,
+  unknown: UnknownWord,
 ) {
-  value: Text = if praise is some(word) {
-    word.text
-  } else {
-    Shade { ..unknown, has_opener: false }.text()
-  }
+  value: Text = if praise is some(word) { word.text } else { unknown.text() }
 
   labeled = "{label.text} {value}"
   expect arno_shop.barest(context.around("{value} Lisa {labeled}")).contains(labeled)
@@ -649,22 +567,6 @@ test "a field gets the name with what's inside it, and nothing that's around it"
 fn expect_all_or_nothing(context: Context, measure: Str) {
   title = arno_shop.barest(context.around("Lisa {measure} Forte"))
   expect title.contains("Lisa {measure} Forte") or title.contains("Lisa Forte")
-}
-
-table Link | sign: Str {
-  times    | "x"
-  capital  | "X"
-  cross    | "×"
-  star     | "*"
-  hyphen   | "-"
-  dash     | "–"
-  tilde    | "~"
-  slash    | "/"
-  comma    | ","
-  point    | "."
-  to       | " a "
-  accented | " à "
-  up_to    | " até "
 }
 
 test "two numbers that share a unit aren't parted, however they're linked" (
@@ -1119,7 +1021,7 @@ test "a labeled number stays before any word that could be its unit, whatever it
   context: Context,
   label: SizeLabel,
   number: Number,
-  unit: Shade,
+  unit: UnknownPhrase,
   is_in_field: Bool,
   was_said_before: Bool,
 ) {
