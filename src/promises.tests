@@ -1,170 +1,11 @@
 // Checks the rules in NOTES.md on generated catalogs. Each title is built from parts whose meaning
 // the test knows, and the results are judged as plain text, with no help from the splitter.
 import csv
-import tasks
 import unicode
-import ./promises/helpers/shop { Category, Shop, arno_shop, catalog_file }
+import ./promises/helpers/catalogs { Field, Item, Layout, catalog_of, check_catalog }
+import ./promises/helpers/shop { Category, arno_shop }
 import ./promises/helpers/titles {
   Amount, Context, Link, Number, Part, Praise, SmallLimit, Tie, UnknownPhrase, UnknownWord,
-}
-
-// What an attribute field holds, for each of the three columns.
-table Field | brand: Str | size: Str    | color: Str {
-  empty     | ""         | ""           | ""
-  blank     | " "        | "\t"         | "\u{a0}"
-  same      | "Arno"     | "1,5 Litros" | "Preta"
-  respelled | " ARNO"    | "1,5litros"  | "preto"
-  other     | "Mondial"  | "2 kg"       | "Verde"
-}
-
-fn Field.says(self, part: Part) -> Bool {
-  self is :same | :respelled and part is :arno | :liters | :black
-}
-
-data Item {
-  parts: List<Part>,
-  category: Category = :nothing,
-  brand: Field = :empty,
-  size: Field = :empty,
-  color: Field = :empty,
-  own_cell: Text = "",  // what the seller keeps in a column of their own
-  follows_blank_line: Bool = false,
-}
-
-fn Item.title(self) -> Text { "Jarra" + @parts.map(part => " {part.text}").join("") }
-
-// The cells by their headings. The seller's own headings are easily taken for a fact's.
-fn Item.cells(self) -> Map<Text, Text> {
-  Map.of_pairs([
-    ("cor interna", @own_cell),
-    ("titulo", @title()),
-    ("categoria", @category.name),
-    ("marca", @brand.brand),
-    ("tamanho", @size.size),
-    ("cor", @color.color),
-    ("tamanho da caixa", ""),
-  ])
-}
-
-fn Item.field(self, column: Str) -> Field {
-  match column {
-    "marca" => @brand
-    "tamanho" => @size
-    else => @color
-  }
-}
-
-table Separator | byte: csv.Separator {
-  comma         | ','
-  semicolon     | ';'
-  tab           | '\t'
-}
-
-data Layout { separator: Separator = :comma, rotation: u8 = 0, lacks_size_column: Bool = false }
-
-fn Layout.headings(self) -> List<Text> {
-  all = Item { parts: [] }.cells().keys()
-  first = Int(@rotation) % all.size
-  (all[first..] + all[..first]).filter(heading => heading != "tamanho" or not @lacks_size_column)
-}
-
-fn Layout.row(self, cells: Map<Text, Text>) -> List<Text> {
-  @headings().map(heading => cells.get(heading) else "")
-}
-
-fn Layout.line(self, row: [Text]) -> Text {
-  var writer = csv.Writer.for_programs(@separator.byte)
-  writer.write_row(row)
-  writer.take_text()
-}
-
-fn catalog_of(items: [Item], layout: Layout = Layout {}) -> Text {
-  var text = layout.line(layout.headings())
-  for item in items {
-    if item.follows_blank_line { text.add("\r\n") }
-    text.add(layout.line(layout.row(item.cells())))
-  }
-
-  for category in Category.all {
-    for brand in ["Arno", "Oster"] {
-      cells = Map<Text, Text>.of_pairs([("categoria", category.name), ("marca", brand)])
-      text.add(layout.line(layout.row(cells)))
-    }
-  }
-
-  text
-}
-
-// The required facts may give a category's limit in any number of lines.
-data LimitLine { category: Category, limit: SmallLimit }
-
-// The title is some of the item's parts, each whole and in order, so no number has lost its unit.
-fn Item.can_become(self, title: Str) -> Bool {
-  var rest: Text = "{title} "
-  for part in [Part.again] + @parts {
-    rest = rest.strip_prefix("{part.text} ") else rest.strip_prefix("{part.short} ") else rest
-  }
-
-  rest.is_empty()
-}
-
-// Checks the edited title, and returns the cells that should go with it.
-fn checked_cells(item: Item, title: Str, layout: Layout, limit: Int) -> Map<Text, Text> {
-  expect title.char_count() <= limit and title.starts_with("Jarra") and item.can_become(title)
-
-  var cells = item.cells(), removed = Map<Text, Part>()
-  cells["titulo"] = title
-  for part in item.parts {
-    if part.column == "padding" or part.is_in(title) { continue }
-    expect part.column != "product" and not item.category.required.contains(part.column)
-    expect removed.get_or_insert(part.column, part) == part  // A field has room for only one.
-    if not layout.headings().has(part.column) { continue }
-
-    field = item.field(part.column)
-    if field is :empty | :blank { cells[part.column] = part.text } else { expect field.says(part) }
-  }
-
-  cells
-}
-
-fn check_catalog(items: [Item], layout: Layout, default_limit: Int, lines: [LimitLine] = []) {
-  categories = lines.map(line => "{line.category.name};produto;{line.limit}\n").join("")
-  (text, outcomes) =
-    Shop { ..arno_shop, categories }.trim_file(catalog_of(items, layout), default_limit)
-  var rows = csv.rows(text, layout.separator.byte)
-  headings = rows.remove(0)
-  expect headings == layout.headings() and rows.size == items.size + 2 * Category.all.size
-
-  column = headings.find("titulo") else panic("it has titles")
-  for at, item in items {
-    title = rows[at][column]
-    own_limits = lines.filter(line => line.category == item.category).map(line => Int(line.limit))
-    limit = own_limits.min() else default_limit
-    expect (outcomes[at] is :fits) == (item.title().char_count() <= limit)
-    is_edited = outcomes[at] is :shortened(_)
-    cells = if is_edited { checked_cells(item, title, layout, limit) } else { item.cells() }
-    expect rows[at] == layout.row(cells)
-
-    for other in 0..at {
-      if items[other].title() != item.title() { expect rows[other][column] != title }
-    }
-  }
-}
-
-test "every rule holds, whatever the catalog" (
-  items: List<Item>,
-  layout: Layout,
-  limit: SmallLimit,
-) {
-  check_catalog(items, layout, limit)
-}
-
-test "every rule holds, whatever each category's limit" (
-  items: List<Item>,
-  limit: SmallLimit,
-  lines: List<LimitLine>,
-) {
-  check_catalog(items, Layout {}, limit, lines)
 }
 
 // A drawn title often has two facts of a kind, and then neither is removed.
@@ -210,55 +51,6 @@ test "an edit never removes all that tells two variants apart" (
         or differences.any(fact => fact is not some(_) or fact?.is_in(change.title) == true)
     }
   }
-}
-
-fn is_color_before_word(part: Part, parts: [Part]) -> Bool {
-  part.column == "cor"
-    and parts.find(part) is some(at)
-    and parts.get(at + 1) is some(:steel | :male | :female | :fabric | :lidless | :again)
-}
-
-test "a lone title is shortened whenever its abbreviated essentials fit" (parts: List<Part>) {
-  var distinct = List<Part>()
-  for part in parts { distinct.push_unique(part) }
-
-  // Two facts of one kind both stay, and a second "Jarra" may be part of a phrase.
-  var essentials = distinct.filter(part => match part.column {
-    "padding" => part is :again
-    "product" => true
-    else => distinct.count(other => other.column == part.column) > 1
-      or is_color_before_word(part, distinct)
-  })
-
-  // So does a dash before a digit, unless one of its neighbors goes.
-  if distinct.find(:dash) is some(at) and distinct.get(at + 1) is some(next) {
-    has_neighbors = essentials.has(next) and (at == 0 or essentials.has(distinct[at - 1]))
-    if has_neighbors and next.text.bytes[0].is_digit() { essentials.push(:dash) }
-  }
-
-  limit = "Jarra".size + essentials.sum(part => 1 + part.short.char_count())
-  item = Item { parts: distinct }
-  expect arno_shop.trim_file(catalog_of([item]), limit).1[0] is not :left_whole(_)
-}
-
-test "any text at all can be a title" (titles: List<Text>, field: Text, limit: SmallLimit) {
-  catalog = catalog_file(titles.map(title => arno_shop.row(title, field, field, field)))
-  rows = csv.rows(arno_shop.trim_file(catalog, limit).0, ',')[1..]
-  for at, title in titles {
-    expect rows[at][0] == title
-      or (title.char_count() > limit and rows[at][0].char_count() <= limit)
-  }
-}
-
-test "a damaged catalog is refused or trimmed, and never hangs" (position: u16, new_byte: u8?) {
-  item = Item { parts: Part.all, color: :same }
-  var input = catalog_of([item]).into_bytes()
-  at = Int(position) % input.size
-  if new_byte is some(byte) { input[at] = byte } else { input.truncate(at) }
-  _ = tasks.isolated(
-    limits: tasks.Limits { cpu: :total(5s), memory: 1 << 28 },
-    () => arno_shop.trim_file(input, 30).0.size catch _ { 0 },
-  )
 }
 
 table Color | label: Str | name: Str {
@@ -697,22 +489,6 @@ test "a title of only facts, sales talk and signs is left whole" (
 
   catalog = "titulo;categoria;marca\n{title};nothing;\n;nothing;Arno\n;nothing;Oster"
   expect arno_shop.trim_file(catalog, limit).0 == catalog
-}
-
-test "no other separator in the seller's own column changes how the file is split" (
-  separator: Separator,
-  other: Separator,
-  counts: [u8; 2],
-  is_title_first: Bool,
-) {
-  own = counts.map(count => "a{Char(other.byte)} ".repeat(Int(count) % 4) + "b")
-  var writer = csv.Writer.for_programs(separator.byte)
-  for at, title in ["titulo", "Jarra Oferta"] {
-    writer.write_row(if is_title_first { [title, own[at]] } else { [own[at], title] })
-  }
-
-  catalog = writer.take_text()
-  expect arno_shop.trim_file(catalog, 5).0 == catalog.replace(" Oferta", "")
 }
 
 // There are so few of these that a drawn title soon repeats one.
