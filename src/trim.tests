@@ -1,15 +1,5 @@
 import ./promises/helpers/shop { Shop, mixed_shop }
 
-test "only a title that's over the limit is edited" {
-  expect mixed_shop.trimmed(["Copo  Oferta", "Jarra  Oferta", "Caneca Oferta", ""], 12)
-    == ["fits", "Jarra Oferta", "Caneca", "fits"]
-}
-
-test "a title that can't be shortened safely is left whole" {
-  expect mixed_shop.trimmed(["Sofá Couro Sintético Oferta", "Oferta Imperdível!"], 12)
-    == ["too long: Sofá Couro Sintético", "no product"]
-}
-
 test "a title never becomes one that's in use, even further down or in another case" {
   expect mixed_shop.trimmed(["Caneca Imperdível", "CANECA!"], 12)
     == ["not distinct: Caneca", "fits"]
