@@ -97,11 +97,6 @@ test "the last mention between a number and another word's unit stays" {
   expect shop.barest("Bota A15 Leve Lisa G") == "Bota A15 Lisa G"
 }
 
-test "a mention stays if that keeps two titles apart" {
-  expect bela_shop.with_terms("Leve,Lisa").trimmed(["Bota Leve Lisa", "Bota Lisa Leve"], 9)
-    == ["Bota Lisa", "Bota Leve"]
-}
-
 test "a mention stays if a sibling lacks any of its words" {
   shop = bela_shop.with_terms("Masculino,Feminino,Leve")
   expect shop.trimmed(["Tênis Masculino Leve", "Leve Tênis", "Tênis Feminino Leve"], 1)

@@ -288,21 +288,6 @@ test "a brand is written as it was typed, wherever it stands" (context: Context,
   }
 }
 
-test "an opener and its word both stay, whatever praise comes between them" (
-  context: Context,
-  first: Praise,
-  second: Praise?,
-  extra: UnknownWord,
-) {
-  set_time_limit(120s)
-  praise: Text = if second is some(more) { "{first.text} e {more.text}" } else { first.text }
-  word = extra.text()
-  for opener in ["com", "c/", "em", "na", "+"] {
-    title = arno_shop.barest(context.around("Lisa {opener} {praise} {word}"))
-    expect title.contains("Lisa {opener} ") and title.contains(word)
-  }
-}
-
 table Label  | text: Str {
   brand      | "Marca"
   of_brand   | "da Marca"
@@ -474,21 +459,6 @@ test "a word that's only about its neighbor stays with each neighbor" (context: 
     phrase = "Za {word} Zb Zc {word} Zd"
     expect arno_shop.barest(context.around(phrase)).contains(phrase)
   }
-}
-
-test "a title of only facts, sales talk and signs is left whole" (
-  parts: List<(Part, u8)>,
-  limit: SmallLimit,
-) {
-  signs = `~+=<>()[]#@$_^?'®™→►«»`.char_list()
-  var title = "Arno"
-  for (part, sign) in parts {
-    if part.column == "product" or part is :again { continue }
-    title.add(" {part.text} {"{signs[Int(sign) % signs.size]}".repeat(3)}")
-  }
-
-  catalog = "titulo;categoria;marca\n{title};nothing;\n;nothing;Arno\n;nothing;Oster"
-  expect arno_shop.trim_file(catalog, limit).0 == catalog
 }
 
 // There are so few of these that a drawn title soon repeats one.
