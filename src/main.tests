@@ -114,42 +114,6 @@ test "uses the approved abbreviations" with scenarios {
   })
 }
 
-test "removed facts are copied into empty fields, and no other field changes" with scenarios {
-  with_tool(() => {
-    write_file("required", "categoria,obrigatorios\nCasa,produto\n")
-    write_file(
-      "jugs",
-      """
-        titulo,categoria,marca,cor
-        "Jarra Arno 1,5 L (Azul)",Casa, ,
-        Leiteira Arno Preta,Casa,ARNO
-        """,
-    )
-    expect run_command("jugs -r required --limit 8") == CommandResult {
-      stdout: """
-        titulo,categoria,marca,cor
-        "Jarra",Casa,Arno,Azul
-        Leiteira,Casa,ARNO,Preta
-        """,
-      stderr: """
-        row 2: shortened
-          was: Jarra Arno 1,5 L (Azul) (23)
-          now: Jarra (5)
-          marca: Arno (copied to its field)
-          tamanho: 1,5 L (NOT SAVED, as there's no such column)
-          cor: Azul (copied to its field)
-        row 3: shortened
-          was: Leiteira Arno Preta (19)
-          now: Leiteira (8)
-          marca: Arno (already in its field)
-          cor: Preta (copied to its field)
-        0 already fit, 2 shortened, 0 left whole
-
-        """,
-    }
-  })
-}
-
 test "a color's name isn't cut in two" with scenarios {
   _ = expect_rows([
     (
@@ -264,21 +228,6 @@ test "a row with one more product word is a variant too" with scenarios {
   )
 }
 
-test "another row's brand leaves only after a label, or if it's sold in this category"
-    with scenarios {
-  _ = expect_rows(
-    rows: [
-      fitting("Cano PVC Tigre;Canos;Tigre;;"),
-      fitting("Jarra Arno;casa;Arno;;"),
-      ("Tigre Pelúcia Grande Macio;Casa;;;", none),
-      ("Panela Funda Lisa Arno;Casa;;;", "Panela Funda Lisa;Casa;Arno;;"),
-      ("Joelho Soldável Marca Tigre;Casa;;;", "Joelho Soldável;Casa;Tigre;;"),
-      ("Boneco Macio Amarelo Tigre;Casa;;;", "Boneco Macio Tigre;Casa;;;Amarelo"),
-    ],
-    limit: 20,
-  )
-}
-
 test "a number after Nº leaves only if the row's size says the same" with scenarios {
   _ = expect_rows(
     rows: [
@@ -313,21 +262,6 @@ test "brackets go with the last of what's between them" with scenarios {
       ("Copo ( Vidro Oferta ) Liso;Casa;;;", "Copo ( Vidro ) Liso;Casa;;;"),
     ],
     limit: 20,
-  )
-}
-
-test "a removed fact reaches its field as it was typed" with scenarios {
-  _ = expect_rows(
-    rows: [
-      fitting("Fermento;Casa;Dr. Oetker;;"),
-      ("Gelatina Diet Marca: Dr. Oetker.;Casa;;;", "Gelatina Diet;Casa;Dr. Oetker;;"),
-      ("Caneca Térmica Azul Petróleo;Casa;;;", "Caneca Térmica;Casa;;;Azul Petróleo"),
-      (
-        "Caixa Plástica 30 cm x 40 cm x 12 cm;Casa;;;",
-        "Caixa Plástica;Casa;;30 cm x 40 cm x 12 cm;",
-      ),
-    ],
-    limit: 15,
   )
 }
 

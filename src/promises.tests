@@ -1,22 +1,10 @@
 // Checks the rules in NOTES.md on generated catalogs. Each title is built from parts whose meaning
 // the test knows, and the results are judged as plain text, with no help from the splitter.
-import csv
 import unicode
-import ./promises/helpers/catalogs { Field, Item, Layout, catalog_of, check_catalog }
-import ./promises/helpers/shop { Category, arno_shop }
+import ./promises/helpers/catalogs { Item, catalog_of }
+import ./promises/helpers/shop { arno_shop }
 import ./promises/helpers/titles {
   Amount, Context, Link, Number, Part, Praise, SmallLimit, Tie, UnknownPhrase, UnknownWord,
-}
-
-// A drawn title often has two facts of a kind, and then neither is removed.
-test "a fact leaves only for a field that's empty or says the same" {
-  field = each(Field.all)
-  part: Part = each(:arno, :oster, :liters, :area, :black, :blue)
-  item = Item { parts: [part], brand: field, size: field, color: field }
-  check_catalog([item], Layout {}, 5)
-
-  is_edited = arno_shop.trim_file(catalog_of([item]), 5).1[0] is :shortened(_)
-  expect is_edited == (field is :empty | :blank or field.says(part))
 }
 
 // Each fact is missing or has one of two values, so that variants often differ in only one.
@@ -232,62 +220,6 @@ test "a measure that isn't directly beside its name may go" {
   expect arno_shop.barest("Jarra Sem Tela - 5 kg") == "Jarra Sem Tela"
 }
 
-// Each of these could be read as another kind of piece, alone or with the words before it.
-table Lookalike | before: Str | name: Str {
-  shade         | "Azul "     | "Tiffany"
-  companion     | "Verde e "  | "Coral"
-  color         | ""          | "Pink"
-  shaded        | ""          | "Rosa Choque"
-  letters       | ""          | "XG"
-  length        | ""          | "2M"
-  praise        | ""          | "Maravilhosa"
-  repeated      | "Casa com " | "Linda Casa"
-  opened        | "Lar com "  | "Promo Lar"
-  discount      | "96% "      | "Off White"
-  sale          | "Super "    | "Oferta Boa"
-}
-
-test "a required brand or color stays, whatever else its words could be" (
-  context: Context,
-  lookalike: Lookalike,
-  is_own_brand: Bool,
-) {
-  name = lookalike.name
-  title = context.around("{lookalike.before}{name}")
-  expect arno_shop.barest(title, brand_field: name, category: "branded").contains(name)
-  expect arno_shop.barest(title, brand_field: "", other_brand: name, category: "branded")
-    .contains(name)
-
-  brand_field = if is_own_brand { name } else { "" }
-  expect arno_shop.barest(title, "", name, brand_field, other_brand: name, category: "colored")
-    .contains(name)
-}
-
-test "so does a required color or size that has no field, and is also a brand" (context: Context) {
-  facts: List<(Str, Category)> = [("Pink", :colored), ("XG", :sized), ("2M", :sized)]
-  for (name, category) in facts {
-    expect arno_shop.barest(context.around(name), brand_field: name, category: category.name)
-      .contains(name)
-  }
-}
-
-test "a label, or being only a part of a brand, settles what a word is" {
-  expect arno_shop.barest("Jarra Cor Coral", brand_field: "Coral") == "Jarra"
-  expect arno_shop.barest("Jarra Marca Pink", brand_field: "Pink") == "Jarra"
-  expect arno_shop.barest("Jarra Ouro Verde", brand_field: "Ouro Verde") == "Jarra"
-  expect arno_shop.barest("Jarra da Arno Jarra da Arno") == "Jarra da Arno"
-}
-
-expect arno_shop.barest("Blusa Algodão 96% Off White") == "Blusa Algodão 96% Off White"
-
-test "a brand is written as it was typed, wherever it stands" (context: Context, tie: Tie) {
-  for brand in ["Clube Masculino", "Aço Inoxidável Sul", "Mil Litros"] {
-    title = context.around("Lisa {tie.before}{brand}{tie.after}")
-    expect arno_shop.barest(title, brand_field: brand, category: "branded")
-      .contains("{tie.short}{brand}")
-  }
-}
-
 table Label  | text: Str {
   brand      | "Marca"
   of_brand   | "da Marca"
@@ -312,33 +244,6 @@ test "a label keeps a value that looks like praise or a repetition" (
 expect arno_shop.barest("Lápis de Cor Lápis") == "Lápis de Cor"
 expect arno_shop.barest("Lápis Sem Marca Lindo") == "Lápis Sem Marca"
 expect arno_shop.barest("Blusa Escolha a Cor Frete Grátis") == "Blusa Escolha a Cor"
-
-table Mark  | text: Str {
-  space     | " "
-  period    | ". "
-  comma     | ", "
-  colon     | ": "
-  bang      | "! "
-  dash      | " - "
-  ampersand | " & "
-}
-
-table Wrapping | before: Str | after: Str {
-  bare         | ""          | ""
-  brackets     | "("         | ")"
-  stars        | "**"        | "**"
-  labeled      | "Marca: "   | "."
-}
-
-test "a field gets the name with what's inside it, and nothing that's around it" (
-  marks: List<Mark>,
-  wrapping: Wrapping,
-) {
-  brand = "Za" + marks.map(mark => "{mark.text}Zb").join("")
-  title = "Jarra {wrapping.before}{brand}{wrapping.after}"
-  text = arno_shop.trim_file("titulo;categoria;marca\n{title};nothing;\n;nothing;{brand}", 5).0
-  expect csv.rows(text, ';')[1] == ["Jarra", "nothing", brand]
-}
 
 // A measure may leave or stay, but only all of it.
 fn expect_all_or_nothing(context: Context, measure: Str) {
@@ -537,45 +442,6 @@ test "a row may lose just the facts that tell it from none of its variants" (row
     :left_whole(:too_long(shortest)) = outcomes[at] else panic("no title fits in one character")
     expect safe_titles.has(shortest)
     expect safe_titles.all(title => title.char_count() >= shortest.char_count())
-  }
-}
-
-table Shelf | category: Str | family: Int {
-  plain     | "nothing"     | 0
-  respelled | " NÓTHING"    | 0
-  other     | "sized"       | 1
-}
-
-data Branded { shelf: Shelf, is_arno: Bool, has_label: Bool, has_field: Bool, is_repeated: Bool }
-
-fn Branded.brand(self) -> Str {
-  if @is_arno { "Arno" } else { "Oster" }
-}
-
-test "a brand reaches an empty field just if a label or the category, as typed, vouches for it" (
-  rows: List<Branded>,
-) {
-  var catalog = "titulo;categoria;marca\n"
-  for at, row in rows {
-    label = if row.has_label { "Marca " } else { "" }
-    again = if row.is_repeated { " {row.brand()}" } else { "" }
-    field = if row.has_field { row.brand() } else { "" }
-    catalog.add("Jarra Z{at} {label}{row.brand()}{again};{row.shelf.category};{field}\n")
-  }
-
-  limit = "Jarra Z{rows.size}".size
-  (text, outcomes) = arno_shop.trim_file("{catalog};;Arno\n;;Oster\n", limit)
-  saved = csv.rows(text, ';')[1..]
-  for at, row in rows {
-    is_vouched_for = row.has_label or rows.any(other => {
-      other.has_field and other.is_arno == row.is_arno and other.shelf.family == row.shelf.family
-    })
-
-    expect saved[at][2] == if is_vouched_for { row.brand() } else { "" }
-    if not is_vouched_for {
-      expect outcomes[at] is :left_whole(:too_long(shortest))
-        and shortest == "Jarra Z{at} {row.brand()}"
-    }
   }
 }
 

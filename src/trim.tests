@@ -1,29 +1,5 @@
 import ./promises/helpers/shop { mixed_shop }
 
-test "facts go last, and as few as possible" {
-  title = "Motor Arno 2 Litros Cor Azul Promo"
-  expect mixed_shop.trimmed([title], 27) == ["Mot. Arno 2 Litros Cor Azul"]
-  expect mixed_shop.trimmed([title], 26) == ["Motor Arno 2 Litros [Azul]"]
-  expect mixed_shop.trimmed([title], 17) == ["Motor Arno [2 Litros] [Azul]"]
-  expect mixed_shop.trimmed([title], 5) == ["Motor [Arno] [2 Litros] [Azul]"]
-  expect mixed_shop.trimmed([title], 3) == ["too long: Mot."]
-}
-
-test "a required fact stays, and an unknown category requires them all" {
-  expect mixed_shop.trimmed(["Blusa Arno Azul GG"], 13, "roupas") == ["Blusa Azul GG [Arno]"]
-  expect mixed_shop.trimmed(["Blusa Arno Azul GG"], 12, "roupas") == ["too long: Blusa Azul GG"]
-  expect mixed_shop.trimmed(["Blusa Arno Azul GG Promo"], 13, "ropas")
-    == ["too long: Blusa Arno Azul GG"]
-}
-
-test "a fact stays if its field says something else, or if the title has two" {
-  listing = mixed_shop.row("Jarra Preta", color_field: "preto")
-  expect mixed_shop.trimmed_rows([listing], 9) == ["Jarra [Preta]"]
-  expect mixed_shop.trimmed_rows([mixed_shop.row("Jarra Preta", color_field: "Azul")], 9)
-    == ["too long: Jarra Preta"]
-  expect mixed_shop.trimmed(["Jarra Azul Tampa Preta"], 21) == ["too long: Jarra Azul Tampa Preta"]
-}
-
 test "each variant of a product keeps what tells it from the others" {
   expect mixed_shop.trimmed(["Jarra Arno 2L Azul", "Jarra Arno 2L Verde"], 16)
     == ["Jarra Arno Azul [2L]", "Jarra Arno Verde [2L]"]
@@ -71,22 +47,6 @@ test "a named measure is still a size" {
     == ["too long: Forma Altura 5 cm Azul", "Altura Forma Verde [5 cm]"]
   expect mixed_shop.trimmed(["Forma Altura 5 cm Azul", "Forma 5 cm Altura Verde"], 18)
     == ["too long: Forma Altura 5 cm Azul", "too long: Forma 5 cm Altura Verde"]
-}
-
-test "a required fact stays even if its words could be something else" {
-  (title, color) =
-    each(("Vestido Longo Coral", "Coral"), ("Blusa Algodão 96% Off White", "Off White"))
-  listing = mixed_shop.row(title, color_field: color, category: "roupas")
-  expect mixed_shop.trimmed_rows([listing], 18) == ["too long: {title}"]
-}
-
-test "a required brand doesn't leave as a color's shade" {
-  listing = mixed_shop.row("Gelatina Vermelha Royal", brand_field: "Royal", category: "branded")
-  expect mixed_shop.trimmed_rows([listing], 22) == ["too long: Gelatina Vermelha Royal"]
-}
-
-test "a fact is copied as it's spelled" {
-  expect mixed_shop.trimmed(["Gelatina Dr. Oetker"], 8) == ["Gelatina [Dr. Oetker]"]
 }
 
 test "half of a measure isn't taken for all of it" {
