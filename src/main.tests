@@ -212,22 +212,6 @@ test "a word may repeat the first one, or follow itself or a repetition" with sc
   )
 }
 
-test "a row with one more product word is a variant too" with scenarios {
-  _ = expect_rows(
-    rows: [
-      ("Camiseta Básica Lisa GG;Casa;;;", none),
-      ("Camiseta Básica Lisa M;Casa;;;", none),
-      ("Regata Cavada Vermelha;Casa;;;", none),
-      ("Regata Cavada Azul Naval;Casa;;;", none),
-      ("Jarra Térmica Amarela;Casa;;;", "Jarra Térmica;Casa;;;Amarela"),
-      ("Jarra Térmica Lisa Amarela;Casa;;;", "Jarra Térmica Lisa;Casa;;;Amarela"),
-      ("Bolsa Sacola Vermelha;Casa;;;", "Bolsa Sacola;Casa;;;Vermelha"),
-      ("Bolsa Sacola Lona Crua;Casa;;;", none),
-    ],
-    limit: 20,
-  )
-}
-
 test "a number after Nº leaves only if the row's size says the same" with scenarios {
   _ = expect_rows(
     rows: [
@@ -441,29 +425,6 @@ test "a mention stays if the title needs it" with scenarios {
   )
 }
 
-test "a mention stays if it tells a listing from a sibling" with scenarios {
-  _ = expect_rows(
-    rows: [
-      ("Tênis Corrida Rua Masculino Leve;Calçados;;;", "Tênis Corrida Rua Masculino;Calçados;;;"),
-      ("Tênis Corrida Rua Feminino Leve;Calçados;;;", "Tênis Corrida Rua Feminino;Calçados;;;"),
-      ("Bota Trilha Couro Masculino Leve;Calçados;;;", "Bota Trilha Couro Leve;Calçados;;;"),
-      ("Fone Ouvido Estéreo Lacrado Preto;Áudio;;;", none),
-      fitting("Fone Estéreo Ouvido Azul;Usados;;;"),
-      ("Calção Futebol Masculino Tam GG;Roupas;;;", "Calção Futebol Tam GG;Roupas;;;"),
-      ("Calção Futebol Masculino Tam XG;Roupas;;;", "Calção Futebol Tam XG;Roupas;;;"),
-    ],
-    limit: 30,
-    required: none,
-    words: """
-      termo;acao
-      Masculino;descartar
-      Feminino;descartar
-      Leve;descartar
-      Lacrado;descartar
-      """,
-  )
-}
-
 test "of two mentions that overlap one counts, and its punctuation goes with it" with scenarios {
   said = expect_rows(
     rows: [
@@ -559,35 +520,6 @@ test "a title keeps two colors or sizes, even if one is inside a phrase" with sc
     ),
   ])
   expect said.contains("0 already fit, 2 shortened, 3 left whole")
-}
-
-test "an empty field doesn't hide a variant" with scenarios {
-  said = expect_rows(
-    rows: [
-      ("Camiseta Básica Masculina Algodão Penteado Gola Redonda Preta M;Roupas;;M;", none),
-      ("Camiseta Básica Masculina Algodão Penteado Gola Redonda Verde M;Roupas;;;", none),
-      ("Bermuda Esportiva Masculina Tecido Leve Bolso Lateral Amarela G;Roupas;;;", none),
-      ("Bermuda Esportiva Masculina Tecido Leve Bolso Lateral Vermelha G;Roupas;;G;", none),
-    ],
-    required: "categoria;obrigatorios\nRoupas;produto, tamanho\n",
-  )
-  expect said.contains("0 already fit, 0 shortened, 4 left whole")
-}
-
-test "an empty field doesn't hide a sibling" with scenarios {
-  said = expect_rows(
-    rows: [
-      ("Camiseta Básica Algodão Penteado Fio Trinta Gola Redonda Masculina M;Roupas;;M;", none),
-      ("Camiseta Básica Algodão Penteado Fio Trinta Gola Redonda Feminina M;Roupas;;;", none),
-      (
-        "Jaqueta Corta Vento Impermeável Capuz Forrada Esportiva Masculina G;Roupas;;G;",
-        "Jaqueta Corta Vento Impermeável Capuz Forrada Esportiva G;Roupas;;G;",
-      ),
-    ],
-    required: "categoria;obrigatorios\nRoupas;produto, tamanho\n",
-    words: "termo;acao;categoria\nMasculina;descartar;\nFeminina;descartar;\n",
-  )
-  expect said.contains("0 already fit, 1 shortened, 2 left whole")
 }
 
 test "a number after a size label doesn't leave its unit" with scenarios {

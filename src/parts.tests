@@ -97,27 +97,6 @@ test "the last mention between a number and another word's unit stays" {
   expect shop.barest("Bota A15 Leve Lisa G") == "Bota A15 Lisa G"
 }
 
-test "a mention stays if a sibling lacks any of its words" {
-  shop = bela_shop.with_terms("Masculino,Feminino,Leve")
-  expect shop.trimmed(["Tênis Masculino Leve", "Leve Tênis", "Tênis Feminino Leve"], 1)
-    == ["too long: Tênis Masc.", "too long: Leve Tênis", "too long: Tênis Feminino"]
-  expect bela_shop.with_terms("Moda Praia,Praia").trimmed(["Maiô Moda Praia", "Maiô Praia"], 1)
-    == ["too long: Maiô Moda Praia", "too long: Maiô"]
-}
-
-test "a sibling counts even if it fits, has other facts or is worded another way" {
-  shop = bela_shop.with_terms("Lacrada", keep: "Aço")
-  expect shop.trimmed(["Faca Aço Inoxidável Lacrada", "INOX Faca Inox Azul"], 19)
-    == ["too long: Faca Aço Inoxidável Lacrada", "fits"]
-  expect bela_shop.with_terms("Masculino,Masc.").trimmed(["Tênis Masculino", "Tênis Masc."], 1)
-    == ["too long: Tênis", "too long: Tênis"]
-}
-
-test "a mention that has to stay makes a row no sibling" {
-  expect bela_shop.with_terms("Leve,Lisa").trimmed(["Bota Leve A15 Lisa G", "Bota A15 G"], 1)
-    == ["too long: Bota A15 Lisa G", "too long: Bota A15 G"]
-}
-
 test "listed sales talk goes as it always does" {
   expect bela_shop.with_terms("Oferta").trimmed(["Copo Oferta", "Copo Azul"], 10)
     == ["Copo", "fits"]

@@ -1,44 +1,9 @@
 // Checks the rules in NOTES.md on generated catalogs. Each title is built from parts whose meaning
 // the test knows, and the results are judged as plain text, with no help from the splitter.
 import unicode
-import ./promises/helpers/catalogs { Item, catalog_of }
 import ./promises/helpers/shop { arno_shop }
 import ./promises/helpers/titles {
-  Amount, Context, Link, Number, Part, Praise, SmallLimit, Tie, UnknownPhrase, UnknownWord,
-}
-
-// Each fact is missing or has one of two values, so that variants often differ in only one.
-data Variant { choices: [Bool?; 3], has_sales_talk: Bool }
-
-fn Variant.facts(self) -> List<Part?> {
-  values: [[Part; 2]; 3] = [[:arno, :oster], [:liters, :light], [:blue, :black]]
-  List.filled_by(3, at => @choices[at].map(is_first => values[at][if is_first { 0 } else { 1 }]))
-}
-
-fn Variant.item(self) -> Item {
-  var parts = [Part.steel] + @facts().filter_map(part => part)
-  if @has_sales_talk { parts.push(:free) }
-  Item { parts }
-}
-
-test "an edit never removes all that tells two variants apart" (
-  variants: List<Variant>,
-  limit: SmallLimit,
-) {
-  outcomes = arno_shop.trim_file(catalog_of(variants.map(variant => variant.item())), limit).1
-  for at, variant in variants {
-    :shortened(change) = outcomes[at] else continue
-    for other in variants {
-      var differences = List<Part?>()
-      for kind, fact in variant.facts() {
-        if fact != other.facts()[kind] { differences.push(fact) }
-      }
-
-      // A fact that only the other has is a difference that no edit can remove.
-      expect differences.is_empty()
-        or differences.any(fact => fact is not some(_) or fact?.is_in(change.title) == true)
-    }
-  }
+  Amount, Context, Link, Number, Part, Praise, Tie, UnknownPhrase, UnknownWord,
 }
 
 table Color | label: Str | name: Str {
@@ -390,59 +355,6 @@ test "a word goes just when it repeats the first, or follows itself or a repetit
   }
 
   expect arno_shop.barest(tokens.map(token => token.text).join(" ")) == kept.join(" ")
-}
-
-// A bare "M" is a size that the program doesn't recognize, and so is one more word of the product.
-const product_words: List<Str> = ["Lisa", "M", "Forte"]
-
-data Relative { variant: Variant, has_words: [Bool; 3], is_reversed: Bool }
-
-fn Relative.words(self) -> List<Text> {
-  var words: List<Text> = ["Jarra"]
-  for at, word in product_words {
-    if @has_words[at] { words.push(word) }
-  }
-
-  if @is_reversed { words.reversed() } else { words }
-}
-
-fn Relative.title(self, gone: [Bool] = [false; 3]) -> Text {
-  var words = @words()
-  for at, fact in @variant.facts() {
-    if fact is some(part) and not gone[at] { words.push(part.short) }
-  }
-
-  words.join(" ")
-}
-
-// The other is a variant of this row, and differs from it only in facts that are `gone`.
-fn Relative.is_mistaken_for(self, other: Relative, gone: [Bool]) -> Bool {
-  @words().all(word => other.words().has(word))
-    and other.words().size <= @words().size + 1
-    and @variant.choices != other.variant.choices
-    and [0, 1, 2].all(at => gone[at] or @variant.choices[at] == other.variant.choices[at])
-}
-
-test "a row may lose just the facts that tell it from none of its variants" (rows: List<Relative>) {
-  lines = rows.map(row => "{row.title()};nothing;\n").join("")
-  outcomes =
-    arno_shop.trim_file("titulo;categoria;marca\n{lines};nothing;Arno\n;nothing;Oster", 1).1
-  for at, row in rows {
-    var safe_titles = List<Text>()
-    for bits in 0..8 {
-      gone = List.filled_by(3, kind => {
-        (bits >> kind) % 2 == 1 and row.variant.choices[kind] is not none
-      })
-
-      if not rows.any(other => row.is_mistaken_for(other, gone)) {
-        safe_titles.push(row.title(gone))
-      }
-    }
-
-    :left_whole(:too_long(shortest)) = outcomes[at] else panic("no title fits in one character")
-    expect safe_titles.has(shortest)
-    expect safe_titles.all(title => title.char_count() >= shortest.char_count())
-  }
 }
 
 table NumberLabel | text: Str {

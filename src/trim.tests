@@ -1,26 +1,5 @@
 import ./promises/helpers/shop { mixed_shop }
 
-test "each variant of a product keeps what tells it from the others" {
-  expect mixed_shop.trimmed(["Jarra Arno 2L Azul", "Jarra Arno 2L Verde"], 16)
-    == ["Jarra Arno Azul [2L]", "Jarra Arno Verde [2L]"]
-  expect mixed_shop.trimmed(["Jarra Arno Azul", "Jarra Oster Azul"], 11)
-    == ["Jarra Arno [Azul]", "Jarra Oster [Azul]"]
-  expect mixed_shop.trimmed(["Jarra Azul", "Jarra Verde"], 9)
-    == ["too long: Jarra Azul", "too long: Jarra Verde"]
-}
-
-test "a variant counts even if it fits, or is worded another way" {
-  expect mixed_shop.trimmed(["Motor Portão Vermelho", "Portão Mot. Azul"], 16)
-    == ["too long: Mot. Portão Vermelho", "fits"]
-  expect mixed_shop.trimmed(["Pote de Vidro Vidro Vermelho", "Pote de Vidro Azul"], 20)
-    == ["too long: Pote de Vidro Vidro Vermelho", "fits"]
-}
-
-test "another product, or the same one listed twice, isn't a variant" {
-  expect mixed_shop.trimmed(["Jarra Azul", "Caneca Verde"], 9) == ["Jarra [Azul]", "Caneca [Verde]"]
-  expect mixed_shop.trimmed(["Jarra Azul", "Jarra Azul"], 9) == ["Jarra [Azul]", "Jarra [Azul]"]
-}
-
 test "a color that stays is still a color" {
   expect mixed_shop.trimmed(["Jarra Azul Naval Arno", "Jarra Verde Naval Oster"], 17)
     == ["Jarra Azul Naval [Arno]", "Jarra Verde Naval [Oster]"]

@@ -1,6 +1,37 @@
-// Checks that two rows stay distinguishable, whichever of their attribute fields were filled in.
-import ./promises/helpers/shop { Shop }
-import ./trim { Listing }
+// An empty field never hides a variant or a sibling.
+import server/scenarios
+import ../trim { Listing }
+import ./helpers/command { expect_rows }
+import ./helpers/shop { Shop }
+
+test "an empty field doesn't hide a variant" with scenarios {
+  said = expect_rows(
+    rows: [
+      ("Camiseta Básica Masculina Algodão Penteado Gola Redonda Preta M;Roupas;;M;", none),
+      ("Camiseta Básica Masculina Algodão Penteado Gola Redonda Verde M;Roupas;;;", none),
+      ("Bermuda Esportiva Masculina Tecido Leve Bolso Lateral Amarela G;Roupas;;;", none),
+      ("Bermuda Esportiva Masculina Tecido Leve Bolso Lateral Vermelha G;Roupas;;G;", none),
+    ],
+    required: "categoria;obrigatorios\nRoupas;produto, tamanho\n",
+  )
+  expect said.contains("0 already fit, 0 shortened, 4 left whole")
+}
+
+test "an empty field doesn't hide a sibling" with scenarios {
+  said = expect_rows(
+    rows: [
+      ("Camiseta Básica Algodão Penteado Fio Trinta Gola Redonda Masculina M;Roupas;;M;", none),
+      ("Camiseta Básica Algodão Penteado Fio Trinta Gola Redonda Feminina M;Roupas;;;", none),
+      (
+        "Jaqueta Corta Vento Impermeável Capuz Forrada Esportiva Masculina G;Roupas;;G;",
+        "Jaqueta Corta Vento Impermeável Capuz Forrada Esportiva G;Roupas;;G;",
+      ),
+    ],
+    required: "categoria;obrigatorios\nRoupas;produto, tamanho\n",
+    words: "termo;acao;categoria\nMasculina;descartar;\nFeminina;descartar;\n",
+  )
+  expect said.contains("0 already fit, 1 shortened, 2 left whole")
+}
 
 const shirt_shop = Shop { brands: ["Arno", "Oster", "Walita"] }.with_terms("Masculina,Feminina")
 
