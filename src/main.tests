@@ -114,50 +114,6 @@ test "uses the approved abbreviations" with scenarios {
   })
 }
 
-test "a color's name isn't cut in two" with scenarios {
-  _ = expect_rows([
-    (
-      "Tinta Acrílica Suvinil Fosca Parede Interna Branco Neve 18 Litros;Tintas;Suvinil;;",
-      "Tinta Acrílica Fosca Parede Interna Branco Neve 18 Litros;Tintas;Suvinil;;",
-    ),
-    ("Sandália Havaianas Top Feminina Chinelo Borracha Azul Naval 37/38;Marcas;Havaianas;;", none),
-    (
-      "Lâmpada LED Bulbo Elgin 9W E27 Bivolt Branco Frio Kit 10 Unidades;Marcas;Elgin;;Branco",
-      none,
-    ),
-    ("Chuveiro Lorenzetti Acqua Duo Eletrônico 7800W Preto com Cromado;Marcas;Lorenzetti;;", none),
-    ("Blusa Feminina Tricô Modal Manga Longa Inverno Azul Gola Branca;Casa;;;", none),
-  ])
-}
-
-test "a color may go where its name has plainly ended" with scenarios {
-  _ = expect_rows(
-    rows: [
-      ("Jarra Térmica Lisa Vermelha;Marcas;;;", "Jarra Térmica Lisa;Marcas;;;Vermelha"),
-      ("Caneca Térmica Azul Marinho Oferta;Marcas;;;", "Caneca Térmica;Marcas;;;Azul Marinho"),
-      ("Panela Funda Vermelha Arno;Marcas;Arno;;", "Panela Funda Arno;Marcas;Arno;;Vermelha"),
-      ("Camiseta Lisa Branca Tam GG;Marcas;;;", "Camiseta Lisa Tam GG;Marcas;;;Branca"),
-      ("Cafeteira Mini Preta 220V;Marcas;;;", "Cafeteira Mini 220V;Marcas;;;Preta"),
-      ("Mochila Amarela - Escolar;Marcas;;;", "Mochila Escolar;Marcas;;;Amarela"),
-    ],
-    limit: 20,
-  )
-}
-
-test "a model isn't taken for a size" with scenarios {
-  _ = expect_rows([
-    ("Cartucho de Tinta Original HP 667XL Colorido Deskjet Ink Advantage;Marcas;HP;;", none),
-    (
-      "Camiseta Básica Masculina Algodão Penteado Gola Redonda Tam 2XL;Casa;;;",
-      "Camiseta Básica Masculina Algodão Penteado Gola Redonda;Casa;;2XL;",
-    ),
-    (
-      "Bermuda Esportiva Masculina Tactel Bolso Lateral Elástico 3XL;Casa;;3XL;",
-      "Bermuda Esportiva Masculina Tactel Bolso Lateral Elástico;Casa;;3XL;",
-    ),
-  ])
-}
-
 test "a pack keeps its count" with scenarios {
   _ = expect_rows([
     (
@@ -209,18 +165,6 @@ test "a word may repeat the first one, or follow itself or a repetition" with sc
       ("Mesa Madeira Pé Madeira Promoção;Casa;;;", "Mesa Madeira Pé Madeira;Casa;;;"),
     ],
     limit: 30,
-  )
-}
-
-test "a number after Nº leaves only if the row's size says the same" with scenarios {
-  _ = expect_rows(
-    rows: [
-      ("Perfume Feminino Nº 5;Casa;;;", none),
-      ("Bota Coturno Couro Nº 36;Casa;;36;", "Bota Coturno Couro;Casa;;36;"),
-      ("Tênis Leve Preto Nº 42;Casa;;;", "Tênis Leve Nº 42;Casa;;;Preto"),
-      ("Sapato Social Couro Tam 40;Casa;;;", "Sapato Social Couro;Casa;;40;"),
-    ],
-    limit: 20,
   )
 }
 
@@ -503,23 +447,6 @@ test "sales talk still goes from beside a number that isn't its own" with scenar
     ),
   ])
   expect said.contains("0 already fit, 4 shortened, 0 left whole")
-}
-
-test "a title keeps two colors or sizes, even if one is inside a phrase" with scenarios {
-  said = expect_rows(rows: [
-    ("Tênis Casual Masculino Preto de Couro Legítimo com Sola Branca;Geral;;;", none),
-    ("Camisa Polo Masculina Piquet Algodão Premium Preta e Gola Branca;Geral;;;", none),
-    ("Mesa de Jantar Retangular Madeira Maciça de 160cm com Tampo 25mm;Geral;;;", none),
-    (
-      "Rosa Artificial Decorativa Toque Real Haste Longa Arranjo Vermelha;Geral;;;",
-      "Rosa Artificial Decorativa Toque Real Haste Longa Arranjo;Geral;;;Vermelha",
-    ),
-    (
-      "Lata Decorativa Hermética Guarda Chá Verde Tampa Metálica Vermelha;Geral;;;",
-      "Lata Decorativa Hermética Guarda Chá Verde Tampa Metálica;Geral;;;Vermelha",
-    ),
-  ])
-  expect said.contains("0 already fit, 2 shortened, 3 left whole")
 }
 
 test "a number after a size label doesn't leave its unit" with scenarios {

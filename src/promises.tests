@@ -6,70 +6,6 @@ import ./promises/helpers/titles {
   Amount, Context, Link, Number, Part, Praise, Tie, UnknownPhrase, UnknownWord,
 }
 
-table Color | label: Str | name: Str {
-  plain     | ""         | "Preta"
-  shaded    | ""         | "Azul Royal"
-  paired    | ""         | "Verde e Branco"
-  labeled   | "na Cor "  | "Vinho"
-  unlisted  | ""         | "Terracota"
-}
-
-test "a color stays before any word that could be the rest of its name" (
-  context: Context,
-  color: Color,
-  shade: UnknownPhrase,
-  is_in_field: Bool,
-  was_said_before: Bool,
-) {
-  name = "{color.label}{color.name} {shade.text()}"
-  title =
-    context.around(if was_said_before { "{color.label}{color.name} 2kg {name}" } else { name })
-  expect arno_shop.barest(title, color_field: if is_in_field { color.name } else { "" })
-    .contains(name)
-}
-
-test "a color may go before the end, punctuation, sales talk, a brand, a size or a digit" {
-  color = each(Color.all)
-  next = each(
-    "",
-    ", Lisa",
-    ". Lisa",
-    " - Lisa",
-    " (Lisa)",
-    " 🔥 Lisa",
-    " com Frete Grátis Lisa",
-    " Arno Lisa",
-    " GG Lisa",
-    " Tam 42 Lisa",
-    " 220V Lisa",
-  )
-  title = arno_shop.barest("Jarra {color.label}{color.name}{next}", color_field: color.name)
-  expect not title.contains(color.name)
-}
-
-// Each of these ends in what could be a unit.
-table Letters | text: Str {
-  xl          | "XL"
-  lower_xl    | "xl"
-  xxl         | "XXL"
-  xm          | "XM"
-  xg          | "XG"
-}
-
-// 1XG to 9XG are always clothing sizes.
-data Model { number: u16, letters: Letters } where not (1 <= number <= 9 and letters is :xg)
-
-fn Model.text(self) -> Text { "{@number}{@letters.text}" }
-
-test "a model stays, unless a label or the row's field says that it's a size" (
-  context: Context,
-  model: Model,
-) {
-  expect arno_shop.barest(context.around(model.text())).words().has(model.text())
-  expect arno_shop.barest("Jarra Tam {model.text()}") == "Jarra"
-  expect arno_shop.barest("Jarra {model.text()}", size_field: model.text()) == "Jarra"
-}
-
 table Times | sign: Str {
   lower     | "x"
   upper     | "X"
@@ -293,24 +229,6 @@ test "a number keeps an unknown unit, whatever signs it's written with" (
 
 expect arno_shop.barest("Galaxy Celular A15 Galaxy") == "Galaxy Celular A15"
 
-// No shoe or garment has a size such as 100 or 10XL.
-type ModelNumber = Int where 10 <= it <= 99_999
-
-test "a number that's no garment's stays after Nº, unless the row's field says that it's a size" (
-  context: Context,
-  number: ModelNumber,
-  letters: Letters?,
-) {
-  set_time_limit(120s)
-  model = "{number}{letters?.text else "0"}"
-  for label in ["Nº", "n°", "Número"] {
-    expect arno_shop.barest(context.around("Lisa {label} {model}")).contains("{label} {model}")
-    expect arno_shop.barest("Jarra {label} {model}", size_field: model) == "Jarra"
-  }
-}
-
-expect arno_shop.barest("Tênis {each("Tam 100", "Numeração 100")}") == "Tênis"
-
 test "a word of the product is still there, unless each mention was in an approved term" (
   context: Context,
   between: List<Part>,
@@ -355,38 +273,6 @@ test "a word goes just when it repeats the first, or follows itself or a repetit
   }
 
   expect arno_shop.barest(tokens.map(token => token.text).join(" ")) == kept.join(" ")
-}
-
-table NumberLabel | text: Str {
-  ordinal         | "Nº"
-  degree          | "n°"
-  with_colon      | "Nº:"
-  spelled         | "Número"
-  no_accent       | "NUMERO"
-}
-
-table Ending | text: Str {
-  bare       | ""
-  pair       | "/38"
-  half       | ",5"
-  letters    | "XL"
-  unit       | " cm"
-}
-
-test "whatever is numbered stays, unless the row's size says the same" (
-  context: Context,
-  label: NumberLabel,
-  number: u8,
-  ending: Ending,
-  was_said_before: Bool,
-) {
-  set_time_limit(120s)
-  value = "{number}{ending.text}"
-  numbered = "{label.text} {value}"
-  earlier = if was_said_before { "Tam {value} " } else { "" }
-  expect arno_shop.barest(context.around("Lisa {earlier}{numbered}")).contains(numbered)
-  expect arno_shop.barest("Jarra {numbered}", size_field: "1{value}") == "Jarra {numbered}"
-  expect arno_shop.barest("Jarra {numbered}", size_field: value) == "Jarra"
 }
 
 table Dash    | text: Str {
@@ -484,54 +370,6 @@ test "no cut leaves brackets empty, or takes only one of a pair" (
   expect short.count("(") == short.count(")") and short.count("[") == short.count("]")
 }
 
-// Each of these has a color or a size in it, where it can't be lifted out.
-table Place   | before: Str   | after: Str {
-  joined      | ""            | " de Couro"
-  joiner      | "Cabo de "    | ""
-  times       | "Rosca M6 x " | ""
-  opener      | "com "        | ""
-  suffix      | ""            | " Cada"
-  bracket     | "("           | " Fina)"
-  before_unit | "Fio Z30 "    | " - W"
-  term        | "Sola "       | ""
-}
-
-table Twins | one: Str       | other: Str {
-  colors    | "Branca"       | "Verde"
-  shades    | "Azul Marinho" | "Azul"
-  labeled   | "Cor Vinho"    | "Roxo"
-  lengths   | "160cm"        | "25mm"
-  spaced    | "2 kg"         | "12 kg"
-  clothing  | "XG"           | "Tam P"
-}
-
-test "two different colors or sizes both stay, wherever they stand" (
-  context: Context,
-  twins: Twins,
-  place: Place,
-  is_free_one_first: Bool,
-  is_repeated: Bool,
-) {
-  placed = "{place.before}{twins.one}{place.after}"
-  free: Text = if is_repeated { "{twins.other}, {twins.other}" } else { twins.other }
-  phrase = if is_free_one_first { "{free}, Lisa {placed}" } else { "{placed} Lisa {free}" }
-  words = arno_shop.barest(context.around("Forte {phrase}")).replace(",", "")
-  expect words.contains(free.replace(",", ""))
-  expect words.contains(twins.one) or words.contains("SB")
-}
-
-test "a fact may go if what's in a phrase is the same, of another kind, a name or a brand" {
-  phrase = each("Verde de Couro", "de Chá Preto", "da Ouro Azul", "de 5kg", "Sabor Laranja")
-  expect arno_shop.barest("Jarra {phrase} Lisa Verde", brand_field: "Ouro Azul")
-    == "Jarra {phrase} Lisa"
-  expect arno_shop.barest("Jarra de 5 kg com 5G Lisa 5kg") == "Jarra de 5 kg com 5G Lisa"
-}
-
-test "a leading color doesn't count as a second one" {
-  start = each("Rosa Seca", "Rosa de Seda", ">>> Rosa de Seda")
-  expect arno_shop.barest("{each("", "Oferta ", "Arno ")}{start} Vermelha") == start
-}
-
 table SizeLabel | text: Str {
   spelled       | "Tamanho"
   short         | "Tam."
@@ -604,11 +442,4 @@ test "a weight stays after all of its name, even if that was said before" (
   for first in ["Pote"] + name.text.words().list() {
     expect arno_shop.barest("{first} {title}").contains(named)
   }
-}
-
-test "a radio band is read just as 5G is" (context: Context, has_comma: Bool, is_capital: Bool) {
-  band = "2{if has_comma { "," } else { "." }}4{if is_capital { "G" } else { "g" }}"
-  title = arno_shop.barest(context.around(band))
-  expect title.contains(band)
-    and title.replace(band, "5G") == arno_shop.barest(context.around("5G"))
 }

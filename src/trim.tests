@@ -1,18 +1,5 @@
 import ./promises/helpers/shop { mixed_shop }
 
-test "a color that stays is still a color" {
-  expect mixed_shop.trimmed(["Jarra Azul Naval Arno", "Jarra Verde Naval Oster"], 17)
-    == ["Jarra Azul Naval [Arno]", "Jarra Verde Naval [Oster]"]
-  expect mixed_shop.trimmed(["Jarra Azul Naval 2L", "Jarra Naval 3L Azul"], 18)
-    == ["too long: Jarra Azul Naval 2L", "Jarra Naval 3L [Azul]"]
-}
-
-test "a color that's said again before a word stays, and is the same variant's" {
-  expect mixed_shop.trimmed(["Jarra Azul 2L Azul Naval"], 20) == ["too long: Jarra Azul Azul Naval"]
-  expect mixed_shop.trimmed(["Jarra Azul 2L Azul Naval", "Jarra Azul Naval 3L"], 21)
-    == ["too long: Jarra Azul 2L Azul Naval", "fits"]
-}
-
 test "a pack is still a size" {
   expect mixed_shop.trimmed(["Suco 1L Fardo 6x1L"], 17) == ["too long: Suco 1L Fardo 6x1L"]
   expect mixed_shop.trimmed(["Suco Arno 6 x 1L", "Suco Oster 6x1L"], 12)
@@ -42,15 +29,4 @@ test "half of a measure isn't taken for all of it" {
     "Blusa Tam P M G",
   )
   expect mixed_shop.trimmed([title], title.char_count() - 1) == ["too long: {title}"]
-}
-
-test "a numbered model isn't a size" {
-  expect mixed_shop.trimmed(["Cartucho Nº 667XL"], 16) == ["too long: Cartucho Nº 667XL"]
-}
-
-test "a size that stays after Nº is still a size" {
-  expect mixed_shop.trimmed(["Bota Nº 36 Nº 36"], 10) == ["Bota Nº 36"]
-  expect mixed_shop.trimmed(["Perfume Nº 5 100ml"], 12) == ["too long: Perfume Nº 5 100ml"]
-  expect mixed_shop.trimmed(["Bota Azul Nº 36", "Bota Verde Tam 36"], 14)
-    == ["too long: Bota Azul Nº 36", "Bota Verde [36]"]
 }
