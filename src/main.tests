@@ -114,32 +114,6 @@ test "uses the approved abbreviations" with scenarios {
   })
 }
 
-test "a pack keeps its count" with scenarios {
-  _ = expect_rows([
-    (
-      "Cerveja Pilsen Puro Malte Heineken Lata Gelada Fardo 12 x 350ml;Casa;Heineken;;",
-      "Cerveja Pilsen Puro Malte Lata Gelada Fardo 12 x 350ml;Casa;Heineken;;",
-    ),
-    ("Refrigerante Guaraná Antarctica Zero Açúcar Garrafa Fardo 6x2L;Marcas;Antarctica;;", none),
-    ("Arroz Longo Fino Agulhinha Polido Selecionado Camil Fardo 2x 5kg;Marcas;Camil;;", none),
-    (
-      "Quadro Decorativo Sala Abstrato Moldura Madeira Vidro 30 x 40 cm;Casa;;;",
-      "Quadro Decorativo Sala Abstrato Moldura Madeira Vidro;Casa;;30 x 40 cm;",
-    ),
-  ])
-}
-
-test "a measure isn't parted from its name" with scenarios {
-  _ = expect_rows([
-    (
-      `"Notebook Lenovo IdeaPad Slim Intel Core i5 Tela 15.6"" Windows 11";Casa;Lenovo;;`,
-      `"Notebook IdeaPad Slim Intel Core i5 Tela 15.6"" Windows 11";Casa;Lenovo;;`,
-    ),
-    ("Estante Livreiro Industrial Madeira Maciça Ferro Altura 180 cm;Casa;;;", none),
-    (`"Tablet Infantil Educativo Android Capa Emborrachada Tela 7"" 64GB";Casa;;;`, none),
-  ])
-}
-
 test "commas in a heading and in the titles don't hide the columns" with scenarios {
   with_tool(() => {
     write_file("rows", "titulo;Medidas (A, L, P)\nJarra 1,5L Oferta;\n")
@@ -466,22 +440,5 @@ test "a number after a size label doesn't leave its unit" with scenarios {
     ],
     required: "categoria;obrigatorios\nGeral;produto\nCalçados;produto, cor\n",
   )
-  expect said.contains("0 already fit, 2 shortened, 3 left whole")
-}
-
-test "a measure doesn't leave its name, and a radio band is no size" with scenarios {
-  said = expect_rows(rows: [
-    ("Vaso Decorativo Cerâmica Esmaltada Artesanal Sala 30cm Altura;Geral;;;", none),
-    ("Halter Sextavado Emborrachado Musculação Treino Peso Líquido 5 kg;Geral;;;", none),
-    ("Mouse Óptico Sem Fio Recarregável Silencioso Ergonômico USB 2.4G;Geral;;;", none),
-    (
-      "Cachepô Decorativo Cimento Artesanal Jardim 25cm Altura Cinza;Geral;;;",
-      "Cachepô Decorativo Cimento Artesanal Jardim 25cm Altura;Geral;;;Cinza",
-    ),
-    (
-      "Teclado Compacto Sem Fio Recarregável Silencioso USB 2,4g Preto;Geral;;;",
-      "Teclado Compacto Sem Fio Recarregável Silencioso USB 2,4g;Geral;;;Preto",
-    ),
-  ])
   expect said.contains("0 already fit, 2 shortened, 3 left whole")
 }

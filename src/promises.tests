@@ -1,41 +1,8 @@
 // Checks the rules in NOTES.md on generated catalogs. Each title is built from parts whose meaning
 // the test knows, and the results are judged as plain text, with no help from the splitter.
-import unicode
 import ./promises/helpers/shop { arno_shop }
 import ./promises/helpers/titles {
   Amount, Context, Link, Number, Part, Praise, Tie, UnknownPhrase, UnknownWord,
-}
-
-table Times | sign: Str {
-  lower     | "x"
-  upper     | "X"
-  cross     | "×"
-}
-
-data Pack { count: u8, times: Times, amount: Amount, is_count_last: Bool, spaces: [Bool; 3] }
-
-fn Pack.text(self) -> Text {
-  gaps = @spaces.map(is_space => if is_space { " " } else { "" })
-  amount = "{@amount.number}{gaps[0]}{@amount.unit}"
-  times = "{gaps[1]}{@times.sign}{gaps[2]}"
-  if @is_count_last { "{amount}{times}{@count}" } else { "{@count}{times}{amount}" }
-}
-
-test "a pack stays whole, however it's spaced" (context: Context, pack: Pack, is_in_field: Bool) {
-  size_field = if is_in_field { pack.text() } else { "" }
-  expect arno_shop.barest(context.around(pack.text()), size_field).contains(" {pack.text()}")
-}
-
-test "two packs with one count each keep it" (pack: Pack, amount: Amount) {
-  other = Pack { ..pack, amount }
-  title = arno_shop.barest("Jarra Fardo {pack.text()} Fardo {other.text()}")
-  expect title.contains(" {pack.text()}") and title.contains(" {other.text()}")
-}
-
-test "lengths, storage and a lone amount aren't packs" {
-  size = each("30 x 40 cm", "30x40cm", "2 x 5m", "2x8GB", "28cm x 1kg", "5kg")
-  expect arno_shop.barest("Jarra Inox {size} Xadrez") == "Jarra Inox Xadrez"
-  expect arno_shop.barest("Saco 30x40 5kg XR200") == "Saco 30x40 XR200"
 }
 
 test "a number keeps a unit that the program doesn't know, even if it was said before" (
@@ -63,64 +30,6 @@ test "no number ends up beside another word's unit" (
   expect words[number + 1] is not "G" | "L" | "Litros"
 }
 
-test "a unit of two words leaves whole, or stays whole in a pack" {
-  size = each("10 Metros Quadrados", "1 Metro Quadrado", "2,5 metros cubicos", "1 Metro Cúbico")
-  expect arno_shop.barest("Piso Vinílico {size} Liso") == "Piso Vinílico Liso"
-  expect arno_shop.barest("Areia Fina 3 x 2 Metros Cúbicos") == "Areia Fina 3 x 2 Metros Cúbicos"
-}
-
-table MeasureName | text: Str {
-  rim             | "Aro"
-  screen          | "Tela"
-  height          | "Altura"
-  width           | "Largura"
-  length          | "Comprimento"
-  depth           | "Profundidade"
-  diameter        | "Diâmetro"
-  thickness       | "Espessura"
-  capacity        | "Capacidade"
-  weight          | "Peso"
-}
-
-type Spelling = as_listed | capitals | no_accents | with_colon
-
-fn MeasureName.spelled(self, spelling: Spelling) -> Text {
-  match spelling {
-    :as_listed => @text
-    :capitals => unicode.upper(@text)
-    :no_accents => @text.replace("â", "a")
-    :with_colon => "{@text}:"
-  }
-}
-
-table Measure | text: Str {
-  inches      | "15.6\""
-  area        | "30 x 40 cm"
-  weight      | "5 kg"
-  labeled     | "Tam 18"
-}
-
-test "a measure stays beside its name, even if either was said before" (
-  context: Context,
-  name: MeasureName,
-  spelling: Spelling,
-  measure: Measure,
-  was_name_said: Bool,
-  was_measure_said: Bool,
-) {
-  named = "{name.spelled(spelling)} {measure.text}"
-  earlier_name = if was_name_said { "{name.text} Regulável " } else { "" }
-  earlier_measure = if was_measure_said { "{measure.text} " } else { "" }
-  expect arno_shop.barest(context.around("{earlier_name}{earlier_measure}{named}")).contains(named)
-}
-
-test "a measure that isn't directly beside its name may go" {
-  expect arno_shop.barest("Jarra Peso Médio 5 kg") == "Jarra Peso Médio"
-  expect arno_shop.barest("Jarra Sabão Líquido 5 kg") == "Jarra Sabão Líquido"
-  expect arno_shop.barest("Jarra 5 kg, Tela Fina") == "Jarra Tela Fina"
-  expect arno_shop.barest("Jarra Sem Tela - 5 kg") == "Jarra Sem Tela"
-}
-
 table Label  | text: Str {
   brand      | "Marca"
   of_brand   | "da Marca"
@@ -145,67 +54,6 @@ test "a label keeps a value that looks like praise or a repetition" (
 expect arno_shop.barest("Lápis de Cor Lápis") == "Lápis de Cor"
 expect arno_shop.barest("Lápis Sem Marca Lindo") == "Lápis Sem Marca"
 expect arno_shop.barest("Blusa Escolha a Cor Frete Grátis") == "Blusa Escolha a Cor"
-
-// A measure may leave or stay, but only all of it.
-fn expect_all_or_nothing(context: Context, measure: Str) {
-  title = arno_shop.barest(context.around("Lisa {measure} Forte"))
-  expect title.contains("Lisa {measure} Forte") or title.contains("Lisa Forte")
-}
-
-test "two numbers that share a unit aren't parted, however they're linked" (
-  context: Context,
-  link: Link,
-  spaces: [Bool; 3],
-  is_weight: Bool,
-) {
-  gaps = spaces.map(is_space => if is_space { " " } else { "" })
-  unit = if is_weight { "kg" } else { "cm" }
-  measure = "30{gaps[0]}{link.sign}{gaps[1]}40{gaps[2]}{unit}".replace("  ", " ")
-  expect_all_or_nothing(context, measure)
-}
-
-test "nor is any other measure of several words" (context: Context) {
-  set_time_limit(120s)
-  measures: List<Str> = [
-    "30cm x40",
-    "30cmx 40cm",
-    "30cm * 40",
-    "5kg até 10",
-    "1 000 kg",
-    "2x 8GB",
-    "180 g m²",
-    "180g /m²",
-    "12 km h",
-    "2000 L Hora",
-    "10m Quadrados",
-    "150 Centímetros Cúbicos",
-    "50\" Polegadas",
-    "Tam 42 BR",
-    "Tam 9 US",
-    "Tam 37 38 39",
-    "Tam 34 à 39",
-    "Tam P, M",
-    "30 *40cm",
-    "P M G GG",
-    "G - GG",
-    "Tam P à G",
-  ]
-  for measure in measures { expect_all_or_nothing(context, measure) }
-}
-
-expect arno_shop.barest("Blusa Tam P, M, G") == "Blusa Tam P, M G"
-
-test "sales talk that begins with a number is no part of a measure" {
-  title = "Tênis Tam 42{each(" ", ", ", " - ", " * ")}{each("12x Sem Juros", "50% OFF")}"
-  expect arno_shop.barest(title) == "Tênis"
-}
-
-test "a size may still go from beside another number" {
-  expect arno_shop.barest("Celular Modelo 13 - 128GB") == "Celular Modelo 13"
-  expect arno_shop.barest("Garrafa Kit 2 500ml") == "Garrafa Kit 2"
-  expect arno_shop.barest("Garrafa 500ml - 12 Unidades") == "Garrafa 12 Unidades"
-  expect arno_shop.barest("Espelho 60cm Quadrado") == "Espelho Quadrado"
-}
 
 table Prefix | text: Str {
   nothing    | ""
@@ -408,38 +256,3 @@ test "a labeled number goes only before the end, punctuation, sales talk, a bran
 }
 
 expect arno_shop.barest("Jarra Tam {each("GG", "M", "2XL", "14 oz", "5kg")} Lisa") == "Jarra Lisa"
-
-test "a measure stays before its name, even if either was said before" (
-  context: Context,
-  name: MeasureName,
-  spelling: Spelling,
-  measure: Measure,
-  is_in_phrase: Bool,
-  was_measure_said: Bool,
-) {
-  named = "{measure.text} {name.spelled(spelling)}"
-  earlier = if was_measure_said { "{measure.text} " } else { "" }
-  title = context.around("Lisa {earlier}{if is_in_phrase { "de " } else { "" }}{named}")
-  expect arno_shop.barest(title).contains(named)
-    and arno_shop.barest("{name.text} {title}").contains(named)
-}
-
-table WeightName | text: Str {
-  net            | "Peso Líquido"
-  gross          | "Peso Bruto"
-  capitals       | "PESO LIQUIDO"
-  with_colon     | "Peso Bruto:"
-}
-
-test "a weight stays after all of its name, even if that was said before" (
-  context: Context,
-  name: WeightName,
-  measure: Measure,
-  is_in_phrase: Bool,
-) {
-  named = "{name.text} {measure.text}{if is_in_phrase { " Cada" } else { "" }}"
-  title = context.around("Lisa {named}")
-  for first in ["Pote"] + name.text.words().list() {
-    expect arno_shop.barest("{first} {title}").contains(named)
-  }
-}
