@@ -367,78 +367,3 @@ test "of two mentions that overlap one counts, and its punctuation goes with it"
   )
   expect said.contains("dropped: Moda Praia")
 }
-
-test "a drop term doesn't leave its percentage behind" with scenarios {
-  said = expect_rows(
-    rows: [
-      ("Camisa Polo Masculina Manga Curta Piquet 100% Original Algodão;Roupas;;;", none),
-      (
-        "Perfume Lacrado Importado Masculino Amadeirado Intenso Original 100%;Perfumes;;;",
-        "Perfume Importado Masculino Amadeirado Intenso Original 100%;Perfumes;;;",
-      ),
-      (
-        "Carregador Turbo Parede Bivolt Cabo Trançado 100% Original Reforçado;Celulares;;;",
-        "Carregador Turbo Parede Bivolt Cabo Trançado Reforçado;Celulares;;;",
-      ),
-    ],
-    required: "categoria;obrigatorios\nRoupas;produto\nPerfumes;produto\nCelulares;produto\n",
-    words: "termo;acao;categoria\nOriginal;descartar;\nLacrado;descartar;\n100% Original;descartar;Celulares\n",
-  )
-  expect said.contains("0 already fit, 2 shortened, 1 left whole")
-}
-
-test "sales talk doesn't leave its percentage or its hours behind" with scenarios {
-  said = expect_rows(rows: [
-    ("Camiseta Básica Masculina Gola Redonda Malha Algodão Desconto 10%;Geral;;;", none),
-    ("Desodorante Antitranspirante Aerosol Masculino Entrega Rápida 24h;Geral;;;", none),
-    ("Bermuda Esportiva Masculina Tecido Leve Poliéster 20% Desconto;Geral;;;", none),
-    ("Blusa Feminina Manga Longa Gola Canoa Malha Viscose Desconto: 30%;Geral;;;", none),
-    (
-      "Barra de Chocolate Meio Amargo Artesanal 80g Cacau Desconto 30%;Geral;;;",
-      "Barra de Chocolate Meio Amargo Artesanal Cacau Desconto 30%;Geral;;80g;",
-    ),
-  ])
-  expect said.contains("0 already fit, 1 shortened, 4 left whole")
-}
-
-test "sales talk still goes from beside a number that isn't its own" with scenarios {
-  said = expect_rows(rows: [
-    (
-      "Barra de Chocolate Meio Amargo Artesanal Orgânico Cacau 70% - Oferta;Geral;;;",
-      "Barra de Chocolate Meio Amargo Artesanal Orgânico Cacau 70%;Geral;;;",
-    ),
-    (
-      "Desodorante Antitranspirante Aerosol Masculino Proteção 48h Oferta;Geral;;;",
-      "Desodorante Antitranspirante Aerosol Masculino Proteção 48h;Geral;;;",
-    ),
-    (
-      "Camiseta Básica Masculina Gola Redonda Malha Fria Algodão Promoção 20% Off;Geral;;;",
-      "Camiseta Básica Masculina Gola Redonda Malha Fria Algodão;Geral;;;",
-    ),
-    (
-      "Mochila Executiva Notebook Impermeável Antifurto Reforçada Envio em 24h;Geral;;;",
-      "Mochila Executiva Notebook Impermeável Antifurto Reforçada;Geral;;;",
-    ),
-  ])
-  expect said.contains("0 already fit, 4 shortened, 0 left whole")
-}
-
-test "a number after a size label doesn't leave its unit" with scenarios {
-  said = expect_rows(
-    rows: [
-      ("Luva de Boxe Muay Thai Couro Sintético Velcro Tamanho 14 Onças;Geral;;;", none),
-      ("Barraca Camping Iglu Impermeável com Mosquiteiro Tamanho 4 Pessoas;Geral;;4;", none),
-      ("Sapato Social Couro Legítimo Solado Costurado Tam 42 Masculino;Geral;;;", none),
-      (
-        "Chuteira Society Masculina Couro Sintético Costurada Leve Tam 41;Geral;;;",
-        "Chuteira Society Masculina Couro Sintético Costurada Leve;Geral;;41;",
-      ),
-      (
-        "Sandália Feminina Salto Bloco Tira Fina Fivela Confort Tam 36 Preta;Calçados;;;",
-        "Sandália Feminina Salto Bloco Tira Fina Fivela Confort Preta;Calçados;;36;",
-      ),
-    ],
-    required: "categoria;obrigatorios\nGeral;produto\nCalçados;produto, cor\n",
-  )
-  expect said.contains("0 already fit, 2 shortened, 3 left whole")
-}

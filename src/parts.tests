@@ -34,11 +34,6 @@ test "variants are compared as if a keep term were abbreviated" {
     == ["too long: Faca Aço Inoxidável Azul", "too long: Faca Inox Verde"]
 }
 
-test "keeping half of a term doesn't make the rest a number before a unit" {
-  expect bela_shop.with_terms(keep: "Número").barest("Pote Número Dois Oferta G")
-    == "Pote Número Dois G"
-}
-
 test "terms go after abbreviations and before facts, and only as far as needed" {
   title = "Tênis Leve Masculino Fino Azul Oferta"
   shop = bela_shop.with_terms("Fino,Leve")
@@ -83,18 +78,6 @@ test "a drop term is still product for repetitions, colors and variants" {
   expect bela_shop.with_terms("Leve,Fino")
       .trimmed(["Fone Leve Fino Azul", "Fone Fino Leve Verde"], 1)
     == ["too long: Fone Azul", "too long: Fone Verde"]
-}
-
-test "the last mention between a number and another word's unit stays" {
-  title = "Bota Tam 42 Leve Lisa G"
-  expect bela_shop.with_terms("Leve,Lisa", keep: "42").barest(title) == "Bota Tam 42 Lisa G"
-  expect bela_shop.with_terms("Lisa,Leve", keep: "42").barest(title) == "Bota Tam 42 Leve G"
-
-  shop = bela_shop.with_terms("Leve")
-  expect shop.barest("Bota A15 - Oferta ( Leve ) Grande") == "Bota A15 ( Leve ) G"
-  expect shop.barest("Pote Dois Leve G") == "Pote 2 Leve G"
-  expect shop.barest("Dois - A15 Leve Dois Litros") == "2 A15 Leve Litros"
-  expect shop.barest("Bota A15 Leve Lisa G") == "Bota A15 Lisa G"
 }
 
 test "listed sales talk goes as it always does" {

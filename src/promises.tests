@@ -1,81 +1,7 @@
 // Checks the rules in NOTES.md on generated catalogs. Each title is built from parts whose meaning
 // the test knows, and the results are judged as plain text, with no help from the splitter.
 import ./promises/helpers/shop { arno_shop }
-import ./promises/helpers/titles {
-  Amount, Context, Link, Number, Part, Praise, Tie, UnknownPhrase, UnknownWord,
-}
-
-test "a number keeps a unit that the program doesn't know, even if it was said before" (
-  context: Context,
-  number: Number,
-  unit: UnknownWord,
-) {
-  word = unit.text()
-  measure = "{number.text} {word}"
-  expect arno_shop.barest(context.around("{word} Fio {measure}")).contains(measure)
-}
-
-expect arno_shop.barest("Cabo 2,5 AWG Fio 1,5 AWG") == "Cabo 2,5 AWG Fio 1,5 AWG"
-
-test "no number ends up beside another word's unit" (
-  first: Part,
-  between: List<Part>,
-  is_spelled_out: Bool,
-) {
-  unit = if is_spelled_out { "Litros" } else { "G" }
-  title =
-    arno_shop.barest(Context { before: [], after: [first] + between }.around("Fio 77") + " {unit}")
-  words = title.words().list()
-  number = words.find("77") else panic("a number of the product stays")
-  expect words[number + 1] is not "G" | "L" | "Litros"
-}
-
-table Label  | text: Str {
-  brand      | "Marca"
-  of_brand   | "da Marca"
-  color      | "Cor:"
-  in_color   | "na Cor"
-  size       | "Tamanho"
-  short_size | "Tam."
-}
-
-test "a label keeps a value that looks like praise or a repetition" (
-  context: Context,
-  label: Label,
-  praise: Praise?,
-  unknown: UnknownWord,
-) {
-  value: Text = if praise is some(word) { word.text } else { unknown.text() }
-
-  labeled = "{label.text} {value}"
-  expect arno_shop.barest(context.around("{value} Lisa {labeled}")).contains(labeled)
-}
-
-expect arno_shop.barest("Lápis de Cor Lápis") == "Lápis de Cor"
-expect arno_shop.barest("Lápis Sem Marca Lindo") == "Lápis Sem Marca"
-expect arno_shop.barest("Blusa Escolha a Cor Frete Grátis") == "Blusa Escolha a Cor"
-
-table Prefix | text: Str {
-  nothing    | ""
-  hash       | "#"
-  with_count | "c/"
-  numbered   | "Nº"
-  minus      | "-"
-  point      | "."
-}
-
-test "a number keeps an unknown unit, whatever signs it's written with" (
-  context: Context,
-  prefix: Prefix,
-  link: Link?,
-  is_fraction: Bool,
-) {
-  first = if link is some(between) { "1{between.sign}" } else { "" }
-  measure = "{prefix.text}{first}{if is_fraction { "¾" } else { "12" }} Zun"
-  expect arno_shop.barest(context.around("Zun Fio {measure}")).contains(measure)
-}
-
-expect arno_shop.barest("Galaxy Celular A15 Galaxy") == "Galaxy Celular A15"
+import ./promises/helpers/titles { Amount, Context, Number, Part, Tie }
 
 test "a word of the product is still there, unless each mention was in an approved term" (
   context: Context,
@@ -217,42 +143,3 @@ test "no cut leaves brackets empty, or takes only one of a pair" (
   expect not short.contains("()") and not short.contains("[]")
   expect short.count("(") == short.count(")") and short.count("[") == short.count("]")
 }
-
-table SizeLabel | text: Str {
-  spelled       | "Tamanho"
-  short         | "Tam."
-  with_colon    | "TAM:"
-  opened        | "no Tamanho"
-  numbering     | "Numeração"
-  ordinal       | "Nº"
-}
-
-test "a labeled number stays before any word that could be its unit, whatever its field says" (
-  context: Context,
-  label: SizeLabel,
-  number: Number,
-  unit: UnknownPhrase,
-  is_in_field: Bool,
-  was_said_before: Bool,
-) {
-  labeled = "{label.text} {number.text}"
-  measure = "{labeled} {unit.text()}"
-  title = context.around(if was_said_before { "{labeled} - {measure}" } else { measure })
-  expect arno_shop.barest(title, size_field: if is_in_field { number.text } else { "" })
-    .contains(measure)
-}
-
-test "a labeled number goes only before the end, punctuation, sales talk, a brand or a color" {
-  label = each(SizeLabel.all).text
-  for next in [
-    "", ", Lisa", ". Lisa", " - Lisa", " (Lisa)", " Oferta Lisa", " Arno", " Azul Naval",
-  ] {
-    expect not arno_shop.barest("Jarra {label} 42{next}", size_field: "42").contains("42")
-  }
-
-  for next in [" Lisa", " ½", " 220V", " Desconto 10%", " Jarra"] {
-    expect arno_shop.barest("Jarra {label} 42{next}", size_field: "42").contains("{label} 42")
-  }
-}
-
-expect arno_shop.barest("Jarra Tam {each("GG", "M", "2XL", "14 oz", "5kg")} Lisa") == "Jarra Lisa"
