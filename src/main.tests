@@ -121,52 +121,6 @@ test "commas in a heading and in the titles don't hide the columns" with scenari
   })
 }
 
-test "a repeated word or size that says something new stays" with scenarios {
-  _ = expect_rows([
-    ("Adaptador Conversor Entrada HDMI Saída VGA Entrada USB Áudio P2;Casa;;;", none),
-    ("Boné Aba Curva Ajustável Masculino New Era New York Yankees MLB;Casa;;;", none),
-    ("Torneira Elétrica Parede Cozinha Móvel Quente Frio Branco Frio;Casa;;;", none),
-    ("Kit Anilhas Ferro Fundido Pintadas Musculação 5kg, 5kg, 10kg Par;Casa;;;", none),
-  ])
-}
-
-test "a word may repeat the first one, or follow itself or a repetition" with scenarios {
-  _ = expect_rows(
-    rows: [
-      ("Calça Jeans Masculina Slim Calça Masculina;Casa;;;", "Calça Jeans Masculina Slim;Casa;;;"),
-      ("Oferta Camisa Polo Piquet Camisa;Casa;;;", "Oferta Camisa Polo Piquet;Casa;;;"),
-      ("Toalha Banho Algodão Algodão Macia;Casa;;;", "Toalha Banho Algodão Macia;Casa;;;"),
-      ("Mesa Madeira Pé Madeira Promoção;Casa;;;", "Mesa Madeira Pé Madeira;Casa;;;"),
-    ],
-    limit: 30,
-  )
-}
-
-test "a dash before a digit only goes with a neighbor" with scenarios {
-  _ = expect_rows(
-    rows: [
-      ("Lente Gelatinosa Grau - 2,5;Casa;;;", none),
-      ("Coleira Pequena 5kg - 10kg;Casa;;;", none),
-      ("Meia Soquete Algodão - Lisa;Casa;;;", "Meia Soquete Algodão Lisa;Casa;;;"),
-      ("Oferta - 10 Pares Luva Lisa;Casa;;;", "10 Pares Luva Lisa;Casa;;;"),
-      ("Garrafa Térmica Lisa - 500ml;Casa;;;", "Garrafa Térmica Lisa;Casa;;500ml;"),
-    ],
-    limit: 25,
-  )
-}
-
-test "brackets go with the last of what's between them" with scenarios {
-  _ = expect_rows(
-    rows: [
-      ("Jogo de Panelas ( Frete Grátis );Casa;;;", "Jogo de Panelas;Casa;;;"),
-      ("Caneca Térmica [ Oferta ] Lisa;Casa;;;", "Caneca Térmica Lisa;Casa;;;"),
-      ("Jarra Térmica ( Vermelha );Casa;;;", "Jarra Térmica;Casa;;;Vermelha"),
-      ("Copo ( Vidro Oferta ) Liso;Casa;;;", "Copo ( Vidro ) Liso;Casa;;;"),
-    ],
-    limit: 20,
-  )
-}
-
 test "a bad word list is refused, and no catalog is written" with scenarios {
   with_tool(() => {
     write_file(

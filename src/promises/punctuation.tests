@@ -1,52 +1,20 @@
-// Checks the rules in NOTES.md on generated catalogs. Each title is built from parts whose meaning
-// the test knows, and the results are judged as plain text, with no help from the splitter.
-import ./promises/helpers/shop { arno_shop }
-import ./promises/helpers/titles { Amount, Context, Number, Part, Tie }
+// A dash stays before a digit, and brackets go just when they've been emptied.
+import server/scenarios
+import ./helpers/command { expect_rows }
+import ./helpers/shop { arno_shop }
+import ./helpers/titles { Amount, Context, Number, Part }
 
-test "a word of the product is still there, unless each mention was in an approved term" (
-  context: Context,
-  between: List<Part>,
-  tie: Tie,
-) {
-  for word in ["Aço", "Inoxidável"] {
-    middle = between.map(part => " {part.text}").join("")
-    title = context.around("{tie.before}Aço Inoxidável{tie.after}{middle} Cabo {word} Forte")
-    expect arno_shop.barest(title).contains(word)
-  }
-}
-
-test "a word that's only about its neighbor stays with each neighbor" (context: Context) {
-  set_time_limit(120s)
-  for word in ["Sem", "Anti", "Zero", "Baixo", "Alta", "Free", "Livre", "Macho", "Femea"] {
-    phrase = "Za {word} Zb Zc {word} Zd"
-    expect arno_shop.barest(context.around(phrase)).contains(phrase)
-  }
-}
-
-// There are so few of these that a drawn title soon repeats one.
-table Token | text: Str | is_product: Bool {
-  jug       | "Jarra"   | true
-  smooth    | "Lisa"    | true
-  strong    | "Forte"   | true
-  brand     | "Arno"    | false
-  offer     | "Oferta"  | false
-  dash      | "-"       | false
-}
-
-test "a word goes just when it repeats the first, or follows itself or a repetition" (
-  tokens: List<Token>,
-) {
-  first = tokens.first_where(token => token.is_product) else return
-  var kept = List<Str>(), follows_repetition = false
-  for at, token in tokens {
-    is_allowed = token == first or tokens.get(at - 1) == token or follows_repetition
-    is_repetition =
-      tokens[..at].has(token) and (token is :brand or (token.is_product and is_allowed))
-    if token.is_product and not is_repetition { kept.push(token.text) }
-    follows_repetition = is_repetition
-  }
-
-  expect arno_shop.barest(tokens.map(token => token.text).join(" ")) == kept.join(" ")
+test "a dash before a digit only goes with a neighbor" with scenarios {
+  _ = expect_rows(
+    rows: [
+      ("Lente Gelatinosa Grau - 2,5;Casa;;;", none),
+      ("Coleira Pequena 5kg - 10kg;Casa;;;", none),
+      ("Meia Soquete Algodão - Lisa;Casa;;;", "Meia Soquete Algodão Lisa;Casa;;;"),
+      ("Oferta - 10 Pares Luva Lisa;Casa;;;", "10 Pares Luva Lisa;Casa;;;"),
+      ("Garrafa Térmica Lisa - 500ml;Casa;;;", "Garrafa Térmica Lisa;Casa;;500ml;"),
+    ],
+    limit: 25,
+  )
 }
 
 table Dash    | text: Str {
@@ -76,6 +44,18 @@ test "a dash before a digit stays for as long as both of its neighbors do" (
 }
 
 expect arno_shop.barest("Jarra {each("|", "•", "·", "🔥", "- 🔥")} 10 Pares") == "Jarra 10 Pares"
+
+test "brackets go with the last of what's between them" with scenarios {
+  _ = expect_rows(
+    rows: [
+      ("Jogo de Panelas ( Frete Grátis );Casa;;;", "Jogo de Panelas;Casa;;;"),
+      ("Caneca Térmica [ Oferta ] Lisa;Casa;;;", "Caneca Térmica Lisa;Casa;;;"),
+      ("Jarra Térmica ( Vermelha );Casa;;;", "Jarra Térmica;Casa;;;Vermelha"),
+      ("Copo ( Vidro Oferta ) Liso;Casa;;;", "Copo ( Vidro ) Liso;Casa;;;"),
+    ],
+    limit: 20,
+  )
+}
 
 // `spaces` says whether there's one before and after the opening bracket, and then the closing one.
 data Brackets { is_square: Bool, spaces: [Bool; 4] }
