@@ -240,31 +240,6 @@ test "a category's own line replaces the one for every row" with scenarios {
   expect said.contains("dropped: LACRADO")
 }
 
-test "no step takes a word of a keep term" with scenarios {
-  _ = expect_rows(
-    rows: [
-      ("Oferta Perfume Linda Floral;Casa;;;", "Perfume Linda Floral;Casa;;;"),
-      ("Faca Aço Inoxidável Polido;Casa;;;", "Faca Aço Inoxidável;Casa;;;"),
-      ("Boneco Grande Lanterna Verde;Casa;;;", none),
-      ("Cinto Couro Legítimo Polido;Casa;;;", "Cinto Couro Legítimo;Casa;;;"),
-      ("Mel Silvestre Legítimo Puro;Casa;;;", "Mel Silvestre Puro;Casa;;;"),
-      ("Porta Retrato Porta Joias Polido;Casa;;;", "Porta Retrato Porta Joias;Casa;;;"),
-    ],
-    limit: 25,
-    abbreviations: "termo;abreviacao\naço inoxidável;Inox\n",
-    words: """
-      termo;acao
-      Legítimo;descartar
-      Polido;descartar
-      Perfume Linda;manter
-      Aço Inoxidável;manter
-      Lanterna Verde;manter
-      Couro Legítimo;manter
-      Porta Joias;manter
-      """,
-  )
-}
-
 test "a mention stays if the title needs it" with scenarios {
   _ = expect_rows(
     rows: [

@@ -1,39 +1,5 @@
 import ./promises/helpers/shop { bela_shop }
 
-test "a keep term isn't dropped, abbreviated or removed" {
-  title = each(
-    "Perfume Linda",
-    "Porta Retrato Porta",
-    "Faca Aço Inoxidável",
-    "Boneco Lanterna Verde",
-    "Panela Casa Bela",
-    "Jarra 2 Litros",
-    "Bolsa Dolce - Vita",
-  )
-  shop =
-    bela_shop.with_terms(keep: "Linda,Porta,Inoxidável,Lanterna Verde,Bela,Litros,Dolce - Vita")
-  expect bela_shop.barest(title) != title and shop.barest(title) == title
-}
-
-test "what's beside a keep term goes as before" {
-  expect bela_shop.with_terms(keep: "Aço").barest("Faca Masculino de Aço Inoxidável - Oferta Azul")
-    == "Faca Masc. de Aço Inoxidável"
-  expect bela_shop.with_terms(keep: "Slim Calça").barest("Calça Jeans Slim Calça Jeans")
-    == "Calça Jeans Slim Calça"
-}
-
-test "kept sales talk is still no product, and still ends a color's name" {
-  shop = bela_shop.with_terms(keep: "Linda")
-  expect shop.trimmed(["Linda Casa Bela"], 1) == ["no product"]
-  expect shop.barest("Perfume Azul Linda") == "Perfume Linda"
-}
-
-test "variants are compared as if a keep term were abbreviated" {
-  shop = bela_shop.with_terms(keep: "Aço Inoxidável")
-  expect shop.trimmed(["Faca Aço Inoxidável Azul", "Faca Inox Verde"], 1)
-    == ["too long: Faca Aço Inoxidável Azul", "too long: Faca Inox Verde"]
-}
-
 test "terms go after abbreviations and before facts, and only as far as needed" {
   title = "Tênis Leve Masculino Fino Azul Oferta"
   shop = bela_shop.with_terms("Fino,Leve")

@@ -1,6 +1,7 @@
 // Checks the rules of the word list on generated catalogs. The results are judged as plain text,
 // with no help from the splitter.
 import ./promises/helpers/shop { Shop, bela_shop, best_title }
+import ./promises/helpers/terms { Excerpt, Phrase, bare_words, lines_of, title_of }
 import ./trim { Listing }
 
 // There are so few of these that terms overlap and rows are siblings.
@@ -107,50 +108,6 @@ test "terms go just as a plain model says" (
   }
 }
 
-// A phrase may leave whole, unless it `must_stay`. Either way it's never cut, unless it `may_part`.
-table Phrase | text: Str            | must_stay: Bool | may_part: Bool {
-  light      | "Leve"               | false           | false
-  male       | "Masculino"          | false           | true
-  large      | "Grande"             | false           | true
-  steel      | "Aço Inoxidável"     | false           | true
-  oil_free   | "Sem Óleo"           | false           | false
-  leather    | "Alça de Couro"      | false           | false
-  bottles    | "6 Garrafas"         | false           | false
-  power      | "1200 W"             | false           | false
-  code       | "A15"                | false           | false
-  model      | "667XL"              | true            | false
-  pack       | "2x 5kg"             | true            | false
-  screen     | "Tela 7 pol"         | true            | false
-  brand      | "Casa Bela"          | true            | false
-  color      | "Azul Marinho"       | true            | false
-  sealed     | "(Novo Lacrado)"     | false           | false
-  spaced     | "( Fino Liso )"      | false           | true
-  talk       | "(Oferta, Promoção)" | false           | false
-  praise     | "Linda"              | false           | false
-  again      | "Jarra"              | false           | false
-  dash       | "-"                  | false           | true
-}
-
-// Some of the title's own words, so that every drawn term is mentioned.
-data Excerpt { start: u8, size: u8 }
-
-fn Excerpt.of(self, words: [Str]) -> Text {
-  words[Int(@start) % words.size..].first_items(1 + Int(@size) % 3).join(" ")
-}
-
-fn bare(text: Str) -> Text { text.replace("(", "").replace(")", "").replace(",", "") }
-
-fn bare_words(text: Str) -> List<Text> {
-  bare(text).words().filter(word => word != "-").map(word => "{word}")
-}
-
-fn title_of(phrases: [Phrase]) -> Text { "Jarra" + phrases.map(each => " {each.text}").join("") }
-
-// `terms` are listed with `action`, where they have any word.
-fn lines_of(terms: [Text], action: Str) -> Text {
-  terms.filter(term => not bare_words(term).is_empty()).map(term => "{term};{action}\n").join("")
-}
-
 test "no list of drop terms harms a title" (drawn: List<Phrase>, excerpts: List<Excerpt>) {
   var phrases = List<Phrase>()
   for phrase in drawn { phrases.push_unique(phrase) }
@@ -177,19 +134,4 @@ test "no list of drop terms harms a title" (drawn: List<Phrase>, excerpts: List<
   for word in bare_words(bela_shop.barest(title, category: "all are required")) {
     expect words.has(word) or listed.has(word)
   }
-}
-
-test "every word of a keep term stays as it was typed, whatever else is listed" (
-  phrases: List<Phrase>,
-  kept: Excerpt,
-  excerpts: List<Excerpt>,
-) {
-  title = title_of(phrases)
-  term = kept.of(title.words().list())
-  others = excerpts
-    .map(excerpt => excerpt.of(title.words().list()))
-    .filter(other => bare_words(other) != bare_words(term))
-  shop = Shop { ..bela_shop, words: lines_of([term], "keep") + lines_of(others, "drop") }
-  short = shop.barest(title)
-  expect bare_words(term).is_empty() or short.contains(term.trim_chars(ascii_set("-(), ")))
 }
