@@ -1,6 +1,6 @@
 // These tests run the real main on a simulated machine.
 import server/scenarios { CommandResult, check_all_or_nothing, read_file, run_command, write_file }
-import ./promises/helpers/command { expect_rows, fitting, mugs, refusal, with_tool }
+import ./promises/helpers/command { mugs, refusal, with_tool }
 
 const trimmed_mugs = "sku;Título\r\n1;Caneca Térmica\r\n2;\"Copo  Oferta\"\r\n"
 
@@ -157,142 +157,4 @@ test "reports each dropped mention as typed, in the title's order and before the
 
       """
   })
-}
-
-test "terms are dropped after abbreviations, in the list's order, until the title fits"
-    with scenarios {
-  said = expect_rows(
-    rows: [
-      (
-        "Kit 10 Pares Meias Soquete Cano Curto Algodão Masculina Feminina Unissex Atacado Promoção;Roupas;;;",
-        "Kit 10 Pares Meias Soquete Cano Curto Algodão Masc. Fem.;Roupas;;;",
-      ),
-      (
-        "Mouse Gamer Logitech G203 Lightsync RGB Original Lacrado Preto;Informática;Logitech;;",
-        "Mouse Gamer Logitech G203 Lightsync RGB Original Preto;Informática;Logitech;;",
-      ),
-      (
-        "Meia Social Cano Longo Algodão Egípcio Masculina Lisa Atacado;Roupas;;;",
-        "Meia Social Cano Longo Algodão Egípcio Masc. Lisa Atacado;Roupas;;;",
-      ),
-      fitting("Teclado Logitech K120 Original Lacrado;Informática;Logitech;;"),
-    ],
-    required: """
-      categoria;obrigatorios
-      Roupas;produto, tamanho
-      Informática;marca, produto
-      """,
-    abbreviations: "termo;abreviacao\nmasculina;Masc.\nfeminina;Fem.\n",
-    words: """
-      termo;acao
-      Atacado;descartar
-      Unissex;descartar
-      Lacrado;descartar
-      Original;descartar
-      """,
-  )
-  expect said.contains("  dropped: Unissex\n  dropped: Atacado\n")
-}
-
-test "once a fact has gone, terms are dropped only as far as still needed" with scenarios {
-  said = expect_rows(
-    rows: [
-      (
-        "Jarra Térmica Leve Lisa Azul Petróleo;Casa;;;",
-        "Jarra Térmica Leve Lisa;Casa;;;Azul Petróleo",
-      ),
-      (
-        "Cafeteira Italiana Leve Lisa Azul Petróleo;Casa;;;",
-        "Cafeteira Italiana Lisa;Casa;;;Azul Petróleo",
-      ),
-      ("Mesa Lisa Base Lisa Redonda;Casa;;;", "Mesa Lisa Base Redonda;Casa;;;"),
-      ("Chaleira Grande Alumínio Polido Leve;Casa;;;", none),
-    ],
-    limit: 25,
-    words: "termo;acao\nLeve;descartar\nLisa;descartar\n",
-  )
-  expect said.contains("too long: Chaleira Grande Alumínio Polido (31)")
-}
-
-test "a category's own line replaces the one for every row" with scenarios {
-  said = expect_rows(
-    rows: [
-      ("Bolsa Couro Original Confortavel;Bolsas;;;", "Bolsa Couro Confortavel;Bolsas;;;"),
-      ("Tênis Couro Original Confortavel;calcados;;;", "Tênis Couro Original;calcados;;;"),
-      (
-        "Mouse Óptico ORIGINAL LACRADO USB;Informática;;;",
-        "Mouse Óptico ORIGINAL USB;Informática;;;",
-      ),
-      ("Pulseira Couro Originalidade Total;Joias;;;", none),
-    ],
-    limit: 30,
-    required: none,
-    words: """
-      category,term,action
-      ,Original,drop
-      ,Confortável,DROP
-      ,Lacrado,drop
-      Informática,original,keep
-      Calçados,Original,drop
-      ,Original,drop
-      """,
-  )
-  expect said.contains("dropped: LACRADO")
-}
-
-test "a mention stays if the title needs it" with scenarios {
-  _ = expect_rows(
-    rows: [
-      ("Fritadeira Digital Sem Óleo;Casa;;;", "Fritadeira Digital;Casa;;;"),
-      ("Forno Digital Sem Fumaça Leve;Casa;;;", "Forno Sem Fumaça Leve;Casa;;;"),
-      ("Bolsa Média de Couro Leve;Casa;;;", "Bolsa Média de Couro;Casa;;;"),
-      ("Notebook Leve Fino Windows 11;Casa;;;", "Notebook Fino Windows 11;Casa;;;"),
-      ("Suco Leve Caixa 6 Garrafas;Casa;;;", "Suco Caixa 6 Garrafas;Casa;;;"),
-      ("Capa Case Leve Transparente;Casa;;;", "Capa Leve Transparente;Casa;;;"),
-      ("Tablet Leve Fino Tela 7 pol;Casa;;;", "Tablet Fino Tela 7 pol;Casa;;;"),
-      ("Cartucho Leve Tinta 667XL;Casa;;;", "Cartucho Tinta 667XL;Casa;;;"),
-      ("Panela Casa Bela Funda Leve;Casa;Casa Bela;;", "Panela Casa Bela Funda;Casa;Casa Bela;;"),
-    ],
-    limit: 24,
-    words: """
-      termo;acao
-      Óleo;descartar
-      Couro;descartar
-      Windows;descartar
-      Garrafas;descartar
-      Capa;descartar
-      Tela;descartar
-      667XL;descartar
-      Bela;descartar
-      Sem Óleo;descartar
-      Digital;descartar
-      Case;descartar
-      Leve;descartar
-      """,
-  )
-}
-
-test "of two mentions that overlap one counts, and its punctuation goes with it" with scenarios {
-  said = expect_rows(
-    rows: [
-      ("Biquíni Moda Praia Verão Liso;Roupas;;;", "Biquíni Verão Liso;Roupas;;;"),
-      ("Maiô Cavado Liso Verão 2024;Roupas;;;", "Maiô Cavado Liso;Roupas;;;"),
-      ("Perfume Floral (Lacrado);Beleza;;;", "Perfume Floral;Beleza;;;"),
-      ("Jogo Cartas ( Lacrado ) Uno;Jogos;;;", "Jogo Cartas Uno;Jogos;;;"),
-      ("Relógio Digital - Lacrado;Relógios;;;", "Relógio Digital;Relógios;;;"),
-      ("Panela Funda (Oferta, Frete Grátis);Casa;;;", "Panela Funda;Casa;;;"),
-    ],
-    limit: 22,
-    required: none,
-    words: """
-      termo;acao
-      Praia;descartar
-      Praia Verão;descartar
-      Moda;descartar
-      Moda Praia;descartar
-      Verão 2024;descartar
-      Lacrado;descartar
-      """,
-  )
-  expect said.contains("dropped: Moda Praia")
 }

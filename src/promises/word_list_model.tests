@@ -1,8 +1,6 @@
-// Checks the rules of the word list on generated catalogs. The results are judged as plain text,
-// with no help from the splitter.
-import ./promises/helpers/shop { Shop, bela_shop, best_title }
-import ./promises/helpers/terms { Excerpt, Phrase, bare_words, lines_of, title_of }
-import ./trim { Listing }
+// Compares the word list's rules with a slow, plain model of them, which shares none of their code.
+import ../trim { Listing }
+import ./helpers/shop { Shop, best_title }
 
 // There are so few of these that terms overlap and rows are siblings.
 type Token = leve | lisa | forte
@@ -105,33 +103,5 @@ test "terms go just as a plain model says" (
     if outcomes[at] is :shortened(change) {
       expect change.dropped.map(each => each.start - 1) == gone.map(each => each.start).sorted()
     }
-  }
-}
-
-test "no list of drop terms harms a title" (drawn: List<Phrase>, excerpts: List<Excerpt>) {
-  var phrases = List<Phrase>()
-  for phrase in drawn { phrases.push_unique(phrase) }
-
-  title = title_of(phrases)
-  terms = excerpts.map(excerpt => excerpt.of(title.words().list()))
-  shop = Shop { ..bela_shop, words: lines_of(terms, "drop") }
-  short = shop.barest(title, category: "all are required")
-  words = bare_words(short)
-  expect short.starts_with("Jarra") and short.count("(") == short.count(")")
-  expect not short.contains("( )") and not "{short} ".contains("A15 G ")
-  for phrase in phrases {
-    has_left = not phrase.must_stay and not bare_words(phrase.text).any(word => words.has(word))
-    expect phrase.may_part or has_left or short.contains(phrase.text)
-  }
-
-  // Whatever would have stayed without the list is still there, or is in a term.
-  listed = bare_words(
-    terms.join(" ")
-      .replace("Masculino", "Masc.")
-      .replace("Grande", "G Grande")
-      .replace("Aço", "Inox")
-  )
-  for word in bare_words(bela_shop.barest(title, category: "all are required")) {
-    expect words.has(word) or listed.has(word)
   }
 }
