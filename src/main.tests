@@ -53,6 +53,20 @@ test "says why each title is left whole" with scenarios {
   })
 }
 
+test "an edit leaves the file's separator, line ends, quotes and other cells as they were"
+    with scenarios {
+  with_tool(() => {
+    catalog = "sku,Título,preço,Categoria,Tamanho\r\n"
+      + "007,\"Jarra de Vidro Lisa 1,5L Frete Grátis\",\"39,90\",Casa,\r\n"
+      + "008,\"Copo  Oferta\",9,Casa,\r\n"
+    write_file("rows", catalog)
+    write_file("required", "categoria;obrigatorios\nCasa;produto\n")
+    ran = run_command("rows -r required --limit 24")
+    expect ran.exit_code == 0 and ran.stdout == catalog.replace(" Frete Grátis", "")
+    expect ran.stderr.contains("1 already fit, 1 shortened, 0 left whole")
+  })
+}
+
 test "saves to --out, but never over an input" with scenarios {
   with_tool(() => {
     expect run_command("mugs --limit 15 --out new").stdout == ""
@@ -61,6 +75,13 @@ test "saves to --out, but never over an input" with scenarios {
       == refusal("mugs: --out would overwrite this input")
     expect read_file("mugs") == mugs
     expect run_command("mugs --out nowhere/new").exit_code == 3
+  })
+}
+
+test "nor over the catalog by its own name, even if no title is too long" with scenarios {
+  with_tool(() => {
+    expect run_command("mugs --out mugs") == refusal("mugs: --out would overwrite this input")
+    expect read_file("mugs") == mugs
   })
 }
 
@@ -118,6 +139,13 @@ test "commas in a heading and in the titles don't hide the columns" with scenari
   with_tool(() => {
     write_file("rows", "titulo;Medidas (A, L, P)\nJarra 1,5L Oferta;\n")
     expect run_command("rows --limit 10").stdout == "titulo;Medidas (A, L, P)\nJarra 1,5L;\n"
+  })
+}
+
+test "an abbreviation of a number is refused, even if no title is too long" with scenarios {
+  with_tool(() => {
+    write_file("short", "termo;abreviacao\nlitros;L\n1000 gramas;1kg\n")
+    expect run_command("mugs -a short") == refusal("short: row 3: a number can't be abbreviated")
   })
 }
 

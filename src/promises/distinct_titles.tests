@@ -1,4 +1,6 @@
 // Two different titles never become identical, even if their limits differ.
+import server/scenarios
+import ./helpers/command { expect_rows }
 import ./helpers/shop { Shop, bela_shop, mixed_shop }
 
 test "a title never becomes one that's in use, even further down or in another case" {
@@ -21,6 +23,19 @@ test "sales talk is spared before a repetition is" {
 
 test "titles that were the same may stay the same" {
   expect mixed_shop.trimmed(["Copo Imperdível", "Copo Imperdível"], 11) == ["Copo", "Copo"]
+}
+
+test "a later row keeps some sales talk if that fits, and is otherwise left whole" with scenarios {
+  said = expect_rows(
+    rows: [
+      ("Caneca Térmica Imperdível Promo;Casa;;;", "Caneca Térmica;Casa;;;"),
+      ("Caneca Térmica Frete Grátis Oferta;Casa;;;", "Caneca Térmica Oferta;Casa;;;"),
+      ("Caneca Térmica Imperdível Promo;Casa;;;", "Caneca Térmica;Casa;;;"),
+      ("Caneca Térmica Envio Imediato;Casa;;;", none),
+    ],
+    limit: 21,
+  )
+  expect said.contains("it would look like another product's title")
 }
 
 test "two words with one abbreviation don't make two titles the same" {
@@ -63,6 +78,17 @@ test "a title never becomes one that's left whole under a lower limit, in either
 test "some sales talk stays if that keeps a title apart from one that's left whole" {
   expect trimmed_to([("Copo Liso Imperdível Promo", 15), ("Copo Liso", 5)])
     == ["Copo Liso Promo", "too long: Copo Liso"]
+}
+
+test "a row is kept apart from one that's left whole in another category" with scenarios {
+  said = expect_rows(
+    rows: [
+      ("Panela de Pressão Funda Imperdível Promo;Casa;;;", "Panela de Pressão Funda Promo;Casa;;;"),
+      ("Panela de Pressão Funda;Outlet;;;", none),
+    ],
+    required: "categoria;obrigatorios;limite\nCasa;produto;30\nOutlet;produto;20\n",
+  )
+  expect said.contains("row 3: LEFT WHOLE (limit 20)")
 }
 
 test "a title that's left whole for another's sake is kept from others in turn" {

@@ -22,6 +22,20 @@ test "a drop term doesn't leave its percentage behind" with scenarios {
   expect said.contains("0 already fit, 2 shortened, 1 left whole")
 }
 
+test "a drop term stays before 20% Off, and a keep term holds a repetition after a percentage"
+    with scenarios {
+  said = expect_rows(
+    rows: [
+      ("Fone Gamer Dobrável Lacrado 20% Off;Casa;;;", none),
+      ("Mouse Gamer Leve Lacrado - 20% Off;Casa;;;", "Mouse Gamer Leve Lacrado;Casa;;;"),
+      ("Suco de Uva 100% Suco Natural;Casa;;;", none),
+    ],
+    limit: 25,
+    words: "termo;acao\nLacrado;descartar\n100% Suco;manter\n",
+  )
+  expect said.contains("too long: Fone Gamer Dobrável Lacrado (27)")
+}
+
 test "sales talk doesn't leave its percentage or its hours behind" with scenarios {
   said = expect_rows(rows: [
     ("Camiseta Básica Masculina Gola Redonda Malha Algodão Desconto 10%;Geral;;;", none),

@@ -70,6 +70,29 @@ test "removed facts are copied into empty fields, and no other field changes" wi
   })
 }
 
+test "a fact may leave a catalog that has no column for it, and the report says so" with scenarios {
+  with_tool(() => {
+    write_file("required", "categoria;obrigatorios\nCasa;produto\n")
+    write_file("rows", "titulo;categoria\nCaneca de Porcelana Esmaltada Branca;Casa\n")
+    ran = run_command("rows -r required --limit 30")
+    expect ran.exit_code == 0
+      and ran.stdout == "titulo;categoria\nCaneca de Porcelana Esmaltada;Casa\n"
+    expect ran.stderr.contains("cor: Branca (NOT SAVED")
+  })
+}
+
+test "a color stays if its field has another one, or its category is misspelled" with scenarios {
+  said = expect_rows(
+    rows: [
+      ("Toalha de Banho Felpuda Preta;Casa;;;Azul", none),
+      ("Tapete de Sala Felpudo Preto;Casa;;;preta", "Tapete de Sala Felpudo;Casa;;;preta"),
+      ("Cortina de Linho Lavável Cinza;Cazza;;;", none),
+    ],
+    limit: 25,
+  )
+  expect said.contains("required facts aren't listed")
+}
+
 test "a fact is copied as it's spelled" {
   expect mixed_shop.trimmed(["Gelatina Dr. Oetker"], 8) == ["Gelatina [Dr. Oetker]"]
 }
