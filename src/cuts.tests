@@ -1,5 +1,5 @@
 import ./abbreviations { Abbreviations }
-import ./facts { Fields }
+import ./facts { Fields, Hints }
 import ./pieces { split_title }
 import ./spans { Vocabulary }
 
@@ -7,7 +7,9 @@ fn cut_to(title: Str, limit: Limit) -> Text {
   abbreviations = Abbreviations.read(
     "termo,abreviacao\naço inoxidável,Inox\nlitros,L\ngrande,G\ndois,2\nmanga curta,MC"
   )
-  draft = Draft(split_title(title, Fields { brand: "Rio Grande" }, Vocabulary { abbreviations }))
+  vocabulary = Vocabulary { abbreviations }
+  hints = Hints(Fields { brand: "Rio Grande" }, vocabulary.brands)
+  draft = Draft(split_title(title, hints, vocabulary))
   draft.write(draft.deepen(Cut {}, limit))
 }
 

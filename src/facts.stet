@@ -61,37 +61,47 @@ pub fn further(a: Size?, b: Size?) -> Size? {
   if a is some(x) and b is some(y) { max(x, y) } else { a else b }
 }
 
-// The names that the catalog's own fields give, for reading one row's title.
-pub type Names { own_brand: Phrases?, known_brands: read Phrases, own_color: Phrases }
-
-pub fn Names.new(fields: Fields, known_brands: Phrases) -> Names {
-  Names {
-    own_brand: if fields.brand.is_blank() { none } else { Phrases.only(fields.brand) },
-    known_brands,
-    own_color: Phrases.only(fields.color),
-  }
+// A row's fields, made ready for reading its title. `known_brands` has every row's brand.
+pub type Hints {
+  pub readonly fields: Fields,
+  known_brands: read Phrases,
+  own_brand: Phrases?,
+  pub readonly own_size: Text,  // as its value_key
+  own_color: Phrases,
 }
+
+pub fn Hints.new(take fields: Fields, known_brands: Phrases) -> Hints {
+  claim result.fields == old fields and result.own_size == value_key(:size, result.fields.size)
+
+  own_brand: Phrases? = if fields.brand.is_blank() { none } else { Phrases.only(fields.brand) }
+  own_size = value_key(:size, fields.size)
+  own_color = Phrases.only(fields.color)
+  Hints { fields, known_brands, own_brand, own_size, own_color }
+}
+
+const no_brands = Phrases.empty()
+const no_hints = Hints(Fields {}, no_brands)
 
 // A row that has a brand of its own is believed, since any other in its title is probably what the
 // product is made for.
-pub fn read_brand(words: [Word], start: Size, names: Names) -> Value? {
+pub fn read_brand(words: [Word], start: Size, hints: Hints) -> Value? {
   claim if result is some(value) { start <= value.start < value.end <= words.size }
 
   first = portuguese.brand_labels.end_of(words, start) else start
-  end = if names.own_brand is some(brand) {
+  end = if hints.own_brand is some(brand) {
     brand.end_of(words, first)
   } else {
-    names.known_brands.end_of(words, first)
+    hints.known_brands.end_of(words, first)
   }
 
   Value { start: first, end: try end }
 }
 
 // Returns the position of each word of a brand, even of one that's part of a phrase.
-pub fn find_brand_words(words: [Word], names: Names) -> Set<Size> {
+pub fn find_brand_words(words: [Word], hints: Hints) -> Set<Size> {
   var positions = Set<Size>()
   for start in 0..words.size {
-    brand = read_brand(words, start, names) else continue
+    brand = read_brand(words, start, hints) else continue
     for at in brand.start..brand.end { positions.add(at) }
   }
 
@@ -113,12 +123,12 @@ fn color_end(words: [Word], start: Size, is_labeled: Bool) -> Size? {
   end
 }
 
-pub fn read_color(words: [Word], start: Size, names: Names) -> Value? {
+pub fn read_color(words: [Word], start: Size, hints: Hints) -> Value? {
   claim if result is some(value) { start <= value.start < value.end <= words.size }
 
   first = portuguese.color_labels.end_of(words, start) else start
   var end =
-    try further(color_end(words, first, first > start), names.own_color.end_of(words, first))
+    try further(color_end(words, first, first > start), hints.own_color.end_of(words, first))
   while words.get(end)?.key is "e" | "/" | "com" and color_end(words, end + 1, true) is some(next) {
     end = next
   }
@@ -127,10 +137,7 @@ pub fn read_color(words: [Word], start: Size, names: Names) -> Value? {
 }
 
 // Returns true if the words are one color that the program knows, and nothing else.
-pub fn is_known_color(words: [Word]) -> Bool {
-  no_brands = Phrases.empty()
-  read_color(words, 0, Names(Fields {}, no_brands))?.end == words.size
-}
+pub fn is_known_color(words: [Word]) -> Bool { read_color(words, 0, no_hints)?.end == words.size }
 
 // The x is for sizes such as 30x40, and the slash for 1/2 and 37/38.
 const number_bytes = ascii_set("0123456789,./x")
@@ -188,15 +195,15 @@ fn is_numbered_model(words: [Word], at: Size) -> Bool {
 }
 
 // Without a label, 42 could be a model or a count, and G could be a phone's name.
-fn clothing_size_end(words: [Word], start: Size, is_labeled: Bool, field: Str) -> Size? {
+fn clothing_size_end(words: [Word], start: Size, is_labeled: Bool, hints: Hints) -> Size? {
   word = try words.get(start)
   if portuguese.letter_sizes.has(word) { return start + 1 }
-  if is_numbered_model(words, start) and value_key(:size, field) != value_key(:size, word.core) {
+  if is_numbered_model(words, start) and hints.own_size != value_key(:size, word.core) {
     return none
   }
 
   is_size = if portuguese.doubtful_letter_sizes.has(word) or is_model_or_clothing_size(word) {
-    is_labeled or value_key(:size, field) == value_key(:size, word.core)
+    is_labeled or hints.own_size == value_key(:size, word.core)
   } else {
     is_labeled and is_number(word)
   }
@@ -204,18 +211,18 @@ fn clothing_size_end(words: [Word], start: Size, is_labeled: Bool, field: Str) -
   if is_size { start + 1 } else { none }
 }
 
-pub fn read_size(words: [Word], start: Size, field: Str) -> Value? {
+pub fn read_size(words: [Word], start: Size, hints: Hints) -> Value? {
   claim if result is some(value) { start <= value.start < value.end <= words.size }
 
   first = portuguese.size_labels.end_of(words, start) else start
-  end = measure_end(words, first) else clothing_size_end(words, first, first > start, field)
+  end = measure_end(words, first) else clothing_size_end(words, first, first > start, hints)
   Value { start: first, end: try end }
 }
 
-pub fn read_fact(fact: Fact, words: [Word], start: Size, names: Names, size_field: Str) -> Value? {
+pub fn read_fact(fact: Fact, words: [Word], start: Size, hints: Hints) -> Value? {
   match fact {
-    :brand => read_brand(words, start, names)
-    :size => read_size(words, start, size_field)
-    :color => read_color(words, start, names)
+    :brand => read_brand(words, start, hints)
+    :size => read_size(words, start, hints)
+    :color => read_color(words, start, hints)
   }
 }

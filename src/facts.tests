@@ -7,18 +7,18 @@ fn value_in(title: Str, read: fn([Word]) -> Value?) -> Text {
   join_words(words[value.start..value.end])
 }
 
-fn size_in(title: Str, field: Str = "") -> Text {
-  value_in(title, words => read_size(words, 1, field))
-}
-
 const brands = Phrases.listed("Nike, New Balance")
 
+fn size_in(title: Str, field: Str = "") -> Text {
+  value_in(title, words => read_size(words, 1, Hints(Fields { size: field }, brands)))
+}
+
 fn color_in(title: Str, field: Str = "") -> Text {
-  value_in(title, words => read_color(words, 1, Names(Fields { color: field }, brands)))
+  value_in(title, words => read_color(words, 1, Hints(Fields { color: field }, brands)))
 }
 
 fn brand_in(title: Str, field: Str = "") -> Text {
-  value_in(title, words => read_brand(words, 1, Names(Fields { brand: field }, brands)))
+  value_in(title, words => read_brand(words, 1, Hints(Fields { brand: field }, brands)))
 }
 
 test "a measure is a size, with all of its numbers and units" {

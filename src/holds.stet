@@ -1,6 +1,6 @@
 // Finds the pieces that have to stay in a title, because taking one out would leave half a name.
 import ./doubles { find_doubled }
-import ./facts { Fact, Names, is_number, number_and_unit, read_size, value_key }
+import ./facts { Fact, Hints, is_number, number_and_unit, read_size, value_key }
 import ./measures { words_after, words_before }
 import ./phrases { Phrases }
 import ./portuguese { fixed_names, measure_names, pack_units, size_units, two_word_measure_names }
@@ -70,21 +70,21 @@ fn is_two_word_name(words: [Word], start: Int) -> Bool {
 
 // The span goes on from a measure's name in the one before it, with the size or the name's second
 // word. Its kind isn't enough, since a size that's tied to the next word counts as product.
-fn has_name_before(words: [Word], span: Span, size_field: Str) -> Bool {
+fn has_name_before(words: [Word], span: Span, hints: Hints) -> Bool {
   if span.start == 0 { return false }
   if is_two_word_name(words, span.start - 1) {
-    return read_size(words, span.start + 1, size_field) is not none
+    return read_size(words, span.start + 1, hints) is not none
   }
 
   (measure_names.has(words[span.start - 1]) or is_two_word_name(words, span.start - 2))
-    and read_size(words, span.start, size_field) is not none
+    and read_size(words, span.start, hints) is not none
 }
 
 // The span ends with a size, and a measure's name is next. There's no size in "5G Tela Curva".
-fn has_name_after(words: [Word], span: Span, size_field: Str) -> Bool {
+fn has_name_after(words: [Word], span: Span, hints: Hints) -> Bool {
   if span.end >= words.size or not measure_names.has(words[span.end]) { return false }
   for start in span.start..span.end {
-    if read_size(words, start, size_field)?.end == span.end {
+    if read_size(words, start, hints)?.end == span.end {
       return fixed_names.end_of(words, start) != span.end
     }
   }
@@ -93,11 +93,11 @@ fn has_name_after(words: [Word], span: Span, size_field: Str) -> Bool {
 }
 
 // The word at `at` is no name or count of the span, nor the span's word that's next to a name.
-pub spec fn is_no_name_or_count(at: Int, words: [Word], span: Span, size_field: Str) -> Bool {
-  (if has_name_before(words, span, size_field) returns is_named {
+pub spec fn is_no_name_or_count(at: Int, words: [Word], span: Span, hints: Hints) -> Bool {
+  (if has_name_before(words, span, hints) returns is_named {
     not is_named or (at != span.start - 1 and at != span.start)
   })
-    and (if has_name_after(words, span, size_field) returns is_named {
+    and (if has_name_after(words, span, hints) returns is_named {
       not is_named or (at != span.end - 1 and at != span.end)
     })
     and if span.kind is :fact(:size) {
@@ -107,14 +107,14 @@ pub spec fn is_no_name_or_count(at: Int, words: [Word], span: Span, size_field: 
 }
 
 // Returns the positions of the words that make the span a named measure, or give it a count.
-pub fn name_and_count(words: [Word], span: Span, size_field: Str) -> List<Size> {
+pub fn name_and_count(words: [Word], span: Span, hints: Hints) -> List<Size> {
   claim every at: Size {
-    result.has(at) or is_no_name_or_count(at, words, span, size_field)
+    result.has(at) or is_no_name_or_count(at, words, span, hints)
   }
 
   var positions = List<Size>()
-  if has_name_before(words, span, size_field) { positions.append([span.start - 1, span.start]) }
-  if has_name_after(words, span, size_field) { positions.append([span.end - 1, span.end]) }
+  if has_name_before(words, span, hints) { positions.append([span.start - 1, span.start]) }
+  if has_name_after(words, span, hints) { positions.append([span.end - 1, span.end]) }
   if span.kind is not :fact(:size) { return positions }
 
   if has_count_before(words, span) { positions.push(span.start - 1) }
@@ -156,8 +156,8 @@ fn hold_longer_measure(edit held: List<Bool>, words: [Word], spans: [Span], at: 
 }
 
 // "Nº 5" may be part of a name, so its first mention is held, unless the row's size says the same.
-fn hold_numbered_sizes(edit held: List<Bool>, words: [Word], spans: [Span], size_field: Str) {
-  var settled = Set.of([value_key(:size, size_field)])
+fn hold_numbered_sizes(edit held: List<Bool>, words: [Word], spans: [Span], hints: Hints) {
+  var settled = Set.of([hints.own_size])
   for at, span in spans {
     if span.kind is not :fact(:size) or not portuguese.number_labels.has(words[span.start]) {
       continue
@@ -169,13 +169,13 @@ fn hold_numbered_sizes(edit held: List<Bool>, words: [Word], spans: [Span], size
 }
 
 // Returns, for each span, whether it could have been misread.
-fn find_doubtful(words: [Word], spans: [Span], names: Names, size_field: Str) -> List<Bool> {
+fn find_doubtful(words: [Word], spans: [Span], hints: Hints) -> List<Bool> {
   claim result.size == spans.size
 
-  var doubtful = find_contested(words, spans, names, size_field)
-  hold_numbered_sizes(edit doubtful, words, spans, size_field)
+  var doubtful = find_contested(words, spans, hints)
+  hold_numbered_sizes(edit doubtful, words, spans, hints)
   for fact in [Fact.size, Fact.color] {
-    for at in find_doubled(fact, words, spans, names, size_field) { doubtful[at] = true }
+    for at in find_doubled(fact, words, spans, hints) { doubtful[at] = true }
   }
 
   for at, span in spans {
@@ -188,13 +188,13 @@ fn find_doubtful(words: [Word], spans: [Span], names: Names, size_field: Str) ->
 
 // If the span is a named measure or a pack, it's kept, and so is the neighbor that has its name or
 // its count. If it's a color whose name may go on, or a number whose unit may be next, it's kept.
-spec fn stays_whole(kept: [Bool], words: [Word], spans: [Span], at: Int, size_field: Str) -> Bool {
+spec fn stays_whole(kept: [Bool], words: [Word], spans: [Span], at: Int, hints: Hints) -> Bool {
   span = spans.get(at) else return true
   alone = kept.get(at) == true
   with_previous = alone and kept.get(at - 1) == true
   with_next = alone and kept.get(at + 1) == true
-  (if has_name_before(words, span, size_field) returns is_named { with_previous or not is_named })
-    and (if has_name_after(words, span, size_field) returns is_named { with_next or not is_named })
+  (if has_name_before(words, span, hints) returns is_named { with_previous or not is_named })
+    and (if has_name_after(words, span, hints) returns is_named { with_next or not is_named })
     and match (span.kind, spans.get(at + 1)) {
       (:fact(:size), following) => (if has_count_inside(words, span) returns has_count {
         alone or not has_count
@@ -213,9 +213,9 @@ spec fn stays_whole(kept: [Bool], words: [Word], spans: [Span], at: Int, size_fi
     }
 }
 
-pub spec fn names_stay_whole(kept: [Bool], words: [Word], spans: [Span], size_field: Str) -> Bool {
+pub spec fn names_stay_whole(kept: [Bool], words: [Word], spans: [Span], hints: Hints) -> Bool {
   opaque
-  every at in 0..spans.size { stays_whole(kept, words, spans, at, size_field) }
+  every at in 0..spans.size { stays_whole(kept, words, spans, at, hints) }
 }
 
 pub proof fn keeping_more_is_safe(
@@ -223,23 +223,23 @@ pub proof fn keeping_more_is_safe(
   kept: [Bool],
   words: [Word],
   spans: [Span],
-  size_field: Str,
+  hints: Hints,
 ) {
-  require names_stay_whole(held, words, spans, size_field)
+  require names_stay_whole(held, words, spans, hints)
   require kept.size == held.size, every at, is_held in held { kept[at] or not is_held }
-  claim names_stay_whole(kept, words, spans, size_field)
+  claim names_stay_whole(kept, words, spans, hints)
 }
 
 // Returns, for each span, whether it's held in the title.
-pub fn find_held(words: [Word], spans: [Span], names: Names, size_field: Str) -> List<Bool> {
-  claim result.size == spans.size and names_stay_whole(result, words, spans, size_field)
+pub fn find_held(words: [Word], spans: [Span], hints: Hints) -> List<Bool> {
+  claim result.size == spans.size and names_stay_whole(result, words, spans, hints)
 
-  var held = find_doubtful(words, spans, names, size_field)
+  var held = find_doubtful(words, spans, hints)
   for at, span in spans {
-    invariant every done in 0..at { stays_whole(held, words, spans, done, size_field) }
+    invariant every done in 0..at { stays_whole(held, words, spans, done, hints) }
 
-    if has_name_before(words, span, size_field) { hold_pair(edit held, at - 1) }
-    if has_name_after(words, span, size_field) { hold_pair(edit held, at) }
+    if has_name_before(words, span, hints) { hold_pair(edit held, at - 1) }
+    if has_name_after(words, span, hints) { hold_pair(edit held, at) }
     if span.kind is :fact(:color) and spans.get(at + 1) is some(next) {
       if not ends_color_name(words, next) { held[at] = true }
     } else if span.kind is :fact(:size) {

@@ -1,6 +1,6 @@
 // Decides which mentions of drop terms a title could do without. It goes word by word, since a
 // mention may be only some of a piece, as "Digital" is of "Digital Sem Óleo".
-import ./facts { Names, find_brand_words, is_model_or_clothing_size, read_color, read_size }
+import ./facts { Hints, find_brand_words, is_model_or_clothing_size, read_color, read_size }
 import ./figures { is_beside_percentage, precedes_hours }
 import ./holds { follows_label, is_no_name_or_count, name_and_count }
 import ./measures { words_after, words_before }
@@ -33,10 +33,10 @@ pub fn overlaps(positions: Positions, start: Size, end: Size) -> Bool {
 }
 
 // Finds every size, even one that's part of a phrase.
-fn find_sizes(words: [Word], size_field: Str) -> List<Span> {
+fn find_sizes(words: [Word], hints: Hints) -> List<Span> {
   var sizes = List<Span>()
   for start in 0..words.size {
-    value = read_size(words, start, size_field) else continue
+    value = read_size(words, start, hints) else continue
     sizes.push(Span { kind: :fact(:size), start, end: value.end, label_size: value.start - start })
   }
 
@@ -44,12 +44,12 @@ fn find_sizes(words: [Word], size_field: Str) -> List<Span> {
 }
 
 // Finds every color, even one that's part of a phrase, but not that of a name such as "Luz Branca".
-fn find_color_words(words: [Word], names: Names) -> Positions {
+fn find_color_words(words: [Word], hints: Hints) -> Positions {
   var colors = Positions(), at: Size = 0
   while at < words.size {
     if fixed_names.end_of(words, at) is some(end) {
       at = end
-    } else if read_color(words, at, names) is some(color) {
+    } else if read_color(words, at, hints) is some(color) {
       add_range(edit colors, at, color.end)
       at = color.end
     } else {
@@ -73,21 +73,21 @@ fn find_product_words(words: [Word], pieces: [Piece]) -> Positions {
 }
 
 // The word at `at` isn't in the piece if that's a fact, and isn't its name or its count.
-pub spec fn can_spare(piece: Piece, at: Int, words: [Word], size_field: Str) -> Bool {
-  is_no_name_or_count(at, words, piece.span, size_field)
+pub spec fn can_spare(piece: Piece, at: Int, words: [Word], hints: Hints) -> Bool {
+  is_no_name_or_count(at, words, piece.span, hints)
     and not (piece.span.kind is :fact(_) and piece.span.start <= at < piece.span.end)
 }
 
 // Finds the words that the pieces can't do without. A held piece of the product may have others.
-fn find_held_words(words: [Word], pieces: [Piece], size_field: Str) -> Positions {
+fn find_held_words(words: [Word], pieces: [Piece], hints: Hints) -> Positions {
   claim every piece in pieces {
-    every at: Size { result.has(at) or can_spare(piece, at, words, size_field) }
+    every at: Size { result.has(at) or can_spare(piece, at, words, hints) }
   }
 
   var held = Positions()
   for piece in pieces {
     span = piece.span
-    held.extend(name_and_count(words, span, size_field))
+    held.extend(name_and_count(words, span, hints))
     if span.kind is :fact(_) or (piece.is_held and span.kind is not :product) {
       add_range(edit held, span.start, span.end)
     }
@@ -97,17 +97,12 @@ fn find_held_words(words: [Word], pieces: [Piece], size_field: Str) -> Positions
 }
 
 // Finds the words that say what's sold, whichever piece they're in.
-fn find_essential_words(
-  words: [Word],
-  pieces: [Piece],
-  names: Names,
-  size_field: Str,
-) -> Positions {
-  colors = find_color_words(words, names)
-  var essential = find_brand_words(words, names).union(colors)
-  for size in find_sizes(words, size_field) {
+fn find_essential_words(words: [Word], pieces: [Piece], hints: Hints) -> Positions {
+  colors = find_color_words(words, hints)
+  var essential = find_brand_words(words, hints).union(colors)
+  for size in find_sizes(words, hints) {
     // "5G" is a name, unless it has a count or the like.
-    partners = name_and_count(words, size, size_field)
+    partners = name_and_count(words, size, hints)
     if partners.is_empty() and fixed_names.end_of(words, size.start) == size.end { continue }
 
     essential.extend(partners)
@@ -153,9 +148,9 @@ fn find_phrase_ties(words: [Word], pieces: [Piece], abbreviated: Phrases) -> Pos
 }
 
 // Finds the second word of each pair such as "Windows 11" or "6 Garrafas".
-fn find_number_ties(words: [Word], pieces: [Piece], size_field: Str) -> Positions {
+fn find_number_ties(words: [Word], pieces: [Piece], hints: Hints) -> Positions {
   var sized = Positions(), ties = Positions()
-  for size in find_sizes(words, size_field) { add_range(edit sized, size.start, size.end) }
+  for size in find_sizes(words, hints) { add_range(edit sized, size.start, size.end) }
 
   product = find_product_words(words, pieces)
   for at, word in words {
@@ -239,7 +234,7 @@ pub spec fn is_loose(
   mentions: [Mention],
   words: [Word],
   pieces: [Piece],
-  size_field: Str,
+  hints: Hints,
 ) -> Bool {
   mentions.has(mention)
     and mention.action is :drop
@@ -249,8 +244,7 @@ pub spec fn is_loose(
       not is_beside
     })
     and every at in mention.start..mention.end {
-      not is_kept(at, mentions)
-        and every piece in pieces { can_spare(piece, at, words, size_field) }
+      not is_kept(at, mentions) and every piece in pieces { can_spare(piece, at, words, hints) }
     }
 }
 
@@ -260,17 +254,15 @@ pub fn find_loose(
   mentions: [Mention],
   words: [Word],
   pieces: [Piece],
-  names: Names,
-  size_field: Str,
+  hints: Hints,
   abbreviated: Phrases,
 ) -> List<Mention> {
-  claim every mention in result { is_loose(mention, mentions, words, pieces, size_field) }
+  claim every mention in result { is_loose(mention, mentions, words, pieces, hints) }
 
   staying = find_kept_words(mentions)
-    .union(find_held_words(words, pieces, size_field))
-    .union(find_essential_words(words, pieces, names, size_field))
-  ties =
-    find_phrase_ties(words, pieces, abbreviated).union(find_number_ties(words, pieces, size_field))
+    .union(find_held_words(words, pieces, hints))
+    .union(find_essential_words(words, pieces, hints))
+  ties = find_phrase_ties(words, pieces, abbreviated).union(find_number_ties(words, pieces, hints))
   before_hours = find_words_before_hours(words, pieces)
 
   var loose = List<Mention>()

@@ -3,7 +3,7 @@ import ./facts { Fields }
 import ./pieces { split_title }
 import ./spans { Vocabulary }
 import ./word_list { WordList }
-import ./words { join_words, split_words }
+import ./words { split_words }
 
 // `drop` has the terms, with commas between them. "Couro Legítimo" is a keep term.
 fn loose(title: Str, drop: Str) -> List<Text> {
@@ -13,14 +13,13 @@ fn loose(title: Str, drop: Str) -> List<Text> {
     abbreviations: Abbreviations.read("termo,abreviacao\naço inoxidável,Inox"),
   }
 
-  fields = Fields { brand: "Casa Bela" }
+  hints = Hints(Fields { brand: "Casa Bela" }, vocabulary.brands)
   words = split_words(title)
   find_loose(
     list.mentions("", words),
     words,
-    split_title(title, fields, vocabulary),
-    Names(fields, vocabulary.brands),
-    fields.size,
+    split_title(title, hints, vocabulary),
+    hints,
     vocabulary.abbreviations.terms,
   ).map(mention => join_words(words[mention.start..mention.end]))
 }

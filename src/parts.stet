@@ -3,14 +3,14 @@
 part sound_parts
 
 import ./abbreviations { Abbreviations }
-import ./facts { Fields, Names, find_brand_words }
+import ./facts { Hints, find_brand_words }
 import ./mentions {
   Positions, can_spare, find_kept_words, find_loose, find_percentage_words, is_kept, is_loose,
   overlaps, parts_no_number_from_unit,
 }
 import ./pieces { Piece, are_undivided, ends_with_digit, is_split_of }
 import ./siblings { Wording }
-import ./spans { Span, Vocabulary, covers }
+import ./spans { Span, covers }
 import ./word_list { Mention }
 import ./words { Word, join_words, key_of, nesting }
 
@@ -159,40 +159,28 @@ pub fn apply_terms(
   take pieces: List<Piece>,
   words: [Word],
   mentions: [Mention],
-  fields: Fields,
-  vocabulary: Vocabulary,
+  hints: Hints,
+  abbreviations: Abbreviations,
 ) -> List<Piece> {
   proved require is_split_of(pieces, words) and are_undivided(pieces)
-  proved require every piece in pieces { piece.is_approved(words, vocabulary.abbreviations) }
+  proved require every piece in pieces { piece.is_approved(words, abbreviations) }
   claim covers(result.map(part => part.span), words.size)
   claim every part in result {
-    is_sound(part, old pieces, words, mentions, fields.size, vocabulary.abbreviations)
+    is_sound(part, old pieces, words, mentions, hints, abbreviations)
   }
 
   if mentions.is_empty() { return pieces }
 
-  names = Names(fields, vocabulary.brands)
-  abbreviations = vocabulary.abbreviations
-  loose = find_loose(mentions, words, pieces, names, fields.size, abbreviations.terms)
+  loose = find_loose(mentions, words, pieces, hints, abbreviations.terms)
   kept = find_kept_words(mentions)
-  fixed = find_brand_words(words, names).union(kept)
+  fixed = find_brand_words(words, hints).union(kept)
   held = kept.union(find_percentage_words(mentions, words, pieces))
   keep_all(edit pieces, held, words, fixed, abbreviations)
   parts = divide(pieces, loose, words, fixed, abbreviations)
   prove every part in parts {
-    is_sound(part, old pieces, words, mentions, fields.size, abbreviations)
+    is_sound(part, old pieces, words, mentions, hints, abbreviations)
   } by {
-    part_is_sound(
-      part,
-      pieces,
-      old pieces,
-      loose,
-      words,
-      mentions,
-      fields.size,
-      fixed,
-      abbreviations,
-    )
+    part_is_sound(part, pieces, old pieces, loose, words, mentions, hints, fixed, abbreviations)
   }
 
   parts
@@ -245,15 +233,15 @@ pub fn find_wording(
   pieces: [Piece],
   words: [Word],
   mentions: [Mention],
-  fields: Fields,
-  vocabulary: Vocabulary,
+  hints: Hints,
+  abbreviations: Abbreviations,
 ) -> Wording {
   proved require is_split_of(pieces, words) and are_undivided(pieces)
-  proved require every piece in pieces { piece.is_approved(words, vocabulary.abbreviations) }
+  proved require every piece in pieces { piece.is_approved(words, abbreviations) }
 
   if mentions.is_empty() { return Wording(pieces) }
 
-  droppable = find_droppable(apply_terms(copy pieces, words, mentions, fields, vocabulary))
-  brand_words = find_brand_words(words, Names(fields, vocabulary.brands))
-  Wording(divide(pieces, droppable, words, brand_words, vocabulary.abbreviations))
+  droppable = find_droppable(apply_terms(copy pieces, words, mentions, hints, abbreviations))
+  brand_words = find_brand_words(words, hints)
+  Wording(divide(pieces, droppable, words, brand_words, abbreviations))
 }

@@ -2,7 +2,7 @@
 import text_search
 import unicode
 import ./abbreviations { Abbreviations }
-import ./facts { Fact, Fields, Names, find_brand_words, is_known_color, value_key }
+import ./facts { Fact, Hints, find_brand_words, is_known_color, value_key }
 import ./holds { find_held, keeping_more_is_safe, names_stay_whole }
 import ./portuguese { is_unit }
 import ./spans { Kind, Span, Vocabulary, covers, find_spans, is_unit_of_number, leaves_no_figure }
@@ -390,9 +390,9 @@ fn keep_numbers_from_other_units(edit pieces: List<Piece>, words: [Word], spans:
   }
 }
 
-pub spec fn holds_are_marked(pieces: [Piece], words: [Word], size_field: Str) -> Bool {
+pub spec fn holds_are_marked(pieces: [Piece], words: [Word], hints: Hints) -> Bool {
   held = pieces.map(piece => piece.is_held)
-  names_stay_whole(held, words, pieces.map(piece => piece.span), size_field)
+  names_stay_whole(held, words, pieces.map(piece => piece.span), hints)
 }
 
 pub spec fn talk_leaves_no_figure(pieces: [Piece], words: [Word], vocabulary: Vocabulary) -> Bool {
@@ -400,7 +400,7 @@ pub spec fn talk_leaves_no_figure(pieces: [Piece], words: [Word], vocabulary: Vo
   every piece in pieces { leaves_no_figure(piece.span, words, vocabulary.sales_talk) }
 }
 
-pub fn split_title(title: Str, fields: Fields, vocabulary: Vocabulary) -> List<Piece> {
+pub fn split_title(title: Str, hints: Hints, vocabulary: Vocabulary) -> List<Piece> {
   claim is_split_of(result, split_words(title)) and are_undivided(result)
   claim every piece in result { piece.is_read_from(split_words(title)) }
   claim every piece in result {
@@ -409,23 +409,22 @@ pub fn split_title(title: Str, fields: Fields, vocabulary: Vocabulary) -> List<P
 
   claim repeats_are_sound(result, split_words(title))
   claim repeats_are_allowed(result, split_words(title))
-  claim holds_are_marked(result, split_words(title), fields.size)
+  claim holds_are_marked(result, split_words(title), hints)
   claim talk_leaves_no_figure(result, split_words(title), vocabulary)
 
   // If nothing is given up, the pieces make the whole title.
   claim written(result, result.map(_ => Form.as_typed)) == unicode.words(title).join(" ")
 
   words = split_words(title)
-  names = Names(fields, vocabulary.brands)
-  spans = find_spans(words, names, fields.size, vocabulary)
-  held = find_held(words, spans, names, fields.size)
-  brand_words = find_brand_words(words, names)
+  spans = find_spans(words, hints, vocabulary)
+  held = find_held(words, spans, hints)
+  brand_words = find_brand_words(words, hints)
   var pieces =
     List.filled_by(spans.size, at => Piece(words, at, spans[at], held[at], brand_words, vocabulary))
   mark_repeats(edit pieces, words, spans)
   keep_numbers_from_other_units(edit pieces, words, spans)
   prove pieces.map(piece => piece.span) == spans
-  proof keeping_more_is_safe(held, pieces.map(piece => piece.is_held), words, spans, fields.size)
+  proof keeping_more_is_safe(held, pieces.map(piece => piece.is_held), words, spans, hints)
   proof pieces_spell_words(pieces, pieces.map(_ => Form.as_typed), words, pieces.size)
   pieces
 }

@@ -1,5 +1,8 @@
+import ./facts { Fields }
+
 fn padding(title: Str) -> List<Text> {
-  split_title(title, Fields { brand: "Nike" }, Vocabulary {})
+  vocabulary = Vocabulary {}
+  split_title(title, Hints(Fields { brand: "Nike" }, vocabulary.brands), vocabulary)
     .filter(piece => piece.is_padding())
     .map(piece => piece.text)
 }

@@ -1,23 +1,16 @@
 // Finds the pieces whose words could also be another fact, as in "Vermelha Royal" when the brand is
 // Royal. A piece has only one kind, so dropping it could lose a required fact of the other.
-import ./facts { Fact, Names, Value, read_fact }
+import ./facts { Fact, Hints, Value, read_fact }
 import ./spans { Span }
 import ./words { Word }
 
 // Returns the fact that could begin at `start`, if the span that's there doesn't allow for it.
-fn rival(
-  words: [Word],
-  span: Span,
-  start: Size,
-  fact: Fact,
-  names: Names,
-  size_field: Str,
-) -> Value? {
+fn rival(words: [Word], span: Span, start: Size, fact: Fact, hints: Hints) -> Value? {
   is_settled_by_label = span.label_size > 0 and start <= span.start + span.label_size
   if span.kind == :fact(fact) or is_settled_by_label { return none }
   if span.kind is :product and fact is not :brand { return none }
 
-  value = try read_fact(fact, words, start, names, size_field)
+  value = try read_fact(fact, words, start, hints)
 
   // The product keeps a brand that's wholly inside it, and "Verde" is no color in "Ouro Verde".
   is_inside = value.end <= span.end
@@ -28,14 +21,14 @@ fn rival(
 }
 
 // Returns, for each span, whether another fact could have any of its words.
-pub fn find_contested(words: [Word], spans: [Span], names: Names, size_field: Str) -> List<Bool> {
+pub fn find_contested(words: [Word], spans: [Span], hints: Hints) -> List<Bool> {
   claim result.size == spans.size
 
   var contested = List<Bool>(), rivals_end: Size = 0
   for span in spans {
     for start in span.start..span.end {
       for fact in Fact.all {
-        if rival(words, span, start, fact, names, size_field) is some(value) {
+        if rival(words, span, start, fact, hints) is some(value) {
           rivals_end = max(rivals_end, value.end)
         }
       }

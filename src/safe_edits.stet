@@ -13,7 +13,7 @@ spec fn is_safe_edit(
   follows_word_list(change.parts, pieces, words, listing, rules)
     and is_made_of_parts(change)
     and keeps_what_matters(change, listing, rules)
-    and keeps_names_whole(change, pieces, words, listing.fields.size)
+    and keeps_names_whole(change, pieces, words, listing.hints(rules))
     and talk_leaves_no_figure(pieces, words, rules.vocabulary)
     and repeats_are_allowed(pieces, words)
     and repeats_are_still_said(change, pieces, words)
@@ -33,7 +33,14 @@ spec fn follows_word_list(
     and (every part in parts { is_part_of(part, pieces) })
     and if rules.word_list.mentions(listing.category, words) returns mentions {
       every part in parts {
-        is_sound(part, pieces, words, mentions, listing.fields.size, rules.vocabulary.abbreviations)
+        is_sound(
+          part,
+          pieces,
+          words,
+          mentions,
+          listing.hints(rules),
+          rules.vocabulary.abbreviations,
+        )
       }
     }
 }
@@ -85,9 +92,9 @@ spec fn keeps_what_matters(change: Edit, listing: Listing, rules: Rules) -> Bool
 
 // A name or a count is in the piece next to its size. Both are kept, so they're written side by
 // side. No mention that may go has a word of either, as is_loose says.
-spec fn keeps_names_whole(change: Edit, pieces: [Piece], words: [Word], size_field: Str) -> Bool {
+spec fn keeps_names_whole(change: Edit, pieces: [Piece], words: [Word], hints: Hints) -> Bool {
   kept = pieces.map(piece => change.keeps_piece(piece))
-  names_stay_whole(kept, words, pieces.map(piece => piece.span), size_field)
+  names_stay_whole(kept, words, pieces.map(piece => piece.span), hints)
 }
 
 // An earlier piece says what each repetition does. It's still in the title but for any drop terms,

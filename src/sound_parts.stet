@@ -7,7 +7,7 @@ pub spec fn is_sound(
   pieces: [Piece],
   words: [Word],
   mentions: [Mention],
-  size_field: Str,
+  hints: Hints,
   abbreviations: Abbreviations,
 ) -> Bool {
   opaque
@@ -19,7 +19,7 @@ pub spec fn is_sound(
     and if part.mention is some(mention) {
       mention.start <= part.span.start
         and part.span.end <= mention.end
-        and is_loose(mention, mentions, words, pieces, size_field)
+        and is_loose(mention, mentions, words, pieces, hints)
     }
 }
 
@@ -112,7 +112,7 @@ proof fn part_is_sound(
   loose: [Mention],
   words: [Word],
   mentions: [Mention],
-  size_field: Str,
+  hints: Hints,
   fixed: Positions,
   abbreviations: Abbreviations,
 ) {
@@ -122,9 +122,9 @@ proof fn part_is_sound(
   require every piece in pieces { piece.mention is none }
   require every piece in held { holds_kept_words(piece, words, mentions, abbreviations) }
   require every at: Size { fixed.has(at) or not is_kept(at, mentions) }
-  require every mention in loose { is_loose(mention, mentions, words, pieces, size_field) }
+  require every mention in loose { is_loose(mention, mentions, words, pieces, hints) }
   require comes_from(part, held, loose, words, fixed, abbreviations)
-  claim is_sound(part, pieces, words, mentions, size_field, abbreviations)
+  claim is_sound(part, pieces, words, mentions, hints, abbreviations)
 
   whole = pieces[part.whole]
   prove inherits(part, held[part.whole], words, fixed, abbreviations)
@@ -136,7 +136,7 @@ proof fn part_is_sound(
   } by {
     prove every mention in loose {
       first = max(mention.start, whole.span.start)
-      first >= mention.end or can_spare(whole, first, words, size_field)
+      first >= mention.end or can_spare(whole, first, words, hints)
     }
   }
 

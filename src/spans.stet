@@ -1,7 +1,7 @@
 // Finds where each piece of a title begins and ends, and what kind of piece it is.
 import unicode
 import ./abbreviations { Abbreviations }
-import ./facts { Fact, Names, Value, read_brand, read_color, read_size }
+import ./facts { Fact, Hints, Value, read_brand, read_color, read_size }
 import ./figures { follows_percentage, percentage_after, precedes_hours }
 import ./phrases { Phrases }
 import ./portuguese { is_unit, joiners, openers }
@@ -134,22 +134,16 @@ fn punctuation_span(words: [Word], start: Size) -> Span {
 }
 
 // Returns the longest piece that can be read at `start`. The earlier reading wins a tie.
-fn longest_span(
-  words: [Word],
-  start: Size,
-  names: Names,
-  size_field: Str,
-  vocabulary: Vocabulary,
-) -> Span {
+fn longest_span(words: [Word], start: Size, hints: Hints, vocabulary: Vocabulary) -> Span {
   claim result.start == start and start + result.label_size < result.end <= words.size
 
   if words[start].is_separator() { return punctuation_span(words, start) }
 
   readings = [
     plain_span(:product, start, portuguese.fixed_names.end_of(words, start)),
-    fact_span(:brand, start, read_brand(words, start, names)),
-    fact_span(:size, start, read_size(words, start, size_field)),
-    fact_span(:color, start, read_color(words, start, names)),
+    fact_span(:brand, start, read_brand(words, start, hints)),
+    fact_span(:size, start, read_size(words, start, hints)),
+    fact_span(:color, start, read_color(words, start, hints)),
     plain_span(:filler, start, filler_end(words, start, vocabulary.sales_talk)),
   ]
   if readings.filter_map(span => span).min_by(span => -span.end) is some(longest) { return longest }
@@ -160,10 +154,10 @@ fn longest_span(
 }
 
 // In "com Linda Casa", what reads as the sales talk "com Linda" runs into a brand.
-fn runs_into_brand(words: [Word], span: Span, names: Names) -> Bool {
+fn runs_into_brand(words: [Word], span: Span, hints: Hints) -> Bool {
   if span.kind is not :filler { return false }
   for at in span.start + 1..span.end {
-    if read_brand(words, at, names) is not none { return true }
+    if read_brand(words, at, hints) is not none { return true }
   }
 
   false
@@ -198,21 +192,16 @@ fn Depth.after(self, words: [Word]) -> Depth {
   }
 }
 
-fn is_talk_or_punctuation(words: [Word], span: Span, names: Names) -> Bool {
+fn is_talk_or_punctuation(words: [Word], span: Span, hints: Hints) -> Bool {
   span.kind is :filler | :separator | :bracket
     and not is_tied(words, span.start)
     and not is_tied(words, span.end)
-    and not runs_into_brand(words, span, names)
+    and not runs_into_brand(words, span, hints)
 }
 
 // Finds the brackets that hold only sales talk and punctuation, and touch a piece that therefore
 // can't go by itself, as in "(Oferta, Frete Grátis)". Returns where each ends, by where it starts.
-fn find_bracketed_talk(
-  words: [Word],
-  names: Names,
-  size_field: Str,
-  vocabulary: Vocabulary,
-) -> Map<Size, Size> {
+fn find_bracketed_talk(words: [Word], hints: Hints, vocabulary: Vocabulary) -> Map<Size, Size> {
   claim every start, end in result { start < end <= words.size }
 
   var ends = Map<Size, Size>()
@@ -222,9 +211,9 @@ fn find_bracketed_talk(
   while at < words.size {
     invariant every (first, _) in open { first.start < at }
 
-    span = longest_span(words, at, names, size_field, vocabulary)
+    span = longest_span(words, at, hints, vocabulary)
     at = span.end
-    if not is_talk_or_punctuation(words, span, names) {
+    if not is_talk_or_punctuation(words, span, hints) {
       open.clear()
       continue
     }
@@ -243,26 +232,21 @@ fn find_bracketed_talk(
 }
 
 // Whatever can't be lifted out of the title cleanly counts as part of the product.
-pub fn find_spans(
-  words: [Word],
-  names: Names,
-  size_field: Str,
-  vocabulary: Vocabulary,
-) -> List<Span> {
+pub fn find_spans(words: [Word], hints: Hints, vocabulary: Vocabulary) -> List<Span> {
   claim covers(result, words.size)
   claim every span in result { not is_unit_of_number(words, span.start) }
   claim every span in result { leaves_no_figure(span, words, vocabulary.sales_talk) }
 
-  bracketed_talk = find_bracketed_talk(words, names, size_field, vocabulary)
+  bracketed_talk = find_bracketed_talk(words, hints, vocabulary)
   var spans = List<Span>(), at: Size = 0, has_product = false
   while at < words.size {
     invariant if is_unit_of_number(words, at) { spans.last()?.kind == Kind.product }
 
-    var span = longest_span(words, at, names, size_field, vocabulary)
+    var span = longest_span(words, at, hints, vocabulary)
     if bracketed_talk.get(at) is some(end) { span = Span { kind: :filler, start: at, end } }
     span.has_needed_talk = is_needed_talk(words, span, vocabulary.sales_talk)
     if span.has_needed_talk or not stands_alone(words, span) { span.kind = :product }
-    if runs_into_brand(words, span, names) { span.kind = :product }
+    if runs_into_brand(words, span, hints) { span.kind = :product }
 
     // A title that begins with "Rosa" is selling a rose.
     if span.kind is :fact(:color) and not has_product { span.kind = :product }

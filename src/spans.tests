@@ -1,11 +1,11 @@
 import ./facts { Fields }
-import ./words { join_words, split_words }
+import ./words { split_words }
 
 // Shows the product's pieces in square brackets, and any other piece as kind<text>.
 fn shown(title: Str) -> Text {
   vocabulary = Vocabulary { brands: Phrases.listed("Samsung, Spigen, 3M, Linda Casa, Promo Lar") }
   words = split_words(title)
-  find_spans(words, Names(Fields {}, vocabulary.brands), "", vocabulary)
+  find_spans(words, Hints(Fields {}, vocabulary.brands), vocabulary)
     .map(span => {
       text = join_words(words[span.start..span.end])
       match span.kind {

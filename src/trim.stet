@@ -2,12 +2,12 @@
 part safe_edits
 
 import ./cuts { Cut, Draft, Limit, fits }
-import ./facts { Fact, Fields, fact_sets, value_key }
+import ./facts { Fact, Fields, Hints, fact_sets, value_key }
 import ./holds { keeping_more_is_safe, names_stay_whole }
 import ./parts { apply_terms, find_wording, is_part_of, is_sound }
 import ./pieces {
-  Form, Piece, are_undivided, holds_are_marked, is_split_of, repeats_are_allowed, repeats_are_sound,
-  split_title, talk_leaves_no_figure, written,
+  Form, Piece, are_undivided, is_split_of, repeats_are_allowed, repeats_are_sound, split_title,
+  talk_leaves_no_figure, written,
 }
 import ./readings { Reading, find_mixed, find_readings }
 import ./required { RequiredFacts }
@@ -140,22 +140,15 @@ fn make_edit(
   }
 }
 
-fn Listing.pieces(self, rules: Rules) -> List<Piece> {
-  claim is_split_of(result, split_words(@title)) and are_undivided(result)
-  claim every piece in result { piece.is_read_from(split_words(@title)) }
-  claim repeats_are_sound(result, split_words(@title))
-  claim repeats_are_allowed(result, split_words(@title))
-  claim holds_are_marked(result, split_words(@title), @fields.size)
-  claim talk_leaves_no_figure(result, split_words(@title), rules.vocabulary)
-  claim every piece in result {
-    piece.is_approved(split_words(@title), rules.vocabulary.abbreviations)
-  }
+fn Listing.hints(self, rules: Rules) -> Hints { Hints(@fields, rules.vocabulary.brands) }
 
-  split_title(@title, @fields, rules.vocabulary)
+spec fn Listing.pieces(self, rules: Rules) -> List<Piece> {
+  split_title(@title, @hints(rules), rules.vocabulary)
 }
 
 // `pieces` are the listing's own. Without a word list, each is one part.
-fn Listing.parts(self, take pieces: List<Piece>, rules: Rules) -> List<Piece> {
+fn Listing.parts(self, take pieces: List<Piece>, hints: Hints, rules: Rules) -> List<Piece> {
+  proved require hints == @hints(rules)
   proved require is_split_of(pieces, split_words(@title)) and are_undivided(pieces)
   proved require every piece in pieces {
     piece.is_approved(split_words(@title), rules.vocabulary.abbreviations)
@@ -166,7 +159,8 @@ fn Listing.parts(self, take pieces: List<Piece>, rules: Rules) -> List<Piece> {
   if rules.word_list.is_empty() { return pieces }
 
   words = split_words(@title)
-  apply_terms(pieces, words, rules.word_list.mentions(@category, words), @fields, rules.vocabulary)
+  mentions = rules.word_list.mentions(@category, words)
+  apply_terms(pieces, words, mentions, hints, rules.vocabulary.abbreviations)
 }
 
 // `mixed` has the facts whose field is filled in only some of the catalog's rows.
@@ -176,7 +170,7 @@ fn Listing.readings(self, mixed: [Fact], rules: Rules) -> List<Reading> {
 
 fn Listing.profiles(self, mixed: [Fact], rules: Rules) -> List<Profile> {
   @readings(mixed, rules).map(reading => {
-    Profile(split_title(@title, reading.fields, rules.vocabulary), reading.basis)
+    Profile(split_title(@title, reading.hints, rules.vocabulary), reading.basis)
   })
 }
 
@@ -186,8 +180,8 @@ fn Listing.wordings(self, mixed: [Fact], rules: Rules) -> List<Wording> {
   words = split_words(@title)
   mentions = rules.word_list.mentions(@category, words)
   @readings(mixed, rules).map(reading => {
-    pieces = split_title(@title, reading.fields, rules.vocabulary)
-    wording = find_wording(pieces, words, mentions, reading.fields, rules.vocabulary)
+    pieces = split_title(@title, reading.hints, rules.vocabulary)
+    wording = find_wording(pieces, words, mentions, reading.hints, rules.vocabulary.abbreviations)
     Wording { ..wording, basis: reading.basis }
   })
 }
@@ -224,12 +218,13 @@ fn shorten(
     is_safe_edit(change, split_words(listing.title), listing.pieces(rules), listing, rules)
   }
 
-  pieces = listing.pieces(rules)
+  hints = listing.hints(rules)
+  pieces = split_title(listing.title, hints, rules.vocabulary)
   if not pieces.any(piece => piece.names_product()) { return :left_whole(:no_product) }
 
   limit = listing.limit(rules)
   spec as_read = pieces
-  draft = Draft(listing.parts(pieces, rules), droppable)
+  draft = Draft(listing.parts(pieces, hints, rules), droppable)
   var shortest = copy listing.title, clash: Text? = none
   for facts in fact_sets {
     removed = removals(facts, draft.pieces, listing, rules) else continue
@@ -247,7 +242,7 @@ fn shorten(
         as_read.map(piece => change.keeps_piece(piece)),
         split_words(listing.title),
         as_read.map(piece => piece.span),
-        listing.fields.size,
+        hints,
       )
       return :shortened(change)
     } else if clash is none {
