@@ -97,17 +97,6 @@ pub fn read_brand(words: [Word], start: Size, hints: Hints) -> Value? {
   Value { start: first, end: try end }
 }
 
-// Returns the position of each word of a brand, even of one that's part of a phrase.
-pub fn find_brand_words(words: [Word], hints: Hints) -> Set<Size> {
-  var positions = Set<Size>()
-  for start in 0..words.size {
-    brand = read_brand(words, start, hints) else continue
-    for at in brand.start..brand.end { positions.add(at) }
-  }
-
-  positions
-}
-
 // Reads "Azul", "Azul Marinho" or "Azul/Branco".
 fn color_end(words: [Word], start: Size, is_labeled: Bool) -> Size? {
   claim if result is some(last) { start < last <= words.size }

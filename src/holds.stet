@@ -1,9 +1,10 @@
 // Finds the pieces that have to stay in a title, because taking one out would leave half a name.
 import ./doubles { find_doubled }
 import ./facts { Fact, Hints, is_number, number_and_unit, read_size, value_key }
+import ./facts_in_phrases { is_known_name }
 import ./measures { words_after, words_before }
 import ./phrases { Phrases }
-import ./portuguese { fixed_names, measure_names, pack_units, size_units, two_word_measure_names }
+import ./portuguese { measure_names, pack_units, size_units, two_word_measure_names }
 import ./rivals { find_contested }
 import ./spans { Span }
 import ./words { Word, key_of, plain_name }
@@ -85,7 +86,7 @@ fn has_name_after(words: [Word], span: Span, hints: Hints) -> Bool {
   if span.end >= words.size or not measure_names.has(words[span.end]) { return false }
   for start in span.start..span.end {
     if read_size(words, start, hints)?.end == span.end {
-      return fixed_names.end_of(words, start) != span.end
+      return not is_known_name(words, start, span.end)
     }
   }
 

@@ -1,6 +1,7 @@
 // Decides which mentions of drop terms a title could do without. It goes word by word, since a
 // mention may be only some of a piece, as "Digital" is of "Digital Sem Óleo".
-import ./facts { Hints, find_brand_words, is_model_or_clothing_size, read_color, read_size }
+import ./facts { Hints, is_model_or_clothing_size }
+import ./facts_in_phrases { find_brand_words, find_colors, find_everywhere, is_known_name }
 import ./figures { is_beside_percentage, precedes_hours }
 import ./holds { follows_label, is_no_name_or_count, name_and_count }
 import ./measures { words_after, words_before }
@@ -30,34 +31,6 @@ pub fn overlaps(positions: Positions, start: Size, end: Size) -> Bool {
   }
 
   false
-}
-
-// Finds every size, even one that's part of a phrase.
-fn find_sizes(words: [Word], hints: Hints) -> List<Span> {
-  var sizes = List<Span>()
-  for start in 0..words.size {
-    value = read_size(words, start, hints) else continue
-    sizes.push(Span { kind: :fact(:size), start, end: value.end, label_size: value.start - start })
-  }
-
-  sizes
-}
-
-// Finds every color, even one that's part of a phrase, but not that of a name such as "Luz Branca".
-fn find_color_words(words: [Word], hints: Hints) -> Positions {
-  var colors = Positions(), at: Size = 0
-  while at < words.size {
-    if fixed_names.end_of(words, at) is some(end) {
-      at = end
-    } else if read_color(words, at, hints) is some(color) {
-      add_range(edit colors, at, color.end)
-      at = color.end
-    } else {
-      at += 1
-    }
-  }
-
-  colors
 }
 
 fn find_product_words(words: [Word], pieces: [Piece]) -> Positions {
@@ -97,13 +70,15 @@ fn find_held_words(words: [Word], pieces: [Piece], hints: Hints) -> Positions {
 }
 
 // Finds the words that say what's sold, whichever piece they're in.
-fn find_essential_words(words: [Word], pieces: [Piece], hints: Hints) -> Positions {
-  colors = find_color_words(words, hints)
+fn find_essential_words(words: [Word], pieces: [Piece], sizes: [Span], hints: Hints) -> Positions {
+  var colors = Positions()
+  for color in find_colors(words, hints) { add_range(edit colors, color.start, color.value.end) }
+
   var essential = find_brand_words(words, hints).union(colors)
-  for size in find_sizes(words, hints) {
+  for size in sizes {
     // "5G" is a name, unless it has a count or the like.
     partners = name_and_count(words, size, hints)
-    if partners.is_empty() and fixed_names.end_of(words, size.start) == size.end { continue }
+    if partners.is_empty() and is_known_name(words, size.start, size.end) { continue }
 
     essential.extend(partners)
     add_range(
@@ -148,9 +123,9 @@ fn find_phrase_ties(words: [Word], pieces: [Piece], abbreviated: Phrases) -> Pos
 }
 
 // Finds the second word of each pair such as "Windows 11" or "6 Garrafas".
-fn find_number_ties(words: [Word], pieces: [Piece], hints: Hints) -> Positions {
+fn find_number_ties(words: [Word], pieces: [Piece], sizes: [Span]) -> Positions {
   var sized = Positions(), ties = Positions()
-  for size in find_sizes(words, hints) { add_range(edit sized, size.start, size.end) }
+  for size in sizes { add_range(edit sized, size.start, size.end) }
 
   product = find_product_words(words, pieces)
   for at, word in words {
@@ -259,10 +234,11 @@ pub fn find_loose(
 ) -> List<Mention> {
   claim every mention in result { is_loose(mention, mentions, words, pieces, hints) }
 
+  sizes = find_everywhere(:size, words, hints)
   staying = find_kept_words(mentions)
     .union(find_held_words(words, pieces, hints))
-    .union(find_essential_words(words, pieces, hints))
-  ties = find_phrase_ties(words, pieces, abbreviated).union(find_number_ties(words, pieces, hints))
+    .union(find_essential_words(words, pieces, sizes, hints))
+  ties = find_phrase_ties(words, pieces, abbreviated).union(find_number_ties(words, pieces, sizes))
   before_hours = find_words_before_hours(words, pieces)
 
   var loose = List<Mention>()

@@ -3,7 +3,8 @@
 part sound_parts
 
 import ./abbreviations { Abbreviations }
-import ./facts { Hints, find_brand_words }
+import ./facts { Hints }
+import ./facts_in_phrases { find_brand_words }
 import ./mentions {
   Positions, can_spare, find_kept_words, find_loose, find_percentage_words, is_kept, is_loose,
   overlaps, parts_no_number_from_unit,

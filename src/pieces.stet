@@ -2,7 +2,8 @@
 import text_search
 import unicode
 import ./abbreviations { Abbreviations }
-import ./facts { Fact, Hints, find_brand_words, is_known_color, value_key }
+import ./facts { Fact, Hints, is_known_color, value_key }
+import ./facts_in_phrases { find_brand_words }
 import ./holds { find_held, keeping_more_is_safe, names_stay_whole }
 import ./portuguese { is_unit }
 import ./spans { Kind, Span, Vocabulary, covers, find_spans, is_unit_of_number, leaves_no_figure }

@@ -117,7 +117,7 @@ pub spec fn leaves_no_figure(span: Span, words: [Word], sales_talk: Phrases) -> 
 
 fn plain_span(kind: Kind, start: Size, end: Size?) -> Span? { Span { kind, start, end: try end } }
 
-fn fact_span(fact: Fact, start: Size, found: Value?) -> Span? {
+pub fn fact_span(fact: Fact, start: Size, found: Value?) -> Span? {
   value = try found
   Span { kind: :fact(fact), start, end: value.end, label_size: value.start - start }
 }
