@@ -1,11 +1,11 @@
 // Finds the pieces that have to stay in a title, because taking one out would leave half a name.
-import ./doubles { find_doubled }
 import ./facts { Fact, Hints, is_number, number_and_unit, read_size, value_key }
 import ./facts_in_phrases { is_known_name }
-import ./measures { words_after, words_before }
+import ./holds/ambiguous_facts { find_contested }
+import ./holds/longer_measures { words_after, words_before }
+import ./holds/two_values { find_doubled }
 import ./phrases { Phrases }
 import ./portuguese { measure_names, pack_units, size_units, two_word_measure_names }
-import ./rivals { find_contested }
 import ./spans { Span }
 import ./words { Word, key_of, plain_name }
 

@@ -2,9 +2,9 @@
 // mention may be only some of a piece, as "Digital" is of "Digital Sem Óleo".
 import ./facts { Hints, is_model_or_clothing_size }
 import ./facts_in_phrases { find_brand_words, find_colors, find_everywhere, is_known_name }
-import ./figures { is_beside_percentage, precedes_hours }
 import ./holds { follows_label, is_no_name_or_count, name_and_count }
-import ./measures { words_after, words_before }
+import ./holds/longer_measures { words_after, words_before }
+import ./holds/percentages { is_beside_percentage, precedes_hours }
 import ./phrases { Phrases }
 import ./pieces { Piece }
 import ./portuguese { fixed_names, is_unit, joiners, openers }

@@ -2,7 +2,7 @@
 import unicode
 import ./abbreviations { Abbreviations }
 import ./facts { Fact, Hints, Value, read_brand, read_color, read_size }
-import ./figures { follows_percentage, percentage_after, precedes_hours }
+import ./holds/percentages { follows_percentage, percentage_after, precedes_hours }
 import ./phrases { Phrases }
 import ./portuguese { is_unit, joiners, openers }
 import ./words { Word, has_balanced_brackets, join_words }

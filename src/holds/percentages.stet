@@ -1,8 +1,8 @@
 // Finds a figure that the words beside it may be about, as in "100% Original" and "Entrega Rápida
 // 24h". Without those words it would describe its next neighbor.
 import unicode
-import ./portuguese { hour_units }
-import ./words { Word }
+import ../portuguese { hour_units }
+import ../words { Word }
 
 // Any punctuation parts a figure from its words, except for a colon.
 fn is_close(marks: Str) -> Bool { marks is "" | ":" }

@@ -1,8 +1,8 @@
 // Finds the pieces whose words could also be another fact, as in "Vermelha Royal" when the brand is
 // Royal. A piece has only one kind, so dropping it could lose a required fact of the other.
-import ./facts { Fact, Hints, Value, read_fact }
-import ./spans { Span }
-import ./words { Word }
+import ../facts { Fact, Hints, Value, read_fact }
+import ../spans { Span }
+import ../words { Word }
 
 // Returns the fact that could begin at `start`, if the span that's there doesn't allow for it.
 fn rival(words: [Word], span: Span, start: Size, fact: Fact, hints: Hints) -> Value? {

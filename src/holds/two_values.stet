@@ -1,9 +1,9 @@
 // Finds out whether a title has two different colors or sizes. One may be inside a phrase, as in
 // "Preto de Couro", and so have been read as product.
-import ./facts { Fact, Hints, Value, value_key }
-import ./facts_in_phrases { find_in_product }
-import ./spans { Span }
-import ./words { Word, plain_name }
+import ../facts { Fact, Hints, Value, value_key }
+import ../facts_in_phrases { find_in_product }
+import ../spans { Span }
+import ../words { Word, plain_name }
 
 // Returns the positions of the spans that give this color or size, if the title has two of them.
 pub fn find_doubled(fact: Fact, words: [Word], spans: [Span], hints: Hints) -> List<Size> {

@@ -1,8 +1,8 @@
 // Finds the words around a size that could be the rest of the same measure.
-import ./facts { is_number }
-import ./portuguese { is_letter_size, range_words }
-import ./spans { Span }
-import ./words { Word }
+import ../facts { is_number }
+import ../portuguese { is_letter_size, range_words }
+import ../spans { Span }
+import ../words { Word }
 
 const signs: List<Text> = ["x", "×", "*", "-", "–", "—", "~", "/"]
 
