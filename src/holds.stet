@@ -1,96 +1,50 @@
-// Finds the pieces that have to stay in a title, because taking one out would leave half a name.
-import ./facts { Fact, Hints, is_number, number_and_unit, read_size, value_key }
-import ./facts_in_phrases { is_known_name }
-import ./holds/ambiguous_facts { find_contested }
-import ./holds/longer_measures { words_after, words_before }
-import ./holds/two_values { find_doubled }
-import ./phrases { Phrases }
-import ./portuguese { measure_names, pack_units, size_units, two_word_measure_names }
+// Finds the pieces that have to stay in a title, even if they're optional or repetitions. Each
+// reason has a file in holds/, with a function that returns the positions of the spans that it
+// holds.
+import ./facts { Hints }
+import ./holds/ambiguous_facts { find_ambiguous_facts }
+import ./holds/color_names { ends_color_name, find_unfinished_colors }
+import ./holds/labels {
+  find_numbered_sizes, find_unfinished_sizes, find_unknown_values, may_have_unit_next,
+}
+import ./holds/longer_measures { find_longer_measures }
+import ./holds/named_measures { find_named_measures, has_name_after, has_name_before }
+import ./holds/packs { find_packs, has_count_after, has_count_before, has_count_inside }
+import ./holds/percentages { find_needed_talk }
+import ./holds/two_values { find_two_values }
 import ./spans { Span }
-import ./words { Word, key_of, plain_name }
+import ./words { Word }
 
-fn is_punctuation_at(words: [Word], at: Size) -> Bool {
-  not words[at - 1].closing.is_empty()
-    or words[at].is_separator()
-    or not words[at].opening.is_empty()
+fn hold(edit held: List<Bool>, positions: [Size]) {
+  claim held.size == old held.size
+  claim every at in positions { held.get(at) == true }
+  claim every at, was_held in old held { held[at] or not was_held }
+
+  for at in positions { held[at] = true }
 }
 
-// No list has every shade, so any other word could be the rest of the name, as in "Branco Neve".
-fn ends_color_name(words: [Word], next: Span) -> Bool {
-  is_punctuation_at(words, next.start)
-    or next.kind is :filler | :fact(:brand) | :fact(:size)
-    or words[next.start].starts_with_digit()
-}
+// Returns, for each span, whether it's held in the title.
+pub fn find_held(words: [Word], spans: [Span], hints: Hints) -> List<Bool> {
+  claim result.size == spans.size and names_stay_whole(result, words, spans, hints)
 
-// Nor does any list have every unit, as "Tamanho 14 Onças" shows.
-fn may_have_unit_next(words: [Word], size: Span, next: Span) -> Bool {
-  words[size.start + size.label_size..size.end] is [value]
-    and is_number(value)
-    and not is_punctuation_at(words, next.start)
-    and next.kind is not :filler | :fact(:brand) | :fact(:color)
-}
+  var held = List.filled(spans.size, false)
 
-// Returns "12 x 350 ml" for "12 × 350 ML".
-fn times_key(words: [Word]) -> Text { key_of(words).replace("×", "x") }
+  // These could have been misread.
+  hold(edit held, find_ambiguous_facts(words, spans, hints))
+  hold(edit held, find_unknown_values(words, spans))
+  hold(edit held, find_numbered_sizes(words, spans, hints))
 
-// It takes a number too, or the size 2XL would be two times a liter.
-fn is_measured_in(factor: Str, units: Phrases) -> Bool {
-  (number, unit) = number_and_unit(factor.trim())
-  not number.is_empty() and units.has_key(unit.trim())
-}
+  // Without one of these, what's left would say something else.
+  hold(edit held, find_two_values(words, spans, hints))
+  hold(edit held, find_needed_talk(spans))
 
-// A pack is a count times a weight or a volume, in either order.
-fn is_pack(words: [Word]) -> Bool {
-  text = times_key(words)
-  text.split('x').any(factor => is_measured_in(factor, pack_units))
-    and text.split('x').any(factor => not is_measured_in(factor, size_units))
-}
-
-// The count is part of the size in "12 x 350ml".
-fn has_count_inside(words: [Word], size: Span) -> Bool {
-  is_pack(words[size.start + size.label_size..size.end])
-}
-
-// The count is outside the size in "2x 5kg", and so is in the piece before it.
-fn has_count_before(words: [Word], size: Span) -> Bool {
-  size.start > 0
-    and times_key(words[size.start - 1..size.start]).bytes is [.., '0'..='9', 'x']
-    and is_pack(words[size.start - 1..size.end])
-}
-
-// In "5kg x2", it's in the piece after.
-fn has_count_after(words: [Word], size: Span) -> Bool {
-  size.end < words.size
-    and times_key(words[size.end..size.end + 1]).bytes is ['x', '0'..='9', ..]
-    and is_pack(words[size.start + size.label_size..size.end + 1])
-}
-
-fn is_two_word_name(words: [Word], start: Int) -> Bool {
-  start >= 0 and two_word_measure_names.end_of(words, start) is not none
-}
-
-// The span goes on from a measure's name in the one before it, with the size or the name's second
-// word. Its kind isn't enough, since a size that's tied to the next word counts as product.
-fn has_name_before(words: [Word], span: Span, hints: Hints) -> Bool {
-  if span.start == 0 { return false }
-  if is_two_word_name(words, span.start - 1) {
-    return read_size(words, span.start + 1, hints) is not none
-  }
-
-  (measure_names.has(words[span.start - 1]) or is_two_word_name(words, span.start - 2))
-    and read_size(words, span.start, hints) is not none
-}
-
-// The span ends with a size, and a measure's name is next. There's no size in "5G Tela Curva".
-fn has_name_after(words: [Word], span: Span, hints: Hints) -> Bool {
-  if span.end >= words.size or not measure_names.has(words[span.end]) { return false }
-  for start in span.start..span.end {
-    if read_size(words, start, hints)?.end == span.end {
-      return not is_known_name(words, start, span.end)
-    }
-  }
-
-  false
+  // These are part of a longer name or measure, or may be.
+  hold(edit held, find_longer_measures(words, spans))
+  hold(edit held, find_unfinished_colors(words, spans))
+  hold(edit held, find_unfinished_sizes(words, spans))
+  hold(edit held, find_named_measures(words, spans, hints))
+  hold(edit held, find_packs(words, spans))
+  held
 }
 
 // The word at `at` is no name or count of the span, nor the span's word that's next to a name.
@@ -121,70 +75,6 @@ pub fn name_and_count(words: [Word], span: Span, hints: Hints) -> List<Size> {
   if has_count_before(words, span) { positions.push(span.start - 1) }
   if has_count_after(words, span) { positions.push(span.end) }
   positions
-}
-
-// There's no label in "Lápis de Cor" or "Sem Marca".
-pub fn follows_label(words: [Word], at: Size) -> Bool {
-  at > 0 and portuguese.is_label(words[at - 1]) and words.get(at - 2)?.key is not "de" | "sem"
-}
-
-// A value that the program doesn't know may look like praise, as in "Marca Linda", or like a
-// repetition.
-fn is_unknown_value(words: [Word], span: Span) -> Bool {
-  follows_label(words, span.start)
-    and (span.kind is :product
-      or (span.kind is :filler and portuguese.praise.has(words[span.start])))
-}
-
-// The piece with a size's name or count is held too, or it could be dropped as a repetition.
-fn hold_pair(edit held: List<Bool>, first: Size) {
-  held[first] = true
-  held[first + 1] = true
-}
-
-// If the size at `at` could be part of a longer measure, holds each span that has any of that.
-fn hold_longer_measure(edit held: List<Bool>, words: [Word], spans: [Span], at: Size) {
-  size = spans[at]
-  start = size.start - words_before(words, size)
-  end = size.end + words_after(words, size)
-  var first = at, last = at
-  while spans[first].start > start { first -= 1 }
-  while spans[last].end < end { last += 1 }
-  if spans[last].kind is :filler { last = at }  // "Tam 42 12x Sem Juros" has only one size.
-  if first == last { return }
-
-  for part in first..=last { held[part] = true }
-}
-
-// "Nº 5" may be part of a name, so its first mention is held, unless the row's size says the same.
-fn hold_numbered_sizes(edit held: List<Bool>, words: [Word], spans: [Span], hints: Hints) {
-  var settled = Set.of([hints.own_size])
-  for at, span in spans {
-    if span.kind is not :fact(:size) or not portuguese.number_labels.has(words[span.start]) {
-      continue
-    }
-
-    value = plain_name(words[span.start + span.label_size..span.end])
-    if settled.add(value_key(:size, value)) { held[at] = true }
-  }
-}
-
-// Returns, for each span, whether it could have been misread.
-fn find_doubtful(words: [Word], spans: [Span], hints: Hints) -> List<Bool> {
-  claim result.size == spans.size
-
-  var doubtful = find_contested(words, spans, hints)
-  hold_numbered_sizes(edit doubtful, words, spans, hints)
-  for fact in [Fact.size, Fact.color] {
-    for at in find_doubled(fact, words, spans, hints) { doubtful[at] = true }
-  }
-
-  for at, span in spans {
-    if span.has_needed_talk or is_unknown_value(words, span) { doubtful[at] = true }
-    if span.kind is :fact(:size) { hold_longer_measure(edit doubtful, words, spans, at) }
-  }
-
-  doubtful
 }
 
 // If the span is a named measure or a pack, it's kept, and so is the neighbor that has its name or
@@ -229,30 +119,4 @@ pub proof fn keeping_more_is_safe(
   require names_stay_whole(held, words, spans, hints)
   require kept.size == held.size, every at, is_held in held { kept[at] or not is_held }
   claim names_stay_whole(kept, words, spans, hints)
-}
-
-// Returns, for each span, whether it's held in the title.
-pub fn find_held(words: [Word], spans: [Span], hints: Hints) -> List<Bool> {
-  claim result.size == spans.size and names_stay_whole(result, words, spans, hints)
-
-  var held = find_doubtful(words, spans, hints)
-  for at, span in spans {
-    invariant every done in 0..at { stays_whole(held, words, spans, done, hints) }
-
-    if has_name_before(words, span, hints) { hold_pair(edit held, at - 1) }
-    if has_name_after(words, span, hints) { hold_pair(edit held, at) }
-    if span.kind is :fact(:color) and spans.get(at + 1) is some(next) {
-      if not ends_color_name(words, next) { held[at] = true }
-    } else if span.kind is :fact(:size) {
-      if spans.get(at + 1) is some(next) and may_have_unit_next(words, span, next) {
-        held[at] = true
-      }
-
-      if has_count_inside(words, span) { held[at] = true }
-      if has_count_before(words, span) { hold_pair(edit held, at - 1) }
-      if has_count_after(words, span) { hold_pair(edit held, at) }
-    }
-  }
-
-  held
 }

@@ -2,7 +2,8 @@
 // mention may be only some of a piece, as "Digital" is of "Digital Sem Óleo".
 import ./facts { Hints, is_model_or_clothing_size }
 import ./facts_in_phrases { find_brand_words, find_colors, find_everywhere, is_known_name }
-import ./holds { follows_label, is_no_name_or_count, name_and_count }
+import ./holds { is_no_name_or_count, name_and_count }
+import ./holds/labels { follows_label }
 import ./holds/longer_measures { words_after, words_before }
 import ./holds/percentages { is_beside_percentage, precedes_hours }
 import ./phrases { Phrases }

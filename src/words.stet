@@ -123,6 +123,13 @@ pub fn split_words(title: Str) -> List<Word> {
   words
 }
 
+// Returns true if any punctuation comes between the word at `at` and the one before it.
+pub fn is_punctuation_at(words: [Word], at: Size) -> Bool {
+  not words[at - 1].closing.is_empty()
+    or words[at].is_separator()
+    or not words[at].opening.is_empty()
+}
+
 pub fn join_words(words: [Word]) -> Text {
   claim result == spelled(words)
 

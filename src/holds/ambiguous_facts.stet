@@ -5,7 +5,7 @@ import ../spans { Span }
 import ../words { Word }
 
 // Returns the fact that could begin at `start`, if the span that's there doesn't allow for it.
-fn rival(words: [Word], span: Span, start: Size, fact: Fact, hints: Hints) -> Value? {
+fn other_fact(words: [Word], span: Span, start: Size, fact: Fact, hints: Hints) -> Value? {
   is_settled_by_label = span.label_size > 0 and start <= span.start + span.label_size
   if span.kind == :fact(fact) or is_settled_by_label { return none }
   if span.kind is :product and fact is not :brand { return none }
@@ -20,22 +20,20 @@ fn rival(words: [Word], span: Span, start: Size, fact: Fact, hints: Hints) -> Va
   value
 }
 
-// Returns, for each span, whether another fact could have any of its words.
-pub fn find_contested(words: [Word], spans: [Span], hints: Hints) -> List<Bool> {
-  claim result.size == spans.size
-
-  var contested = List<Bool>(), rivals_end: Size = 0
-  for span in spans {
+// Finds the spans that another fact could have any word of.
+pub fn find_ambiguous_facts(words: [Word], spans: [Span], hints: Hints) -> List<Size> {
+  var held = List<Size>(), others_end: Size = 0
+  for at, span in spans {
     for start in span.start..span.end {
       for fact in Fact.all {
-        if rival(words, span, start, fact, hints) is some(value) {
-          rivals_end = max(rivals_end, value.end)
+        if other_fact(words, span, start, fact, hints) is some(value) {
+          others_end = max(others_end, value.end)
         }
       }
     }
 
-    contested.push(span.start < rivals_end)
+    if span.start < others_end { held.push(at) }
   }
 
-  contested
+  held
 }

@@ -71,3 +71,22 @@ pub fn words_after(words: [Word], size: Span) -> Size {
 
   if adds_number(next) or continues_unit(next) or is_another_size(last, next) { 1 } else { 0 }
 }
+
+// Finds each size that could be part of a longer measure, and the spans that have the rest of that.
+pub fn find_longer_measures(words: [Word], spans: [Span]) -> List<Size> {
+  var held = List<Size>()
+  for at, size in spans {
+    if size.kind is not :fact(:size) { continue }
+    start = size.start - words_before(words, size)
+    end = size.end + words_after(words, size)
+    var first = at, last = at
+    while spans[first].start > start { first -= 1 }
+    while spans[last].end < end { last += 1 }
+    if spans[last].kind is :filler { last = at }  // "Tam 42 12x Sem Juros" has only one size.
+    if first == last { continue }
+
+    for part in first..=last { held.push(part) }
+  }
+
+  held
+}

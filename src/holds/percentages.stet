@@ -2,6 +2,7 @@
 // 24h". Without those words it would describe its next neighbor.
 import unicode
 import ../portuguese { hour_units }
+import ../spans { Span }
 import ../words { Word }
 
 // Any punctuation parts a figure from its words, except for a colon.
@@ -48,4 +49,14 @@ pub fn precedes_hours(words: [Word], end: Size) -> Bool {
 // Returns true if a percentage is directly before or after the words from `start` up to `end`.
 pub fn is_beside_percentage(words: [Word], start: Size, end: Size) -> Bool {
   follows_percentage(words, start) or percentage_after(words, end) is not none
+}
+
+// Sales talk that's needed counts as product, so it's held lest it go as a repetition.
+pub fn find_needed_talk(spans: [Span]) -> List<Size> {
+  var held = List<Size>()
+  for at, span in spans {
+    if span.has_needed_talk { held.push(at) }
+  }
+
+  held
 }

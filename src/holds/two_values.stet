@@ -6,7 +6,7 @@ import ../spans { Span }
 import ../words { Word, plain_name }
 
 // Returns the positions of the spans that give this color or size, if the title has two of them.
-pub fn find_doubled(fact: Fact, words: [Word], spans: [Span], hints: Hints) -> List<Size> {
+fn find_if_two(fact: Fact, words: [Word], spans: [Span], hints: Hints) -> List<Size> {
   var positions = List<Size>(), values = List<Value>()
   for at, span in spans {
     if span.kind != :fact(fact) { continue }
@@ -25,4 +25,8 @@ pub fn find_doubled(fact: Fact, words: [Word], spans: [Span], hints: Hints) -> L
 
   keys = values.map(value => value_key(fact, plain_name(words[value.start..value.end])))
   if keys.all(key => key == keys[0]) { [] } else { positions }
+}
+
+pub fn find_two_values(words: [Word], spans: [Span], hints: Hints) -> List<Size> {
+  find_if_two(:size, words, spans, hints) + find_if_two(:color, words, spans, hints)
 }
