@@ -126,12 +126,14 @@ pub fn is_label(word: Word) -> Bool {
 }
 
 // Unlike a label, one of these says what was measured, which the size's field wouldn't.
-pub const measure_names = Phrases.listed("""
+const measure_names = """
   aro, tela, altura, largura, comprimento, profundidade, diâmetro, espessura, capacidade, peso
-  """)
+  """
 
-// These are names only before their measure.
-pub const two_word_measure_names = Phrases.listed("peso líquido, peso bruto")
+pub const names_after_measure = Phrases.listed(measure_names)
+
+// Each of these has one word or two.
+pub const names_before_measure = Phrases.listed("{measure_names}, peso líquido, peso bruto")
 
 pub const letter_sizes =
   Phrases.listed("gg, xg, xgg, exg, 1xg, 2xg, 3xg, 4xg, 5xg, 6xg, 7xg, 8xg, 9xg")
