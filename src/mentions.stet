@@ -5,7 +5,7 @@ import ./facts_in_phrases { find_brand_words, find_colors, find_everywhere, is_k
 import ./holds { is_no_name_or_count, name_and_count }
 import ./holds/labels { follows_label }
 import ./holds/longer_measures { words_after, words_before }
-import ./holds/percentages { is_beside_percentage, precedes_hours }
+import ./holds/percentages { is_beside_percentage, would_leave_figure }
 import ./phrases { Phrases }
 import ./pieces { Piece }
 import ./portuguese { fixed_names, is_unit, joiners, openers }
@@ -138,19 +138,6 @@ fn find_number_ties(words: [Word], pieces: [Piece], sizes: [Span]) -> Positions 
   ties
 }
 
-// Finds the words after which sales talk has its hours, as in "Entrega Rápida 24h".
-fn find_words_before_hours(words: [Word], pieces: [Piece]) -> Positions {
-  var found = Positions()
-  for piece in pieces {
-    if not piece.span.has_needed_talk { continue }
-    for at in piece.span.start..piece.span.end {
-      if precedes_hours(words, at + 1) { found.add(at) }
-    }
-  }
-
-  found
-}
-
 fn is_between_number_and_unit(words: [Word], mention: Mention) -> Bool {
   words.get(mention.start - 1)?.ends_with_digit() == true
     and words.get(mention.end) is some(next)
@@ -180,20 +167,6 @@ pub fn find_kept_words(mentions: [Mention]) -> Positions {
   }
 
   kept
-}
-
-// Finds the product words of each mention that has a percentage in it or beside it. One that went
-// as a repetition would leave that behind.
-pub fn find_percentage_words(mentions: [Mention], words: [Word], pieces: [Piece]) -> Positions {
-  var found = Positions()
-  for mention in mentions {
-    if is_beside_percentage(words, mention.start, mention.end)
-        or words[mention.start..mention.end].any(word => word.key.has('%')) {
-      add_range(edit found, mention.start, mention.end)
-    }
-  }
-
-  if found.is_empty() { found } else { found.intersection(find_product_words(words, pieces)) }
 }
 
 // A cut before the word at `at` comes between no number and its unit.
@@ -240,7 +213,6 @@ pub fn find_loose(
     .union(find_held_words(words, pieces, hints))
     .union(find_essential_words(words, pieces, sizes, hints))
   ties = find_phrase_ties(words, pieces, abbreviated).union(find_number_ties(words, pieces, sizes))
-  before_hours = find_words_before_hours(words, pieces)
 
   var loose = List<Mention>()
   for mention in mentions {
@@ -252,8 +224,7 @@ pub fn find_loose(
       and stands_alone(words, Span { kind: :product, start: mention.start, end: mention.end })
       and not bridges_brackets(words[mention.start..mention.end])
       and not is_between_number_and_unit(words, mention)
-      and not is_beside_percentage(words, mention.start, mention.end)
-      and not before_hours.has(mention.end - 1)
+      and not would_leave_figure(mention, words, pieces)
     if may_go { loose.push(mention) }
   }
 

@@ -5,15 +5,25 @@ part sound_parts
 import ./abbreviations { Abbreviations }
 import ./facts { Hints }
 import ./facts_in_phrases { find_brand_words }
+import ./holds/percentages { find_terms_with_percentage }
 import ./mentions {
-  Positions, can_spare, find_kept_words, find_loose, find_percentage_words, is_kept, is_loose,
-  overlaps, parts_no_number_from_unit,
+  Positions, can_spare, find_kept_words, find_loose, is_kept, is_loose, overlaps,
+  parts_no_number_from_unit,
 }
 import ./pieces { Piece, are_undivided, ends_with_digit, is_split_of }
 import ./siblings { Wording }
 import ./spans { Span, covers }
 import ./word_list { Mention }
 import ./words { Word, join_words, key_of, nesting }
+
+fn hold_all(edit pieces: List<Piece>, positions: [Size]) {
+  claim pieces.size == old pieces.size
+  claim every at, piece in pieces {
+    piece == (old pieces)[at] or piece == Piece { ..(old pieces)[at], is_held: true }
+  }
+
+  for at in positions { pieces[at].is_held = true }
+}
 
 // Holds the piece, and abbreviates none of the `fixed` words in it.
 fn keep(edit piece: Piece, words: [Word], fixed: Positions, abbreviations: Abbreviations) {
@@ -175,8 +185,8 @@ pub fn apply_terms(
   loose = find_loose(mentions, words, pieces, hints, abbreviations.terms)
   kept = find_kept_words(mentions)
   fixed = find_brand_words(words, hints).union(kept)
-  held = kept.union(find_percentage_words(mentions, words, pieces))
-  keep_all(edit pieces, held, words, fixed, abbreviations)
+  hold_all(edit pieces, find_terms_with_percentage(mentions, words, pieces))
+  keep_all(edit pieces, kept, words, fixed, abbreviations)
   parts = divide(pieces, loose, words, fixed, abbreviations)
   prove every part in parts {
     is_sound(part, old pieces, words, mentions, hints, abbreviations)

@@ -5,8 +5,9 @@ import ./abbreviations { Abbreviations }
 import ./facts { Fact, Hints, is_known_color, value_key }
 import ./facts_in_phrases { find_brand_words }
 import ./holds { find_held, keeping_more_is_safe, names_stay_whole }
+import ./holds/percentages { leaves_no_figure }
 import ./portuguese { is_unit }
-import ./spans { Kind, Span, Vocabulary, covers, find_spans, is_unit_of_number, leaves_no_figure }
+import ./spans { Kind, Span, Vocabulary, covers, find_spans, is_unit_of_number }
 import ./word_list { Mention }
 import ./words {
   Word, gap, has_balanced_brackets, has_letter_or_digit, join_words, key_of, letters, nesting,

@@ -2,7 +2,7 @@
 import unicode
 import ./abbreviations { Abbreviations }
 import ./facts { Fact, Hints, Value, read_brand, read_color, read_size }
-import ./holds/percentages { follows_percentage, percentage_after, precedes_hours }
+import ./holds/percentages { is_needed_talk, leaves_no_figure }
 import ./phrases { Phrases }
 import ./portuguese { is_unit, joiners, openers }
 import ./words { Word, has_balanced_brackets, join_words }
@@ -16,7 +16,7 @@ pub data Span {
   start: Size,
   end: Size,
   label_size: Size = 0,
-  has_needed_talk: Bool = false,  // whether it has sales talk that a figure beside it needs
+  has_needed_talk: Bool = false,  // whether it has sales talk that a percentage or hours need
 }
 
 // Each of the first `count` words is in exactly one span, and the spans are in order.
@@ -81,7 +81,7 @@ fn continues_product(words: [Word], at: Size) -> Bool {
 }
 
 // Reads sales talk such as "com Nota Fiscal e Frete Grátis", and returns where it ends.
-fn filler_end(words: [Word], start: Size, sales_talk: Phrases) -> Size? {
+pub fn filler_end(words: [Word], start: Size, sales_talk: Phrases) -> Size? {
   claim if result is some(last) { start < last <= words.size }
 
   var first = portuguese.sales_talk_openers.end_of(words, start) else start
@@ -98,21 +98,6 @@ fn filler_end(words: [Word], start: Size, sales_talk: Phrases) -> Size? {
   // "Algodão 96% Off White" has a color, and no discount.
   if words[end - 1].key == "off" and words.get(end)?.key == "white" { return none }
   end
-}
-
-// Without its "Desconto", the "10%" of "Algodão Desconto 10%" would describe the cotton.
-fn is_needed_talk(words: [Word], span: Span, sales_talk: Phrases) -> Bool {
-  if span.kind is not :filler { return false }
-  follows_percentage(words, span.start)
-    or precedes_hours(words, span.end)
-    or (percentage_after(words, span.end) is some(at) and filler_end(words, at, sales_talk) is none)
-}
-
-// If the span is sales talk, it can go without leaving a percentage or hours behind.
-pub spec fn leaves_no_figure(span: Span, words: [Word], sales_talk: Phrases) -> Bool {
-  if span.kind is :filler {
-    if is_needed_talk(words, span, sales_talk) returns is_needed { not is_needed }
-  }
 }
 
 fn plain_span(kind: Kind, start: Size, end: Size?) -> Span? { Span { kind, start, end: try end } }
