@@ -104,7 +104,7 @@ spec fn repeats_are_still_said(change: Edit, pieces: [Piece], words: [Word]) -> 
     if piece.is_repeat {
       any first in 0..at {
         not pieces[first].is_repeat
-          and pieces[first].says(piece, words)
+          and says(pieces[first], piece, words)
           and (change.keeps_piece(pieces[first]) or change.lists_as_removed(pieces[first]))
       }
     }

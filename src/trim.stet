@@ -6,10 +6,10 @@ import ./facts { Fact, Fields, Hints, fact_sets, value_key }
 import ./holds { keeping_more_is_safe, names_stay_whole }
 import ./parts { apply_terms, find_wording, is_part_of, is_sound }
 import ./pieces {
-  Form, Piece, are_undivided, is_split_of, repeats_are_allowed, repeats_are_sound, split_title,
-  talk_leaves_no_figure, written,
+  Form, Piece, are_undivided, is_split_of, split_title, talk_leaves_no_figure, written,
 }
 import ./readings { Reading, find_mixed, find_readings }
+import ./repetitions { repeats_are_allowed, repeats_are_sound, says }
 import ./required { RequiredFacts }
 import ./siblings { Wording, find_shared_mentions, is_shared }
 import ./spans { Vocabulary, covers }

@@ -1,4 +1,6 @@
-import ./facts { Fields }
+import ./facts { Fields, Hints }
+import ./pieces { split_title }
+import ./spans { Vocabulary }
 
 fn padding(title: Str) -> List<Text> {
   vocabulary = Vocabulary {}
