@@ -1,7 +1,7 @@
 // Recognizes a brand, a size or a color in a title.
 import ./phrases { Phrases }
 import ./portuguese { colors, doubtful_colors, size_units }
-import ./words { Word, loose_key }
+import ./words { Word, loose_key, number_and_unit }
 
 // Each fact has an attribute column, with its name in Portuguese or English.
 pub table Fact | portuguese_name: Str {
@@ -128,20 +128,7 @@ pub fn read_color(words: [Word], start: Size, hints: Hints) -> Value? {
 // Returns true if the words are one color that the program knows, and nothing else.
 pub fn is_known_color(words: [Word]) -> Bool { read_color(words, 0, no_hints)?.end == words.size }
 
-// The x is for sizes such as 30x40, and the slash for 1/2 and 37/38.
-const number_bytes = ascii_set("0123456789,./x")
-
-pub fn is_number(word: Word) -> Bool {
-  word.starts_with_digit() and word.key.bytes.all(byte => number_bytes.has(byte))
-}
-
 pub fn is_times(words: [Word], at: Int) -> Bool { words.get(at)?.key is "x" | "×" }
-
-// Splits "30x40cm" into "30x40" and "cm".
-pub fn number_and_unit(key: Str) -> (Str, Str) {
-  at = key.bytes.skip(0, number_bytes)
-  (key[..at], key[at..])
-}
 
 // An x with no number after it isn't a times sign, so 667XL isn't in liters, or 1000XM in meters.
 pub fn is_model_or_clothing_size(word: Word) -> Bool {
@@ -159,7 +146,7 @@ fn measure_end(words: [Word], start: Size) -> Size? {
   var at = start, end: Size? = none
   while words.get(at) is some(word) and word.starts_with_digit() {
     at += 1
-    if not is_number(word) {
+    if not word.is_only_number() {
       (_, unit) = number_and_unit(word.key)
       if not size_units.has_key(unit) or is_model_or_clothing_size(word) { break }
       end = at
@@ -194,7 +181,7 @@ fn clothing_size_end(words: [Word], start: Size, is_labeled: Bool, hints: Hints)
   is_size = if portuguese.doubtful_letter_sizes.has(word) or is_model_or_clothing_size(word) {
     is_labeled or hints.own_size == value_key(:size, word.core)
   } else {
-    is_labeled and is_number(word)
+    is_labeled and word.is_only_number()
   }
 
   if is_size { start + 1 } else { none }

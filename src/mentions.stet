@@ -9,7 +9,7 @@ import ./holds/percentages { is_beside_percentage, would_leave_figure }
 import ./phrases { Phrases }
 import ./pieces { Piece }
 import ./portuguese { fixed_names, is_unit, joiners, openers }
-import ./spans { Span, ends_with_number, stands_alone }
+import ./spans { Span, stands_alone }
 import ./word_list { Mention }
 import ./words { Word, has_letter_or_digit, join_words }
 
@@ -130,7 +130,7 @@ fn find_number_ties(words: [Word], pieces: [Piece], sizes: [Span]) -> Positions 
 
   product = find_product_words(words, pieces)
   for at, word in words {
-    if not ends_with_number(word) or sized.has(at) { continue }
+    if not word.ends_with_bare_number() or sized.has(at) { continue }
     if at > 0 and product.has(at - 1) { ties.add(at) }
     if product.has(at + 1) { ties.add(at + 1) }
   }

@@ -10,11 +10,11 @@ import ./mentions {
   Positions, can_spare, find_kept_words, find_loose, is_kept, is_loose, overlaps,
   parts_no_number_from_unit,
 }
-import ./pieces { Piece, are_undivided, ends_with_digit, is_split_of }
+import ./pieces { Piece, are_undivided, is_split_of }
 import ./siblings { Wording }
 import ./spans { Span, covers }
 import ./word_list { Mention }
-import ./words { Word, join_words, key_of, nesting }
+import ./words { Word, join_words, key_of, last_word_ends_with_digit, nesting }
 
 fn hold_all(edit pieces: List<Piece>, positions: [Size]) {
   claim pieces.size == old pieces.size
@@ -37,7 +37,7 @@ fn keep(edit piece: Piece, words: [Word], fixed: Positions, abbreviations: Abbre
 
   // A shorter term may now be abbreviated to a number, which nothing keeps from the next unit.
   short = abbreviations.apply(words[..piece.span.end], piece.span.start, fixed)
-  is_new_number = ends_with_digit(short) and not ends_with_digit(piece.short)
+  is_new_number = last_word_ends_with_digit(short) and not last_word_ends_with_digit(piece.short)
   piece.short = if is_new_number { piece.text } else { short }
 }
 
@@ -220,7 +220,8 @@ fn find_spacers(parts: [Piece]) -> Set<Mention> {
     }
 
     // This number may go too, so the spacer is still needed until there's one after it.
-    if ends_with_digit(part.text) or (part.is_abbreviated() and ends_with_digit(part.short)) {
+    if last_word_ends_with_digit(part.text)
+        or (part.is_abbreviated() and last_word_ends_with_digit(part.short)) {
       (is_after_number, is_spacer_after_number) = (true, false)
     }
   }

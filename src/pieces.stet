@@ -10,8 +10,8 @@ import ./repetitions { mark_repeats, repeats_are_allowed, repeats_are_sound }
 import ./spans { Kind, Span, Vocabulary, covers, find_spans, is_unit_of_number }
 import ./word_list { Mention }
 import ./words {
-  Word, gap, has_letter_or_digit, join_words, key_of, letters, nesting, plain_name, spelled,
-  spelled_in_two, split_words,
+  Word, gap, has_letter_or_digit, join_words, key_of, last_word_ends_with_digit, letters, nesting,
+  plain_name, spelled, spelled_in_two, split_words,
 }
 
 pub data Piece {
@@ -168,14 +168,12 @@ pub fn Piece.may_start_with_unit(self) -> Bool {
   [@text[..], @short[..]].any(text => split_words(text).first() is some(first) and is_unit(first))
 }
 
-pub fn ends_with_digit(text: Str) -> Bool { split_words(text).last()?.ends_with_digit() == true }
-
 // "Dois Litros" may become "2 L", but "Dois Grande" mustn't become "2 G".
 fn would_invent_number(piece: Piece, words: [Word], span: Span) -> Bool {
   is_before_own_unit = words.get(span.end) is some(next) and is_unit(next)
   not is_before_own_unit
     and not words[span.end - 1].ends_with_digit()
-    and ends_with_digit(piece.short)
+    and last_word_ends_with_digit(piece.short)
 }
 
 // It's the same piece, except that less of it may be given up.

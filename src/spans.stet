@@ -1,5 +1,4 @@
 // Finds where each piece of a title begins and ends, and what kind of piece it is.
-import unicode
 import ./abbreviations { Abbreviations }
 import ./facts { Fact, Hints, Value, read_brand, read_color, read_size }
 import ./holds/percentages { is_needed_talk, leaves_no_figure }
@@ -60,15 +59,6 @@ fn is_tied(words: [Word], at: Size) -> Bool {
   joiners.has(before) or openers.has(before) or joiners.has(word) or portuguese.suffixes.has(word)
 }
 
-fn is_numeral(c: Char) -> Bool { c is '0'..='9' | '¼'..='¾' | '⅐'..='⅞' }
-
-// "c/12", "12-14", "30x40" and "½" do, but the digits of "A15" are part of a name.
-pub fn ends_with_number(word: Word) -> Bool {
-  (rest, number) = unicode.split_suffix_where(word.key, is_numeral)
-  is_name = rest.bytes is [.., 'a'..='z'] and rest.bytes is not [.., '0'..='9', 'x']
-  not number.is_empty() and not is_name
-}
-
 // Returns true if the word at `at` belongs with the product word before it. This keeps the second
 // "Suporte" in "Suporte TV Suporte para Monitor" from being taken for a repetition. No list has
 // every unit, so any word after a number could be its unit, as in "2,5 AWG".
@@ -77,7 +67,7 @@ fn continues_product(words: [Word], at: Size) -> Bool {
     or openers.has(words[at])
     or words[at].has_digit()
     or words[at - 1].key.bytes.all(byte => byte.is_digit())
-    or ends_with_number(words[at - 1])
+    or words[at - 1].ends_with_bare_number()
 }
 
 // Reads sales talk such as "com Nota Fiscal e Frete Grátis", and returns where it ends.

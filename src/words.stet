@@ -1,4 +1,6 @@
 // Splits a title into words, and sets each word apart from the punctuation around it.
+part numbers
+
 import text_search
 import unicode
 
@@ -62,11 +64,6 @@ fn Word.new(text: Str, is_attached: Bool) -> Word {
 
 pub fn Word.text(self) -> Text { "{@opening}{@core}{@closing}" }
 pub fn Word.is_separator(self) -> Bool { @core.is_empty() }
-pub fn Word.has_digit(self) -> Bool { @key.bytes.any(byte => byte.is_digit()) }
-
-pub fn Word.starts_with_digit(self) -> Bool { @key.bytes.first() is some(byte) and byte.is_digit() }
-
-pub fn Word.ends_with_digit(self) -> Bool { @key.bytes.last() is some(byte) and byte.is_digit() }
 
 // The text so far, with the space before the word at `first` even if that's yet to be added.
 spec fn spelled_up_to(words: [Word], first: Size) -> [u8] {

@@ -9,6 +9,13 @@ test "the marks in a measure are part of it" {
   expect keys(`1,5L .5mm 50" -18°C 100% 1/2`) == ["1,5l", ".5mm", `50"`, "-18°c", "100%", "1/2"]
 }
 
+test "a word is only a number, ends with a bare one or ends with a digit as numbers.stet says" {
+  words = split_words("42 2,5 c/12 ½ A15 5kg")
+  expect join_words(words.filter(word => word.is_only_number())) == "42 2,5"
+  expect join_words(words.filter(word => word.ends_with_bare_number())) == "42 2,5 c/12 ½"
+  expect join_words(words.filter(word => word.ends_with_digit())) == "42 2,5 c/12 A15"
+}
+
 test "joining the words changes only the spacing" (title: Text) {
   expect join_words(split_words(title)) == unicode.words(title).join(" ")
 }

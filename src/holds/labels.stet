@@ -1,5 +1,5 @@
 // Finds what follows a label, where the program may have misread that or read only some of it.
-import ../facts { Hints, is_number, value_key }
+import ../facts { Hints, value_key }
 import ../portuguese
 import ../spans { Span }
 import ../words { Word, is_punctuation_at, plain_name }
@@ -44,7 +44,7 @@ pub fn find_numbered_sizes(words: [Word], spans: [Span], hints: Hints) -> List<S
 // No list has every unit, so any other word could be the number's, as in "Tamanho 14 Onças".
 pub fn may_have_unit_next(words: [Word], size: Span, next: Span) -> Bool {
   words[size.start + size.label_size..size.end] is [value]
-    and is_number(value)
+    and value.is_only_number()
     and not is_punctuation_at(words, next.start)
     and next.kind is not :filler | :fact(:brand) | :fact(:color)
 }

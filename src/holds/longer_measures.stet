@@ -1,5 +1,4 @@
 // Finds the words around a size that could be the rest of the same measure.
-import ../facts { is_number }
 import ../portuguese { is_letter_size, range_words }
 import ../spans { Span }
 import ../words { Word }
@@ -17,7 +16,7 @@ fn awaits_number(word: Word) -> Bool {
   (word.starts_with_digit()
       and signs.any(sign => text.ends_with(sign))
       and not word.opening.ends_with("*"))
-    or (is_number(word) and word.closing == ".")
+    or (word.is_only_number() and word.closing == ".")
 }
 
 // As in "x40" and "~10kg".
@@ -31,12 +30,14 @@ fn adds_number(word: Word) -> Bool {
 // doesn't come in those, and often follows a model's number, as in "iPhone 13 - 128GB".
 fn leads_to(before: Word, size: [Word]) -> Bool {
   if is_letter_size(size[0]) { return is_letter_size(before) }
-  is_number(before) and not portuguese.storage_units.has_key(size[size.size - 1].key.last_bytes(2))
+  before.is_only_number()
+    and not portuguese.storage_units.has_key(size[size.size - 1].key.last_bytes(2))
 }
 
 // Returns true if `next` could be another clothing size after `last`.
 fn is_another_size(last: Word, next: Word) -> Bool {
-  (is_number(last) and is_number(next)) or (is_letter_size(last) and is_letter_size(next))
+  (last.is_only_number() and next.is_only_number())
+    or (is_letter_size(last) and is_letter_size(next))
 }
 
 fn continues_unit(next: Word) -> Bool {

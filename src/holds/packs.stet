@@ -1,9 +1,8 @@
 // Finds the packs, such as "12 x 350ml", whose size has to stay with its count.
-import ../facts { number_and_unit }
 import ../phrases { Phrases }
 import ../portuguese { pack_units, size_units }
 import ../spans { Span }
-import ../words { Word, key_of }
+import ../words { Word, key_of, number_and_unit }
 
 // Returns "12 x 350 ml" for "12 × 350 ML".
 fn times_key(words: [Word]) -> Text { key_of(words).replace("×", "x") }
