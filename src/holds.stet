@@ -1,6 +1,8 @@
 // Finds the pieces that have to stay in a title, even if they're optional or repetitions. Each
-// reason has a file in holds/, with a function that returns the positions of the spans that it
-// holds.
+// reason has a file in holds/, whose function returns the positions of the spans that it holds.
+//
+// Two reasons need more than the spans, and come later. holds/stray_units.stet has to know the
+// repetitions and abbreviations, and parts.stet holds pieces for the word list's sake.
 import ./facts { Hints }
 import ./holds/ambiguous_facts { find_ambiguous_facts }
 import ./holds/color_names { ends_color_name, find_unfinished_colors }

@@ -6,6 +6,7 @@ import ./abbreviations { Abbreviations }
 import ./facts { Hints }
 import ./facts_in_phrases { find_brand_words }
 import ./holds/percentages { find_terms_with_percentage }
+import ./holds/stray_units { find_spacers }
 import ./mentions {
   Positions, can_spare, find_kept_words, find_loose, is_kept, is_loose, overlaps,
   parts_no_number_from_unit,
@@ -195,38 +196,6 @@ pub fn apply_terms(
   }
 
   parts
-}
-
-// Finds the mentions that have to stay for no number to end up beside another word's unit. Of those
-// between the two, as in "Tam 42 Leve Lisa G", it's the one that would be dropped last.
-fn find_spacers(parts: [Piece]) -> Set<Mention> {
-  var spacers = Set<Mention>(), spacer: Mention? = none
-  var is_after_number = false, is_spacer_after_number = false
-  for part in parts {
-    if part.kind is :bracket { continue }
-    if spacer is some(mention) and part.mention != mention and part.may_start_with_unit() {
-      spacers.add(mention)
-      (spacer, is_after_number) = (none, false)
-    }
-
-    if part.outlasts_padding() and is_after_number {
-      if part.mention is some(mention) {
-        keeps_spacer =
-          is_spacer_after_number and spacer is some(other) and other.place >= mention.place
-        if not keeps_spacer { (spacer, is_spacer_after_number) = (mention, true) }
-      } else {
-        (spacer, is_after_number) = (none, false)
-      }
-    }
-
-    // This number may go too, so the spacer is still needed until there's one after it.
-    if last_word_ends_with_digit(part.text)
-        or (part.is_abbreviated() and last_word_ends_with_digit(part.short)) {
-      (is_after_number, is_spacer_after_number) = (true, false)
-    }
-  }
-
-  spacers
 }
 
 // Returns the mentions that are left for the step that drops terms, in the title's order.

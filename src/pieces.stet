@@ -5,13 +5,13 @@ import ./facts { Fact, Hints, is_known_color, value_key }
 import ./facts_in_phrases { find_brand_words }
 import ./holds { find_held, keeping_more_is_safe, names_stay_whole }
 import ./holds/percentages { leaves_no_figure }
-import ./portuguese { is_unit }
+import ./holds/stray_units { keep_numbers_from_other_units }
 import ./repetitions { mark_repeats, repeats_are_allowed, repeats_are_sound }
 import ./spans { Kind, Span, Vocabulary, covers, find_spans, is_unit_of_number }
 import ./word_list { Mention }
 import ./words {
-  Word, gap, has_letter_or_digit, join_words, key_of, last_word_ends_with_digit, letters, nesting,
-  plain_name, spelled, spelled_in_two, split_words,
+  Word, gap, has_letter_or_digit, join_words, key_of, letters, nesting, plain_name, spelled,
+  spelled_in_two, split_words,
 }
 
 pub data Piece {
@@ -162,53 +162,6 @@ fn Piece.new(
   }
 
   piece
-}
-
-pub fn Piece.may_start_with_unit(self) -> Bool {
-  [@text[..], @short[..]].any(text => split_words(text).first() is some(first) and is_unit(first))
-}
-
-// "Dois Litros" may become "2 L", but "Dois Grande" mustn't become "2 G".
-fn would_invent_number(piece: Piece, words: [Word], span: Span) -> Bool {
-  is_before_own_unit = words.get(span.end) is some(next) and is_unit(next)
-  not is_before_own_unit
-    and not words[span.end - 1].ends_with_digit()
-    and last_word_ends_with_digit(piece.short)
-}
-
-// It's the same piece, except that less of it may be given up.
-spec fn Piece.keeps_more_than(self, was: Piece) -> Bool {
-  self == Piece { ..was, kind: @kind, short: @short, is_held: @is_held }
-    and (@kind == was.kind or @kind is :product)
-    and (@short == was.short or @short == @text)
-    and (@is_held or not was.is_held)
-}
-
-// Brackets before the span don't count, since they could go with it.
-fn follows_number(words: [Word], span: Span) -> Bool {
-  words[..span.start].last_where(word => not word.opens_bracket())?.ends_with_digit() == true
-}
-
-// Dropping "Oferta" from "Camiseta Fio 30 Oferta G" would make it say 30 grams. So a piece that
-// keeps a number away from someone else's unit becomes part of the product.
-fn keep_numbers_from_other_units(edit pieces: List<Piece>, words: [Word], spans: [Span]) {
-  claim pieces.size == old pieces.size
-  claim every at, piece in pieces { piece.keeps_more_than((old pieces)[at]) }
-
-  var unit_may_come_next = false
-  for at, span in reverse spans {
-    edit piece = pieces[at]
-    if piece.kind is :bracket { continue }
-    if unit_may_come_next and follows_number(words, span) {
-      piece.kind = :product
-      piece.is_held = true
-    }
-
-    if unit_may_come_next and would_invent_number(piece, words, span) { piece.short = piece.text }
-
-    always_stays = piece.kind is :product and not piece.is_padding()
-    unit_may_come_next = piece.may_start_with_unit() or (unit_may_come_next and not always_stays)
-  }
 }
 
 pub spec fn holds_are_marked(pieces: [Piece], words: [Word], hints: Hints) -> Bool {
