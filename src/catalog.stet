@@ -2,10 +2,11 @@
 import csv
 import unicode
 import ./facts { Fact, Fields }
+import ./listings { Listing }
 import ./phrases { Phrases }
 import ./sheet { Row, Sheet }
 import ./stock { Stock }
-import ./trim { Edit, Listing, Outcome }
+import ./trim { Edit, Outcome }
 
 pub type Catalog {
   pub readonly sheet: Sheet,

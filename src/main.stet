@@ -9,11 +9,12 @@ import unix { Stderr }
 import ./abbreviations { Abbreviations }
 import ./catalog { Catalog }
 import ./cuts { Limit }
+import ./listings { Rules }
 import ./report { report }
 import ./required { RequiredFacts }
 import ./sheet { Problem }
 import ./spans { Vocabulary }
-import ./trim { Rules, trim_titles }
+import ./trim { trim_titles }
 import ./word_list { WordList }
 
 // Shortens the overlong titles in a catalog. Exits with 1 if any had to be left whole.

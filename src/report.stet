@@ -1,8 +1,9 @@
 // Tells the seller what was done to each overlong title.
 import printf
 import ./catalog { Catalog }
+import ./listings { Listing }
 import ./required { RequiredFacts }
-import ./trim { Listing, Outcome, Refusal, Removed }
+import ./trim { Outcome, Refusal, Removed }
 import ./word_list { Mention }
 import ./words { plain_name, split_words }
 

@@ -1,35 +1,23 @@
 // Shortens the overlong titles of a whole catalog.
 part safe_edits
 
+import ./comparisons { Comparisons }
 import ./cuts { Cut, Draft, Limit, fits }
-import ./facts { Fact, Fields, Hints, fact_sets, value_key }
+import ./facts { Fact, Hints, fact_sets, value_key }
 import ./holds { keeping_more_is_safe, names_stay_whole }
-import ./parts { apply_terms, find_wording, is_part_of, is_sound }
+import ./listings { Listing, Rules }
+import ./parts { apply_terms, is_part_of, is_sound }
 import ./pieces {
   Form, Piece, are_undivided, is_split_of, split_title, talk_leaves_no_figure, written,
 }
-import ./readings { Reading, find_mixed, find_readings }
 import ./repetitions { repeats_are_allowed, repeats_are_sound, says }
-import ./required { RequiredFacts }
-import ./siblings { Wording, find_shared_mentions, is_shared }
-import ./spans { Vocabulary, covers }
+import ./siblings { find_shared_mentions, is_shared }
+import ./spans { covers }
 import ./stock { Stock }
 import ./taken { Taken }
-import ./variants { Profile, Variants }
-import ./word_list { Mention, WordList }
+import ./variants { Variants }
+import ./word_list { Mention }
 import ./words { Word, loose_key, split_words }
-
-pub data Listing { title: Text, category: Text = "", fields: Fields = Fields {} }
-
-pub data Rules {
-  limit: Limit,  // for a category that has none of its own
-  vocabulary: Vocabulary,
-  required: RequiredFacts,
-  stock: Stock,
-  word_list: WordList = WordList.empty(),
-}
-
-fn Listing.limit(self, rules: Rules) -> Limit { rules.required.limit(@category) else rules.limit }
 
 pub data Removed { fact: Fact, value: Text }
 
@@ -140,60 +128,26 @@ fn make_edit(
   }
 }
 
-fn Listing.hints(self, rules: Rules) -> Hints { Hints(@fields, rules.vocabulary.brands) }
-
-spec fn Listing.pieces(self, rules: Rules) -> List<Piece> {
-  split_title(@title, @hints(rules), rules.vocabulary)
-}
-
-// `pieces` are the listing's own. Without a word list, each is one part.
-fn Listing.parts(self, take pieces: List<Piece>, hints: Hints, rules: Rules) -> List<Piece> {
-  proved require hints == @hints(rules)
-  proved require is_split_of(pieces, split_words(@title)) and are_undivided(pieces)
+// `pieces` and `hints` are the listing's own. Without a word list, each piece is one part.
+fn find_parts(
+  listing: Listing,
+  take pieces: List<Piece>,
+  hints: Hints,
+  rules: Rules,
+) -> List<Piece> {
+  proved require hints == listing.hints(rules)
+  proved require is_split_of(pieces, split_words(listing.title)) and are_undivided(pieces)
   proved require every piece in pieces {
-    piece.is_approved(split_words(@title), rules.vocabulary.abbreviations)
+    piece.is_approved(split_words(listing.title), rules.vocabulary.abbreviations)
   }
 
-  claim follows_word_list(result, old pieces, split_words(@title), self, rules)
+  claim follows_word_list(result, old pieces, split_words(listing.title), listing, rules)
 
   if rules.word_list.is_empty() { return pieces }
 
-  words = split_words(@title)
-  mentions = rules.word_list.mentions(@category, words)
+  words = split_words(listing.title)
+  mentions = rules.word_list.mentions(listing.category, words)
   apply_terms(pieces, words, mentions, hints, rules.vocabulary.abbreviations)
-}
-
-// `mixed` has the facts whose field is filled in only some of the catalog's rows.
-fn Listing.readings(self, mixed: [Fact], rules: Rules) -> List<Reading> {
-  find_readings(@title, @fields, mixed, rules.vocabulary.brands)
-}
-
-fn Listing.profiles(self, mixed: [Fact], rules: Rules) -> List<Profile> {
-  @readings(mixed, rules).map(reading => {
-    Profile(split_title(@title, reading.hints, rules.vocabulary), reading.basis)
-  })
-}
-
-fn Listing.wordings(self, mixed: [Fact], rules: Rules) -> List<Wording> {
-  if rules.word_list.is_empty() { return [] }
-
-  words = split_words(@title)
-  mentions = rules.word_list.mentions(@category, words)
-  @readings(mixed, rules).map(reading => {
-    pieces = split_title(@title, reading.hints, rules.vocabulary)
-    wording = find_wording(pieces, words, mentions, reading.hints, rules.vocabulary.abbreviations)
-    Wording { ..wording, basis: reading.basis }
-  })
-}
-
-fn all_profiles(listings: [Listing], rules: Rules) -> List<List<Profile>> {
-  mixed = find_mixed(listings.map(listing => listing.fields))
-  listings.map(listing => listing.profiles(mixed, rules))
-}
-
-fn all_wordings(listings: [Listing], rules: Rules) -> List<List<Wording>> {
-  mixed = find_mixed(listings.map(listing => listing.fields))
-  listings.map(listing => listing.wordings(mixed, rules))
 }
 
 // `row` is the listing's position, and `droppable` has the mentions of drop terms that may go.
@@ -224,7 +178,7 @@ fn shorten(
 
   limit = listing.limit(rules)
   spec as_read = pieces
-  draft = Draft(listing.parts(pieces, hints, rules), droppable)
+  draft = Draft(find_parts(listing, pieces, hints, rules), droppable)
   var shortest = copy listing.title, clash: Text? = none
   for facts in fact_sets {
     removed = removals(facts, draft.pieces, listing, rules) else continue
@@ -409,7 +363,8 @@ pub fn trim_titles(listings: [Listing], rules: Rules) -> List<Outcome> {
   claim every at, _ in listings {
     if result[at] is :shortened(change) {
       every mention in change.dropped {
-        is_shared(mention, all_wordings(listings, rules)[at], all_wordings(listings, rules))
+        wordings = Comparisons(listings, rules).wordings
+        is_shared(mention, wordings[at], wordings)
       }
     }
   }
@@ -430,8 +385,9 @@ pub fn trim_titles(listings: [Listing], rules: Rules) -> List<Outcome> {
     if fits(listing.title, listing.limit(rules)) { reserved.add(listing.title, listing.title) }
   }
 
-  variants = Variants(all_profiles(listings, rules))
-  droppable = find_shared_mentions(all_wordings(listings, rules))
+  Comparisons { profiles, wordings } = Comparisons(listings, rules)
+  droppable = find_shared_mentions(wordings)
+  variants = Variants(profiles)
 
   // It takes a pass to learn which titles are left whole. If another row was given one, it's
   // reserved and the pass is made again. A reserved title never clashes, so this comes to an end.

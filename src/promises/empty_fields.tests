@@ -1,6 +1,6 @@
 // An empty field never hides a variant or a sibling.
 import server/scenarios
-import ../trim { Listing }
+import ../listings { Listing }
 import ./helpers/command { expect_rows }
 import ./helpers/shop { Shop }
 

@@ -1,5 +1,5 @@
 // Compares the word list's rules with a slow, plain model of them, which shares none of their code.
-import ../trim { Listing }
+import ../listings { Listing }
 import ./helpers/shop { Shop, best_title }
 
 // There are so few of these that terms overlap and rows are siblings.

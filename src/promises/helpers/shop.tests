@@ -3,9 +3,10 @@ import csv
 import ../../abbreviations { Abbreviations }
 import ../../catalog { Catalog }
 import ../../facts { Fields }
+import ../../listings { Listing, Rules }
 import ../../required { RequiredFacts }
 import ../../spans { Vocabulary }
-import ../../trim { Listing, Outcome, Rules, trim_titles }
+import ../../trim { Outcome, trim_titles }
 import ../../word_list { WordList }
 
 // Every shop has these categories.
