@@ -1,12 +1,12 @@
 // The seller's catalog: the listings that it holds, and the same file with their edits made.
 import csv
 import unicode
+import ./edits { Edit, Outcome }
 import ./facts { Fact, Fields }
 import ./listings { Listing }
 import ./phrases { Phrases }
 import ./sheet { Row, Sheet }
 import ./stock { Stock }
-import ./trim { Edit, Outcome }
 
 pub type Catalog {
   pub readonly sheet: Sheet,

@@ -1,9 +1,10 @@
 // Tells the seller what was done to each overlong title.
 import printf
 import ./catalog { Catalog }
+import ./edits { Outcome, Refusal }
 import ./listings { Listing }
+import ./removals { Removed }
 import ./required { RequiredFacts }
-import ./trim { Outcome, Refusal, Removed }
 import ./word_list { Mention }
 import ./words { plain_name, split_words }
 

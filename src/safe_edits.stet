@@ -1,8 +1,8 @@
 // Says what makes an edit safe. trim_titles is proved to make no other kind.
-part of trim
+part of edits
 
 // `words` and `pieces` are those of the listing's original title.
-spec fn is_safe_edit(
+pub spec fn is_safe_edit(
   change: Edit,
   words: [Word],
   pieces: [Piece],

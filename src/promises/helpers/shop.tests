@@ -2,11 +2,12 @@
 import csv
 import ../../abbreviations { Abbreviations }
 import ../../catalog { Catalog }
+import ../../edits { Outcome }
 import ../../facts { Fields }
 import ../../listings { Listing, Rules }
 import ../../required { RequiredFacts }
 import ../../spans { Vocabulary }
-import ../../trim { Outcome, trim_titles }
+import ../../trim { trim_titles }
 import ../../word_list { WordList }
 
 // Every shop has these categories.
