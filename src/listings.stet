@@ -1,8 +1,8 @@
 // A catalog's row, and the seller's rules that its title is read and shortened by.
+import ./categories { Categories }
 import ./cuts { Limit }
 import ./facts { Fields, Hints }
 import ./pieces { Piece, split_title }
-import ./required { RequiredFacts }
 import ./spans { Vocabulary }
 import ./stock { Stock }
 import ./word_list { WordList }
@@ -12,13 +12,13 @@ pub data Listing { title: Text, category: Text = "", fields: Fields = Fields {} 
 pub data Rules {
   limit: Limit,  // for a category that has none of its own
   vocabulary: Vocabulary,
-  required: RequiredFacts,
+  categories: Categories,
   stock: Stock,
   word_list: WordList = WordList.empty(),
 }
 
 pub fn Listing.limit(self, rules: Rules) -> Limit {
-  rules.required.limit(@category) else rules.limit
+  rules.categories.limit(@category) else rules.limit
 }
 
 pub fn Listing.hints(self, rules: Rules) -> Hints { Hints(@fields, rules.vocabulary.brands) }

@@ -8,10 +8,10 @@ import system
 import unix { Stderr }
 import ./abbreviations { Abbreviations }
 import ./catalog { Catalog }
+import ./categories { Categories }
 import ./cuts { Limit }
 import ./listings { Rules }
 import ./report { report }
-import ./required { RequiredFacts }
 import ./sheet { Problem }
 import ./spans { Vocabulary }
 import ./trim { trim_titles }
@@ -58,9 +58,9 @@ fn load_rules(options: Options, catalog: Catalog) -> Rules {
     vocabulary.abbreviations = load(file, options.out, bytes => Abbreviations.read(bytes))
   }
 
-  var required = RequiredFacts.empty()
+  var categories = Categories.empty()
   if options.required is some(file) {
-    required = load(file, options.out, bytes => RequiredFacts.read(bytes))
+    categories = load(file, options.out, bytes => Categories.read(bytes))
   }
 
   var word_list = WordList.empty()
@@ -68,7 +68,7 @@ fn load_rules(options: Options, catalog: Catalog) -> Rules {
     word_list = load(file, options.out, bytes => WordList.read(bytes))
   }
 
-  Rules { limit: options.limit, vocabulary, required, stock: catalog.stock(), word_list }
+  Rules { limit: options.limit, vocabulary, categories, stock: catalog.stock(), word_list }
 }
 
 // Returns true if every title now fits.
@@ -82,7 +82,7 @@ fn run(options: Options) -> Bool {
     fail Failure.write_failed("couldn't write the catalog: {e.unquoted()}")
   }
 
-  if Stderr.write("{report(catalog, rules.required, outcomes)}\n") is :failed(_) {
+  if Stderr.write("{report(catalog, rules.categories, outcomes)}\n") is :failed(_) {
     fail Failure.write_failed("couldn't write the report")
   }
 

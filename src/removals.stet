@@ -16,7 +16,7 @@ fn is_vouched_for(brand: Str, pieces: [Piece], listing: Listing, stock: Stock) -
 pub fn removable(fact: Fact, pieces: [Piece], listing: Listing, rules: Rules) -> Removed? {
   claim if result is some(removed) {
     removed.fact == fact
-      and not rules.required.includes(listing.category, fact)
+      and not rules.categories.requires(listing.category, fact)
       and every piece in pieces {
         if piece.states(fact) { piece.value == removed.value }
       }
@@ -25,7 +25,7 @@ pub fn removable(fact: Fact, pieces: [Piece], listing: Listing, rules: Rules) ->
       }
   }
 
-  if rules.required.includes(listing.category, fact) { return none }
+  if rules.categories.requires(listing.category, fact) { return none }
   if pieces.any(piece => piece.kind == :fact(fact) and piece.is_held) { return none }
 
   // If there are two, as in "Blusa Azul Gola Branca", their places say what each one describes.

@@ -1,10 +1,10 @@
 // Tells the seller what was done to each overlong title.
 import printf
 import ./catalog { Catalog }
+import ./categories { Categories }
 import ./edits { Outcome, Refusal }
 import ./listings { Listing }
 import ./removals { Removed }
-import ./required { RequiredFacts }
 import ./word_list { Mention }
 import ./words { plain_name, split_words }
 
@@ -41,11 +41,11 @@ fn removal(removed: Removed, listing: Listing, catalog: Catalog) -> Text {
   "  {removed.fact.portuguese_name}: {printf.replace_control_chars(removed.value)} ({place})"
 }
 
-fn limit_note(listing: Listing, required: RequiredFacts) -> Text {
-  if required.limit(listing.category) is some(limit) { " (limit {limit})" } else { "" }
+fn limit_note(listing: Listing, categories: Categories) -> Text {
+  if categories.limit(listing.category) is some(limit) { " (limit {limit})" } else { "" }
 }
 
-pub fn report(catalog: Catalog, required: RequiredFacts, outcomes: [Outcome]) -> Text {
+pub fn report(catalog: Catalog, categories: Categories, outcomes: [Outcome]) -> Text {
   require outcomes.size == catalog.sheet.rows.size
 
   var lines = List<Text>()
@@ -55,15 +55,15 @@ pub fn report(catalog: Catalog, required: RequiredFacts, outcomes: [Outcome]) ->
     match outcomes[at] {
       :fits => {}
       :shortened(change) => {
-        lines.append(["{row}: shortened{limit_note(listing, required)}", was])
+        lines.append(["{row}: shortened{limit_note(listing, categories)}", was])
         lines.push("  now: {shown(change.title)}")
         lines.append(dropped_lines(change.dropped, listing.title))
         for removed in change.removed { lines.push(removal(removed, listing, catalog)) }
       }
       :left_whole(refusal) => {
-        lines.append(["{row}: LEFT WHOLE{limit_note(listing, required)}", was])
+        lines.append(["{row}: LEFT WHOLE{limit_note(listing, categories)}", was])
         lines.push("  why: {reason(refusal)}")
-        if not required.knows(listing.category) {
+        if not categories.knows(listing.category) {
           lines.push("  note: its category's required facts aren't listed, so all facts were kept")
         }
       }

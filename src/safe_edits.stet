@@ -80,7 +80,9 @@ spec fn may_be_dropped(piece: Piece, change: Edit, listing: Listing, rules: Rule
     :filler | :separator | :bracket => true
     :product => false
     :fact(fact) => change.lists_as_removed(piece)
-      and if rules.required.includes(listing.category, fact) returns is_required { not is_required }
+      and if rules.categories.requires(listing.category, fact) returns is_required {
+        not is_required
+      }
   }
 }
 

@@ -2,10 +2,10 @@
 import csv
 import ../../abbreviations { Abbreviations }
 import ../../catalog { Catalog }
+import ../../categories { Categories }
 import ../../edits { Outcome }
 import ../../facts { Fields }
 import ../../listings { Listing, Rules }
-import ../../required { RequiredFacts }
 import ../../spans { Vocabulary }
 import ../../trim { trim_titles }
 import ../../word_list { WordList }
@@ -67,11 +67,11 @@ fn Shop.rules(self, catalog: Catalog, limit: Int) -> Rules {
   }
 
   abbreviations = Abbreviations.read("term;abbreviation\n{@abbreviations}")
-  categories = Category.all.map(category => "{category.name};{category.required}\n").join("")
+  usual = Category.all.map(category => "{category.name};{category.required}\n").join("")
   Rules {
     limit,
     vocabulary: Vocabulary { abbreviations, brands },
-    required: RequiredFacts.read("category;required;limit\n{categories}{@categories}"),
+    categories: Categories.read("category;required;limit\n{usual}{@categories}"),
     stock,
     word_list: WordList.read("term;action;category\n{@words}"),
   }

@@ -5,12 +5,9 @@ import ./facts { Fact }
 import ./sheet { Row, Sheet }
 import ./words { loose_key }
 
-pub type RequiredFacts {
-  by_category: Map<Text, List<Fact>> = Map(),
-  limits: Map<Text, Limit> = Map(),
-}
+pub type Categories { required: Map<Text, List<Fact>> = Map(), limits: Map<Text, Limit> = Map() }
 
-pub fn RequiredFacts.empty() -> RequiredFacts { RequiredFacts {} }
+pub fn Categories.empty() -> Categories { Categories {} }
 
 // A blank cell sets no limit.
 fn read_limit(row: Row, column: Size) -> Limit? {
@@ -21,14 +18,14 @@ fn read_limit(row: Row, column: Size) -> Limit? {
 }
 
 // A category that's listed twice requires the facts of both rows, and has the smaller limit.
-pub fn RequiredFacts.read(bytes: [u8]) -> RequiredFacts {
+pub fn Categories.read(bytes: [u8]) -> Categories {
   category_headings = ["categoria", "category"]
   sheet = Sheet.read(bytes, category_headings)
   category_column = sheet.column(category_headings)
   facts_column = sheet.column(["obrigatorios", "required"])
   limit_column = sheet.find_column(["limite", "limit"])
 
-  var by_category = Map<Text, List<Fact>>(), limits = Map<Text, Limit>()
+  var required = Map<Text, List<Fact>>(), limits = Map<Text, Limit>()
   for row in sheet.rows {
     if row.is_blank() { continue }
     category = loose_key(row.cell(category_column))
@@ -37,12 +34,12 @@ pub fn RequiredFacts.read(bytes: [u8]) -> RequiredFacts {
       fail row.problem("it needs both a category and its required facts")
     }
 
-    edit required = by_category.get_or_insert(category, [])
+    edit facts = required.get_or_insert(category, [])
     for name in names {
       if name is "" | "e" | "produto" | "product" { continue }  // The product is always kept.
       fact = Fact.all.first_where(fact => fact.names().has(name))
         else fail row.problem("{name} isn't marca, produto, tamanho or cor")
-      required.push_unique(fact)
+      facts.push_unique(fact)
     }
 
     if limit_column is some(column) and read_limit(row, column) is some(limit) {
@@ -51,19 +48,19 @@ pub fn RequiredFacts.read(bytes: [u8]) -> RequiredFacts {
     }
   }
 
-  RequiredFacts { by_category, limits }
+  Categories { required, limits }
 }
 
-pub fn RequiredFacts.knows(self, category: Str) -> Bool { @by_category.has(loose_key(category)) }
+pub fn Categories.knows(self, category: Str) -> Bool { @required.has(loose_key(category)) }
 
 // A category that isn't listed, perhaps because it's misspelled, requires everything.
-pub fn RequiredFacts.includes(self, category: Str, fact: Fact) -> Bool {
-  required = @by_category.get(loose_key(category)) else return true
-  required.has(fact)
+pub fn Categories.requires(self, category: Str, fact: Fact) -> Bool {
+  facts = @required.get(loose_key(category)) else return true
+  facts.has(fact)
 }
 
 // Returns the category's own limit, if it has one.
-pub fn RequiredFacts.limit(self, category: Str) -> Limit? {
+pub fn Categories.limit(self, category: Str) -> Limit? {
   if @limits.is_empty() { return none }  // This saves working out the key.
   @limits.get(loose_key(category))
 }

@@ -1,7 +1,7 @@
 import ./sheet { Problem }
 
 fn required_of(category: Str) -> List<Fact> {
-  required = RequiredFacts.read("""
+  categories = Categories.read("""
     Categoria;Obrigatórios
     Calçados;Marca, produto e tamanho
     Casa;produto
@@ -9,7 +9,7 @@ fn required_of(category: Str) -> List<Fact> {
     Roupas;color
     roupas;size
     """)
-  Fact.all.filter(fact => required.includes(category, fact))
+  Fact.all.filter(fact => categories.requires(category, fact))
 }
 
 expect required_of(" CALCADOS") == [:brand, :size]
@@ -18,7 +18,7 @@ expect required_of("Roupas") == [:size, :color]
 expect required_of(each("Calçado", "")) == [:brand, :size, :color]
 
 fn problem_in(rows: Str) -> Text {
-  _ = RequiredFacts.read("category,required\n{rows}") catch e { return e.message }
+  _ = Categories.read("category,required\n{rows}") catch e { return e.message }
   "nothing"
 }
 
@@ -28,23 +28,21 @@ test "a slip in the list is refused, since it could cost a title a fact" {
     == "row 2: it needs both a category and its required facts"
 }
 
-fn with_limits(rows: Str) -> RequiredFacts {
-  RequiredFacts.read("categoria;obrigatorios;Limite\n{rows}")
-}
+fn with_limits(rows: Str) -> Categories { Categories.read("categoria;obrigatorios;Limite\n{rows}") }
 
 test "a category's limit is found whatever its case, accents and spaces" {
   cell = each("35", " 35 ", "\u{a0}35\t", "+35", "035")
-  required = with_limits("Calçados;produto;{cell}\nCasa;produto; \u{a0}\nRoupas;cor\n;;")
-  expect required.limit(" CALCADOS") == 35
-  expect required.limit(each("Casa", "Roupas", "Calçado", "")) is none
+  categories = with_limits("Calçados;produto;{cell}\nCasa;produto; \u{a0}\nRoupas;cor\n;;")
+  expect categories.limit(" CALCADOS") == 35
+  expect categories.limit(each("Casa", "Roupas", "Calçado", "")) is none
 }
 
 test "the smallest of a category's limits counts, and a blank cell sets none" (
   cells: List<Limit?>,
 ) {
   rows = cells.map(cell => if cell is some(limit) { "Casa;cor;{limit}" } else { "CASA;cor;" })
-  required = with_limits((["Livros;cor;1"] + rows).join("\n"))
-  expect required.limit("casa") == cells.filter_map(cell => cell).min()
+  categories = with_limits((["Livros;cor;1"] + rows).join("\n"))
+  expect categories.limit("casa") == cells.filter_map(cell => cell).min()
 }
 
 test "a limit that isn't a whole number of at least 1 is refused" {
