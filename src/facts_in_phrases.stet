@@ -3,13 +3,13 @@
 import ./facts {
   Fact, Hints, Value, further, is_times, read_brand, read_color, read_fact, read_size,
 }
-import ./portuguese { fixed_names }
+import ./portuguese { known_names }
 import ./spans { Span, fact_span }
 import ./words { Word, has_letter_or_digit }
 
 // Returns true if the words from `start` up to `end` are one known name.
 pub fn is_known_name(words: [Word], start: Size, end: Size) -> Bool {
-  fixed_names.end_of(words, start) == end
+  known_names.end_of(words, start) == end
 }
 
 // Reads the fact at every word, even in a known name. So "Tam 5kg" is found with its label and
@@ -71,10 +71,10 @@ pub fn find_colors(words: [Word], hints: Hints) -> List<Sighting> {
   find_outside_names(
     words,
     within: [Span { kind: :product, start: 0, end: words.size }],
-    name_end: at => fixed_names.end_of(words, at),
+    name_end: at => known_names.end_of(words, at),
     read_value: at => {
       color = try read_color(words, at, hints)
-      if fixed_names.end_of(words, at) is none { color } else { none }
+      if known_names.end_of(words, at) is none { color } else { none }
     },
   )
 }
@@ -97,7 +97,7 @@ pub fn find_in_product(fact: Fact, words: [Word], spans: [Span], hints: Hints) -
   find_outside_names(
     words,
     within: spans.filter(span => span.kind is :product),
-    name_end: at => further(fixed_names.end_of(words, at), read_brand(words, at, hints)?.end),
+    name_end: at => further(known_names.end_of(words, at), read_brand(words, at, hints)?.end),
     read_value: at => {
       if fact is :color {
         read_color(words, at, hints)

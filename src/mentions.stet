@@ -8,7 +8,7 @@ import ./holds/longer_measures { words_after, words_before }
 import ./holds/percentages { is_beside_percentage, would_leave_figure }
 import ./phrases { Phrases }
 import ./pieces { Piece }
-import ./portuguese { fixed_names, is_unit, joiners, openers }
+import ./portuguese { known_names, is_unit, joiners, openers }
 import ./spans { Span, stands_alone }
 import ./word_list { Mention }
 import ./words { Word, has_letter_or_digit, join_words }
@@ -107,7 +107,7 @@ fn find_essential_words(words: [Word], pieces: [Piece], sizes: [Span], hints: Hi
 fn find_phrase_ties(words: [Word], pieces: [Piece], abbreviated: Phrases) -> Positions {
   var ties = Positions(), awaits_word = false
   for at, word in words {
-    if fixed_names.end_of(words, at) is some(end) { add_range(edit ties, at + 1, end) }
+    if known_names.end_of(words, at) is some(end) { add_range(edit ties, at + 1, end) }
     if abbreviated.end_of(words, at) is some(end) { add_range(edit ties, at + 1, end) }
 
     // In "com Linda Caixa", the opener reaches past the praise.

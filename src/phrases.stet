@@ -11,10 +11,14 @@ pub type Phrases {
 
 pub data Found { end: Size, meaning: Text }
 
-// Makes a dictionary from a list of phrases that are separated by commas or line breaks.
+// Makes a dictionary from a list of phrases that are separated by commas or line breaks. A comma
+// inside a word, as in "2,4g", is part of that word.
 pub fn Phrases.listed(list: Str) -> Phrases {
   var phrases = Phrases {}
-  for phrase in list.split_in(ascii_set(",\n")) { phrases.add(phrase) }
+  for line in list.lines() {
+    for phrase in "{line} ".split_text(", ") { phrases.add(phrase) }
+  }
+
   phrases
 }
 

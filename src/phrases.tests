@@ -16,3 +16,8 @@ test "accents may be left out but not added" {
   expect end_in(each("PROMOÇÃO", "promocao", "Promoc\u{327}a\u{303}o")) == 1
   expect end_in("Pará") is none
 }
+
+test "a comma inside a word doesn't end a listed phrase" {
+  phrases = Phrases.listed("2,4g, 5g")
+  expect phrases.has_key("2,4g") and phrases.has_key("5g") and not phrases.has_key("4g")
+}

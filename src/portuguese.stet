@@ -43,22 +43,16 @@ pub fn sales_talk() -> Phrases {
 // These go with the sales talk that follows them, as in "com Frete Grátis".
 pub const sales_talk_openers = Phrases.listed("com, c/, em, na, +")
 
-const fixed_name_list = """
+// Names that look like something that could be dropped.
+pub const known_names = Phrases.listed("""
   pula pula, pisca pisca, tico tico, reco reco, bora bora, pega pega, mata mata, quebra quebra
   bate bate, lambe lambe, fru fru, tchau tchau, cri cri, incrível hulk, bobina nota fiscal
   talão nota fiscal, cartaz oferta, cartaz promoção, placa oferta, placa promoção
-  etiqueta oferta, etiqueta promoção, 2g, 3g, 4g, 5g, 3m, feijão preto, feijão branco, chá verde
-  chá preto, chá branco, vinho branco, chocolate branco, arroz branco, milho verde, ouro branco
-  pimenta preta, frutas vermelhas, quadro branco, luz branca, luz amarela, sal rosa, rosa mosqueta
-  argila verde, argila branca, própolis verde
-  """
-
-// Names that look like something that could be dropped.
-pub const fixed_names = {
-  var names = Phrases.listed(fixed_name_list)
-  for band in ["2.4g", "2,4g"] { names.add(band) }  // A comma would split one in the list.
-  names
-}
+  etiqueta oferta, etiqueta promoção, 2g, 2.4g, 2,4g, 3g, 4g, 5g, 3m
+  feijão preto, feijão branco, chá verde, chá preto, chá branco, vinho branco, chocolate branco
+  arroz branco, milho verde, ouro branco, pimenta preta, frutas vermelhas, quadro branco, luz branca
+  luz amarela, sal rosa, rosa mosqueta, argila verde, argila branca, própolis verde
+  """)
 
 // A joiner holds on to the words on both of its sides, as in "Oferta de Natal".
 pub const joiners = Phrases.listed("de, do, da, dos, das, e, ou, a, ao, x, ×, /, &, por")

@@ -115,7 +115,7 @@ fn longest_span(words: [Word], start: Size, hints: Hints, vocabulary: Vocabulary
   if words[start].is_separator() { return punctuation_span(words, start) }
 
   readings = [
-    plain_span(:product, start, portuguese.fixed_names.end_of(words, start)),
+    plain_span(:product, start, portuguese.known_names.end_of(words, start)),
     fact_span(:brand, start, read_brand(words, start, hints)),
     fact_span(:size, start, read_size(words, start, hints)),
     fact_span(:color, start, read_color(words, start, hints)),
