@@ -4,10 +4,11 @@ import ./pieces { Form, Piece, written }
 import ./spans { Kind }
 import ./word_list { Mention }
 
-// The order in which pieces are given up, with the least useful first.
-type Stage = repetition | sales_talk | punctuation | abbreviation
+// The first steps of shortening a title, in order. Each is taken a piece at a time. Drop terms come
+// after these (see rank_mentions), and facts come last (see Draft.cut_without).
+type PieceStep = repetition | sales_talk | punctuation | abbreviation
 
-fn stage(piece: Piece) -> Stage {
+fn step_for(piece: Piece) -> PieceStep {
   if not piece.is_padding() { return :abbreviation }
   match piece.kind {
     :product | :fact(_) => :repetition
@@ -31,7 +32,7 @@ fn rank_pieces(pieces: [Piece]) -> List<Size> {
 
   order = List
     .filled_by(pieces.size, at => at)
-    .sorted_by(at => (Int(stage(pieces[at])), -savings[pieces[at].whole], -pieces[at].whole))
+    .sorted_by(at => (Int(step_for(pieces[at])), -savings[pieces[at].whole], -pieces[at].whole))
   for rank, at in order {
     is_later_part = at > 0 and pieces[at - 1].whole == pieces[at].whole
     ranks[at] = if is_later_part { ranks[at - 1] } else { rank }

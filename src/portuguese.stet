@@ -1,5 +1,6 @@
-// The words that the program knows. Any other word is part of the product and is never dropped, so
-// a word that's missing here is safe, and one that's wrongly listed as sales talk is not.
+// The words that the program knows. Any other word is part of the product unless a field names it,
+// and then only goes as a repetition or a drop term. So it's safer for sales talk to be missing
+// here than for a word to be wrongly listed as that.
 import ./phrases { Phrases }
 import ./words { Word }
 

@@ -108,20 +108,22 @@ fn punctuation_span(words: [Word], start: Size) -> Span {
   Span { kind: :separator, start, end: start + (count else (words.size - start)) }
 }
 
-// Returns the longest piece that can be read at `start`. The earlier reading wins a tie.
+// Returns the longest piece that can be read at `start`. The earlier candidate wins a tie.
 fn longest_span(words: [Word], start: Size, hints: Hints, vocabulary: Vocabulary) -> Span {
   claim result.start == start and start + result.label_size < result.end <= words.size
 
   if words[start].is_separator() { return punctuation_span(words, start) }
 
-  readings = [
+  candidates = [
     plain_span(:product, start, portuguese.known_names.end_of(words, start)),
     fact_span(:brand, start, read_brand(words, start, hints)),
     fact_span(:size, start, read_size(words, start, hints)),
     fact_span(:color, start, read_color(words, start, hints)),
     plain_span(:filler, start, filler_end(words, start, vocabulary.sales_talk)),
   ]
-  if readings.filter_map(span => span).min_by(span => -span.end) is some(longest) { return longest }
+  if candidates.filter_map(span => span).min_by(span => -span.end) is some(longest) {
+    return longest
+  }
 
   // A term of several words has to be in one piece to be abbreviated.
   end = vocabulary.abbreviations.terms.end_of(words, start) else (start + 1)
