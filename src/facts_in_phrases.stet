@@ -73,8 +73,7 @@ pub fn find_colors(words: [Word], hints: Hints) -> List<Sighting> {
     within: [Span { kind: :product, start: 0, end: words.size }],
     name_end: at => known_names.end_of(words, at),
     read_value: at => {
-      color = try read_color(words, at, hints)
-      if known_names.end_of(words, at) is none { color } else { none }
+      if known_names.end_of(words, at) is none { read_color(words, at, hints) } else { none }
     },
   )
 }
@@ -83,8 +82,8 @@ pub fn find_colors(words: [Word], hints: Hints) -> List<Sighting> {
 const longest_amount = 3
 
 // read_size doesn't begin after an x, which is usually inside a measure, but not in "M6 x 20mm".
-// Only one amount is read there. Reading all the rest of "1 x 1 x 1 x …" from each of its numbers
-// would take quadratic time.
+// There it's given just enough words for one amount. Reading all the rest of "1 x 1 x 1 x …" from
+// each of its numbers would take quadratic time.
 fn read_size_even_after_times(words: [Word], start: Size, hints: Hints) -> Value? {
   if not is_times(words, start - 1) { return read_size(words, start, hints) }
 
